@@ -1,0 +1,49 @@
+// Adjudicates claims to veterans' hiring preference. NOTES.md has the rules that must always hold.
+// Any number of copies can share the database.
+//
+// Settings: DATABASE_URL, HOST, PORT, HOSTS, ADMIN_NAME and ADMIN_PASSWORD.
+
+import cores
+import settings
+import server/config
+import server/db { Db }
+import server/http
+import server/members
+import server/session
+import server/session_sql
+import ./access { Role }
+import ./database
+import ./people
+import ./staff
+
+fn add_routes(edit router: http.Router<Text>) {
+  staff.add_routes(edit router)
+  people.add_routes(edit router)
+  router.health("/healthz", () => true)
+}
+
+fn main() {
+  host = settings.host("HOST") else "127.0.0.1"
+  port = settings.port("PORT") else 8080
+  http_config = http.Config { max_body: 65_536, staff_role: Role.supervisor.rank }
+
+  // Check the settings first, since a migration can't be undone.
+  http_config.validate(host)
+
+  var opened = db.open_from_settings(db.all_read_committed())
+  opened.migrate<database.Migrations>()
+  with Db = opened {
+    members.add_admin_from_env(
+      "ADMIN_NAME",
+      "ADMIN_PASSWORD",
+      access.accounts,
+      role: Role.administrator.rank,
+    )
+  }
+
+  cores.each(config.core_count(port), _ => {
+    with Db = opened, session.Sessions = session_sql.in_db() {
+      http.serve(host, port, http_config, access.sign_in, http.json_errors, add_routes)
+    }
+  })
+}

@@ -1,0 +1,31 @@
+// The veterans, spouses and parents whom claims are about.
+import error
+import json { Json }
+import sql { Row }
+import server/db { Tx }
+import server/http { Created }
+import server/row_ids { Id }
+import server/verbs { Verbs }
+import ./access { Adjudicator, People }
+
+pub fn add_routes(edit router: http.Router<Text>) { router.change("POST /people", add_person) }
+
+// The office's own number for a person. It has one spelling once it's in capitals, because a
+// veteran who was registered twice could hold a grant that their spouse's claim never met.
+type Reference = Text
+  where 1 <= it.size <= 64 and it.bytes.all(c => c.is_letter() or c.is_digit() or c == '-'),
+    "must be 1 to 64 letters, digits and hyphens"
+
+type Name = Text where not it.is_blank() and it.char_count() <= 200
+
+data NewPerson is Json { reference: Reference, name: Name }
+data Person is Json, Row { id: Id<People>, reference: Text, name: Text }
+
+fn add_person(me: Adjudicator, edit tx: Tx, new: NewPerson) -> Created<Person> {
+  added = tx.execute_one<Person>("""
+    insert into {access.people(me)} (reference, name)
+    values ({new.reference.upper_ascii()}, {new.name})
+    on conflict (reference) do nothing returning *
+    """)
+  Created(added else fail error.conflict("someone has that reference", code: "reference_taken"))
+}
