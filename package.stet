@@ -5,4 +5,5 @@ limits src/main.stet
   may listen on ($HOST or 127.0.0.1):($PORT or 8080)
   may connect to $DATABASE_URL
   only src/access may use server/tables
+  only src/staff may use http.SignedIn.admit, http.Anyone.admit
   nobody may use db.unchecked

@@ -22,6 +22,9 @@ pub Role is Json
 // The first parameter of a handler that works on people or claims.
 pub type Adjudicator = verbs.HasRole<Text, 1>
 
+// The first parameter of a handler that works on accounts.
+pub type Supervisor = http.Staff<Text>
+
 // A session lasts a long working day.
 pub const accounts: members_sql.Accounts = members_sql.Accounts {
   options: members.Options { lifetime: 12h },

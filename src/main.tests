@@ -2,7 +2,7 @@
 // clock starts on 2027-03-01.
 import json
 import server/db { Schema }
-import server/scenarios { Reply, TestClient, anonymous, as_user }
+import server/scenarios { Reply, TestClient, anonymous, as_user, move_clock }
 import server/test_db
 
 with scenarios
@@ -39,5 +39,103 @@ test "a reference can't be registered twice under another spelling" {
     expect admin.post("/people", `{"reference":"A-1","name":"Vera"}`).status() == 201
     expect admin.post("/people", `{"reference":"a-1","name":"V."}`).status() == 409
     expect admin.post("/people", `{"reference":"A-1 ","name":"V."}`).status() == 400
+  })
+}
+
+// ## Staff
+
+fn send_invitation(by: TestClient, name: Str) -> Reply {
+  by.post("/staff", json.object().put("name", name).finish())
+}
+
+fn send_join(code: Str, password: Str) -> Reply {
+  anonymous().post("/join", json.object().put("code", code).put("password", password).finish())
+}
+
+fn appoint(by: TestClient, id: Str, role: Str) -> Reply {
+  by.put("/staff/{id}/role", json.object().put("role", role).finish())
+}
+
+// Returns the new account's id.
+fn hire(name: Str, role: Str = "adjudicator") -> Text {
+  admin = log_in("admin")
+  invited = send_invitation(admin, name)
+  expect send_join(invited.text_at("code"), password_of(name)).status() == 204
+  expect appoint(admin, invited.text_at("id"), role).status() == 204
+  invited.text_at("id")
+}
+
+fn hired(name: Str, role: Str = "adjudicator") -> TestClient {
+  _ = hire(name, role)
+  log_in(name)
+}
+
+fn send_person(by: TestClient, name: Str) -> Reply {
+  by.post("/people", json.object().put("reference", name).put("name", name).finish())
+}
+
+test "an invitation works once, and gives no role" {
+  with_server(() => {
+    sue = hired("sue", "supervisor")
+    invited = send_invitation(sue, "ann")
+    expect send_join("a guess", password_of("ann")).status() == 403
+    expect send_join(invited.text_at("code"), password_of("ann")).status() == 204
+    expect send_join(invited.text_at("code"), "some other password").status() == 403
+    expect send_invitation(sue, "ann").status() == 409
+
+    ann = log_in("ann")
+    expect send_person(ann, "vera").status() == 403
+    expect appoint(sue, invited.text_at("id"), "adjudicator").status() == 204
+    expect send_person(ann, "vera").status() == 201
+
+    listed = sue.get("/staff")
+    expect listed.int_at("items.size") == 3
+    expect listed.contains(`"name":"ann","role":"adjudicator","has_joined":true`)
+  })
+}
+
+test "revoking a role ends all of that adjudicator's sessions, and nobody else's" {
+  with_server(() => {
+    (sue, bo, id) = (hired("sue", "supervisor"), hired("bo"), hire("ann"))
+    sessions = [log_in("ann"), log_in("ann")]
+    expect sue.delete("/staff/{id}/role").status() == 204
+    expect sessions.all(ann => send_person(ann, "vera").status() == 401)
+    expect send_person(log_in("ann"), "vera").status() == 403
+    expect send_person(bo, "vera").status() == 201
+
+    // Giving the role back doesn't bring the sessions back.
+    expect appoint(sue, id, "adjudicator").status() == 204
+    expect sessions.all(ann => send_person(ann, "sam").status() == 401)
+  })
+}
+
+test "only someone of a higher role revokes a supervisor" {
+  with_server(() => {
+    (ann, sid, id) = (hired("ann"), hired("sid", "supervisor"), hire("sue", "supervisor"))
+    expect ann.delete("/staff/{id}/role").status() == 403
+    expect sid.delete("/staff/{id}/role").status() == 403
+    expect appoint(sid, id, "adjudicator").status() == 403
+
+    admin = log_in("admin")
+    expect appoint(admin, id, "administrator").status() == 400
+    expect appoint(admin, id, "unappointed").status() == 400
+    expect admin.delete("/staff/nobody/role").status() == 404
+    expect admin.delete("/staff/{id}/role").status() == 204
+  })
+}
+
+test "a session ends at logout, at a new password, and after twelve hours" {
+  with_server(() => {
+    (first, second, third) = (hired("ann"), log_in("ann"), log_in("ann"))
+    expect first.post("/logout", "").status() == 204
+    expect send_person(first, "vera").status() == 401
+
+    change = `{"old_password":"the password of ann","password":"a better password"}`
+    fourth = as_user("ann").with_login(second.post("/password", change))
+    expect send_person(third, "vera").status() == 401
+    expect send_person(fourth, "vera").status() == 201
+
+    move_clock(12h + 1m)
+    expect send_person(fourth, "sam").status() == 401
   })
 }

@@ -1,24 +1,99 @@
-// The accounts of those who work in the office.
+// The accounts of those who work in the office. A supervisor invites someone, who chooses their own
+// password, and then gives them a role.
 import json { Json }
-import server/http { Anyone, NoLimit, Request, Response }
+import server/account { Password }
+import server/auth
+import server/db { Page, Tx }
+import server/http { Anyone, NoLimit, Request, Response, SignedIn }
 import server/members
+import server/members_sql
+import server/password_reset
 import server/verbs { Verbs }
-import ./access { Role, accounts }
+import ./access { Role, Supervisor, accounts }
 
 pub fn add_routes(edit router: http.Router<Text>) {
-  router.with(members.slow, group => group.write("POST /login", log_in))
+  router.with(members.slow, group => {
+    group.write("POST /join", join)
+    group.write("POST /login", log_in)
+    group.write("POST /password", change_password)
+  })
+
+  router.write("POST /logout", log_out)
+  router.read("GET /staff", list_staff)
+
+  // A code is never stored, so a retry can't be sent the same one. It gets a new one.
+  router.change("POST /staff", invite, key: :ignored)
+  router.change("PUT /staff/:id/role", appoint)
+  router.change("DELETE /staff/:id/role", revoke)
 }
 
-data Account is Json { id: Text, name: Text, role: Role }
+data Account is Json { id: Text, name: Text, role: Role, has_joined: Bool }
 
 fn account_of(member: members.Member) -> Account {
   role = Role.all.first_where(each => each.rank == member.role) else panic("an unknown rank")
-  Account { id: member.id, name: member.name, role }
+  Account { id: member.id, name: member.name, role, has_joined: not member.invited }
 }
 
-// The library slows down a guesser, so the route has no limit of its own.
-fn log_in(_: Anyone<NoLimit>, request: Request) -> Response {
-  members.log_in(request, members.login_in(request, "name"), accounts, (_, member) => {
-    http.json(200, json.encode(account_of(member)))
+fn account_response(status: u16, member: members.Member) -> Response {
+  http.json(status, json.encode(account_of(member)))
+}
+
+// ## One's own account
+// The library limits guesses at a code or a password, so these routes have no limit of their own.
+
+data Joining is Json { code: Text, password: Password }
+
+fn join(_: Anyone<NoLimit>, request: Request, given: Joining) -> Response {
+  password_reset.finish(request, given.code, given.password, accounts, (_, _) => http.empty(204))
+}
+
+data Credentials is Json { name: Text, password: Password }
+
+fn log_in(_: Anyone<NoLimit>, request: Request, given: Credentials) -> Response {
+  login = members.Login(given.name, given.password)
+  members.log_in(request, login, accounts, (_, member) => account_response(200, member))
+}
+
+data NewPassword is Json { old_password: Password, password: Password }
+
+fn change_password(me: SignedIn<Text>, request: Request, given: NewPassword) -> Response {
+  members.new_password(request, me, given.old_password, given.password, accounts, (_, member) => {
+    account_response(200, member)
   })
+}
+
+fn log_out(me: SignedIn<Text>, request: Request) -> Response {
+  members.log_out(request, me, accounts)
+}
+
+// ## Supervising
+// `as_staff` only covers accounts whose role is below the caller's.
+
+data Paging is http.Query { after: Text = "" }
+
+fn list_staff(_: Supervisor, paging: Paging) -> Page<Account> {
+  page = members_sql.list(paging.after, limit: 100)
+  Page { items: page.items.map(account_of), next: page.next }
+}
+
+data Invitation is Json { name: Text }
+
+fn invite(me: Supervisor, edit tx: Tx, given: Invitation) -> Response {
+  code = auth.new_token()
+  member = password_reset.invite_by_hand(edit tx, given.name, code, members.as_staff(me), accounts)
+  account_response(201, member).with_token("code", code)
+}
+
+type AppointedRole = Role
+  where it is :adjudicator | :supervisor, "must be adjudicator or supervisor"
+
+data Appointment is Json { role: AppointedRole }
+
+fn appoint(me: Supervisor, edit tx: Tx, id: Str, given: Appointment) {
+  members.set_role(edit tx, id, given.role.rank, members.as_staff(me), accounts)
+}
+
+fn revoke(me: Supervisor, edit tx: Tx, id: Str) {
+  members.set_role(edit tx, id, Role.unappointed.rank, members.as_staff(me), accounts)
+  members.end_sessions(edit tx, id, members.as_staff(me), accounts)
 }
