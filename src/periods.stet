@@ -1,0 +1,93 @@
+// Periods of days. A list of them stands for the days that any of them covers.
+import json { Json }
+import time { Date, DayNumber }
+
+// It includes both of its ends.
+pub data Period { first: DayNumber, last: DayNumber } where first <= last
+
+// A period with no end runs to 9999-12-31, the last date there is.
+const last_day: DayNumber = 2_932_896
+
+pub data PeriodAsDates is Json { from: Date, through: Date? = none }
+
+pub Period is StandIn {
+  rejection = "can't end before it begins"
+
+  fn stand_in(self) -> PeriodAsDates {
+    through = if @last == last_day { none } else { some(Date.from_day_number(@last)) }
+    PeriodAsDates { from: Date.from_day_number(@first), through }
+  }
+
+  fn from_stand_in(take dates: PeriodAsDates) -> Period? {
+    first = dates.from.day_number()
+    last = dates.through.map(date => date.day_number()) else last_day
+    if first <= last { Period { first, last } } else { none }
+  }
+}
+
+pub Period is Json
+
+pub spec fn covers(periods: [Period], day: Int) -> Bool {
+  any period in periods { period.first <= day <= period.last }
+}
+
+pub fn has_day(periods: [Period], day: Int) -> Bool {
+  claim result == covers(periods, day)
+
+  periods.any(period => period.first <= day <= period.last)
+}
+
+// Whether each period begins after the one before it has ended.
+pub fn are_in_order(periods: [Period]) -> Bool {
+  every i in 1..periods.size { periods[i - 1].last < periods[i].first }
+}
+
+// Returns the days of `periods` that aren't in `cuts`. If `periods` are in order, so is the result.
+pub fn without(periods: [Period], cuts: [Period]) -> List<Period> {
+  claim every day: Int {
+    covers(result, day) == (covers(periods, day) and not covers(cuts, day))
+  }
+
+  var left = copy periods
+  for at, cut in cuts {
+    invariant every day: Int {
+      covers(left, day) == (covers(periods, day) and not covers(cuts[..at], day))
+    }
+
+    left = without_one(left, cut)
+  }
+
+  left
+}
+
+fn without_one(periods: [Period], cut: Period) -> List<Period> {
+  claim every day: Int {
+    covers(result, day) == (covers(periods, day) and not (cut.first <= day <= cut.last))
+  }
+
+  var left = List<Period>()
+  for at, period in periods {
+    invariant every day: Int {
+      covers(left, day) == (covers(periods[..at], day) and not (cut.first <= day <= cut.last))
+    }
+
+    if period.first < cut.first {
+      left.push(Period { first: period.first, last: min(period.last, cut.first - 1) })
+    }
+
+    if period.last > cut.last {
+      left.push(Period { first: max(period.first, cut.last + 1), last: period.last })
+    }
+  }
+
+  left
+}
+
+// Returns the days that are in both. If `periods` are in order, so is the result.
+pub fn overlap(periods: [Period], others: [Period]) -> List<Period> {
+  claim every day: Int {
+    covers(result, day) == (covers(periods, day) and covers(others, day))
+  }
+
+  without(periods, without(periods, others))
+}
