@@ -6,4 +6,4 @@ limits src/main.stet
   may connect to $DATABASE_URL
   only src/access may use server/tables
   only src/staff may use http.SignedIn.admit, http.Anyone.admit
-  nobody may use db.unchecked
+  only src/case_store may use db.unchecked  // for the key of a veteran's group of rows

@@ -46,3 +46,8 @@ pub People is row_ids.Table {
 }
 
 pub fn people(_: Adjudicator) -> sql.Writable<People, sql.Everyone> { People.rows() }
+
+pub type Claims {}
+Claims is tables.Shared { name = "claim" }
+
+pub fn claims(_: Adjudicator) -> sql.Rows<Claims> { Claims.rows().read_only() }

@@ -1,5 +1,6 @@
 // The tables.
 import server/db
+import server/db_group
 import server/idempotency_sql
 import server/jobs_sql
 import server/members_sql
@@ -26,5 +27,25 @@ pub Migrations is db.Schema {
     ),
     jobs_sql.create_calls_table,
     members_sql.create_reset_table,
+    db_group.create_table,
+    db.step(
+      "create_claim",
+      """
+        create table claim (
+          id bigserial primary key,
+          veteran_id bigint not null references person,
+          claimant_id bigint not null references person,
+          kind text not null check (kind in ('five_point', 'disability', 'derived')),
+          relationship text check (relationship in ('spouse', 'parent')),
+          documents jsonb not null,
+          made_by text not null references st_member,
+          made_at timestamptz not null,
+          status text not null check (status in ('pending', 'granted', 'denied', 'suspended')),
+          constraint derived_from_another check ((kind = 'derived') = (claimant_id <> veteran_id)),
+          constraint derived_by_relationship check ((kind = 'derived') = (relationship is not null)),
+          unique (veteran_id, id));
+        create index claim_by_claimant on claim (claimant_id)
+        """,
+    ),
   ]
 }

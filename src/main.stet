@@ -12,6 +12,7 @@ import server/members
 import server/session
 import server/session_sql
 import ./access { Role }
+import ./claims
 import ./database
 import ./people
 import ./staff
@@ -19,6 +20,7 @@ import ./staff
 fn add_routes(edit router: http.Router<Text>) {
   staff.add_routes(edit router)
   people.add_routes(edit router)
+  claims.add_routes(edit router)
   router.health("/healthz", () => true)
 }
 

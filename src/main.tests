@@ -139,3 +139,69 @@ test "a session ends at logout, at a new password, and after twelve hours" {
     expect send_person(fourth, "sam").status() == 401
   })
 }
+
+// ## Entering claims
+
+fn register(by: TestClient, name: Str) -> Int { send_person(by, name).int_at("id") }
+
+// One document, which covers 2020 onward.
+const documents: Str = `[{"title":"DD-214","location":"box 7","covers":{"from":"2020-01-01"}}]`
+
+fn send_claim(by: TestClient, fields: Str) -> Reply {
+  by.post("/claims", "\{{fields},\"documents\":{documents}}")
+}
+
+fn own(kind: Str, veteran: Int) -> Text { "\"kind\":\"{kind}\",\"claimant_id\":{veteran}" }
+
+fn derived(relationship: Str, claimant: Int, veteran: Int) -> Text {
+  "{own("derived", claimant)},\"veteran_id\":{veteran},\"relationship\":\"{relationship}\""
+}
+
+test "a claim is entered with its documents, and says who entered it" {
+  with_server(() => {
+    ann = hired("ann")
+    (vera, sam) = (register(ann, "vera"), register(ann, "sam"))
+    entered = send_claim(ann, derived("spouse", sam, vera))
+    expect entered.status() == 201 and entered.text_at("status") == "pending"
+    expect entered.int_at("claimant_id") == sam and entered.int_at("veteran_id") == vera
+    expect entered.text_at("relationship") == "spouse" and entered.json_at("documents") == documents
+    expect entered.text_at("history.0.by_name") == "ann"
+    expect entered.text_at("history.0.at").starts_with("2027-03-01T09:00")
+
+    expect ann.get("/claims/{entered.int_at("id")}").body == entered.body
+    expect ann.get("/claims/99").status() == 404
+    expect send_claim(ann, own("five_point", vera)).int_at("veteran_id") == vera
+  })
+}
+
+test "a claim that makes no sense is refused" {
+  with_server(() => {
+    ann = hired("ann")
+    (vera, sam) = (register(ann, "vera"), register(ann, "sam"))
+    for fields in [
+      own("five_point", 99),
+      own("derived", sam),
+      derived("spouse", sam, 99),
+      derived("spouse", vera, vera),
+      derived("cousin", sam, vera),
+      derived("spouse", sam, vera).replace("derived", "disability"),
+    ] {
+      expect send_claim(ann, fields).status() == 400
+    }
+
+    expect ann.post("/claims", `{"kind":"disability","claimant_id":1,"documents":[]}`).status()
+      == 400
+    expect test_db.rows("select id from claim").is_empty()
+  })
+}
+
+test "a retry doesn't enter a claim twice, even if a reply is lost" {
+  with_server(() => {
+    ann = hired("ann")
+    fields = own("five_point", register(ann, "vera"))
+    retrying = ann.with_header("idempotency-key", "k")
+    _ = simulate(only: [:lost_reply], () => send_claim(retrying, fields))
+    expect send_claim(retrying, fields).status() == 201
+    expect test_db.rows("select id from claim").size == 1
+  })
+}

@@ -29,3 +29,7 @@ fn add_person(me: Adjudicator, edit tx: Tx, new: NewPerson) -> Created<Person> {
     """)
   Created(added else fail error.conflict("someone has that reference", code: "reference_taken"))
 }
+
+pub fn exists(me: Adjudicator, edit tx: Tx, id: Int) -> Bool {
+  tx.find<Person>(access.people(me), id) is not none
+}

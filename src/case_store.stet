@@ -1,0 +1,52 @@
+// Keeps case files in the database. Every write to a claim goes through `change`.
+import error
+import sql { Row }
+import server/db { Tx }
+import server/db_group
+import ./access { Adjudicator }
+import ./case_file { CaseFile, Claim, Command, Refusal, Stamp }
+
+fn tables_of(edit file: CaseFile, edit tables: db_group.Tables) {
+  tables.rows("claim (veteran_id, id)", edit file.claims)
+}
+
+pub fn new_claim_id(edit tx: Tx) -> Int { db_group.next_id(edit tx, "claim (id)") }
+
+// Runs the command on the veteran's file in the caller's name, and returns the file as it's now
+// stored. Changes to one file take turns.
+pub fn change(me: Adjudicator, edit tx: Tx, veteran_id: Int, command: Command) -> CaseFile {
+  // Wait for our turn before reading the clock, or a suspension could be dated before its grant.
+  _ = tx.one<Int>("select id from {access.people(me)} where id = {veteran_id} for no key update")
+  stamp = Stamp { made_by: me.caller.id, made_at: Clock.now() }
+
+  key = db_group.key(["{veteran_id}"])
+  (_, saved) = db_group.update(
+    edit tx,
+    key,
+    CaseFile {},
+    tables_of,
+    _ => true,
+    file => {
+      file.apply(command, stamp) catch refusal { fail error_for(refusal) }
+    },
+  )
+
+  saved
+}
+
+table error_for(refusal: Refusal) -> error.Error {
+  :file_full => error.conflict("the veteran's file can hold no more claims", code: "file_full")
+}
+
+// Fails with 404 if there's no such claim.
+pub fn veteran_of(me: Adjudicator, edit tx: Tx, id: Int) -> Int {
+  error.found(tx.one<Int>("select veteran_id from {access.claims(me)} where id = {id}"))
+}
+
+data ClaimRow is Row { id: Int, value: Claim }
+
+// Returns a file that has only these claims, to read.
+pub fn read(me: Adjudicator, edit tx: Tx, ids: [Int]) -> CaseFile {
+  claims = tx.all<ClaimRow>("select * from {access.claims(me)} where id = any({ids})")
+  CaseFile { claims: Map.of(claims, row => (row.id, row.value)) }
+}

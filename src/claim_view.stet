@@ -1,0 +1,58 @@
+// A claim and its history, as a client is shown them.
+import json { Json }
+import server/db { Tx }
+import server/members_sql { MemberName }
+import server/row_ids
+import ./case_file { CaseFile, Document, Kind, Relationship, Stamp, Status }
+
+pub data ClaimView is Json {
+  id: Int,
+  kind: Kind,
+  claimant_id: Int,
+  veteran_id: Int,
+  relationship: Relationship?,
+  status: Status,
+  documents: List<Document>,
+  history: List<Entry>,
+}
+
+// Claims are never deleted, so a repeated request may be shown this text again.
+pub ClaimView is row_ids.Searchable {
+  skip documents
+  skip history
+}
+
+pub type Event = entered
+
+pub data Entry { event: Event, by: Text, by_name: Text, at: Moment }
+
+// `file` has to have the claim.
+pub fn of(edit tx: Tx, file: CaseFile, veteran_id: Int, id: Int) -> ClaimView {
+  filed = file.claims[id]
+  var history = history_of(file, id)
+  add_names(edit tx, edit history)
+  ClaimView {
+    id,
+    kind: filed.application.kind,
+    claimant_id: filed.application.claimant_id,
+    veteran_id,
+    relationship: filed.application.relationship,
+    status: filed.status,
+    documents: filed.application.documents.value,
+    history,
+  }
+}
+
+fn entry(event: Event, stamp: Stamp) -> Entry {
+  Entry { event, by: stamp.made_by, by_name: "", at: stamp.made_at }
+}
+
+// Oldest first.
+fn history_of(file: CaseFile, id: Int) -> List<Entry> { [entry(:entered, file.claims[id].entered)] }
+
+fn add_names(edit tx: Tx, edit history: List<Entry>) {
+  ids = history.map(each => copy each.by)
+  found = tx.all<MemberName>("select * from {members_sql.member_names()} where id = any({ids})")
+  names = Map.of(found, member => (member.id, member.name))
+  for edit each in history { each.by_name = names[each.by] }
+}

@@ -1,0 +1,66 @@
+// The routes that enter and show a claim.
+import error
+import json { AsText, Json }
+import server/db { Tx }
+import server/http { Created }
+import server/verbs { Verbs }
+import ./access { Adjudicator }
+import ./case_file { Application, Document, Kind, Relationship }
+import ./case_store
+import ./claim_view { ClaimView }
+import ./people
+
+pub fn add_routes(edit router: http.Router<Text>) {
+  router.change("POST /claims", enter_claim)
+  router.query("GET /claims/:id", show_claim)
+}
+
+type Documents = List<Document> where 1 <= it.size <= 20
+
+// Only a derived claim has a `veteran_id` and a `relationship`.
+data NewClaim is Json {
+  kind: Kind,
+  claimant_id: Int,
+  veteran_id: Int? = none,
+  relationship: Relationship? = none,
+  documents: Documents,
+}
+
+// Returns the veteran whose file the claim belongs in.
+fn NewClaim.veteran(self) -> Int {
+  if @kind != :derived {
+    error.check(
+      @veteran_id is none and @relationship is none,
+      "only a derived claim has a veteran_id or a relationship",
+    )
+    return @claimant_id
+  }
+
+  _ = error.check_field("relationship", @relationship, "is needed for a derived claim")
+  veteran_id = error.check_field("veteran_id", @veteran_id, "is needed for a derived claim")
+  error.check(veteran_id != @claimant_id, "nobody derives preference from themselves")
+  veteran_id
+}
+
+fn enter_claim(me: Adjudicator, edit tx: Tx, new: NewClaim) -> Created<ClaimView> {
+  veteran_id = new.veteran()
+  error.check(people.exists(me, edit tx, new.claimant_id), "the claimant isn't registered")
+  error.check(people.exists(me, edit tx, veteran_id), "the veteran isn't registered")
+
+  id = case_store.new_claim_id(edit tx)
+  application = Application {
+    claimant_id: new.claimant_id,
+    kind: new.kind,
+    relationship: new.relationship,
+    documents: AsText(new.documents),
+  }
+
+  file = case_store.change(me, edit tx, veteran_id, :enter(id, application))
+  Created(claim_view.of(edit tx, file, veteran_id, id))
+}
+
+fn show_claim(me: Adjudicator, edit tx: Tx, id: Int) -> ClaimView {
+  veteran_id = case_store.veteran_of(me, edit tx, id)
+  file = case_store.read(me, edit tx, [id])
+  claim_view.of(edit tx, file, veteran_id, id)
+}
