@@ -51,3 +51,8 @@ pub type Claims {}
 Claims is tables.Shared { name = "claim" }
 
 pub fn claims(_: Adjudicator) -> sql.Rows<Claims> { Claims.rows().read_only() }
+
+pub type Decisions {}
+Decisions is tables.Shared { name = "decision" }
+
+pub fn decisions(_: Adjudicator) -> sql.Rows<Decisions> { Decisions.rows().read_only() }

@@ -4,6 +4,7 @@ import server/db { Tx }
 import server/members_sql { MemberName }
 import server/row_ids
 import ./case_file { CaseFile, Document, Kind, Relationship, Stamp, Status }
+import ./periods { Period }
 
 pub data ClaimView is Json {
   id: Int,
@@ -22,9 +23,16 @@ pub ClaimView is row_ids.Searchable {
   skip history
 }
 
-pub type Event = entered
+pub type Event = entered | granted | denied
 
-pub data Entry { event: Event, by: Text, by_name: Text, at: Moment }
+pub data Entry {
+  event: Event,
+  by: Text,
+  by_name: Text,
+  at: Moment,
+  periods: List<Period>? = none,
+  reasons: Text? = none,
+}
 
 // `file` has to have the claim.
 pub fn of(edit tx: Tx, file: CaseFile, veteran_id: Int, id: Int) -> ClaimView {
@@ -48,7 +56,23 @@ fn entry(event: Event, stamp: Stamp) -> Entry {
 }
 
 // Oldest first.
-fn history_of(file: CaseFile, id: Int) -> List<Entry> { [entry(:entered, file.claims[id].entered)] }
+fn history_of(file: CaseFile, id: Int) -> List<Entry> {
+  var history: List<Entry> = [entry(:entered, file.claims[id].entered)]
+  decision = file.decisions.get(id) else return history
+  history.push(
+    if decision.is_grant() {
+      Entry {
+        ..entry(:granted, decision.made),
+        periods: decision.periods.value,
+        reasons: decision.reasons,
+      }
+    } else {
+      Entry { ..entry(:denied, decision.made), reasons: decision.reasons }
+    }
+  )
+
+  history
+}
 
 fn add_names(edit tx: Tx, edit history: List<Entry>) {
   ids = history.map(each => copy each.by)

@@ -1,11 +1,11 @@
-// The routes that enter and show a claim.
+// The routes that enter, show and decide a claim.
 import error
 import json { AsText, Json }
 import server/db { Tx }
 import server/http { Created }
 import server/verbs { Verbs }
 import ./access { Adjudicator }
-import ./case_file { Application, Document, Kind, Relationship }
+import ./case_file { Application, Command, Document, Granted, Kind, Reasons, Relationship }
 import ./case_store
 import ./claim_view { ClaimView }
 import ./people
@@ -13,6 +13,8 @@ import ./people
 pub fn add_routes(edit router: http.Router<Text>) {
   router.change("POST /claims", enter_claim)
   router.query("GET /claims/:id", show_claim)
+  router.change("POST /claims/:id/grant", grant)
+  router.change("POST /claims/:id/deny", deny)
 }
 
 type Documents = List<Document> where 1 <= it.size <= 20
@@ -62,5 +64,23 @@ fn enter_claim(me: Adjudicator, edit tx: Tx, new: NewClaim) -> Created<ClaimView
 fn show_claim(me: Adjudicator, edit tx: Tx, id: Int) -> ClaimView {
   veteran_id = case_store.veteran_of(me, edit tx, id)
   file = case_store.read(me, edit tx, [id])
+  claim_view.of(edit tx, file, veteran_id, id)
+}
+
+data Grant is Json { periods: Granted, reasons: Reasons }
+
+fn grant(me: Adjudicator, edit tx: Tx, id: Int, given: Grant) -> ClaimView {
+  run_on_claim(me, edit tx, id, :grant(id, given.periods, given.reasons))
+}
+
+data Denial is Json { reasons: Reasons }
+
+fn deny(me: Adjudicator, edit tx: Tx, id: Int, given: Denial) -> ClaimView {
+  run_on_claim(me, edit tx, id, :deny(id, given.reasons))
+}
+
+fn run_on_claim(me: Adjudicator, edit tx: Tx, id: Int, command: Command) -> ClaimView {
+  veteran_id = case_store.veteran_of(me, edit tx, id)
+  file = case_store.change(me, edit tx, veteran_id, command)
   claim_view.of(edit tx, file, veteran_id, id)
 }

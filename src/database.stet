@@ -47,5 +47,19 @@ pub Migrations is db.Schema {
         create index claim_by_claimant on claim (claimant_id)
         """,
     ),
+    db.step(
+      "create_decision",
+      """
+        create table decision (
+          claim_id bigint primary key,
+          veteran_id bigint not null,
+          periods jsonb not null,
+          reasons text not null,
+          made_by text not null references st_member,
+          made_at timestamptz not null,
+          foreign key (veteran_id, claim_id) references claim (veteran_id, id));
+        create index decision_by_veteran on decision (veteran_id, claim_id)
+        """,
+    ),
   ]
 }

@@ -1,6 +1,7 @@
 // These tests run the real server beside an empty database, on a simulated network and clock. The
 // clock starts on 2027-03-01.
 import json
+import tasks
 import server/db { Schema }
 import server/scenarios { Reply, TestClient, anonymous, as_user, move_clock }
 import server/test_db
@@ -203,5 +204,99 @@ test "a retry doesn't enter a claim twice, even if a reply is lost" {
     _ = simulate(only: [:lost_reply], () => send_claim(retrying, fields))
     expect send_claim(retrying, fields).status() == 201
     expect test_db.rows("select id from claim").size == 1
+  })
+}
+
+// ## Deciding claims
+
+// Ann enters the claims, and Bo and Cy may decide them. Vera is a veteran, and Sam her spouse.
+data Office { ann: TestClient, bo: TestClient, cy: TestClient, vera: Int, sam: Int }
+
+fn open_office() -> Office {
+  ann = hired("ann")
+  (vera, sam) = (register(ann, "vera"), register(ann, "sam"))
+  Office { ann, bo: hired("bo"), cy: hired("cy"), vera, sam }
+}
+
+fn enter(by: TestClient, fields: Str) -> Int { send_claim(by, fields).int_at("id") }
+
+fn onward(from: Str) -> Text { json.object().put("from", from).finish() }
+
+fn between(from: Str, through: Str) -> Text {
+  json.object().put("from", from).put("through", through).finish()
+}
+
+fn grant(by: TestClient, id: Int, periods: Str = `{"from":"2020-01-01"}`) -> Reply {
+  by.post("/claims/{id}/grant", "\{\"periods\":[{periods}],\"reasons\":\"it qualifies\"}")
+}
+
+fn deny(by: TestClient, id: Int) -> Reply {
+  by.post("/claims/{id}/deny", `{"reasons":"too little service"}`)
+}
+
+fn is_refused(reply: Reply, status: u16, code: Str) -> Bool {
+  reply.status() == status and reply.text_at("code") == code
+}
+
+test "a grant or a denial records who made it, when and why, and is final" {
+  with_server(() => {
+    Office { ann, bo, cy, vera, .. } = open_office()
+    (first, second) = (enter(ann, own("five_point", vera)), enter(ann, own("disability", vera)))
+    move_clock(2h)
+    granted = grant(bo, first)
+    expect granted.text_at("status") == "granted" and granted.text_at("history.1.by_name") == "bo"
+    expect granted.text_at("history.1.at").starts_with("2027-03-01T11:00")
+    expect granted.json_at("history.1.periods") == `[{"from":"2020-01-01"}]`
+    expect granted.text_at("history.1.reasons") == "it qualifies"
+
+    denied = deny(cy, second)
+    expect denied.text_at("status") == "denied" and denied.text_at("history.1.event") == "denied"
+    expect denied.text_at("history.1.by_name") == "cy"
+    expect denied.text_at("history.1.reasons") == "too little service"
+
+    for id in [first, second] {
+      expect is_refused(grant(cy, id), 409, "already_decided")
+      expect is_refused(deny(bo, id), 409, "already_decided")
+    }
+
+    expect ann.get("/claims/{first}").body == granted.body
+    expect ann.get("/claims/{second}").body == denied.body
+    expect deny(bo, 99).status() == 404
+  })
+}
+
+test "nobody decides a claim that they entered, whatever their role or session" {
+  with_server(() => {
+    Office { vera, .. } = open_office()
+    for name in ["ann", "admin"] {
+      id = enter(log_in(name), own("five_point", vera))
+      expect is_refused(grant(log_in(name), id), 403, "own_entry")
+      expect is_refused(deny(log_in(name), id), 403, "own_entry")
+    }
+  })
+}
+
+test "a grant needs reasons, and dates that the documents cover" {
+  with_server(() => {
+    Office { ann, bo, vera, .. } = open_office()
+    id = enter(ann, own("five_point", vera))
+    expect is_refused(grant(bo, id, onward("2019-12-31")), 409, "not_documented")
+    expect grant(bo, id, "").status() == 400
+    expect grant(bo, id, between("2021-01-02", "2021-01-01")).status() == 400
+    expect grant(bo, id, "{onward("2021-01-01")},{onward("2022-01-01")}").status() == 400
+    expect bo.post("/claims/{id}/deny", `{"reasons":" "}`).status() == 400
+    expect bo.get("/claims/{id}").text_at("status") == "pending"
+  })
+}
+
+test "when two adjudicators decide a claim at once, only one decision stands" {
+  with_server(() => {
+    Office { ann, bo, cy, vera, .. } = open_office()
+    id = enter(ann, own("five_point", vera))
+    statuses =
+      tasks.map_index(2, i => if i == 0 { grant(bo, id).status() } else { deny(cy, id).status() })
+    expect statuses.sorted() == [200, 409]
+    expect ann.get("/claims/{id}").text_at("status")
+      == if statuses[0] == 200 { "granted" } else { "denied" }
   })
 }
