@@ -56,3 +56,8 @@ pub type Decisions {}
 Decisions is tables.Shared { name = "decision" }
 
 pub fn decisions(_: Adjudicator) -> sql.Rows<Decisions> { Decisions.rows().read_only() }
+
+pub type Suspensions {}
+Suspensions is tables.Shared { name = "suspension" }
+
+pub fn suspensions(_: Adjudicator) -> sql.Rows<Suspensions> { Suspensions.rows().read_only() }

@@ -1,8 +1,9 @@
 // The rules of adjudication, on plain values. A case file has a veteran's own claims and those that
 // derive from them, which is everything that a decision on any one of them depends on.
 import json { AsText, Json }
+import maps
 import sql { Row }
-import ./periods { Period }
+import ./periods { Period, covers }
 
 pub type Kind = five_point | disability | derived
 pub Kind is Json, Row
@@ -39,8 +40,124 @@ pub data Decision is Row { periods: AsText<List<Period>>, reasons: Reasons, made
 
 pub fn Decision.is_grant(self) -> Bool { not @periods.value.is_empty() }
 
-// Both maps are by the claim's id, so a claim has at most one decision.
-pub data CaseFile { claims: Map<Int, Claim> = Map(), decisions: Map<Int, Decision> = Map() }
+// Takes some days out of a claim's grant, for good. `caused_by` is the veteran's claim whose grant
+// brought it about.
+pub data Suspension is Row {
+  claim_id: Int,
+  periods: AsText<List<Period>>,
+  reasons: Reasons,
+  caused_by: Int?,
+  made: Stamp,
+}
+
+pub data CaseFile {
+  claims: Map<Int, Claim> = Map(),
+  decisions: Map<Int, Decision> = Map(),  // by the claim's id, so a claim has at most one
+  suspensions: Map<Int, Suspension> = Map(),
+}
+
+// ## Terms for the claims
+
+// A claim is in force on a day that was granted and hasn't been suspended.
+pub spec fn is_in_force(file: CaseFile, id: Int, day: Int) -> Bool {
+  file.decisions.get(id) is some(decision)
+    and covers(decision.periods.value, day)
+    and not is_suspended(file, id, day)
+}
+
+spec fn is_suspended(file: CaseFile, id: Int, day: Int) -> Bool {
+  any _, suspension in file.suspensions {
+    suspension.claim_id == id and covers(suspension.periods.value, day)
+  }
+}
+
+spec fn is_derived(file: CaseFile, id: Int) -> Bool {
+  file.claims.get(id) is some(filed) and filed.application.kind == :derived
+}
+
+spec fn is_own(file: CaseFile, id: Int) -> Bool {
+  file.claims.get(id) is some(filed) and filed.application.kind != :derived
+}
+
+// What the database's foreign keys ensure.
+spec fn is_linked(file: CaseFile) -> Bool {
+  (every id, _ in file.decisions { file.claims.has(id) })
+    and (every _, suspension in file.suspensions { file.decisions.has(suspension.claim_id) })
+}
+
+// There's no day on which both the veteran and a spouse or parent hold preference.
+spec fn is_exclusive(file: CaseFile) -> Bool {
+  every own: Int, other: Int, day: Int {
+    if is_own(file, own) and is_derived(file, other) {
+      not (is_in_force(file, own, day) and is_in_force(file, other, day))
+    }
+  }
+}
+
+spec fn may_grant(file: CaseFile, id: Int, granted: [Period], stamp: Stamp) -> Bool {
+  file.claims.get(id) is some(filed)
+    and filed.entered.made_by != stamp.made_by
+    and not file.decisions.has(id)
+    and is_documented(filed.application.documents.value, granted)
+    and not (is_derived(file, id) and veteran_holds_some(file, granted))
+}
+
+spec fn is_documented(documents: [Document], granted: [Period]) -> Bool {
+  every day: Int {
+    if covers(granted, day) {
+      any document in documents { document.covers.first <= day <= document.covers.last }
+    }
+  }
+}
+
+spec fn veteran_holds_some(file: CaseFile, wanted: [Period]) -> Bool {
+  any own: Int, day: Int {
+    is_own(file, own) and is_in_force(file, own, day) and covers(wanted, day)
+  }
+}
+
+// ## Reading a file
+
+fn documents_cover(documents: [Document], granted: [Period]) -> Bool {
+  claim result == is_documented(documents, granted)
+
+  undocumented = periods.without(granted, documents.map(document => document.covers))
+  prove if undocumented.first() is some(period) { covers(undocumented, period.first) }
+  undocumented.is_empty()
+}
+
+pub fn CaseFile.days_in_force(self, id: Int) -> List<Period> {
+  claim every day: Int { covers(result, day) == is_in_force(self, id, day) }
+
+  decision = @decisions.get(id) else return []
+  var left = copy decision.periods.value
+  for _, suspension in @suspensions {
+    invariant every day: Int {
+      covers(left, day)
+        == (covers(decision.periods.value, day) and every key, done in @suspensions {
+          _rest.has(key) or done.claim_id != id or not covers(done.periods.value, day)
+        })
+    }
+
+    if suspension.claim_id == id { left = periods.without(left, suspension.periods.value) }
+  }
+
+  left
+}
+
+fn CaseFile.veteran_holds_any(self, wanted: [Period]) -> Bool {
+  claim result == veteran_holds_some(self, wanted)
+
+  for id, filed in @claims {
+    if filed.application.kind != :derived and periods.meet(wanted, @days_in_force(id)) {
+      return true
+    }
+  }
+
+  false
+}
+
+// ## Changing a file
 
 pub type Granted = List<Period>
   where 1 <= it.size <= 10 and periods.are_in_order(it),
@@ -51,7 +168,13 @@ pub type Command =
   | grant(id: Int, Granted, Reasons)
   | deny(id: Int, Reasons)
 
-pub type Refusal = file_full | no_such_claim | own_entry | already_decided | not_documented
+pub type Refusal =
+  | file_full
+  | no_such_claim
+  | own_entry
+  | already_decided
+  | not_documented
+  | veteran_holds_preference
 
 // Every change loads the whole file, so it can't grow without limit.
 const max_claims = 100
@@ -60,21 +183,44 @@ const max_claims = 100
 pub fn CaseFile.apply(edit self, command: Command, stamp: Stamp) {
   claim if fails { identical(self, old self) }
 
+  // **A spouse or parent never holds preference on a day when the veteran does.**
+  claim if is_linked(old self) and is_exclusive(old self) { is_linked(self) and is_exclusive(self) }
+
   // **History is never rewritten.** Only a claim's status ever changes.
   claim every id, before in old @claims {
     @claims.get(id) is some(after) and after == Claim { ..before, status: after.status }
   }
 
   claim every id, before in old @decisions { @decisions.get(id) == before }
+  claim every id, before in old @suspensions { @suspensions.get(id) == before }
 
   // **Whatever is new says who made it, and when.**
   claim every id, filed in @claims { (old @claims).has(id) or filed.entered == stamp }
   claim every id, decision in @decisions { (old @decisions).has(id) or decision.made == stamp }
+  claim every id, suspension in @suspensions {
+    (old @suspensions).has(id) or suspension.made == stamp
+  }
 
   // **Nobody decides a claim that they entered.**
   claim every id, decision in @decisions {
     (old @decisions).has(id)
       or (@claims.get(id) is some(filed) and filed.entered.made_by != decision.made.made_by)
+  }
+
+  // **A grant is refused only for cause.**
+  claim if command is :grant(id, granted, _) { succeeds == may_grant(old self, id, granted, stamp) }
+
+  // **A grant gives exactly its days,** and a veteran's takes just those from the derived claims.
+  claim if command is :grant(id, granted, _) and succeeds and is_linked(old self) {
+    every other: Int, day: Int {
+      is_in_force(self, other, day)
+        == if other == id {
+          covers(granted, day)
+        } else {
+          is_in_force(old self, other, day)
+            and not (is_own(old self, id) and is_derived(old self, other) and covers(granted, day))
+        }
+    }
   }
 
   match command {
@@ -92,11 +238,16 @@ fn CaseFile.enter(edit self, id: Int, application: Application, stamp: Stamp) {
 
 fn CaseFile.grant(edit self, id: Int, granted: Granted, reasons: Reasons, stamp: Stamp) {
   @check_may_decide(id, stamp)
-  documented = @claims[id].application.documents.value.map(document => document.covers)
-  if not periods.without(granted, documented).is_empty() { fail Refusal.not_documented }
+  if not documents_cover(@claims[id].application.documents.value, granted) {
+    fail Refusal.not_documented
+  }
+
+  kind = @claims[id].application.kind
+  if kind == :derived and @veteran_holds_any(granted) { fail Refusal.veteran_holds_preference }
 
   @decisions[id] = Decision { periods: AsText(granted), reasons, made: stamp }
   @claims[id].status = :granted
+  if kind != :derived { @suspend_derived(granted, id, stamp) }
 }
 
 fn CaseFile.deny(edit self, id: Int, reasons: Reasons, stamp: Stamp) {
@@ -109,4 +260,72 @@ fn CaseFile.check_may_decide(self, id: Int, stamp: Stamp) {
   filed = @claims.get(id) else fail Refusal.no_such_claim
   if filed.entered.made_by == stamp.made_by { fail Refusal.own_entry }
   if @decisions.has(id) { fail Refusal.already_decided }
+}
+
+fn CaseFile.suspend_derived(edit self, granted: [Period], caused_by: Int, stamp: Stamp) {
+  claim only_suspends(old self, self, stamp)
+  claim every other: Int, day: Int {
+    is_in_force(self, other, day)
+      == (is_in_force(old self, other, day)
+        and not (is_derived(old self, other) and covers(granted, day)))
+  }
+
+  ids = @claims.keys()
+  for at, id in ids {
+    invariant only_suspends(old self, self, stamp)
+    invariant every other: Int, day: Int {
+      is_in_force(self, other, day)
+        == (is_in_force(old self, other, day)
+          and not (ids[..at].has(other) and is_derived(old self, other) and covers(granted, day)))
+    }
+
+    if @claims[id].application.kind == :derived {
+      reasons = "The veteran was granted preference of their own for these dates."
+      @suspend_days(id, granted, reasons, caused_by, stamp)
+    }
+  }
+}
+
+// Suspends the claim for those of the `wanted` days on which it's in force, if there are any.
+fn CaseFile.suspend_days(
+  edit self,
+  id: Int,
+  wanted: [Period],
+  reasons: Reasons,
+  caused_by: Int?,
+  stamp: Stamp,
+) {
+  claim only_suspends(old self, self, stamp)
+  claim every other: Int, day: Int {
+    is_in_force(self, other, day)
+      == (is_in_force(old self, other, day) and not (other == id and covers(wanted, day)))
+  }
+
+  lost = periods.overlap(@days_in_force(id), wanted)
+  if lost.is_empty() { return }
+  prove covers(lost, lost[0].first)
+  maps.add(edit @suspensions, Suspension {
+    claim_id: id,
+    periods: AsText(lost),
+    reasons,
+    caused_by,
+    made: stamp,
+  })
+
+  @claims[id].status = :suspended
+}
+
+// Nothing differs but statuses, and new suspensions of decided claims that bear this stamp.
+spec fn only_suspends(before: CaseFile, after: CaseFile, stamp: Stamp) -> Bool {
+  identical(after.decisions, before.decisions)
+    and (every id, _ in after.claims { before.claims.has(id) })
+    and (every id, was in before.claims {
+      after.claims.get(id) is some(now)
+        and now.application == was.application
+        and now.entered == was.entered
+    })
+    and (every key, was in before.suspensions { after.suspensions.get(key) == was })
+    and (every key, added in after.suspensions {
+      before.suspensions.has(key) or (added.made == stamp and before.decisions.has(added.claim_id))
+    })
 }

@@ -4,11 +4,12 @@ import sql { Row }
 import server/db { Tx }
 import server/db_group
 import ./access { Adjudicator }
-import ./case_file { CaseFile, Claim, Command, Decision, Refusal, Stamp }
+import ./case_file { CaseFile, Claim, Command, Decision, Refusal, Stamp, Suspension }
 
 fn tables_of(edit file: CaseFile, edit tables: db_group.Tables) {
   tables.rows("claim (veteran_id, id)", edit file.claims)
   tables.rows("decision (veteran_id, claim_id)", edit file.decisions)
+  tables.rows("suspension (veteran_id, id)", edit file.suspensions)
 }
 
 pub fn new_claim_id(edit tx: Tx) -> Int { db_group.next_id(edit tx, "claim (id)") }
@@ -36,11 +37,12 @@ pub fn change(me: Adjudicator, edit tx: Tx, veteran_id: Int, command: Command) -
 }
 
 table error_for(refusal: Refusal) -> error.Error {
-  :file_full       => error.conflict("the veteran's file can hold no more claims", code: "file_full")
-  :no_such_claim   => error.not_found()
-  :own_entry       => error.forbidden("you entered this claim", code: "own_entry")
-  :already_decided => error.conflict("the claim has been decided", code: "already_decided")
-  :not_documented  => error.conflict("no document covers some of the dates", code: "not_documented")
+  :file_full                => error.conflict("the veteran's file can hold no more claims", code: "file_full")
+  :no_such_claim            => error.not_found()
+  :own_entry                => error.forbidden("you entered this claim", code: "own_entry")
+  :already_decided          => error.conflict("the claim has been decided", code: "already_decided")
+  :not_documented           => error.conflict("no document covers some of the dates", code: "not_documented")
+  :veteran_holds_preference => error.conflict("the veteran holds preference on some of the dates", code: "veteran_holds_preference")
 }
 
 // Fails with 404 if there's no such claim.
@@ -50,14 +52,19 @@ pub fn veteran_of(me: Adjudicator, edit tx: Tx, id: Int) -> Int {
 
 data ClaimRow is Row { id: Int, value: Claim }
 data DecisionRow is Row { claim_id: Int, value: Decision }
+data SuspensionRow is Row { id: Int, value: Suspension }
 
 // Returns a file that has only these claims, to read.
 pub fn read(me: Adjudicator, edit tx: Tx, ids: [Int]) -> CaseFile {
   claims = tx.all<ClaimRow>("select * from {access.claims(me)} where id = any({ids})")
   decisions =
     tx.all<DecisionRow>("select * from {access.decisions(me)} where claim_id = any({ids})")
+  suspensions = tx.all<SuspensionRow>(
+    "select * from {access.suspensions(me)} where claim_id = any({ids}) order by id"
+  )
   CaseFile {
     claims: Map.of(claims, row => (row.id, row.value)),
     decisions: Map.of(decisions, row => (row.claim_id, row.value)),
+    suspensions: Map.of(suspensions, row => (row.id, row.value)),
   }
 }

@@ -13,6 +13,7 @@ pub data ClaimView is Json {
   veteran_id: Int,
   relationship: Relationship?,
   status: Status,
+  in_force: List<Period>,
   documents: List<Document>,
   history: List<Entry>,
 }
@@ -23,7 +24,7 @@ pub ClaimView is row_ids.Searchable {
   skip history
 }
 
-pub type Event = entered | granted | denied
+pub type Event = entered | granted | denied | suspended
 
 pub data Entry {
   event: Event,
@@ -32,6 +33,7 @@ pub data Entry {
   at: Moment,
   periods: List<Period>? = none,
   reasons: Text? = none,
+  caused_by: Int? = none,
 }
 
 // `file` has to have the claim.
@@ -46,6 +48,7 @@ pub fn of(edit tx: Tx, file: CaseFile, veteran_id: Int, id: Int) -> ClaimView {
     veteran_id,
     relationship: filed.application.relationship,
     status: filed.status,
+    in_force: file.days_in_force(id),
     documents: filed.application.documents.value,
     history,
   }
@@ -70,6 +73,16 @@ fn history_of(file: CaseFile, id: Int) -> List<Entry> {
       Entry { ..entry(:denied, decision.made), reasons: decision.reasons }
     }
   )
+
+  for _, suspension in file.suspensions {
+    if suspension.claim_id != id { continue }
+    history.push(Entry {
+      ..entry(:suspended, suspension.made),
+      periods: suspension.periods.value,
+      reasons: suspension.reasons,
+      caused_by: suspension.caused_by,
+    })
+  }
 
   history
 }

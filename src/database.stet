@@ -61,5 +61,22 @@ pub Migrations is db.Schema {
         create index decision_by_veteran on decision (veteran_id, claim_id)
         """,
     ),
+    db.step(
+      "create_suspension",
+      """
+        create table suspension (
+          id bigserial primary key,
+          veteran_id bigint not null,
+          claim_id bigint not null references decision,
+          periods jsonb not null,
+          reasons text not null,
+          caused_by bigint references decision,
+          made_by text not null references st_member,
+          made_at timestamptz not null,
+          foreign key (veteran_id, claim_id) references claim (veteran_id, id));
+        create index suspension_by_veteran on suspension (veteran_id, id);
+        create index suspension_by_claim on suspension (claim_id, id)
+        """,
+    ),
   ]
 }

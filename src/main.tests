@@ -300,3 +300,70 @@ test "when two adjudicators decide a claim at once, only one decision stands" {
       == if statuses[0] == 200 { "granted" } else { "denied" }
   })
 }
+
+// ## Derived claims
+
+fn in_force(by: TestClient, id: Int) -> Text { by.get("/claims/{id}").json_at("in_force") }
+
+test "a derived claim is refused for any date on which the veteran holds preference" {
+  with_server(() => {
+    Office { ann, bo, vera, sam, .. } = open_office()
+    _ = grant(bo, enter(ann, own("five_point", vera)), between("2022-01-01", "2022-12-31"))
+    id = enter(ann, derived("spouse", sam, vera))
+    for dates in [onward("2020-01-01"), onward("2022-12-31"), between("2020-01-01", "2022-01-01")] {
+      expect is_refused(grant(bo, id, dates), 409, "veteran_holds_preference")
+    }
+
+    around = "{between("2020-01-01", "2021-12-31")},{onward("2023-01-01")}"
+    expect grant(bo, id, around).json_at("in_force") == "[{around}]"
+  })
+}
+
+test "a veteran's new grant suspends their derived claims for its dates, and no others" {
+  with_server(() => {
+    Office { ann, bo, cy, vera, sam } = open_office()
+    pat = register(ann, "pat")
+    spouse = enter(ann, derived("spouse", sam, vera))
+    parent = enter(cy, derived("parent", pat, vera))
+    earlier = enter(ann, derived("parent", pat, vera))
+    unrelated = enter(ann, derived("parent", pat, register(ann, "victor")))
+    pending = enter(ann, derived("spouse", sam, vera))
+    for id in [spouse, parent, unrelated] { _ = grant(bo, id) }
+    _ = grant(bo, earlier, between("2020-01-01", "2021-12-31"))
+    before = ann.get("/claims/{spouse}")
+
+    move_clock(2h)
+    (id, year) = (enter(ann, own("disability", vera)), between("2022-01-01", "2022-12-31"))
+    granted = grant(cy, id, year)
+    for suspended in [spouse, parent] {
+      shown = ann.get("/claims/{suspended}")
+      expect shown.text_at("status") == "suspended" and shown.int_at("history.size") == 3
+      expect shown.json_at("in_force")
+        == "[{between("2020-01-01", "2021-12-31")},{onward("2023-01-01")}]"
+      expect shown.json_at("history.2.periods") == "[{year}]"
+      expect shown.int_at("history.2.caused_by") == id
+        and shown.text_at("history.2.by_name") == "cy"
+      expect shown.text_at("history.2.at") == granted.text_at("history.1.at")
+    }
+
+    expect ann.get("/claims/{spouse}").json_at("history.1") == before.json_at("history.1")
+    for other in [earlier, unrelated] {
+      expect ann.get("/claims/{other}").text_at("status") == "granted"
+    }
+
+    expect ann.get("/claims/{pending}").text_at("status") == "pending"
+  })
+}
+
+test "when a veteran and a spouse are granted at once, only the veteran holds preference" {
+  with_server(() => {
+    Office { ann, bo, cy, vera, sam } = open_office()
+    ids = [enter(ann, own("five_point", vera)), enter(ann, derived("spouse", sam, vera))]
+    statuses =
+      simulate(only: [], () => tasks.map_index(2, i => grant([bo, cy][i], ids[i]).status()))
+    expect statuses[0] == 200
+    expect in_force(ann, ids[0]) == "[{onward("2020-01-01")}]" and in_force(ann, ids[1]) == "[]"
+    status = ann.get("/claims/{ids[1]}").text_at("status")
+    expect (statuses[1], status) is (200, "suspended") | (409, "pending")
+  })
+}

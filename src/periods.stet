@@ -91,3 +91,11 @@ pub fn overlap(periods: [Period], others: [Period]) -> List<Period> {
 
   without(periods, without(periods, others))
 }
+
+pub fn meet(periods: [Period], others: [Period]) -> Bool {
+  claim result == any day: Int { covers(periods, day) and covers(others, day) }
+
+  shared = overlap(periods, others)
+  prove if shared.first() is some(period) { covers(shared, period.first) }
+  not shared.is_empty()
+}
