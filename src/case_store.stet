@@ -68,3 +68,9 @@ pub fn read(me: Adjudicator, edit tx: Tx, ids: [Int]) -> CaseFile {
     suspensions: Map.of(suspensions, row => (row.id, row.value)),
   }
 }
+
+// Like `read`, for one person's claims, which may come from several veterans' files.
+pub fn read_claims_of(me: Adjudicator, edit tx: Tx, claimant_id: Int) -> CaseFile {
+  ids = tx.all<Int>("select id from {access.claims(me)} where claimant_id = {claimant_id}")
+  read(me, edit tx, ids)
+}

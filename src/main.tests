@@ -367,3 +367,59 @@ test "when a veteran and a spouse are granted at once, only the veteran holds pr
     expect (statuses[1], status) is (200, "suspended") | (409, "pending")
   })
 }
+
+// ## Points
+
+fn points_on(by: TestClient, person: Int, date: Str) -> Int {
+  by.get("/people/{person}/points?on={date}").int_at("points")
+}
+
+test "a person is found by id or by reference" {
+  with_server(() => {
+    Office { ann, sam, .. } = open_office()
+    expect ann.get("/people").int_at("items.size") == 2
+    expect ann.get("/people?reference=Sam").json_at("items") == "[{ann.get("/people/{sam}").body}]"
+    expect ann.get("/people/99").status() == 404 and ann.get("/people/99/points").status() == 404
+  })
+}
+
+test "points are the best that's in force on the date, and never add up" {
+  with_server(() => {
+    Office { ann, bo, vera, .. } = open_office()
+    _ = enter(ann, own("disability", vera))
+    _ = deny(bo, enter(ann, own("disability", vera)))
+    for _ in 0..2 {
+      _ = grant(bo, enter(ann, own("five_point", vera)), onward("2021-01-01"))
+    }
+
+    _ = grant(bo, enter(ann, own("disability", vera)), between("2024-02-29", "2024-12-31"))
+    for (date, expected) in [
+      ("0000-01-01", 0),
+      ("2020-12-31", 0),
+      ("2021-01-01", 5),
+      ("2024-02-28", 5),
+      ("2024-02-29", 10),
+      ("2024-12-31", 10),
+      ("2025-01-01", 5),
+      ("9999-12-31", 5),
+    ] {
+      expect points_on(ann, vera, date) == expected
+    }
+
+    expect ann.get("/people/{vera}/points").body == `{"person_id":1,"on":"2027-03-01","points":5}`
+    expect ann.get("/people/{vera}/points?on=2027-02-29").status() == 400
+  })
+}
+
+test "a spouse who is also a veteran keeps their own points when the derived ones are suspended" {
+  with_server(() => {
+    Office { ann, bo, vera, sam, .. } = open_office()
+    _ = grant(bo, enter(ann, own("five_point", sam)))
+    _ = grant(bo, enter(ann, derived("spouse", sam, vera)))
+    expect points_on(ann, sam, "2027-01-01") == 10 and points_on(ann, vera, "2027-01-01") == 0
+
+    _ = grant(bo, enter(ann, own("disability", vera)), onward("2027-01-01"))
+    expect points_on(ann, sam, "2026-12-31") == 10 and points_on(ann, vera, "2026-12-31") == 0
+    expect points_on(ann, sam, "2027-01-01") == 5 and points_on(ann, vera, "2027-01-01") == 10
+  })
+}

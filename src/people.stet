@@ -2,13 +2,22 @@
 import error
 import json { Json }
 import sql { Row }
-import server/db { Tx }
+import time { Date }
+import server/db { Page, Tx }
 import server/http { Created }
+import server/owned
 import server/row_ids { Id }
 import server/verbs { Verbs }
 import ./access { Adjudicator, People }
+import ./case_store
+import ./points
 
-pub fn add_routes(edit router: http.Router<Text>) { router.change("POST /people", add_person) }
+pub fn add_routes(edit router: http.Router<Text>) {
+  router.change("POST /people", add_person)
+  router.query("GET /people", find_people)
+  router.query("GET /people/:id", show_person)
+  router.query("GET /people/:id/points", show_points)
+}
 
 // The office's own number for a person. It has one spelling once it's in capitals, because a
 // veteran who was registered twice could hold a grant that their spouse's claim never met.
@@ -32,4 +41,35 @@ fn add_person(me: Adjudicator, edit tx: Tx, new: NewPerson) -> Created<Person> {
 
 pub fn exists(me: Adjudicator, edit tx: Tx, id: Int) -> Bool {
   tx.find<Person>(access.people(me), id) is not none
+}
+
+data PeopleSearch is http.Query { reference: Reference? = none }
+
+fn find_people(
+  me: Adjudicator,
+  edit tx: Tx,
+  search: PeopleSearch,
+  paging: owned.Wanted<100>,
+) -> Page<Person> {
+  var rows = access.people(me)
+  if search.reference is some(reference) {
+    rows = rows.where("reference = {reference.upper_ascii()}")
+  }
+
+  tx.page<Person>(rows, "id", paging.page())
+}
+
+fn show_person(me: Adjudicator, edit tx: Tx, id: Int) -> Person {
+  error.found(tx.find<Person>(access.people(me), id))
+}
+
+// `on` is today in UTC if it's left out.
+data PointsWanted is http.Query { on: Date? = none }
+data Points is Json { person_id: Int, on: Date, points: Int }
+
+fn show_points(me: Adjudicator, edit tx: Tx, id: Int, wanted: PointsWanted) -> Points {
+  if not exists(me, edit tx, id) { fail error.not_found() }
+  on = wanted.on else time.date(Clock.now())
+  file = case_store.read_claims_of(me, edit tx, id)
+  Points { person_id: id, on, points: points.held(file, id, on.day_number()) }
 }
