@@ -41,7 +41,7 @@ pub data Decision is Row { periods: AsText<List<Period>>, reasons: Reasons, made
 pub fn Decision.is_grant(self) -> Bool { not @periods.value.is_empty() }
 
 // Takes some days out of a claim's grant, for good. `caused_by` is the veteran's claim whose grant
-// brought it about.
+// brought it about, and is none if an adjudicator suspended it by hand.
 pub data Suspension is Row {
   claim_id: Int,
   periods: AsText<List<Period>>,
@@ -167,6 +167,7 @@ pub type Command =
   | enter(id: Int, Application)
   | grant(id: Int, Granted, Reasons)
   | deny(id: Int, Reasons)
+  | suspend(id: Int, Period, Reasons)
 
 pub type Refusal =
   | file_full
@@ -175,9 +176,13 @@ pub type Refusal =
   | already_decided
   | not_documented
   | veteran_holds_preference
+  | not_in_force
+  | too_many_suspensions
 
-// Every change loads the whole file, so it can't grow without limit.
+// Every change loads the whole file, so it can't grow without limit. A suspension that a grant
+// causes is never refused, and the number of claims bounds those.
 const max_claims = 100
+const max_suspensions_by_hand = 50  // of one claim
 
 // The one way that a file changes.
 pub fn CaseFile.apply(edit self, command: Command, stamp: Stamp) {
@@ -207,6 +212,10 @@ pub fn CaseFile.apply(edit self, command: Command, stamp: Stamp) {
       or (@claims.get(id) is some(filed) and filed.entered.made_by != decision.made.made_by)
   }
 
+  claim if command is :suspend(id, _, _) and succeeds {
+    @claims[id].entered.made_by != stamp.made_by
+  }
+
   // **A grant is refused only for cause.**
   claim if command is :grant(id, granted, _) { succeeds == may_grant(old self, id, granted, stamp) }
 
@@ -223,10 +232,25 @@ pub fn CaseFile.apply(edit self, command: Command, stamp: Stamp) {
     }
   }
 
+  // **A suspension takes exactly its days,** from that claim alone.
+  claim if command is :suspend(id, period, _) and succeeds {
+    every other: Int, day: Int {
+      is_in_force(self, other, day)
+        == (is_in_force(old self, other, day)
+          and not (other == id and period.first <= day <= period.last))
+    }
+  }
+
+  // **Entering or denying a claim gives and takes nothing.**
+  claim if command is :enter(_, _) | :deny(_, _) {
+    every id: Int, day: Int { is_in_force(self, id, day) == is_in_force(old self, id, day) }
+  }
+
   match command {
     :enter(id, application) => @enter(id, application, stamp)
     :grant(id, granted, reasons) => @grant(id, granted, reasons, stamp)
     :deny(id, reasons) => @deny(id, reasons, stamp)
+    :suspend(id, period, reasons) => @suspend(id, period, reasons, stamp)
   }
 }
 
@@ -256,10 +280,23 @@ fn CaseFile.deny(edit self, id: Int, reasons: Reasons, stamp: Stamp) {
   @claims[id].status = :denied
 }
 
+fn CaseFile.suspend(edit self, id: Int, period: Period, reasons: Reasons, stamp: Stamp) {
+  @check_entered_by_another(id, stamp)
+  if not periods.meet(@days_in_force(id), [period]) { fail Refusal.not_in_force }
+  by_hand = maps.count(@suspensions, each => each.claim_id == id and each.caused_by is none)
+  if by_hand >= max_suspensions_by_hand { fail Refusal.too_many_suspensions }
+
+  @suspend_days(id, [period], reasons, none, stamp)
+}
+
 fn CaseFile.check_may_decide(self, id: Int, stamp: Stamp) {
+  @check_entered_by_another(id, stamp)
+  if @decisions.has(id) { fail Refusal.already_decided }
+}
+
+fn CaseFile.check_entered_by_another(self, id: Int, stamp: Stamp) {
   filed = @claims.get(id) else fail Refusal.no_such_claim
   if filed.entered.made_by == stamp.made_by { fail Refusal.own_entry }
-  if @decisions.has(id) { fail Refusal.already_decided }
 }
 
 fn CaseFile.suspend_derived(edit self, granted: [Period], caused_by: Int, stamp: Stamp) {

@@ -36,13 +36,21 @@ pub fn change(me: Adjudicator, edit tx: Tx, veteran_id: Int, command: Command) -
   saved
 }
 
-table error_for(refusal: Refusal) -> error.Error {
-  :file_full                => error.conflict("the veteran's file can hold no more claims", code: "file_full")
-  :no_such_claim            => error.not_found()
-  :own_entry                => error.forbidden("you entered this claim", code: "own_entry")
-  :already_decided          => error.conflict("the claim has been decided", code: "already_decided")
-  :not_documented           => error.conflict("no document covers some of the dates", code: "not_documented")
-  :veteran_holds_preference => error.conflict("the veteran holds preference on some of the dates", code: "veteran_holds_preference")
+fn error_for(refusal: Refusal) -> error.Error {
+  match refusal {
+    :no_such_claim => error.not_found()
+    :own_entry => error.forbidden("you entered this claim", code: "own_entry")
+    :file_full => error.conflict("the veteran's file can hold no more claims", code: "file_full")
+    :already_decided => error.conflict("the claim has been decided", code: "already_decided")
+    :not_documented => error.conflict("a date has no document", code: "not_documented")
+    :veteran_holds_preference => error.conflict(
+      "the veteran holds preference on some of the dates",
+      code: "veteran_holds_preference",
+    )
+    :not_in_force => error.conflict("the claim isn't in force then", code: "not_in_force")
+    :too_many_suspensions =>
+      error.conflict("the claim can take no more suspensions", code: "too_many_suspensions")
+  }
 }
 
 // Fails with 404 if there's no such claim.

@@ -1,4 +1,4 @@
-// The routes that enter, show and decide a claim.
+// The routes that enter, show, decide and suspend a claim.
 import error
 import json { AsText, Json }
 import server/db { Tx }
@@ -9,12 +9,14 @@ import ./case_file { Application, Command, Document, Granted, Kind, Reasons, Rel
 import ./case_store
 import ./claim_view { ClaimView }
 import ./people
+import ./periods { Period }
 
 pub fn add_routes(edit router: http.Router<Text>) {
   router.change("POST /claims", enter_claim)
   router.query("GET /claims/:id", show_claim)
   router.change("POST /claims/:id/grant", grant)
   router.change("POST /claims/:id/deny", deny)
+  router.change("POST /claims/:id/suspend", suspend)
 }
 
 type Documents = List<Document> where 1 <= it.size <= 20
@@ -77,6 +79,12 @@ data Denial is Json { reasons: Reasons }
 
 fn deny(me: Adjudicator, edit tx: Tx, id: Int, given: Denial) -> ClaimView {
   run_on_claim(me, edit tx, id, :deny(id, given.reasons))
+}
+
+data Suspending is Json { period: Period, reasons: Reasons }
+
+fn suspend(me: Adjudicator, edit tx: Tx, id: Int, given: Suspending) -> ClaimView {
+  run_on_claim(me, edit tx, id, :suspend(id, given.period, given.reasons))
 }
 
 fn run_on_claim(me: Adjudicator, edit tx: Tx, id: Int, command: Command) -> ClaimView {

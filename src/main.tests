@@ -423,3 +423,56 @@ test "a spouse who is also a veteran keeps their own points when the derived one
     expect points_on(ann, sam, "2027-01-01") == 5 and points_on(ann, vera, "2027-01-01") == 10
   })
 }
+
+// ## Suspending by hand
+
+fn suspend(by: TestClient, id: Int, period: Str) -> Reply {
+  by.post("/claims/{id}/suspend", "\{\"period\":{period},\"reasons\":\"can't use it\"}")
+}
+
+test "once all of a veteran's grants are suspended, a spouse can be granted those dates" {
+  with_server(() => {
+    Office { ann, bo, cy, vera, sam } = open_office()
+    (first, second) = (enter(ann, own("five_point", vera)), enter(ann, own("disability", vera)))
+    for id in [first, second] { _ = grant(bo, id) }
+    (spouse, dates) = (enter(ann, derived("spouse", sam, vera)), onward("2026-06-01"))
+
+    suspended = suspend(cy, first, dates)
+    expect suspended.text_at("status") == "suspended"
+    expect suspended.text_at("history.2.by_name") == "cy"
+    expect suspended.text_at("history.2.reasons") == "can't use it"
+    expect suspended.json_at("in_force") == "[{between("2020-01-01", "2026-05-31")}]"
+    expect is_refused(grant(bo, spouse, dates), 409, "veteran_holds_preference")
+
+    _ = suspend(cy, second, dates)
+    expect grant(bo, spouse, dates).status() == 200
+    expect points_on(ann, vera, "2026-05-31") == 10 and points_on(ann, sam, "2026-05-31") == 0
+    expect points_on(ann, vera, "2026-06-01") == 0 and points_on(ann, sam, "2026-06-01") == 10
+  })
+}
+
+test "suspending a veteran's grant doesn't bring back the derived claim that it suspended" {
+  with_server(() => {
+    Office { ann, bo, vera, sam, .. } = open_office()
+    _ = grant(bo, enter(ann, derived("spouse", sam, vera)))
+    id = enter(ann, own("five_point", vera))
+    _ = grant(bo, id)
+    expect suspend(bo, id, onward("2020-01-01")).status() == 200
+    expect points_on(ann, sam, "2027-01-01") == 0
+  })
+}
+
+test "only days in force are suspended, and not by whoever entered the claim" {
+  with_server(() => {
+    Office { ann, bo, vera, .. } = open_office()
+    id = enter(ann, own("five_point", vera))
+    expect is_refused(suspend(bo, id, onward("2020-01-01")), 409, "not_in_force")
+
+    _ = grant(bo, id, between("2020-01-01", "2020-12-31"))
+    expect is_refused(suspend(bo, id, onward("2021-01-01")), 409, "not_in_force")
+    expect is_refused(suspend(ann, id, onward("2020-01-01")), 403, "own_entry")
+
+    recorded = suspend(bo, id, onward("2020-12-31")).json_at("history.2.periods")
+    expect recorded == "[{between("2020-12-31", "2020-12-31")}]"
+  })
+}
