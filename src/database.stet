@@ -78,5 +78,12 @@ pub Migrations is db.Schema {
         create index suspension_by_claim on suspension (claim_id, id)
         """,
     ),
+    db.step(
+      "index_queues",
+      """
+        create index claim_by_age on claim (made_at, id);
+        create index claim_by_status on claim (status, made_at, id)
+        """,
+    ),
   ]
 }

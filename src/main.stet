@@ -15,12 +15,14 @@ import ./access { Role }
 import ./claims
 import ./database
 import ./people
+import ./queue
 import ./staff
 
 fn add_routes(edit router: http.Router<Text>) {
   staff.add_routes(edit router)
   people.add_routes(edit router)
   claims.add_routes(edit router)
+  queue.add_routes(edit router)
   router.health("/healthz", () => true)
 }
 

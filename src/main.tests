@@ -3,7 +3,7 @@
 import json
 import tasks
 import server/db { Schema }
-import server/scenarios { Reply, TestClient, anonymous, as_user, move_clock }
+import server/scenarios { Reply, TestClient, anonymous, as_user, day, move_clock }
 import server/test_db
 
 with scenarios
@@ -474,5 +474,64 @@ test "only days in force are suspended, and not by whoever entered the claim" {
 
     recorded = suspend(bo, id, onward("2020-12-31")).json_at("history.2.periods")
     expect recorded == "[{between("2020-12-31", "2020-12-31")}]"
+  })
+}
+
+// ## Queues
+
+fn ids_in(page: Reply) -> List<Int> {
+  List.filled_by(page.int_at("items.size"), i => page.int_at("items.{i}.id"))
+}
+
+test "the queues are searched by kind, status and age" {
+  with_server(() => {
+    Office { ann, bo, vera, sam, .. } = open_office()
+    _ = grant(bo, enter(ann, derived("spouse", sam, vera)))
+    _ = grant(bo, enter(ann, own("five_point", vera)))
+    move_clock(day * 7)
+    _ = deny(log_in("bo"), enter(log_in("ann"), own("disability", vera)))
+    move_clock(day * 3)
+    _ = enter(log_in("bo"), own("disability", sam))
+    move_clock(day - 1m)
+
+    // Claims 1 and 2 are now a minute short of 11 days old, 3 is 3 days old, and 4 is 0.
+    searcher = log_in("bo")
+    searches: List<(Text, List<Int>)> = [
+      ("", [1, 2, 3, 4]),
+      ("order=newest", [4, 3, 2, 1]),
+      ("kind=disability", [3, 4]),
+      ("kind=derived&kind=five_point", [1, 2]),
+      ("status=suspended", [1]),
+      ("status=granted&status=denied", [2, 3]),
+      ("kind=disability&status=pending", [4]),
+      ("min_age_days=3", [1, 2, 3]),
+      ("min_age_days=4", [1, 2]),
+      ("max_age_days=0", [4]),
+      ("max_age_days=2", [4]),
+      ("min_age_days=3&max_age_days=9", [3]),
+      ("min_age_days=10&max_age_days=10", [1, 2]),
+      ("min_age_days=36500", []),
+      ("claimant_id={sam}", [1, 4]),
+      ("veteran_id={vera}", [1, 2, 3]),
+      ("entered_by_me=true", [4]),
+      ("entered_by_me=false", [1, 2, 3]),
+    ]
+
+    for (query, ids) in searches { expect ids_in(searcher.get("/claims?{query}")) == ids }
+    for query in ["kind=ten", "status=open", "min_age_days=-1", "max_age_days=36501", "after=x"] {
+      expect searcher.get("/claims?{query}").status() == 400
+    }
+  })
+}
+
+test "deciding a page of the queue skips nothing on the next" {
+  with_server(() => {
+    Office { ann, bo, vera, .. } = open_office()
+    for _ in 0..3 { _ = enter(ann, own("five_point", vera)) }
+    first = bo.get("/claims?status=pending&limit=2")
+    expect ids_in(first) == [1, 2]
+
+    for id in ids_in(first) { _ = deny(bo, id) }
+    expect ids_in(bo.get("/claims?status=pending&limit=2&after={first.text_at("next")}")) == [3]
   })
 }
