@@ -1,6 +1,7 @@
 // The tables.
 import server/db
 import server/db_group
+import server/db_rules
 import server/idempotency_sql
 import server/jobs_sql
 import server/members_sql
@@ -84,6 +85,26 @@ pub Migrations is db.Schema {
         create index claim_by_age on claim (made_at, id);
         create index claim_by_status on claim (status, made_at, id)
         """,
+    ),
+    // These hold for any program that writes to the database, and not only for this one.
+    db_rules.on_update(
+      "only_status_changes",
+      "claim",
+      """
+        new.id = old.id and new.veteran_id = old.veteran_id and new.claimant_id = old.claimant_id
+        and new.kind = old.kind and new.relationship is not distinct from old.relationship
+        and new.documents = old.documents and new.made_by = old.made_by and new.made_at = old.made_at
+        """,
+    ),
+    db_rules.on_update("decision_is_final", "decision", "false"),
+    db_rules.on_update("suspension_is_final", "suspension", "false"),
+    db_rules.on_delete("claim_is_kept", "claim", "false"),
+    db_rules.on_delete("decision_is_kept", "decision", "false"),
+    db_rules.on_delete("suspension_is_kept", "suspension", "false"),
+    db_rules.on_insert(
+      "decided_by_another",
+      "decision",
+      "new.made_by <> (select made_by from claim where id = new.claim_id)",
     ),
   ]
 }

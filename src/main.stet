@@ -12,11 +12,16 @@ import server/members
 import server/session
 import server/session_sql
 import ./access { Role }
+import ./case_store
 import ./claims
 import ./database
 import ./people
 import ./queue
 import ./staff
+
+// Only these functions write to the app's tables, so every change to a claim is one that
+// `CaseFile.apply` made.
+claim never uses Db.write except [case_store.change, people.add_person]
 
 fn add_routes(edit router: http.Router<Text>) {
   staff.add_routes(edit router)

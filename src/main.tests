@@ -1,6 +1,7 @@
 // These tests run the real server beside an empty database, on a simulated network and clock. The
 // clock starts on 2027-03-01.
 import json
+import sql
 import tasks
 import server/db { Schema }
 import server/scenarios { Reply, TestClient, anonymous, as_user, day, move_clock }
@@ -533,5 +534,40 @@ test "deciding a page of the queue skips nothing on the next" {
 
     for id in ids_in(first) { _ = deny(bo, id) }
     expect ids_in(bo.get("/claims?status=pending&limit=2&after={first.text_at("next")}")) == [3]
+  })
+}
+
+// ## The database's own rules
+
+// Sends a statement straight to the database, as another program might.
+fn is_saved(statement: sql.Statement) -> Bool {
+  with db.Pool = db.new_pool(), db.Db = test_db.of_scene() {
+    db.transaction(tx => tx.execute(statement)) catch _ { return false }
+  }
+
+  true
+}
+
+test "the database refuses to rewrite history, or to record a decision on one's own entry" {
+  with_server(() => {
+    Office { ann, bo, vera, sam, .. } = open_office()
+    _ = grant(bo, enter(ann, derived("spouse", sam, vera)))
+    _ = grant(bo, enter(ann, own("five_point", vera)))
+    _ = deny(bo, enter(ann, own("disability", vera)))
+    _ = enter(ann, own("disability", vera))
+
+    expect is_saved("update claim set status = 'pending' where id = 4")
+    expect not is_saved("update claim set documents = '[]'")
+    expect not is_saved("update decision set reasons = 'other'")
+    expect not is_saved("update suspension set reasons = 'other'")
+    expect not is_saved("delete from claim where id = 4")
+    expect not is_saved("delete from decision where claim_id = 3")
+    expect not is_saved("delete from suspension")
+    expect not is_saved(
+      "insert into decision select 4, 1, '[]', 'why', made_by, now() from claim where id = 4"
+    )
+    expect is_saved(
+      "insert into decision select 4, 1, '[]', 'why', made_by, now() from decision where claim_id = 3"
+    )
   })
 }

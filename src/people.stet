@@ -30,7 +30,7 @@ type Name = Text where not it.is_blank() and it.char_count() <= 200
 data NewPerson is Json { reference: Reference, name: Name }
 data Person is Json, Row { id: Id<People>, reference: Text, name: Text }
 
-fn add_person(me: Adjudicator, edit tx: Tx, new: NewPerson) -> Created<Person> {
+pub fn add_person(me: Adjudicator, edit tx: Tx, new: NewPerson) -> Created<Person> {
   added = tx.execute_one<Person>("""
     insert into {access.people(me)} (reference, name)
     values ({new.reference.upper_ascii()}, {new.name})
