@@ -571,3 +571,127 @@ test "the database refuses to rewrite history, or to record a decision on one's 
     )
   })
 }
+
+// ## Against a plain model
+// Three people, who may each derive from the others, and the first six days of 2020.
+
+type Who = Int where 0 <= it < 3
+type Day = Int where 1 <= it <= 6
+type Clerk = Int where 0 <= it < 2
+type Pick = Int where 0 <= it < 8
+
+data Span { one_end: Day, other_end: Day }
+data Asked { claimant: Who, veteran: Who, is_disabled: Bool, by: Clerk }
+
+type Action =
+  | enter(Asked)
+  | enter_and_grant(Asked, Span)
+  | grant(Pick, Clerk, Span)
+  | deny(Pick, Clerk)
+  | suspend(Pick, Clerk, Span)
+
+type Actions = List<Action> where it.size <= 12
+
+fn Span.days(self) -> List<Int> {
+  [1, 2, 3, 4, 5, 6].filter(n => min(@one_end, @other_end) <= n <= max(@one_end, @other_end))
+}
+
+fn Span.json(self) -> Text {
+  between("2020-01-0{min(@one_end, @other_end)}", "2020-01-0{max(@one_end, @other_end)}")
+}
+
+fn Asked.is_own(self) -> Bool { @claimant == @veteran }
+
+fn Asked.fields(self) -> Text {
+  if not @is_own() { return derived("spouse", @claimant + 1, @veteran + 1) }
+  own(if @is_disabled { "disability" } else { "five_point" }, @claimant + 1)
+}
+
+data ModelClaim { asked: Asked, status: Text = "pending", days: List<Int> = [] }
+data Model { claims: List<ModelClaim> = [] }
+
+// These three return the status that the server should answer with.
+fn Model.grant(edit self, at: Int, by: Clerk, days: [Int]) -> u16 {
+  asked = copy @claims[at].asked
+  if asked.by == by { return 403 }
+  if @claims[at].status != "pending" { return 409 }
+  for other in 0..@claims.size {
+    if @claims[other].asked.veteran != asked.veteran { continue }
+    if asked.is_own() and not @claims[other].asked.is_own() { _ = @take_days(other, days) }
+    if @claims[other].asked.is_own() and not asked.is_own() {
+      if @claims[other].days.any(n => days.has(n)) { return 409 }
+    }
+  }
+
+  @claims[at] = ModelClaim { asked, status: "granted", days }
+  200
+}
+
+fn Model.deny(edit self, at: Int, by: Clerk) -> u16 {
+  if @claims[at].asked.by == by { return 403 }
+  if @claims[at].status != "pending" { return 409 }
+  @claims[at].status = "denied"
+  200
+}
+
+fn Model.suspend(edit self, at: Int, by: Clerk, days: [Int]) -> u16 {
+  if @claims[at].asked.by == by { return 403 }
+  if @take_days(at, days) { 200 } else { 409 }
+}
+
+fn Model.take_days(edit self, at: Int, days: [Int]) -> Bool {
+  if not @claims[at].days.any(n => days.has(n)) { return false }
+  @claims[at].days.retain(n => not days.has(n))
+  @claims[at].status = "suspended"
+  true
+}
+
+fn Model.points(self, person: Int, on: Int) -> Int {
+  held = @claims.filter(each => each.asked.claimant == person and each.days.has(on))
+  if held.any(each => each.asked.is_disabled or not each.asked.is_own()) { return 10 }
+  if held.is_empty() { 0 } else { 5 }
+}
+
+fn Model.act_beside(edit self, clerks: [TestClient], action: Action) {
+  match action {
+    :enter(asked) => {
+      @claims.push(ModelClaim { asked })
+      expect enter(clerks[asked.by], asked.fields()) == @claims.size
+    }
+    :enter_and_grant(asked, span) => {
+      @act_beside(clerks, :enter(asked))
+      (id, by) = (@claims.size, 1 - asked.by)
+      expect grant(clerks[by], id, span.json()).status() == @grant(id - 1, by, span.days())
+    }
+    :grant(pick, by, span) => if not @claims.is_empty() {
+      at = pick % @claims.size
+      expect grant(clerks[by], at + 1, span.json()).status() == @grant(at, by, span.days())
+    }
+    :deny(pick, by) => if not @claims.is_empty() {
+      at = pick % @claims.size
+      expect deny(clerks[by], at + 1).status() == @deny(at, by)
+    }
+    :suspend(pick, by, span) => if not @claims.is_empty() {
+      at = pick % @claims.size
+      expect suspend(clerks[by], at + 1, span.json()).status() == @suspend(at, by, span.days())
+    }
+  }
+}
+
+test "the server agrees with a plain list of claims and their days" (actions: Actions) {
+  set_time_limit(5m)
+  with_server(() => {
+    clerks = [log_in("admin"), hired("ann")]
+    for person in 0..3 { expect register(clerks[0], "p{person}") == person + 1 }
+    var model = Model {}
+    for action in actions { model.act_beside(clerks, action) }
+
+    listed = clerks[0].get("/claims")
+    for at, each in model.claims { expect listed.text_at("items.{at}.status") == each.status }
+    for person in 0..3 {
+      for on in 1..=6 {
+        expect points_on(clerks[0], person + 1, "2020-01-0{on}") == model.points(person, on)
+      }
+    }
+  })
+}
