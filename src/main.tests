@@ -3,7 +3,9 @@
 import json
 import sql
 import tasks
+import server/access_test { Customer }
 import server/db { Schema }
+import server/request_search
 import server/scenarios { Reply, TestClient, anonymous, as_user, day, move_clock }
 import server/test_db
 
@@ -694,4 +696,55 @@ test "the server agrees with a plain list of claims and their days" (actions: Ac
       }
     }
   })
+}
+
+// ## Every route
+
+test "a decision that races a revocation is saved whole or not at all" {
+  with_server(() => {
+    (admin, bo_id) = (log_in("admin"), hire("bo"))
+    (bo, id) = (log_in("bo"), enter(admin, own("five_point", register(admin, "vera"))))
+    statuses = simulate(only: [], () => tasks.map_index(2, i => {
+      if i == 0 { grant(bo, id).status() } else { admin.delete("/staff/{bo_id}/role").status() }
+    }))
+
+    expect statuses[1] == 204 and bo.get("/claims").status() == 401
+    outcome = (statuses[0], admin.get("/claims/{id}").text_at("status"))
+    expect outcome is (200, "granted") | (401, "pending")
+  })
+}
+
+fn set_up_office(name: Str) -> Customer {
+  (sue, ann, bo) = (hired("{name}-sue", "supervisor"), hired("{name}-ann"), hired("{name}-bo"))
+  expect sue.delete("/staff/{hire("{name}-rex")}/role").status() == 204
+  revoked = log_in("{name}-rex")
+
+  (vera, sam) = (register(ann, "{name}-vera"), register(ann, "{name}-sam"))
+  _ = grant(bo, enter(ann, derived("spouse", sam, vera)))
+  veterans = enter(ann, own("five_point", vera))
+  _ = grant(bo, veterans, onward("2024-01-01"))
+  _ = suspend(bo, veterans, onward("2026-01-01"))
+  _ = deny(bo, enter(ann, own("disability", vera)))
+  _ = enter(ann, own("disability", vera))
+  bounded = documents.replace(`"2020-01-01"`, `"2020-01-01","through":"2030-01-01"`)
+  _ = ann.post("/claims", "\{{derived("parent", sam, vera)},\"documents\":{bounded}}")
+
+  Customer {
+    people: [sue, ann, bo, revoked],
+    refused: [(ann, "/staff/*"), (revoked, "/* except /join /login /logout /password /healthz")],
+  }
+}
+
+// This finds each route by itself, including any that's added later.
+test "each route refuses those who lack its role" {
+  set_time_limit(5m)
+  access_test.run(with_server, set_up_office, [:shared("/*")])
+}
+
+// Each search takes most of a minute, so all of the library's 128 would be too many for the gate.
+type SearchSeed = u8 where it < 4
+
+test "no request breaks a rule or gets a 500" (seed: SearchSeed) {
+  set_time_limit(10m)
+  request_search.run(with_server, seed, set_up_office)
 }

@@ -84,8 +84,11 @@ fn invite(me: Supervisor, edit tx: Tx, given: Invitation) -> Response {
   account_response(201, member).with_token("code", code)
 }
 
-type AppointedRole = Role
-  where it is :adjudicator | :supervisor, "must be adjudicator or supervisor"
+// An administrator only comes from the server's settings.
+table AppointedRole | rank: Int {
+  adjudicator       | Role.adjudicator.rank
+  supervisor        | Role.supervisor.rank
+}
 
 data Appointment is Json { role: AppointedRole }
 
