@@ -33,7 +33,7 @@ pub data Application is Row {
 
 pub data Claim is Row { application: Application, entered: Stamp, status: Status }
 
-pub type Reasons = Text where not it.is_blank() and it.char_count() <= 4_000
+pub type Reasons = Text where not it.is_blank() and it.char_count() <= 2_000
 
 // A grant or a denial. A denial is one that grants no periods.
 pub data Decision is Row { periods: AsText<List<Period>>, reasons: Reasons, made: Stamp }
@@ -182,7 +182,7 @@ pub type Refusal =
 // Every change loads the whole file, so it can't grow without limit. A suspension that a grant
 // causes is never refused, and the number of claims bounds those.
 const max_claims = 100
-const max_suspensions_by_hand = 50  // of one claim
+const max_suspensions_by_hand = 10  // of one claim, besides one that ends it altogether
 
 // The one way that a file changes.
 pub fn CaseFile.apply(edit self, command: Command, stamp: Stamp) {
@@ -282,9 +282,12 @@ fn CaseFile.deny(edit self, id: Int, reasons: Reasons, stamp: Stamp) {
 
 fn CaseFile.suspend(edit self, id: Int, period: Period, reasons: Reasons, stamp: Stamp) {
   @check_entered_by_another(id, stamp)
-  if not periods.meet(@days_in_force(id), [period]) { fail Refusal.not_in_force }
+  in_force = @days_in_force(id)
+  if not periods.meet(in_force, [period]) { fail Refusal.not_in_force }
+
   by_hand = maps.count(@suspensions, each => each.claim_id == id and each.caused_by is none)
-  if by_hand >= max_suspensions_by_hand { fail Refusal.too_many_suspensions }
+  ends_it = periods.without(in_force, [period]).is_empty()
+  if by_hand >= max_suspensions_by_hand and not ends_it { fail Refusal.too_many_suspensions }
 
   @suspend_days(id, [period], reasons, none, stamp)
 }

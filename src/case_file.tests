@@ -18,13 +18,17 @@ test "a file takes 100 claims" {
   expect file.apply(:enter(100, five_point()), stamp_of("ann")) fails :file_full
 }
 
-test "a claim takes 50 suspensions by hand" {
+test "a claim takes 10 suspensions by hand, and can still be ended after that" {
   var file = CaseFile {}
   file.apply(:enter(1, five_point()), stamp_of("ann"))
   file.apply(:grant(1, [all_days], "why"), stamp_of("bo"))
-  for day in 0..50 {
+  for day in 0..10 {
     file.apply(:suspend(1, Period { first: day, last: day }, "why"), stamp_of("bo"))
   }
 
-  expect file.apply(:suspend(1, all_days, "why"), stamp_of("bo")) fails :too_many_suspensions
+  one_more = Period { first: 10, last: 10 }
+  expect file.apply(:suspend(1, one_more, "why"), stamp_of("bo")) fails :too_many_suspensions
+
+  file.apply(:suspend(1, all_days, "why"), stamp_of("bo"))
+  expect file.days_in_force(1).is_empty()
 }

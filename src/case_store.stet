@@ -27,7 +27,7 @@ pub fn change(me: Adjudicator, edit tx: Tx, veteran_id: Int, command: Command) -
     key,
     CaseFile {},
     tables_of,
-    _ => true,
+    _ => true,  // `apply` is proved to keep the rules, so they aren't tested again.
     file => {
       file.apply(command, stamp) catch refusal { fail error_for(refusal) }
     },

@@ -12,11 +12,15 @@ import ./people
 import ./periods { Period }
 
 pub fn add_routes(edit router: http.Router<Text>) {
-  router.change("POST /claims", enter_claim)
   router.query("GET /claims/:id", show_claim)
-  router.change("POST /claims/:id/grant", grant)
-  router.change("POST /claims/:id/deny", deny)
-  router.change("POST /claims/:id/suspend", suspend)
+
+  // A change to the fullest file comes close to the usual limit on CPU time.
+  router.with(http.Options { cpu: 2s }, group => {
+    group.change("POST /claims", enter_claim)
+    group.change("POST /claims/:id/grant", grant)
+    group.change("POST /claims/:id/deny", deny)
+    group.change("POST /claims/:id/suspend", suspend)
+  })
 }
 
 type Documents = List<Document> where 1 <= it.size <= 20

@@ -34,7 +34,7 @@ fn add_routes(edit router: http.Router<Text>) {
 fn main() {
   host = settings.host("HOST") else "127.0.0.1"
   port = settings.port("PORT") else 8080
-  http_config = http.Config { max_body: 65_536, staff_role: Role.supervisor.rank }
+  http_config = http.Config { max_body: 131_072, staff_role: Role.supervisor.rank }
 
   // Check the settings first, since a migration can't be undone.
   http_config.validate(host)
