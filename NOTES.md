@@ -8,6 +8,7 @@
 - **May a spouse and a parent both hold preference from one veteran on one date?** The spec doesn't forbid it, so they may.
 - **Should the service keep the documents' files?** It keeps each one's title, where it's filed, and its dates.
 - **What happens when someone forgets a password?** The service sends no mail, and a supervisor who could reset a password could decide claims under that name. So there's no reset. A new account counts as another person, and could decide the old account's claims.
+- **Is one account always one person?** The rule against deciding one's own entry goes by account, so a supervisor who invited and appointed a second account for themselves could get round it.
 
 ## Rules that must always hold
 1. A claimant holds 0, 5 or 10 points on any date, never more.
@@ -16,3 +17,18 @@
 4. Every grant, denial and suspension records who made it and when.
 5. A claim's history is never rewritten. It only grows.
 6. Only a signed-in adjudicator or supervisor sees or changes claims, and revoking someone's role ends their open sessions.
+
+## Other rules that a user would notice
+- A claim is decided once. To appeal a denial, or to add dates, enter a new claim.
+- A suspension is for good. If the veteran's grant is itself suspended later, the spouse or parent needs a new claim for those dates.
+- A claim's status is `suspended` once any of its dates has been, even if others are still in force.
+- A veteran's grant leaves pending derived claims pending, and leaves alone those that share no date with it. It reaches back to past dates if it covers them.
+- The suspensions that a veteran's grant causes are recorded in the granter's name, even on a derived claim that they entered, since they have no choice in it.
+- A claim's age is the number of whole 24-hour days since it was entered.
+- Every adjudicator sees every claim and person. A supervisor may also do all that an adjudicator does.
+- A person's reference is unique, and is kept in capitals. People can't be edited, merged or removed, and one who's registered under two references counts as two.
+- An invitation lasts a week and gives no role. Whoever holds its code can use it, so give the role once the person says that they're in.
+- Someone with no role can sign in, but can only change their password and sign out. A session lasts 12 hours.
+- A supervisor can only change the role of someone below them. The account from ADMIN_NAME is an administrator, who is above supervisors.
+- A veteran's file holds 100 claims, counting the derived ones. A claim has 1 to 20 documents, and a grant 1 to 10 periods. A claim takes 10 suspensions by hand, and after that only one that ends it altogether.
+- Names, titles and locations are up to 200 characters, and reasons up to 2,000.

@@ -1,3 +1,70 @@
 # Preference Claim Adjudication
 
-An HTTP service on Postgres, where adjudicators decide claims to veterans' hiring preference.
+An HTTP service on Postgres, where a hiring office's adjudicators decide five-point, disability and derived claims to veterans' preference. A spouse's or parent's claim only holds on dates when the veteran has no preference of their own, so a veteran's new grant suspends it for those dates. NOTES.md has the rules, and the questions that SPEC.md leaves open.
+
+## Running it
+Postgres 14 or later has to be installed. This serves http://127.0.0.1:8080, on a development database:
+
+    export ADMIN_NAME=admin ADMIN_PASSWORD=$(openssl rand -hex 16)
+    stet run
+
+`stet release` builds it into out/. That runs on the Postgres that DATABASE_URL names, and also reads HOST, PORT and HOSTS (its host names). Several copies can share a database.
+
+In a shell that has the same ADMIN_PASSWORD, appoint an adjudicator, enter a claim, and have her grant it:
+
+    api() { curl -s -X "$2" "127.0.0.1:8080$3" ${1:+-H "Authorization: Bearer $1"} ${4:+--json "$4"}; echo; }
+    field() { python3 -c "import json, sys; print(json.load(sys.stdin)['$1'])"; }
+
+    admin=$(api "" POST /login '{"name": "admin", "password": "'$ADMIN_PASSWORD'"}' | field token)
+    invited=$(api $admin POST /staff '{"name": "ann"}')
+    api "" POST /join '{"code": "'$(echo $invited | field code)'", "password": "known only to ann"}'
+    api $admin PUT /staff/$(echo $invited | field id)/role '{"role": "adjudicator"}'
+    ann=$(api "" POST /login '{"name": "ann", "password": "known only to ann"}' | field token)
+
+    api $admin POST /people '{"reference": "A-1001", "name": "Vera Cruz"}'
+    api $admin POST /claims '{"kind": "five_point", "claimant_id": 1, "documents":
+      [{"title": "DD-214", "location": "box 7", "covers": {"from": "2020-01-01"}}]}'
+    api $ann GET '/claims?status=pending&kind=five_point'
+    api $ann POST /claims/1/grant '{"periods": [{"from": "2020-01-01"}], "reasons": "Qualifying service."}'
+    api $ann GET '/people/1/points?on=2027-01-07'
+
+## Routes
+A period is `{"from": "2020-01-01", "through": "2020-12-31"}`. It includes both dates, and has no end if `through` is left out.
+
+| An adjudicator's route | What it takes or does |
+|-|-|
+| `POST /people` | `reference`, the office's own number for them, and `name` |
+| `GET /people`, `GET /people/:id` | The list takes `?reference=` |
+| `GET /people/:id/points` | Their points on the date `?on=`, or today in UTC |
+| `POST /claims` | `kind` (`five_point`, `disability` or `derived`), `claimant_id` and `documents`. A derived claim also has `veteran_id` and `relationship` (`spouse` or `parent`) |
+| `GET /claims` | The queue, oldest first or `?order=newest`. Search by `kind` and `status` (`pending`, `granted`, `denied` or `suspended`), which may be repeated, and by `min_age_days`, `max_age_days`, `claimant_id`, `veteran_id` and `entered_by_me` |
+| `GET /claims/:id` | Its documents, its `history`, and the periods in which it's `in_force` |
+| `POST /claims/:id/grant` | `periods` and `reasons` |
+| `POST /claims/:id/deny` | `reasons` |
+| `POST /claims/:id/suspend` | `period` and `reasons` |
+
+| A route for accounts | What it takes or does |
+|-|-|
+| `POST /join` | An invitation's `code`, and a new `password` |
+| `POST /login`, `POST /logout` | Logging in takes `name` and `password`, and gives the bearer `token` |
+| `POST /password` | `old_password` and `password`. It ends the caller's sessions, and gives a new `token` |
+| `GET /staff`, `POST /staff` | For supervisors. Posting a `name` invites someone, and gives the `code` to hand to them |
+| `PUT /staff/:id/role` | For supervisors. `role` is `adjudicator` or `supervisor` |
+| `DELETE /staff/:id/role` | For supervisors. It revokes the role, and ends that person's sessions |
+
+A list has up to 100 `items`, and a `next` to pass as `?after=`. A write to people, claims or roles is safe to retry under the same `idempotency-key` header. `GET /healthz` is a readiness check.
+
+A refusal is `{"error": …}`, and may have a `code`. A claim's are `own_entry` with 403, and with 409 `already_decided`, `not_documented`, `veteran_holds_preference`, `not_in_force`, `too_many_suspensions` and `file_full`.
+
+## What's proved
+These are proved of the code that changes a veteran's file of claims (src/case_file.stet) and works out points (src/points.stet), for every command and date, on any file that kept the rules before:
+- Someone has 10 points if a disability or derived claim of theirs is in force, or else 5 if a five-point claim is, or else 0.
+- No change makes a derived claim and one of its veteran's own be in force on the same date.
+- A grant puts exactly its dates in force. A veteran's grant takes exactly those dates from the derived claims, a suspension takes exactly its dates from its own claim, and nothing else gives or takes any.
+- A grant is refused exactly when the claim is unknown, is already decided or was entered by the same person, when a date has no document, or when it's a derived claim and the veteran holds preference on one of the dates.
+- Nobody grants, denies or suspends by hand a claim that they entered.
+- No change alters or removes a claim's documents, its decision or a suspension, and each new claim, decision and suspension carries the name and the time that the change was given.
+
+The database also refuses to update or delete history, or to record a grant or denial by whoever entered the claim.
+
+The rest is only tested: that a change is given the real caller, the time and the whole file; that changes to one file take turns, even on two servers; finding a person's claims for their points; reading and writing dates; a claim's status and how its history is shown; queue searches; and signing in, roles and ending sessions. slow/fullest_file.py fills one file to every limit.
