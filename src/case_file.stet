@@ -15,7 +15,8 @@ pub Relationship is Json, Row
 pub type Status = pending | granted | denied | suspended
 pub Status is Json, Row
 
-pub type Line = Text where not it.is_blank() and it.char_count() <= 200
+pub type Line = Text
+  where not it.is_blank() and it.char_count() <= 200, "must be 1 to 200 characters, and not blank"
 
 // `location` says where the office keeps it.
 pub data Document is Json { title: Line, location: Line, covers: Period }
@@ -33,7 +34,9 @@ pub data Application is Row {
 
 pub data Claim is Row { application: Application, entered: Stamp, status: Status }
 
-pub type Reasons = Text where not it.is_blank() and it.char_count() <= 2_000
+pub type Reasons = Text
+  where not it.is_blank() and it.char_count() <= 2_000,
+    "must be 1 to 2,000 characters, and not blank"
 
 // A grant or a denial. A denial is one that grants no periods.
 pub data Decision is Row { periods: AsText<List<Period>>, reasons: Reasons, made: Stamp }

@@ -287,7 +287,8 @@ test "a grant needs reasons, and dates that the documents cover" {
     expect grant(bo, id, "").status() == 400
     expect grant(bo, id, between("2021-01-02", "2021-01-01")).status() == 400
     expect grant(bo, id, "{onward("2021-01-01")},{onward("2022-01-01")}").status() == 400
-    expect bo.post("/claims/{id}/deny", `{"reasons":" "}`).status() == 400
+    blank = bo.post("/claims/{id}/deny", `{"reasons":" "}`)
+    expect blank.status() == 400 and blank.contains("not blank")
     expect bo.get("/claims/{id}").text_at("status") == "pending"
   })
 }

@@ -25,7 +25,8 @@ type Reference = Text
   where 1 <= it.size <= 64 and it.bytes.all(c => c.is_letter() or c.is_digit() or c == '-'),
     "must be 1 to 64 letters, digits and hyphens"
 
-type Name = Text where not it.is_blank() and it.char_count() <= 200
+type Name = Text
+  where not it.is_blank() and it.char_count() <= 200, "must be 1 to 200 characters, and not blank"
 
 data NewPerson is Json { reference: Reference, name: Name }
 data Person is Json, Row { id: Id<People>, reference: Text, name: Text }
