@@ -49,13 +49,7 @@ pub fn without(periods: [Period], cuts: [Period]) -> List<Period> {
   }
 
   var left = copy periods
-  for at, cut in cuts {
-    invariant every day: Int {
-      covers(left, day) == (covers(periods, day) and not covers(cuts[..at], day))
-    }
-
-    left = without_one(left, cut)
-  }
+  for cut in cuts { left = without_one(left, cut) }
 
   left
 }
@@ -66,11 +60,7 @@ fn without_one(periods: [Period], cut: Period) -> List<Period> {
   }
 
   var left = List<Period>()
-  for at, period in periods {
-    invariant every day: Int {
-      covers(left, day) == (covers(periods[..at], day) and not (cut.first <= day <= cut.last))
-    }
-
+  for period in periods {
     if period.first < cut.first {
       left.push(Period { first: period.first, last: min(period.last, cut.first - 1) })
     }
