@@ -481,6 +481,37 @@ test "only days in force are suspended, and not by whoever entered the claim" {
   })
 }
 
+// ## Histories
+
+fn history(claim_shown: Reply) -> List<Text> {
+  List.filled_by(claim_shown.int_at("history.size"), i => claim_shown.json_at("history.{i}"))
+}
+
+test "a history that was shown once begins every one that's shown later" {
+  with_server(() => {
+    Office { ann, bo, cy, vera, sam } = open_office()
+    id = enter(ann, derived("spouse", sam, vera))
+    var before = history(ann.get("/claims/{id}"))
+
+    // The dates are out of order, and so are the names, so that sorting by either would show.
+    for step in 0..5 {
+      reply = match step {
+        0 => grant(bo, id)
+        1 => suspend(cy, id, between("2024-01-01", "2024-12-31"))
+        2 => grant(bo, enter(ann, own("five_point", vera)), between("2021-01-01", "2021-12-31"))
+        3 => suspend(cy, id, onward("2026-01-01"))
+        else => suspend(bo, id, onward("2020-01-01"))
+      }
+
+      shown = ann.get("/claims/{id}")
+      if reply.int_at("id") == id { expect reply.body == shown.body }
+      now = history(shown)
+      expect now.size == before.size + 1 and now[..before.size] == before
+      before = now
+    }
+  })
+}
+
 // ## Queues
 
 fn ids_in(page: Reply) -> List<Int> {
@@ -610,8 +641,23 @@ fn Asked.fields(self) -> Text {
   own(if @is_disabled { "disability" } else { "five_point" }, @claimant + 1)
 }
 
-data ModelClaim { asked: Asked, status: Text = "pending", days: List<Int> = [] }
+const clerk_names: List<Text> = ["admin", "ann"]
+
+data ModelEntry { event: Text, by_name: Text, days: List<Int> = [], caused_by: Int? = none }
+
+data ModelClaim {
+  asked: Asked,
+  history: List<ModelEntry>,
+  status: Text = "pending",
+  days: List<Int> = [],
+}
+
 data Model { claims: List<ModelClaim> = [] }
+
+fn ModelClaim.record(edit self, event: Str, by: Clerk, days: [Int], caused_by: Int? = none) {
+  @status = event
+  @history.push(ModelEntry { event, by_name: clerk_names[by], days, caused_by })
+}
 
 // These three return the status that the server should answer with.
 fn Model.grant(edit self, at: Int, by: Clerk, days: [Int]) -> u16 {
@@ -620,32 +666,37 @@ fn Model.grant(edit self, at: Int, by: Clerk, days: [Int]) -> u16 {
   if @claims[at].status != "pending" { return 409 }
   for other in 0..@claims.size {
     if @claims[other].asked.veteran != asked.veteran { continue }
-    if asked.is_own() and not @claims[other].asked.is_own() { _ = @take_days(other, days) }
+    if asked.is_own() and not @claims[other].asked.is_own() {
+      _ = @take_days(other, by, days, caused_by: at + 1)
+    }
+
     if @claims[other].asked.is_own() and not asked.is_own() {
       if @claims[other].days.any(n => days.has(n)) { return 409 }
     }
   }
 
-  @claims[at] = ModelClaim { asked, status: "granted", days }
+  @claims[at].days = days
+  @claims[at].record("granted", by, days)
   200
 }
 
 fn Model.deny(edit self, at: Int, by: Clerk) -> u16 {
   if @claims[at].asked.by == by { return 403 }
   if @claims[at].status != "pending" { return 409 }
-  @claims[at].status = "denied"
+  @claims[at].record("denied", by, [])
   200
 }
 
 fn Model.suspend(edit self, at: Int, by: Clerk, days: [Int]) -> u16 {
   if @claims[at].asked.by == by { return 403 }
-  if @take_days(at, days) { 200 } else { 409 }
+  if @take_days(at, by, days) { 200 } else { 409 }
 }
 
-fn Model.take_days(edit self, at: Int, days: [Int]) -> Bool {
-  if not @claims[at].days.any(n => days.has(n)) { return false }
+fn Model.take_days(edit self, at: Int, by: Clerk, days: [Int], caused_by: Int? = none) -> Bool {
+  lost = @claims[at].days.filter(n => days.has(n))
+  if lost.is_empty() { return false }
   @claims[at].days.retain(n => not days.has(n))
-  @claims[at].status = "suspended"
+  @claims[at].record("suspended", by, lost, caused_by)
   true
 }
 
@@ -658,7 +709,8 @@ fn Model.points(self, person: Int, on: Int) -> Int {
 fn Model.act_beside(edit self, clerks: [TestClient], action: Action) {
   match action {
     :enter(asked) => {
-      @claims.push(ModelClaim { asked })
+      entered = ModelEntry { event: "entered", by_name: clerk_names[asked.by] }
+      @claims.push(ModelClaim { asked, history: [entered] })
       expect enter(clerks[asked.by], asked.fields()) == @claims.size
     }
     :enter_and_grant(asked, span) => {
@@ -681,6 +733,25 @@ fn Model.act_beside(edit self, clerks: [TestClient], action: Action) {
   }
 }
 
+data ShownPeriod is json.Json { from: Text, through: Text }
+
+data ShownEntry is json.Json {
+  event: Text,
+  by_name: Text,
+  periods: List<ShownPeriod> = [],
+  caused_by: Int? = none,
+}
+
+data ShownClaim is json.Json { in_force: List<ShownPeriod>, history: List<ShownEntry> }
+
+fn days_in(periods: [ShownPeriod]) -> List<Int> {
+  [1, 2, 3, 4, 5, 6].filter(n => periods.any(each => each.from <= "2020-01-0{n}" <= each.through))
+}
+
+fn ShownEntry.as_model(self) -> ModelEntry {
+  ModelEntry { event: @event, by_name: @by_name, days: days_in(@periods), caused_by: @caused_by }
+}
+
 test "the server agrees with a plain list of claims and their days" (actions: Actions) {
   set_time_limit(5m)
   with_server(() => {
@@ -690,7 +761,13 @@ test "the server agrees with a plain list of claims and their days" (actions: Ac
     for action in actions { model.act_beside(clerks, action) }
 
     listed = clerks[0].get("/claims")
-    for at, each in model.claims { expect listed.text_at("items.{at}.status") == each.status }
+    for at, each in model.claims {
+      expect listed.text_at("items.{at}.status") == each.status
+      shown = json.decode<ShownClaim>(clerks[0].get("/claims/{at + 1}").body)
+      expect days_in(shown.in_force) == each.days
+      expect shown.history.map(entry => entry.as_model()) == each.history
+    }
+
     for person in 0..3 {
       for on in 1..=6 {
         expect points_on(clerks[0], person + 1, "2020-01-0{on}") == model.points(person, on)
