@@ -97,12 +97,43 @@ spec fn is_exclusive(file: CaseFile) -> Bool {
   }
 }
 
-spec fn may_grant(file: CaseFile, id: Int, granted: [Period], stamp: Stamp) -> Bool {
-  file.claims.get(id) is some(filed)
-    and filed.entered.made_by != stamp.made_by
-    and not file.decisions.has(id)
-    and is_documented(filed.application.documents.value, granted)
-    and not (is_derived(file, id) and veteran_holds_some(file, granted))
+// Whether there's cause to refuse the command in this way. The limits are written out as NOTES.md
+// gives them, so that a slip in the code's constants would show.
+spec fn has_cause(file: CaseFile, command: Command, by: Str, refusal: Refusal) -> Bool {
+  match command {
+    :enter(_, _) => refusal == :file_full and file.claims.size >= 100
+    :deny(id, _) => bars_deciding(file, id, by, refusal)
+    :grant(id, granted, _) => match refusal {
+      :not_documented => file.claims.get(id) is some(filed)
+        and not is_documented(filed.application.documents.value, granted)
+      :veteran_holds_preference => is_derived(file, id) and veteran_holds_some(file, granted)
+      else => bars_deciding(file, id, by, refusal)
+    }
+    :suspend(id, period, _) => match refusal {
+      :not_in_force => not any day: Int {
+        is_in_force(file, id, day) and period.first <= day <= period.last
+      }
+      :too_many_suspensions => count_by_hand(file, id) >= 10 and any day: Int {
+        is_in_force(file, id, day) and not (period.first <= day <= period.last)
+      }
+      else => bars_acting(file, id, by, refusal)
+    }
+  }
+}
+
+spec fn bars_deciding(file: CaseFile, id: Int, by: Str, refusal: Refusal) -> Bool {
+  bars_acting(file, id, by, refusal) or (refusal == :already_decided and file.decisions.has(id))
+}
+
+spec fn bars_acting(file: CaseFile, id: Int, by: Str, refusal: Refusal) -> Bool {
+  match file.claims.get(id) {
+    none => refusal == :no_such_claim
+    some(filed) => refusal == :own_entry and filed.entered.made_by == by
+  }
+}
+
+spec fn count_by_hand(file: CaseFile, id: Int) -> Int {
+  maps.count(file.suspensions, each => each.claim_id == id and each.caused_by is none)
 }
 
 spec fn is_documented(documents: [Document], granted: [Period]) -> Bool {
@@ -124,9 +155,7 @@ spec fn veteran_holds_some(file: CaseFile, wanted: [Period]) -> Bool {
 fn documents_cover(documents: [Document], granted: [Period]) -> Bool {
   claim result == is_documented(documents, granted)
 
-  undocumented = periods.without(granted, documents.map(document => document.covers))
-  prove if undocumented.first() is some(period) { covers(undocumented, period.first) }
-  undocumented.is_empty()
+  periods.are_within(granted, documents.map(document => document.covers))
 }
 
 pub fn CaseFile.days_in_force(self, id: Int) -> List<Period> {
@@ -219,8 +248,12 @@ pub fn CaseFile.apply(edit self, command: Command, stamp: Stamp) {
     @claims[id].entered.made_by != stamp.made_by
   }
 
-  // **A grant is refused only for cause.**
-  claim if command is :grant(id, granted, _) { succeeds == may_grant(old self, id, granted, stamp) }
+  // **A command is refused exactly when there's cause,** and the refusal names a true one.
+  claim if succeeds {
+    every refusal: Refusal { not has_cause(old self, command, stamp.made_by, refusal) }
+  }
+
+  claim if fails refusal { has_cause(old self, command, stamp.made_by, refusal) }
 
   // **A grant gives exactly its days,** and a veteran's takes just those from the derived claims.
   claim if command is :grant(id, granted, _) and succeeds and is_linked(old self) {
@@ -289,7 +322,7 @@ fn CaseFile.suspend(edit self, id: Int, period: Period, reasons: Reasons, stamp:
   if not periods.meet(in_force, [period]) { fail Refusal.not_in_force }
 
   by_hand = maps.count(@suspensions, each => each.claim_id == id and each.caused_by is none)
-  ends_it = periods.without(in_force, [period]).is_empty()
+  ends_it = periods.are_within(in_force, [period])
   if by_hand >= max_suspensions_by_hand and not ends_it { fail Refusal.too_many_suspensions }
 
   @suspend_days(id, [period], reasons, none, stamp)

@@ -89,3 +89,12 @@ pub fn meet(periods: [Period], others: [Period]) -> Bool {
   prove if shared.first() is some(period) { covers(shared, period.first) }
   not shared.is_empty()
 }
+
+// Whether every day of `periods` is in `others`.
+pub fn are_within(periods: [Period], others: [Period]) -> Bool {
+  claim result == every day: Int { not covers(periods, day) or covers(others, day) }
+
+  outside = without(periods, others)
+  prove if outside.first() is some(period) { covers(outside, period.first) }
+  outside.is_empty()
+}
