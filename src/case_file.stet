@@ -150,6 +150,61 @@ spec fn veteran_holds_some(file: CaseFile, wanted: [Period]) -> Bool {
   }
 }
 
+// Whether the file has the claim, the decision or the suspension that the command asked for.
+spec fn is_recorded(file: CaseFile, command: Command, stamp: Stamp) -> Bool {
+  match command {
+    :enter(id, application) => file.claims.get(id) is some(filed)
+      and filed.application == application
+      and filed.entered == stamp
+    :grant(id, granted, reasons) => file.decisions.get(id) is some(decision)
+      and decision.periods.value == granted
+      and decision.reasons == reasons
+      and decision.made == stamp
+    :deny(id, reasons) => file.decisions.get(id) is some(decision)
+      and decision.periods.value.is_empty()
+      and decision.reasons == reasons
+      and decision.made == stamp
+    :suspend(id, _, reasons) => any _, suspension in file.suspensions {
+      suspension.claim_id == id and suspension.reasons == reasons and suspension.made == stamp
+    }
+  }
+}
+
+// Whether the command calls for this suspension, with its reasons, its cause and its days.
+spec fn is_called_for(before: CaseFile, command: Command, added: Suspension) -> Bool {
+  match command {
+    :enter(_, _) | :deny(_, _) => false
+    :grant(id, granted, _) => is_own(before, id) and is_caused_by(before, id, granted, added)
+    :suspend(id, period, reasons) => added.claim_id == id
+      and added.reasons == reasons
+      and added.caused_by is none
+      and lists_lost_days(before, [period], added)
+  }
+}
+
+spec fn is_caused_by(before: CaseFile, id: Int, granted: [Period], added: Suspension) -> Bool {
+  added.caused_by == id
+    and is_derived(before, added.claim_id)
+    and lists_lost_days(before, granted, added)
+}
+
+// It has those of the `wanted` days on which its claim was in force, and there's at least one.
+spec fn lists_lost_days(before: CaseFile, wanted: [Period], added: Suspension) -> Bool {
+  not added.periods.value.is_empty() and every day: Int {
+    covers(added.periods.value, day)
+      == (is_in_force(before, added.claim_id, day) and covers(wanted, day))
+  }
+}
+
+// No claim has gained two suspensions.
+spec fn suspends_each_once(before: CaseFile, after: CaseFile) -> Bool {
+  every key, one in after.suspensions {
+    before.suspensions.has(key) or every other_key, other in after.suspensions {
+      before.suspensions.has(other_key) or other.claim_id != one.claim_id or other_key == key
+    }
+  }
+}
+
 // ## Reading a file
 
 fn documents_cover(documents: [Document], granted: [Period]) -> Bool {
@@ -237,6 +292,22 @@ pub fn CaseFile.apply(edit self, command: Command, stamp: Stamp) {
   claim every id, suspension in @suspensions {
     (old @suspensions).has(id) or suspension.made == stamp
   }
+
+  // **What was given is recorded,** and nothing else is.
+  claim if succeeds { is_recorded(self, command, stamp) }
+  claim every id, _ in @claims {
+    (old @claims).has(id) or command is :enter(new, _) and new == id
+  }
+
+  claim every id, _ in @decisions {
+    (old @decisions).has(id) or command is :grant(new, _, _) | :deny(new, _) and new == id
+  }
+
+  claim every key, added in @suspensions {
+    (old @suspensions).has(key) or is_called_for(old self, command, added)
+  }
+
+  claim suspends_each_once(old self, self)
 
   // **Nobody decides a claim that they entered.**
   claim every id, decision in @decisions {
@@ -346,6 +417,11 @@ fn CaseFile.suspend_derived(edit self, granted: [Period], caused_by: Int, stamp:
         and not (is_derived(old self, other) and covers(granted, day)))
   }
 
+  claim suspends_each_once(old self, self)
+  claim every key, added in @suspensions {
+    (old @suspensions).has(key) or is_caused_by(old self, caused_by, granted, added)
+  }
+
   ids = @claims.keys()
   for at, id in ids {
     invariant only_suspends(old self, self, stamp)
@@ -353,6 +429,12 @@ fn CaseFile.suspend_derived(edit self, granted: [Period], caused_by: Int, stamp:
       is_in_force(self, other, day)
         == (is_in_force(old self, other, day)
           and not (ids[..at].has(other) and is_derived(old self, other) and covers(granted, day)))
+    }
+
+    invariant suspends_each_once(old self, self)
+    invariant every key, added in @suspensions {
+      (old @suspensions).has(key)
+        or (ids[..at].has(added.claim_id) and is_caused_by(old self, caused_by, granted, added))
     }
 
     if @claims[id].application.kind == :derived {
@@ -375,6 +457,15 @@ fn CaseFile.suspend_days(
   claim every other: Int, day: Int {
     is_in_force(self, other, day)
       == (is_in_force(old self, other, day) and not (other == id and covers(wanted, day)))
+  }
+
+  claim suspends_each_once(old self, self)
+  claim every key, added in @suspensions {
+    (old @suspensions).has(key)
+      or (added.claim_id == id
+        and added.reasons == reasons
+        and added.caused_by == caused_by
+        and lists_lost_days(old self, wanted, added))
   }
 
   lost = periods.overlap(@days_in_force(id), wanted)
