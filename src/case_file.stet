@@ -97,6 +97,17 @@ spec fn is_exclusive(file: CaseFile) -> Bool {
   }
 }
 
+// The queues go by a claim's stored status, so it has to be the one that its history gives.
+spec fn statuses_follow_history(file: CaseFile) -> Bool {
+  every id, filed in file.claims { filed.status == status_by_history(file, id) }
+}
+
+spec fn status_by_history(file: CaseFile, id: Int) -> Status {
+  if any _, suspension in file.suspensions { suspension.claim_id == id } { return :suspended }
+  decision = file.decisions.get(id) else return :pending
+  if decision.periods.value.is_empty() { :denied } else { :granted }
+}
+
 // Whether there's cause to refuse the command in this way. The limits are written out as NOTES.md
 // gives them, so that a slip in the code's constants would show.
 spec fn has_cause(file: CaseFile, command: Command, by: Str, refusal: Refusal) -> Bool {
@@ -274,9 +285,15 @@ const max_suspensions_by_hand = 10  // of one claim, besides one that ends it al
 // The one way that a file changes.
 pub fn CaseFile.apply(edit self, command: Command, stamp: Stamp) {
   claim if fails { identical(self, old self) }
+  claim if is_linked(old self) { is_linked(self) }
 
   // **A spouse or parent never holds preference on a day when the veteran does.**
-  claim if is_linked(old self) and is_exclusive(old self) { is_linked(self) and is_exclusive(self) }
+  claim if is_linked(old self) and is_exclusive(old self) { is_exclusive(self) }
+
+  // **A claim's status follows its history.**
+  claim if is_linked(old self) and statuses_follow_history(old self) {
+    statuses_follow_history(self)
+  }
 
   // **History is never rewritten.** Only a claim's status ever changes.
   claim every id, before in old @claims {
@@ -411,6 +428,8 @@ fn CaseFile.check_entered_by_another(self, id: Int, stamp: Stamp) {
 
 fn CaseFile.suspend_derived(edit self, granted: [Period], caused_by: Int, stamp: Stamp) {
   claim only_suspends(old self, self, stamp)
+  claim if is_linked(old self) { is_linked(self) }
+  claim if statuses_follow_history(old self) { statuses_follow_history(self) }
   claim every other: Int, day: Int {
     is_in_force(self, other, day)
       == (is_in_force(old self, other, day)
@@ -425,6 +444,7 @@ fn CaseFile.suspend_derived(edit self, granted: [Period], caused_by: Int, stamp:
   ids = @claims.keys()
   for at, id in ids {
     invariant only_suspends(old self, self, stamp)
+    invariant if statuses_follow_history(old self) { statuses_follow_history(self) }
     invariant every other: Int, day: Int {
       is_in_force(self, other, day)
         == (is_in_force(old self, other, day)
@@ -454,6 +474,7 @@ fn CaseFile.suspend_days(
   stamp: Stamp,
 ) {
   claim only_suspends(old self, self, stamp)
+  claim if statuses_follow_history(old self) { statuses_follow_history(self) }
   claim every other: Int, day: Int {
     is_in_force(self, other, day)
       == (is_in_force(old self, other, day) and not (other == id and covers(wanted, day)))

@@ -106,5 +106,16 @@ pub Migrations is db.Schema {
       "decision",
       "new.made_by <> (select made_by from claim where id = new.claim_id)",
     ),
+    db_rules.always(
+      "status_follows_history",
+      "claim",
+      """
+        status = case
+          when exists (select 1 from suspension where claim_id = claim.id) then 'suspended'
+          when exists (select 1 from decision where claim_id = claim.id and periods = '[]') then 'denied'
+          when exists (select 1 from decision where claim_id = claim.id) then 'granted'
+          else 'pending' end
+        """,
+    ),
   ]
 }

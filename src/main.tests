@@ -573,36 +573,99 @@ test "deciding a page of the queue skips nothing on the next" {
 
 // ## The database's own rules
 
-// Sends a statement straight to the database, as another program might.
-fn is_saved(statement: sql.Statement) -> Bool {
+// Writes straight to the database, as another program might. Returns "saved", or the name of the
+// rule that refused it, so that a mistake in a statement can't pass for a refusal.
+fn outcome_of_both(first: sql.Statement, then: sql.Statement) -> Text {
   with db.Pool = db.new_pool(), db.Db = test_db.of_scene() {
-    db.transaction(tx => tx.execute(statement)) catch _ { return false }
+    db.transaction(tx => {
+      tx.execute(first)
+      tx.execute(then)
+    }) catch e {
+      detail: Text = "{e.detail()}"
+      return detail.trim_prefix("it broke the rule ")
+    }
   }
 
-  true
+  "saved"
+}
+
+fn outcome_of(statement: sql.Statement) -> Text { outcome_of_both(statement, then: "select 1") }
+
+// Ann enters four claims in Vera's file. 1 is suspended, 2 granted, 3 denied and 4 pending.
+fn fill_file() -> Office {
+  office = open_office()
+  Office { ann, bo, vera, sam, .. } = copy office
+  _ = grant(bo, enter(ann, derived("spouse", sam, vera)))
+  _ = grant(bo, enter(ann, own("five_point", vera)))
+  _ = deny(bo, enter(ann, own("disability", vera)))
+  _ = enter(ann, own("disability", vera))
+  office
+}
+
+// Decides a claim with a plain insert.
+fn decide_directly(id: Int, by: Str, periods: Str, status: Str) -> Text {
+  outcome_of_both(
+    """
+      insert into decision
+      select id, veteran_id, {periods}::text::jsonb, 'why',
+        (select id from st_member where name = {by}), now()
+      from claim where id = {id}
+      """,
+    then: "update claim set status = {status} where id = {id}",
+  )
+}
+
+// Suspends a claim with a plain insert.
+fn suspend_directly(id: Int, by: Str, periods: Str, status: Str = "suspended") -> Text {
+  outcome_of_both(
+    """
+      insert into suspension (veteran_id, claim_id, periods, reasons, made_by, made_at)
+      select veteran_id, id, {periods}::text::jsonb, 'why',
+        (select id from st_member where name = {by}), now()
+      from claim where id = {id}
+      """,
+    then: "update claim set status = {status} where id = {id}",
+  )
 }
 
 test "the database refuses to rewrite history, or to record a decision on one's own entry" {
   with_server(() => {
-    Office { ann, bo, vera, sam, .. } = open_office()
-    _ = grant(bo, enter(ann, derived("spouse", sam, vera)))
-    _ = grant(bo, enter(ann, own("five_point", vera)))
-    _ = deny(bo, enter(ann, own("disability", vera)))
-    _ = enter(ann, own("disability", vera))
+    _ = fill_file()
+    expect outcome_of("update claim set status = 'pending' where id = 4") == "saved"
+    expect outcome_of("update claim set documents = '[]'") == "only_status_changes"
+    expect outcome_of("update decision set reasons = 'other'") == "decision_is_final"
+    expect outcome_of("update suspension set reasons = 'other'") == "suspension_is_final"
+    expect outcome_of("delete from claim where id = 4") == "claim_is_kept"
+    expect outcome_of_both(
+      "delete from decision where claim_id = 3",
+      then: "update claim set status = 'pending' where id = 3",
+    ) == "decision_is_kept"
+    expect outcome_of_both(
+      "delete from suspension",
+      then: "update claim set status = 'granted' where id = 1",
+    ) == "suspension_is_kept"
+    expect decide_directly(4, "ann", "[]", "denied") == "decided_by_another"
+    expect decide_directly(4, "bo", "[]", "denied") == "saved"
+  })
+}
 
-    expect is_saved("update claim set status = 'pending' where id = 4")
-    expect not is_saved("update claim set documents = '[]'")
-    expect not is_saved("update decision set reasons = 'other'")
-    expect not is_saved("update suspension set reasons = 'other'")
-    expect not is_saved("delete from claim where id = 4")
-    expect not is_saved("delete from decision where claim_id = 3")
-    expect not is_saved("delete from suspension")
-    expect not is_saved(
-      "insert into decision select 4, 1, '[]', 'why', made_by, now() from claim where id = 4"
-    )
-    expect is_saved(
-      "insert into decision select 4, 1, '[]', 'why', made_by, now() from decision where claim_id = 3"
-    )
+test "the database refuses a status that a claim's history doesn't give" {
+  with_server(() => {
+    _ = fill_file()
+    (statuses, refused) = (["suspended", "granted", "denied", "pending"], "status_follows_history")
+    for at, right in statuses {
+      for status in statuses {
+        expect outcome_of("update claim set status = {status} where id = {at + 1}")
+          == if status == right { "saved" } else { refused }
+      }
+    }
+
+    dates = "[{onward("2024-01-01")}]"
+    expect decide_directly(4, "bo", "[]", "pending") == refused
+    expect decide_directly(4, "bo", dates, "denied") == refused
+    expect decide_directly(4, "bo", dates, "granted") == "saved"
+    expect suspend_directly(4, "bo", dates, "granted") == refused
+    expect suspend_directly(4, "bo", dates) == "saved"
   })
 }
 
