@@ -117,5 +117,13 @@ pub Migrations is db.Schema {
           else 'pending' end
         """,
     ),
+    db_rules.on_insert(
+      "suspended_by_another",
+      "suspension",
+      """
+        new.caused_by is not null
+        or new.made_by <> (select made_by from claim where id = new.claim_id)
+        """,
+    ),
   ]
 }

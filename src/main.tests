@@ -628,11 +628,35 @@ fn suspend_directly(id: Int, by: Str, periods: Str, status: Str = "suspended") -
   )
 }
 
-test "the database refuses to rewrite history, or to record a decision on one's own entry" {
+test "the database refuses a change to any column of a claim but its status" {
+  with_server(() => {
+    Office { ann, vera, sam, .. } = fill_file()
+    (id, pat) = (enter(ann, derived("spouse", sam, vera)), register(ann, "pat"))
+    expect outcome_of("update claim set status = 'pending' where id = {id}") == "saved"
+
+    // Each of these leaves a row that the table's constraints would accept.
+    outcomes = [
+      outcome_of("update claim set id = 99 where id = {id}"),
+      outcome_of("update claim set veteran_id = {pat} where id = {id}"),
+      outcome_of("update claim set claimant_id = {pat} where id = {id}"),
+      outcome_of("update claim set kind = 'five_point' where id = 4"),
+      outcome_of("update claim set relationship = 'parent' where id = {id}"),
+      outcome_of("update claim set documents = '[]' where id = {id}"),
+      outcome_of("update claim set made_by = (select id from st_member where name = 'cy')"),
+      outcome_of("update claim set made_at = made_at - interval '1 microsecond'"),
+    ]
+
+    for outcome in outcomes { expect outcome == "only_status_changes" }
+
+    // The rule lists the columns, so a new one has to be added to it, and tried above.
+    columns = test_db.rows("select 1 from information_schema.columns where table_name = 'claim'")
+    expect columns.size == outcomes.size + 1
+  })
+}
+
+test "the database refuses to rewrite or remove history" {
   with_server(() => {
     _ = fill_file()
-    expect outcome_of("update claim set status = 'pending' where id = 4") == "saved"
-    expect outcome_of("update claim set documents = '[]'") == "only_status_changes"
     expect outcome_of("update decision set reasons = 'other'") == "decision_is_final"
     expect outcome_of("update suspension set reasons = 'other'") == "suspension_is_final"
     expect outcome_of("delete from claim where id = 4") == "claim_is_kept"
@@ -644,8 +668,20 @@ test "the database refuses to rewrite history, or to record a decision on one's 
       "delete from suspension",
       then: "update claim set status = 'granted' where id = 1",
     ) == "suspension_is_kept"
+    expect outcome_of("truncate suspension") != "saved"
+    expect test_db.rows("select id from suspension").size == 1
+  })
+}
+
+test "the database refuses a decision or a suspension by whoever entered the claim" {
+  with_server(() => {
+    _ = fill_file()
+    dates = "[{onward("2024-01-01")}]"
     expect decide_directly(4, "ann", "[]", "denied") == "decided_by_another"
+    expect decide_directly(4, "ann", dates, "granted") == "decided_by_another"
     expect decide_directly(4, "bo", "[]", "denied") == "saved"
+    expect suspend_directly(2, "ann", dates) == "suspended_by_another"
+    expect suspend_directly(2, "bo", dates) == "saved"
   })
 }
 
