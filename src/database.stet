@@ -125,5 +125,32 @@ pub Migrations is db.Schema {
         or new.made_by <> (select made_by from claim where id = new.claim_id)
         """,
     ),
+    // A spouse or parent never holds preference on a day when the veteran does. History only grows,
+    // so only a new decision can put a day in force. Postgres has no year 0, so a 1 goes before
+    // each date. That moves it on by 10,000 years, which keeps the leap days where they are.
+    db_rules.on_insert(
+      "derived_is_exclusive",
+      "decision",
+      """
+        (select (range_agg(in_force.days) filter (where in_force.kind = 'derived')
+            && range_agg(in_force.days) filter (where in_force.kind <> 'derived')) is not true
+          from (
+            select claim.kind, unnest(
+              (select range_agg(daterange(
+                  ('1' || (period.value ->> 'from'))::date,
+                  ('1' || coalesce(period.value ->> 'through', '9999-12-31'))::date, '[]'))
+                from jsonb_array_elements(decision.periods) period)
+              - coalesce(
+                (select range_agg(daterange(
+                    ('1' || (period.value ->> 'from'))::date,
+                    ('1' || coalesce(period.value ->> 'through', '9999-12-31'))::date, '[]'))
+                  from suspension, jsonb_array_elements(suspension.periods) period
+                  where suspension.veteran_id = new.veteran_id and suspension.claim_id = claim.id),
+                datemultirange())) as days
+            from claim join decision on decision.claim_id = claim.id
+            where claim.veteran_id = new.veteran_id and decision.veteran_id = new.veteran_id
+          ) in_force)
+        """,
+    ),
   ]
 }

@@ -705,6 +705,48 @@ test "the database refuses a status that a claim's history doesn't give" {
   })
 }
 
+test "the database refuses a grant that leaves a veteran and a spouse in force on one date" {
+  with_server(() => {
+    Office { ann, bo, vera, sam, .. } = open_office()
+    veterans = enter(ann, own("five_point", vera))
+    _ = grant(bo, veterans, "{between("2022-01-01", "2022-12-31")},{onward("2030-01-01")}")
+    _ = suspend(bo, veterans, between("2022-06-01", "2022-06-30"))
+    _ = suspend(bo, veterans, between("2022-07-01", "2022-07-31"))
+
+    refused = "derived_is_exclusive"
+    for (fields, dates, outcome) in [
+      (derived("spouse", sam, vera), between("2021-01-01", "2022-01-01"), refused),
+      (derived("spouse", sam, vera), between("2022-05-31", "2022-07-31"), refused),
+      (derived("spouse", sam, vera), between("2022-06-01", "2022-08-01"), refused),
+      (derived("parent", sam, vera), between("2022-12-31", "2022-12-31"), refused),
+      (derived("spouse", sam, vera), onward("9999-12-31"), refused),
+      (derived("spouse", sam, vera), between("2022-06-01", "2022-07-31"), "saved"),
+      (derived("spouse", sam, vera), between("0000-02-29", "2021-12-31"), "saved"),
+      (derived("spouse", vera, sam), onward("2020-01-01"), "saved"),
+
+      // These are the veteran's grants, without the suspensions that they should cause.
+      (own("disability", vera), between("2022-07-31", "2022-08-31"), refused),
+      (own("five_point", vera), between("0000-01-01", "0000-02-29"), refused),
+      (own("disability", vera), onward("2022-08-01"), "saved"),
+    ] {
+      expect decide_directly(enter(ann, fields), "bo", "[{dates}]", "granted") == outcome
+    }
+  })
+}
+
+test "two programs that don't lock the file can't grant a veteran and a spouse at once" {
+  with_server(() => {
+    Office { ann, vera, sam, .. } = open_office()
+    ids = [enter(ann, own("five_point", vera)), enter(ann, derived("spouse", sam, vera))]
+    dates = "[{onward("2020-01-01")}]"
+    outcomes = simulate(only: [], () => {
+      tasks.map_index(2, i => decide_directly(ids[i], "bo", dates, "granted"))
+    })
+
+    expect outcomes.sorted() == ["derived_is_exclusive", "saved"]
+  })
+}
+
 // ## Against a plain model
 // Three people, who may each derive from the others, and the first six days of 2020.
 
