@@ -108,6 +108,11 @@ spec fn status_by_history(file: CaseFile, id: Int) -> Status {
   if decision.periods.value.is_empty() { :denied } else { :granted }
 }
 
+// The rules that a stored file keeps.
+pub spec fn is_sound(file: CaseFile) -> Bool {
+  is_linked(file) and is_exclusive(file) and statuses_follow_history(file)
+}
+
 // Whether there's cause to refuse the command in this way. The limits are written out as NOTES.md
 // gives them, so that a slip in the code's constants would show.
 spec fn has_cause(file: CaseFile, command: Command, by: Str, refusal: Refusal) -> Bool {

@@ -1,10 +1,10 @@
 // Keeps case files in the database. Every write to a claim goes through `change`.
 import error
 import sql { Row }
-import server/db { Tx }
+import server/db { Db, Tx }
 import server/db_group
 import ./access { Adjudicator }
-import ./case_file { CaseFile, Claim, Command, Decision, Refusal, Stamp, Suspension }
+import ./case_file { CaseFile, Claim, Command, Decision, Refusal, Stamp, Suspension, is_sound }
 
 fn tables_of(edit file: CaseFile, edit tables: db_group.Tables) {
   tables.rows("claim (veteran_id, id)", edit file.claims)
@@ -17,9 +17,33 @@ pub fn new_claim_id(edit tx: Tx) -> Int { db_group.next_id(edit tx, "claim (id)"
 // Runs the command on the veteran's file in the caller's name, and returns the file as it's now
 // stored. Changes to one file take turns.
 pub fn change(me: Adjudicator, edit tx: Tx, veteran_id: Int, command: Command) -> CaseFile {
+  claim never uses Db.write except [save]
+
+  // **It saves this command, once, with the caller's id and the time.**
+  claim if succeeds { save returned _ }
+  claim before save(_, whose, what, stamp) {
+    not save called
+      and whose == veteran_id
+      and what == command
+      and stamp.made_by == me.caller.id
+      and last Clock.now returned stamp.made_at
+  }
+
   // Wait for our turn before reading the clock, or a suspension could be dated before its grant.
+  claim before Clock.now() { wait_for_turn(veteran_id: veteran_id) returned _ }
+
+  wait_for_turn(me, edit tx, veteran_id)
+  save(edit tx, veteran_id, command, Stamp { made_by: me.caller.id, made_at: Clock.now() })
+}
+
+fn wait_for_turn(me: Adjudicator, edit tx: Tx, veteran_id: Int) {
   _ = tx.one<Int>("select id from {access.people(me)} where id = {veteran_id} for no key update")
-  stamp = Stamp { made_by: me.caller.id, made_at: Clock.now() }
+}
+
+fn save(edit tx: Tx, veteran_id: Int, command: Command, stamp: Stamp) -> CaseFile {
+  claim never uses Db.write except [db_group.update]
+  claim db_group.update.calls.size <= 1
+  claim if succeeds { db_group.update returned _ }
 
   key = db_group.key(["{veteran_id}"])
   (_, saved) = db_group.update(
@@ -27,8 +51,19 @@ pub fn change(me: Adjudicator, edit tx: Tx, veteran_id: Int, command: Command) -
     key,
     CaseFile {},
     tables_of,
-    _ => true,  // `apply` is proved to keep the rules, so they aren't tested again.
+    _ => true,  // The rules are proved below, and the database checks them at the commit.
     file => {
+      claim if is_sound(old file) { is_sound(file) }
+
+      // **What's saved is just what `apply` made of the loaded file,** so all of its claims hold.
+      claim CaseFile.apply.calls.size == 1
+      claim before CaseFile.apply(loaded, what, by) {
+        identical(loaded, old file) and what == command and by == stamp
+      }
+
+      claim every CaseFile.apply(left, _, _) returned _ { succeeds and identical(file, left) }
+      claim if succeeds { CaseFile.apply never failed }
+
       file.apply(command, stamp) catch refusal { fail error_for(refusal) }
     },
   )
