@@ -212,6 +212,11 @@ spec fn lists_lost_days(before: CaseFile, wanted: [Period], added: Suspension) -
   }
 }
 
+// A history lists the suspensions in the file's order, so new ones have to come last.
+spec fn keeps_order(before: CaseFile, after: CaseFile) -> Bool {
+  after.suspensions.values().starts_with(before.suspensions.values())
+}
+
 // No claim has gained two suspensions.
 spec fn suspends_each_once(before: CaseFile, after: CaseFile) -> Bool {
   every key, one in after.suspensions {
@@ -307,6 +312,7 @@ pub fn CaseFile.apply(edit self, command: Command, stamp: Stamp) {
 
   claim every id, before in old @decisions { @decisions.get(id) == before }
   claim every id, before in old @suspensions { @suspensions.get(id) == before }
+  claim keeps_order(old self, self)
 
   // **Whatever is new says who made it, and when.**
   claim every id, filed in @claims { (old @claims).has(id) or filed.entered == stamp }
@@ -511,6 +517,7 @@ fn CaseFile.suspend_days(
 // Nothing differs but statuses, and new suspensions of decided claims that bear this stamp.
 spec fn only_suspends(before: CaseFile, after: CaseFile, stamp: Stamp) -> Bool {
   identical(after.decisions, before.decisions)
+    and keeps_order(before, after)
     and (every id, _ in after.claims { before.claims.has(id) })
     and (every id, was in before.claims {
       after.claims.get(id) is some(now)

@@ -3,7 +3,9 @@ import json { Json }
 import server/db { Tx }
 import server/members_sql { MemberName }
 import server/row_ids
-import ./case_file { CaseFile, Document, Kind, Relationship, Stamp, Status }
+import ./case_file {
+  CaseFile, Command, Decision, Document, Kind, Relationship, Stamp, Status, Suspension,
+}
 import ./periods { Period }
 
 pub data ClaimView is Json {
@@ -60,6 +62,17 @@ fn entry(event: Event, stamp: Stamp) -> Entry {
 
 // Oldest first.
 fn history_of(file: CaseFile, id: Int) -> List<Entry> {
+  // **It shows the entry, the decision and every suspension, as they were recorded.**
+  claim result.size >= 1 and shows_entry(result[0], file.claims[id].entered)
+  claim match file.decisions.get(id) {
+    none => result.size == 1
+    some(decision) => result.size == 2 + suspensions_of(file, id).size
+      and shows_decision(result[1], decision)
+      and every at, suspension in suspensions_of(file, id) {
+        shows_suspension(result[2 + at], suspension)
+      }
+  }
+
   var history: List<Entry> = [entry(:entered, file.claims[id].entered)]
   decision = file.decisions.get(id) else return history
   history.push(
@@ -92,4 +105,53 @@ fn add_names(edit tx: Tx, edit history: List<Entry>) {
   found = tx.all<MemberName>("select * from {members_sql.member_names()} where id = any({ids})")
   names = Map.of(found, member => (member.id, member.name))
   for edit each in history { each.by_name = names[each.by] }
+}
+
+// **A history that was shown once begins the one that's shown after any change.** Only the prover
+// uses this.
+pub fn history_only_grows(edit file: CaseFile, id: Int, command: Command, stamp: Stamp) -> Bool {
+  claim result
+
+  if not file.claims.has(id) { return true }
+  before = history_of(file, id)
+  file.apply(command, stamp) catch _ {}
+  history_of(file, id).starts_with(before)
+}
+
+// ## Terms for the claims
+
+spec fn suspensions_of(file: CaseFile, id: Int) -> [Suspension] {
+  file.suspensions.values().filter(each => each.claim_id == id)
+}
+
+// The name is added later.
+spec fn shows(shown: Entry, event: Event, stamp: Stamp) -> Bool {
+  shown.event == event
+    and shown.by == stamp.made_by
+    and shown.by_name == ""
+    and shown.at == stamp.made_at
+}
+
+spec fn shows_entry(shown: Entry, entered: Stamp) -> Bool {
+  shows(shown, :entered, entered)
+    and shown.periods is none
+    and shown.reasons is none
+    and shown.caused_by is none
+}
+
+spec fn shows_decision(shown: Entry, decision: Decision) -> Bool {
+  shown.caused_by is none
+    and shown.reasons == decision.reasons
+    and if decision.periods.value.is_empty() {
+      shows(shown, :denied, decision.made) and shown.periods is none
+    } else {
+      shows(shown, :granted, decision.made) and shown.periods == decision.periods.value
+    }
+}
+
+spec fn shows_suspension(shown: Entry, suspension: Suspension) -> Bool {
+  shows(shown, :suspended, suspension.made)
+    and shown.periods == suspension.periods.value
+    and shown.reasons == suspension.reasons
+    and shown.caused_by == suspension.caused_by
 }
