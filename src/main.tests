@@ -938,6 +938,9 @@ fn set_up_office(name: Str) -> Customer {
   expect sue.delete("/staff/{hire("{name}-rex")}/role").status() == 204
   revoked = log_in("{name}-rex")
 
+  // A code works once, so the search needs one that hasn't been used.
+  _ = send_invitation(sue, "{name}-uma")
+
   (vera, sam) = (register(ann, "{name}-vera"), register(ann, "{name}-sam"))
   _ = grant(bo, enter(ann, derived("spouse", sam, vera)))
   veterans = enter(ann, own("five_point", vera))
