@@ -8,6 +8,7 @@ import server/db { Schema }
 import server/request_search
 import server/scenarios { Reply, TestClient, anonymous, as_user, day, move_clock }
 import server/test_db
+import server/two_worlds
 
 with scenarios
 
@@ -930,6 +931,32 @@ test "a decision that races a revocation is saved whole or not at all" {
     expect statuses[1] == 204 and bo.get("/claims").status() == 401
     outcome = (statuses[0], admin.get("/claims/{id}").text_at("status"))
     expect outcome is (200, "granted") | (401, "pending")
+  })
+}
+
+test "a repeated request isn't shown its first reply once the role is revoked" {
+  with_server(() => {
+    (admin, ann_id) = (log_in("admin"), hire("ann"))
+    (ann, fields) = (log_in("ann"), own("disability", register(admin, "vera")))
+    expect send_claim(ann.with_header("idempotency-key", "k"), fields).status() == 201
+    expect admin.delete("/staff/{ann_id}/role").status() == 204
+
+    expect send_claim(ann.with_header("idempotency-key", "k"), fields).status() == 401
+    expect send_claim(log_in("ann").with_header("idempotency-key", "k"), fields).status() == 403
+  })
+}
+
+test "without a role, nobody can tell that a person is registered or has a claim" {
+  set_time_limit(5m)
+  two_worlds.run(with_server, worlds => {
+    (admin, ann, rex_id) = (log_in("admin"), hired("ann"), hire("rex"))
+    ended = log_in("rex")
+    expect admin.delete("/staff/{rex_id}/role").status() == 204
+    _ = worlds.secretly(owner: ann, outsiders: [log_in("rex"), ended, anonymous()], () => {
+      grant(admin, enter(ann, own("disability", register(ann, "vera"))))
+    })
+
+    worlds.also_get(["/people?reference=vera", "/claims?kind=disability&status=granted"])
   })
 }
 
