@@ -140,8 +140,21 @@ test "a session ends at logout, at a new password, and after twelve hours" {
     expect send_person(third, "vera").status() == 401
     expect send_person(fourth, "vera").status() == 201
 
-    move_clock(12h + 1m)
+    move_clock(12h - 1m)
+    expect fourth.get("/people").status() == 200
+    move_clock(2m)
     expect send_person(fourth, "sam").status() == 401
+  })
+}
+
+test "an invitation lasts a week" {
+  with_server(() => {
+    admin = log_in("admin")
+    (first, second) = (send_invitation(admin, "ann"), send_invitation(admin, "bo"))
+    move_clock(day * 7 - 1m)
+    expect send_join(first.text_at("code"), password_of("ann")).status() == 204
+    move_clock(2m)
+    expect send_join(second.text_at("code"), password_of("bo")).status() == 403
   })
 }
 
@@ -349,6 +362,7 @@ test "a veteran's new grant suspends their derived claims for its dates, and no 
       expect shown.int_at("history.2.caused_by") == id
         and shown.text_at("history.2.by_name") == "cy"
       expect shown.text_at("history.2.at") == granted.text_at("history.1.at")
+      expect shown.text_at("history.2.reasons").starts_with("The veteran was granted preference")
     }
 
     expect ann.get("/claims/{spouse}").json_at("history.1") == before.json_at("history.1")
@@ -569,6 +583,65 @@ test "deciding a page of the queue skips nothing on the next" {
 
     for id in ids_in(first) { _ = deny(bo, id) }
     expect ids_in(bo.get("/claims?status=pending&limit=2&after={first.text_at("next")}")) == [3]
+  })
+}
+
+// ## Limits
+
+// Returns the periods of the first `count` days of 2020, each by itself.
+fn single_days(count: Int) -> List<Text> {
+  List.filled_by(count, i => {
+    date = "2020-01-{(i + 1).zero_pad(2)}"
+    between(date, date)
+  })
+}
+
+fn daily_documents(count: Int) -> Text {
+  listed = single_days(count).map(period => documents.replace(onward("2020-01-01"), period))
+  "[{listed.map(each => copy each[1..each.size - 1]).join(",")}]"
+}
+
+test "a claim keeps up to 20 documents, and a grant up to 10 periods, as they were given" {
+  with_server(() => {
+    Office { ann, bo, vera, sam, .. } = open_office()
+    fields = derived("parent", sam, vera)
+    expect ann.post("/claims", "\{{fields},\"documents\":{daily_documents(21)}}").status() == 400
+    id = ann.post("/claims", "\{{fields},\"documents\":{daily_documents(20)}}").int_at("id")
+    expect grant(bo, id, single_days(11).join(",")).status() == 400
+    expect grant(bo, id, single_days(10).join(",")).status() == 200
+
+    shown = ann.get("/claims/{id}")
+    expect shown.text_at("relationship") == "parent"
+    expect shown.json_at("documents") == daily_documents(20)
+    expect shown.json_at("history.1.periods") == "[{single_days(10).join(",")}]"
+  })
+}
+
+test "an eleventh suspension by hand is refused, unless it ends the grant" {
+  with_server(() => {
+    Office { ann, bo, vera, .. } = open_office()
+    id = enter(ann, own("five_point", vera))
+    _ = grant(bo, id)
+    for period in single_days(10) { expect suspend(bo, id, period).status() == 200 }
+    expect is_refused(suspend(bo, id, onward("2020-01-12")), 409, "too_many_suspensions")
+    expect suspend(bo, id, onward("2020-01-11")).json_at("in_force") == "[]"
+  })
+}
+
+test "a full file takes no more claims, and its first and last both count" {
+  set_time_limit(2m)
+  with_server(() => {
+    Office { ann, bo, vera, sam, .. } = open_office()
+    ids = List.filled_by(99, _ => enter(ann, own("five_point", vera)))
+    spouse = enter(ann, derived("spouse", sam, vera))
+    expect is_refused(send_claim(ann, own("disability", vera)), 409, "file_full")
+
+    _ = grant(bo, spouse)
+    for (id, date) in [(ids[0], "2021-01-01"), (ids[98], "2022-01-01")] {
+      expect points_on(ann, vera, date) == 0 and points_on(ann, sam, date) == 10
+      _ = grant(bo, id, between(date, date))
+      expect points_on(ann, vera, date) == 5 and points_on(ann, sam, date) == 0
+    }
   })
 }
 
