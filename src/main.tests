@@ -3,6 +3,7 @@
 import json
 import sql
 import tasks
+import time
 import server/access_test { Customer }
 import server/db { Schema }
 import server/request_search
@@ -818,6 +819,53 @@ test "two programs that don't lock the file can't grant a veteran and a spouse a
     })
 
     expect outcomes.sorted() == ["derived_is_exclusive", "saved"]
+  })
+}
+
+// ## What the proofs take from the database
+
+test "suspensions are shown in the order of their ids, wherever their rows are stored" {
+  with_server(() => {
+    Office { ann, .. } = fill_file()
+    for id in [20, 30, 10] {
+      expect outcome_of("""
+        insert into suspension (id, veteran_id, claim_id, periods, reasons, made_by, made_at)
+        select {id}::bigint, veteran_id, claim_id, periods, 'number ' || {id}::bigint, made_by, made_at
+        from decision where claim_id = 1
+        """)
+        == "saved"
+    }
+
+    // Postgres now knows that the table is small, and reads it without the index.
+    expect outcome_of("analyze suspension") == "saved"
+    shown = ann.get("/claims/1")
+    expect [3, 4, 5].map(i => shown.text_at("history.{i}.reasons"))
+      == ["number 10", "number 20", "number 30"]
+  })
+}
+
+// Takes the veteran's turn, as a slow change would, and returns the time when it gave that up.
+fn hold_turn(veteran: Int) -> Moment {
+  with db.Pool = db.new_pool(), db.Db = test_db.of_scene() {
+    db.transaction_no_retry(tx => {
+      _ = tx.one<Int>("select id from person where id = {veteran} for no key update")
+      _ = tasks.sleep(2s)
+      Clock.now()
+    })
+  }
+}
+
+test "a change that has to wait for its turn is dated after the wait" {
+  with_server(() => {
+    Office { ann, bo, vera, sam, .. } = open_office()
+    id = enter(ann, derived("spouse", sam, vera))
+    times = tasks.map_index(2, i => {
+      if i == 0 { return hold_turn(vera) }
+      _ = tasks.sleep(1s)
+      time.parse(grant(bo, id).text_at("history.1.at")) else panic("not a time")
+    })
+
+    expect times[0].ms() <= times[1].ms()
   })
 }
 
