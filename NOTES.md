@@ -17,6 +17,7 @@
 4. Every grant, denial and suspension records who made it and when.
 5. A claim's history is never rewritten. It only grows.
 6. Only a signed-in adjudicator or supervisor sees or changes claims, and revoking someone's role ends their open sessions.
+7. A claim's status, which the queues go by, is the one that its history gives.
 
 ## Other rules that a user would notice
 - A claim is decided once. To appeal a denial, or to add dates, enter a new claim.

@@ -57,14 +57,41 @@ A list has up to 100 `items`, and a `next` to pass as `?after=`. A write to peop
 A refusal is `{"error": …}`, and may have a `code`. A claim's are `own_entry` with 403, and with 409 `already_decided`, `not_documented`, `veteran_holds_preference`, `not_in_force`, `too_many_suspensions` and `file_full`.
 
 ## What's proved
-These are proved of the code that changes a veteran's file of claims (src/case_file.stet) and works out points (src/points.stet), for every command and date, on any file that kept the rules before:
+These are proved of the code that changes a veteran's file of claims (src/case_file.stet), lists a history (src/claim_view.stet) and works out points (src/points.stet), for every command and date, on any file that kept the rules before:
 - Someone has 10 points if a disability or derived claim of theirs is in force, or else 5 if a five-point claim is, or else 0.
 - No change makes a derived claim and one of its veteran's own be in force on the same date.
 - A grant puts exactly its dates in force. A veteran's grant takes exactly those dates from the derived claims, a suspension takes exactly its dates from its own claim, and nothing else gives or takes any.
-- A grant is refused exactly when the claim is unknown, is already decided or was entered by the same person, when a date has no document, or when it's a derived claim and the veteran holds preference on one of the dates.
 - Nobody grants, denies or suspends by hand a claim that they entered.
-- No change alters or removes a claim's documents, its decision or a suspension, and each new claim, decision and suspension carries the name and the time that the change was given.
+- A command is refused exactly when one of the causes in the table below applies. The refusal names one that does, and changes nothing.
+- A change records the application, the dates and the reasons that it was given, with the name and the time, and adds no other claim or decision. A suspension lists just the dates that were lost, and gives the veteran's claim as its cause exactly when a grant brought it about. No change suspends a claim twice.
+- No change alters or removes a decision, a suspension, or anything of a claim but its status.
+- A claim's status is `suspended` if it has a suspension, or else `granted` or `denied` as it was decided, or else `pending`.
+- A history lists the entry, the decision and each suspension as they were recorded, and a change only adds to its end.
 
-The database also refuses to update or delete history, or to record a grant or denial by whoever entered the claim.
+| Command | Causes for refusing it |
+|-|-|
+| Enter | The file has 100 claims |
+| Deny | The claim is unknown, was entered by the same person, or is already decided |
+| Grant | Those of a denial; a date has no document; or the claim is derived, and the veteran holds preference on one of the dates |
+| Suspend | The claim is unknown, was entered by the same person, or is in force on none of the dates; or it has 10 suspensions by hand, and this one wouldn't end it |
 
-The rest is only tested: that a change is given the real caller, the time and the whole file; that changes to one file take turns, even on two servers; finding a person's claims for their points; reading and writing dates; a claim's status and how its history is shown; queue searches; and signing in, roles and ending sessions. slow/fullest_file.py fills one file to every limit.
+It's also proved that src/case_store.stet hands the library just what that code made of the loaded file. It runs the command once, with the id of the caller that it was given, and with a time that's read after it has asked for the file's lock. The compiler checks that no other code writes to the app's tables, apart from registering a person.
+
+**Where the proofs stop.** They start from a command and a file that's already loaded, and say nothing of a call that panics. They don't see what a SQL statement does, or how the libraries lock, load and save.
+
+### Checked at run time
+At each commit, whichever program is writing, the database refuses:
+- an update or a deletion of history, apart from a claim's status;
+- a status that the claim's history doesn't give;
+- a grant, a denial or a suspension by hand from whoever entered the claim;
+- a decision that leaves a derived claim and one of its veteran's own in force on the same date.
+
+### Only tested
+- That a route turns its request into the right command, for the right file and the real caller, and sends the right reply, with its names and its error code.
+- That the whole file is loaded, with its suspensions in order, and that changes to it take turns, even on two servers.
+- Finding a person's claims for their points, reading and writing dates, and the limits on documents and periods.
+- Queue searches.
+- Signing in, roles and ending sessions, and that someone without a role learns nothing about people or claims.
+- That the database's rules refuse what they should.
+
+slow/fullest_file.py fills one file to every limit.
