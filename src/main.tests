@@ -100,6 +100,22 @@ test "an invitation works once, and gives no role" {
   })
 }
 
+test "a code that a revoked supervisor kept opens an account with no role" {
+  with_server(() => {
+    (admin, sue_id) = (log_in("admin"), hire("sue", "supervisor"))
+    uma_id = send_invitation(admin, "uma").text_at("id")
+
+    // Uma hasn't joined yet, so inviting her again gives Sue a code for her account.
+    code = send_invitation(log_in("sue"), "uma").text_at("code")
+    expect admin.delete("/staff/{sue_id}/role").status() == 204
+    appointed = appoint(admin, uma_id, "adjudicator")
+
+    expect send_join(code, password_of("uma")).status() == 204
+    expect log_in("uma").get("/claims").status() == 403
+    expect is_refused(appointed, 409, "not_joined")
+  })
+}
+
 test "revoking a role ends all of that adjudicator's sessions, and nobody else's" {
   with_server(() => {
     (sue, bo, id) = (hired("sue", "supervisor"), hired("bo"), hire("ann"))
