@@ -175,6 +175,47 @@ test "an invitation lasts a week" {
   })
 }
 
+// `appoint_directly` stands for any other writer, such as an older build.
+type StaffStep = invite | appoint | appoint_directly | revoke
+
+// Returns whether the code worked.
+fn join_without_access(code: Str, name: Str) -> Bool {
+  if send_join(code, password_of(name)).status() != 204 { return false }
+  joined = log_in(name)
+  expect joined.get("/claims").status() == 403 and joined.get("/staff").status() == 403
+  true
+}
+
+test "whatever was done to an invited account, its code gives no access" {
+  set_time_limit(2m)
+  steps = [each(StaffStep.all), each(StaffStep.all), each(StaffStep.all)]
+  with_server(() => {
+    admin = log_in("admin")
+    invited = send_invitation(admin, "uma")
+    id = invited.text_at("id")
+    var code = invited.text_at("code")
+    for step in steps {
+      match step {
+        :invite => code = send_invitation(admin, "uma").text_at("code")
+        :appoint => _ = appoint(admin, id, "supervisor")
+        :appoint_directly => {
+          expect outcome_of("update st_member set role = 1 where id = {id}") == "saved"
+        }
+        :revoke => { expect admin.delete("/staff/{id}/role").status() == 204 }
+      }
+    }
+
+    // If the code is refused, there's still a way to bring her in.
+    if not join_without_access(code, "uma") {
+      expect admin.delete("/staff/{id}/role").status() == 204
+      expect join_without_access(send_invitation(admin, "uma").text_at("code"), "uma")
+    }
+
+    expect appoint(admin, id, "adjudicator").status() == 204
+    expect log_in("uma").get("/claims").status() == 200
+  })
+}
+
 // ## Entering claims
 
 fn register(by: TestClient, name: Str) -> Int { send_person(by, name).int_at("id") }
