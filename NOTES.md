@@ -28,7 +28,8 @@
 - A claim's age is the number of whole 24-hour days since it was entered.
 - Every adjudicator sees every claim and person. A supervisor may also do all that an adjudicator does.
 - A person's reference is unique, and is kept in capitals. People can't be edited, merged or removed, and one who's registered under two references counts as two.
-- An invitation lasts a week and gives no role. Whoever holds its code can use it, so give the role once the person says that they're in.
+- An invitation lasts a week and gives no role. Whoever holds its code can use it, so a role can't be given before they've joined, and should wait until the person says that they're in.
+- Inviting someone again before they've joined replaces their code, and revoking their role cancels it. If their account already has a role, joining is refused with 409 `has_role` until that's revoked.
 - Someone with no role can sign in, but can only change their password and sign out. A session lasts 12 hours.
 - A supervisor can only change the role of someone below them. The account from ADMIN_NAME is an administrator, who is above supervisors.
 - A veteran's file holds 100 claims, counting the derived ones. A claim has 1 to 20 documents, and a grant 1 to 10 periods. A claim takes 10 suspensions by hand, and after that only one that ends it altogether.

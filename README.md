@@ -49,7 +49,7 @@ A period is `{"from": "2020-01-01", "through": "2020-12-31"}`. It includes both 
 | `POST /login`, `POST /logout` | Logging in takes `name` and `password`, and gives the bearer `token` |
 | `POST /password` | `old_password` and `password`. It ends the caller's sessions, and gives a new `token` |
 | `GET /staff`, `POST /staff` | For supervisors. Posting a `name` invites someone, and gives the `code` to hand to them |
-| `PUT /staff/:id/role` | For supervisors. `role` is `adjudicator` or `supervisor` |
+| `PUT /staff/:id/role` | For supervisors. `role` is `adjudicator` or `supervisor`. It's refused with 409 `not_joined` until they've joined |
 | `DELETE /staff/:id/role` | For supervisors. It revokes the role, and ends that person's sessions |
 
 A list has up to 100 `items`, and a `next` to pass as `?after=`. A write to people, claims or roles is safe to retry under the same `idempotency-key` header. `GET /healthz` is a readiness check.

@@ -175,12 +175,30 @@ test "an invitation lasts a week" {
   })
 }
 
+test "a retried appointment doesn't undo a revocation" {
+  with_server(() => {
+    (admin, id) = (log_in("admin"), hire("ann"))
+    retrying = admin.with_header("idempotency-key", "k")
+    expect appoint(retrying, id, "supervisor").status() == 204
+    expect admin.delete("/staff/{id}/role").status() == 204
+    expect appoint(retrying, id, "supervisor").status() == 204
+    expect log_in("ann").get("/claims").status() == 403
+    expect appoint(admin, "nobody", "adjudicator").status() == 404
+  })
+}
+
 // `appoint_directly` stands for any other writer, such as an older build.
 type StaffStep = invite | appoint | appoint_directly | revoke
 
 // Returns whether the code worked.
 fn join_without_access(code: Str, name: Str) -> Bool {
-  if send_join(code, password_of(name)).status() != 204 { return false }
+  reply = send_join(code, password_of(name))
+  if reply.status() != 204 {
+    expect is_refused(reply, 403, "bad_code") or is_refused(reply, 409, "has_role")
+    expect send_login(name, password_of(name)).status() == 401
+    return false
+  }
+
   joined = log_in(name)
   expect joined.get("/claims").status() == 403 and joined.get("/staff").status() == 403
   true

@@ -1,5 +1,6 @@
 // The accounts of those who work in the office. A supervisor invites someone, who chooses their own
 // password, and then gives them a role.
+import error
 import json { Json }
 import server/account { Password }
 import server/auth
@@ -23,7 +24,7 @@ pub fn add_routes(edit router: http.Router<Text>) {
 
   // A code is never stored, so a retry can't be sent the same one. It gets a new one.
   router.change("POST /staff", invite, key: :ignored)
-  router.change("PUT /staff/:id/role", appoint)
+  router.change_after("PUT /staff/:id/role", find_appointee, appoint)
   router.change("DELETE /staff/:id/role", revoke)
 }
 
@@ -44,7 +45,17 @@ fn account_response(status: u16, member: members.Member) -> Response {
 data Joining is Json { code: Text, password: Password }
 
 fn join(_: Anyone<NoLimit>, request: Request, given: Joining) -> Response {
-  password_reset.finish(request, given.code, given.password, accounts, (_, _) => http.empty(204))
+  password_reset.finish(request, given.code, given.password, accounts, (_, member) => {
+    // A code gives no role. `appoint` sees to that, but an older build's didn't.
+    if member.role != Role.unappointed.rank {
+      fail error.conflict(
+        "a supervisor has to revoke your role, and invite you again",
+        code: "has_role",
+      )
+    }
+
+    http.empty(204)
+  })
 }
 
 data Credentials is Json { name: Text, password: Password }
@@ -92,8 +103,26 @@ table AppointedRole | rank: Int {
 
 data Appointment is Json { role: AppointedRole }
 
-fn appoint(me: Supervisor, edit tx: Tx, id: Str, given: Appointment) {
-  members.set_role(edit tx, id, given.role.rank, members.as_staff(me), accounts)
+// Someone who has joined, which can't be undone, and the role that they're to have.
+data Appointee { id: Text, role: AppointedRole }
+
+// Until they've joined, a role would go to whoever holds their code.
+fn find_appointee(
+  _: Supervisor,
+  take _key: http.CallKey,
+  id: Str,
+  given: Appointment,
+) -> Appointee {
+  member = error.found(members_sql.get(id))
+  if member.invited {
+    fail error.conflict("they haven't joined yet", code: "not_joined")
+  }
+
+  Appointee { id: member.id, role: given.role }
+}
+
+fn appoint(me: Supervisor, edit tx: Tx, appointee: Appointee) {
+  members.set_role(edit tx, appointee.id, appointee.role.rank, members.as_staff(me), accounts)
 }
 
 fn revoke(me: Supervisor, edit tx: Tx, id: Str) {
