@@ -721,6 +721,32 @@ test "a full file takes no more claims, and its first and last both count" {
   })
 }
 
+test "someone's points can be read, however broken up their grants are" {
+  set_time_limit(5m)
+  with_server(() => {
+    Office { ann, bo, sam, .. } = open_office()
+    for n in 0..3 {
+      veteran = register(ann, "veteran-{n}")
+      for _ in 0..34 { _ = grant(bo, enter(ann, derived("parent", sam, veteran))) }
+    }
+
+    // Each claim loses every other day, 660 times, as it would to 66 grants of its veteran's.
+    expect outcome_of_both(
+      """
+        insert into suspension (veteran_id, claim_id, periods, reasons, made_by, made_at)
+        select veteran_id, claim_id, lost.periods, 'why', made_by, made_at
+        from decision, (
+          select jsonb_agg(jsonb_build_object('from', date, 'through', date) order by n) as periods
+          from (select n, date '2020-01-02' + 2 * n as date from generate_series(0, 659) n) dates
+          group by n / 10 order by n / 10) lost
+        """,
+      then: "update claim set status = 'suspended'",
+    ) == "saved"
+
+    expect points_on(ann, sam, "2020-01-02") == 0 and points_on(ann, sam, "2020-01-03") == 10
+  })
+}
+
 // ## The database's own rules
 
 // Writes straight to the database, as another program might. Returns "saved", or the name of the
