@@ -226,6 +226,14 @@ spec fn suspends_each_once(before: CaseFile, after: CaseFile) -> Bool {
   }
 }
 
+// The number of its rows and periods, and one more.
+pub spec fn size_of(file: CaseFile) -> Int {
+  1
+    + file.claims.size
+    + file.decisions.entry_list().sum(each => 1 + each.value.periods.value.size)
+    + file.suspensions.entry_list().sum(each => 1 + each.value.periods.value.size)
+}
+
 // ## Reading a file
 
 fn documents_cover(documents: [Document], granted: [Period]) -> Bool {

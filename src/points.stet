@@ -1,5 +1,6 @@
 // The points that someone holds on a day.
-import ./case_file { CaseFile, Kind, is_in_force }
+import cost
+import ./case_file { CaseFile, Kind, is_in_force, size_of }
 import ./periods
 
 table points_for(kind: Kind) -> Int {
@@ -16,6 +17,10 @@ pub fn held(file: CaseFile, claimant_id: Int, day: Int) -> Int {
   claim (result == 10)
     == (holds(file, claimant_id, :disability, day) or holds(file, claimant_id, :derived, day))
   claim (result == 0) == every kind: Kind { not holds(file, claimant_id, kind, day) }
+
+  // **The work only grows in step with the history,** since one person may be in any number of
+  // files.
+  claim cost.steps() <= 100 * size_of(file)
 
   var best = 0
   for id, filed in file.claims {
