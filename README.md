@@ -58,7 +58,7 @@ A refusal is `{"error": …}`, and may have a `code`. A claim's are `own_entry` 
 
 ## What's proved
 These are proved of the code that changes a veteran's file of claims (src/case_file.stet), lists a history (src/claim_view.stet) and works out points (src/points.stet), for every command and date, on any file that kept the rules before:
-- Someone has 10 points if a disability or derived claim of theirs is in force, or else 5 if a five-point claim is, or else 0.
+- Someone has 10 points if a disability or derived claim of theirs is in force, or else 5 if a five-point claim is, or else 0. Once their claims are loaded, the work of finding that only grows in step with their history.
 - No change makes a derived claim and one of its veteran's own be in force on the same date.
 - A grant puts exactly its dates in force. A veteran's grant takes exactly those dates from the derived claims, a suspension takes exactly its dates from its own claim, and nothing else gives or takes any.
 - Nobody grants, denies or suspends by hand a claim that they entered.

@@ -1,5 +1,6 @@
 // The rules of adjudication, on plain values. A case file has a veteran's own claims and those that
 // derive from them, which is everything that a decision on any one of them depends on.
+import cost
 import json { AsText, Json }
 import maps
 import sql { Row }
@@ -259,6 +260,23 @@ pub fn CaseFile.days_in_force(self, id: Int) -> List<Period> {
   }
 
   left
+}
+
+// Returns the ids of the claims that are in force on the day.
+pub fn CaseFile.claims_in_force(self, day: Int) -> Set<Int> {
+  claim every id: Int { result.has(id) == is_in_force(self, id, day) }
+  claim cost.steps() <= 10 * size_of(self)
+
+  var ids = Set<Int>()
+  for id, decision in @decisions {
+    if periods.has_day(decision.periods.value, day) { ids.add(id) }
+  }
+
+  for _, suspension in @suspensions {
+    if periods.has_day(suspension.periods.value, day) { _ = ids.swap_remove(suspension.claim_id) }
+  }
+
+  ids
 }
 
 fn CaseFile.veteran_holds_any(self, wanted: [Period]) -> Bool {

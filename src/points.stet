@@ -1,7 +1,6 @@
 // The points that someone holds on a day.
 import cost
 import ./case_file { CaseFile, Kind, is_in_force, size_of }
-import ./periods
 
 table points_for(kind: Kind) -> Int {
   :five_point             => 5
@@ -22,10 +21,10 @@ pub fn held(file: CaseFile, claimant_id: Int, day: Int) -> Int {
   // files.
   claim cost.steps() <= 100 * size_of(file)
 
+  in_force = file.claims_in_force(day)
   var best = 0
   for id, filed in file.claims {
-    if filed.application.claimant_id != claimant_id { continue }
-    if periods.has_day(file.days_in_force(id), day) {
+    if filed.application.claimant_id == claimant_id and in_force.has(id) {
       best = max(best, points_for(filed.application.kind))
     }
   }
