@@ -8,7 +8,11 @@
 - **May a spouse and a parent both hold preference from one veteran on one date?** The spec doesn't forbid it, so they may.
 - **Should the service keep the documents' files?** It keeps each one's title, where it's filed, and its dates.
 - **What happens when someone forgets a password?** The service sends no mail, and a supervisor who could reset a password could decide claims under that name. So there's no reset. A new account counts as another person, and could decide the old account's claims.
-- **Is one account always one person?** The rule against deciding one's own entry goes by account, so a supervisor who invited and appointed a second account for themselves could get round it.
+- **Is one account always one person?** The rule against deciding one's own entry goes by account, so a supervisor who invited and appointed a second account for themselves could get round it. That account could have a name that looks like a colleague's, and would keep its role when the supervisor's was revoked. Requiring a second supervisor for each appointment would stop one from doing that alone.
+- **Should revoking a supervisor cancel the invitations that they made?** It doesn't, and nothing stored says who invited or appointed whom. One who kept a code could still join with it, and would be back in if someone then gave that account a role.
+- **How is an administrator removed?** Nobody outranks one, not even a second from a new ADMIN_NAME, and a new ADMIN_PASSWORD changes nothing. So one who leaves keeps their access until the database is edited.
+- **What should happen when a veteran's file is full?** Denied and derived claims count toward its 100, and none can be removed. The veteran then can't claim at all, and so a spouse's grant stands unless it's suspended by hand. Denied claims could be left out of the count, or room kept for the veteran's own.
+- **May a veteran's grant suspend a derived claim that the granter entered?** It does, in their name, since it's taken as the grant's effect and not as a decision. Otherwise someone else would have to make the grant.
 
 ## Rules that must always hold
 1. A claimant holds 0, 5 or 10 points on any date, never more.
@@ -24,7 +28,8 @@
 - A suspension is for good. If the veteran's grant is itself suspended later, the spouse or parent needs a new claim for those dates.
 - A claim's status is `suspended` once any of its dates has been, even if others are still in force.
 - A veteran's grant leaves pending derived claims pending, and leaves alone those that share no date with it. It reaches back to past dates if it covers them.
-- The suspensions that a veteran's grant causes are recorded in the granter's name, even on a derived claim that they entered, since they have no choice in it.
+- The suspensions that a veteran's grant causes are recorded in the granter's name.
+- A query's unknown fields are ignored, and so is an empty `on` or `reference`. So `?date=` gives today's points, and `?type=` filters nothing.
 - A claim's age is the number of whole 24-hour days since it was entered.
 - Every adjudicator sees every claim and person. A supervisor may also do all that an adjudicator does.
 - A person's reference is unique, and is kept in capitals. People can't be edited, merged or removed, and one who's registered under two references counts as two.

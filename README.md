@@ -52,7 +52,7 @@ A period is `{"from": "2020-01-01", "through": "2020-12-31"}`. It includes both 
 | `PUT /staff/:id/role` | For supervisors. `role` is `adjudicator` or `supervisor`. It's refused with 409 `not_joined` until they've joined |
 | `DELETE /staff/:id/role` | For supervisors. It revokes the role, and ends that person's sessions |
 
-A list has up to 100 `items`, and a `next` to pass as `?after=`. A write to people, claims or roles is safe to retry under the same `idempotency-key` header. `GET /healthz` is a readiness check.
+A list has up to 100 `items`, and a `next` to pass as `?after=`. A write to people, claims or roles is safe to retry for a day, under the same `idempotency-key` header. `GET /healthz` says whether this copy is taking requests, and doesn't ask the database.
 
 A refusal is `{"error": …}`, and may have a `code`. A claim's are `own_entry` with 403, and with 409 `already_decided`, `not_documented`, `veteran_holds_preference`, `not_in_force`, `too_many_suspensions` and `file_full`.
 
@@ -61,7 +61,7 @@ These are proved of the code that changes a veteran's file of claims (src/case_f
 - Someone has 10 points if a disability or derived claim of theirs is in force, or else 5 if a five-point claim is, or else 0. Once their claims are loaded, the work of finding that only grows in step with their history.
 - No change makes a derived claim and one of its veteran's own be in force on the same date.
 - A grant puts exactly its dates in force. A veteran's grant takes exactly those dates from the derived claims, a suspension takes exactly its dates from its own claim, and nothing else gives or takes any.
-- Nobody grants, denies or suspends by hand a claim that they entered.
+- No account grants, denies or suspends by hand a claim that it entered.
 - A command is refused exactly when one of the causes in the table below applies. The refusal names one that does, and changes nothing.
 - A change records the application, the dates and the reasons that it was given, with the name and the time, and adds no other claim or decision. A suspension lists just the dates that were lost, and gives the veteran's claim as its cause exactly when a grant brought it about. No change suspends a claim twice.
 - No change alters or removes a decision, a suspension, or anything of a claim but its status.
@@ -86,12 +86,14 @@ At each commit, whichever program is writing, the database refuses:
 - a grant, a denial or a suspension by hand from whoever entered the claim;
 - a decision that leaves a derived claim and one of its veteran's own in force on the same date.
 
+Those catch mistakes, and not forgery. The database takes a writer's word for who acted, when, and whether a grant caused a suspension, and it doesn't protect the names of people or staff.
+
 ### Only tested
 - That a route turns its request into the right command, for the right file and the real caller, and sends the right reply, with its names and its error code.
 - That the whole file is loaded, with its suspensions in order, and that changes to it take turns, even on two servers.
 - Finding a person's claims for their points, reading and writing dates, and the limits on documents and periods.
 - Queue searches.
-- Signing in, roles and ending sessions, and that someone without a role learns nothing about people or claims.
+- Signing in, roles and ending sessions, that an invitation's code gives no role, and that someone without a role learns nothing about people or claims.
 - That the database's rules refuse what they should.
 
 slow/fullest_file.py fills one file to every limit.
