@@ -58,7 +58,7 @@ A refusal is `{"error": …}`, and may have a `code`. A claim's are `own_entry` 
 
 ## What's proved
 These are proved of the code that changes a veteran's file of claims (src/case_file.stet), lists a history (src/claim_view.stet) and works out points (src/points.stet), for every command and date, on any file that kept the rules before:
-- Someone has 10 points if a disability or derived claim of theirs is in force, or else 5 if a five-point claim is, or else 0. Once their claims are loaded, the work of finding that only grows in step with their history.
+- Someone has 10 points if a disability or derived claim of theirs is in force, or else 5 if a five-point claim is, or else 0.
 - No change makes a derived claim and one of its veteran's own be in force on the same date.
 - A grant puts exactly its dates in force. A veteran's grant takes exactly those dates from the derived claims, a suspension takes exactly its dates from its own claim, and nothing else gives or takes any.
 - No account grants, denies or suspends by hand a claim that it entered.
@@ -92,6 +92,7 @@ Those catch mistakes, and not forgery. The database takes a writer's word for wh
 - That a route turns its request into the right command, for the right file and the real caller, and sends the right reply, with its names and its error code.
 - That the whole file is loaded, with its suspensions in order, and that changes to it take turns, even on two servers.
 - Finding a person's claims for their points, reading and writing dates, and the limits on documents and periods.
+- That points are worked out quickly, however long the history.
 - Queue searches.
 - Signing in, roles and ending sessions, that an invitation's code gives no role, and that someone without a role learns nothing about people or claims.
 - That the database's rules refuse what they should.

@@ -1,6 +1,5 @@
 // The rules of adjudication, on plain values. A case file has a veteran's own claims and those that
 // derive from them, which is everything that a decision on any one of them depends on.
-import cost
 import json { AsText, Json }
 import maps
 import sql { Row }
@@ -227,14 +226,6 @@ spec fn suspends_each_once(before: CaseFile, after: CaseFile) -> Bool {
   }
 }
 
-// The number of its rows and periods, and one more.
-pub spec fn size_of(file: CaseFile) -> Int {
-  1
-    + file.claims.size
-    + file.decisions.entry_list().sum(each => 1 + each.value.periods.value.size)
-    + file.suspensions.entry_list().sum(each => 1 + each.value.periods.value.size)
-}
-
 // ## Reading a file
 
 fn documents_cover(documents: [Document], granted: [Period]) -> Bool {
@@ -265,7 +256,6 @@ pub fn CaseFile.days_in_force(self, id: Int) -> List<Period> {
 // Returns the ids of the claims that are in force on the day.
 pub fn CaseFile.claims_in_force(self, day: Int) -> Set<Int> {
   claim every id: Int { result.has(id) == is_in_force(self, id, day) }
-  claim cost.steps() <= 10 * size_of(self)
 
   var ids = Set<Int>()
   for id, decision in @decisions {

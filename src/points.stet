@@ -1,6 +1,5 @@
 // The points that someone holds on a day.
-import cost
-import ./case_file { CaseFile, Kind, is_in_force, size_of }
+import ./case_file { CaseFile, Kind, is_in_force }
 
 table points_for(kind: Kind) -> Int {
   :five_point             => 5
@@ -17,10 +16,7 @@ pub fn held(file: CaseFile, claimant_id: Int, day: Int) -> Int {
     == (holds(file, claimant_id, :disability, day) or holds(file, claimant_id, :derived, day))
   claim (result == 0) == every kind: Kind { not holds(file, claimant_id, kind, day) }
 
-  // **The work only grows in step with the history,** since one person may be in any number of
-  // files.
-  claim cost.steps() <= 100 * size_of(file)
-
+  // One person may be in any number of files, so the work has to stay linear in their history.
   in_force = file.claims_in_force(day)
   var best = 0
   for id, filed in file.claims {

@@ -1,0 +1,48 @@
+import json { AsText }
+import tasks
+import time { DayNumber }
+import ./case_file { Application, Claim, Decision, Stamp, Suspension }
+import ./periods { Period }
+
+fn one_day(day: Int) -> Period { Period { first: DayNumber(day), last: DayNumber(day) } }
+
+// Person 1's claims, each of which is granted from day 0, and then loses one odd day after another.
+fn broken_up(claims: Int, suspensions_each: Int, periods_each: Int) -> CaseFile {
+  made = Stamp { made_by: "bo", made_at: Moment.epoch() }
+  application = Application {
+    claimant_id: 1,
+    kind: :derived,
+    relationship: :parent,
+    documents: AsText([]),
+  }
+
+  granted: List<Period> = [Period { first: 0, last: 1_000_000 }]
+  var file = CaseFile {}
+  for id in 0..claims {
+    file.claims[id] = Claim { application, entered: made, status: :suspended }
+    file.decisions[id] = Decision { periods: AsText(granted), reasons: "why", made }
+    for n in 0..suspensions_each {
+      lost = List.filled_by(periods_each, i => one_day(2 * (n * periods_each + i) + 1))
+      file.suspensions[id * suspensions_each + n] = Suspension {
+        claim_id: id,
+        periods: AsText(lost),
+        reasons: "why",
+        caused_by: none,
+        made,
+      }
+    }
+  }
+
+  file
+}
+
+// A test's CPU time is counted in steps, so this doesn't depend on the machine.
+test "points fit in a request's CPU time, whichever way a history grows" {
+  (claims, suspensions, lost) = each((20_000, 1, 1), (1, 20_000, 1), (1, 1, 20_000), (30, 30, 30))
+  file = broken_up(claims, suspensions, lost)
+  found = tasks.isolated(limits: tasks.Limits { cpu: :total(250ms) }, () => {
+    (held(file, 1, 1), held(file, 1, 2))
+  })
+
+  expect found == (0, 10)
+}
