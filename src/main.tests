@@ -234,6 +234,87 @@ test "whatever was done to an invited account, its code gives no access" {
   })
 }
 
+// ## Who gives a role
+
+// The administrator has invited Sam and Tia, and made them supervisors.
+data Leaders { admin: TestClient, sam: TestClient, tia: TestClient }
+
+fn appoint_leaders() -> Leaders {
+  Leaders {
+    admin: log_in("admin"),
+    sam: hired("sam", "supervisor"),
+    tia: hired("tia", "supervisor"),
+  }
+}
+
+data Listed {
+  id: Text,
+  name: Text,
+  role: Text,
+  has_joined: Bool,
+  invited_by: Text? = none,
+  appointed_by: Text? = none,
+}
+
+Listed is json.Json { null_is_none = false }
+
+fn staff_list(by: TestClient) -> List<Listed> {
+  json.decode<List<Listed>>(by.get("/staff").json_at("items"))
+}
+
+fn listed(by: TestClient, name: Str) -> Listed {
+  staff_list(by).first_where(each => each.name == name) else panic("they aren't listed")
+}
+
+fn id_of(by: TestClient, name: Str) -> Text { listed(by, name).id }
+
+fn revoke(by: TestClient, id: Str) -> Reply { by.delete("/staff/{id}/role") }
+
+fn code_for(by: TestClient, name: Str) -> Text { send_invitation(by, name).text_at("code") }
+
+fn join_as(name: Str, code: Str) -> Reply { send_join(code, password_of(name)) }
+
+test "a supervisor can't give a role to an account that joined with their code" {
+  with_server(() => {
+    Leaders { admin, sam, tia } = appoint_leaders()
+    (code, uma_id) = (code_for(sam, "uma"), id_of(admin, "uma"))
+    expect is_refused(appoint(sam, uma_id, "adjudicator"), 409, "not_joined")
+    expect join_as("uma", code).status() == 204
+    for role in ["adjudicator", "supervisor"] {
+      expect is_refused(appoint(sam, uma_id, role), 403, "own_invitation")
+    }
+
+    expect log_in("uma").get("/claims").status() == 403
+    expect appoint(tia, uma_id, "adjudicator").status() == 204
+    expect listed(sam, "uma").invited_by == id_of(admin, "sam")
+    expect listed(sam, "uma").appointed_by == id_of(admin, "tia")
+
+    expect revoke(sam, uma_id).status() == 204
+    expect listed(sam, "uma").appointed_by is none
+    expect is_refused(appoint(sam, uma_id, "adjudicator"), 403, "own_invitation")
+
+    (his, first) = (listed(sam, "sam"), listed(sam, "admin"))
+    expect his.invited_by == first.id and his.appointed_by == first.id
+    expect first.invited_by is none and first.appointed_by is none
+  })
+}
+
+test "the latest invitation is the one that counts" {
+  with_server(() => {
+    Leaders { admin, sam, tia } = appoint_leaders()
+    (from_sam, from_tia) = (code_for(sam, "val"), code_for(tia, "val"))
+    expect is_refused(join_as("val", from_sam), 403, "bad_code")
+    expect join_as("val", from_tia).status() == 204
+
+    // An invitation that's refused isn't one.
+    expect is_refused(send_invitation(sam, "val"), 409, "taken")
+    val = listed(admin, "val")
+    expect val.invited_by == id_of(admin, "tia")
+    expect is_refused(appoint(tia, val.id, "adjudicator"), 403, "own_invitation")
+    expect appoint(sam, val.id, "adjudicator").status() == 204
+  })
+}
+
 // ## Entering claims
 
 fn register(by: TestClient, name: Str) -> Int { send_person(by, name).int_at("id") }
