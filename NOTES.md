@@ -8,8 +8,7 @@
 - **May a spouse and a parent both hold preference from one veteran on one date?** The spec doesn't forbid it, so they may.
 - **Should the service keep the documents' files?** It keeps each one's title, where it's filed, and its dates.
 - **What happens when someone forgets a password?** The service sends no mail, and a supervisor who could reset a password could decide claims under that name. So there's no reset. A new account counts as another person, and could decide the old account's claims.
-- **Is one account always one person?** The rule against deciding one's own entry goes by account, so a supervisor who invited and appointed a second account for themselves could get round it. That account could have a name that looks like a colleague's, and would keep its role when the supervisor's was revoked. Requiring a second supervisor for each appointment would stop one from doing that alone.
-- **Should revoking a supervisor cancel the invitations that they made?** It doesn't, and nothing stored says who invited or appointed whom. One who kept a code could still join with it, and would be back in if someone then gave that account a role.
+- **Should revoking a supervisor cancel the invitations that they made?** It doesn't. One who kept a code could still join with it, and would be back in if someone then gave that account a role.
 - **How is an administrator removed?** Nobody outranks one, not even a second from a new ADMIN_NAME, and a new ADMIN_PASSWORD changes nothing. So one who leaves keeps their access until the database is edited.
 - **What should happen when a veteran's file is full?** Denied and derived claims count toward its 100, and none can be removed. The veteran then can't claim at all, and so a spouse's grant stands unless it's suspended by hand. Denied claims could be left out of the count, or room kept for the veteran's own.
 - **May a veteran's grant suspend a derived claim that the granter entered?** It does, in their name, since it's taken as the grant's effect and not as a decision. Otherwise someone else would have to make the grant.
@@ -22,6 +21,7 @@
 5. A claim's history is never rewritten. It only grows.
 6. Only a signed-in adjudicator or supervisor sees or changes claims, and revoking someone's role ends their open sessions.
 7. A claim's status, which the queues go by, is the one that its history gives.
+8. It takes two supervisors, or the administrator, to bring in a new account and give it a role.
 
 ## Other rules that a user would notice
 - A claim is decided once. To appeal a denial, or to add dates, enter a new claim.
@@ -35,6 +35,7 @@
 - A person's reference is unique, and is kept in capitals. People can't be edited, merged or removed, and one who's registered under two references counts as two.
 - An invitation lasts a week and gives no role. Whoever holds its code can use it, so a role can't be given before they've joined, and should wait until the person says that they're in.
 - Inviting someone again before they've joined replaces their code, and revoking their role cancels it. If their account already has a role, joining is refused with 409 `has_role` until that's revoked.
+- The supervisor whose code an account joined with may never give it a role, but may revoke one. They get `not_joined` before `own_invitation`, and that before `outranked`. Any supervisor may appoint an account whose inviter wasn't recorded.
 - Someone with no role can sign in, but can only change their password and sign out. A session lasts 12 hours.
 - A supervisor can only change the role of someone below them. The account from ADMIN_NAME is an administrator, who is above supervisors.
 - A veteran's file holds 100 claims, counting the derived ones. A claim has 1 to 20 documents, and a grant 1 to 10 periods. A claim takes 10 suspensions by hand, and after that only one that ends it altogether.

@@ -48,13 +48,16 @@ A period is `{"from": "2020-01-01", "through": "2020-12-31"}`. It includes both 
 | `POST /join` | An invitation's `code`, and a new `password` |
 | `POST /login`, `POST /logout` | Logging in takes `name` and `password`, and gives the bearer `token` |
 | `POST /password` | `old_password` and `password`. It ends the caller's sessions, and gives a new `token` |
-| `GET /staff`, `POST /staff` | For supervisors. Posting a `name` invites someone, and gives the `code` to hand to them |
-| `PUT /staff/:id/role` | For supervisors. `role` is `adjudicator` or `supervisor`. It's refused with 409 `not_joined` until they've joined |
+| `GET /staff`, `POST /staff` | For supervisors. Posting a `name` invites someone, and gives the `code` to hand to them. The list has `invited_by`, the id of whoever made an account's latest invitation, and `appointed_by`, of whoever last gave it the role that it has. Each is left out if there's nobody, or it wasn't recorded |
+| `PUT /staff/:id/role` | For supervisors. `role` is `adjudicator` or `supervisor`. It's refused with 409 `not_joined` until they've joined, and with 403 `own_invitation` if they joined with the caller's code, unless the caller is the administrator |
 | `DELETE /staff/:id/role` | For supervisors. It revokes the role, and ends that person's sessions |
 
 A list has up to 100 `items`, and a `next` to pass as `?after=`. A write to people, claims or roles is safe to retry for a day, under the same `idempotency-key` header. `GET /healthz` says whether this copy is taking requests, and doesn't ask the database.
 
 A refusal is `{"error": …}`, and may have a `code`. A claim's are `own_entry` with 403, and with 409 `already_decided`, `not_documented`, `veteran_holds_preference`, `not_in_force`, `too_many_suspensions` and `file_full`.
+
+## What the rules don't stop
+- The rule against deciding one's own entry goes by account. One supervisor can't both bring in a second account and give it a role, but that doesn't stop the administrator, or a second supervisor who agrees or is fooled. Nor does it cover an account whose inviter wasn't recorded.
 
 ## What's proved
 These are proved of the code that changes a veteran's file of claims (src/case_file.stet), lists a history (src/claim_view.stet) and works out points (src/points.stet), for every command and date, on any file that kept the rules before:
@@ -75,7 +78,7 @@ These are proved of the code that changes a veteran's file of claims (src/case_f
 | Grant | Those of a denial; a date has no document; or the claim is derived, and the veteran holds preference on one of the dates |
 | Suspend | The claim is unknown, was entered by the same person, or is in force on none of the dates; or it has 10 suspensions by hand, and this one wouldn't end it |
 
-It's also proved that src/case_store.stet hands the library just what that code made of the loaded file. It runs the command once, with the id of the caller that it was given, and with a time that's read after it has asked for the file's lock. The compiler checks that no other code writes to the app's tables, apart from registering a person.
+It's also proved that src/case_store.stet hands the library just what that code made of the loaded file. It runs the command once, with the id of the caller that it was given, and with a time that's read after it has asked for the file's lock. The compiler checks that no other code writes to the app's tables, apart from registering a person, and recording who invited or appointed someone.
 
 **Where the proofs stop.** They start from a command and a file that's already loaded, and say nothing of a call that panics. They don't see what a SQL statement does, or how the libraries lock, load and save.
 
@@ -94,7 +97,7 @@ Those catch mistakes, and not forgery. The database takes a writer's word for wh
 - Finding a person's claims for their points, reading and writing dates, and the limits on documents and periods.
 - That points are worked out quickly, however long the history.
 - Queue searches.
-- Signing in, roles and ending sessions, that an invitation's code gives no role, and that someone without a role learns nothing about people or claims.
+- Signing in, roles and ending sessions, that an invitation's code gives no role, that one supervisor can't both invite and appoint an account, and that someone without a role learns nothing about people or claims.
 - That the database's rules refuse what they should.
 
 slow/fullest_file.py fills one file to every limit.

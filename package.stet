@@ -6,4 +6,5 @@ limits src/main.stet
   may connect to $DATABASE_URL
   only src/access may use server/tables
   only src/staff may use http.SignedIn.admit, http.Anyone.admit
+  only src/roles may use members.set_role, password_reset.invite_by_hand
   only src/case_store may use db.unchecked  // for the key of a veteran's group of rows

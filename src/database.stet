@@ -152,5 +152,14 @@ pub Migrations is db.Schema {
           ) in_force)
         """,
     ),
+    db.step(
+      "create_sponsors",
+      """
+        create table sponsors (
+          member_id text primary key references st_member,
+          invited_by text references st_member,
+          appointed_by text references st_member)
+        """,
+    ),
   ]
 }

@@ -17,11 +17,18 @@ import ./claims
 import ./database
 import ./people
 import ./queue
+import ./roles
 import ./staff
 
 // Only these functions write to the app's tables, so every change to a claim is one that
 // `CaseFile.apply` made.
-claim never uses Db.write except [case_store.change, people.add_person]
+claim never uses Db.write except [
+  case_store.change,
+  people.add_person,
+  roles.invite,
+  roles.appoint,
+  roles.revoke,
+]
 
 fn add_routes(edit router: http.Router<Text>) {
   staff.add_routes(edit router)

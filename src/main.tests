@@ -91,7 +91,7 @@ test "an invitation works once, and gives no role" {
 
     ann = log_in("ann")
     expect send_person(ann, "vera").status() == 403
-    expect appoint(sue, invited.text_at("id"), "adjudicator").status() == 204
+    expect appoint(log_in("admin"), invited.text_at("id"), "adjudicator").status() == 204
     expect send_person(ann, "vera").status() == 201
 
     listed = sue.get("/staff")
@@ -312,6 +312,33 @@ test "the latest invitation is the one that counts" {
     expect val.invited_by == id_of(admin, "tia")
     expect is_refused(appoint(tia, val.id, "adjudicator"), 403, "own_invitation")
     expect appoint(sam, val.id, "adjudicator").status() == 204
+  })
+}
+
+test "an account from before inviters were recorded keeps its role, and anyone may appoint it" {
+  with_server(() => {
+    Leaders { admin, sam, .. } = appoint_leaders()
+    expect join_as("uma", code_for(sam, "uma")).status() == 204
+    expect outcome_of("delete from sponsors") == "saved"
+    expect staff_list(sam).all(each => each.invited_by is none and each.appointed_by is none)
+
+    expect appoint(sam, id_of(admin, "uma"), "adjudicator").status() == 204
+    expect listed(sam, "uma").invited_by is none
+    expect listed(sam, "uma").appointed_by == id_of(admin, "sam")
+  })
+}
+
+test "when a second invitation races the join, the inviter is the one whose code was used" {
+  with_server(() => {
+    Leaders { admin, sam, tia } = appoint_leaders()
+    code = code_for(sam, "uma")
+    replies = simulate(only: [], () => tasks.map_index(2, i => {
+      if i == 0 { join_as("uma", code) } else { send_invitation(tia, "uma") }
+    }))
+
+    expect (replies[0].status(), replies[1].status()) is (204, 409) | (403, 201)
+    inviter = if replies[0].status() == 204 { "sam" } else { "tia" }
+    expect listed(admin, "uma").invited_by == id_of(admin, inviter)
   })
 }
 

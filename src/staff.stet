@@ -1,6 +1,7 @@
 // The accounts of those who work in the office. A supervisor invites someone, who chooses their own
-// password, and then gives them a role.
+// password, and another then gives them a role.
 import error
+import format { Flat }
 import json { Json }
 import server/account { Password }
 import server/auth
@@ -11,6 +12,7 @@ import server/members_sql
 import server/password_reset
 import server/verbs { Verbs }
 import ./access { Role, Supervisor, accounts }
+import ./roles { Sponsors }
 
 pub fn add_routes(edit router: http.Router<Text>) {
   router.with(members.slow, group => {
@@ -25,7 +27,7 @@ pub fn add_routes(edit router: http.Router<Text>) {
   // A code is never stored, so a retry can't be sent the same one. It gets a new one.
   router.change("POST /staff", invite, key: :ignored)
   router.change_after("PUT /staff/:id/role", find_appointee, appoint)
-  router.change("DELETE /staff/:id/role", revoke)
+  router.change("DELETE /staff/:id/role", roles.revoke)
 }
 
 data Account is Json { id: Text, name: Text, role: Role, has_joined: Bool }
@@ -82,29 +84,37 @@ fn log_out(me: SignedIn<Text>, request: Request) -> Response {
 
 data Paging is http.Query { after: Text = "" }
 
-fn list_staff(_: Supervisor, paging: Paging) -> Page<Account> {
+data ListedAccount is Json { account: Flat<Account>, sponsors: Flat<Sponsors> }
+
+fn list_staff(me: Supervisor, paging: Paging) -> Page<ListedAccount> {
   page = members_sql.list(paging.after, limit: 100)
-  Page { items: page.items.map(account_of), next: page.next }
+  recorded = roles.sponsors_of(me, page.items.map(member => copy member.id))
+  items = page.items.map(member => ListedAccount {
+    account: Flat(account_of(member)),
+    sponsors: Flat(recorded.get(member.id) else Sponsors {}),
+  })
+
+  Page { items, next: page.next }
 }
 
 data Invitation is Json { name: Text }
 
 fn invite(me: Supervisor, edit tx: Tx, given: Invitation) -> Response {
   code = auth.new_token()
-  member = password_reset.invite_by_hand(edit tx, given.name, code, members.as_staff(me), accounts)
+  member = roles.invite(me, edit tx, given.name, code)
   account_response(201, member).with_token("code", code)
 }
 
 // An administrator only comes from the server's settings.
-table AppointedRole | rank: Int {
-  adjudicator       | Role.adjudicator.rank
-  supervisor        | Role.supervisor.rank
+table AppointedRole | role: Role {
+  adjudicator       | :adjudicator
+  supervisor        | :supervisor
 }
 
 data Appointment is Json { role: AppointedRole }
 
 // Someone who has joined, which can't be undone, and the role that they're to have.
-data Appointee { id: Text, role: AppointedRole }
+data Appointee { id: Text, role: Role }
 
 // Until they've joined, a role would go to whoever holds their code.
 fn find_appointee(
@@ -118,14 +128,9 @@ fn find_appointee(
     fail error.conflict("they haven't joined yet", code: "not_joined")
   }
 
-  Appointee { id: member.id, role: given.role }
+  Appointee { id: member.id, role: given.role.role }
 }
 
 fn appoint(me: Supervisor, edit tx: Tx, appointee: Appointee) {
-  members.set_role(edit tx, appointee.id, appointee.role.rank, members.as_staff(me), accounts)
-}
-
-fn revoke(me: Supervisor, edit tx: Tx, id: Str) {
-  members.set_role(edit tx, id, Role.unappointed.rank, members.as_staff(me), accounts)
-  members.end_sessions(edit tx, id, members.as_staff(me), accounts)
+  roles.appoint(me, edit tx, appointee.id, appointee.role)
 }

@@ -1,0 +1,58 @@
+// Inviting people, and giving and taking their roles. It records who did each, in their sponsors.
+import error
+import json { Json }
+import sql { Row }
+import client/new_token { NewToken }
+import server/db { Tx }
+import server/members
+import server/password_reset
+import ./access { Role, Supervisor, accounts }
+
+// Who made an account's latest invitation, and who last gave it the role that it has. Each is none
+// if nobody did, or if that was before these were recorded.
+pub data Sponsors is Json, Row { invited_by: Text? = none, appointed_by: Text? = none }
+
+data SponsorsRow is Row { member_id: Text, value: Sponsors }
+
+// An account for which nothing was recorded is left out.
+pub fn sponsors_of(_: Supervisor, ids: [Text]) -> Map<Text, Sponsors> {
+  rows = db.all<SponsorsRow>("select * from sponsors where member_id = any({ids})")
+  Map.of(rows, row => (row.member_id, row.value))
+}
+
+// This replaces any earlier code, and fails once they've joined. So `invited_by` ends up as the
+// maker of the code that they joined with.
+pub fn invite(me: Supervisor, edit tx: Tx, name: Str, code: NewToken) -> members.Member {
+  member = password_reset.invite_by_hand(edit tx, name, code, members.as_staff(me), accounts)
+  tx.execute("""
+    insert into sponsors (member_id, invited_by) values ({member.id}, {me.id})
+    on conflict (member_id) do update set invited_by = excluded.invited_by
+    """)
+  member
+}
+
+// The account has to have joined.
+pub fn appoint(me: Supervisor, edit tx: Tx, id: Str, role: Role) {
+  // Whoever made its code may have used it themselves. The administrator is trusted not to have,
+  // since a new office has nobody else.
+  recorded = tx.one<Sponsors>("select * from sponsors where member_id = {id}") else Sponsors {}
+  if recorded.invited_by == me.id and me.role != Role.administrator.rank {
+    fail error.forbidden("they joined with your invitation", code: "own_invitation")
+  }
+
+  set_role(edit tx, id, role, me.id, members.as_staff(me))
+}
+
+pub fn revoke(me: Supervisor, edit tx: Tx, id: Str) {
+  set_role(edit tx, id, :unappointed, none, members.as_staff(me))
+  members.end_sessions(edit tx, id, members.as_staff(me), accounts)
+}
+
+// The one way that a role changes.
+fn set_role(edit tx: Tx, id: Str, role: Role, appointed_by: Str?, permission: members.Permission) {
+  members.set_role(edit tx, id, role.rank, permission, accounts)
+  tx.execute("""
+    insert into sponsors (member_id, appointed_by) values ({id}, {appointed_by})
+    on conflict (member_id) do update set appointed_by = excluded.appointed_by
+    """)
+}
