@@ -976,6 +976,45 @@ test "deciding a page of the queue skips nothing on the next" {
   })
 }
 
+// ## Mistyped queries
+
+fn is_bad_field(reply: Reply, field: Str) -> Bool {
+  reply.status() == 400 and reply.text_at("field") == field
+}
+
+fn is_unknown_field(reply: Reply, field: Str) -> Bool {
+  is_bad_field(reply, field) and reply.text_at("code") == "unknown_name"
+}
+
+test "a mistyped question about points is refused, and isn't answered for today" {
+  with_server(() => {
+    Office { ann, bo, vera, .. } = open_office()
+    _ = grant(bo, enter(ann, own("disability", vera)))
+    path = "/people/{vera}/points"
+    expect points_on(ann, vera, "2019-12-31") == 0 and ann.get(path).int_at("points") == 10
+    expect is_unknown_field(ann.get("{path}?date=2019-12-31"), "date")
+    expect is_unknown_field(ann.get("{path}?on=2019-12-31&date=x"), "date")
+    expect is_bad_field(ann.get("{path}?on="), "on")
+  })
+}
+
+test "a mistyped search is refused, and doesn't list everything" {
+  with_server(() => {
+    (admin, ann) = (log_in("admin"), hired("ann"))
+    expect is_unknown_field(admin.get("/claims?state=pending"), "state")
+    expect is_unknown_field(admin.get("/claims?claimant=5"), "claimant")
+    expect is_unknown_field(admin.get("/people?name=x"), "name")
+    expect is_unknown_field(admin.get("/staff?role=supervisor"), "role")
+    expect is_bad_field(admin.get("/people?reference="), "reference")
+    expect is_bad_field(admin.get("/claims?claimant_id="), "claimant_id")
+    expect is_bad_field(admin.get("/claims?entered_by_me="), "entered_by_me")
+    expect admin.get("/claims?status=pending&status=denied&limit=1&after=").status() == 200
+
+    expect anonymous().get("/claims?state=pending").status() == 401
+    expect ann.get("/staff?role=supervisor").status() == 403
+  })
+}
+
 // ## Limits
 
 // Returns the periods of the first `count` days of 2020, each by itself.
