@@ -1015,6 +1015,62 @@ test "a mistyped search is refused, and doesn't list everything" {
   })
 }
 
+// Each route that takes a query, with its fields as README.md gives them.
+table Asking | path: Str          | fields: Str {
+  people     | "/people"          | "reference limit after"
+  points     | "/people/1/points" | "on"
+  staff      | "/staff"           | "after"
+  claims     | "/claims"          | "kind status min_age_days max_age_days claimant_id veteran_id entered_by_me order limit after"
+}
+
+// Every route's fields, each with a value that fits it, and some that no route takes.
+const query_pairs: List<(Text, Text)> = [
+  ("reference", "vera"),
+  ("on", "2020-01-01"),
+  ("kind", "derived"),
+  ("status", "pending"),
+  ("min_age_days", "1"),
+  ("max_age_days", "1"),
+  ("claimant_id", "1"),
+  ("veteran_id", "1"),
+  ("entered_by_me", "true"),
+  ("order", "newest"),
+  ("limit", "1"),
+  ("after", ""),
+  ("On", "2020-01-01"),
+  ("kind[]", "derived"),
+  ("after ", "x"),
+  ("id", "1"),
+  ("é", "x"),
+]
+
+test "any field on any route is either one that it takes, with a value, or refused" {
+  route = each(Asking.all)
+  with_server(() => {
+    admin = log_in("admin")
+    _ = register(admin, "vera")
+    takes = route.fields.words().list()
+    for (name, value) in query_pairs {
+      // It's tried alone, and on each side of a field that's fine.
+      (other, fitting) = query_pairs.first_where(pair => takes.has(pair.0)) else panic("no field")
+      for around in ["@", "{other}={fitting}&@", "@&{other}={fitting}"] {
+        if name == other and around != "@" { continue }
+        for ending in ["={value}", "=", ""] {
+          pair = "{name.percent_encode()}{ending}"
+          reply = admin.get("{route.path}?{around.replace("@", pair)}")
+          if not takes.has(name) {
+            expect is_unknown_field(reply, name)
+          } else if ending.size <= 1 and name != "after" {
+            expect is_bad_field(reply, name)
+          } else {
+            expect reply.status() == 200
+          }
+        }
+      }
+    }
+  })
+}
+
 // ## Limits
 
 // Returns the periods of the first `count` days of 2020, each by itself.
