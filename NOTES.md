@@ -22,6 +22,7 @@
 6. Only a signed-in adjudicator or supervisor sees or changes claims, and revoking someone's role ends their open sessions.
 7. A claim's status, which the queues go by, is the one that its history gives.
 8. It takes two supervisors, or the administrator, to bring in a new account and give it a role.
+9. A query is answered as it was asked, or it's refused.
 
 ## Other rules that a user would notice
 - A claim is decided once. To appeal a denial, or to add dates, enter a new claim.
@@ -29,7 +30,7 @@
 - A claim's status is `suspended` once any of its dates has been, even if others are still in force.
 - A veteran's grant leaves pending derived claims pending, and leaves alone those that share no date with it. It reaches back to past dates if it covers them.
 - The suspensions that a veteran's grant causes are recorded in the granter's name.
-- A query's unknown fields are ignored, and so is an empty `on` or `reference`. So `?date=` gives today's points, and `?type=` filters nothing.
+- Only `GET /people`, `/people/:id/points`, `/claims` and `/staff` take a query. The other routes don't look at one.
 - A claim's age is the number of whole 24-hour days since it was entered.
 - Every adjudicator sees every claim and person. A supervisor may also do all that an adjudicator does.
 - A person's reference is unique, and is kept in capitals. People can't be edited, merged or removed, and one who's registered under two references counts as two.

@@ -11,6 +11,7 @@ import server/verbs { Verbs }
 import ./access { Adjudicator, People }
 import ./case_store
 import ./points
+import ./queries { Only }
 
 pub fn add_routes(edit router: http.Router<Text>) {
   router.change("POST /people", add_person)
@@ -49,6 +50,7 @@ data PeopleSearch is http.Query { reference: Reference? = none }
 fn find_people(
   me: Adjudicator,
   edit tx: Tx,
+  _: Only<PeopleSearch, owned.Wanted<100>>,
   search: PeopleSearch,
   paging: owned.Wanted<100>,
 ) -> Page<Person> {
@@ -68,7 +70,13 @@ fn show_person(me: Adjudicator, edit tx: Tx, id: Int) -> Person {
 data PointsWanted is http.Query { on: Date? = none }
 data Points is Json { person_id: Int, on: Date, points: Int }
 
-fn show_points(me: Adjudicator, edit tx: Tx, id: Int, wanted: PointsWanted) -> Points {
+fn show_points(
+  me: Adjudicator,
+  edit tx: Tx,
+  id: Int,
+  _: Only<PointsWanted>,
+  wanted: PointsWanted,
+) -> Points {
   if not exists(me, edit tx, id) { fail error.not_found() }
   on = wanted.on else time.date(Clock.now())
   file = case_store.read_claims_of(me, edit tx, id)

@@ -9,6 +9,7 @@ import server/owned
 import server/verbs { Verbs }
 import ./access { Adjudicator }
 import ./case_file { Kind, Status }
+import ./queries { Only }
 
 pub fn add_routes(edit router: http.Router<Text>) { router.query("GET /claims", search_claims) }
 
@@ -42,6 +43,7 @@ data Queued is Json, Row {
 fn search_claims(
   me: Adjudicator,
   edit tx: Tx,
+  _: Only<Search, owned.Wanted<100>>,
   search: Search,
   paging: owned.Wanted<100>,
 ) -> Page<Queued> {

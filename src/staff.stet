@@ -12,6 +12,7 @@ import server/members_sql
 import server/password_reset
 import server/verbs { Verbs }
 import ./access { Role, Supervisor, accounts }
+import ./queries { Only }
 import ./roles { Sponsors }
 
 pub fn add_routes(edit router: http.Router<Text>) {
@@ -86,7 +87,7 @@ data Paging is http.Query { after: Text = "" }
 
 data ListedAccount is Json { account: Flat<Account>, sponsors: Flat<Sponsors> }
 
-fn list_staff(me: Supervisor, paging: Paging) -> Page<ListedAccount> {
+fn list_staff(me: Supervisor, _: Only<Paging>, paging: Paging) -> Page<ListedAccount> {
   page = members_sql.list(paging.after, limit: 100)
   recorded = roles.sponsors_of(me, page.items.map(member => copy member.id))
   items = page.items.map(member => ListedAccount {
