@@ -7,15 +7,18 @@ import time
 import server/access_test { Customer }
 import server/db { Schema }
 import server/request_search
-import server/scenarios { Reply, TestClient, anonymous, as_user, day, move_clock }
+import server/scenarios { Reply, TestClient, anonymous, as_user, day, move_clock, start }
 import server/test_db
 import server/two_worlds
 
 with scenarios
 
 fn with_server(scene: fn()) {
-  admin = ["ADMIN_NAME=admin", "ADMIN_PASSWORD={password_of("admin")}"]
-  test_db.run(main, database.Migrations.steps, settings: admin, scene)
+  test_db.run(main, database.Migrations.steps, settings: admin_settings("admin"), scene)
+}
+
+fn admin_settings(name: Str) -> List<Text> {
+  ["ADMIN_NAME={name}", "ADMIN_PASSWORD={password_of(name)}"]
 }
 
 fn password_of(name: Str) -> Text { "the password of {name}" }
@@ -339,6 +342,48 @@ test "when a second invitation races the join, the inviter is the one whose code
     expect (replies[0].status(), replies[1].status()) is (204, 409) | (403, 201)
     inviter = if replies[0].status() == 204 { "sam" } else { "tia" }
     expect listed(admin, "uma").invited_by == id_of(admin, inviter)
+  })
+}
+
+// ## A new administrator
+
+fn roles_shown(by: TestClient) -> List<Text> {
+  staff_list(by).map(each => "{each.name} {each.role}").sorted()
+}
+
+test "a new administrator takes over from the old one, and a start that adds nobody changes nothing" {
+  with_server(() => {
+    Leaders { admin, sam, .. } = appoint_leaders()
+    start(admin_settings("chief"))
+    expect admin.get("/claims").status() == 401 and sam.get("/claims").status() == 200
+    expect send_login("admin", password_of("admin")).text_at("role") == "unappointed"
+    expect log_in("admin").get("/claims").status() == 403
+
+    chief = log_in("chief")
+    expected: List<Text> = [
+      "admin unappointed",
+      "chief administrator",
+      "sam supervisor",
+      "tia supervisor",
+    ]
+    expect roles_shown(chief) == expected
+    for name in ["admin", "sam", "chief", ""] {
+      start(admin_settings(name))
+      expect roles_shown(chief) == expected
+    }
+  })
+}
+
+test "a former administrator is still named in history, and is no longer exempt" {
+  with_server(() => {
+    (admin, ann_id) = (log_in("admin"), hire("ann"))
+    id = enter(admin, own("five_point", register(admin, "vera")))
+    start(admin_settings("chief"))
+    chief = log_in("chief")
+    expect chief.get("/claims/{id}").text_at("history.0.by_name") == "admin"
+
+    expect appoint(chief, id_of(chief, "admin"), "supervisor").status() == 204
+    expect is_refused(appoint(log_in("admin"), ann_id, "supervisor"), 403, "own_invitation")
   })
 }
 
