@@ -374,6 +374,20 @@ test "a new administrator takes over from the old one, and a start that adds nob
   })
 }
 
+test "a new administrator replaces every earlier one, where an older build left several" {
+  with_server(() => {
+    Leaders { admin, sam, .. } = appoint_leaders()
+    expect outcome_of("update st_member set role = 3 where name = 'sam'") == "saved"
+    start([])
+    expect listed(admin, "sam").role == "administrator" and sam.get("/claims").status() == 200
+
+    start(admin_settings("chief"))
+    expect [admin, sam].all(former => former.get("/claims").status() == 401)
+    expect roles_shown(log_in("chief"))
+      == ["admin unappointed", "chief administrator", "sam unappointed", "tia supervisor"]
+  })
+}
+
 test "a former administrator is still named in history, and is no longer exempt" {
   with_server(() => {
     (admin, ann_id) = (log_in("admin"), hire("ann"))
@@ -388,10 +402,12 @@ test "a former administrator is still named in history, and is no longer exempt"
 }
 
 // ## The staff, against a plain model
-// After the leaders are appointed, anyone who supervises may take any step.
+// After the leaders are appointed, anyone who supervises may take any step, and the service may be
+// started with any ADMIN_NAME.
 
 type Choice = Int where 0 <= it < 6
 type Newcomer = uma | val | wes
+type AdminName = admin | chief | sam | uma
 type Position = adjudicator | supervisor
 
 type StaffAction =
@@ -400,6 +416,7 @@ type StaffAction =
   | invite_and_join(by: Choice, Newcomer)
   | appoint(by: Choice, whom: Choice, Position)
   | revoke(by: Choice, whom: Choice)
+  | restart(AdminName)
 
 type StaffActions = List<StaffAction> where it.size <= 12
 
@@ -521,6 +538,18 @@ fn Roster.take_role(edit self, at: Int) {
   }
 }
 
+fn Roster.restart(edit self, name: Str) {
+  start(admin_settings(name))
+  if @staff.any(each => each.name == name) { return }
+
+  for at in 0..@staff.size {
+    if @staff[at].role == :administrator { @take_role(at) }
+  }
+
+  session = log_in(name)
+  @staff.push(Colleague { id: id_of(session, name), name, role: :administrator, session })
+}
+
 fn Roster.act_beside(edit self, action: StaffAction) {
   match action {
     :invite(by, newcomer) => @invite(@supervising(by), newcomer.name)
@@ -534,6 +563,7 @@ fn Roster.act_beside(edit self, action: StaffAction) {
       @appoint(@supervising(by), @place(whom), role)
     }
     :revoke(by, whom) => @revoke(@supervising(by), @place(whom))
+    :restart(given) => @restart(given.name)
   }
 }
 
@@ -548,8 +578,7 @@ fn Colleague.as_listed(self) -> Listed {
   }
 }
 
-test "the server agrees with a plain list of the staff and their codes" (actions: StaffActions) {
-  set_time_limit(5m)
+fn run_beside_roster(actions: [StaffAction]) {
   with_server(() => {
     var roster = first_roster()
     for action in actions { roster.act_beside(action) }
@@ -564,6 +593,21 @@ test "the server agrees with a plain list of the staff and their codes" (actions
     expect shown.sorted_by(each => each.name[..])
       == roster.staff.map(each => each.as_listed()).sorted_by(each => each.name[..])
   })
+}
+
+test "the server agrees with a plain list of the staff and their codes" (actions: StaffActions) {
+  set_time_limit(5m)
+  run_beside_roster(actions)
+}
+
+// The drawn steps seldom start the service twice, so this tries every pair of names.
+test "after any two starts, only the newest administrator has the role" {
+  set_time_limit(2m)
+  run_beside_roster([
+    each(:invite(0, :val), :invite(0, :uma), :invite_and_join(0, :uma)),
+    :restart(each(AdminName.all)),
+    :restart(each(AdminName.all)),
+  ])
 }
 
 // This doesn't go by the model. Sam takes every step, and keeps every code for himself.
@@ -581,6 +625,7 @@ test "whatever one supervisor does alone, no other account gets a role" (actions
         }
         :appoint(_, whom, position) => _ = appoint(sam, ids[whom % ids.size], position.name)
         :revoke(_, whom) => _ = revoke(sam, ids[whom % ids.size])
+        :restart(_) => start([])
         :join(_) => {}
       }
 

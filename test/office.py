@@ -14,9 +14,9 @@ PASSWORD = "a password for scripts"
 
 
 @contextlib.contextmanager
-def server(port=PORT):
+def server(port=PORT, admin="admin"):
     """Runs a copy of the server, and kills it afterward."""
-    settings = {"PORT": str(port), "ADMIN_NAME": "admin", "ADMIN_PASSWORD": PASSWORD}
+    settings = {"PORT": str(port), "ADMIN_NAME": admin, "ADMIN_PASSWORD": PASSWORD}
     process = subprocess.Popen([os.environ["PROGRAM"]], env={**os.environ, **settings})
     try:
         deadline = time.monotonic() + 60
