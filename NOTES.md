@@ -9,7 +9,6 @@
 - **Should the service keep the documents' files?** It keeps each one's title, where it's filed, and its dates.
 - **What happens when someone forgets a password?** The service sends no mail, and a supervisor who could reset a password could decide claims under that name. So there's no reset. A new account counts as another person, and could decide the old account's claims.
 - **Should revoking a supervisor cancel the invitations that they made?** It doesn't. One who kept a code could still join with it, and would be back in if someone then gave that account a role.
-- **How is an administrator removed?** Nobody outranks one, not even a second from a new ADMIN_NAME, and a new ADMIN_PASSWORD changes nothing. So one who leaves keeps their access until the database is edited.
 - **What should happen when a veteran's file is full?** Denied and derived claims count toward its 100, and none can be removed. The veteran then can't claim at all, and so a spouse's grant stands unless it's suspended by hand. Denied claims could be left out of the count, or room kept for the veteran's own.
 - **May a veteran's grant suspend a derived claim that the granter entered?** It does, in their name, since it's taken as the grant's effect and not as a decision. Otherwise someone else would have to make the grant.
 
@@ -39,5 +38,6 @@
 - The supervisor whose code an account joined with may never give it a role, but may revoke one. They get `not_joined` before `own_invitation`, and that before `outranked`. Any supervisor may appoint an account whose inviter wasn't recorded.
 - Someone with no role can sign in, but can only change their password and sign out. A session lasts 12 hours.
 - A supervisor can only change the role of someone below them. The account from ADMIN_NAME is an administrator, who is above supervisors.
+- A former administrator who is made a supervisor isn't exempt from `own_invitation`, even for the accounts that they invited as administrator.
 - A veteran's file holds 100 claims, counting the derived ones. A claim has 1 to 20 documents, and a grant 1 to 10 periods. A claim takes 10 suspensions by hand, and after that only one that ends it altogether.
 - Names, titles and locations are up to 200 characters, and reasons up to 2,000.

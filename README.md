@@ -10,6 +10,8 @@ Postgres 14 or later has to be installed. This serves http://127.0.0.1:8080, on 
 
 `stet release` builds it into out/. That runs on the Postgres that DATABASE_URL names, and also reads HOST, PORT and HOSTS (its host names). Several copies can share a database.
 
+To replace the administrator, start it with an ADMIN_NAME that has never been used, and a password. In the change that adds the new one, every earlier one loses their role and their sessions, and is left with an ordinary account. A start that adds nobody, because the name is unset, was used before or is taken, changes no role or password.
+
 In a shell that has the same ADMIN_PASSWORD, appoint an adjudicator, enter a claim, and have her grant it:
 
     api() { curl -s -X "$2" "127.0.0.1:8080$3" ${1:+-H "Authorization: Bearer $1"} ${4:+--json "$4"}; echo; }
@@ -99,7 +101,7 @@ Those catch mistakes, and not forgery. The database takes a writer's word for wh
 - Finding a person's claims for their points, reading and writing dates, and the limits on documents and periods.
 - That points are worked out quickly, however long the history.
 - Queue searches, and that a mistyped or empty query field is refused.
-- Signing in, roles and ending sessions, that an invitation's code gives no role, that one supervisor can't both invite and appoint an account, and that someone without a role learns nothing about people or claims.
+- Signing in, roles, ending sessions and replacing the administrator, that an invitation's code gives no role, that one supervisor can't both invite and appoint an account, and that someone without a role learns nothing about people or claims.
 - That the database's rules refuse what they should.
 
 slow/fullest_file.py fills one file to every limit.

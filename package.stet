@@ -6,5 +6,6 @@ limits src/main.stet
   may connect to $DATABASE_URL
   only src/access may use server/tables
   only src/staff may use http.SignedIn.admit, http.Anyone.admit
-  only src/roles may use members.set_role, password_reset.invite_by_hand
-  only src/case_store may use db.unchecked  // for the key of a veteran's group of rows
+  only src/roles may use members.set_role, members.allowed_by_app, password_reset.invite_by_hand
+  // These are for the key of a veteran's group of rows, and to read accounts inside a change.
+  only src/case_store, src/roles may use db.unchecked

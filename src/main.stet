@@ -8,7 +8,6 @@ import settings
 import server/config
 import server/db { Db }
 import server/http
-import server/members
 import server/session
 import server/session_sql
 import ./access { Role }
@@ -28,6 +27,7 @@ claim never uses Db.write except [
   roles.invite,
   roles.appoint,
   roles.revoke,
+  roles.add_administrator,
 ]
 
 fn add_routes(edit router: http.Router<Text>) {
@@ -48,14 +48,7 @@ fn main() {
 
   var opened = db.open_from_settings(db.all_read_committed())
   opened.migrate<database.Migrations>()
-  with Db = opened {
-    members.add_admin_from_env(
-      "ADMIN_NAME",
-      "ADMIN_PASSWORD",
-      access.accounts,
-      role: Role.administrator.rank,
-    )
-  }
+  with Db = opened { roles.add_administrator() }
 
   cores.each(config.core_count(port), _ => {
     with Db = opened, session.Sessions = session_sql.in_db() {

@@ -43,9 +43,28 @@ pub fn appoint(me: Supervisor, edit tx: Tx, id: Str, role: Role) {
   set_role(edit tx, id, role, me.id, members.as_staff(me))
 }
 
-pub fn revoke(me: Supervisor, edit tx: Tx, id: Str) {
-  set_role(edit tx, id, :unappointed, none, members.as_staff(me))
-  members.end_sessions(edit tx, id, members.as_staff(me), accounts)
+pub fn revoke(me: Supervisor, edit tx: Tx, id: Str) { take_role(edit tx, id, members.as_staff(me)) }
+
+// Adds the administrator whom the settings name, if that's a new name, in place of any earlier one.
+pub fn add_administrator() {
+  members.add_admin_from_env_with(
+    "ADMIN_NAME",
+    "ADMIN_PASSWORD",
+    accounts,
+    role: Role.administrator.rank,
+    (tx, new) => {
+      // Copies that start at once take turns here, or neither would see the other's administrator.
+      tx.execute("select pg_advisory_xact_lock(hashtext('add_administrator'))")
+      for id in administrators(edit tx) {
+        if id != new.id { take_role(edit tx, id, members.allowed_by_app()) }
+      }
+    },
+  )
+}
+
+fn take_role(edit tx: Tx, id: Str, permission: members.Permission) {
+  set_role(edit tx, id, :unappointed, none, permission)
+  members.end_sessions(edit tx, id, permission, accounts)
 }
 
 // The one way that a role changes.
@@ -55,4 +74,11 @@ fn set_role(edit tx: Tx, id: Str, role: Role, appointed_by: Str?, permission: me
     insert into sponsors (member_id, appointed_by) values ({id}, {appointed_by})
     on conflict (member_id) do update set appointed_by = excluded.appointed_by
     """)
+}
+
+// ## Reading the library's table
+// It has no way to look up a member inside a change.
+
+fn administrators(edit tx: Tx) -> List<Text> {
+  tx.all<Text>(db.unchecked("select id from st_member where role = {Role.administrator.rank}"))
 }
