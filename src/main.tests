@@ -401,6 +401,38 @@ test "a former administrator is still named in history, and is no longer exempt"
   })
 }
 
+// ## The codes of someone who has left
+
+test "a revoked or demoted supervisor's unused codes stop working, and nobody else's do" {
+  with_server(() => {
+    Leaders { admin, sam, tia } = appoint_leaders()
+    (xias, yans) = (code_for(sam, "xia"), code_for(sam, "yan"))
+    (zeds, abes) = (code_for(tia, "zed"), code_for(tia, "abe"))
+    expect join_as("xia", xias).status() == 204
+    expect appoint(tia, id_of(admin, "xia"), "adjudicator").status() == 204
+    xia = log_in("xia")
+
+    expect revoke(admin, id_of(admin, "sam")).status() == 204
+    expect appoint(admin, id_of(admin, "sam"), "supervisor").status() == 204
+    expect is_refused(join_as("yan", yans), 403, "bad_code")
+    expect xia.get("/claims").status() == 200
+    expect join_as("zed", zeds).status() == 204
+
+    expect appoint(admin, id_of(admin, "tia"), "adjudicator").status() == 204
+    expect is_refused(join_as("abe", abes), 403, "bad_code")
+    expect tia.get("/claims").status() == 200 and tia.get("/staff").status() == 403
+    expect join_as("yan", code_for(log_in("sam"), "yan")).status() == 204
+  })
+}
+
+test "a replaced administrator's unused code stops working" {
+  with_server(() => {
+    code = code_for(log_in("admin"), "wes")
+    start(admin_settings("chief"))
+    expect is_refused(join_as("wes", code), 403, "bad_code")
+  })
+}
+
 // ## The staff, against a plain model
 // After the leaders are appointed, anyone who supervises may take any step, and the service may be
 // started with any ADMIN_NAME.
