@@ -433,6 +433,46 @@ test "a replaced administrator's unused code stops working" {
   })
 }
 
+test "a code whose maker wasn't recorded works until any supervisor stops being one" {
+  with_server(() => {
+    Leaders { admin, sam, tia } = appoint_leaders()
+    (ann_id, umas, vals) = (hire("ann"), code_for(sam, "uma"), code_for(sam, "val"))
+    expect outcome_of("delete from sponsors") == "saved"
+    wess = code_for(tia, "wes")
+
+    expect revoke(admin, ann_id).status() == 204
+    expect appoint(admin, id_of(admin, "sam"), "supervisor").status() == 204
+    expect join_as("uma", umas).status() == 204
+
+    expect revoke(admin, id_of(admin, "sam")).status() == 204
+    expect is_refused(join_as("val", vals), 403, "bad_code")
+    expect join_as("wes", wess).status() == 204
+  })
+}
+
+test "an invitation that races its maker's revocation or demotion leaves no working code" {
+  is_demoted = each(false, true)
+  with_server(() => {
+    Leaders { admin, sam, tia } = appoint_leaders()
+    (sam_id, _) = (id_of(admin, "sam"), code_for(sam, "val"))
+    replies = simulate(only: [], () => tasks.map_index(3, i => match i {
+      0 => send_invitation(sam, "uma")
+      1 => if is_demoted { appoint(admin, sam_id, "adjudicator") } else { revoke(admin, sam_id) }
+      else => send_invitation(tia, "val")
+    }))
+
+    expect replies[1].status() == 204
+    if replies[0].status() == 201 {
+      expect is_refused(join_as("uma", replies[0].text_at("code")), 403, "bad_code")
+    } else {
+      expect replies[0].status() == 401 or (is_demoted and replies[0].status() == 403)
+    }
+
+    // Tia's invitation took the place of Sam's, so it stands.
+    expect join_as("val", replies[2].text_at("code")).status() == 204
+  })
+}
+
 // ## The staff, against a plain model
 // After the leaders are appointed, anyone who supervises may take any step, and the service may be
 // started with any ADMIN_NAME.
@@ -545,6 +585,7 @@ fn Roster.appoint(edit self, by: Colleague, at: Int, role: Role) {
     expect reply.status() == 204
     @staff[at].role = role
     @staff[at].appointed_by = by.id
+    if role == :adjudicator { @cancel_codes(code => code.made_by == whom.id) }
   }
 }
 
@@ -560,7 +601,8 @@ fn Roster.revoke(edit self, by: Colleague, at: Int) {
 }
 
 fn Roster.take_role(edit self, at: Int) {
-  @cancel_codes(code => code.opens == at)
+  id = copy @staff[at].id
+  @cancel_codes(code => code.opens == at or code.made_by == id)
   edit whom = @staff[at]
   whom.role = :unappointed
   whom.appointed_by = none
@@ -639,6 +681,28 @@ test "after any two starts, only the newest administrator has the role" {
     each(:invite(0, :val), :invite(0, :uma), :invite_and_join(0, :uma)),
     :restart(each(AdminName.all)),
     :restart(each(AdminName.all)),
+  ])
+}
+
+test "a code works only while its maker has supervised ever since" {
+  set_time_limit(3m)
+
+  // Tia invites Uma, Sam invites Val, and the administrator invites Wes. Until a restart, these
+  // choices have the administrator act on Sam, and Tia take over Val's invitation.
+  steps: List<StaffAction> = [
+    :revoke(5, 4),
+    :appoint(5, 4, :adjudicator),
+    :appoint(5, 4, :supervisor),
+    :invite(0, :val),
+    :restart(:chief),
+  ]
+
+  run_beside_roster([
+    :invite(0, :uma),
+    :invite(1, :val),
+    :invite(2, :wes),
+    each(steps),
+    each(steps),
   ])
 }
 
