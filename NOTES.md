@@ -8,7 +8,6 @@
 - **May a spouse and a parent both hold preference from one veteran on one date?** The spec doesn't forbid it, so they may.
 - **Should the service keep the documents' files?** It keeps each one's title, where it's filed, and its dates.
 - **What happens when someone forgets a password?** The service sends no mail, and a supervisor who could reset a password could decide claims under that name. So there's no reset. A new account counts as another person, and could decide the old account's claims.
-- **Should revoking a supervisor cancel the invitations that they made?** It doesn't. One who kept a code could still join with it, and would be back in if someone then gave that account a role.
 - **What should happen when a veteran's file is full?** Denied and derived claims count toward its 100, and none can be removed. The veteran then can't claim at all, and so a spouse's grant stands unless it's suspended by hand. Denied claims could be left out of the count, or room kept for the veteran's own.
 - **May a veteran's grant suspend a derived claim that the granter entered?** It does, in their name, since it's taken as the grant's effect and not as a decision. Otherwise someone else would have to make the grant.
 
@@ -22,6 +21,7 @@
 7. A claim's status, which the queues go by, is the one that its history gives.
 8. It takes two supervisors, or the administrator, to bring in a new account and give it a role.
 9. A query is answered as it was asked, or it's refused.
+10. Someone whose role is taken away keeps no open session and no working code.
 
 ## Other rules that a user would notice
 - A claim is decided once. To appeal a denial, or to add dates, enter a new claim.
@@ -36,6 +36,8 @@
 - An invitation lasts a week and gives no role. Whoever holds its code can use it, so a role can't be given before they've joined, and should wait until the person says that they're in.
 - Inviting someone again before they've joined replaces their code, and revoking their role cancels it. If their account already has a role, joining is refused with 409 `has_role` until that's revoked.
 - The supervisor whose code an account joined with may never give it a role, but may revoke one. They get `not_joined` before `own_invitation`, and that before `outranked`. Any supervisor may appoint an account whose inviter wasn't recorded.
+- A supervisor who is made an adjudicator loses their unused codes, but stays signed in, as an adjudicator.
+- A code whose maker wasn't recorded is canceled when anyone stops being a supervisor or administrator, since it may be theirs.
 - Someone with no role can sign in, but can only change their password and sign out. A session lasts 12 hours.
 - A supervisor can only change the role of someone below them. The account from ADMIN_NAME is an administrator, who is above supervisors.
 - A former administrator who is made a supervisor isn't exempt from `own_invitation`, even for the accounts that they invited as administrator.

@@ -54,6 +54,8 @@ A period is `{"from": "2020-01-01", "through": "2020-12-31"}`. It includes both 
 | `PUT /staff/:id/role` | For supervisors. `role` is `adjudicator` or `supervisor`. It's refused with 409 `not_joined` until they've joined, and with 403 `own_invitation` if they joined with the caller's code, unless the caller is the administrator |
 | `DELETE /staff/:id/role` | For supervisors. It revokes the role, and ends that person's sessions |
 
+When someone stops being a supervisor or administrator, their unused codes get 403 `bad_code` for good. Those names can be invited again.
+
 A list has up to 100 `items`, and a `next` to pass as `?after=`. For fewer people or claims, pass `?limit=`. On the lists and on points, a query field that the route doesn't take gets 400 `unknown_name`, and an empty one gets 400, each with its name in `field`. Only `after` may be empty, for the first page.
 
 A write to people, claims or roles is safe to retry for a day, under the same `idempotency-key` header. `GET /healthz` says whether this copy is taking requests, and doesn't ask the database.
@@ -101,7 +103,7 @@ Those catch mistakes, and not forgery. The database takes a writer's word for wh
 - Finding a person's claims for their points, reading and writing dates, and the limits on documents and periods.
 - That points are worked out quickly, however long the history.
 - Queue searches, and that a mistyped or empty query field is refused.
-- Signing in, roles, ending sessions and replacing the administrator, that an invitation's code gives no role, that one supervisor can't both invite and appoint an account, and that someone without a role learns nothing about people or claims.
+- Signing in, roles, ending sessions and replacing the administrator, that an invitation's code gives no role and ends with its maker's, that one supervisor can't both invite and appoint an account, and that someone without a role learns nothing about people or claims.
 - That the database's rules refuse what they should.
 
 slow/fullest_file.py fills one file to every limit.

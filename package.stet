@@ -7,5 +7,5 @@ limits src/main.stet
   only src/access may use server/tables
   only src/staff may use http.SignedIn.admit, http.Anyone.admit
   only src/roles may use members.set_role, members.allowed_by_app, password_reset.invite_by_hand
-  // These are for the key of a veteran's group of rows, and to read accounts inside a change.
+  // These are for the key of a veteran's group of rows, and for what the library can't do to accounts.
   only src/case_store, src/roles may use db.unchecked

@@ -103,7 +103,7 @@ test "an invitation works once, and gives no role" {
   })
 }
 
-test "a code that a revoked supervisor kept opens an account with no role" {
+test "a code that a revoked supervisor kept opens no account" {
   with_server(() => {
     (admin, sue_id) = (log_in("admin"), hire("sue", "supervisor"))
     uma_id = send_invitation(admin, "uma").text_at("id")
@@ -113,8 +113,8 @@ test "a code that a revoked supervisor kept opens an account with no role" {
     expect admin.delete("/staff/{sue_id}/role").status() == 204
     appointed = appoint(admin, uma_id, "adjudicator")
 
-    expect send_join(code, password_of("uma")).status() == 204
-    expect log_in("uma").get("/claims").status() == 403
+    expect is_refused(send_join(code, password_of("uma")), 403, "bad_code")
+    expect send_login("uma", password_of("uma")).status() == 401
     expect is_refused(appointed, 409, "not_joined")
   })
 }

@@ -69,16 +69,35 @@ fn take_role(edit tx: Tx, id: Str, permission: members.Permission) {
 
 // The one way that a role changes.
 fn set_role(edit tx: Tx, id: Str, role: Role, appointed_by: Str?, permission: members.Permission) {
+  was = lock_rank(edit tx, id)
   members.set_role(edit tx, id, role.rank, permission, accounts)
+  if role.rank < Role.supervisor.rank <= was { cancel_codes(edit tx, id) }
   tx.execute("""
     insert into sponsors (member_id, appointed_by) values ({id}, {appointed_by})
     on conflict (member_id) do update set appointed_by = excluded.appointed_by
     """)
 }
 
-// ## Reading the library's table
-// It has no way to look up a member inside a change.
+// ## The library's tables
+// It has no way to look up a member inside a change, or to cancel many codes at once.
+
+// Fails with 404 if there's no such account.
+fn lock_rank(edit tx: Tx, id: Str) -> Int {
+  error.found(
+    tx.one<Int>(db.unchecked("select role from st_member where id = {id} for no key update"))
+  )
+}
 
 fn administrators(edit tx: Tx) -> List<Text> {
   tx.all<Text>(db.unchecked("select id from st_member where role = {Role.administrator.rank}"))
+}
+
+// Cancels each unused code that this account may have made, so also any whose maker wasn't
+// recorded. It's one statement, so that nobody can make their own revocation time out by inviting
+// thousands.
+fn cancel_codes(edit tx: Tx, maker: Str) {
+  tx.execute(db.unchecked("""
+    delete from st_reset_code code where not exists (
+      select 1 from sponsors where sponsors.member_id = code.member_id and invited_by <> {maker})
+    """))
 }
