@@ -1316,6 +1316,37 @@ test "a full file takes no more claims, and its first and last both count" {
   })
 }
 
+test "derived claims take at most 50 places, so the veteran can still claim" {
+  set_time_limit(2m)
+  with_server(() => {
+    Office { ann, bo, vera, sam, .. } = open_office()
+    for _ in 0..49 { _ = deny(bo, enter(ann, derived("parent", sam, vera))) }
+    expect grant(bo, enter(ann, derived("spouse", sam, vera))).status() == 200
+    refused = send_claim(ann, derived("spouse", sam, vera))
+    expect is_refused(refused, 409, "file_full") and refused.contains("50 derived claims")
+
+    expect grant(bo, enter(ann, own("five_point", vera)), onward("2022-01-01")).status() == 200
+    expect points_on(ann, vera, "2022-01-01") == 5 and points_on(ann, sam, "2022-01-01") == 0
+    for _ in 0..49 {
+      expect send_claim(ann, own("disability", vera)).status() == 201
+    }
+
+    full = send_claim(ann, own("disability", vera))
+    expect is_refused(full, 409, "file_full") and full.contains("100 claims")
+  })
+}
+
+test "a veteran's own claims may take more than half of the file" {
+  set_time_limit(2m)
+  with_server(() => {
+    Office { ann, vera, sam, .. } = open_office()
+    for _ in 0..70 { _ = enter(ann, own("five_point", vera)) }
+    for _ in 0..30 { _ = enter(ann, derived("spouse", sam, vera)) }
+    full = send_claim(ann, derived("spouse", sam, vera))
+    expect is_refused(full, 409, "file_full") and full.contains("100 claims")
+  })
+}
+
 test "someone's points can be read, however broken up their grants are" {
   set_time_limit(5m)
   with_server(() => {
