@@ -148,6 +148,12 @@ spec fn bars_acting(file: CaseFile, id: Int, by: Str, refusal: Refusal) -> Bool 
   }
 }
 
+spec fn count_derived(file: CaseFile) -> Int {
+  maps.count(file.claims, filed => filed.application.kind == :derived)
+}
+
+spec fn count_own(file: CaseFile) -> Int { file.claims.size - count_derived(file) }
+
 spec fn count_by_hand(file: CaseFile, id: Int) -> Int {
   maps.count(file.suspensions, each => each.claim_id == id and each.caused_by is none)
 }
@@ -370,6 +376,13 @@ pub fn CaseFile.apply(edit self, command: Command, stamp: Stamp) {
 
   claim if fails refusal { has_cause(old self, command, stamp.made_by, refusal) }
 
+  // **Other people's claims never shut a veteran out.** They can't come to take more than 50
+  // places, and while they don't, a veteran who has made fewer than 50 claims can make another.
+  claim count_derived(self) <= max(50, count_derived(old self))
+  claim if command is :enter(_, application) and application.kind != :derived {
+    if count_derived(old self) <= 50 and count_own(old self) < 50 { succeeds }
+  }
+
   // **A grant gives exactly its days,** and a veteran's takes just those from the derived claims.
   claim if command is :grant(id, granted, _) and succeeds and is_linked(old self) {
     every other: Int, day: Int {
@@ -534,6 +547,7 @@ fn CaseFile.suspend_days(
 spec fn only_suspends(before: CaseFile, after: CaseFile, stamp: Stamp) -> Bool {
   identical(after.decisions, before.decisions)
     and keeps_order(before, after)
+    and count_derived(after) == count_derived(before)
     and (every id, _ in after.claims { before.claims.has(id) })
     and (every id, was in before.claims {
       after.claims.get(id) is some(now)
