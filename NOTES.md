@@ -8,7 +8,6 @@
 - **May a spouse and a parent both hold preference from one veteran on one date?** The spec doesn't forbid it, so they may.
 - **Should the service keep the documents' files?** It keeps each one's title, where it's filed, and its dates.
 - **What happens when someone forgets a password?** The service sends no mail, and a supervisor who could reset a password could decide claims under that name. So there's no reset. A new account counts as another person, and could decide the old account's claims.
-- **What should happen when a veteran's file is full?** Denied and derived claims count toward its 100, and none can be removed. The veteran then can't claim at all, and so a spouse's grant stands unless it's suspended by hand. Denied claims could be left out of the count, or room kept for the veteran's own.
 - **May a veteran's grant suspend a derived claim that the granter entered?** It does, in their name, since it's taken as the grant's effect and not as a decision. Otherwise someone else would have to make the grant.
 
 ## Rules that must always hold
@@ -41,5 +40,6 @@
 - Someone with no role can sign in, but can only change their password and sign out. A session lasts 12 hours.
 - A supervisor can only change the role of someone below them. The account from ADMIN_NAME is an administrator, who is above supervisors.
 - A former administrator who is made a supervisor isn't exempt from `own_invitation`, even for the accounts that they invited as administrator.
-- A veteran's file holds 100 claims, counting the derived ones. A claim has 1 to 20 documents, and a grant 1 to 10 periods. A claim takes 10 suspensions by hand, and after that only one that ends it altogether.
+- A veteran's file holds 100 claims, of which at most 50 may be derived, whatever their status. One that already had more keeps them. A refusal names the limit of 100 if both are met.
+- A claim has 1 to 20 documents, and a grant 1 to 10 periods. A claim takes 10 suspensions by hand, and after that only one that ends it altogether.
 - Names, titles and locations are up to 200 characters, and reasons up to 2,000.

@@ -64,6 +64,7 @@ A refusal is `{"error": …}`, and may have a `code`. A claim's are `own_entry` 
 
 ## What the rules don't stop
 - The rule against deciding one's own entry goes by account. One supervisor can't both bring in a second account and give it a role, but that doesn't stop the administrator, or a second supervisor who agrees or is fooled. Nor does it cover an account whose inviter wasn't recorded.
+- Derived claims may take 50 of a file's 100 places, and the veteran's own may take any that's free. But the veteran's own denied claims still count, and no claim is ever removed, so a file can still fill up. One that had more than 50 derived claims before that limit keeps them, and has less room, or none.
 
 ## What's proved
 These are proved of the code that changes a veteran's file of claims (src/case_file.stet), lists a history (src/claim_view.stet) and works out points (src/points.stet), for every command and date, on any file that kept the rules before:
@@ -72,6 +73,7 @@ These are proved of the code that changes a veteran's file of claims (src/case_f
 - A grant puts exactly its dates in force. A veteran's grant takes exactly those dates from the derived claims, a suspension takes exactly its dates from its own claim, and nothing else gives or takes any.
 - No account grants, denies or suspends by hand a claim that it entered.
 - A command is refused exactly when one of the causes in the table below applies. The refusal names one that does, and changes nothing.
+- No change takes a file's derived claims past 50, or adds to more than that. While it has no more, a veteran with fewer than 50 claims of their own can enter another.
 - A change records the application, the dates and the reasons that it was given, with the name and the time, and adds no other claim or decision. A suspension lists just the dates that were lost, and gives the veteran's claim as its cause exactly when a grant brought it about. No change suspends a claim twice.
 - No change alters or removes a decision, a suspension, or anything of a claim but its status.
 - A claim's status is `suspended` if it has a suspension, or else `granted` or `denied` as it was decided, or else `pending`.
@@ -79,7 +81,7 @@ These are proved of the code that changes a veteran's file of claims (src/case_f
 
 | Command | Causes for refusing it |
 |-|-|
-| Enter | The file has 100 claims |
+| Enter | The file has 100 claims; or the claim is derived, and the file has 50 or more derived claims |
 | Deny | The claim is unknown, was entered by the same person, or is already decided |
 | Grant | Those of a denial; a date has no document; or the claim is derived, and the veteran holds preference on one of the dates |
 | Suspend | The claim is unknown, was entered by the same person, or is in force on none of the dates; or it has 10 suspensions by hand, and this one wouldn't end it |

@@ -117,7 +117,11 @@ pub spec fn is_sound(file: CaseFile) -> Bool {
 // gives them, so that a slip in the code's constants would show.
 spec fn has_cause(file: CaseFile, command: Command, by: Str, refusal: Refusal) -> Bool {
   match command {
-    :enter(_, _) => refusal == :file_full and file.claims.size >= 100
+    :enter(_, application) => match refusal {
+      :file_full => file.claims.size >= 100
+      :too_many_derived => application.kind == :derived and count_derived(file) >= 50
+      else => false
+    }
     :deny(id, _) => bars_deciding(file, id, by, refusal)
     :grant(id, granted, _) => match refusal {
       :not_documented => file.claims.get(id) is some(filed)
@@ -301,6 +305,7 @@ pub type Command =
 
 pub type Refusal =
   | file_full
+  | too_many_derived
   | no_such_claim
   | own_entry
   | already_decided
@@ -311,7 +316,8 @@ pub type Refusal =
 
 // Every change loads the whole file, so it can't grow without limit. A suspension that a grant
 // causes is never refused, and the number of claims bounds those.
-const max_claims = 100
+pub const max_claims = 100
+pub const max_derived_claims = 50   // so that there's room for the veteran's own
 const max_suspensions_by_hand = 10  // of one claim, besides one that ends it altogether
 
 // The one way that a file changes.
@@ -420,6 +426,11 @@ pub fn CaseFile.apply(edit self, command: Command, stamp: Stamp) {
 
 fn CaseFile.enter(edit self, id: Int, application: Application, stamp: Stamp) {
   if @claims.size >= max_claims { fail Refusal.file_full }
+  derived = maps.count(@claims, filed => filed.application.kind == :derived)
+  if application.kind == :derived and derived >= max_derived_claims {
+    fail Refusal.too_many_derived
+  }
+
   if @claims.has(id) { panic("a new claim's id is in use") }
   @claims[id] = Claim { application, entered: stamp, status: :pending }
 }

@@ -75,7 +75,14 @@ fn error_for(refusal: Refusal) -> error.Error {
   match refusal {
     :no_such_claim => error.not_found()
     :own_entry => error.forbidden("you entered this claim", code: "own_entry")
-    :file_full => error.conflict("the veteran's file can hold no more claims", code: "file_full")
+    :file_full => error.conflict(
+      "the veteran's file is at its limit of {case_file.max_claims} claims",
+      code: "file_full",
+    )
+    :too_many_derived => error.conflict(
+      "the veteran's file is at its limit of {case_file.max_derived_claims} derived claims",
+      code: "file_full",
+    )
     :already_decided => error.conflict("the claim has been decided", code: "already_decided")
     :not_documented => error.conflict("a date has no document", code: "not_documented")
     :veteran_holds_preference => error.conflict(

@@ -1347,6 +1347,37 @@ test "a veteran's own claims may take more than half of the file" {
   })
 }
 
+test "a file that already has over 50 derived claims keeps them, to be decided and suspended" {
+  with_server(() => {
+    Office { ann, bo, vera, sam, .. } = open_office()
+    _ = enter(ann, derived("spouse", sam, vera))
+    expect outcome_of("""
+      insert into claim
+        (veteran_id, claimant_id, kind, relationship, documents, made_by, made_at, status)
+      select veteran_id, claimant_id, kind, relationship, documents, made_by, made_at, status
+      from claim, generate_series(2, 60)
+      """)
+      == "saved"
+
+    expect is_refused(send_claim(ann, derived("parent", sam, vera)), 409, "file_full")
+    expect deny(bo, 59).status() == 200 and grant(bo, 60).status() == 200
+    expect suspend(bo, 60, onward("2025-01-01")).status() == 200
+    expect grant(bo, enter(ann, own("five_point", vera))).status() == 200
+    expect in_force(ann, 60) == "[]"
+  })
+}
+
+test "two derived claims that race for the last place don't both get it" {
+  set_time_limit(2m)
+  with_server(() => {
+    Office { ann, bo, vera, sam, .. } = open_office()
+    fields = derived("spouse", sam, vera)
+    for _ in 0..49 { _ = enter(ann, fields) }
+    statuses = tasks.map_index(2, i => send_claim([ann, bo][i], fields).status())
+    expect statuses.sorted() == [201, 409]
+  })
+}
+
 test "someone's points can be read, however broken up their grants are" {
   set_time_limit(5m)
   with_server(() => {
