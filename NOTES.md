@@ -1,15 +1,5 @@
 # Notes
 
-## Open questions for the owner
-- **How many points does a derived claim give?** The spec doesn't say. It gives 10, as US federal derived preference does.
-- **What shows that a veteran "cannot use preference"?** The adjudicator judges that from the documents, and names the dates to grant. The service only refuses dates on which the veteran holds a five-point or disability grant. A veteran's own pending claim blocks nothing, and nor does preference that the veteran derives from someone else.
-- **What are "the dates" that a document covers?** They're taken as the dates for which it supports preference, so a grant has to stay inside them. A discharge paper would be entered as covering the day of discharge onward, and not the years of service.
-- **How does a grant end when a veteran dies, or was granted in error?** The spec gives no way, and without one an open-ended grant would shut out the spouse for good. So an adjudicator may suspend any grant for dates that they name.
-- **May a spouse and a parent both hold preference from one veteran on one date?** The spec doesn't forbid it, so they may.
-- **Should the service keep the documents' files?** It keeps each one's title, where it's filed, and its dates.
-- **What happens when someone forgets a password?** The service sends no mail, and a supervisor who could reset a password could decide claims under that name. So there's no reset. A new account counts as another person, and could decide the old account's claims.
-- **May a veteran's grant suspend a derived claim that the granter entered?** It does, in their name, since it's taken as the grant's effect and not as a decision. Otherwise someone else would have to make the grant.
-
 ## Rules that must always hold
 1. A claimant holds 0, 5 or 10 points on any date, never more.
 2. A spouse or parent never holds derived preference on a date when their veteran holds preference of their own. A veteran's new grant suspends the derived claims for those dates.
@@ -23,11 +13,17 @@
 10. Someone whose role is taken away keeps no open session and no working code.
 
 ## Other rules that a user would notice
+- A derived claim gives 10 points.
+- The adjudicator judges from the documents when a veteran "cannot use preference", and names the dates to grant. The service only refuses dates on which the veteran holds a five-point or disability grant. A veteran's own pending claim blocks nothing, and nor does preference that the veteran derives from someone else.
+- A spouse and a parent may both hold preference from one veteran on one date.
+- A document's dates are those for which it supports preference, so a grant has to stay inside them. A discharge paper is entered as covering the day of discharge onward, and not the years of service.
+- The service keeps each document's title, where it's filed and its dates, and not its file.
+- An adjudicator may suspend any grant for dates that they name. That's how one ends when a veteran dies, or was granted in error.
 - A claim is decided once. To appeal a denial, or to add dates, enter a new claim.
 - A suspension is for good. If the veteran's grant is itself suspended later, the spouse or parent needs a new claim for those dates.
 - A claim's status is `suspended` once any of its dates has been, even if others are still in force.
 - A veteran's grant leaves pending derived claims pending, and leaves alone those that share no date with it. It reaches back to past dates if it covers them.
-- The suspensions that a veteran's grant causes are recorded in the granter's name.
+- The suspensions that a veteran's grant causes are recorded in the granter's name, even on a derived claim that the granter entered. They're the grant's effect, and not decisions.
 - Only `GET /people`, `/people/:id/points`, `/claims` and `/staff` take a query. The other routes don't look at one.
 - A claim's age is the number of whole 24-hour days since it was entered.
 - Every adjudicator sees every claim and person. A supervisor may also do all that an adjudicator does.
@@ -37,6 +33,7 @@
 - The supervisor whose code an account joined with may never give it a role, but may revoke one. They get `not_joined` before `own_invitation`, and that before `outranked`. Any supervisor may appoint an account whose inviter wasn't recorded.
 - A supervisor who is made an adjudicator loses their unused codes, but stays signed in, as an adjudicator.
 - A code whose maker wasn't recorded is canceled when anyone stops being a supervisor or administrator, since it may be theirs.
+- A forgotten password can't be reset. A new account counts as another person, and may decide the old account's claims.
 - Someone with no role can sign in, but can only change their password and sign out. A session lasts 12 hours.
 - A supervisor can only change the role of someone below them. The account from ADMIN_NAME is an administrator, who is above supervisors.
 - A former administrator who is made a supervisor isn't exempt from `own_invitation`, even for the accounts that they invited as administrator.

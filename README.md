@@ -1,6 +1,6 @@
 # Preference Claim Adjudication
 
-An HTTP service on Postgres, where a hiring office's adjudicators decide five-point, disability and derived claims to veterans' preference. A spouse's or parent's claim only holds on dates when the veteran has no preference of their own, so a veteran's new grant suspends it for those dates. NOTES.md has the rules, and the questions that SPEC.md leaves open.
+An HTTP service on Postgres, where a hiring office's adjudicators decide five-point, disability and derived claims to veterans' preference. A spouse's or parent's claim only holds on dates when the veteran has no preference of their own, so a veteran's new grant suspends it for those dates. NOTES.md has the rules.
 
 ## Running it
 Postgres 14 or later has to be installed. This serves http://127.0.0.1:8080, on a development database:
