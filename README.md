@@ -73,7 +73,7 @@ These are proved of the code that changes a veteran's file of claims (src/case_f
 - A grant puts exactly its dates in force. A veteran's grant takes exactly those dates from the derived claims, a suspension takes exactly its dates from its own claim, and nothing else gives or takes any.
 - No account grants, denies or suspends by hand a claim that it entered.
 - A command is refused exactly when one of the causes in the table below applies. The refusal names one that does, and changes nothing.
-- No change takes a file's derived claims past 50, or adds to more than that. While it has no more, a veteran with fewer than 50 claims of their own can enter another.
+- No change adds a derived claim to a file that has 50 or more. While a file has at most 50, a veteran with fewer than 50 claims of their own can always enter another.
 - A change records the application, the dates and the reasons that it was given, with the name and the time, and adds no other claim or decision. A suspension lists just the dates that were lost, and gives the veteran's claim as its cause exactly when a grant brought it about. No change suspends a claim twice.
 - No change alters or removes a decision, a suspension, or anything of a claim but its status.
 - A claim's status is `suspended` if it has a suspension, or else `granted` or `denied` as it was decided, or else `pending`.
@@ -86,7 +86,7 @@ These are proved of the code that changes a veteran's file of claims (src/case_f
 | Grant | Those of a denial; a date has no document; or the claim is derived, and the veteran holds preference on one of the dates |
 | Suspend | The claim is unknown, was entered by the same person, or is in force on none of the dates; or it has 10 suspensions by hand, and this one wouldn't end it |
 
-It's also proved that src/case_store.stet hands the library just what that code made of the loaded file. It runs the command once, with the id of the caller that it was given, and with a time that's read after it has asked for the file's lock. The compiler checks that no other code writes to the app's tables, apart from registering a person, and recording who invited or appointed someone.
+It's also proved that src/case_store.stet hands the library just what that code made of the loaded file. It runs the command once, with the id of the caller that it was given, and with a time that's read after it has asked for the file's lock. The compiler checks that no other code writes to the app's tables, apart from the function that registers a person, and those in src/roles.stet, whose statements are only tested.
 
 **Where the proofs stop.** They start from a command and a file that's already loaded, and say nothing of a call that panics. They don't see what a SQL statement does, or how the libraries lock, load and save.
 
@@ -105,7 +105,8 @@ Those catch mistakes, and not forgery. The database takes a writer's word for wh
 - Finding a person's claims for their points, reading and writing dates, and the limits on documents and periods.
 - That points are worked out quickly, however long the history.
 - Queue searches, and that a mistyped or empty query field is refused.
-- Signing in, roles, ending sessions and replacing the administrator, that an invitation's code gives no role and ends with its maker's, that one supervisor can't both invite and appoint an account, and that someone without a role learns nothing about people or claims.
+- Signing in, roles, ending sessions, replacing the administrator, and that someone without a role learns nothing about people or claims.
+- That an invitation's code gives no role, that it stops working when its maker stops supervising, and that one supervisor can't both invite and appoint an account.
 - That the database's rules refuse what they should.
 
 slow/fullest_file.py fills one file to every limit.

@@ -1,4 +1,4 @@
-// Inviting people, and giving and taking their roles. It records who did each, in their sponsors.
+// Inviting people, and giving and taking their roles. It records who invited and appointed each.
 import error
 import json { Json }
 import sql { Row }
