@@ -42,35 +42,75 @@ pub fn are_in_order(periods: [Period]) -> Bool {
   every i in 1..periods.size { periods[i - 1].last < periods[i].first }
 }
 
+// Whether the periods are in order, with at least a day between any two.
+pub spec fn are_apart(periods: [Period]) -> Bool {
+  every i in 0..periods.size {
+    every j in i + 1..periods.size { periods[i].last + 1 < periods[j].first }
+  }
+}
+
+// Returns the same days in order, as few periods as possible.
+pub fn merged(periods: [Period]) -> List<Period> {
+  claim every day: Int { covers(result, day) == covers(periods, day) }
+  claim are_apart(result)
+
+  sorted = periods.sorted_by(period => period.first)
+  var joined = List<Period>()
+  for at, period in sorted {
+    invariant every day: Int { covers(joined, day) == covers(sorted[..at], day) }
+    invariant are_apart(joined)
+    invariant every done in joined {
+      every i in at..sorted.size { done.first <= sorted[i].first }
+    }
+
+    if joined.last() is some(latest) and period.first <= latest.last + 1 {
+      joined[joined.size - 1] = Period { first: latest.first, last: max(latest.last, period.last) }
+    } else {
+      joined.push(period)
+    }
+  }
+
+  joined
+}
+
 // Returns the days of `periods` that aren't in `cuts`. If `periods` are in order, so is the result.
+// Each list may have thousands, so a period is only compared with the cuts that meet it.
 pub fn without(periods: [Period], cuts: [Period]) -> List<Period> {
   claim every day: Int {
     covers(result, day) == (covers(periods, day) and not covers(cuts, day))
   }
 
-  var left = copy periods
-  for cut in cuts { left = without_one(left, cut) }
+  sorted = merged(cuts)
+  var left = List<Period>()
+  for period in periods { add_uncut(edit left, period, sorted) }
 
   left
 }
 
-fn without_one(periods: [Period], cut: Period) -> List<Period> {
+fn add_uncut(edit left: List<Period>, period: Period, cuts: [Period]) {
+  proved require are_apart(cuts)
   claim every day: Int {
-    covers(result, day) == (covers(periods, day) and not (cut.first <= day <= cut.last))
+    covers(left, day)
+      == (covers(old left, day) or (period.first <= day <= period.last and not covers(cuts, day)))
   }
 
-  var left = List<Period>()
-  for period in periods {
-    if period.first < cut.first {
-      left.push(Period { first: period.first, last: min(period.last, cut.first - 1) })
+  var first = period.first
+  for at in cuts.partition_point(cut => cut.last < period.first)..cuts.size {
+    invariant period.first <= first <= period.last
+    invariant every i in 0..cuts.size { (cuts[i].last < first) == (i < at) }
+    invariant every day: Int {
+      covers(left, day)
+        == (covers(old left, day) or (period.first <= day < first and not covers(cuts, day)))
     }
 
-    if period.last > cut.last {
-      left.push(Period { first: max(period.first, cut.last + 1), last: period.last })
-    }
+    cut = cuts[at]
+    if cut.first > period.last { break }
+    if first < cut.first { left.push(Period { first, last: cut.first - 1 }) }
+    if cut.last >= period.last { return }
+    first = cut.last + 1
   }
 
-  left
+  left.push(Period { first, last: period.last })
 }
 
 // Returns the days that are in both. If `periods` are in order, so is the result.
