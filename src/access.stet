@@ -60,4 +60,4 @@ pub fn decisions(_: Adjudicator) -> sql.Rows<Decisions> { Decisions.rows().read_
 pub type Suspensions {}
 Suspensions is tables.Shared { name = "suspension" }
 
-pub fn suspensions(_: Adjudicator) -> sql.Rows<Suspensions> { Suspensions.rows().read_only() }
+pub fn suspensions(_: Adjudicator) -> sql.Writable<Suspensions, sql.Everyone> { Suspensions.rows() }

@@ -43,34 +43,43 @@ pub data Decision is Row { periods: AsText<List<Period>>, reasons: Reasons, made
 
 pub fn Decision.is_grant(self) -> Bool { not @periods.value.is_empty() }
 
-// Takes some days out of a claim's grant, for good. `caused_by` is the veteran's claim whose grant
-// brought it about, and is none if an adjudicator suspended it by hand.
-pub data Suspension is Row {
+pub type FollowupKind = | suspended
+
+pub FollowupKind is Row
+
+// Something that happened to a claim after it was decided.
+pub data Followup is Row {
   claim_id: Int,
-  periods: AsText<List<Period>>,
+  kind: FollowupKind,
   reasons: Reasons,
-  caused_by: Int?,
   made: Stamp,
+
+  // The days that a suspension took.
+  periods: AsText<List<Period>> = AsText([]),
+
+  // The veteran's claim whose grant brought it about. It's none if someone did this by hand.
+  caused_by: Int? = none,
 }
 
 pub data CaseFile {
   claims: Map<Int, Claim> = Map(),
   decisions: Map<Int, Decision> = Map(),  // by the claim's id, so a claim has at most one
-  suspensions: Map<Int, Suspension> = Map(),
+  followups: List<Followup> = [],         // oldest first
 }
 
 // ## Terms for the claims
 
-// A claim is in force on a day that was granted and hasn't been suspended.
 pub spec fn is_in_force(file: CaseFile, id: Int, day: Int) -> Bool {
   file.decisions.get(id) is some(decision)
-    and covers(decision.periods.value, day)
-    and not is_suspended(file, id, day)
+    and is_in_force_after(decision.periods.value, file.followups, id, day)
 }
 
-spec fn is_suspended(file: CaseFile, id: Int, day: Int) -> Bool {
-  any _, suspension in file.suspensions {
-    suspension.claim_id == id and covers(suspension.periods.value, day)
+spec fn is_in_force_after(decided: [Period], followups: [Followup], id: Int, day: Int) -> Bool {
+  last = followups.last() else return covers(decided, day)
+  was = is_in_force_after(decided, followups[..followups.size - 1], id, day)
+  if last.claim_id != id { return was }
+  match last.kind {
+    :suspended => was and not covers(last.periods.value, day)
   }
 }
 
@@ -85,7 +94,7 @@ spec fn is_own(file: CaseFile, id: Int) -> Bool {
 // What the database's foreign keys ensure.
 spec fn is_linked(file: CaseFile) -> Bool {
   (every id, _ in file.decisions { file.claims.has(id) })
-    and (every _, suspension in file.suspensions { file.decisions.has(suspension.claim_id) })
+    and (every followup in file.followups { file.decisions.has(followup.claim_id) })
 }
 
 // There's no day on which both the veteran and a spouse or parent hold preference.
@@ -103,7 +112,7 @@ spec fn statuses_follow_history(file: CaseFile) -> Bool {
 }
 
 spec fn status_by_history(file: CaseFile, id: Int) -> Status {
-  if any _, suspension in file.suspensions { suspension.claim_id == id } { return :suspended }
+  if any followup in file.followups { followup.claim_id == id } { return :suspended }
   decision = file.decisions.get(id) else return :pending
   if decision.periods.value.is_empty() { :denied } else { :granted }
 }
@@ -159,7 +168,9 @@ spec fn count_derived(file: CaseFile) -> Int {
 spec fn count_own(file: CaseFile) -> Int { file.claims.size - count_derived(file) }
 
 spec fn count_by_hand(file: CaseFile, id: Int) -> Int {
-  maps.count(file.suspensions, each => each.claim_id == id and each.caused_by is none)
+  file.followups.count(
+    each => each.claim_id == id and each.kind == :suspended and each.caused_by is none
+  )
 }
 
 spec fn is_documented(documents: [Document], granted: [Period]) -> Bool {
@@ -176,8 +187,8 @@ spec fn veteran_holds_some(file: CaseFile, wanted: [Period]) -> Bool {
   }
 }
 
-// Whether the file has the claim, the decision or the suspension that the command asked for.
-spec fn is_recorded(file: CaseFile, command: Command, stamp: Stamp) -> Bool {
+// Whether the file has gained the claim, the decision or the followup that the command asked for.
+spec fn is_recorded(before: CaseFile, file: CaseFile, command: Command, stamp: Stamp) -> Bool {
   match command {
     :enter(id, application) => file.claims.get(id) is some(filed)
       and filed.application == application
@@ -190,14 +201,12 @@ spec fn is_recorded(file: CaseFile, command: Command, stamp: Stamp) -> Bool {
       and decision.periods.value.is_empty()
       and decision.reasons == reasons
       and decision.made == stamp
-    :suspend(id, _, reasons) => any _, suspension in file.suspensions {
-      suspension.claim_id == id and suspension.reasons == reasons and suspension.made == stamp
-    }
+    :suspend(_, _, _) => file.followups.size == before.followups.size + 1
   }
 }
 
-// Whether the command calls for this suspension, with its reasons, its cause and its days.
-spec fn is_called_for(before: CaseFile, command: Command, added: Suspension) -> Bool {
+// Whether the command calls for this followup, with its reasons, its cause and its days.
+spec fn is_called_for(before: CaseFile, command: Command, added: Followup) -> Bool {
   match command {
     :enter(_, _) | :deny(_, _) => false
     :grant(id, granted, _) => is_own(before, id) and is_caused_by(before, id, granted, added)
@@ -208,31 +217,29 @@ spec fn is_called_for(before: CaseFile, command: Command, added: Suspension) -> 
   }
 }
 
-spec fn is_caused_by(before: CaseFile, id: Int, granted: [Period], added: Suspension) -> Bool {
+spec fn is_caused_by(before: CaseFile, id: Int, granted: [Period], added: Followup) -> Bool {
   added.caused_by == id
     and is_derived(before, added.claim_id)
     and lists_lost_days(before, granted, added)
 }
 
-// It has those of the `wanted` days on which its claim was in force, and there's at least one.
-spec fn lists_lost_days(before: CaseFile, wanted: [Period], added: Suspension) -> Bool {
-  not added.periods.value.is_empty() and every day: Int {
+// It suspends those of the `wanted` days on which its claim was in force, and there's at least one.
+spec fn lists_lost_days(before: CaseFile, wanted: [Period], added: Followup) -> Bool {
+  added.kind == :suspended and not added.periods.value.is_empty() and every day: Int {
     covers(added.periods.value, day)
       == (is_in_force(before, added.claim_id, day) and covers(wanted, day))
   }
 }
 
-// A history lists the suspensions in the file's order, so new ones have to come last.
-spec fn keeps_order(before: CaseFile, after: CaseFile) -> Bool {
-  after.suspensions.values().starts_with(before.suspensions.values())
+// The followups that a change has added.
+pub spec fn added_to(before: CaseFile, after: CaseFile) -> [Followup] {
+  after.followups[min(before.followups.size, after.followups.size)..]
 }
 
 // No claim has gained two suspensions.
-spec fn suspends_each_once(before: CaseFile, after: CaseFile) -> Bool {
-  every key, one in after.suspensions {
-    before.suspensions.has(key) or every other_key, other in after.suspensions {
-      before.suspensions.has(other_key) or other.claim_id != one.claim_id or other_key == key
-    }
+spec fn suspends_each_once(added: [Followup]) -> Bool {
+  every i in 0..added.size {
+    every j in i + 1..added.size { added[i].claim_id != added[j].claim_id }
   }
 }
 
@@ -249,15 +256,15 @@ pub fn CaseFile.days_in_force(self, id: Int) -> List<Period> {
 
   decision = @decisions.get(id) else return []
   var left = copy decision.periods.value
-  for _, suspension in @suspensions {
+  for at, followup in @followups {
     invariant every day: Int {
-      covers(left, day)
-        == (covers(decision.periods.value, day) and every key, done in @suspensions {
-          _rest.has(key) or done.claim_id != id or not covers(done.periods.value, day)
-        })
+      covers(left, day) == is_in_force_after(decision.periods.value, @followups[..at], id, day)
     }
 
-    if suspension.claim_id == id { left = periods.without(left, suspension.periods.value) }
+    if followup.claim_id != id { continue }
+    match followup.kind {
+      :suspended => left = periods.without(left, followup.periods.value)
+    }
   }
 
   left
@@ -272,8 +279,17 @@ pub fn CaseFile.claims_in_force(self, day: Int) -> Set<Int> {
     if periods.has_day(decision.periods.value, day) { ids.add(id) }
   }
 
-  for _, suspension in @suspensions {
-    if periods.has_day(suspension.periods.value, day) { _ = ids.swap_remove(suspension.claim_id) }
+  for at, followup in @followups {
+    invariant every id: Int {
+      ids.has(id)
+        == (@decisions.get(id) is some(decision)
+          and is_in_force_after(decision.periods.value, @followups[..at], id, day))
+    }
+
+    id = followup.claim_id
+    match followup.kind {
+      :suspended => if periods.has_day(followup.periods.value, day) { _ = ids.swap_remove(id) }
+    }
   }
 
   ids
@@ -339,18 +355,15 @@ pub fn CaseFile.apply(edit self, command: Command, stamp: Stamp) {
   }
 
   claim every id, before in old @decisions { @decisions.get(id) == before }
-  claim every id, before in old @suspensions { @suspensions.get(id) == before }
-  claim keeps_order(old self, self)
+  claim @followups.starts_with(old @followups)
 
   // **Whatever is new says who made it, and when.**
   claim every id, filed in @claims { (old @claims).has(id) or filed.entered == stamp }
   claim every id, decision in @decisions { (old @decisions).has(id) or decision.made == stamp }
-  claim every id, suspension in @suspensions {
-    (old @suspensions).has(id) or suspension.made == stamp
-  }
+  claim every added in added_to(old self, self) { added.made == stamp }
 
   // **What was given is recorded,** and nothing else is.
-  claim if succeeds { is_recorded(self, command, stamp) }
+  claim if succeeds { is_recorded(old self, self, command, stamp) }
   claim every id, _ in @claims {
     (old @claims).has(id) or command is :enter(new, _) and new == id
   }
@@ -359,11 +372,8 @@ pub fn CaseFile.apply(edit self, command: Command, stamp: Stamp) {
     (old @decisions).has(id) or command is :grant(new, _, _) | :deny(new, _) and new == id
   }
 
-  claim every key, added in @suspensions {
-    (old @suspensions).has(key) or is_called_for(old self, command, added)
-  }
-
-  claim suspends_each_once(old self, self)
+  claim every added in added_to(old self, self) { is_called_for(old self, command, added) }
+  claim suspends_each_once(added_to(old self, self))
 
   // **Nobody decides a claim that they entered.**
   claim every id, decision in @decisions {
@@ -460,7 +470,9 @@ fn CaseFile.suspend(edit self, id: Int, period: Period, reasons: Reasons, stamp:
   in_force = @days_in_force(id)
   if not periods.meet(in_force, [period]) { fail Refusal.not_in_force }
 
-  by_hand = maps.count(@suspensions, each => each.claim_id == id and each.caused_by is none)
+  by_hand = @followups.count(
+    each => each.claim_id == id and each.kind == :suspended and each.caused_by is none
+  )
   ends_it = periods.are_within(in_force, [period])
   if by_hand >= max_suspensions_by_hand and not ends_it { fail Refusal.too_many_suspensions }
 
@@ -487,9 +499,9 @@ fn CaseFile.suspend_derived(edit self, granted: [Period], caused_by: Int, stamp:
         and not (is_derived(old self, other) and covers(granted, day)))
   }
 
-  claim suspends_each_once(old self, self)
-  claim every key, added in @suspensions {
-    (old @suspensions).has(key) or is_caused_by(old self, caused_by, granted, added)
+  claim suspends_each_once(added_to(old self, self))
+  claim every added in added_to(old self, self) {
+    is_caused_by(old self, caused_by, granted, added)
   }
 
   ids = @claims.keys()
@@ -502,10 +514,9 @@ fn CaseFile.suspend_derived(edit self, granted: [Period], caused_by: Int, stamp:
           and not (ids[..at].has(other) and is_derived(old self, other) and covers(granted, day)))
     }
 
-    invariant suspends_each_once(old self, self)
-    invariant every key, added in @suspensions {
-      (old @suspensions).has(key)
-        or (ids[..at].has(added.claim_id) and is_caused_by(old self, caused_by, granted, added))
+    invariant suspends_each_once(added_to(old self, self))
+    invariant every added in added_to(old self, self) {
+      ids[..at].has(added.claim_id) and is_caused_by(old self, caused_by, granted, added)
     }
 
     if @claims[id].application.kind == :derived {
@@ -531,20 +542,20 @@ fn CaseFile.suspend_days(
       == (is_in_force(old self, other, day) and not (other == id and covers(wanted, day)))
   }
 
-  claim suspends_each_once(old self, self)
-  claim every key, added in @suspensions {
-    (old @suspensions).has(key)
-      or (added.claim_id == id
-        and added.reasons == reasons
-        and added.caused_by == caused_by
-        and lists_lost_days(old self, wanted, added))
+  claim @followups.size <= (old @followups).size + 1
+  claim every added in added_to(old self, self) {
+    added.claim_id == id
+      and added.reasons == reasons
+      and added.caused_by == caused_by
+      and lists_lost_days(old self, wanted, added)
   }
 
   lost = periods.overlap(@days_in_force(id), wanted)
   if lost.is_empty() { return }
   prove covers(lost, lost[0].first)
-  maps.add(edit @suspensions, Suspension {
+  @followups.push(Followup {
     claim_id: id,
+    kind: :suspended,
     periods: AsText(lost),
     reasons,
     caused_by,
@@ -557,7 +568,7 @@ fn CaseFile.suspend_days(
 // Nothing differs but statuses, and new suspensions of decided claims that bear this stamp.
 spec fn only_suspends(before: CaseFile, after: CaseFile, stamp: Stamp) -> Bool {
   identical(after.decisions, before.decisions)
-    and keeps_order(before, after)
+    and after.followups.starts_with(before.followups)
     and count_derived(after) == count_derived(before)
     and (every id, _ in after.claims { before.claims.has(id) })
     and (every id, was in before.claims {
@@ -565,8 +576,7 @@ spec fn only_suspends(before: CaseFile, after: CaseFile, stamp: Stamp) -> Bool {
         and now.application == was.application
         and now.entered == was.entered
     })
-    and (every key, was in before.suspensions { after.suspensions.get(key) == was })
-    and (every key, added in after.suspensions {
-      before.suspensions.has(key) or (added.made == stamp and before.decisions.has(added.claim_id))
+    and (every added in added_to(before, after) {
+      added.made == stamp and before.decisions.has(added.claim_id)
     })
 }

@@ -4,24 +4,31 @@ import sql { Row }
 import server/db { Db, Tx }
 import server/db_group
 import ./access { Adjudicator }
-import ./case_file { CaseFile, Claim, Command, Decision, Refusal, Stamp, Suspension, is_sound }
+import ./case_file {
+  CaseFile, Claim, Command, Decision, Followup, Refusal, Stamp, added_to, is_sound,
+}
 
-fn tables_of(edit file: CaseFile, edit tables: db_group.Tables) {
-  tables.rows("claim (veteran_id, id)", edit file.claims)
-  tables.rows("decision (veteran_id, claim_id)", edit file.decisions)
-  tables.rows("suspension (veteran_id, id)", edit file.suspensions)
+// A group is loaded whole, and a file's followups can be too long for that, so they aren't in it.
+data Group { claims: Map<Int, Claim> = Map(), decisions: Map<Int, Decision> = Map() }
+
+fn tables_of(edit group: Group, edit tables: db_group.Tables) {
+  tables.rows("claim (veteran_id, id)", edit group.claims)
+  tables.rows("decision (veteran_id, claim_id)", edit group.decisions)
+}
+
+fn Group.as_file(self, followups: [Followup]) -> CaseFile {
+  CaseFile { claims: @claims, decisions: @decisions, followups }
 }
 
 pub fn new_claim_id(edit tx: Tx) -> Int { db_group.next_id(edit tx, "claim (id)") }
 
-// Runs the command on the veteran's file in the caller's name, and returns the file as it's now
-// stored. Changes to one file take turns.
-pub fn change(me: Adjudicator, edit tx: Tx, veteran_id: Int, command: Command) -> CaseFile {
+// Runs the command on the veteran's file in the caller's name. Changes to one file take turns.
+pub fn change(me: Adjudicator, edit tx: Tx, veteran_id: Int, command: Command) {
   claim never uses Db.write except [save]
 
   // **It saves this command, once, with the caller's id and the time.**
   claim if succeeds { save returned _ }
-  claim before save(_, whose, what, stamp) {
+  claim before save(_, _, whose, what, stamp) {
     not save called
       and whose == veteran_id
       and what == command
@@ -33,42 +40,72 @@ pub fn change(me: Adjudicator, edit tx: Tx, veteran_id: Int, command: Command) -
   claim before Clock.now() { wait_for_turn(veteran_id: veteran_id) returned _ }
 
   wait_for_turn(me, edit tx, veteran_id)
-  save(edit tx, veteran_id, command, Stamp { made_by: me.caller.id, made_at: Clock.now() })
+  save(me, edit tx, veteran_id, command, Stamp { made_by: me.caller.id, made_at: Clock.now() })
 }
 
 fn wait_for_turn(me: Adjudicator, edit tx: Tx, veteran_id: Int) {
   _ = tx.one<Int>("select id from {access.people(me)} where id = {veteran_id} for no key update")
 }
 
-fn save(edit tx: Tx, veteran_id: Int, command: Command, stamp: Stamp) -> CaseFile {
-  claim never uses Db.write except [db_group.update]
-  claim db_group.update.calls.size <= 1
-  claim if succeeds { db_group.update returned _ }
+fn save(me: Adjudicator, edit tx: Tx, veteran_id: Int, command: Command, stamp: Stamp) {
+  claim never uses Db.write except [db_group.update, append]
+  claim db_group.update.calls.size <= 1 and append.calls.size <= 1
+  claim if succeeds { db_group.update returned _ and append returned _ }
+  claim before append(_, _, whose, what) {
+    whose == veteran_id
+      and last db_group.update<Group, List<Followup>> returned saved
+      and saved.0 == what
+  }
 
+  ids = tx.all<Int>("select id from {access.claims(me)} where veteran_id = {veteran_id}")
+  followups = read_followups(me, edit tx, ids)
   key = db_group.key(["{veteran_id}"])
-  (_, saved) = db_group.update(
+  (added, _) = db_group.update(
     edit tx,
     key,
-    CaseFile {},
+    Group {},
     tables_of,
     _ => true,  // The rules are proved below, and the database checks them at the commit.
-    file => {
-      claim if is_sound(old file) { is_sound(file) }
+    group => {
+      claim if succeeds and is_sound((old group).as_file(followups)) {
+        is_sound(group.as_file(followups + result))
+      }
 
       // **What's saved is just what `apply` made of the loaded file,** so all of its claims hold.
       claim CaseFile.apply.calls.size == 1
       claim before CaseFile.apply(loaded, what, by) {
-        identical(loaded, old file) and what == command and by == stamp
+        identical(loaded, (old group).as_file(followups)) and what == command and by == stamp
       }
 
-      claim every CaseFile.apply(left, _, _) returned _ { succeeds and identical(file, left) }
+      claim every CaseFile.apply(left, _, _) returned _ {
+        succeeds
+          and identical(group.claims, left.claims)
+          and identical(group.decisions, left.decisions)
+          and followups + result == left.followups
+      }
+
       claim if succeeds { CaseFile.apply never failed }
 
+      var file = group.as_file(followups)
       file.apply(command, stamp) catch refusal { fail error_for(refusal) }
+      group = Group { claims: take file.claims, decisions: take file.decisions }
+      file.followups.split_off(followups.size)
     },
   )
 
-  saved
+  append(me, edit tx, veteran_id, added)
+}
+
+// They're added one at a time, so that their ids are in this order.
+fn append(me: Adjudicator, edit tx: Tx, veteran_id: Int, followups: [Followup]) {
+  for each in followups {
+    tx.execute("""
+      insert into {access.suspensions(me)}
+        (veteran_id, claim_id, periods, reasons, caused_by, made_by, made_at)
+      values ({veteran_id}, {each.claim_id}, {each.periods}, {each.reasons}, {each.caused_by},
+        {each.made.made_by}, {each.made.made_at})
+      """)
+  }
 }
 
 fn error_for(refusal: Refusal) -> error.Error {
@@ -102,21 +139,24 @@ pub fn veteran_of(me: Adjudicator, edit tx: Tx, id: Int) -> Int {
 
 data ClaimRow is Row { id: Int, value: Claim }
 data DecisionRow is Row { claim_id: Int, value: Decision }
-data SuspensionRow is Row { id: Int, value: Suspension }
 
 // Returns a file that has only these claims, to read.
 pub fn read(me: Adjudicator, edit tx: Tx, ids: [Int]) -> CaseFile {
   claims = tx.all<ClaimRow>("select * from {access.claims(me)} where id = any({ids})")
   decisions =
     tx.all<DecisionRow>("select * from {access.decisions(me)} where claim_id = any({ids})")
-  suspensions = tx.all<SuspensionRow>(
-    "select * from {access.suspensions(me)} where claim_id = any({ids}) order by id"
-  )
   CaseFile {
     claims: Map.of(claims, row => (row.id, row.value)),
     decisions: Map.of(decisions, row => (row.claim_id, row.value)),
-    suspensions: Map.of(suspensions, row => (row.id, row.value)),
+    followups: read_followups(me, edit tx, ids),
   }
+}
+
+fn read_followups(me: Adjudicator, edit tx: Tx, ids: [Int]) -> List<Followup> {
+  tx.all<Followup>("""
+    select *, 'suspended' as kind from {access.suspensions(me)}
+    where claim_id = any({ids}) order by id
+    """)
 }
 
 // Like `read`, for one person's claims, which may come from several veterans' files.

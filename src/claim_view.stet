@@ -4,7 +4,7 @@ import server/db { Tx }
 import server/members_sql { MemberName }
 import server/row_ids
 import ./case_file {
-  CaseFile, Command, Decision, Document, Kind, Relationship, Stamp, Status, Suspension,
+  CaseFile, Command, Decision, Document, Followup, Kind, Relationship, Stamp, Status,
 }
 import ./periods { Period }
 
@@ -62,15 +62,13 @@ fn entry(event: Event, stamp: Stamp) -> Entry {
 
 // Oldest first.
 fn history_of(file: CaseFile, id: Int) -> List<Entry> {
-  // **It shows the entry, the decision and every suspension, as they were recorded.**
+  // **It shows the entry, the decision and every followup, as they were recorded.**
   claim result.size >= 1 and shows_entry(result[0], file.claims[id].entered)
   claim match file.decisions.get(id) {
     none => result.size == 1
-    some(decision) => result.size == 2 + suspensions_of(file, id).size
+    some(decision) => result.size == 2 + followups_of(file, id).size
       and shows_decision(result[1], decision)
-      and every at, suspension in suspensions_of(file, id) {
-        shows_suspension(result[2 + at], suspension)
-      }
+      and every at, followup in followups_of(file, id) { shows_followup(result[2 + at], followup) }
   }
 
   var history: List<Entry> = [entry(:entered, file.claims[id].entered)]
@@ -87,17 +85,19 @@ fn history_of(file: CaseFile, id: Int) -> List<Entry> {
     }
   )
 
-  for _, suspension in file.suspensions {
-    if suspension.claim_id != id { continue }
-    history.push(Entry {
-      ..entry(:suspended, suspension.made),
-      periods: suspension.periods.value,
-      reasons: suspension.reasons,
-      caused_by: suspension.caused_by,
-    })
+  for followup in file.followups {
+    if followup.claim_id == id { history.push(entry_for(followup)) }
   }
 
   history
+}
+
+fn entry_for(followup: Followup) -> Entry {
+  Followup { made, reasons, caused_by, .. } = followup
+  periods = followup.periods.value
+  match followup.kind {
+    :suspended => Entry { ..entry(:suspended, made), reasons, periods, caused_by }
+  }
 }
 
 fn add_names(edit tx: Tx, edit history: List<Entry>) {
@@ -120,8 +120,8 @@ pub fn history_only_grows(edit file: CaseFile, id: Int, command: Command, stamp:
 
 // ## Terms for the claims
 
-spec fn suspensions_of(file: CaseFile, id: Int) -> [Suspension] {
-  file.suspensions.values().filter(each => each.claim_id == id)
+spec fn followups_of(file: CaseFile, id: Int) -> [Followup] {
+  file.followups.filter(each => each.claim_id == id)
 }
 
 // The name is added later.
@@ -149,9 +149,9 @@ spec fn shows_decision(shown: Entry, decision: Decision) -> Bool {
     }
 }
 
-spec fn shows_suspension(shown: Entry, suspension: Suspension) -> Bool {
-  shows(shown, :suspended, suspension.made)
-    and shown.periods == suspension.periods.value
-    and shown.reasons == suspension.reasons
-    and shown.caused_by == suspension.caused_by
+spec fn shows_followup(shown: Entry, followup: Followup) -> Bool {
+  shows(shown, :suspended, followup.made)
+    and shown.periods == followup.periods.value
+    and shown.reasons == followup.reasons
+    and shown.caused_by == followup.caused_by
 }

@@ -63,12 +63,16 @@ fn enter_claim(me: Adjudicator, edit tx: Tx, new: NewClaim) -> Created<ClaimView
     documents: AsText(new.documents),
   }
 
-  file = case_store.change(me, edit tx, veteran_id, :enter(id, application))
-  Created(claim_view.of(edit tx, file, veteran_id, id))
+  case_store.change(me, edit tx, veteran_id, :enter(id, application))
+  Created(view(me, edit tx, veteran_id, id))
 }
 
 fn show_claim(me: Adjudicator, edit tx: Tx, id: Int) -> ClaimView {
   veteran_id = case_store.veteran_of(me, edit tx, id)
+  view(me, edit tx, veteran_id, id)
+}
+
+fn view(me: Adjudicator, edit tx: Tx, veteran_id: Int, id: Int) -> ClaimView {
   file = case_store.read(me, edit tx, [id])
   claim_view.of(edit tx, file, veteran_id, id)
 }
@@ -93,6 +97,6 @@ fn suspend(me: Adjudicator, edit tx: Tx, id: Int, given: Suspending) -> ClaimVie
 
 fn run_on_claim(me: Adjudicator, edit tx: Tx, id: Int, command: Command) -> ClaimView {
   veteran_id = case_store.veteran_of(me, edit tx, id)
-  file = case_store.change(me, edit tx, veteran_id, command)
-  claim_view.of(edit tx, file, veteran_id, id)
+  case_store.change(me, edit tx, veteran_id, command)
+  view(me, edit tx, veteran_id, id)
 }

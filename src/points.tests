@@ -1,7 +1,7 @@
 import json { AsText }
 import tasks
 import time { DayNumber }
-import ./case_file { Application, Claim, Decision, Stamp, Suspension }
+import ./case_file { Application, Claim, Decision, Followup, Stamp }
 import ./periods { Period }
 
 fn one_day(day: Int) -> Period { Period { first: DayNumber(day), last: DayNumber(day) } }
@@ -23,13 +23,14 @@ fn broken_up(claims: Int, suspensions_each: Int, periods_each: Int) -> CaseFile 
     file.decisions[id] = Decision { periods: AsText(granted), reasons: "why", made }
     for n in 0..suspensions_each {
       lost = List.filled_by(periods_each, i => one_day(2 * (n * periods_each + i) + 1))
-      file.suspensions[id * suspensions_each + n] = Suspension {
+      file.followups.push(Followup {
         claim_id: id,
+        kind: :suspended,
         periods: AsText(lost),
         reasons: "why",
         caused_by: none,
         made,
-      }
+      })
     }
   }
 
