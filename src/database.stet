@@ -161,5 +161,129 @@ pub Migrations is db.Schema {
           appointed_by text references st_member)
         """,
     ),
+    // Appeals, rulings and restorations. Their ids are drawn with those of suspensions, so that the
+    // two tables have one order. An older build would give points for dates that were revised away.
+    db.step(
+      "create_correction",
+      """
+        create table correction (
+          id bigint primary key default nextval('suspension_id_seq'),
+          veteran_id bigint not null,
+          claim_id bigint not null references decision,
+          kind text not null check (kind in ('appealed', 'upheld', 'revised', 'restored')),
+          periods jsonb not null default '[]',
+          documents jsonb not null default '[]',
+          in_force jsonb not null default '[]',
+          still_lost jsonb not null default '[]',
+          reasons text not null,
+          caused_by bigint references decision,
+          made_by text not null references st_member,
+          made_at timestamptz not null,
+          constraint restored_by_revision check ((kind = 'restored') = (caused_by is not null)),
+          foreign key (veteran_id, claim_id) references claim (veteran_id, id));
+        create index correction_by_veteran on correction (veteran_id, id);
+        create index correction_by_claim on correction (claim_id, id)
+        """,
+    ).block_rollback(),
+    db.step(
+      "allow_appealed",
+      """
+        alter table claim drop constraint claim_status_check, add constraint claim_status_check
+          check (status in ('pending', 'granted', 'denied', 'suspended', 'appealed')) not valid
+        """,
+    ),
+    db.step("check_statuses", "alter table claim validate constraint claim_status_check"),
+    db_rules.on_update("correction_is_final", "correction", "false"),
+    db_rules.on_delete("correction_is_kept", "correction", "false"),
+    db_rules.on_insert(
+      "ruled_by_another",
+      "correction",
+      """
+        new.kind not in ('upheld', 'revised') or not (
+          exists (select 1 from claim where id = new.claim_id and made_by = new.made_by)
+          or exists (select 1 from decision where claim_id = new.claim_id and made_by = new.made_by)
+          or exists (select 1 from suspension where claim_id = new.claim_id and id < new.id
+            and caused_by is null and made_by = new.made_by)
+          or exists (select 1 from correction where claim_id = new.claim_id and id < new.id
+            and kind in ('appealed', 'revised') and made_by = new.made_by))
+        """,
+    ),
+    // A revision or a restoration says what's then in force, so only later suspensions count. Each
+    // of those takes at least a day.
+    db_rules.always(
+      "status_follows_corrections",
+      "claim",
+      """
+        status = case
+          when (select count(*) filter (where kind = 'appealed')
+              > count(*) filter (where kind in ('upheld', 'revised'))
+            from correction where claim_id = claim.id) then 'appealed'
+          when exists (select 1 from suspension where claim_id = claim.id and id > (
+            select coalesce(max(id), 0) from correction
+            where claim_id = claim.id and kind in ('revised', 'restored'))) then 'suspended'
+          else coalesce(
+            (select case
+                when latest.periods = '[]' then 'denied'
+                when latest.in_force is null then 'granted'
+                when (select range_agg(daterange(
+                      ('1' || (period.value ->> 'from'))::date,
+                      ('1' || coalesce(period.value ->> 'through', '9999-12-31'))::date, '[]'))
+                    from jsonb_array_elements(latest.periods) period)
+                  <@ (select range_agg(daterange(
+                      ('1' || (period.value ->> 'from'))::date,
+                      ('1' || coalesce(period.value ->> 'through', '9999-12-31'))::date, '[]'))
+                    from jsonb_array_elements(latest.in_force) period) then 'granted'
+                else 'suspended' end
+              from (
+                select
+                  coalesce(
+                    (select periods from correction where claim_id = claim.id and kind = 'revised'
+                      order by id desc limit 1),
+                    decision.periods) as periods,
+                  (select case when kind = 'restored' then in_force end from correction
+                    where claim_id = claim.id and kind in ('revised', 'restored')
+                    order by id desc limit 1) as in_force
+                from decision where claim_id = claim.id) latest),
+            'pending') end
+        """,
+    ),
+    db_rules.drop("status_follows_history"),
+    db_rules.on_insert("decision_is_exclusive", "decision", new_row_is_exclusive),
+    db_rules.on_insert("correction_is_exclusive", "correction", new_row_is_exclusive),
+    db_rules.drop("derived_is_exclusive"),
   ]
 }
+
+// Like derived_is_exclusive, but a claim's days start from its latest revision or restoration. A
+// row only puts its own claim in force, so that's compared with the claims on the other side. This
+// is part of two steps that have run, so never edit it.
+const new_row_is_exclusive: Literal = """
+  (select (range_agg(in_force.days) filter (where in_force.kind = 'derived')
+      && range_agg(in_force.days) filter (where in_force.kind <> 'derived')) is not true
+    from (
+      select claim.kind, unnest(
+        (select range_agg(daterange(
+            ('1' || (period.value ->> 'from'))::date,
+            ('1' || coalesce(period.value ->> 'through', '9999-12-31'))::date, '[]'))
+          from jsonb_array_elements(coalesce(
+            (select case when kind = 'revised' then periods else in_force end from correction
+              where correction.veteran_id = new.veteran_id and correction.claim_id = claim.id
+                and kind in ('revised', 'restored')
+              order by id desc limit 1),
+            decision.periods)) period)
+        - coalesce(
+          (select range_agg(daterange(
+              ('1' || (period.value ->> 'from'))::date,
+              ('1' || coalesce(period.value ->> 'through', '9999-12-31'))::date, '[]'))
+            from suspension, jsonb_array_elements(suspension.periods) period
+            where suspension.veteran_id = new.veteran_id and suspension.claim_id = claim.id
+              and suspension.id > (select coalesce(max(id), 0) from correction
+                where correction.veteran_id = new.veteran_id and correction.claim_id = claim.id
+                  and kind in ('revised', 'restored'))),
+          datemultirange())) as days
+      from claim join decision on decision.claim_id = claim.id
+      where claim.veteran_id = new.veteran_id and decision.veteran_id = new.veteran_id
+        and (claim.id = new.claim_id or (claim.kind = 'derived')
+          <> (select kind = 'derived' from claim changed where changed.id = new.claim_id))
+    ) in_force)
+  """

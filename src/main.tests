@@ -1521,7 +1521,8 @@ test "the database refuses a decision or a suspension by whoever entered the cla
 test "the database refuses a status that a claim's history doesn't give" {
   with_server(() => {
     _ = fill_file()
-    (statuses, refused) = (["suspended", "granted", "denied", "pending"], "status_follows_history")
+    (statuses, refused) =
+      (["suspended", "granted", "denied", "pending"], "status_follows_corrections")
     for at, right in statuses {
       for status in statuses {
         expect outcome_of("update claim set status = {status} where id = {at + 1}")
@@ -1546,7 +1547,7 @@ test "the database refuses a grant that leaves a veteran and a spouse in force o
     _ = suspend(bo, veterans, between("2022-06-01", "2022-06-30"))
     _ = suspend(bo, veterans, between("2022-07-01", "2022-07-31"))
 
-    refused = "derived_is_exclusive"
+    refused = "decision_is_exclusive"
     for (fields, dates, outcome) in [
       (derived("spouse", sam, vera), between("2021-01-01", "2022-01-01"), refused),
       (derived("spouse", sam, vera), between("2022-05-31", "2022-07-31"), refused),
@@ -1576,7 +1577,102 @@ test "two programs that don't lock the file can't grant a veteran and a spouse a
       tasks.map_index(2, i => decide_directly(ids[i], "bo", dates, "granted"))
     })
 
-    expect outcomes.sorted() == ["derived_is_exclusive", "saved"]
+    expect outcomes.sorted() == ["decision_is_exclusive", "saved"]
+  })
+}
+
+// Adds an appeal, a ruling or a restoration with a plain insert. `dates` are then in force.
+fn correct_directly(id: Int, kind: Str, by: Str, status: Str, dates: Str = "") -> Text {
+  periods = "[{dates}]"
+  outcome_of_both(
+    """
+      insert into correction
+        (veteran_id, claim_id, kind, periods, in_force, reasons, caused_by, made_by, made_at)
+      select veteran_id, id, {kind}::text, {periods}::text::jsonb, {periods}::text::jsonb, 'why',
+        case when {kind}::text = 'restored' then 2 end,
+        (select id from st_member where name = {by}), now()
+      from claim where id = {id}
+      """,
+    then: "update claim set status = {status} where id = {id}",
+  )
+}
+
+test "the database refuses to rewrite or remove a correction" {
+  with_server(() => {
+    _ = fill_file()
+    expect correct_directly(3, "appealed", "ann", "appealed") == "saved"
+    expect outcome_of("update correction set reasons = 'other'") == "correction_is_final"
+    expect outcome_of_both(
+      "delete from correction",
+      then: "update claim set status = 'denied' where id = 3",
+    ) == "correction_is_kept"
+  })
+}
+
+test "the database refuses a ruling by anyone who has had a hand in the claim" {
+  with_server(() => {
+    Office { cy, .. } = fill_file()
+    for name in ["di", "ed", "flo"] { _ = hire(name) }
+    expect suspend(cy, 2, onward("2030-01-01")).status() == 200
+    expect correct_directly(2, "appealed", "di", "appealed") == "saved"
+    expect correct_directly(2, "revised", "ed", "denied") == "saved"
+    expect correct_directly(2, "appealed", "ann", "appealed") == "saved"
+    for name in ["ann", "bo", "cy", "di", "ed"] {
+      for kind in ["upheld", "revised"] {
+        expect correct_directly(2, kind, name, "denied") == "ruled_by_another"
+      }
+    }
+
+    expect correct_directly(2, "upheld", "flo", "denied") == "saved"
+  })
+}
+
+test "the database refuses a status that a claim's corrections don't give" {
+  with_server(() => {
+    _ = fill_file()
+    (all, later) = (onward("2020-01-01"), onward("2024-01-01"))
+    for (id, kind, dates, right) in [
+      (2, "appealed", copy "", "appealed"),
+      (2, "upheld", copy "", "granted"),
+      (2, "appealed", copy "", "appealed"),
+      (2, "revised", copy "", "denied"),
+      (1, "restored", copy later, "suspended"),
+      (1, "restored", copy all, "granted"),
+      (1, "appealed", copy "", "appealed"),
+      (1, "restored", copy all, "appealed"),
+      (1, "revised", copy later, "granted"),
+      (1, "restored", copy later, "granted"),
+    ] {
+      by = if kind == "appealed" { "ann" } else { "cy" }
+      for wrong in ["pending", "granted", "denied", "suspended", "appealed"] {
+        if wrong == right { continue }
+        expect correct_directly(id, kind, by, wrong, dates) == "status_follows_corrections"
+      }
+
+      expect correct_directly(id, kind, by, right, dates) == "saved"
+    }
+
+    expect suspend_directly(1, "bo", "[{later}]", "granted") == "status_follows_corrections"
+    expect suspend_directly(1, "bo", "[{later}]") == "saved"
+  })
+}
+
+test "the database refuses a correction that leaves a veteran and a spouse in force on one date" {
+  with_server(() => {
+    Office { ann, vera, sam, .. } = fill_file()
+    refused = "correction_is_exclusive"
+    (early, late) = (between("2020-01-01", "2023-12-31"), onward("2024-01-01"))
+    expect correct_directly(1, "restored", "cy", "suspended", late) == refused
+    expect correct_directly(1, "revised", "cy", "granted", late) == refused
+    expect correct_directly(2, "revised", "cy", "granted", early) == "saved"
+    expect correct_directly(1, "restored", "cy", "suspended", onward("2023-12-31")) == refused
+    expect correct_directly(1, "restored", "cy", "suspended", late) == "saved"
+
+    // The spouse's dates were once suspended, but they count again.
+    expect correct_directly(3, "revised", "cy", "granted", late) == refused
+    expect decide_directly(4, "bo", "[{late}]", "granted") == "decision_is_exclusive"
+    expect decide_directly(enter(ann, derived("parent", sam, vera)), "bo", "[{late}]", "granted")
+      == "saved"
   })
 }
 
