@@ -7,7 +7,7 @@ import server/members
 import server/members_sql
 import server/row_ids
 import server/tables
-import server/verbs
+import server/verbs { Caller }
 
 // Each role includes those above it here. The rank is what's saved, so it can't change its meaning.
 pub table Role  | rank: Int {
@@ -21,6 +21,18 @@ pub Role is Json
 
 // The first parameter of a handler that works on people or claims.
 pub type Adjudicator = verbs.HasRole<Text, 1>
+
+// The first parameter of a handler that rules on an appeal: a supervisor or the administrator.
+pub check Reviewer { pub as_adjudicator: Adjudicator }
+
+pub Reviewer is Caller<Text> {
+  checks = ["supervisor"]
+  role = Role.supervisor.rank
+  never_refuses = true
+  fn admit(take by: http.SignedIn<Text>, given: (), edit tx: verbs.NoDatabase) -> Reviewer {
+    Reviewer { as_adjudicator: Adjudicator.admit(by, given, edit tx) }
+  }
+}
 
 // The first parameter of a handler that works on accounts.
 pub type Supervisor = http.Staff<Text>
@@ -61,3 +73,8 @@ pub type Suspensions {}
 Suspensions is tables.Shared { name = "suspension" }
 
 pub fn suspensions(_: Adjudicator) -> sql.Writable<Suspensions, sql.Everyone> { Suspensions.rows() }
+
+pub type Corrections {}
+Corrections is tables.Shared { name = "correction" }
+
+pub fn corrections(_: Adjudicator) -> sql.Writable<Corrections, sql.Everyone> { Corrections.rows() }

@@ -1,5 +1,7 @@
 // The rules of adjudication, on plain values. A case file has a veteran's own claims and those that
 // derive from them, which is everything that a decision on any one of them depends on.
+part appeals
+
 import json { AsText, Json }
 import maps
 import sql { Row }
@@ -11,8 +13,8 @@ pub Kind is Json, Row
 pub type Relationship = spouse | parent
 pub Relationship is Json, Row
 
-// It follows the latest entry in the claim's history.
-pub type Status = pending | granted | denied | suspended
+// It follows from the claim's history.
+pub type Status = pending | granted | denied | suspended | appealed
 pub Status is Json, Row
 
 pub type Line = Text
@@ -43,8 +45,7 @@ pub data Decision is Row { periods: AsText<List<Period>>, reasons: Reasons, made
 
 pub fn Decision.is_grant(self) -> Bool { not @periods.value.is_empty() }
 
-pub type FollowupKind = | suspended
-
+pub type FollowupKind = suspended | appealed | upheld
 pub FollowupKind is Row
 
 // Something that happened to a claim after it was decided.
@@ -59,6 +60,9 @@ pub data Followup is Row {
 
   // The veteran's claim whose grant brought it about. It's none if someone did this by hand.
   caused_by: Int? = none,
+
+  // An appeal's late documents.
+  documents: AsText<List<Document>> = AsText([]),
 }
 
 pub data CaseFile {
@@ -80,6 +84,7 @@ spec fn is_in_force_after(decided: [Period], followups: [Followup], id: Int, day
   if last.claim_id != id { return was }
   match last.kind {
     :suspended => was and not covers(last.periods.value, day)
+    :appealed | :upheld => was
   }
 }
 
@@ -112,9 +117,12 @@ spec fn statuses_follow_history(file: CaseFile) -> Bool {
 }
 
 spec fn status_by_history(file: CaseFile, id: Int) -> Status {
-  if any followup in file.followups { followup.claim_id == id } { return :suspended }
   decision = file.decisions.get(id) else return :pending
-  if decision.periods.value.is_empty() { :denied } else { :granted }
+  if is_appealed(file, id) { return :appealed }
+  given = decision.periods.value
+  if given.is_empty() { return :denied }
+  if every day: Int { not covers(given, day) or is_in_force(file, id, day) } { return :granted }
+  :suspended
 }
 
 // The rules that a stored file keeps.
@@ -147,6 +155,8 @@ spec fn has_cause(file: CaseFile, command: Command, by: Str, refusal: Refusal) -
       }
       else => bars_acting(file, id, by, refusal)
     }
+    :appeal(id, _, _) => bar_to_appeal(file, id) == refusal
+    :uphold(id, _) => bar_to_ruling(file, id, by) == refusal
   }
 }
 
@@ -201,7 +211,8 @@ spec fn is_recorded(before: CaseFile, file: CaseFile, command: Command, stamp: S
       and decision.periods.value.is_empty()
       and decision.reasons == reasons
       and decision.made == stamp
-    :suspend(_, _, _) => file.followups.size == before.followups.size + 1
+    :suspend(_, _, _) | :appeal(_, _, _) | :uphold(_, _) =>
+      file.followups.size == before.followups.size + 1
   }
 }
 
@@ -214,6 +225,12 @@ spec fn is_called_for(before: CaseFile, command: Command, added: Followup) -> Bo
       and added.reasons == reasons
       and added.caused_by is none
       and lists_lost_days(before, [period], added)
+    :appeal(id, late, reasons) => added.claim_id == id
+      and added.kind == :appealed
+      and added.reasons == reasons
+      and added.documents.value == late
+    :uphold(id, reasons) =>
+      added.claim_id == id and added.kind == :upheld and added.reasons == reasons
   }
 }
 
@@ -264,6 +281,7 @@ pub fn CaseFile.days_in_force(self, id: Int) -> List<Period> {
     if followup.claim_id != id { continue }
     match followup.kind {
       :suspended => left = periods.without(left, followup.periods.value)
+      :appealed | :upheld => {}
     }
   }
 
@@ -289,6 +307,7 @@ pub fn CaseFile.claims_in_force(self, day: Int) -> Set<Int> {
     id = followup.claim_id
     match followup.kind {
       :suspended => if periods.has_day(followup.periods.value, day) { _ = ids.swap_remove(id) }
+      :appealed | :upheld => {}
     }
   }
 
@@ -307,6 +326,16 @@ fn CaseFile.veteran_holds_any(self, wanted: [Period]) -> Bool {
   false
 }
 
+fn CaseFile.status_of(self, id: Int) -> Status {
+  claim result == status_by_history(self, id)
+
+  decision = @decisions.get(id) else return :pending
+  if @has_open_appeal(id) { return :appealed }
+  given = decision.periods.value
+  if given.is_empty() { return :denied }
+  if periods.are_within(given, @days_in_force(id)) { :granted } else { :suspended }
+}
+
 // ## Changing a file
 
 pub type Granted = List<Period>
@@ -318,6 +347,8 @@ pub type Command =
   | grant(id: Int, Granted, Reasons)
   | deny(id: Int, Reasons)
   | suspend(id: Int, Period, Reasons)
+  | appeal(id: Int, LateDocuments, Reasons)
+  | uphold(id: Int, Reasons)
 
 pub type Refusal =
   | file_full
@@ -329,6 +360,12 @@ pub type Refusal =
   | veteran_holds_preference
   | not_in_force
   | too_many_suspensions
+  | not_decided
+  | appeal_open
+  | too_many_appeals
+  | own_appeal
+  | own_decision
+  | no_appeal
 
 // Every change loads the whole file, so it can't grow without limit. A suspension that a grant
 // causes is never refused, and the number of claims bounds those.
@@ -421,8 +458,8 @@ pub fn CaseFile.apply(edit self, command: Command, stamp: Stamp) {
     }
   }
 
-  // **Entering or denying a claim gives and takes nothing.**
-  claim if command is :enter(_, _) | :deny(_, _) {
+  // **Entering, denying, appealing or upholding a claim gives and takes nothing.**
+  claim if command is :enter(_, _) | :deny(_, _) | :appeal(_, _, _) | :uphold(_, _) {
     every id: Int, day: Int { is_in_force(self, id, day) == is_in_force(old self, id, day) }
   }
 
@@ -431,6 +468,8 @@ pub fn CaseFile.apply(edit self, command: Command, stamp: Stamp) {
     :grant(id, granted, reasons) => @grant(id, granted, reasons, stamp)
     :deny(id, reasons) => @deny(id, reasons, stamp)
     :suspend(id, period, reasons) => @suspend(id, period, reasons, stamp)
+    :appeal(id, late, reasons) => @appeal(id, late, reasons, stamp)
+    :uphold(id, reasons) => @uphold(id, reasons, stamp)
   }
 }
 
@@ -553,7 +592,7 @@ fn CaseFile.suspend_days(
   lost = periods.overlap(@days_in_force(id), wanted)
   if lost.is_empty() { return }
   prove covers(lost, lost[0].first)
-  @followups.push(Followup {
+  @record(Followup {
     claim_id: id,
     kind: :suspended,
     periods: AsText(lost),
@@ -561,8 +600,12 @@ fn CaseFile.suspend_days(
     caused_by,
     made: stamp,
   })
+}
 
-  @claims[id].status = :suspended
+fn CaseFile.record(edit self, take followup: Followup) {
+  id = followup.claim_id
+  @followups.push(followup)
+  @claims[id].status = @status_of(id)
 }
 
 // Nothing differs but statuses, and new suspensions of decided claims that bear this stamp.

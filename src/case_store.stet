@@ -99,12 +99,21 @@ fn save(me: Adjudicator, edit tx: Tx, veteran_id: Int, command: Command, stamp: 
 // They're added one at a time, so that their ids are in this order.
 fn append(me: Adjudicator, edit tx: Tx, veteran_id: Int, followups: [Followup]) {
   for each in followups {
-    tx.execute("""
-      insert into {access.suspensions(me)}
-        (veteran_id, claim_id, periods, reasons, caused_by, made_by, made_at)
-      values ({veteran_id}, {each.claim_id}, {each.periods}, {each.reasons}, {each.caused_by},
-        {each.made.made_by}, {each.made.made_at})
-      """)
+    if each.kind == :suspended {
+      tx.execute("""
+        insert into {access.suspensions(me)}
+          (veteran_id, claim_id, periods, reasons, caused_by, made_by, made_at)
+        values ({veteran_id}, {each.claim_id}, {each.periods}, {each.reasons}, {each.caused_by},
+          {each.made.made_by}, {each.made.made_at})
+        """)
+    } else {
+      tx.execute("""
+        insert into {access.corrections(me)}
+          (veteran_id, claim_id, kind, documents, reasons, made_by, made_at)
+        values ({veteran_id}, {each.claim_id}, {each.kind}, {each.documents}, {each.reasons},
+          {each.made.made_by}, {each.made.made_at})
+        """)
+    }
   }
 }
 
@@ -112,6 +121,9 @@ fn error_for(refusal: Refusal) -> error.Error {
   match refusal {
     :no_such_claim => error.not_found()
     :own_entry => error.forbidden("you entered this claim", code: "own_entry")
+    :own_appeal => error.forbidden("you entered an appeal of this claim", code: "own_entry")
+    :own_decision =>
+      error.forbidden("you have decided, revised or suspended this claim", code: "own_decision")
     :file_full => error.conflict(
       "the veteran's file is at its limit of {case_file.max_claims} claims",
       code: "file_full",
@@ -129,6 +141,11 @@ fn error_for(refusal: Refusal) -> error.Error {
     :not_in_force => error.conflict("the claim isn't in force then", code: "not_in_force")
     :too_many_suspensions =>
       error.conflict("the claim can take no more suspensions", code: "too_many_suspensions")
+    :not_decided => error.conflict("the claim hasn't been decided", code: "not_decided")
+    :appeal_open => error.conflict("the claim has an open appeal", code: "appeal_open")
+    :too_many_appeals =>
+      error.conflict("the claim can take no more appeals", code: "too_many_appeals")
+    :no_appeal => error.conflict("the claim has no open appeal", code: "no_appeal")
   }
 }
 
@@ -154,8 +171,12 @@ pub fn read(me: Adjudicator, edit tx: Tx, ids: [Int]) -> CaseFile {
 
 fn read_followups(me: Adjudicator, edit tx: Tx, ids: [Int]) -> List<Followup> {
   tx.all<Followup>("""
-    select *, 'suspended' as kind from {access.suspensions(me)}
-    where claim_id = any({ids}) order by id
+    select id, claim_id, kind, reasons, made_by, made_at, periods, caused_by, documents
+    from {access.corrections(me)} where claim_id = any({ids})
+    union all
+    select id, claim_id, 'suspended', reasons, made_by, made_at, periods, caused_by, '[]'
+    from {access.suspensions(me)} where claim_id = any({ids})
+    order by id
     """)
 }
 

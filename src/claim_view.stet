@@ -26,7 +26,7 @@ pub ClaimView is row_ids.Searchable {
   skip history
 }
 
-pub type Event = entered | granted | denied | suspended
+pub type Event = entered | granted | denied | suspended | appealed | upheld
 
 pub data Entry {
   event: Event,
@@ -36,6 +36,7 @@ pub data Entry {
   periods: List<Period>? = none,
   reasons: Text? = none,
   caused_by: Int? = none,
+  documents: List<Document>? = none,
 }
 
 // `file` has to have the claim.
@@ -97,6 +98,15 @@ fn entry_for(followup: Followup) -> Entry {
   periods = followup.periods.value
   match followup.kind {
     :suspended => Entry { ..entry(:suspended, made), reasons, periods, caused_by }
+    :appealed => {
+      late = followup.documents.value
+      Entry {
+        ..entry(:appealed, made),
+        reasons,
+        documents: if late.is_empty() { none } else { late },
+      }
+    }
+    :upheld => Entry { ..entry(:upheld, made), reasons }
   }
 }
 
@@ -137,10 +147,12 @@ spec fn shows_entry(shown: Entry, entered: Stamp) -> Bool {
     and shown.periods is none
     and shown.reasons is none
     and shown.caused_by is none
+    and shown.documents is none
 }
 
 spec fn shows_decision(shown: Entry, decision: Decision) -> Bool {
   shown.caused_by is none
+    and shown.documents is none
     and shown.reasons == decision.reasons
     and if decision.periods.value.is_empty() {
       shows(shown, :denied, decision.made) and shown.periods is none
@@ -150,8 +162,23 @@ spec fn shows_decision(shown: Entry, decision: Decision) -> Bool {
 }
 
 spec fn shows_followup(shown: Entry, followup: Followup) -> Bool {
-  shows(shown, :suspended, followup.made)
-    and shown.periods == followup.periods.value
-    and shown.reasons == followup.reasons
-    and shown.caused_by == followup.caused_by
+  Followup { kind, made, reasons, caused_by, .. } = followup
+  late = followup.documents.value
+  shown.reasons == reasons
+    and match kind {
+      :suspended => shows(shown, :suspended, made)
+      :appealed => shows(shown, :appealed, made)
+      :upheld => shows(shown, :upheld, made)
+    }
+    and (if kind is :appealed | :upheld {
+      shown.periods is none
+    } else {
+      shown.periods == followup.periods.value
+    })
+    and (if kind == :suspended { shown.caused_by == caused_by } else { shown.caused_by is none })
+    and (if kind == :appealed and not late.is_empty() {
+      shown.documents == late
+    } else {
+      shown.documents is none
+    })
 }

@@ -1,11 +1,13 @@
-// The routes that enter, show, decide and suspend a claim.
+// The routes that enter, show, decide, suspend and appeal a claim, and rule on an appeal.
 import error
 import json { AsText, Json }
 import server/db { Tx }
 import server/http { Created }
 import server/verbs { Verbs }
-import ./access { Adjudicator }
-import ./case_file { Application, Command, Document, Granted, Kind, Reasons, Relationship }
+import ./access { Adjudicator, Reviewer }
+import ./case_file {
+  Application, Command, Document, Granted, Kind, LateDocuments, Reasons, Relationship,
+}
 import ./case_store
 import ./claim_view { ClaimView }
 import ./people
@@ -20,6 +22,8 @@ pub fn add_routes(edit router: http.Router<Text>) {
     group.change("POST /claims/:id/grant", grant)
     group.change("POST /claims/:id/deny", deny)
     group.change("POST /claims/:id/suspend", suspend)
+    group.change("POST /claims/:id/appeal", appeal)
+    group.change("POST /claims/:id/uphold", uphold)
   })
 }
 
@@ -93,6 +97,18 @@ data Suspending is Json { period: Period, reasons: Reasons }
 
 fn suspend(me: Adjudicator, edit tx: Tx, id: Int, given: Suspending) -> ClaimView {
   run_on_claim(me, edit tx, id, :suspend(id, given.period, given.reasons))
+}
+
+data Appeal is Json { reasons: Reasons, documents: LateDocuments = [] }
+
+fn appeal(me: Adjudicator, edit tx: Tx, id: Int, given: Appeal) -> ClaimView {
+  run_on_claim(me, edit tx, id, :appeal(id, given.documents, given.reasons))
+}
+
+data Upholding is Json { reasons: Reasons }
+
+fn uphold(me: Reviewer, edit tx: Tx, id: Int, given: Upholding) -> ClaimView {
+  run_on_claim(me.as_adjudicator, edit tx, id, :uphold(id, given.reasons))
 }
 
 fn run_on_claim(me: Adjudicator, edit tx: Tx, id: Int, command: Command) -> ClaimView {

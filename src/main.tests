@@ -1103,6 +1103,118 @@ test "a history that was shown once begins every one that's shown later" {
   })
 }
 
+// ## Appeals
+// Unless a test says otherwise, Ann enters each claim and appeal, Bo decides and suspends, and Sam,
+// a supervisor, rules. Vera is a veteran, and Lee her spouse.
+
+data Bench { ann: TestClient, bo: TestClient, sam: TestClient, vera: Int, lee: Int }
+
+fn open_bench() -> Bench {
+  ann = hired("ann")
+  (vera, lee) = (register(ann, "vera"), register(ann, "lee"))
+  Bench { ann, bo: hired("bo"), sam: hired("sam", "supervisor"), vera, lee }
+}
+
+fn since(year: Int) -> Text { onward("{year}-01-01") }
+
+fn years(first: Int, last: Int) -> Text { between("{first}-01-01", "{last}-12-31") }
+
+fn one_document(covering: Str) -> Text { documents.replace(since(2020), covering) }
+
+fn enter_with(by: TestClient, fields: Str, covering: Str = `{"from":"2015-01-01"}`) -> Int {
+  by.post("/claims", "\{{fields},\"documents\":{one_document(covering)}}").int_at("id")
+}
+
+// Enters a claim, grants it, and returns its id.
+fn Bench.granted(self, fields: Str, periods: Str) -> Int {
+  id = enter_with(@ann, fields)
+  expect grant(@bo, id, periods).status() == 200
+  id
+}
+
+fn appeal(by: TestClient, id: Int) -> Reply {
+  by.post("/claims/{id}/appeal", `{"reasons":"it was misread"}`)
+}
+
+fn appeal_with(by: TestClient, id: Int, late: Str) -> Reply {
+  by.post("/claims/{id}/appeal", "\{\"reasons\":\"it was misread\",\"documents\":{late}}")
+}
+
+fn uphold(by: TestClient, id: Int) -> Reply {
+  by.post("/claims/{id}/uphold", `{"reasons":"it was right"}`)
+}
+
+fn events(claim_shown: Reply) -> Text {
+  listed = List.filled_by(
+    claim_shown.int_at("history.size"),
+    i => claim_shown.text_at("history.{i}.event"),
+  )
+  listed.join(" ")
+}
+
+// The members of a history's entry, after its event and who made it when.
+fn details(claim_shown: Reply, at: Int) -> Text {
+  (_, rest) = claim_shown.json_at("history.{at}").cut_text(`Z",`)
+  rest else ""
+}
+
+test "an appeal and its upholding are recorded, and change no dates" {
+  with_server(() => {
+    bench = open_bench()
+    Bench { ann, bo, sam, vera, .. } = copy bench
+    id = bench.granted(own("five_point", vera), since(2020))
+    move_clock(2h)
+    appealed = appeal_with(bo, id, daily_documents(5))
+    expect appealed.status() == 200 and appealed.text_at("status") == "appealed"
+    expect appealed.text_at("history.2.by_name") == "bo"
+    expect appealed.text_at("history.2.at").starts_with("2027-03-01T11:00")
+    expect details(appealed, 2)
+      == "\"reasons\":\"it was misread\",\"documents\":{daily_documents(5)}}"
+    expect appealed.int_at("documents.size") == 1 and points_on(ann, vera, "2020-01-01") == 5
+
+    upheld = uphold(sam, id)
+    expect upheld.text_at("status") == "granted" and upheld.json_at("in_force") == "[{since(2020)}]"
+    expect upheld.text_at("history.3.by_name") == "sam"
+    expect details(upheld, 3) == `"reasons":"it was right"}`
+    expect is_refused(uphold(sam, id), 409, "no_appeal")
+
+    // It can lose dates while it's appealed, and someone who upheld it may rule again.
+    expect details(appeal_with(ann, id, "[]"), 4) == `"reasons":"it was misread"}`
+    expect is_refused(appeal(ann, id), 409, "appeal_open")
+    expect suspend(bo, id, since(2024)).text_at("status") == "appealed"
+    expect uphold(sam, id).text_at("status") == "suspended"
+    expect is_refused(appeal(ann, id), 409, "too_many_appeals")
+    expect events(ann.get("/claims/{id}"))
+      == "entered granted appealed upheld appealed suspended upheld"
+  })
+}
+
+test "a ruling is refused for the role, then an entry, then a decision, then for no appeal" {
+  with_server(() => {
+    Bench { ann, bo, sam, vera, .. } = open_bench()
+    (tia, uma) = (hired("tia", "supervisor"), hired("uma", "supervisor"))
+    id = enter_with(sam, own("five_point", vera))
+    expect uphold(bo, 99).status() == 403
+    expect uphold(sam, 99).status() == 404 and appeal(bo, 99).status() == 404
+    expect is_refused(uphold(sam, id), 403, "own_entry")
+    expect is_refused(uphold(tia, id), 409, "no_appeal")
+
+    _ = grant(tia, id)
+    _ = suspend(uma, id, since(2024))
+    for judge in [tia, uma] { expect is_refused(uphold(judge, id), 403, "own_decision") }
+    _ = appeal(tia, id)
+    expect is_refused(uphold(tia, id), 403, "own_entry")
+
+    // None of that bars them from another claim in the file.
+    other = enter_with(ann, own("disability", vera))
+    _ = deny(bo, other)
+    for judge in [tia, uma] {
+      _ = appeal(ann, other)
+      expect uphold(judge, other).text_at("status") == "denied"
+    }
+  })
+}
+
 // ## Queues
 
 fn ids_in(page: Reply) -> List<Int> {
@@ -1660,6 +1772,7 @@ test "the database refuses a status that a claim's corrections don't give" {
 test "the database refuses a correction that leaves a veteran and a spouse in force on one date" {
   with_server(() => {
     Office { ann, vera, sam, .. } = fill_file()
+    parent = enter(ann, derived("parent", sam, vera))
     refused = "correction_is_exclusive"
     (early, late) = (between("2020-01-01", "2023-12-31"), onward("2024-01-01"))
     expect correct_directly(1, "restored", "cy", "suspended", late) == refused
@@ -1671,8 +1784,7 @@ test "the database refuses a correction that leaves a veteran and a spouse in fo
     // The spouse's dates were once suspended, but they count again.
     expect correct_directly(3, "revised", "cy", "granted", late) == refused
     expect decide_directly(4, "bo", "[{late}]", "granted") == "decision_is_exclusive"
-    expect decide_directly(enter(ann, derived("parent", sam, vera)), "bo", "[{late}]", "granted")
-      == "saved"
+    expect decide_directly(parent, "bo", "[{late}]", "granted") == "saved"
   })
 }
 
