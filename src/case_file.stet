@@ -45,7 +45,7 @@ pub data Decision is Row { periods: AsText<List<Period>>, reasons: Reasons, made
 
 pub fn Decision.is_grant(self) -> Bool { not @periods.value.is_empty() }
 
-pub type FollowupKind = suspended | appealed | upheld
+pub type FollowupKind = suspended | appealed | upheld | revised
 pub FollowupKind is Row
 
 // Something that happened to a claim after it was decided.
@@ -55,10 +55,10 @@ pub data Followup is Row {
   reasons: Reasons,
   made: Stamp,
 
-  // The days that a suspension took.
+  // The days that a suspension took, or that a revision gave.
   periods: AsText<List<Period>> = AsText([]),
 
-  // The veteran's claim whose grant brought it about. It's none if someone did this by hand.
+  // The veteran's claim whose grant or revision brought it about. It's none if it was done by hand.
   caused_by: Int? = none,
 
   // An appeal's late documents.
@@ -84,8 +84,21 @@ spec fn is_in_force_after(decided: [Period], followups: [Followup], id: Int, day
   if last.claim_id != id { return was }
   match last.kind {
     :suspended => was and not covers(last.periods.value, day)
+    :revised => covers(last.periods.value, day)
     :appealed | :upheld => was
   }
+}
+
+// The periods that the claim's latest decision or revision gave it.
+spec fn given_to(file: CaseFile, id: Int) -> [Period] {
+  decision = file.decisions.get(id) else return []
+  given_after(decision.periods.value, file.followups, id)
+}
+
+spec fn given_after(decided: [Period], followups: [Followup], id: Int) -> [Period] {
+  last = followups.last() else return decided
+  if last.claim_id == id and last.kind == :revised { return last.periods.value }
+  given_after(decided, followups[..followups.size - 1], id)
 }
 
 spec fn is_derived(file: CaseFile, id: Int) -> Bool {
@@ -117,9 +130,9 @@ spec fn statuses_follow_history(file: CaseFile) -> Bool {
 }
 
 spec fn status_by_history(file: CaseFile, id: Int) -> Status {
-  decision = file.decisions.get(id) else return :pending
+  if not file.decisions.has(id) { return :pending }
   if is_appealed(file, id) { return :appealed }
-  given = decision.periods.value
+  given = given_to(file, id)
   if given.is_empty() { return :denied }
   if every day: Int { not covers(given, day) or is_in_force(file, id, day) } { return :granted }
   :suspended
@@ -157,6 +170,7 @@ spec fn has_cause(file: CaseFile, command: Command, by: Str, refusal: Refusal) -
     }
     :appeal(id, _, _) => bar_to_appeal(file, id) == refusal
     :uphold(id, _) => bar_to_ruling(file, id, by) == refusal
+    :revise(id, revised, _) => bar_to_revision(file, id, revised, by) == refusal
   }
 }
 
@@ -213,6 +227,8 @@ spec fn is_recorded(before: CaseFile, file: CaseFile, command: Command, stamp: S
       and decision.made == stamp
     :suspend(_, _, _) | :appeal(_, _, _) | :uphold(_, _) =>
       file.followups.size == before.followups.size + 1
+    :revise(_, _, _) =>
+      file.followups.get(before.followups.size) is some(added) and added.kind == :revised
   }
 }
 
@@ -231,6 +247,11 @@ spec fn is_called_for(before: CaseFile, command: Command, added: Followup) -> Bo
       and added.documents.value == late
     :uphold(id, reasons) =>
       added.claim_id == id and added.kind == :upheld and added.reasons == reasons
+    :revise(id, revised, reasons) => match added.kind {
+      :revised =>
+        added.claim_id == id and added.periods.value == revised and added.reasons == reasons
+      else => is_own(before, id) and is_caused_by(before, id, revised, added)
+    }
   }
 }
 
@@ -253,10 +274,12 @@ pub spec fn added_to(before: CaseFile, after: CaseFile) -> [Followup] {
   after.followups[min(before.followups.size, after.followups.size)..]
 }
 
-// No claim has gained two suspensions.
-spec fn suspends_each_once(added: [Followup]) -> Bool {
+// No claim has gained two followups of one kind.
+spec fn adds_each_once(added: [Followup]) -> Bool {
   every i in 0..added.size {
-    every j in i + 1..added.size { added[i].claim_id != added[j].claim_id }
+    every j in i + 1..added.size {
+      added[i].claim_id != added[j].claim_id or added[i].kind != added[j].kind
+    }
   }
 }
 
@@ -281,6 +304,7 @@ pub fn CaseFile.days_in_force(self, id: Int) -> List<Period> {
     if followup.claim_id != id { continue }
     match followup.kind {
       :suspended => left = periods.without(left, followup.periods.value)
+      :revised => left = followup.periods.value
       :appealed | :upheld => {}
     }
   }
@@ -305,10 +329,13 @@ pub fn CaseFile.claims_in_force(self, day: Int) -> Set<Int> {
     }
 
     id = followup.claim_id
-    match followup.kind {
-      :suspended => if periods.has_day(followup.periods.value, day) { _ = ids.swap_remove(id) }
-      :appealed | :upheld => {}
+    is_in_force_now = match followup.kind {
+      :suspended => ids.has(id) and not periods.has_day(followup.periods.value, day)
+      :revised => @decisions.has(id) and periods.has_day(followup.periods.value, day)
+      :appealed | :upheld => continue
     }
+
+    if is_in_force_now { ids.add(id) } else { _ = ids.swap_remove(id) }
   }
 
   ids
@@ -331,7 +358,8 @@ fn CaseFile.status_of(self, id: Int) -> Status {
 
   decision = @decisions.get(id) else return :pending
   if @has_open_appeal(id) { return :appealed }
-  given = decision.periods.value
+  revision = @followups.last_where(each => each.claim_id == id and each.kind == :revised)
+  given = if revision is some(latest) { latest.periods.value } else { decision.periods.value }
   if given.is_empty() { return :denied }
   if periods.are_within(given, @days_in_force(id)) { :granted } else { :suspended }
 }
@@ -349,6 +377,7 @@ pub type Command =
   | suspend(id: Int, Period, Reasons)
   | appeal(id: Int, LateDocuments, Reasons)
   | uphold(id: Int, Reasons)
+  | revise(id: Int, Revised, Reasons)
 
 pub type Refusal =
   | file_full
@@ -410,7 +439,7 @@ pub fn CaseFile.apply(edit self, command: Command, stamp: Stamp) {
   }
 
   claim every added in added_to(old self, self) { is_called_for(old self, command, added) }
-  claim suspends_each_once(added_to(old self, self))
+  claim adds_each_once(added_to(old self, self))
 
   // **Nobody decides a claim that they entered.**
   claim every id, decision in @decisions {
@@ -470,6 +499,7 @@ pub fn CaseFile.apply(edit self, command: Command, stamp: Stamp) {
     :suspend(id, period, reasons) => @suspend(id, period, reasons, stamp)
     :appeal(id, late, reasons) => @appeal(id, late, reasons, stamp)
     :uphold(id, reasons) => @uphold(id, reasons, stamp)
+    :revise(id, revised, reasons) => @revise(id, revised, reasons, stamp)
   }
 }
 
@@ -486,16 +516,17 @@ fn CaseFile.enter(edit self, id: Int, application: Application, stamp: Stamp) {
 
 fn CaseFile.grant(edit self, id: Int, granted: Granted, reasons: Reasons, stamp: Stamp) {
   @check_may_decide(id, stamp)
-  if not documents_cover(@claims[id].application.documents.value, granted) {
-    fail Refusal.not_documented
-  }
-
-  kind = @claims[id].application.kind
-  if kind == :derived and @veteran_holds_any(granted) { fail Refusal.veteran_holds_preference }
-
+  @check_dates(id, granted, @claims[id].application.documents.value)
   @decisions[id] = Decision { periods: AsText(granted), reasons, made: stamp }
   @claims[id].status = :granted
-  if kind != :derived { @suspend_derived(granted, id, stamp) }
+  if @claims[id].application.kind != :derived { @suspend_derived(granted, id, stamp) }
+}
+
+fn CaseFile.check_dates(self, id: Int, wanted: [Period], documents: [Document]) {
+  if not documents_cover(documents, wanted) { fail Refusal.not_documented }
+  if @claims[id].application.kind == :derived and @veteran_holds_any(wanted) {
+    fail Refusal.veteran_holds_preference
+  }
 }
 
 fn CaseFile.deny(edit self, id: Int, reasons: Reasons, stamp: Stamp) {
@@ -538,7 +569,7 @@ fn CaseFile.suspend_derived(edit self, granted: [Period], caused_by: Int, stamp:
         and not (is_derived(old self, other) and covers(granted, day)))
   }
 
-  claim suspends_each_once(added_to(old self, self))
+  claim adds_each_once(added_to(old self, self))
   claim every added in added_to(old self, self) {
     is_caused_by(old self, caused_by, granted, added)
   }
@@ -553,7 +584,7 @@ fn CaseFile.suspend_derived(edit self, granted: [Period], caused_by: Int, stamp:
           and not (ids[..at].has(other) and is_derived(old self, other) and covers(granted, day)))
     }
 
-    invariant suspends_each_once(added_to(old self, self))
+    invariant adds_each_once(added_to(old self, self))
     invariant every added in added_to(old self, self) {
       ids[..at].has(added.claim_id) and is_caused_by(old self, caused_by, granted, added)
     }

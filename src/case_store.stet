@@ -109,9 +109,9 @@ fn append(me: Adjudicator, edit tx: Tx, veteran_id: Int, followups: [Followup]) 
     } else {
       tx.execute("""
         insert into {access.corrections(me)}
-          (veteran_id, claim_id, kind, documents, reasons, made_by, made_at)
-        values ({veteran_id}, {each.claim_id}, {each.kind}, {each.documents}, {each.reasons},
-          {each.made.made_by}, {each.made.made_at})
+          (veteran_id, claim_id, kind, periods, documents, reasons, made_by, made_at)
+        values ({veteran_id}, {each.claim_id}, {each.kind}, {each.periods}, {each.documents},
+          {each.reasons}, {each.made.made_by}, {each.made.made_at})
         """)
     }
   }

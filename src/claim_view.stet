@@ -26,7 +26,7 @@ pub ClaimView is row_ids.Searchable {
   skip history
 }
 
-pub type Event = entered | granted | denied | suspended | appealed | upheld
+pub type Event = entered | granted | denied | suspended | appealed | upheld | revised
 
 pub data Entry {
   event: Event,
@@ -107,6 +107,7 @@ fn entry_for(followup: Followup) -> Entry {
       }
     }
     :upheld => Entry { ..entry(:upheld, made), reasons }
+    :revised => Entry { ..entry(:revised, made), reasons, periods }
   }
 }
 
@@ -169,6 +170,7 @@ spec fn shows_followup(shown: Entry, followup: Followup) -> Bool {
       :suspended => shows(shown, :suspended, made)
       :appealed => shows(shown, :appealed, made)
       :upheld => shows(shown, :upheld, made)
+      :revised => shows(shown, :revised, made)
     }
     and (if kind is :appealed | :upheld {
       shown.periods is none

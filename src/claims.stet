@@ -6,7 +6,7 @@ import server/http { Created }
 import server/verbs { Verbs }
 import ./access { Adjudicator, Reviewer }
 import ./case_file {
-  Application, Command, Document, Granted, Kind, LateDocuments, Reasons, Relationship,
+  Application, Command, Document, Granted, Kind, LateDocuments, Reasons, Relationship, Revised,
 }
 import ./case_store
 import ./claim_view { ClaimView }
@@ -24,6 +24,7 @@ pub fn add_routes(edit router: http.Router<Text>) {
     group.change("POST /claims/:id/suspend", suspend)
     group.change("POST /claims/:id/appeal", appeal)
     group.change("POST /claims/:id/uphold", uphold)
+    group.change("POST /claims/:id/revise", revise)
   })
 }
 
@@ -109,6 +110,12 @@ data Upholding is Json { reasons: Reasons }
 
 fn uphold(me: Reviewer, edit tx: Tx, id: Int, given: Upholding) -> ClaimView {
   run_on_claim(me.as_adjudicator, edit tx, id, :uphold(id, given.reasons))
+}
+
+data Revision is Json { periods: Revised, reasons: Reasons }
+
+fn revise(me: Reviewer, edit tx: Tx, id: Int, given: Revision) -> ClaimView {
+  run_on_claim(me.as_adjudicator, edit tx, id, :revise(id, given.periods, given.reasons))
 }
 
 fn run_on_claim(me: Adjudicator, edit tx: Tx, id: Int, command: Command) -> ClaimView {

@@ -1215,6 +1215,120 @@ test "a ruling is refused for the role, then an entry, then a decision, then for
   })
 }
 
+// ## Revising
+
+fn revise(by: TestClient, id: Int, periods: Str = "") -> Reply {
+  by.post("/claims/{id}/revise", "\{\"periods\":[{periods}],\"reasons\":\"it was wrong\"}")
+}
+
+fn Bench.appeal_and_revise(self, id: Int, periods: Str = "") {
+  expect appeal(@ann, id).status() == 200
+  expect revise(@sam, id, periods).status() == 200
+}
+
+test "a denial is revised on a late document, and keeps its place in the queue" {
+  with_server(() => {
+    Bench { ann, bo, sam, vera, .. } = open_bench()
+    id = enter_with(ann, own("five_point", vera), years(2010, 2014))
+    entered_at = ann.get("/claims").text_at("items.0.entered_at")
+    expect is_refused(appeal(ann, id), 409, "not_decided")
+    _ = deny(bo, id)
+    expect is_refused(revise(sam, id, since(2009)), 409, "no_appeal")
+
+    move_clock(2h)
+    late = one_document(since(2015))
+    expect appeal_with(ann, id, late).status() == 200
+    expect ann.get("/claims?status=appealed").text_at("items.0.entered_at") == entered_at
+    expect ids_in(ann.get("/claims?status=denied")).is_empty()
+    expect is_refused(appeal(ann, id), 409, "appeal_open")
+    expect is_refused(grant(bo, id), 409, "already_decided")
+
+    expect is_refused(revise(sam, id, since(2009)), 409, "not_documented")
+    revised = revise(sam, id, since(2012))
+    expect revised.status() == 200 and revised.text_at("status") == "granted"
+    expect points_on(ann, vera, "2011-12-31") == 0 and points_on(ann, vera, "2012-01-01") == 5
+    expect events(revised) == "entered denied appealed revised"
+    expect revised.json_at("history.2.documents") == late and revised.int_at("documents.size") == 1
+    expect details(revised, 3) == "\"periods\":[{since(2012)}],\"reasons\":\"it was wrong\"}"
+
+    // The first appeal's document still counts, but its reviser may not rule again.
+    _ = appeal(ann, id)
+    expect is_refused(uphold(sam, id), 403, "own_decision")
+    expect revise(log_in("admin"), id, since(2016)).json_at("in_force") == "[{since(2016)}]"
+  })
+}
+
+test "nobody rules on a claim that they entered, appealed or decided, and it takes two appeals" {
+  with_server(() => {
+    Bench { ann, bo, sam, vera, .. } = open_bench()
+    (tia, uma, admin) = (hired("tia", "supervisor"), hired("uma", "supervisor"), log_in("admin"))
+    id = enter_with(sam, own("disability", vera))
+    _ = grant(tia, id)
+    expect appeal(admin, id).status() == 200
+    expect uphold(bo, id).status() == 403 and revise(bo, id).status() == 403
+    for at, judge in [sam, admin, tia] {
+      code = ["own_entry", "own_entry", "own_decision"][at]
+      expect is_refused(uphold(judge, id), 403, code) and is_refused(revise(judge, id), 403, code)
+    }
+
+    upheld = uphold(uma, id)
+    expect upheld.text_at("status") == "granted" and upheld.json_at("in_force") == "[{since(2020)}]"
+    expect appeal(ann, id).status() == 200
+    expect is_refused(uphold(admin, id), 403, "own_entry")
+    revised = revise(uma, id)
+    expect revised.text_at("status") == "denied" and revised.json_at("history.5.periods") == "[]"
+    expect points_on(ann, vera, "2021-01-01") == 0
+    expect is_refused(appeal(ann, id), 409, "too_many_appeals")
+  })
+}
+
+test "a revision has to name its periods, and takes up to 10 in order" {
+  with_server(() => {
+    bench = open_bench()
+    Bench { ann, sam, vera, .. } = copy bench
+    id = bench.granted(own("five_point", vera), since(2020))
+    expect ann.post("/claims/{id}/appeal", `{"reasons":" "}`).status() == 400
+    _ = appeal(ann, id)
+    for body in [`{"reasons":"why"}`, `{"periods":null,"reasons":"why"}`, `{"periods":[]}`] {
+      expect sam.post("/claims/{id}/revise", body).status() == 400
+    }
+
+    expect revise(sam, id, "{since(2021)},{years(2020, 2020)}").status() == 400
+    expect revise(sam, id, single_days(11).join(",")).status() == 400
+    ten = single_days(10).join(",")
+    expect revise(sam, id, ten).json_at("in_force") == "[{ten}]"
+  })
+}
+
+test "a revision undoes suspensions, but they still count toward the limit" {
+  with_server(() => {
+    bench = open_bench()
+    Bench { ann, bo, vera, .. } = copy bench
+    id = bench.granted(own("five_point", vera), since(2020))
+    for period in single_days(10) { _ = suspend(bo, id, period) }
+    bench.appeal_and_revise(id, since(2020))
+    expect ann.get("/claims/{id}").text_at("status") == "granted"
+    expect points_on(ann, vera, "2020-01-01") == 5
+    expect is_refused(suspend(bo, id, since(2024)), 409, "too_many_suspensions")
+    expect suspend(bo, id, since(2020)).text_at("status") == "suspended"
+  })
+}
+
+test "revising a veteran's denial suspends the derived claims, as a grant does" {
+  with_server(() => {
+    bench = open_bench()
+    Bench { ann, bo, vera, lee, .. } = copy bench
+    spouse = bench.granted(derived("spouse", lee, vera), since(2020))
+    id = enter_with(ann, own("five_point", vera))
+    _ = deny(bo, id)
+    bench.appeal_and_revise(id, since(2022))
+    shown = ann.get("/claims/{spouse}")
+    expect events(shown) == "entered granted suspended"
+    expect shown.int_at("history.2.caused_by") == id and shown.text_at("history.2.by_name") == "sam"
+    expect shown.json_at("in_force") == "[{years(2020, 2021)}]"
+  })
+}
+
 // ## Queues
 
 fn ids_in(page: Reply) -> List<Int> {
@@ -2060,14 +2174,25 @@ fn set_up_office(name: Str) -> Customer {
   veterans = enter(ann, own("five_point", vera))
   _ = grant(bo, veterans, onward("2024-01-01"))
   _ = suspend(bo, veterans, onward("2026-01-01"))
-  _ = deny(bo, enter(ann, own("disability", vera)))
+  denied = enter(ann, own("disability", vera))
+  _ = deny(bo, denied)
+  _ = appeal_with(ann, denied, daily_documents(2))
+  _ = uphold(sue, denied)
+  _ = appeal(ann, denied)
+  _ = appeal(ann, veterans)
+  _ = revise(sue, veterans, "{years(2022, 2022)},{since(2025)}")
   _ = enter(ann, own("disability", vera))
   bounded = documents.replace(`"2020-01-01"`, `"2020-01-01","through":"2030-01-01"`)
   _ = ann.post("/claims", "\{{derived("parent", sam, vera)},\"documents\":{bounded}}")
 
   Customer {
     people: [sue, ann, bo, revoked],
-    refused: [(ann, "/staff/*"), (revoked, "/* except /join /login /logout /password /healthz")],
+    refused: [
+      (ann, "/staff/*"),
+      (ann, "/claims/:id/uphold"),
+      (ann, "/claims/:id/revise"),
+      (revoked, "/* except /join /login /logout /password /healthz"),
+    ],
   }
 }
 
