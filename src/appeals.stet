@@ -98,7 +98,10 @@ fn CaseFile.revise(edit self, id: Int, revised: Revised, reasons: Reasons, stamp
   @check_may_rule(id, stamp)
   @check_dates(id, revised, @all_documents(id))
   @record(Followup { claim_id: id, kind: :revised, reasons, made: stamp, periods: AsText(revised) })
-  if @claims[id].application.kind != :derived { @suspend_derived(revised, id, stamp) }
+  if @claims[id].application.kind != :derived {
+    @suspend_derived(revised, id, stamp)
+    @restore_derived(id, stamp)
+  }
 }
 
 fn CaseFile.all_documents(self, id: Int) -> List<Document> {

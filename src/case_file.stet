@@ -1,6 +1,6 @@
 // The rules of adjudication, on plain values. A case file has a veteran's own claims and those that
 // derive from them, which is everything that a decision on any one of them depends on.
-part appeals
+part appeals, restoring
 
 import json { AsText, Json }
 import maps
@@ -45,7 +45,7 @@ pub data Decision is Row { periods: AsText<List<Period>>, reasons: Reasons, made
 
 pub fn Decision.is_grant(self) -> Bool { not @periods.value.is_empty() }
 
-pub type FollowupKind = suspended | appealed | upheld | revised
+pub type FollowupKind = suspended | appealed | upheld | revised | restored
 pub FollowupKind is Row
 
 // Something that happened to a claim after it was decided.
@@ -55,7 +55,7 @@ pub data Followup is Row {
   reasons: Reasons,
   made: Stamp,
 
-  // The days that a suspension took, or that a revision gave.
+  // The days that a suspension took, or that a revision or a restoration gave.
   periods: AsText<List<Period>> = AsText([]),
 
   // The veteran's claim whose grant or revision brought it about. It's none if it was done by hand.
@@ -63,6 +63,11 @@ pub data Followup is Row {
 
   // An appeal's late documents.
   documents: AsText<List<Document>> = AsText([]),
+
+  // The days that a restoration left in force, and those that the claim may yet get back. So as
+  // with a revision, the claim's days can be worked out without anything that came before.
+  in_force: AsText<List<Period>> = AsText([]),
+  still_lost: AsText<List<Period>> = AsText([]),
 }
 
 pub data CaseFile {
@@ -85,6 +90,7 @@ spec fn is_in_force_after(decided: [Period], followups: [Followup], id: Int, day
   match last.kind {
     :suspended => was and not covers(last.periods.value, day)
     :revised => covers(last.periods.value, day)
+    :restored => covers(last.in_force.value, day)
     :appealed | :upheld => was
   }
 }
@@ -305,6 +311,7 @@ pub fn CaseFile.days_in_force(self, id: Int) -> List<Period> {
     match followup.kind {
       :suspended => left = periods.without(left, followup.periods.value)
       :revised => left = followup.periods.value
+      :restored => left = followup.in_force.value
       :appealed | :upheld => {}
     }
   }
@@ -332,6 +339,7 @@ pub fn CaseFile.claims_in_force(self, day: Int) -> Set<Int> {
     is_in_force_now = match followup.kind {
       :suspended => ids.has(id) and not periods.has_day(followup.periods.value, day)
       :revised => @decisions.has(id) and periods.has_day(followup.periods.value, day)
+      :restored => @decisions.has(id) and periods.has_day(followup.in_force.value, day)
       :appealed | :upheld => continue
     }
 

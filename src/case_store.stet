@@ -109,8 +109,10 @@ fn append(me: Adjudicator, edit tx: Tx, veteran_id: Int, followups: [Followup]) 
     } else {
       tx.execute("""
         insert into {access.corrections(me)}
-          (veteran_id, claim_id, kind, periods, documents, reasons, made_by, made_at)
-        values ({veteran_id}, {each.claim_id}, {each.kind}, {each.periods}, {each.documents},
+          (veteran_id, claim_id, kind, periods, caused_by, documents, in_force, still_lost,
+            reasons, made_by, made_at)
+        values ({veteran_id}, {each.claim_id}, {each.kind}, {each.periods}, {each.caused_by},
+          {each.documents}, {each.in_force}, {each.still_lost},
           {each.reasons}, {each.made.made_by}, {each.made.made_at})
         """)
     }
@@ -171,10 +173,12 @@ pub fn read(me: Adjudicator, edit tx: Tx, ids: [Int]) -> CaseFile {
 
 fn read_followups(me: Adjudicator, edit tx: Tx, ids: [Int]) -> List<Followup> {
   tx.all<Followup>("""
-    select id, claim_id, kind, reasons, made_by, made_at, periods, caused_by, documents
+    select id, claim_id, kind, reasons, made_by, made_at, periods, caused_by, documents,
+      in_force, still_lost
     from {access.corrections(me)} where claim_id = any({ids})
     union all
-    select id, claim_id, 'suspended', reasons, made_by, made_at, periods, caused_by, '[]'
+    select id, claim_id, 'suspended', reasons, made_by, made_at, periods, caused_by, '[]',
+      '[]', '[]'
     from {access.suspensions(me)} where claim_id = any({ids})
     order by id
     """)

@@ -26,7 +26,7 @@ pub ClaimView is row_ids.Searchable {
   skip history
 }
 
-pub type Event = entered | granted | denied | suspended | appealed | upheld | revised
+pub type Event = entered | granted | denied | suspended | appealed | upheld | revised | restored
 
 pub data Entry {
   event: Event,
@@ -108,6 +108,7 @@ fn entry_for(followup: Followup) -> Entry {
     }
     :upheld => Entry { ..entry(:upheld, made), reasons }
     :revised => Entry { ..entry(:revised, made), reasons, periods }
+    :restored => Entry { ..entry(:restored, made), reasons, periods, caused_by }
   }
 }
 
@@ -171,13 +172,18 @@ spec fn shows_followup(shown: Entry, followup: Followup) -> Bool {
       :appealed => shows(shown, :appealed, made)
       :upheld => shows(shown, :upheld, made)
       :revised => shows(shown, :revised, made)
+      :restored => shows(shown, :restored, made)
     }
     and (if kind is :appealed | :upheld {
       shown.periods is none
     } else {
       shown.periods == followup.periods.value
     })
-    and (if kind == :suspended { shown.caused_by == caused_by } else { shown.caused_by is none })
+    and (if kind is :suspended | :restored {
+      shown.caused_by == caused_by
+    } else {
+      shown.caused_by is none
+    })
     and (if kind == :appealed and not late.is_empty() {
       shown.documents == late
     } else {

@@ -1329,6 +1329,137 @@ test "revising a veteran's denial suspends the derived claims, as a grant does" 
   })
 }
 
+// ## Restoring
+
+// Whether this entry of the claim's history is the veteran's doing, and has these periods.
+fn is_caused(claim_shown: Reply, at: Int, by_claim: Int, periods: Str) -> Bool {
+  claim_shown.int_at("history.{at}.caused_by") == by_claim
+    and claim_shown.json_at("history.{at}.periods") == "[{periods}]"
+}
+
+test "a spouse gets dates back when the veteran's claim is revised, and not before" {
+  with_server(() => {
+    bench = open_bench()
+    Bench { ann, bo, sam, vera, lee } = copy bench
+    spouse = bench.granted(derived("spouse", lee, vera), since(2020))
+    id = bench.granted(own("five_point", vera), since(2018))
+    expect suspend(bo, id, since(2018)).status() == 200 and points_on(ann, lee, "2021-01-01") == 0
+    _ = appeal(ann, id)
+    expect uphold(sam, id).text_at("status") == "suspended"
+    expect points_on(ann, lee, "2021-01-01") == 0
+
+    bench.appeal_and_revise(id)
+    shown = ann.get("/claims/{spouse}")
+    expect shown.text_at("status") == "granted" and points_on(ann, lee, "2021-01-01") == 10
+    expect events(shown) == "entered granted suspended restored"
+    expect shown.text_at("history.3.by_name") == "sam" and is_caused(shown, 3, id, since(2020))
+    expect shown.text_at("history.3.at") == ann.get("/claims/{id}").text_at("history.6.at")
+    expect shown.text_at("history.3.reasons").starts_with("The veteran's claim was revised")
+  })
+}
+
+test "a revision that moves the veteran's dates suspends the new ones, and then restores the old" {
+  with_server(() => {
+    bench = open_bench()
+    Bench { ann, vera, lee, .. } = copy bench
+    spouse = bench.granted(derived("spouse", lee, vera), since(2020))
+    id = bench.granted(own("five_point", vera), years(2021, 2022))
+    bench.appeal_and_revise(id, years(2022, 2023))
+    shown = ann.get("/claims/{spouse}")
+    expect events(shown) == "entered granted suspended suspended restored"
+    expect is_caused(shown, 3, id, years(2023, 2023)) and is_caused(shown, 4, id, years(2021, 2021))
+    expect shown.text_at("status") == "suspended"
+    expect shown.json_at("in_force") == "[{years(2020, 2021)},{since(2024)}]"
+
+    // What the grant and the revision took comes back as one period.
+    _ = appeal(ann, id)
+    _ = revise(log_in("admin"), id)
+    expect is_caused(ann.get("/claims/{spouse}"), 5, id, years(2022, 2023))
+  })
+}
+
+test "dates come back only once none of the veteran's claims holds them" {
+  with_server(() => {
+    bench = open_bench()
+    Bench { ann, vera, lee, .. } = copy bench
+    spouse = bench.granted(derived("spouse", lee, vera), since(2020))
+    five_point = bench.granted(own("five_point", vera), since(2021))
+    disability = bench.granted(own("disability", vera), since(2023))
+    bench.appeal_and_revise(five_point)
+    partly = ann.get("/claims/{spouse}")
+    expect is_caused(partly, 3, five_point, years(2021, 2022))
+    expect partly.text_at("status") == "suspended"
+
+    bench.appeal_and_revise(disability)
+    shown = ann.get("/claims/{spouse}")
+    expect events(shown) == "entered granted suspended restored restored"
+    expect is_caused(shown, 4, disability, since(2023)) and shown.text_at("status") == "granted"
+    expect shown.json_at("in_force") == "[{since(2020)}]"
+  })
+}
+
+test "dates that were lost before a suspension by hand don't come back" {
+  with_server(() => {
+    bench = open_bench()
+    Bench { ann, bo, vera, lee, .. } = copy bench
+    spouse = bench.granted(derived("spouse", lee, vera), since(2020))
+    parent = bench.granted(derived("parent", register(ann, "pat"), vera), since(2020))
+    _ = suspend(bo, parent, years(2020, 2020))
+    id = bench.granted(own("five_point", vera), years(2022, 2023))
+    before = suspend(bo, spouse, since(2021))
+    bench.appeal_and_revise(id)
+
+    shown = ann.get("/claims/{parent}")
+    expect is_caused(shown, 4, id, years(2022, 2023)) and shown.text_at("status") == "suspended"
+    expect shown.json_at("in_force") == "[{since(2021)}]"
+    expect ann.get("/claims/{spouse}").body == before.body
+    expect in_force(ann, spouse) == "[{years(2020, 2020)}]"
+  })
+}
+
+test "dates that were lost before a derived claim's own revision don't come back" {
+  with_server(() => {
+    bench = open_bench()
+    Bench { ann, sam, vera, lee, .. } = copy bench
+    tia = hired("tia", "supervisor")
+    spouse = bench.granted(derived("spouse", lee, vera), since(2022))
+    _ = suspend(tia, spouse, since(2024))
+    expect appeal(ann, spouse).status() == 200 and points_on(ann, lee, "2023-06-01") == 10
+    id = bench.granted(own("five_point", vera), years(2023, 2023))
+    expect points_on(ann, lee, "2023-06-01") == 0
+    expect ann.get("/claims/{spouse}").text_at("status") == "appealed"
+
+    expect is_refused(revise(tia, spouse, since(2022)), 403, "own_decision")
+    expect is_refused(revise(sam, spouse, since(2014)), 409, "not_documented")
+    expect is_refused(revise(sam, spouse, since(2022)), 409, "veteran_holds_preference")
+    revised = revise(sam, spouse, "{years(2022, 2022)},{since(2024)}")
+    expect revised.status() == 200 and revised.text_at("status") == "granted"
+
+    bench.appeal_and_revise(id)
+    expect ann.get("/claims/{spouse}").body == revised.body
+    expect points_on(ann, lee, "2023-06-01") == 0
+  })
+}
+
+test "a revision's effects fall on any derived claim, and bar nobody from ruling on it" {
+  with_server(() => {
+    bench = open_bench()
+    Bench { ann, bo, sam, vera, lee } = copy bench
+    entered_by_sam = enter_with(sam, derived("parent", lee, vera))
+    _ = grant(bo, entered_by_sam)
+    appealed = bench.granted(derived("spouse", lee, vera), since(2020))
+    _ = appeal(ann, appealed)
+    bench.appeal_and_revise(bench.granted(own("five_point", vera), years(2021, 2021)), since(2024))
+
+    expect events(ann.get("/claims/{entered_by_sam}"))
+      == "entered granted suspended suspended restored"
+    shown = ann.get("/claims/{appealed}")
+    expect shown.text_at("status") == "appealed"
+      and shown.json_at("in_force") == "[{years(2020, 2023)}]"
+    expect uphold(sam, appealed).text_at("status") == "suspended"
+  })
+}
+
 // ## Queues
 
 fn ids_in(page: Reply) -> List<Int> {
@@ -2202,7 +2333,7 @@ test "each route refuses those who lack its role" {
   access_test.run(with_server, set_up_office, [:shared("/*")])
 }
 
-// Each search takes most of a minute, so all of the library's 128 would be too many for the gate.
+// Each search takes a minute or two, so all of the library's 128 would be too many for the gate.
 type SearchSeed = u8 where it < 4
 
 test "no request breaks a rule or gets a 500" (seed: SearchSeed) {
