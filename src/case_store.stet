@@ -58,7 +58,7 @@ fn save(me: Adjudicator, edit tx: Tx, veteran_id: Int, command: Command, stamp: 
   }
 
   ids = tx.all<Int>("select id from {access.claims(me)} where veteran_id = {veteran_id}")
-  followups = read_followups(me, edit tx, ids)
+  followups = read_followups(me, edit tx, ids, :current)
   key = db_group.key(["{veteran_id}"])
   (added, _) = db_group.update(
     edit tx,
@@ -159,27 +159,37 @@ pub fn veteran_of(me: Adjudicator, edit tx: Tx, id: Int) -> Int {
 data ClaimRow is Row { id: Int, value: Claim }
 data DecisionRow is Row { claim_id: Int, value: Decision }
 
+// How much of a history to read. Each revision can take or give back thousands of periods on every
+// derived claim, so only read the `whole` to show it. `current` leaves out what the veteran's
+// claims did to a claim before its latest revision or restoration, which no rule depends on.
+pub type Extent = whole | current
+
 // Returns a file that has only these claims, to read.
-pub fn read(me: Adjudicator, edit tx: Tx, ids: [Int]) -> CaseFile {
+pub fn read(me: Adjudicator, edit tx: Tx, ids: [Int], extent: Extent) -> CaseFile {
   claims = tx.all<ClaimRow>("select * from {access.claims(me)} where id = any({ids})")
   decisions =
     tx.all<DecisionRow>("select * from {access.decisions(me)} where claim_id = any({ids})")
   CaseFile {
     claims: Map.of(claims, row => (row.id, row.value)),
     decisions: Map.of(decisions, row => (row.claim_id, row.value)),
-    followups: read_followups(me, edit tx, ids),
+    followups: read_followups(me, edit tx, ids, extent),
   }
 }
 
-fn read_followups(me: Adjudicator, edit tx: Tx, ids: [Int]) -> List<Followup> {
+fn read_followups(me: Adjudicator, edit tx: Tx, ids: [Int], extent: Extent) -> List<Followup> {
   tx.all<Followup>("""
-    select id, claim_id, kind, reasons, made_by, made_at, periods, caused_by, documents,
-      in_force, still_lost
-    from {access.corrections(me)} where claim_id = any({ids})
-    union all
-    select id, claim_id, 'suspended', reasons, made_by, made_at, periods, caused_by, '[]',
-      '[]', '[]'
-    from {access.suspensions(me)} where claim_id = any({ids})
+    select * from (
+      select id, claim_id, kind, reasons, made_by, made_at, periods, caused_by, documents,
+        in_force, still_lost
+      from {access.corrections(me)} where claim_id = any({ids})
+      union all
+      select id, claim_id, 'suspended', reasons, made_by, made_at, periods, caused_by, '[]',
+        '[]', '[]'
+      from {access.suspensions(me)} where claim_id = any({ids})
+    ) followup
+    where {extent == :whole} or caused_by is null or id >= (
+      select coalesce(max(id), 0) from {access.corrections(me)}
+      where claim_id = followup.claim_id and kind in ('revised', 'restored'))
     order by id
     """)
 }
@@ -187,5 +197,5 @@ fn read_followups(me: Adjudicator, edit tx: Tx, ids: [Int]) -> List<Followup> {
 // Like `read`, for one person's claims, which may come from several veterans' files.
 pub fn read_claims_of(me: Adjudicator, edit tx: Tx, claimant_id: Int) -> CaseFile {
   ids = tx.all<Int>("select id from {access.claims(me)} where claimant_id = {claimant_id}")
-  read(me, edit tx, ids)
+  read(me, edit tx, ids, :current)
 }

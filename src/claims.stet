@@ -78,7 +78,7 @@ fn show_claim(me: Adjudicator, edit tx: Tx, id: Int) -> ClaimView {
 }
 
 fn view(me: Adjudicator, edit tx: Tx, veteran_id: Int, id: Int) -> ClaimView {
-  file = case_store.read(me, edit tx, [id])
+  file = case_store.read(me, edit tx, [id], :whole)
   claim_view.of(edit tx, file, veteran_id, id)
 }
 

@@ -1761,6 +1761,28 @@ test "someone's points can be read, however broken up their grants are" {
   })
 }
 
+test "changes and points don't read what a restoration has superseded" {
+  with_server(() => {
+    bench = open_bench()
+    Bench { ann, vera, lee, .. } = copy bench
+    _ = bench.granted(derived("spouse", lee, vera), since(2020))
+    id = bench.granted(own("five_point", vera), since(2021))
+    bench.appeal_and_revise(id, since(2023))
+
+    // This stands for the millions of periods that slow/fullest_appeals.py makes.
+    expect outcome_of("""
+      insert into suspension (id, veteran_id, claim_id, periods, reasons, caused_by, made_by, made_at)
+      select 0, veteran_id, claim_id, '"unreadable"', reasons, caused_by, made_by, made_at
+      from suspension
+      """)
+      == "saved"
+
+    expect points_on(ann, lee, "2022-12-31") == 10 and points_on(ann, lee, "2023-01-01") == 0
+    expect appeal(ann, id).status() == 200 and revise(log_in("admin"), id).status() == 200
+    expect points_on(ann, lee, "2023-01-01") == 10
+  })
+}
+
 // ## The database's own rules
 
 // Writes straight to the database, as another program might. Returns "saved", or the name of the

@@ -67,11 +67,11 @@ def log_in(name):
     return Client(Client().call("POST", "/login", {"name": name, "password": PASSWORD})["token"])
 
 
-def hire(admin, name):
-    """Returns a new adjudicator's id, and a client who is signed in as them."""
+def hire(admin, name, role="adjudicator"):
+    """Returns a new account's id, and a client who is signed in as them."""
     invited = admin.call("POST", "/staff", {"name": name})
     Client().call("POST", "/join", {"code": invited["code"], "password": PASSWORD})
-    admin.call("PUT", f"/staff/{invited['id']}/role", {"role": "adjudicator"})
+    admin.call("PUT", f"/staff/{invited['id']}/role", {"role": role})
     return invited["id"], log_in(name)
 
 

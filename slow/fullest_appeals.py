@@ -1,0 +1,93 @@
+#!/usr/bin/env python3
+# Fills veterans' files to every limit, appeals included. The derived claims' dates are broken up
+# first, and then each pair of revisions takes them all and gives them all back, which makes the
+# longest histories. It needs what the scripts in test/ are given.
+import os
+import sys
+import time
+
+sys.path.insert(0, os.path.join(os.path.dirname(os.path.abspath(__file__)), "..", "test"))
+from office import date, hire, log_in, server
+
+LINE, REASONS = "\U0001f396" * 200, "\U0001f396" * 2000
+DOCUMENTS = [{"title": LINE, "location": LINE, "covers": {"from": date(i)}} for i in range(20)]
+ALWAYS = {"from": date(0)}
+slowest = {}
+
+
+def timed(name, client, method, path, body=None):
+    began = time.monotonic()
+    reply = client.call(method, path, body)
+    slowest[name] = max(slowest.get(name, 0), time.monotonic() - began)
+    return reply
+
+
+def post(client, claim, verb, **body):
+    return timed(verb, client, "POST", f"/claims/{claim}/{verb}", {**body, "reasons": REASONS})
+
+
+def rule(client, claim, verb, **body):
+    post(admin, claim, "appeal", documents=DOCUMENTS[:5])
+    return post(client, claim, verb, **body)
+
+
+def points(person, day):
+    return timed("points", ann, "GET", f"/people/{person}/points?on={date(day)}")["points"]
+
+
+def one_day(day):
+    return {"from": date(day), "through": date(day)}
+
+
+def fill(derived_count):
+    veteran, spouse = admin.register(f"veteran-{derived_count}"), admin.register(f"spouse-{derived_count}")
+    derived = [admin.enter(veteran, DOCUMENTS, spouse) for _ in range(derived_count)]
+    own = [admin.enter(veteran, DOCUMENTS) for _ in range(99 - derived_count)]
+    for claim in derived:
+        post(ann, claim, "grant", periods=[ALWAYS])
+        rule(sam, claim, "revise", periods=[ALWAYS])
+        for i in range(9):
+            post(ann, claim, "suspend", period=one_day(20_000 + 2 * i))
+
+    for n, claim in enumerate(own):
+        starts = [100 * n + 10 * i for i in range(10)]
+        post(ann, claim, "grant", periods=[{"from": date(d), "through": date(d + 4)} for d in starts])
+        for day in starts:
+            post(ann, claim, "suspend", period=one_day(day + 2))
+
+    # This gives back the middle day of each hole, and a suspension by hand makes the rest final.
+    rule(sam, own[0], "revise", periods=[])
+    rule(tia, own[0], "uphold")
+    for claim in derived:
+        in_force = post(ann, claim, "suspend", period=one_day(30_000))["in_force"]
+        assert len(in_force) == 20 * (len(own) - 1) + 11
+
+    for claim in own[1:]:
+        rule(sam, claim, "revise", periods=[ALWAYS])
+        assert points(spouse, 102) == 0
+        rule(tia, claim, "revise", periods=[])
+        assert (points(spouse, 101), points(spouse, 102)) == (0, 10)
+
+    shown = timed("show", ann, "GET", f"/claims/{derived[0]}")
+    assert shown["in_force"] == shown["history"][-1]["periods"] == in_force
+
+    # Every kind of change is still taken.
+    last = admin.enter(veteran, DOCUMENTS)
+    post(ann, last, "grant", periods=[ALWAYS])
+    rule(sam, last, "uphold")
+    rule(sam, last, "revise", periods=[])
+    for claim in derived:
+        assert post(ann, claim, "suspend", period=ALWAYS)["in_force"] == []
+        assert rule(tia, claim, "revise", periods=[ALWAYS])["status"] == "granted"
+
+
+with server():
+    admin = log_in("admin")
+    (_, ann), (_, sam), (_, tia) = hire(admin, "ann"), hire(admin, "sam", "supervisor"), hire(admin, "tia", "supervisor")
+
+    # With 1, a claim's history is longest. With 33, the file's is. With 50, it has the most rows.
+    for derived_count in 1, 33, 50:
+        slowest.clear()
+        fill(derived_count)
+        times = ", ".join(f"{name} {seconds:.2f} s" for name, seconds in slowest.items())
+        print(f"The slowest with {derived_count} derived: {times}.", flush=True)
