@@ -1460,6 +1460,100 @@ test "a revision's effects fall on any derived claim, and bar nobody from ruling
   })
 }
 
+// A full file, as the build before appeals left it. Claim 1 is a spouse's, granted from 2020, and
+// claim 2 is the veteran's, granted from 2022 as two periods that touch.
+const file_before_appeals: Sql = """
+  with members as (
+    insert into st_member (id, name, login_name, stamp)
+    values ('al', 'al', 'al', ''), ('bea', 'bea', 'bea', '')),
+  people as (insert into person (reference, name) values ('VERA', 'Vera'), ('LEE', 'Lee')),
+  claims as (
+    insert into claim
+      (veteran_id, claimant_id, kind, relationship, documents, made_by, made_at, status)
+    select 1, case n when 1 then 2 else 1 end, case n when 1 then 'derived' else 'five_point' end,
+      case n when 1 then 'spouse' end,
+      '[\{"title": "DD-214", "location": "box 7", "covers": \{"from": "2015-01-01"}}]', 'al', now(),
+      case n when 1 then 'suspended' when 2 then 'granted' else 'pending' end
+    from generate_series(1, 100) n),
+  decisions as (
+    insert into decision values
+      (1, 1, '[\{"from": "2020-01-01"}]', 'why', 'bea', now()),
+      (2, 1, '[\{"from": "2022-01-01", "through": "2022-12-31"}, \{"from": "2023-01-01"}]', 'why',
+        'bea', now()))
+  insert into suspension (veteran_id, claim_id, periods, reasons, caused_by, made_by, made_at)
+  values (1, 1, '[\{"from": "2022-01-01"}]', 'why', 2, 'bea', now())
+  """
+
+test "an older build's full file reads as before, and retries and races correct it just once" {
+  steps = database.Migrations.steps[..23]
+  test_db.run(
+    main,
+    steps,
+    settings: admin_settings("admin"),
+    inserts: [file_before_appeals],
+    () => {
+      (ann, rulers) = (hired("ann"), [hired("sam", "supervisor"), hired("tia", "supervisor")])
+      (spouse, veterans) = (ann.get("/claims/1"), ann.get("/claims/2"))
+      expect spouse.text_at("status") == "suspended"
+        and events(spouse) == "entered granted suspended"
+      expect spouse.json_at("in_force") == "[{years(2020, 2021)}]"
+      expect details(spouse, 2)
+        == `"periods":[{"from":"2022-01-01"}],"reasons":"why","caused_by":2}`
+      expect veterans.text_at("status") == "granted"
+      expect veterans.json_at("in_force") == "[{years(2022, 2022)},{since(2023)}]"
+
+      expect appeal_with(ann, 2, daily_documents(6)).status() == 400
+      retrying = ann.with_header("idempotency-key", "k")
+      (first, second) = (appeal(retrying, 2), appeal(retrying, 2))
+      expect first.status() == 200 and second.status() == 200 and second.body == first.body
+
+      replies = tasks.map_index(2, i => revise(rulers[i], 2))
+      expect replies.count(reply => reply.status() == 200) == 1
+      expect replies.any(reply => is_refused(reply, 409, "no_appeal"))
+      expect events(ann.get("/claims/2")) == "entered granted appealed revised"
+      restored = ann.get("/claims/1")
+      expect events(restored) == "entered granted suspended restored"
+      expect is_caused(restored, 3, 2, since(2022))
+    },
+  )
+}
+
+test "a retried ruling doesn't close the next appeal" {
+  with_server(() => {
+    bench = open_bench()
+    Bench { ann, sam, vera, .. } = copy bench
+    for is_revision in [false, true] {
+      id = bench.granted(own("five_point", vera), since(2020))
+      retrying = sam.with_header("idempotency-key", "k{id}")
+      var replies = List<Text>()
+      for _ in 0..2 {
+        _ = appeal(ann, id)
+        reply = if is_revision { revise(retrying, id) } else { uphold(retrying, id) }
+        expect reply.status() == 200
+        replies.push(reply.body)
+      }
+
+      expect replies[0] == replies[1] and ann.get("/claims/{id}").text_at("status") == "appealed"
+    }
+  })
+}
+
+test "when a restoration races another grant of the veteran's, only the veteran holds preference" {
+  with_server(() => {
+    bench = open_bench()
+    Bench { ann, bo, sam, vera, lee } = copy bench
+    spouse = bench.granted(derived("spouse", lee, vera), since(2020))
+    (mistaken, new) =
+      (bench.granted(own("five_point", vera), since(2020)), enter(ann, own("disability", vera)))
+    _ = appeal(ann, mistaken)
+    statuses = simulate(only: [], () => tasks.map_index(2, i => {
+      if i == 0 { revise(sam, mistaken).status() } else { grant(bo, new, since(2024)).status() }
+    }))
+
+    expect statuses == [200, 200] and in_force(ann, spouse) == "[{years(2020, 2023)}]"
+  })
+}
+
 // ## Queues
 
 fn ids_in(page: Reply) -> List<Int> {
@@ -2108,6 +2202,7 @@ test "a change that has to wait for its turn is dated after the wait" {
 type Who = Int where 0 <= it < 3
 type Day = Int where 1 <= it <= 6
 type Clerk = Int where 0 <= it < 2
+type Staffer = Int where 0 <= it < 4  // the clerks, and two supervisors
 type Pick = Int where 0 <= it < 8
 
 data Span { one_end: Day, other_end: Day }
@@ -2119,6 +2214,10 @@ type Action =
   | grant(Pick, Clerk, Span)
   | deny(Pick, Clerk)
   | suspend(Pick, Clerk, Span)
+  | appeal(Pick, Staffer)
+  | uphold(Pick, Staffer)
+  | revise(Pick, Staffer, Span?)
+  | appeal_and_revise(Pick, Span?)
 
 type Actions = List<Action> where it.size <= 12
 
@@ -2137,29 +2236,44 @@ fn Asked.fields(self) -> Text {
   own(if @is_disabled { "disability" } else { "five_point" }, @claimant + 1)
 }
 
-const clerk_names: List<Text> = ["admin", "ann"]
+const clerk_names: List<Text> = ["admin", "ann", "sam", "tia"]
 
 data ModelEntry { event: Text, by_name: Text, days: List<Int> = [], caused_by: Int? = none }
 
 data ModelClaim {
   asked: Asked,
   history: List<ModelEntry>,
-  status: Text = "pending",
   days: List<Int> = [],
+  owed: List<Int> = [],  // what the veteran has taken since anyone last judged this claim
 }
 
 data Model { claims: List<ModelClaim> = [] }
 
-fn ModelClaim.record(edit self, event: Str, by: Clerk, days: [Int], caused_by: Int? = none) {
-  @status = event
+fn ModelClaim.record(edit self, event: Str, by: Staffer, days: [Int], caused_by: Int? = none) {
   @history.push(ModelEntry { event, by_name: clerk_names[by], days, caused_by })
 }
 
-// These three return the status that the server should answer with.
+fn ModelClaim.latest(self, events: [Str]) -> ModelEntry? {
+  @history.last_where(entry => events.has(entry.event))
+}
+
+fn ModelClaim.status(self) -> Text {
+  verdict = @latest(["granted", "denied", "revised"]) else return "pending"
+  if @latest(["appealed", "upheld", "revised"])?.event == "appealed" { return "appealed" }
+  if verdict.days.is_empty() { return "denied" }
+  if verdict.days == @days { "granted" } else { "suspended" }
+}
+
+// These return the status that the server should answer with.
 fn Model.grant(edit self, at: Int, by: Clerk, days: [Int]) -> u16 {
   asked = copy @claims[at].asked
   if asked.by == by { return 403 }
-  if @claims[at].status != "pending" { return 409 }
+  if @claims[at].status() != "pending" { return 409 }
+  @give_days(at, "granted", by, days)
+}
+
+fn Model.give_days(edit self, at: Int, event: Str, by: Staffer, days: [Int]) -> u16 {
+  asked = copy @claims[at].asked
   for other in 0..@claims.size {
     if @claims[other].asked.veteran != asked.veteran { continue }
     if asked.is_own() and not @claims[other].asked.is_own() {
@@ -2172,13 +2286,14 @@ fn Model.grant(edit self, at: Int, by: Clerk, days: [Int]) -> u16 {
   }
 
   @claims[at].days = days
-  @claims[at].record("granted", by, days)
+  @claims[at].owed.clear()
+  @claims[at].record(event, by, days)
   200
 }
 
 fn Model.deny(edit self, at: Int, by: Clerk) -> u16 {
   if @claims[at].asked.by == by { return 403 }
-  if @claims[at].status != "pending" { return 409 }
+  if @claims[at].status() != "pending" { return 409 }
   @claims[at].record("denied", by, [])
   200
 }
@@ -2188,10 +2303,49 @@ fn Model.suspend(edit self, at: Int, by: Clerk, days: [Int]) -> u16 {
   if @take_days(at, by, days) { 200 } else { 409 }
 }
 
-fn Model.take_days(edit self, at: Int, by: Clerk, days: [Int], caused_by: Int? = none) -> Bool {
+fn Model.appeal(edit self, at: Int, by: Staffer) -> u16 {
+  if @claims[at].status() is "pending" | "appealed" { return 409 }
+  if @claims[at].history.count(entry => entry.event == "appealed") == 2 { return 409 }
+  @claims[at].record("appealed", by, [])
+  200
+}
+
+// With no `days`, it's upheld.
+fn Model.rule(edit self, at: Int, by: Staffer, days: List<Int>?) -> u16 {
+  had_a_hand = @claims[at].history.any(entry => {
+    entry.by_name == clerk_names[by] and entry.event != "upheld" and entry.caused_by is none
+  })
+
+  if clerk_names[by] == "ann" or had_a_hand { return 403 }
+  if @claims[at].status() != "appealed" { return 409 }
+  revised = days else {
+    @claims[at].record("upheld", by, [])
+    return 200
+  }
+
+  status = @give_days(at, "revised", by, revised)
+  if @claims[at].asked.is_own() { @give_back(@claims[at].asked.veteran, by, at + 1) }
+  status
+}
+
+fn Model.give_back(edit self, veteran: Who, by: Staffer, caused_by: Int) {
+  held = @claims
+    .filter(each => each.asked.is_own() and each.asked.veteran == veteran)
+    .flat_map(each => copy each.days)
+  for edit each in @claims {
+    back = each.owed.filter(n => not held.has(n)).sorted()
+    if each.asked.veteran != veteran or back.is_empty() { continue }
+    each.days = (each.days + back).sorted()
+    each.owed.retain(n => held.has(n))
+    each.record("restored", by, back, caused_by)
+  }
+}
+
+fn Model.take_days(edit self, at: Int, by: Staffer, days: [Int], caused_by: Int? = none) -> Bool {
   lost = @claims[at].days.filter(n => days.has(n))
   if lost.is_empty() { return false }
   @claims[at].days.retain(n => not days.has(n))
+  if caused_by is none { @claims[at].owed.clear() } else { @claims[at].owed.extend(lost) }
   @claims[at].record("suspended", by, lost, caused_by)
   true
 }
@@ -2226,6 +2380,24 @@ fn Model.act_beside(edit self, clerks: [TestClient], action: Action) {
       at = pick % @claims.size
       expect suspend(clerks[by], at + 1, span.json()).status() == @suspend(at, by, span.days())
     }
+    :appeal(pick, by) => if not @claims.is_empty() {
+      at = pick % @claims.size
+      expect appeal(clerks[by], at + 1).status() == @appeal(at, by)
+    }
+    :uphold(pick, by) => if not @claims.is_empty() {
+      at = pick % @claims.size
+      expect uphold(clerks[by], at + 1).status() == @rule(at, by, none)
+    }
+    :revise(pick, by, span) => if not @claims.is_empty() {
+      at = pick % @claims.size
+      days = span.map(each => each.days()) else []
+      periods = span.map(each => each.json()) else ""
+      expect revise(clerks[by], at + 1, periods).status() == @rule(at, by, days)
+    }
+    :appeal_and_revise(pick, span) => {
+      @act_beside(clerks, :appeal(pick, 1))
+      for by in [2, 3] { @act_beside(clerks, :revise(pick, Staffer(by), span)) }
+    }
   }
 }
 
@@ -2248,17 +2420,16 @@ fn ShownEntry.as_model(self) -> ModelEntry {
   ModelEntry { event: @event, by_name: @by_name, days: days_in(@periods), caused_by: @caused_by }
 }
 
-test "the server agrees with a plain list of claims and their days" (actions: Actions) {
-  set_time_limit(5m)
+fn compare_with_model(actions: [Action]) {
   with_server(() => {
-    clerks = [log_in("admin"), hired("ann")]
+    clerks = [log_in("admin"), hired("ann"), hired("sam", "supervisor"), hired("tia", "supervisor")]
     for person in 0..3 { expect register(clerks[0], "p{person}") == person + 1 }
     var model = Model {}
     for action in actions { model.act_beside(clerks, action) }
 
     listed = clerks[0].get("/claims")
     for at, each in model.claims {
-      expect listed.text_at("items.{at}.status") == each.status
+      expect listed.text_at("items.{at}.status") == each.status()
       shown = json.decode<ShownClaim>(clerks[0].get("/claims/{at + 1}").body)
       expect days_in(shown.in_force) == each.days
       expect shown.history.map(entry => entry.as_model()) == each.history
@@ -2270,6 +2441,41 @@ test "the server agrees with a plain list of claims and their days" (actions: Ac
       }
     }
   })
+}
+
+test "the server agrees with a plain list of claims and their days" (actions: Actions) {
+  set_time_limit(5m)
+  compare_with_model(actions)
+}
+
+// Random actions seldom build a family whose dates can come back, so this starts from one.
+type FamilyAction = revise(Pick, Span?) | suspend(Pick, Span) | grant_veteran(Span)
+type FamilyActions = List<FamilyAction> where it.size <= 8
+
+test "the server agrees with that list as a family loses and regains days" (
+  first: Span,
+  second: Span,
+  actions: FamilyActions,
+) {
+  set_time_limit(5m)
+  veterans = Asked { claimant: 0, veteran: 0, is_disabled: false, by: 1 }
+  all_days = Span { one_end: 1, other_end: 6 }
+  var steps: List<Action> = [
+    :enter_and_grant(Asked { ..veterans, claimant: 1 }, all_days),
+    :enter_and_grant(Asked { ..veterans, claimant: 2 }, Span { one_end: 2, other_end: 4 }),
+    :enter_and_grant(veterans, first),
+    :enter_and_grant(veterans, second),
+  ]
+
+  for action in actions {
+    steps.push(match action {
+      :revise(pick, span) => :appeal_and_revise(pick, span)
+      :suspend(pick, span) => :suspend(pick, 0, span)
+      :grant_veteran(span) => :enter_and_grant(veterans, span)
+    })
+  }
+
+  compare_with_model(steps + [:appeal_and_revise(2, none), :appeal_and_revise(3, none)])
 }
 
 // ## Every route
