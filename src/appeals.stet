@@ -26,6 +26,18 @@ spec fn has_judged(file: CaseFile, id: Int, by: Str) -> Bool {
     }
 }
 
+// Whether they've done anything to the claim itself, apart from upholding it.
+spec fn had_a_hand(file: CaseFile, id: Int, by: Str) -> Bool {
+  (file.claims.get(id) is some(filed) and filed.entered.made_by == by)
+    or (file.decisions.get(id) is some(decision) and decision.made.made_by == by)
+    or any each in file.followups {
+      each.claim_id == id
+        and each.made.made_by == by
+        and each.caused_by is none
+        and each.kind is not :upheld | :restored
+    }
+}
+
 // These three give the first cause that there is to refuse an appeal or a ruling.
 spec fn bar_to_appeal(file: CaseFile, id: Int) -> Refusal? {
   if not file.claims.has(id) { return :no_such_claim }
@@ -58,6 +70,39 @@ spec fn documents_of(file: CaseFile, id: Int) -> [Document] {
   filed.application.documents.value + appeals.flat_map(each => each.documents.value)
 }
 
+spec fn has_revised_days(before: CaseFile, after: CaseFile, id: Int, revised: [Period]) -> Bool {
+  every other: Int, day: Int {
+    is_in_force(after, other, day)
+      == if other == id {
+        covers(revised, day)
+      } else if is_own(before, id) and is_derived(before, other) {
+        (is_in_force(before, other, day) and not covers(revised, day))
+          or (is_lost(before, other, day) and not veteran_holds(after, day))
+      } else {
+        is_in_force(before, other, day)
+      }
+  }
+}
+
+spec fn revision_calls_for(
+  before: CaseFile,
+  after: CaseFile,
+  id: Int,
+  revised: [Period],
+  reasons: Str,
+  added: Followup,
+) -> Bool {
+  match added.kind {
+    :revised => added.claim_id == id and added.periods.value == revised and added.reasons == reasons
+    :suspended => is_own(before, id) and is_caused_by(before, id, revised, added)
+    :restored => is_own(before, id) and is_restoration(before, id, added) and every day: Int {
+      covers(added.periods.value, day)
+        == (is_lost(before, added.claim_id, day) and not veteran_holds(after, day))
+    }
+    :appealed | :upheld => false
+  }
+}
+
 // ## Appealing
 
 pub type LateDocuments = List<Document> where it.size <= 5
@@ -75,6 +120,9 @@ fn CaseFile.has_open_appeal(self, id: Int) -> Bool {
 }
 
 fn CaseFile.appeal(edit self, id: Int, late: LateDocuments, reasons: Reasons, stamp: Stamp) {
+  claim keeps_days(old self, self)
+  claim keeps_rules(old self, self)
+
   if not @claims.has(id) { fail Refusal.no_such_claim }
   if not @decisions.has(id) { fail Refusal.not_decided }
   if @has_open_appeal(id) { fail Refusal.appeal_open }
@@ -90,17 +138,110 @@ pub type Revised = List<Period>
     "must be at most 10 periods, in order and not overlapping"
 
 fn CaseFile.uphold(edit self, id: Int, reasons: Reasons, stamp: Stamp) {
+  claim keeps_days(old self, self)
+  claim keeps_rules(old self, self)
+
   @check_may_rule(id, stamp)
   @record(Followup { claim_id: id, kind: :upheld, reasons, made: stamp })
 }
 
 fn CaseFile.revise(edit self, id: Int, revised: Revised, reasons: Reasons, stamp: Stamp) {
+  claim if fails refusal {
+    identical(self, old self) and bar_to_revision(old self, id, revised, stamp.made_by) == refusal
+  }
+
+  claim if succeeds {
+    bar_to_revision(old self, id, revised, stamp.made_by) is none
+  }
+
+  claim keeps_rules(old self, self)
+  claim only_follows_up(old self, self, stamp)
+  claim if succeeds and is_linked(old self) { has_revised_days(old self, self, id, revised) }
+  claim if succeeds and is_linked(old self) {
+    every other: Int, day: Int {
+      is_lost(self, other, day) == is_lost_after_revision(old self, self, id, other, day)
+    }
+  }
+
+  claim if succeeds and is_linked(old self) {
+    every other: Int {
+      given_to(self, other) == if other == id { revised } else { given_to(old self, other) }
+    }
+  }
+
+  claim if succeeds {
+    @followups.get((old @followups).size) is some(added) and added.kind == :revised
+  }
+
+  claim adds_each_once(added_to(old self, self))
+  claim every added in added_to(old self, self) {
+    not is_linked(old self) or revision_calls_for(old self, self, id, revised, reasons, added)
+  }
+
   @check_may_rule(id, stamp)
   @check_dates(id, revised, @all_documents(id))
   @record(Followup { claim_id: id, kind: :revised, reasons, made: stamp, periods: AsText(revised) })
+  spec recorded = self
+  prove if is_linked(old self) {
+    every day: Int {
+      is_in_force(self, id, day) == covers(revised, day) and not is_lost(self, id, day)
+    }
+  }
+
   if @claims[id].application.kind != :derived {
     @suspend_derived(revised, id, stamp)
-    @restore_derived(id, stamp)
+    spec suspended = self
+    proof follows_up_in_turn(old self, recorded, suspended, stamp)
+    @restore_derived(@veterans_days(), id, stamp)
+    proof follows_up_in_turn(old self, suspended, self, stamp)
+    prove every other: Int {
+      is_own(self, other) == is_own(old self, other)
+        and is_own(suspended, other) == is_own(old self, other)
+        and is_own(recorded, other) == is_own(old self, other)
+    }
+
+    prove every other: Int {
+      is_derived(suspended, other) == is_derived(old self, other)
+        and is_derived(recorded, other) == is_derived(old self, other)
+    }
+
+    prove every day: Int { veteran_holds(self, day) == veteran_holds(suspended, day) }
+    prove if is_linked(old self) {
+      every day: Int {
+        if covers(revised, day) {
+          is_in_force(suspended, id, day) and veteran_holds(suspended, day)
+        }
+      }
+    }
+
+    prove if is_linked(old self) {
+      every other: Int, day: Int {
+        if is_lost(old self, other, day) { (old @decisions).has(other) }
+      }
+    }
+
+    prove if is_linked(old self) {
+      every other: Int, day: Int {
+        other == id
+          or veteran_holds(self, day)
+          or is_lost(suspended, other, day) == is_lost(old self, other, day)
+      }
+    }
+
+    prove if is_linked(old self) {
+      every added in added_to(suspended, self) {
+        added.claim_id != id and revision_calls_for(old self, self, id, revised, reasons, added)
+      }
+    }
+
+    prove every added in added_to(recorded, suspended) {
+      revision_calls_for(old self, self, id, revised, reasons, added)
+    }
+  }
+
+  prove if is_linked(old self) { has_revised_days(old self, self, id, revised) }
+  prove if is_linked(old self) and is_exclusive(old self) { is_exclusive(self) } by {
+    revision_keeps_rules(old self, self, id, revised, stamp)
   }
 }
 
@@ -117,6 +258,8 @@ fn CaseFile.all_documents(self, id: Int) -> List<Document> {
 
 fn CaseFile.check_may_rule(self, id: Int, stamp: Stamp) {
   claim if succeeds { bar_to_ruling(self, id, stamp.made_by) is none }
+  claim if succeeds { not had_a_hand(self, id, stamp.made_by) }
+  claim if succeeds and is_linked(self) { @decisions.has(id) }
   claim if fails refusal { bar_to_ruling(self, id, stamp.made_by) == refusal }
 
   @check_entered_by_another(id, stamp)

@@ -1,6 +1,6 @@
 // The rules of adjudication, on plain values. A case file has a veteran's own claims and those that
 // derive from them, which is everything that a decision on any one of them depends on.
-part appeals, restoring
+part appeals, restoring, case_lemmas
 
 import json { AsText, Json }
 import maps
@@ -84,6 +84,8 @@ pub spec fn is_in_force(file: CaseFile, id: Int, day: Int) -> Bool {
 }
 
 spec fn is_in_force_after(decided: [Period], followups: [Followup], id: Int, day: Int) -> Bool {
+  claim if every each in followups { each.claim_id != id } { result == covers(decided, day) }
+
   last = followups.last() else return covers(decided, day)
   was = is_in_force_after(decided, followups[..followups.size - 1], id, day)
   if last.claim_id != id { return was }
@@ -102,6 +104,8 @@ spec fn given_to(file: CaseFile, id: Int) -> [Period] {
 }
 
 spec fn given_after(decided: [Period], followups: [Followup], id: Int) -> [Period] {
+  claim if every each in followups { each.claim_id != id } { result == decided }
+
   last = followups.last() else return decided
   if last.claim_id == id and last.kind == :revised { return last.periods.value }
   given_after(decided, followups[..followups.size - 1], id)
@@ -146,7 +150,10 @@ spec fn status_by_history(file: CaseFile, id: Int) -> Status {
 
 // The rules that a stored file keeps.
 pub spec fn is_sound(file: CaseFile) -> Bool {
-  is_linked(file) and is_exclusive(file) and statuses_follow_history(file)
+  is_linked(file)
+    and is_exclusive(file)
+    and statuses_follow_history(file)
+    and has_only_given_days(file)
 }
 
 // Whether there's cause to refuse the command in this way. The limits are written out as NOTES.md
@@ -239,7 +246,12 @@ spec fn is_recorded(before: CaseFile, file: CaseFile, command: Command, stamp: S
 }
 
 // Whether the command calls for this followup, with its reasons, its cause and its days.
-spec fn is_called_for(before: CaseFile, command: Command, added: Followup) -> Bool {
+spec fn is_called_for(
+  before: CaseFile,
+  after: CaseFile,
+  command: Command,
+  added: Followup,
+) -> Bool {
   match command {
     :enter(_, _) | :deny(_, _) => false
     :grant(id, granted, _) => is_own(before, id) and is_caused_by(before, id, granted, added)
@@ -253,11 +265,8 @@ spec fn is_called_for(before: CaseFile, command: Command, added: Followup) -> Bo
       and added.documents.value == late
     :uphold(id, reasons) =>
       added.claim_id == id and added.kind == :upheld and added.reasons == reasons
-    :revise(id, revised, reasons) => match added.kind {
-      :revised =>
-        added.claim_id == id and added.periods.value == revised and added.reasons == reasons
-      else => is_own(before, id) and is_caused_by(before, id, revised, added)
-    }
+    :revise(id, revised, reasons) =>
+      not is_linked(before) or revision_calls_for(before, after, id, revised, reasons, added)
   }
 }
 
@@ -275,16 +284,29 @@ spec fn lists_lost_days(before: CaseFile, wanted: [Period], added: Followup) -> 
   }
 }
 
+spec fn has_granted_days(before: CaseFile, after: CaseFile, id: Int, granted: [Period]) -> Bool {
+  every other: Int, day: Int {
+    is_in_force(after, other, day)
+      == if other == id {
+        covers(granted, day)
+      } else {
+        is_in_force(before, other, day)
+          and not (is_own(before, id) and is_derived(before, other) and covers(granted, day))
+      }
+  }
+}
+
 // The followups that a change has added.
 pub spec fn added_to(before: CaseFile, after: CaseFile) -> [Followup] {
   after.followups[min(before.followups.size, after.followups.size)..]
 }
 
-// No claim has gained two followups of one kind.
+// No claim has gained two followups, unless they're a suspension and then a restoration.
 spec fn adds_each_once(added: [Followup]) -> Bool {
   every i in 0..added.size {
     every j in i + 1..added.size {
-      added[i].claim_id != added[j].claim_id or added[i].kind != added[j].kind
+      added[i].claim_id != added[j].claim_id
+        or (added[i].kind == :suspended and added[j].kind == :restored)
     }
   }
 }
@@ -404,8 +426,9 @@ pub type Refusal =
   | own_decision
   | no_appeal
 
-// Every change loads the whole file, so it can't grow without limit. A suspension that a grant
-// causes is never refused, and the number of claims bounds those.
+// Every change loads all of a file's claims, so it can't grow without limit. What a grant or a
+// revision does to derived claims is never refused, and the limits on claims and appeals bound
+// that.
 pub const max_claims = 100
 pub const max_derived_claims = 50   // so that there's room for the veteran's own
 const max_suspensions_by_hand = 10  // of one claim, besides one that ends it altogether
@@ -446,7 +469,7 @@ pub fn CaseFile.apply(edit self, command: Command, stamp: Stamp) {
     (old @decisions).has(id) or command is :grant(new, _, _) | :deny(new, _) and new == id
   }
 
-  claim every added in added_to(old self, self) { is_called_for(old self, command, added) }
+  claim every added in added_to(old self, self) { is_called_for(old self, self, command, added) }
   claim adds_each_once(added_to(old self, self))
 
   // **Nobody decides a claim that they entered.**
@@ -457,6 +480,13 @@ pub fn CaseFile.apply(edit self, command: Command, stamp: Stamp) {
 
   claim if command is :suspend(id, _, _) and succeeds {
     @claims[id].entered.made_by != stamp.made_by
+  }
+
+  // **Nobody rules on a claim that they entered, appealed, decided, revised or suspended by hand.**
+  claim every added in added_to(old self, self) {
+    if added.kind is :upheld | :revised {
+      not had_a_hand(old self, added.claim_id, added.made.made_by)
+    }
   }
 
   // **A command is refused exactly when there's cause,** and the refusal names a true one.
@@ -475,15 +505,7 @@ pub fn CaseFile.apply(edit self, command: Command, stamp: Stamp) {
 
   // **A grant gives exactly its days,** and a veteran's takes just those from the derived claims.
   claim if command is :grant(id, granted, _) and succeeds and is_linked(old self) {
-    every other: Int, day: Int {
-      is_in_force(self, other, day)
-        == if other == id {
-          covers(granted, day)
-        } else {
-          is_in_force(old self, other, day)
-            and not (is_own(old self, id) and is_derived(old self, other) and covers(granted, day))
-        }
-    }
+    has_granted_days(old self, self, id, granted)
   }
 
   // **A suspension takes exactly its days,** from that claim alone.
@@ -495,8 +517,40 @@ pub fn CaseFile.apply(edit self, command: Command, stamp: Stamp) {
     }
   }
 
+  // **A revision gives exactly its days.** A veteran's takes those from the derived claims, and
+  // gives them back each day that they'd lost and that the veteran no longer holds.
+  claim if command is :revise(id, revised, _) and succeeds and is_linked(old self) {
+    has_revised_days(old self, self, id, revised)
+  }
+
+  // **A day is lost from when the veteran takes it,** until it's restored or the claim is judged.
+  claim if succeeds and is_linked(old self) {
+    every other: Int, day: Int {
+      is_lost(self, other, day) == match command {
+        :revise(id, _, _) => is_lost_after_revision(old self, self, id, other, day)
+        :suspend(id, _, _) => other != id and is_lost(old self, other, day)
+        else => is_lost_or_taken(old self, self, other, day)
+      }
+    }
+  }
+
+  // **A restoration only gives back days that the claim was granted and lost to its veteran,** and
+  // never one on which the veteran holds preference.
+  claim if is_linked(old self) and has_only_given_days(old self) {
+    has_only_given_days(self) and every added in added_to(old self, self) {
+      added.kind != :restored or every day: Int {
+        if covers(added.periods.value, day) {
+          covers(given_to(old self, added.claim_id), day)
+            and is_lost(old self, added.claim_id, day)
+            and not veteran_holds(self, day)
+        }
+      }
+    }
+  }
+
   // **Entering, denying, appealing or upholding a claim gives and takes nothing.**
-  claim if command is :enter(_, _) | :deny(_, _) | :appeal(_, _, _) | :uphold(_, _) {
+  claim if command is :enter(_, _) | :deny(_, _) | :appeal(_, _, _) | :uphold(_, _)
+      and is_linked(old self) {
     every id: Int, day: Int { is_in_force(self, id, day) == is_in_force(old self, id, day) }
   }
 
@@ -512,6 +566,9 @@ pub fn CaseFile.apply(edit self, command: Command, stamp: Stamp) {
 }
 
 fn CaseFile.enter(edit self, id: Int, application: Application, stamp: Stamp) {
+  claim keeps_days(old self, self)
+  claim keeps_rules(old self, self)
+
   if @claims.size >= max_claims { fail Refusal.file_full }
   derived = maps.count(@claims, filed => filed.application.kind == :derived)
   if application.kind == :derived and derived >= max_derived_claims {
@@ -523,10 +580,35 @@ fn CaseFile.enter(edit self, id: Int, application: Application, stamp: Stamp) {
 }
 
 fn CaseFile.grant(edit self, id: Int, granted: Granted, reasons: Reasons, stamp: Stamp) {
+  claim if succeeds and is_linked(old self) { has_granted_days(old self, self, id, granted) }
+  claim if is_linked(old self) {
+    every other: Int, day: Int {
+      is_lost(self, other, day) == is_lost_or_taken(old self, self, other, day)
+    }
+  }
+
+  claim keeps_rules(old self, self)
+  claim every added in added_to(old self, self) {
+    is_own(old self, id) and is_caused_by(old self, id, granted, added)
+  }
+
   @check_may_decide(id, stamp)
   @check_dates(id, granted, @claims[id].application.documents.value)
   @decisions[id] = Decision { periods: AsText(granted), reasons, made: stamp }
   @claims[id].status = :granted
+  prove if is_linked(old self) {
+    every day: Int { is_in_force(self, id, day) == covers(granted, day) }
+  }
+
+  prove if is_linked(old self) { given_to(self, id) == granted and not is_appealed(self, id) }
+  prove every other: Int, day: Int {
+    other == id or is_in_force(self, other, day) == is_in_force(old self, other, day)
+  }
+
+  prove if is_linked(old self) and statuses_follow_history(old self) {
+    statuses_follow_history(self)
+  }
+
   if @claims[id].application.kind != :derived { @suspend_derived(granted, id, stamp) }
 }
 
@@ -538,12 +620,17 @@ fn CaseFile.check_dates(self, id: Int, wanted: [Period], documents: [Document]) 
 }
 
 fn CaseFile.deny(edit self, id: Int, reasons: Reasons, stamp: Stamp) {
+  claim if is_linked(old self) { keeps_days(old self, self) }
+  claim keeps_rules(old self, self)
+
   @check_may_decide(id, stamp)
   @decisions[id] = Decision { periods: AsText([]), reasons, made: stamp }
   @claims[id].status = :denied
 }
 
 fn CaseFile.suspend(edit self, id: Int, period: Period, reasons: Reasons, stamp: Stamp) {
+  claim keeps_rules(old self, self)
+
   @check_entered_by_another(id, stamp)
   in_force = @days_in_force(id)
   if not periods.meet(in_force, [period]) { fail Refusal.not_in_force }
@@ -568,13 +655,18 @@ fn CaseFile.check_entered_by_another(self, id: Int, stamp: Stamp) {
 }
 
 fn CaseFile.suspend_derived(edit self, granted: [Period], caused_by: Int, stamp: Stamp) {
-  claim only_suspends(old self, self, stamp)
+  claim only_follows_up(old self, self, stamp)
   claim if is_linked(old self) { is_linked(self) }
   claim if statuses_follow_history(old self) { statuses_follow_history(self) }
   claim every other: Int, day: Int {
     is_in_force(self, other, day)
       == (is_in_force(old self, other, day)
         and not (is_derived(old self, other) and covers(granted, day)))
+  }
+
+  claim every other: Int { given_to(self, other) == given_to(old self, other) }
+  claim every other: Int, day: Int {
+    is_lost(self, other, day) == is_lost_or_taken(old self, self, other, day)
   }
 
   claim adds_each_once(added_to(old self, self))
@@ -584,12 +676,17 @@ fn CaseFile.suspend_derived(edit self, granted: [Period], caused_by: Int, stamp:
 
   ids = @claims.keys()
   for at, id in ids {
-    invariant only_suspends(old self, self, stamp)
+    invariant only_follows_up(old self, self, stamp)
     invariant if statuses_follow_history(old self) { statuses_follow_history(self) }
     invariant every other: Int, day: Int {
       is_in_force(self, other, day)
         == (is_in_force(old self, other, day)
           and not (ids[..at].has(other) and is_derived(old self, other) and covers(granted, day)))
+    }
+
+    invariant every other: Int { given_to(self, other) == given_to(old self, other) }
+    invariant every other: Int, day: Int {
+      is_lost(self, other, day) == is_lost_or_taken(old self, self, other, day)
     }
 
     invariant adds_each_once(added_to(old self, self))
@@ -599,7 +696,9 @@ fn CaseFile.suspend_derived(edit self, granted: [Period], caused_by: Int, stamp:
 
     if @claims[id].application.kind == :derived {
       reasons = "The veteran was granted preference of their own for these dates."
+      spec was = self
       @suspend_days(id, granted, reasons, caused_by, stamp)
+      proof follows_up_in_turn(old self, was, self, stamp)
     }
   }
 }
@@ -613,11 +712,21 @@ fn CaseFile.suspend_days(
   caused_by: Int?,
   stamp: Stamp,
 ) {
-  claim only_suspends(old self, self, stamp)
+  claim only_follows_up(old self, self, stamp)
   claim if statuses_follow_history(old self) { statuses_follow_history(self) }
   claim every other: Int, day: Int {
     is_in_force(self, other, day)
       == (is_in_force(old self, other, day) and not (other == id and covers(wanted, day)))
+  }
+
+  claim every other: Int { given_to(self, other) == given_to(old self, other) }
+  claim every other: Int, day: Int {
+    is_lost(self, other, day)
+      == if other == id and caused_by is none and @followups.size > (old @followups).size {
+        false
+      } else {
+        is_lost_or_taken(old self, self, other, day)
+      }
   }
 
   claim @followups.size <= (old @followups).size + 1
@@ -641,14 +750,53 @@ fn CaseFile.suspend_days(
   })
 }
 
-fn CaseFile.record(edit self, take followup: Followup) {
+fn CaseFile.record(edit self, followup: Followup) {
+  claim @followups == old @followups + [followup]
+  claim added_to(old self, self) == [followup]
+  claim if followup.kind is :appealed | :upheld { keeps_days(old self, self) }
+  claim if @decisions.has(followup.claim_id) or not is_linked(old self) {
+    only_follows_up(old self, self, followup.made)
+  }
+
+  claim if statuses_follow_history(old self) { statuses_follow_history(self) }
+  claim every other: Int, day: Int {
+    other == followup.claim_id
+      or (is_in_force(self, other, day) == is_in_force(old self, other, day)
+        and is_lost(self, other, day) == is_lost(old self, other, day))
+  }
+
+  claim every other: Int {
+    given_to(self, other)
+      == if other == followup.claim_id and followup.kind == :revised and @decisions.has(other) {
+        followup.periods.value
+      } else {
+        given_to(old self, other)
+      }
+  }
+
   id = followup.claim_id
   @followups.push(followup)
   @claims[id].status = @status_of(id)
 }
 
-// Nothing differs but statuses, and new suspensions of decided claims that bear this stamp.
-spec fn only_suspends(before: CaseFile, after: CaseFile, stamp: Stamp) -> Bool {
+spec fn keeps_days(before: CaseFile, after: CaseFile) -> Bool {
+  every id: Int, day: Int {
+    is_in_force(after, id, day) == is_in_force(before, id, day)
+      and is_lost(after, id, day) == is_lost(before, id, day)
+      and covers(given_to(after, id), day) == covers(given_to(before, id), day)
+  }
+}
+
+spec fn keeps_rules(before: CaseFile, after: CaseFile) -> Bool {
+  not is_linked(before)
+    or (is_linked(after)
+      and (not is_exclusive(before) or is_exclusive(after))
+      and (not statuses_follow_history(before) or statuses_follow_history(after))
+      and (not has_only_given_days(before) or has_only_given_days(after)))
+}
+
+// Nothing differs but statuses, and new followups of decided claims that bear this stamp.
+spec fn only_follows_up(before: CaseFile, after: CaseFile, stamp: Stamp) -> Bool {
   identical(after.decisions, before.decisions)
     and after.followups.starts_with(before.followups)
     and count_derived(after) == count_derived(before)
@@ -659,6 +807,6 @@ spec fn only_suspends(before: CaseFile, after: CaseFile, stamp: Stamp) -> Bool {
         and now.entered == was.entered
     })
     and (every added in added_to(before, after) {
-      added.made == stamp and before.decisions.has(added.claim_id)
+      added.made == stamp and (before.decisions.has(added.claim_id) or not is_linked(before))
     })
 }
