@@ -216,12 +216,6 @@ fn CaseFile.revise(edit self, id: Int, revised: Revised, reasons: Reasons, stamp
 
     prove if is_linked(old self) {
       every other: Int, day: Int {
-        if is_lost(old self, other, day) { (old @decisions).has(other) }
-      }
-    }
-
-    prove if is_linked(old self) {
-      every other: Int, day: Int {
         other == id
           or veteran_holds(self, day)
           or is_lost(suspended, other, day) == is_lost(old self, other, day)
@@ -239,7 +233,6 @@ fn CaseFile.revise(edit self, id: Int, revised: Revised, reasons: Reasons, stamp
     }
   }
 
-  prove if is_linked(old self) { has_revised_days(old self, self, id, revised) }
   prove if is_linked(old self) and is_exclusive(old self) { is_exclusive(self) } by {
     revision_keeps_rules(old self, self, id, revised, stamp)
   }

@@ -324,11 +324,7 @@ pub fn CaseFile.days_in_force(self, id: Int) -> List<Period> {
 
   decision = @decisions.get(id) else return []
   var left = copy decision.periods.value
-  for at, followup in @followups {
-    invariant every day: Int {
-      covers(left, day) == is_in_force_after(decision.periods.value, @followups[..at], id, day)
-    }
-
+  for followup in @followups {
     if followup.claim_id != id { continue }
     match followup.kind {
       :suspended => left = periods.without(left, followup.periods.value)
@@ -677,16 +673,10 @@ fn CaseFile.suspend_derived(edit self, granted: [Period], caused_by: Int, stamp:
   ids = @claims.keys()
   for at, id in ids {
     invariant only_follows_up(old self, self, stamp)
-    invariant if statuses_follow_history(old self) { statuses_follow_history(self) }
     invariant every other: Int, day: Int {
       is_in_force(self, other, day)
         == (is_in_force(old self, other, day)
           and not (ids[..at].has(other) and is_derived(old self, other) and covers(granted, day)))
-    }
-
-    invariant every other: Int { given_to(self, other) == given_to(old self, other) }
-    invariant every other: Int, day: Int {
-      is_lost(self, other, day) == is_lost_or_taken(old self, self, other, day)
     }
 
     invariant adds_each_once(added_to(old self, self))

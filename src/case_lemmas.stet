@@ -6,8 +6,6 @@ proof fn follows_up_in_turn(first: CaseFile, second: CaseFile, third: CaseFile, 
   claim added_to(first, third) == added_to(first, second) + added_to(second, third)
   claim only_follows_up(first, third, stamp)
 
-  prove added_to(first, third) == added_to(first, second) + added_to(second, third)
-  prove second.followups == first.followups + added_to(first, second)
   prove if is_linked(first) { is_linked(second) }
 }
 

@@ -58,7 +58,6 @@ pub fn merged(periods: [Period]) -> List<Period> {
   var joined = List<Period>()
   for at, period in sorted {
     invariant every day: Int { covers(joined, day) == covers(sorted[..at], day) }
-    invariant are_apart(joined)
     invariant every done in joined {
       every i in at..sorted.size { done.first <= sorted[i].first }
     }

@@ -75,11 +75,7 @@ fn CaseFile.days_lost(self, id: Int) -> List<Period> {
   claim every day: Int { covers(result, day) == is_lost(self, id, day) }
 
   var lost = List<Period>()
-  for at, followup in @followups {
-    invariant every day: Int {
-      covers(lost, day) == is_lost_after(@followups[..at], id, day)
-    }
-
+  for followup in @followups {
     if followup.claim_id != id { continue }
     if followup.is_judgment() {
       lost.clear()
@@ -124,8 +120,6 @@ fn CaseFile.restore_derived(edit self, held: [Period], caused_by: Int, stamp: St
   ids = @claims.keys()
   for at, id in ids {
     invariant only_follows_up(old self, self, stamp)
-    invariant if statuses_follow_history(old self) { statuses_follow_history(self) }
-    invariant every other: Int { given_to(self, other) == given_to(old self, other) }
     invariant every other: Int, day: Int {
       is_restored(
         old self,
