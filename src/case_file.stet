@@ -297,7 +297,7 @@ spec fn has_granted_days(before: CaseFile, after: CaseFile, id: Int, granted: [P
 }
 
 // The followups that a change has added.
-pub spec fn added_to(before: CaseFile, after: CaseFile) -> [Followup] {
+spec fn added_to(before: CaseFile, after: CaseFile) -> [Followup] {
   after.followups[min(before.followups.size, after.followups.size)..]
 }
 

@@ -4,9 +4,7 @@ import sql { Row }
 import server/db { Db, Tx }
 import server/db_group
 import ./access { Adjudicator }
-import ./case_file {
-  CaseFile, Claim, Command, Decision, Followup, Refusal, Stamp, added_to, is_sound,
-}
+import ./case_file { CaseFile, Claim, Command, Decision, Followup, Refusal, Stamp, is_sound }
 
 // A group is loaded whole, and a file's followups can be too long for that, so they aren't in it.
 data Group { claims: Map<Int, Claim> = Map(), decisions: Map<Int, Decision> = Map() }
@@ -22,8 +20,9 @@ fn Group.as_file(self, followups: [Followup]) -> CaseFile {
 
 pub fn new_claim_id(edit tx: Tx) -> Int { db_group.next_id(edit tx, "claim (id)") }
 
-// Runs the command on the veteran's file in the caller's name. Changes to one file take turns.
-pub fn change(me: Adjudicator, edit tx: Tx, veteran_id: Int, command: Command) {
+// Runs the command on the veteran's file in the caller's name, and returns the `current` file as
+// it's now stored. Changes to one file take turns.
+pub fn change(me: Adjudicator, edit tx: Tx, veteran_id: Int, command: Command) -> CaseFile {
   claim never uses Db.write except [save]
 
   // **It saves this command, once, with the caller's id and the time.**
@@ -47,7 +46,7 @@ fn wait_for_turn(me: Adjudicator, edit tx: Tx, veteran_id: Int) {
   _ = tx.one<Int>("select id from {access.people(me)} where id = {veteran_id} for no key update")
 }
 
-fn save(me: Adjudicator, edit tx: Tx, veteran_id: Int, command: Command, stamp: Stamp) {
+fn save(me: Adjudicator, edit tx: Tx, veteran_id: Int, command: Command, stamp: Stamp) -> CaseFile {
   claim never uses Db.write except [db_group.update, append]
   claim db_group.update.calls.size <= 1 and append.calls.size <= 1
   claim if succeeds { db_group.update returned _ and append returned _ }
@@ -60,7 +59,7 @@ fn save(me: Adjudicator, edit tx: Tx, veteran_id: Int, command: Command, stamp: 
   ids = tx.all<Int>("select id from {access.claims(me)} where veteran_id = {veteran_id}")
   followups = read_followups(me, edit tx, ids, :current)
   key = db_group.key(["{veteran_id}"])
-  (added, _) = db_group.update(
+  (added, group_saved) = db_group.update(
     edit tx,
     key,
     Group {},
@@ -94,6 +93,11 @@ fn save(me: Adjudicator, edit tx: Tx, veteran_id: Int, command: Command, stamp: 
   )
 
   append(me, edit tx, veteran_id, added)
+  CaseFile {
+    claims: take group_saved.claims,
+    decisions: take group_saved.decisions,
+    followups: followups + added,
+  }
 }
 
 // They're added one at a time, so that their ids are in this order.
@@ -174,6 +178,13 @@ pub fn read(me: Adjudicator, edit tx: Tx, ids: [Int], extent: Extent) -> CaseFil
     decisions: Map.of(decisions, row => (row.claim_id, row.value)),
     followups: read_followups(me, edit tx, ids, extent),
   }
+}
+
+// Returns a file that has the claim's whole history, which a `current` one usually has already.
+pub fn with_history(me: Adjudicator, edit tx: Tx, take current: CaseFile, id: Int) -> CaseFile {
+  is_partial =
+    current.followups.any(each => each.claim_id == id and each.kind is :revised | :restored)
+  if is_partial { read(me, edit tx, [id], :whole) } else { current }
 }
 
 fn read_followups(me: Adjudicator, edit tx: Tx, ids: [Int], extent: Extent) -> List<Followup> {

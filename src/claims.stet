@@ -68,16 +68,12 @@ fn enter_claim(me: Adjudicator, edit tx: Tx, new: NewClaim) -> Created<ClaimView
     documents: AsText(new.documents),
   }
 
-  case_store.change(me, edit tx, veteran_id, :enter(id, application))
-  Created(view(me, edit tx, veteran_id, id))
+  file = case_store.change(me, edit tx, veteran_id, :enter(id, application))
+  Created(claim_view.of(edit tx, file, veteran_id, id))
 }
 
 fn show_claim(me: Adjudicator, edit tx: Tx, id: Int) -> ClaimView {
   veteran_id = case_store.veteran_of(me, edit tx, id)
-  view(me, edit tx, veteran_id, id)
-}
-
-fn view(me: Adjudicator, edit tx: Tx, veteran_id: Int, id: Int) -> ClaimView {
   file = case_store.read(me, edit tx, [id], :whole)
   claim_view.of(edit tx, file, veteran_id, id)
 }
@@ -120,6 +116,7 @@ fn revise(me: Reviewer, edit tx: Tx, id: Int, given: Revision) -> ClaimView {
 
 fn run_on_claim(me: Adjudicator, edit tx: Tx, id: Int, command: Command) -> ClaimView {
   veteran_id = case_store.veteran_of(me, edit tx, id)
-  case_store.change(me, edit tx, veteran_id, command)
-  view(me, edit tx, veteran_id, id)
+  changed = case_store.change(me, edit tx, veteran_id, command)
+  file = case_store.with_history(me, edit tx, changed, id)
+  claim_view.of(edit tx, file, veteran_id, id)
 }

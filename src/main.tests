@@ -1456,7 +1456,9 @@ test "a revision's effects fall on any derived claim, and bar nobody from ruling
     shown = ann.get("/claims/{appealed}")
     expect shown.text_at("status") == "appealed"
       and shown.json_at("in_force") == "[{years(2020, 2023)}]"
-    expect uphold(sam, appealed).text_at("status") == "suspended"
+    upheld = uphold(sam, appealed)
+    expect upheld.text_at("status") == "suspended"
+      and ann.get("/claims/{appealed}").body == upheld.body
   })
 }
 
