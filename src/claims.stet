@@ -96,10 +96,10 @@ fn suspend(me: Adjudicator, edit tx: Tx, id: Int, given: Suspending) -> ClaimVie
   run_on_claim(me, edit tx, id, :suspend(id, given.period, given.reasons))
 }
 
-data Appeal is Json { reasons: Reasons, documents: LateDocuments = [] }
+data Appeal is Json { reasons: Reasons, documents: LateDocuments? = none }
 
 fn appeal(me: Adjudicator, edit tx: Tx, id: Int, given: Appeal) -> ClaimView {
-  run_on_claim(me, edit tx, id, :appeal(id, given.documents, given.reasons))
+  run_on_claim(me, edit tx, id, :appeal(id, given.documents else [], given.reasons))
 }
 
 data Upholding is Json { reasons: Reasons }

@@ -1288,7 +1288,7 @@ test "a revision has to name its periods, and takes up to 10 in order" {
     Bench { ann, sam, vera, .. } = copy bench
     id = bench.granted(own("five_point", vera), since(2020))
     expect ann.post("/claims/{id}/appeal", `{"reasons":" "}`).status() == 400
-    _ = appeal(ann, id)
+    expect appeal_with(ann, id, "null").status() == 200
     for body in [`{"reasons":"why"}`, `{"periods":null,"reasons":"why"}`, `{"periods":[]}`] {
       expect sam.post("/claims/{id}/revise", body).status() == 400
     }
