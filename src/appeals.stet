@@ -194,17 +194,8 @@ fn CaseFile.revise(edit self, id: Int, revised: Revised, reasons: Reasons, stamp
     proof follows_up_in_turn(old self, recorded, suspended, stamp)
     @restore_derived(@veterans_days(), id, stamp)
     proof follows_up_in_turn(old self, suspended, self, stamp)
-    prove every other: Int {
-      is_own(self, other) == is_own(old self, other)
-        and is_own(suspended, other) == is_own(old self, other)
-        and is_own(recorded, other) == is_own(old self, other)
-    }
 
-    prove every other: Int {
-      is_derived(suspended, other) == is_derived(old self, other)
-        and is_derived(recorded, other) == is_derived(old self, other)
-    }
-
+    // Restoring leaves the veteran's days alone, and they include all that was just suspended.
     prove every day: Int { veteran_holds(self, day) == veteran_holds(suspended, day) }
     prove if is_linked(old self) {
       every day: Int {

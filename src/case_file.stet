@@ -78,6 +78,7 @@ pub data CaseFile {
 
 // ## Terms for the claims
 
+// A claim starts with the days that were decided, and each of its followups may change them.
 pub spec fn is_in_force(file: CaseFile, id: Int, day: Int) -> Bool {
   file.decisions.get(id) is some(decision)
     and is_in_force_after(decision.periods.value, file.followups, id, day)
@@ -777,6 +778,7 @@ spec fn keeps_days(before: CaseFile, after: CaseFile) -> Bool {
   }
 }
 
+// Each rule of `is_sound` that held still does.
 spec fn keeps_rules(before: CaseFile, after: CaseFile) -> Bool {
   not is_linked(before)
     or (is_linked(after)

@@ -5,6 +5,14 @@ proof fn follows_up_in_turn(first: CaseFile, second: CaseFile, third: CaseFile, 
   require only_follows_up(first, second, stamp), only_follows_up(second, third, stamp)
   claim added_to(first, third) == added_to(first, second) + added_to(second, third)
   claim only_follows_up(first, third, stamp)
+  claim every id: Int {
+    is_own(second, id) == is_own(first, id) and is_own(third, id) == is_own(first, id)
+  }
+
+  claim every id: Int {
+    is_derived(second, id) == is_derived(first, id)
+      and is_derived(third, id) == is_derived(first, id)
+  }
 
   prove if is_linked(first) { is_linked(second) }
 }
