@@ -1,6 +1,6 @@
 # Preference Claim Adjudication
 
-An HTTP service on Postgres, where a hiring office's adjudicators decide five-point, disability and derived claims to veterans' preference. A spouse's or parent's claim only holds on dates when the veteran has no preference of their own, so a veteran's new grant suspends it for those dates. NOTES.md has the rules.
+An HTTP service on Postgres, where a hiring office's adjudicators decide five-point, disability and derived claims to veterans' preference. A spouse's or parent's claim only holds on dates when the veteran has no preference of their own, so a veteran's new grant suspends it for those dates. A decision can be appealed, and revising a veteran's claim gives the family back what it took. NOTES.md has the rules.
 
 ## Running it
 Postgres 14 or later has to be installed. This serves http://127.0.0.1:8080, on a development database:
@@ -8,7 +8,7 @@ Postgres 14 or later has to be installed. This serves http://127.0.0.1:8080, on 
     export ADMIN_NAME=admin ADMIN_PASSWORD=$(openssl rand -hex 16)
     stet run
 
-`stet release` builds it into out/. That runs on the Postgres that DATABASE_URL names, and also reads HOST, PORT and HOSTS (its host names). Several copies can share a database.
+`stet release` builds it into out/. That runs on the Postgres that DATABASE_URL names, and also reads HOST, PORT and HOSTS (its host names). Several copies can share a database. Stop any build from before appeals when you deploy this one, since it would ignore revisions. It won't start again on that database.
 
 To replace the administrator, start it with an ADMIN_NAME that has never been used, and a password. In the change that adds the new one, every earlier one loses their role and their sessions, and is left with an ordinary account. A start that adds nobody, because the name is unset, was used before or is taken, changes no role or password.
 
@@ -39,11 +39,16 @@ A period is `{"from": "2020-01-01", "through": "2020-12-31"}`. It includes both 
 | `GET /people`, `GET /people/:id` | The list takes `?reference=` |
 | `GET /people/:id/points` | Their points on the date `?on=`, or today in UTC |
 | `POST /claims` | `kind` (`five_point`, `disability` or `derived`), `claimant_id` and `documents`. A derived claim also has `veteran_id` and `relationship` (`spouse` or `parent`) |
-| `GET /claims` | The queue, oldest first or `?order=newest`. Search by `kind` and `status` (`pending`, `granted`, `denied` or `suspended`), which may be repeated, and by `min_age_days`, `max_age_days`, `claimant_id`, `veteran_id` and `entered_by_me` |
+| `GET /claims` | The queue, oldest first or `?order=newest`. Search by `kind` and `status` (`pending`, `granted`, `denied`, `suspended` or `appealed`), which may be repeated, and by `min_age_days`, `max_age_days`, `claimant_id`, `veteran_id` and `entered_by_me` |
 | `GET /claims/:id` | Its documents, its `history`, and the periods in which it's `in_force` |
 | `POST /claims/:id/grant` | `periods` and `reasons` |
 | `POST /claims/:id/deny` | `reasons` |
 | `POST /claims/:id/suspend` | `period` and `reasons` |
+| `POST /claims/:id/appeal` | `reasons`, and optionally up to 5 late `documents` |
+| `POST /claims/:id/uphold` | For supervisors. `reasons`. It closes the appeal, and changes no dates |
+| `POST /claims/:id/revise` | For supervisors. `periods`, which may be empty to deny the claim, and `reasons`. It closes the appeal |
+
+Each entry of a `history` has its `event`, `by`, `by_name` and `at`, and all but `entered` have `reasons`. `granted`, `suspended`, `revised` and `restored` have `periods`, and `appealed` has any late `documents`. A suspension or a restoration that a veteran's claim brought about names it in `caused_by`.
 
 | A route for accounts | What it takes or does |
 |-|-|
@@ -58,26 +63,29 @@ When someone stops being a supervisor or administrator, their unused codes get 4
 
 A list has up to 100 `items`, and a `next` to pass as `?after=`. For fewer people or claims, pass `?limit=`. On the lists and on points, a query field that the route doesn't take gets 400 `unknown_name`, and an empty one gets 400, each with its name in `field`. Only `after` may be empty, for the first page.
 
-A write to people, claims or roles is safe to retry for a day, under the same `idempotency-key` header. `GET /healthz` says whether this copy is taking requests, and doesn't ask the database.
+A write to people, claims or roles is safe to retry for a day, under the same `idempotency-key` header. A retry gets the first reply, or 409 `already_done` if that was over 1 MiB. `GET /healthz` says whether this copy is taking requests, and doesn't ask the database.
 
-A refusal is `{"error": …}`, and may have a `code`. A claim's are `own_entry` with 403, and with 409 `already_decided`, `not_documented`, `veteran_holds_preference`, `not_in_force`, `too_many_suspensions` and `file_full`.
+A refusal is `{"error": …}`, and may have a `code`. A claim's are `own_entry` and `own_decision` with 403, and with 409 `already_decided`, `not_documented`, `veteran_holds_preference`, `not_in_force`, `too_many_suspensions`, `file_full`, `not_decided`, `appeal_open`, `too_many_appeals` and `no_appeal`.
 
 ## What the rules don't stop
 - The rule against deciding one's own entry goes by account. One supervisor can't both bring in a second account and give it a role, but that doesn't stop the administrator, or a second supervisor who agrees or is fooled. Nor does it cover an account whose inviter wasn't recorded.
 - Derived claims may take 50 of a file's 100 places, and the veteran's own may take any that's free. But the veteran's own denied claims still count, and no claim is ever removed, so a file can still fill up. One that had more than 50 derived claims before that limit keeps them, and has less room, or none.
+- An appeal can't be withdrawn. If every supervisor and the administrator is barred from ruling on it, it stays open until another supervisor is appointed.
 
 ## What's proved
-These are proved of the code that changes a veteran's file of claims (src/case_file.stet), lists a history (src/claim_view.stet) and works out points (src/points.stet), for every command and date, on any file that kept the rules before:
+These are proved of the code that changes a veteran's file of claims (src/case_file.stet and its parts), lists a history (src/claim_view.stet) and works out points (src/points.stet), for every command and date, on any file that kept the rules before:
 - Someone has 10 points if a disability or derived claim of theirs is in force, or else 5 if a five-point claim is, or else 0.
 - No change makes a derived claim and one of its veteran's own be in force on the same date.
-- A grant puts exactly its dates in force. A veteran's grant takes exactly those dates from the derived claims, a suspension takes exactly its dates from its own claim, and nothing else gives or takes any.
+- A grant or a revision puts its claim in force on exactly its dates. A veteran's takes exactly those dates from the derived claims, and a suspension takes exactly its dates from its own claim.
+- A veteran's revision gives each derived claim back exactly the dates that it has lost to the veteran since it was last revised or suspended by hand, and that the veteran no longer holds. They're always dates that its latest decision or revision gave it. Nothing else gives or takes any, so an appeal or its upholding doesn't.
 - No account grants, denies or suspends by hand a claim that it entered.
-- A command is refused exactly when one of the causes in the table below applies. The refusal names one that does, and changes nothing.
+- No account rules on a claim that it entered, appealed, decided, revised or suspended by hand.
+- A command is refused exactly when one of the causes in the table below applies. The refusal names one that does, which for an appeal or a ruling is the first, and changes nothing.
 - No change adds a derived claim to a file that has 50 or more. While a file has at most 50, a veteran with fewer than 50 claims of their own can always enter another.
-- A change records the application, the dates and the reasons that it was given, with the name and the time, and adds no other claim or decision. A suspension lists just the dates that were lost, and gives the veteran's claim as its cause exactly when a grant brought it about. No change suspends a claim twice.
-- No change alters or removes a decision, a suspension, or anything of a claim but its status.
-- A claim's status is `suspended` if it has a suspension, or else `granted` or `denied` as it was decided, or else `pending`.
-- A history lists the entry, the decision and each suspension as they were recorded, and a change only adds to its end.
+- A change records the application, the dates, the documents and the reasons that it was given, with the name and the time, and adds no other claim, decision, appeal or ruling. A suspension lists just the dates that were lost, and gives the veteran's claim as its cause exactly when a grant or a revision brought it about. A restoration lists just the dates that came back, merged and in order, and gives the revised claim as its cause. No change adds two things to one claim's history, apart from a suspension and then a restoration.
+- No change alters or removes anything in a history, or anything of a claim but its status.
+- A claim is `pending` until it's decided, and `appealed` while it has more appeals than rulings. Otherwise it's `denied` if its latest decision or revision gave no dates, `granted` if all of those are in force, and else `suspended`.
+- A history lists the entry, the decision and all that followed as they were recorded, and a change only adds to its end.
 
 | Command | Causes for refusing it |
 |-|-|
@@ -85,8 +93,11 @@ These are proved of the code that changes a veteran's file of claims (src/case_f
 | Deny | The claim is unknown, was entered by the same person, or is already decided |
 | Grant | Those of a denial; a date has no document; or the claim is derived, and the veteran holds preference on one of the dates |
 | Suspend | The claim is unknown, was entered by the same person, or is in force on none of the dates; or it has 10 suspensions by hand, and this one wouldn't end it |
+| Appeal | The claim is unknown, isn't decided, has an open appeal, or has had two |
+| Uphold | The claim is unknown; the same person entered or appealed it; they granted, denied, revised or suspended it by hand; or it has no open appeal |
+| Revise | Those of upholding; a date has no document, in the claim or its appeals; or the claim is derived, and the veteran holds preference on one of the dates |
 
-It's also proved that src/case_store.stet hands the library just what that code made of the loaded file. It runs the command once, with the id of the caller that it was given, and with a time that's read after it has asked for the file's lock. The compiler checks that no other code writes to the app's tables, apart from the function that registers a person, and those in src/roles.stet, whose statements are only tested.
+It's also proved that src/case_store.stet hands the library, and its own function that appends to histories, just what that code made of the loaded file. It runs the command once, with the id of the caller that it was given, and with a time that's read after it has asked for the file's lock. The compiler checks that no other code writes to the app's tables, apart from the function that registers a person, and those in src/roles.stet, whose statements are only tested.
 
 **Where the proofs stop.** They start from a command and a file that's already loaded, and say nothing of a call that panics. They don't see what a SQL statement does, or how the libraries lock, load and save.
 
@@ -95,13 +106,15 @@ At each commit, whichever program is writing, the database refuses:
 - an update or a deletion of history, apart from a claim's status;
 - a status that the claim's history doesn't give;
 - a grant, a denial or a suspension by hand from whoever entered the claim;
-- a decision that leaves a derived claim and one of its veteran's own in force on the same date.
+- a ruling from whoever entered, appealed, decided, revised or suspended the claim by hand;
+- a decision, a revision or a restoration that leaves a derived claim and one of its veteran's own in force on the same date.
 
-Those catch mistakes, and not forgery. The database takes a writer's word for who acted, when, and whether a grant caused a suspension, and it doesn't protect the names of people or staff.
+Those catch mistakes, and not forgery. The database takes a writer's word for who acted, when, whether a grant caused a suspension, and what a restoration left in force, and it doesn't protect the names of people or staff.
 
 ### Only tested
 - That a route turns its request into the right command, for the right file and the real caller, and sends the right reply, with its names and its error code.
-- That the whole file is loaded, with its suspensions in order, and that changes to it take turns, even on two servers.
+- That a file is loaded and appended to in order, and that changes to it take turns, even on two servers. A change, or a question about points, doesn't load what the veteran's claims did to a claim before its latest revision or restoration. That this changes no answer is only tested.
+- That only a supervisor or the administrator rules, that retries repeat nothing, and that an older build's claims read as before.
 - Finding a person's claims for their points, reading and writing dates, and the limits on documents and periods.
 - That points are worked out quickly, however long the history.
 - Queue searches, and that a mistyped or empty query field is refused.
@@ -109,4 +122,4 @@ Those catch mistakes, and not forgery. The database takes a writer's word for wh
 - That an invitation's code gives no role, that it stops working when its maker stops supervising, and that one supervisor can't both invite and appoint an account.
 - That the database's rules refuse what they should.
 
-slow/fullest_file.py fills one file to every limit.
+slow/fullest_file.py fills one file to every limit without appeals. slow/fullest_appeals.py does it with them, in the way that makes the longest histories, and takes about 20 minutes.
