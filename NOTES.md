@@ -1,13 +1,13 @@
 # Notes
 
 ## Open questions
-- A claim that's in force on no date can't be suspended by hand (409 `not_in_force`). So if a couple divorce while the veteran's grant has taken all of the spouse's dates, a suspension can't record that, and revising the veteran's claim gives those dates back. For now, appeal the spouse's claim and revise it first, or suspend it afterward. Should a suspension by hand be allowed on dates that could still come back?
+- A lift can meet dates that the other side of the family was given after the suspension. The ticket on lifts doesn't say what happens then, and rule 2 has to hold. So lifting a veteran's suspension suspends the derived claims on those dates, as a grant does. Lifting a derived claim's is refused with 409 `veteran_holds_preference` if the veteran now holds any of its dates, as a grant is, and that claim needs an appeal. Should that lift give back the other dates instead?
 
 ## Rules that must always hold
 1. A claimant holds 0, 5 or 10 points on any date, never more.
-2. A spouse or parent never holds derived preference on a date when their veteran holds preference of their own. A veteran's new grant or revision suspends the derived claims for those dates.
+2. A spouse or parent never holds derived preference on a date when their veteran holds preference of their own. A veteran's new grant, revision or lift suspends the derived claims for those dates.
 3. Nobody decides a claim that they entered.
-4. Every grant, denial, suspension, appeal, ruling and restoration records who made it and when.
+4. Every grant, denial, suspension, lift, appeal, ruling and restoration records who made it and when.
 5. A claim's history is never rewritten. It only grows, so after a correction it still shows what was first decided, and by whom.
 6. Only a signed-in adjudicator or supervisor sees or changes claims, and revoking someone's role ends their open sessions.
 7. A claim's status, which the queues go by, is the one that its history gives.
@@ -17,6 +17,8 @@
 11. Nobody rules on a claim that they entered, appealed, decided, revised or suspended by hand.
 12. A restoration gives back only dates that the claim was granted and lost to its veteran, and never one on which the veteran holds preference.
 13. A file at every limit, appeals included, still takes every change that the rules allow.
+14. Only the person who made a suspension lifts it.
+15. A lift gives its claim no date that the suspension didn't take.
 
 ## Other rules that a user would notice
 - A derived claim gives 10 points.
@@ -25,15 +27,18 @@
 - A document's dates are those for which it supports preference, so a grant has to stay inside them. A discharge paper is entered as covering the day of discharge onward, and not the years of service.
 - The service keeps each document's title, where it's filed and its dates, and not its file.
 - An adjudicator may suspend any grant for dates that they name. That's how one ends when a veteran dies, or was granted in error.
+- A suspension by hand can be lifted while it's the last entry in its claim's history, even if it's from before there were lifts. So once one is lifted, the one before it can't be. A lift puts the claim back in force on the dates that the suspension took, lists them as the suspension did, and leaves an open appeal open.
+- A lift is refused for `nothing_to_lift`, then `not_your_suspension`, then `too_many_lifts`, and last `veteran_holds_preference`.
+- A lifted suspension still counts toward the limit of 10, still bars its maker from ruling, and still keeps dates that were lost before it from coming back.
 - A claim is decided once, and only a revision on appeal corrects that. Any adjudicator may appeal, even the one who entered or decided it. An appeal changes no dates, uses no place in the file, and leaves the claim's age and its own documents as they were.
 - A supervisor or the administrator closes an appeal. Upholding it changes no dates on any claim, and doesn't bar them from ruling on the next appeal.
 - A revision puts the claim in force on exactly its dates, whatever was decided or suspended before. They're checked as a grant's are, against the documents of the claim and of all its appeals.
-- Revising a veteran's own claim suspends the derived claims as a grant does. It then gives each one back the dates that it lost to any of the veteran's grants or revisions, and on which the veteran now holds no preference. Suspending the veteran's claim by hand gives nothing back, until one of their own claims is next revised.
+- Revising a veteran's own claim suspends the derived claims as a grant does. It then gives each one back the dates that it lost to any of the veteran's grants, revisions or lifts, and on which the veteran now holds no preference. Suspending the veteran's claim by hand gives nothing back, until one of their own claims is next revised.
 - Dates that a derived claim lost before its latest revision or suspension by hand don't come back. That claim needs its own appeal.
 - A claim's status is `appealed` while an appeal is open, and it can still lose or regain dates then. Otherwise a decided claim is `denied` if its latest decision or revision gave no dates, `granted` if all of those are in force, and else `suspended`.
-- A restoration joins the periods of `in_force` that touch. Otherwise they're listed as they were granted.
+- A restoration or a lift joins the periods of `in_force` that touch. Otherwise they're listed as they were granted.
 - A veteran's grant leaves pending derived claims pending, and leaves alone those that share no date with it. It reaches back to past dates if it covers them.
-- The suspensions and restorations that a veteran's grant or revision causes are recorded in its maker's name, even on a derived claim that they entered, and with set words as their reasons. They're its effects, and not decisions, so they bar nobody from ruling.
+- The suspensions and restorations that a veteran's grant, revision or lift causes are recorded in its maker's name, even on a derived claim that they entered, and with set words as their reasons. They're its effects, and not decisions, so they bar nobody from ruling.
 - Only `GET /people`, `/people/:id/points`, `/claims` and `/staff` take a query. The other routes don't look at one.
 - A claim's age is the number of whole 24-hour days since it was entered.
 - Every adjudicator sees every claim and person. A supervisor may also do all that an adjudicator does.
@@ -48,5 +53,5 @@
 - A supervisor can only change the role of someone below them. The account from ADMIN_NAME is an administrator, who is above supervisors.
 - A former administrator who is made a supervisor isn't exempt from `own_invitation`, even for the accounts that they invited as administrator.
 - A veteran's file holds 100 claims, of which at most 50 may be derived, whatever their status. One that already had more keeps them. A refusal names the limit of 100 if both are met.
-- A claim has 1 to 20 documents, and a grant 1 to 10 periods. An appeal has up to 5 late documents, and a revision up to 10 periods. A claim takes two appeals, one at a time. It takes 10 suspensions by hand, counting those from before a revision, and after that only one that ends it altogether.
+- A claim has 1 to 20 documents, and a grant 1 to 10 periods. An appeal has up to 5 late documents, and a revision up to 10 periods. A claim takes two appeals, one at a time, and two lifts. It takes 10 suspensions by hand, counting those from before a revision, and after that only one that ends it altogether.
 - Names, titles and locations are up to 200 characters, and reasons up to 2,000.
