@@ -251,6 +251,76 @@ pub Migrations is db.Schema {
     db_rules.on_insert("decision_is_exclusive", "decision", new_row_is_exclusive),
     db_rules.on_insert("correction_is_exclusive", "correction", new_row_is_exclusive),
     db_rules.drop("derived_is_exclusive"),
+    // A lift is a correction too. An older build couldn't read a file that has one.
+    db.step(
+      "allow_lifted",
+      """
+        alter table correction drop constraint correction_kind_check,
+          add constraint correction_kind_check
+          check (kind in ('appealed', 'upheld', 'revised', 'restored', 'lifted')) not valid
+        """,
+    ).block_rollback(),
+    db.step("check_kinds", "alter table correction validate constraint correction_kind_check"),
+    // A lift comes straight after a suspension by hand, and has the same maker and the same dates.
+    db_rules.on_insert(
+      "lift_matches_suspension",
+      "correction",
+      """
+        new.kind <> 'lifted' or exists (
+          select 1 from suspension
+          where claim_id = new.claim_id and caused_by is null
+            and made_by = new.made_by and periods = new.periods
+            and id = (select max(id) from suspension where claim_id = new.claim_id and id < new.id)
+            and id > (select coalesce(max(id), 0) from correction
+              where claim_id = new.claim_id and id < new.id))
+        """,
+    ),
+    // Like status_follows_corrections, but each lift cancels one suspension.
+    db_rules.always(
+      "status_follows_lifts",
+      "claim",
+      """
+        status = case
+          when (select count(*) filter (where kind = 'appealed')
+              > count(*) filter (where kind in ('upheld', 'revised'))
+            from correction where claim_id = claim.id) then 'appealed'
+          when (select count(*) from suspension where claim_id = claim.id and id > (
+              select coalesce(max(id), 0) from correction
+              where claim_id = claim.id and kind in ('revised', 'restored')))
+            > (select count(*) from correction where claim_id = claim.id and kind = 'lifted' and id > (
+              select coalesce(max(id), 0) from correction
+              where claim_id = claim.id and kind in ('revised', 'restored'))) then 'suspended'
+          else coalesce(
+            (select case
+                when latest.periods = '[]' then 'denied'
+                when latest.in_force is null then 'granted'
+                when (select range_agg(daterange(
+                      ('1' || (period.value ->> 'from'))::date,
+                      ('1' || coalesce(period.value ->> 'through', '9999-12-31'))::date, '[]'))
+                    from jsonb_array_elements(latest.periods) period)
+                  <@ (select range_agg(daterange(
+                      ('1' || (period.value ->> 'from'))::date,
+                      ('1' || coalesce(period.value ->> 'through', '9999-12-31'))::date, '[]'))
+                    from jsonb_array_elements(latest.in_force) period) then 'granted'
+                else 'suspended' end
+              from (
+                select
+                  coalesce(
+                    (select periods from correction where claim_id = claim.id and kind = 'revised'
+                      order by id desc limit 1),
+                    decision.periods) as periods,
+                  (select case when kind = 'restored' then in_force end from correction
+                    where claim_id = claim.id and kind in ('revised', 'restored')
+                    order by id desc limit 1) as in_force
+                from decision where claim_id = claim.id) latest),
+            'pending') end
+        """,
+    ),
+    db_rules.drop("status_follows_corrections"),
+    db_rules.on_insert("decision_keeps_family_apart", "decision", new_row_is_apart),
+    db_rules.on_insert("correction_keeps_family_apart", "correction", new_row_is_apart),
+    db_rules.drop("decision_is_exclusive"),
+    db_rules.drop("correction_is_exclusive"),
   ]
 }
 
@@ -280,6 +350,45 @@ const new_row_is_exclusive: Literal = """
               and suspension.id > (select coalesce(max(id), 0) from correction
                 where correction.veteran_id = new.veteran_id and correction.claim_id = claim.id
                   and kind in ('revised', 'restored'))),
+          datemultirange())) as days
+      from claim join decision on decision.claim_id = claim.id
+      where claim.veteran_id = new.veteran_id and decision.veteran_id = new.veteran_id
+        and (claim.id = new.claim_id or (claim.kind = 'derived')
+          <> (select kind = 'derived' from claim changed where changed.id = new.claim_id))
+    ) in_force)
+  """
+
+// Like new_row_is_exclusive, but it leaves out the suspension that comes just before each lift.
+// This too is part of two steps that have run.
+const new_row_is_apart: Literal = """
+  (select (range_agg(in_force.days) filter (where in_force.kind = 'derived')
+      && range_agg(in_force.days) filter (where in_force.kind <> 'derived')) is not true
+    from (
+      select claim.kind, unnest(
+        (select range_agg(daterange(
+            ('1' || (period.value ->> 'from'))::date,
+            ('1' || coalesce(period.value ->> 'through', '9999-12-31'))::date, '[]'))
+          from jsonb_array_elements(coalesce(
+            (select case when kind = 'revised' then periods else in_force end from correction
+              where correction.veteran_id = new.veteran_id and correction.claim_id = claim.id
+                and kind in ('revised', 'restored')
+              order by id desc limit 1),
+            decision.periods)) period)
+        - coalesce(
+          (select range_agg(daterange(
+              ('1' || (period.value ->> 'from'))::date,
+              ('1' || coalesce(period.value ->> 'through', '9999-12-31'))::date, '[]'))
+            from suspension, jsonb_array_elements(suspension.periods) period
+            where suspension.veteran_id = new.veteran_id and suspension.claim_id = claim.id
+              and suspension.id > (select coalesce(max(id), 0) from correction
+                where correction.veteran_id = new.veteran_id and correction.claim_id = claim.id
+                  and kind in ('revised', 'restored'))
+              and suspension.id not in (
+                select max(earlier.id) from correction lift, suspension earlier
+                where lift.veteran_id = new.veteran_id and lift.claim_id = claim.id
+                  and earlier.veteran_id = new.veteran_id and earlier.claim_id = claim.id
+                  and lift.kind = 'lifted' and earlier.id < lift.id
+                group by lift.id)),
           datemultirange())) as days
       from claim join decision on decision.claim_id = claim.id
       where claim.veteran_id = new.veteran_id and decision.veteran_id = new.veteran_id

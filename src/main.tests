@@ -1996,8 +1996,7 @@ test "the database refuses a decision or a suspension by whoever entered the cla
 test "the database refuses a status that a claim's history doesn't give" {
   with_server(() => {
     _ = fill_file()
-    (statuses, refused) =
-      (["suspended", "granted", "denied", "pending"], "status_follows_corrections")
+    (statuses, refused) = (["suspended", "granted", "denied", "pending"], "status_follows_lifts")
     for at, right in statuses {
       for status in statuses {
         expect outcome_of("update claim set status = {status} where id = {at + 1}")
@@ -2022,7 +2021,7 @@ test "the database refuses a grant that leaves a veteran and a spouse in force o
     _ = suspend(bo, veterans, between("2022-06-01", "2022-06-30"))
     _ = suspend(bo, veterans, between("2022-07-01", "2022-07-31"))
 
-    refused = "decision_is_exclusive"
+    refused = "decision_keeps_family_apart"
     for (fields, dates, outcome) in [
       (derived("spouse", sam, vera), between("2021-01-01", "2022-01-01"), refused),
       (derived("spouse", sam, vera), between("2022-05-31", "2022-07-31"), refused),
@@ -2052,11 +2051,11 @@ test "two programs that don't lock the file can't grant a veteran and a spouse a
       tasks.map_index(2, i => decide_directly(ids[i], "bo", dates, "granted"))
     })
 
-    expect outcomes.sorted() == ["decision_is_exclusive", "saved"]
+    expect outcomes.sorted() == ["decision_keeps_family_apart", "saved"]
   })
 }
 
-// Adds an appeal, a ruling or a restoration with a plain insert. `dates` are then in force.
+// Adds an appeal, a ruling, a restoration or a lift with a plain insert. It gives the `dates`.
 fn correct_directly(id: Int, kind: Str, by: Str, status: Str, dates: Str = "") -> Text {
   periods = "[{dates}]"
   outcome_of_both(
@@ -2121,13 +2120,13 @@ test "the database refuses a status that a claim's corrections don't give" {
       by = if kind == "appealed" { "ann" } else { "cy" }
       for wrong in ["pending", "granted", "denied", "suspended", "appealed"] {
         if wrong == right { continue }
-        expect correct_directly(id, kind, by, wrong, dates) == "status_follows_corrections"
+        expect correct_directly(id, kind, by, wrong, dates) == "status_follows_lifts"
       }
 
       expect correct_directly(id, kind, by, right, dates) == "saved"
     }
 
-    expect suspend_directly(1, "bo", "[{later}]", "granted") == "status_follows_corrections"
+    expect suspend_directly(1, "bo", "[{later}]", "granted") == "status_follows_lifts"
     expect suspend_directly(1, "bo", "[{later}]") == "saved"
   })
 }
@@ -2136,7 +2135,7 @@ test "the database refuses a correction that leaves a veteran and a spouse in fo
   with_server(() => {
     Office { ann, vera, sam, .. } = fill_file()
     parent = enter(ann, derived("parent", sam, vera))
-    refused = "correction_is_exclusive"
+    refused = "correction_keeps_family_apart"
     (early, late) = (between("2020-01-01", "2023-12-31"), onward("2024-01-01"))
     expect correct_directly(1, "restored", "cy", "suspended", late) == refused
     expect correct_directly(1, "revised", "cy", "granted", late) == refused
@@ -2146,8 +2145,74 @@ test "the database refuses a correction that leaves a veteran and a spouse in fo
 
     // The spouse's dates were once suspended, but they count again.
     expect correct_directly(3, "revised", "cy", "granted", late) == refused
-    expect decide_directly(4, "bo", "[{late}]", "granted") == "decision_is_exclusive"
+    expect decide_directly(4, "bo", "[{late}]", "granted") == "decision_keeps_family_apart"
     expect decide_directly(parent, "bo", "[{late}]", "granted") == "saved"
+  })
+}
+
+test "the database refuses a lift of anything but its maker's last suspension, for its dates" {
+  with_server(() => {
+    Office { ann, bo, cy, .. } = fill_file()
+    (first, second, refused) = (years(2021, 2021), years(2023, 2023), "lift_matches_suspension")
+
+    // Bo's grant of claim 2 suspended claim 1. With claim 2 out of the way, only this rule objects.
+    expect correct_directly(2, "lifted", "bo", "granted", since(2020)) == refused
+    expect correct_directly(2, "revised", "cy", "granted", years(2015, 2019)) == "saved"
+    expect correct_directly(1, "lifted", "bo", "granted", since(2020)) == refused
+
+    expect suspend(cy, 2, years(2016, 2016)).status() == 200 and appeal(ann, 2).status() == 200
+    expect correct_directly(2, "lifted", "cy", "appealed", years(2016, 2016)) == refused
+
+    expect grant(bo, 4).status() == 200
+    for period in [first, second] { expect suspend(cy, 4, period).status() == 200 }
+    expect correct_directly(4, "lifted", "bo", "suspended", second) == refused
+    expect correct_directly(4, "lifted", "cy", "suspended", since(2023)) == refused
+    expect correct_directly(4, "lifted", "cy", "suspended", first) == refused
+    expect correct_directly(4, "lifted", "cy", "suspended", second) == "saved"
+    for period in [first, second] {
+      expect correct_directly(4, "lifted", "cy", "granted", period) == refused
+    }
+  })
+}
+
+test "the database refuses a status that a claim's lifts don't give" {
+  with_server(() => {
+    _ = fill_file()
+    (dates, refused) = (years(2021, 2021), "status_follows_lifts")
+    for _ in 0..2 {
+      expect suspend_directly(2, "bo", "[{dates}]", "granted") == refused
+      expect suspend_directly(2, "bo", "[{dates}]") == "saved"
+      expect correct_directly(2, "lifted", "bo", "suspended", dates) == refused
+      expect correct_directly(2, "lifted", "bo", "granted", dates) == "saved"
+    }
+
+    // The lifts before a revision cancel nothing after it, and a lift only cancels one suspension.
+    expect correct_directly(2, "revised", "cy", "granted", since(2020)) == "saved"
+    expect suspend_directly(2, "bo", "[{since(2024)}]") == "saved"
+    expect suspend_directly(2, "bo", "[{dates}]") == "saved"
+    expect correct_directly(2, "lifted", "bo", "granted", dates) == refused
+    expect correct_directly(2, "lifted", "bo", "suspended", dates) == "saved"
+  })
+}
+
+test "the database counts a lifted suspension's dates as in force, on both sides of a family" {
+  is_veterans = each(true, false)
+  with_server(() => {
+    Office { ann, bo, vera, sam, .. } = open_office()
+    sides = [own("five_point", vera), derived("spouse", sam, vera)]
+    (ours, theirs) = if is_veterans { (sides[0], sides[1]) } else { (sides[1], sides[0]) }
+    (id, other, another) = (enter(ann, ours), enter(ann, theirs), enter(ann, theirs))
+    (kept, lifted, later) = (years(2021, 2021), years(2022, 2022), years(2023, 2023))
+    _ = grant(bo, id)
+    for period in [kept, lifted] { _ = suspend(bo, id, period) }
+    expect correct_directly(id, "lifted", "bo", "suspended", lifted) == "saved"
+    expect suspend_directly(id, "bo", "[{later}]") == "saved"
+
+    expect decide_directly(other, "bo", "[{lifted}]", "granted") == "decision_keeps_family_apart"
+    expect decide_directly(other, "bo", "[{kept}]", "granted") == "saved"
+    expect decide_directly(another, "bo", "[{later}]", "granted") == "saved"
+    expect correct_directly(id, "lifted", "bo", "suspended", later)
+      == "correction_keeps_family_apart"
   })
 }
 
