@@ -99,7 +99,7 @@ spec fn revision_calls_for(
       covers(added.periods.value, day)
         == (is_lost(before, added.claim_id, day) and not veteran_holds(after, day))
     }
-    :appealed | :upheld => false
+    :appealed | :upheld | :lifted => false
   }
 }
 

@@ -1,6 +1,6 @@
 // The rules of adjudication, on plain values. A case file has a veteran's own claims and those that
 // derive from them, which is everything that a decision on any one of them depends on.
-part appeals, restoring, case_lemmas
+part appeals, restoring, lifting, case_lemmas
 
 import json { AsText, Json }
 import maps
@@ -45,7 +45,7 @@ pub data Decision is Row { periods: AsText<List<Period>>, reasons: Reasons, made
 
 pub fn Decision.is_grant(self) -> Bool { not @periods.value.is_empty() }
 
-pub type FollowupKind = suspended | appealed | upheld | revised | restored
+pub type FollowupKind = suspended | appealed | upheld | revised | restored | lifted
 pub FollowupKind is Row
 
 // Something that happened to a claim after it was decided.
@@ -55,7 +55,7 @@ pub data Followup is Row {
   reasons: Reasons,
   made: Stamp,
 
-  // The days that a suspension took, or that a revision or a restoration gave.
+  // The days that a suspension took, or that a revision, a restoration or a lift gave.
   periods: AsText<List<Period>> = AsText([]),
 
   // The veteran's claim whose grant or revision brought it about. It's none if it was done by hand.
@@ -94,6 +94,7 @@ spec fn is_in_force_after(decided: [Period], followups: [Followup], id: Int, day
     :suspended => was and not covers(last.periods.value, day)
     :revised => covers(last.periods.value, day)
     :restored => covers(last.in_force.value, day)
+    :lifted => was or covers(last.periods.value, day)
     :appealed | :upheld => was
   }
 }
@@ -185,6 +186,7 @@ spec fn has_cause(file: CaseFile, command: Command, by: Str, refusal: Refusal) -
     :appeal(id, _, _) => bar_to_appeal(file, id) == refusal
     :uphold(id, _) => bar_to_ruling(file, id, by) == refusal
     :revise(id, revised, _) => bar_to_revision(file, id, revised, by) == refusal
+    :lift(id, _) => bar_to_lift(file, id, by) == refusal
   }
 }
 
@@ -243,6 +245,8 @@ spec fn is_recorded(before: CaseFile, file: CaseFile, command: Command, stamp: S
       file.followups.size == before.followups.size + 1
     :revise(_, _, _) =>
       file.followups.get(before.followups.size) is some(added) and added.kind == :revised
+    :lift(_, _) =>
+      file.followups.get(before.followups.size) is some(added) and added.kind == :lifted
   }
 }
 
@@ -268,6 +272,7 @@ spec fn is_called_for(
       added.claim_id == id and added.kind == :upheld and added.reasons == reasons
     :revise(id, revised, reasons) =>
       not is_linked(before) or revision_calls_for(before, after, id, revised, reasons, added)
+    :lift(id, reasons) => lift_calls_for(before, id, reasons, added)
   }
 }
 
@@ -331,6 +336,7 @@ pub fn CaseFile.days_in_force(self, id: Int) -> List<Period> {
       :suspended => left = periods.without(left, followup.periods.value)
       :revised => left = followup.periods.value
       :restored => left = followup.in_force.value
+      :lifted => left = periods.merged(left + followup.periods.value)
       :appealed | :upheld => {}
     }
   }
@@ -359,6 +365,8 @@ pub fn CaseFile.claims_in_force(self, day: Int) -> Set<Int> {
       :suspended => ids.has(id) and not periods.has_day(followup.periods.value, day)
       :revised => @decisions.has(id) and periods.has_day(followup.periods.value, day)
       :restored => @decisions.has(id) and periods.has_day(followup.in_force.value, day)
+      :lifted =>
+        ids.has(id) or (@decisions.has(id) and periods.has_day(followup.periods.value, day))
       :appealed | :upheld => continue
     }
 
@@ -405,6 +413,7 @@ pub type Command =
   | appeal(id: Int, LateDocuments, Reasons)
   | uphold(id: Int, Reasons)
   | revise(id: Int, Revised, Reasons)
+  | lift(id: Int, Reasons)
 
 pub type Refusal =
   | file_full
@@ -422,6 +431,9 @@ pub type Refusal =
   | own_appeal
   | own_decision
   | no_appeal
+  | nothing_to_lift
+  | not_your_suspension
+  | too_many_lifts
 
 // Every change loads all of a file's claims, so it can't grow without limit. What a grant or a
 // revision does to derived claims is never refused, and the limits on claims and appeals bound
@@ -559,6 +571,7 @@ pub fn CaseFile.apply(edit self, command: Command, stamp: Stamp) {
     :appeal(id, late, reasons) => @appeal(id, late, reasons, stamp)
     :uphold(id, reasons) => @uphold(id, reasons, stamp)
     :revise(id, revised, reasons) => @revise(id, revised, reasons, stamp)
+    :lift(id, reasons) => @lift(id, reasons, stamp)
   }
 }
 

@@ -152,6 +152,11 @@ fn error_for(refusal: Refusal) -> error.Error {
     :too_many_appeals =>
       error.conflict("the claim can take no more appeals", code: "too_many_appeals")
     :no_appeal => error.conflict("the claim has no open appeal", code: "no_appeal")
+    :nothing_to_lift =>
+      error.conflict("the claim's last entry isn't a suspension by hand", code: "nothing_to_lift")
+    :not_your_suspension =>
+      error.forbidden("someone else made the suspension", code: "not_your_suspension")
+    :too_many_lifts => error.conflict("the claim can take no more lifts", code: "too_many_lifts")
   }
 }
 

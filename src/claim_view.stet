@@ -26,7 +26,16 @@ pub ClaimView is row_ids.Searchable {
   skip history
 }
 
-pub type Event = entered | granted | denied | suspended | appealed | upheld | revised | restored
+pub type Event =
+  | entered
+  | granted
+  | denied
+  | suspended
+  | appealed
+  | upheld
+  | revised
+  | restored
+  | lifted
 
 pub data Entry {
   event: Event,
@@ -109,6 +118,7 @@ fn entry_for(followup: Followup) -> Entry {
     :upheld => Entry { ..entry(:upheld, made), reasons }
     :revised => Entry { ..entry(:revised, made), reasons, periods }
     :restored => Entry { ..entry(:restored, made), reasons, periods, caused_by }
+    :lifted => Entry { ..entry(:lifted, made), reasons, periods }
   }
 }
 
@@ -173,6 +183,7 @@ spec fn shows_followup(shown: Entry, followup: Followup) -> Bool {
       :upheld => shows(shown, :upheld, made)
       :revised => shows(shown, :revised, made)
       :restored => shows(shown, :restored, made)
+      :lifted => shows(shown, :lifted, made)
     }
     and (if kind is :appealed | :upheld {
       shown.periods is none

@@ -1,4 +1,5 @@
-// The routes that enter, show, decide, suspend and appeal a claim, and rule on an appeal.
+// The routes that enter, show, decide, suspend and appeal a claim, lift a suspension, and rule on
+// an appeal.
 import error
 import json { AsText, Json }
 import server/db { Tx }
@@ -22,6 +23,7 @@ pub fn add_routes(edit router: http.Router<Text>) {
     group.change("POST /claims/:id/grant", grant)
     group.change("POST /claims/:id/deny", deny)
     group.change("POST /claims/:id/suspend", suspend)
+    group.change("POST /claims/:id/lift", lift)
     group.change("POST /claims/:id/appeal", appeal)
     group.change("POST /claims/:id/uphold", uphold)
     group.change("POST /claims/:id/revise", revise)
@@ -94,6 +96,12 @@ data Suspending is Json { period: Period, reasons: Reasons }
 
 fn suspend(me: Adjudicator, edit tx: Tx, id: Int, given: Suspending) -> ClaimView {
   run_on_claim(me, edit tx, id, :suspend(id, given.period, given.reasons))
+}
+
+data Lifting is Json { reasons: Reasons }
+
+fn lift(me: Adjudicator, edit tx: Tx, id: Int, given: Lifting) -> ClaimView {
+  run_on_claim(me, edit tx, id, :lift(id, given.reasons))
 }
 
 data Appeal is Json { reasons: Reasons, documents: LateDocuments? = none }

@@ -1556,6 +1556,191 @@ test "when a restoration races another grant of the veteran's, only the veteran 
   })
 }
 
+// ## Lifting
+// Bo lifts, unless a test says otherwise.
+
+fn lift(by: TestClient, id: Int) -> Reply {
+  by.post("/claims/{id}/lift", `{"reasons":"it was a slip"}`)
+}
+
+test "a lift puts the claim back in force, and is recorded" {
+  with_server(() => {
+    bench = open_bench()
+    Bench { ann, bo, vera, .. } = copy bench
+    id = bench.granted(own("five_point", vera), since(2020))
+    _ = suspend(bo, id, years(2023, 2023))
+    expect points_on(ann, vera, "2023-06-01") == 0
+
+    move_clock(2h)
+    lifted = lift(bo, id)
+    expect lifted.status() == 200 and lifted.text_at("status") == "granted"
+    expect ids_in(ann.get("/claims?status=granted")) == [id]
+    expect lifted.json_at("in_force") == "[{since(2020)}]"
+      and points_on(ann, vera, "2023-06-01") == 5
+    expect events(lifted) == "entered granted suspended lifted"
+    expect lifted.text_at("history.3.by_name") == "bo"
+    expect lifted.text_at("history.3.at").starts_with("2027-03-01T11:00")
+    expect details(lifted, 3) == "\"periods\":[{years(2023, 2023)}],\"reasons\":\"it was a slip\"}"
+    expect is_refused(lift(bo, id), 409, "nothing_to_lift")
+    expect ann.get("/claims/{id}").body == lifted.body
+  })
+}
+
+test "only its maker lifts a suspension, and only the dates that it took come back" {
+  with_server(() => {
+    bench = open_bench()
+    Bench { ann, bo, sam, vera, .. } = copy bench
+    id = bench.granted(own("disability", vera), years(2020, 2024))
+    _ = suspend(sam, id, years(2021, 2021))
+    _ = suspend(bo, id, since(2023))
+    for other in [sam, log_in("admin"), ann] {
+      expect is_refused(lift(other, id), 403, "not_your_suspension")
+    }
+
+    lifted = lift(bo, id)
+    expect lifted.status() == 200 and lifted.json_at("history.4.periods") == "[{years(2023, 2024)}]"
+    expect lifted.text_at("status") == "suspended" and points_on(ann, vera, "2025-01-01") == 0
+    expect lifted.json_at("in_force") == "[{years(2020, 2020)},{years(2022, 2024)}]"
+    expect is_refused(lift(sam, id), 409, "nothing_to_lift")
+  })
+}
+
+test "a claim that's in force on no date is lifted, and can be suspended again" {
+  with_server(() => {
+    bench = open_bench()
+    Bench { ann, bo, vera, lee, .. } = copy bench
+    id = bench.granted(derived("spouse", lee, vera), since(2020))
+    expect suspend(bo, id, since(2020)).json_at("in_force") == "[]"
+    lifted = lift(bo, id)
+    expect lifted.status() == 200 and lifted.text_at("status") == "granted"
+    expect points_on(ann, lee, "2021-01-01") == 10
+    expect suspend(bo, id, years(2024, 2024)).json_at("in_force")
+      == "[{years(2020, 2023)},{since(2025)}]"
+  })
+}
+
+test "there's nothing to lift unless the last entry is a suspension by hand" {
+  with_server(() => {
+    bench = open_bench()
+    Bench { ann, bo, vera, lee, .. } = copy bench
+    (pending, denied) = (enter(ann, own("five_point", vera)), enter(ann, own("five_point", vera)))
+    _ = deny(bo, denied)
+    spouse = bench.granted(derived("spouse", lee, vera), since(2020))
+    _ = suspend(bo, spouse, years(2021, 2021))
+
+    // This grant suspends the spouse's claim again, in Bo's name.
+    appealed = bench.granted(own("five_point", vera), since(2020))
+    expect is_refused(lift(bo, appealed), 409, "nothing_to_lift")
+    _ = suspend(bo, appealed, years(2021, 2021))
+    expect bo.post("/claims/{appealed}/lift", `{"reasons":" "}`).status() == 400
+    _ = appeal(ann, appealed)
+    for id in [pending, denied, spouse, appealed] {
+      for by in [bo, ann] { expect is_refused(lift(by, id), 409, "nothing_to_lift") }
+    }
+
+    expect lift(bo, 99).status() == 404
+  })
+}
+
+test "a lift leaves an appeal open, and its maker barred from ruling" {
+  with_server(() => {
+    bench = open_bench()
+    Bench { ann, sam, vera, .. } = copy bench
+    id = bench.granted(own("five_point", vera), since(2020))
+    _ = appeal(ann, id)
+    _ = suspend(sam, id, years(2022, 2022))
+    lifted = lift(sam, id)
+    expect lifted.text_at("status") == "appealed"
+      and lifted.json_at("in_force") == "[{since(2020)}]"
+    expect is_refused(uphold(sam, id), 403, "own_decision")
+    expect uphold(hired("tia", "supervisor"), id).text_at("status") == "granted"
+  })
+}
+
+test "a claim takes two lifts, and can still be appealed" {
+  with_server(() => {
+    bench = open_bench()
+    Bench { ann, bo, sam, vera, .. } = copy bench
+    id = bench.granted(own("five_point", vera), since(2020))
+    for _ in 0..2 {
+      expect suspend(bo, id, years(2021, 2021)).status() == 200 and lift(bo, id).status() == 200
+    }
+
+    expect is_refused(lift(bo, id), 409, "nothing_to_lift")
+    expect suspend(bo, id, years(2021, 2021)).status() == 200
+    expect is_refused(lift(sam, id), 403, "not_your_suspension")
+    expect is_refused(lift(bo, id), 409, "too_many_lifts")
+    expect ann.get("/claims/{id}").text_at("status") == "suspended"
+
+    // A revision doesn't start the count again, and another claim in the file has its own.
+    bench.appeal_and_revise(id, since(2020))
+    other = bench.granted(own("disability", vera), since(2020))
+    for each in [other, id] { _ = suspend(bo, each, since(2024)) }
+    expect is_refused(lift(bo, id), 409, "too_many_lifts") and lift(bo, other).status() == 200
+  })
+}
+
+test "a lifted suspension counts toward the limit, and a lift joins all the periods that touch" {
+  with_server(() => {
+    bench = open_bench()
+    Bench { bo, vera, .. } = copy bench
+    id = bench.granted(own("five_point", vera), "{years(2020, 2021)},{since(2022)}")
+    for period in single_days(10) { _ = suspend(bo, id, period) }
+    left = "[{onward("2020-01-10")}]"
+    expect lift(bo, id).json_at("in_force") == left
+    expect is_refused(suspend(bo, id, since(2024)), 409, "too_many_suspensions")
+    expect suspend(bo, id, since(2020)).json_at("in_force") == "[]"
+    expect lift(bo, id).json_at("in_force") == left
+  })
+}
+
+test "dates that were lost before a lifted suspension still don't come back" {
+  with_server(() => {
+    bench = open_bench()
+    Bench { ann, bo, vera, lee, .. } = copy bench
+    spouse = bench.granted(derived("spouse", lee, vera), since(2020))
+    id = bench.granted(own("five_point", vera), years(2022, 2022))
+    _ = suspend(bo, spouse, since(2021))
+    lifted = lift(bo, spouse)
+    expect lifted.json_at("in_force") == "[{years(2020, 2021)},{since(2023)}]"
+    bench.appeal_and_revise(id)
+    expect ann.get("/claims/{spouse}").body == lifted.body
+  })
+}
+
+// As the build before lifts left it. Bo granted claim 1 from 2020, and suspended it from 2022. His
+// account has no password, so that a test can invite him to it.
+const file_before_lifts: Sql = """
+  with members as (
+    insert into st_member (id, name, login_name, stamp, login)
+    values ('al', 'al', 'al', '', 'password'), ('bo', 'bo', 'bo', '', 'invited')),
+  people as (insert into person (reference, name) values ('VERA', 'Vera')),
+  claims as (
+    insert into claim (veteran_id, claimant_id, kind, documents, made_by, made_at, status)
+    values (1, 1, 'five_point',
+      '[\{"title": "DD-214", "location": "box 7", "covers": \{"from": "2015-01-01"}}]', 'al', now(),
+      'suspended')),
+  decisions as (insert into decision values (1, 1, '[\{"from": "2020-01-01"}]', 'why', 'bo', now()))
+  insert into suspension (veteran_id, claim_id, periods, reasons, made_by, made_at)
+  values (1, 1, '[\{"from": "2022-01-01"}]', 'why', 'bo', now())
+  """
+
+test "an older build's suspension is lifted, and a retry lifts nothing more" {
+  steps = database.Migrations.steps[..34]
+  test_db.run(main, steps, settings: admin_settings("admin"), inserts: [file_before_lifts], () => {
+    bo = hired("bo")
+    retrying = bo.with_header("idempotency-key", "k")
+    (first, second) = (lift(retrying, 1), lift(retrying, 1))
+    expect first.status() == 200 and second.status() == 200 and second.body == first.body
+    shown = bo.get("/claims/1")
+    expect events(shown) == "entered granted suspended lifted"
+    expect shown.text_at("status") == "granted"
+
+    _ = suspend(bo, 1, since(2024))
+    expect lift(retrying, 1).body == first.body and in_force(bo, 1) == "[{years(2020, 2023)}]"
+  })
+}
+
 // ## Queues
 
 fn ids_in(page: Reply) -> List<Int> {
@@ -2579,10 +2764,12 @@ test "without a role, nobody can tell that a person is registered or has a claim
     (admin, ann, rex_id) = (log_in("admin"), hired("ann"), hire("rex"))
     ended = log_in("rex")
     expect admin.delete("/staff/{rex_id}/role").status() == 204
-    _ = worlds.secretly(owner: ann, outsiders: [log_in("rex"), ended, anonymous()], () => {
+    outsiders = [log_in("rex"), ended, anonymous()]
+    _ = worlds.secretly(owner: ann, outsiders, () => {
       grant(admin, enter(ann, own("disability", register(ann, "vera"))))
     })
 
+    for outsider in outsiders { _ = lift(outsider, 1) }
     worlds.also_get(["/people?reference=vera", "/claims?kind=disability&status=granted"])
   })
 }
@@ -2607,6 +2794,9 @@ fn set_up_office(name: Str) -> Customer {
   _ = appeal(ann, denied)
   _ = appeal(ann, veterans)
   _ = revise(sue, veterans, "{years(2022, 2022)},{since(2025)}")
+  _ = suspend(bo, veterans, since(2026))
+  _ = lift(bo, veterans)
+  _ = suspend(bo, veterans, since(2027))
   _ = enter(ann, own("disability", vera))
   bounded = documents.replace(`"2020-01-01"`, `"2020-01-01","through":"2030-01-01"`)
   _ = ann.post("/claims", "\{{derived("parent", sam, vera)},\"documents\":{bounded}}")

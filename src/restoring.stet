@@ -21,7 +21,7 @@ spec fn is_lost_after(followups: [Followup], id: Int, day: Int) -> Bool {
     :suspended => last.caused_by is not none and (was or covers(last.periods.value, day))
     :revised => false
     :restored => covers(last.still_lost.value, day)
-    :appealed | :upheld => was
+    :appealed | :upheld | :lifted => was
   }
 }
 
