@@ -58,7 +58,7 @@ pub data Followup is Row {
   // The days that a suspension took, or that a revision, a restoration or a lift gave.
   periods: AsText<List<Period>> = AsText([]),
 
-  // The veteran's claim whose grant or revision brought it about. It's none if it was done by hand.
+  // The veteran's claim whose grant, revision or lift brought it about, or none if it's by hand.
   caused_by: Int? = none,
 
   // An appeal's late documents.
@@ -435,9 +435,9 @@ pub type Refusal =
   | not_your_suspension
   | too_many_lifts
 
-// Every change loads all of a file's claims, so it can't grow without limit. What a grant or a
-// revision does to derived claims is never refused, and the limits on claims and appeals bound
-// that.
+// Every change loads all of a file's claims, so it can't grow without limit. What a grant, a
+// revision or a lift does to derived claims is never refused, and the limits on claims, appeals and
+// lifts bound that.
 pub const max_claims = 100
 pub const max_derived_claims = 50   // so that there's room for the veteran's own
 const max_suspensions_by_hand = 10  // of one claim, besides one that ends it altogether
@@ -624,6 +624,10 @@ fn CaseFile.grant(edit self, id: Int, granted: Granted, reasons: Reasons, stamp:
 
 fn CaseFile.check_dates(self, id: Int, wanted: [Period], documents: [Document]) {
   if not documents_cover(documents, wanted) { fail Refusal.not_documented }
+  @check_free_of_veteran(id, wanted)
+}
+
+fn CaseFile.check_free_of_veteran(self, id: Int, wanted: [Period]) {
   if @claims[id].application.kind == :derived and @veteran_holds_any(wanted) {
     fail Refusal.veteran_holds_preference
   }

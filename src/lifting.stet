@@ -18,14 +18,22 @@ spec fn bar_to_lift(file: CaseFile, id: Int, by: Str) -> Refusal? {
   suspension = liftable(file, id) else return :nothing_to_lift
   if suspension.made.made_by != by { return :not_your_suspension }
   if count_of(file, id, :lifted) >= 2 { return :too_many_lifts }
+  if is_derived(file, id) and veteran_holds_some(file, suspension.periods.value) {
+    return :veteran_holds_preference
+  }
+
   none
 }
 
 spec fn lift_calls_for(before: CaseFile, id: Int, reasons: Str, added: Followup) -> Bool {
   suspension = liftable(before, id) else return false
-  added.kind == :lifted
-    and added.claim_id == id
-    and added.periods.value == suspension.periods.value
+  taken = suspension.periods.value
+  if added.kind != :lifted {
+    return is_own(before, id) and is_caused_by(before, id, taken, added)
+  }
+
+  added.claim_id == id
+    and added.periods.value == taken
     and added.reasons == reasons
     and added.caused_by is none
 }
@@ -41,5 +49,9 @@ fn CaseFile.lift(edit self, id: Int, reasons: Reasons, stamp: Stamp) {
   if last.made.made_by != stamp.made_by { fail Refusal.not_your_suspension }
   if @count(id, :lifted) >= max_lifts { fail Refusal.too_many_lifts }
 
-  @record(Followup { claim_id: id, kind: :lifted, reasons, made: stamp, periods: last.periods })
+  // The other side of the family may have been given these days since, so treat them as a grant's.
+  taken = copy last.periods.value
+  @check_free_of_veteran(id, taken)
+  @record(Followup { claim_id: id, kind: :lifted, reasons, made: stamp, periods: AsText(taken) })
+  if @claims[id].application.kind != :derived { @suspend_derived(taken, id, stamp) }
 }

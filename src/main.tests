@@ -1708,6 +1708,68 @@ test "dates that were lost before a lifted suspension still don't come back" {
   })
 }
 
+test "a veteran's lift suspends the derived claims that have had its dates since" {
+  with_server(() => {
+    bench = open_bench()
+    Bench { ann, bo, sam, vera, lee } = copy bench
+    id = bench.granted(own("five_point", vera), years(2020, 2024))
+    _ = suspend(bo, id, since(2023))
+    spouse = enter_with(bo, derived("spouse", lee, vera))
+    expect grant(ann, spouse, since(2024)).status() == 200
+    earlier = bench.granted(derived("parent", register(ann, "pat"), vera), years(2015, 2019))
+
+    lifted = lift(bo, id)
+    expect lifted.status() == 200 and lifted.json_at("in_force") == "[{years(2020, 2024)}]"
+    expect points_on(ann, vera, "2024-06-01") == 5 and points_on(ann, lee, "2024-06-01") == 0
+    shown = ann.get("/claims/{spouse}")
+    expect events(shown) == "entered granted suspended"
+      and is_caused(shown, 2, id, years(2024, 2024))
+    expect shown.text_at("history.2.by_name") == "bo" and shown.text_at("status") == "suspended"
+    expect events(ann.get("/claims/{earlier}")) == "entered granted"
+
+    // They're lost to the veteran like any others, so only a revision gives them back.
+    expect is_refused(lift(bo, spouse), 409, "nothing_to_lift")
+    _ = appeal(ann, id)
+    _ = revise(sam, id)
+    expect in_force(ann, spouse) == "[{since(2024)}]"
+  })
+}
+
+test "a derived claim isn't lifted while its veteran holds any of the dates" {
+  with_server(() => {
+    bench = open_bench()
+    Bench { ann, bo, vera, lee, .. } = copy bench
+    spouse = bench.granted(derived("spouse", lee, vera), since(2020))
+    suspended = suspend(bo, spouse, years(2023, 2024))
+    id = bench.granted(own("five_point", vera), between("2024-12-31", "2024-12-31"))
+    expect is_refused(lift(ann, spouse), 403, "not_your_suspension")
+    expect is_refused(lift(bo, spouse), 409, "veteran_holds_preference")
+    expect ann.get("/claims/{spouse}").body == suspended.body
+
+    bench.appeal_and_revise(id, years(2015, 2019))
+    expect lift(bo, spouse).json_at("in_force") == "[{since(2020)}]"
+  })
+}
+
+test "when a veteran and a spouse are lifted at once, only the veteran holds preference" {
+  with_server(() => {
+    bench = open_bench()
+    Bench { ann, bo, vera, lee, .. } = copy bench
+    ids = [derived("spouse", lee, vera), own("five_point", vera)].map(fields => {
+      id = bench.granted(fields, since(2020))
+      _ = suspend(bo, id, since(2020))
+      id
+    })
+
+    // The veteran's is sent twice.
+    replies = simulate(only: [], () => tasks.map_index(3, i => lift(bo, ids[min(i, 1)])))
+    expect replies[0].status() == 200 or is_refused(replies[0], 409, "veteran_holds_preference")
+    expect replies[1..].count(reply => reply.status() == 200) == 1
+    expect replies[1..].any(reply => is_refused(reply, 409, "nothing_to_lift"))
+    expect in_force(ann, ids[0]) == "[]" and in_force(ann, ids[1]) == "[{since(2020)}]"
+  })
+}
+
 // As the build before lifts left it. Bo granted claim 1 from 2020, and suspended it from 2022. His
 // account has no password, so that a test can invite him to it.
 const file_before_lifts: Sql = """

@@ -3,8 +3,8 @@ part of case_file
 
 // ## Terms for the claims
 
-// Whether a grant or a revision of the veteran's has taken the day from the claim since it was last
-// revised or suspended by hand, and it hasn't had the day back.
+// Whether a grant, a revision or a lift of the veteran's has taken the day from the claim since it
+// was last revised or suspended by hand, and it hasn't had the day back.
 spec fn is_lost(file: CaseFile, id: Int, day: Int) -> Bool {
   is_lost_after(file.followups, id, day)
 }
