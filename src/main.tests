@@ -2528,6 +2528,7 @@ type Action =
   | grant(Pick, Clerk, Span)
   | deny(Pick, Clerk)
   | suspend(Pick, Clerk, Span)
+  | lift(Pick, Clerk)
   | appeal(Pick, Staffer)
   | uphold(Pick, Staffer)
   | revise(Pick, Staffer, Span?)
@@ -2617,6 +2618,17 @@ fn Model.suspend(edit self, at: Int, by: Clerk, days: [Int]) -> u16 {
   if @take_days(at, by, days) { 200 } else { 409 }
 }
 
+fn Model.lift(edit self, at: Int, by: Clerk) -> u16 {
+  last = copy @claims[at].history[@claims[at].history.size - 1]
+  if last.event != "suspended" or last.caused_by is not none { return 409 }
+  if last.by_name != clerk_names[by] { return 403 }
+  if @claims[at].history.count(entry => entry.event == "lifted") == 2 { return 409 }
+  kept = copy @claims[at].days
+  status = @give_days(at, "lifted", by, last.days)
+  if status == 200 { @claims[at].days = (kept + last.days).sorted() }
+  status
+}
+
 fn Model.appeal(edit self, at: Int, by: Staffer) -> u16 {
   if @claims[at].status() is "pending" | "appealed" { return 409 }
   if @claims[at].history.count(entry => entry.event == "appealed") == 2 { return 409 }
@@ -2694,6 +2706,10 @@ fn Model.act_beside(edit self, clerks: [TestClient], action: Action) {
       at = pick % @claims.size
       expect suspend(clerks[by], at + 1, span.json()).status() == @suspend(at, by, span.days())
     }
+    :lift(pick, by) => if not @claims.is_empty() {
+      at = pick % @claims.size
+      expect lift(clerks[by], at + 1).status() == @lift(at, by)
+    }
     :appeal(pick, by) => if not @claims.is_empty() {
       at = pick % @claims.size
       expect appeal(clerks[by], at + 1).status() == @appeal(at, by)
@@ -2763,7 +2779,7 @@ test "the server agrees with a plain list of claims and their days" (actions: Ac
 }
 
 // Random actions seldom build a family whose dates can come back, so this starts from one.
-type FamilyAction = revise(Pick, Span?) | suspend(Pick, Span) | grant_veteran(Span)
+type FamilyAction = revise(Pick, Span?) | suspend(Pick, Span) | lift(Pick) | grant_veteran(Span)
 type FamilyActions = List<FamilyAction> where it.size <= 8
 
 test "the server agrees with that list as a family loses and regains days" (
@@ -2785,11 +2801,41 @@ test "the server agrees with that list as a family loses and regains days" (
     steps.push(match action {
       :revise(pick, span) => :appeal_and_revise(pick, span)
       :suspend(pick, span) => :suspend(pick, 0, span)
+      :lift(pick) => :lift(pick, 0)
       :grant_veteran(span) => :enter_and_grant(veterans, span)
     })
   }
 
   compare_with_model(steps + [:appeal_and_revise(2, none), :appeal_and_revise(3, none)])
+}
+
+// Nor do they often lift a suspension after its dates have gone to someone else.
+test "the server agrees with that list whatever comes between a suspension and its lift" {
+  set_time_limit(3m)
+  veterans = Asked { claimant: 0, veteran: 0, is_disabled: false, by: 1 }
+  spouses = Asked { ..veterans, claimant: 1 }
+  (early, middle) = (Span { one_end: 1, other_end: 3 }, Span { one_end: 3, other_end: 4 })
+  meanwhile: List<Action> = [
+    :enter_and_grant(veterans, Span { one_end: 4, other_end: 4 }),
+    :enter_and_grant(spouses, Span { one_end: 3, other_end: 3 }),
+    :appeal_and_revise(2, none),
+    :suspend(0, 0, Span { one_end: 6, other_end: 6 }),
+    :appeal(1, 1),
+  ]
+
+  // The spouse has days 4 to 6, and has lost the rest. One side is then suspended for a day.
+  compare_with_model([
+    :enter_and_grant(spouses, Span { one_end: 1, other_end: 6 }),
+    :enter_and_grant(veterans, early),
+    :enter_and_grant(veterans, Span { one_end: 1, other_end: 1 }),
+    :suspend(each(0, 1), 0, middle),
+    each(meanwhile),
+    :lift(0, 0),
+    :lift(1, 0),
+    :suspend(1, 0, early),
+    :appeal_and_revise(2, none),
+    :lift(1, 0),
+  ])
 }
 
 // ## Every route
