@@ -26,7 +26,8 @@ spec fn has_judged(file: CaseFile, id: Int, by: Str) -> Bool {
     }
 }
 
-// Whether they've done anything to the claim itself, apart from upholding it.
+// Whether they've done anything to the claim itself, apart from upholding it. Whoever made a lift
+// counts by the suspension that they lifted.
 spec fn had_a_hand(file: CaseFile, id: Int, by: Str) -> Bool {
   (file.claims.get(id) is some(filed) and filed.entered.made_by == by)
     or (file.decisions.get(id) is some(decision) and decision.made.made_by == by)
@@ -34,7 +35,7 @@ spec fn had_a_hand(file: CaseFile, id: Int, by: Str) -> Bool {
       each.claim_id == id
         and each.made.made_by == by
         and each.caused_by is none
-        and each.kind is not :upheld | :restored
+        and each.kind is not :upheld | :restored | :lifted
     }
 }
 

@@ -498,6 +498,14 @@ pub fn CaseFile.apply(edit self, command: Command, stamp: Stamp) {
     }
   }
 
+  // **Only the person who made a suspension lifts it.**
+  claim every added in added_to(old self, self) {
+    if added.kind == :lifted {
+      liftable(old self, added.claim_id) is some(suspension)
+        and suspension.made.made_by == added.made.made_by
+    }
+  }
+
   // **A command is refused exactly when there's cause,** and the refusal names a true one.
   claim if succeeds {
     every refusal: Refusal { not has_cause(old self, command, stamp.made_by, refusal) }
@@ -524,6 +532,12 @@ pub fn CaseFile.apply(edit self, command: Command, stamp: Stamp) {
         == (is_in_force(old self, other, day)
           and not (other == id and period.first <= day <= period.last))
     }
+  }
+
+  // **A lift gives its claim exactly the days that the suspension took,** and a veteran's takes
+  // just those from the derived claims.
+  claim if command is :lift(id, _) and succeeds and is_linked(old self) {
+    has_lifted_days(old self, self, id)
   }
 
   // **A revision gives exactly its days.** A veteran's takes those from the derived claims, and
@@ -679,6 +693,7 @@ fn CaseFile.suspend_derived(edit self, granted: [Period], caused_by: Int, stamp:
   }
 
   claim every other: Int { given_to(self, other) == given_to(old self, other) }
+  claim nothing_becomes_liftable(old self, self)
   claim every other: Int, day: Int {
     is_lost(self, other, day) == is_lost_or_taken(old self, self, other, day)
   }
@@ -737,6 +752,12 @@ fn CaseFile.suspend_days(
       }
   }
 
+  claim every other: Int, day: Int {
+    if is_liftable(self, other, day) and not is_liftable(old self, other, day) {
+      caused_by is none and is_in_force(old self, other, day)
+    }
+  }
+
   claim @followups.size <= (old @followups).size + 1
   claim every added in added_to(old self, self) {
     added.claim_id == id
@@ -779,6 +800,17 @@ fn CaseFile.record(edit self, followup: Followup) {
         followup.periods.value
       } else {
         given_to(old self, other)
+      }
+  }
+
+  claim every other: Int {
+    liftable(self, other)
+      == if other != followup.claim_id {
+        liftable(old self, other)
+      } else if followup.kind == :suspended and followup.caused_by is none {
+        some(followup)
+      } else {
+        none
       }
   }
 

@@ -7,9 +7,22 @@ part of case_file
 spec fn liftable(file: CaseFile, id: Int) -> Followup? { liftable_after(file.followups, id) }
 
 spec fn liftable_after(followups: [Followup], id: Int) -> Followup? {
+  claim if result is some(found) { followups.has(found) and found.claim_id == id }
+
   last = followups.last() else return none
   if last.claim_id != id { return liftable_after(followups[..followups.size - 1], id) }
   if last.kind == :suspended and last.caused_by is none { last } else { none }
+}
+
+// Whether that suspension took the day.
+spec fn is_liftable(file: CaseFile, id: Int, day: Int) -> Bool {
+  liftable(file, id) is some(suspension) and covers(suspension.periods.value, day)
+}
+
+spec fn nothing_becomes_liftable(before: CaseFile, after: CaseFile) -> Bool {
+  every id: Int, day: Int {
+    not is_liftable(after, id, day) or is_liftable(before, id, day)
+  }
 }
 
 // It gives the first cause that there is to refuse a lift.
@@ -23,6 +36,20 @@ spec fn bar_to_lift(file: CaseFile, id: Int, by: Str) -> Refusal? {
   }
 
   none
+}
+
+spec fn has_lifted_days(before: CaseFile, after: CaseFile, id: Int) -> Bool {
+  every other: Int, day: Int {
+    is_in_force(after, other, day)
+      == if other == id {
+        is_in_force(before, id, day) or is_liftable(before, id, day)
+      } else {
+        is_in_force(before, other, day)
+          and not (is_own(before, id)
+            and is_derived(before, other)
+            and is_liftable(before, id, day))
+      }
+  }
 }
 
 spec fn lift_calls_for(before: CaseFile, id: Int, reasons: Str, added: Followup) -> Bool {
@@ -43,15 +70,63 @@ spec fn lift_calls_for(before: CaseFile, id: Int, reasons: Str, added: Followup)
 const max_lifts = 2  // of one claim
 
 fn CaseFile.lift(edit self, id: Int, reasons: Reasons, stamp: Stamp) {
+  claim if fails refusal {
+    identical(self, old self) and bar_to_lift(old self, id, stamp.made_by) == refusal
+  }
+
+  claim if succeeds { bar_to_lift(old self, id, stamp.made_by) is none }
+  claim keeps_rules(old self, self)
+  claim only_follows_up(old self, self, stamp)
+  claim if succeeds and is_linked(old self) { has_lifted_days(old self, self, id) }
+  claim if is_linked(old self) {
+    every other: Int, day: Int {
+      is_lost(self, other, day) == is_lost_or_taken(old self, self, other, day)
+    }
+  }
+
+  claim if succeeds {
+    @followups.get((old @followups).size) is some(added) and added.kind == :lifted
+  }
+
+  claim adds_each_once(added_to(old self, self))
+  claim every added in added_to(old self, self) { lift_calls_for(old self, id, reasons, added) }
+
   if not @claims.has(id) { fail Refusal.no_such_claim }
-  last = @followups.last_where(each => each.claim_id == id) else fail Refusal.nothing_to_lift
-  if last.kind != :suspended or last.caused_by is not none { fail Refusal.nothing_to_lift }
-  if last.made.made_by != stamp.made_by { fail Refusal.not_your_suspension }
+  suspension = @suspension_to_lift(id) else fail Refusal.nothing_to_lift
+  if suspension.made.made_by != stamp.made_by { fail Refusal.not_your_suspension }
   if @count(id, :lifted) >= max_lifts { fail Refusal.too_many_lifts }
 
   // The other side of the family may have been given these days since, so treat them as a grant's.
-  taken = copy last.periods.value
+  taken = copy suspension.periods.value
   @check_free_of_veteran(id, taken)
   @record(Followup { claim_id: id, kind: :lifted, reasons, made: stamp, periods: AsText(taken) })
-  if @claims[id].application.kind != :derived { @suspend_derived(taken, id, stamp) }
+  if @claims[id].application.kind != :derived {
+    spec recorded = self
+    @suspend_derived(taken, id, stamp)
+    proof follows_up_in_turn(old self, recorded, self, stamp)
+  }
+}
+
+fn CaseFile.suspension_to_lift(self, id: Int) -> Followup? {
+  claim result == liftable(self, id)
+
+  for at, last in reverse @followups {
+    invariant liftable(self, id) == liftable_after(@followups[..at], id)
+
+    if last.claim_id != id { continue }
+    return if last.kind == :suspended and last.caused_by is none { last } else { none }
+  }
+
+  none
+}
+
+// **Lifting a suspension straight away leaves its claim with just the days that it had.** Only the
+// prover uses this.
+pub fn lift_undoes_suspension(edit file: CaseFile, id: Int, period: Period, stamp: Stamp) {
+  claim if succeeds and is_linked(old file) {
+    every day: Int { is_in_force(file, id, day) == is_in_force(old file, id, day) }
+  }
+
+  file.apply(:suspend(id, period, "why"), stamp)
+  file.apply(:lift(id, "why"), stamp)
 }

@@ -45,10 +45,13 @@ spec fn veteran_holds(file: CaseFile, day: Int) -> Bool {
   any own: Int { is_own(file, own) and is_in_force(file, own, day) }
 }
 
-// A claim only has, or has lost, days that its latest decision or revision gave it.
+// A claim only has, has lost or can have lifted the days that its latest decision or revision gave
+// it.
 spec fn has_only_given_days(file: CaseFile) -> Bool {
   every id: Int, day: Int {
-    if is_in_force(file, id, day) or is_lost(file, id, day) { covers(given_to(file, id), day) }
+    if is_in_force(file, id, day) or is_lost(file, id, day) or is_liftable(file, id, day) {
+      covers(given_to(file, id), day)
+    }
   }
 }
 
@@ -110,6 +113,7 @@ fn CaseFile.restore_derived(edit self, held: [Period], caused_by: Int, stamp: St
   claim only_follows_up(old self, self, stamp)
   claim if statuses_follow_history(old self) { statuses_follow_history(self) }
   claim every id: Int { given_to(self, id) == given_to(old self, id) }
+  claim nothing_becomes_liftable(old self, self)
   claim every id: Int, day: Int {
     is_restored(old self, self, id, day, is_derived(old self, id) and not covers(held, day))
   }
@@ -148,6 +152,7 @@ fn CaseFile.restore_days(edit self, id: Int, held: [Period], caused_by: Int, sta
   claim only_follows_up(old self, self, stamp)
   claim if statuses_follow_history(old self) { statuses_follow_history(self) }
   claim every other: Int { given_to(self, other) == given_to(old self, other) }
+  claim nothing_becomes_liftable(old self, self)
   claim every other: Int, day: Int {
     is_restored(old self, self, other, day, other == id and not covers(held, day))
   }
