@@ -110,9 +110,7 @@ fn CaseFile.lift(edit self, id: Int, reasons: Reasons, stamp: Stamp) {
 fn CaseFile.suspension_to_lift(self, id: Int) -> Followup? {
   claim result == liftable(self, id)
 
-  for at, last in reverse @followups {
-    invariant liftable(self, id) == liftable_after(@followups[..at], id)
-
+  for last in reverse @followups {
     if last.claim_id != id { continue }
     return if last.kind == :suspended and last.caused_by is none { last } else { none }
   }

@@ -123,7 +123,6 @@ fn CaseFile.restore_derived(edit self, held: [Period], caused_by: Int, stamp: St
 
   ids = @claims.keys()
   for at, id in ids {
-    invariant only_follows_up(old self, self, stamp)
     invariant every other: Int, day: Int {
       is_restored(
         old self,
