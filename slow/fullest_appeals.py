@@ -1,7 +1,8 @@
 #!/usr/bin/env python3
-# Fills veterans' files to every limit, appeals included. The derived claims' dates are broken up
-# first, and then each pair of revisions takes them all and gives them all back, which makes the
-# longest histories. It needs what the scripts in test/ are given.
+# Fills veterans' files to every limit, appeals and lifts included. The derived claims' dates are
+# broken up first, and then revisions and lifts keep taking them all and giving them all back, which
+# makes the longest histories. It needs what the scripts in test/ are given. Its arguments, if any,
+# are how many derived claims each file has.
 import os
 import sys
 import time
@@ -62,9 +63,26 @@ def fill(derived_count):
         in_force = post(ann, claim, "suspend", period=one_day(30_000))["in_force"]
         assert len(in_force) == 20 * (len(own) - 1) + 11
 
-    for claim in own[1:]:
+    # These entries each list all of the claim's periods, and every later change has to read them.
+    for claim in derived:
+        for _ in range(2):
+            assert post(ann, claim, "suspend", period=ALWAYS)["in_force"] == []
+            assert post(ann, claim, "lift")["in_force"] == in_force
+
+    # While one claim is suspended, another's revision gives the dates back for a lift to take.
+    waiting = own[1:]
+    while waiting:
+        claim = waiting.pop()
         rule(sam, claim, "revise", periods=[ALWAYS])
         assert points(spouse, 102) == 0
+        if waiting:
+            other = waiting.pop()
+            for supervisor in sam, tia:
+                post(ann, claim, "suspend", period=ALWAYS)
+                rule(supervisor, other, "revise", periods=[])
+                assert points(spouse, 102) == 10
+                post(ann, claim, "lift")
+                assert points(spouse, 102) == 0
         rule(tia, claim, "revise", periods=[])
         assert (points(spouse, 101), points(spouse, 102)) == (0, 10)
 
@@ -74,11 +92,14 @@ def fill(derived_count):
     # Every kind of change is still taken.
     last = admin.enter(veteran, DOCUMENTS)
     post(ann, last, "grant", periods=[ALWAYS])
+    post(ann, last, "suspend", period=ALWAYS)
+    post(ann, last, "lift")
     rule(sam, last, "uphold")
     rule(sam, last, "revise", periods=[])
     for claim in derived:
         assert post(ann, claim, "suspend", period=ALWAYS)["in_force"] == []
         assert rule(tia, claim, "revise", periods=[ALWAYS])["status"] == "granted"
+        assert points(spouse, 101) == 10
 
 
 with server():
@@ -86,7 +107,7 @@ with server():
     (_, ann), (_, sam), (_, tia) = hire(admin, "ann"), hire(admin, "sam", "supervisor"), hire(admin, "tia", "supervisor")
 
     # With 1, a claim's history is longest. With 33, the file's is. With 50, it has the most rows.
-    for derived_count in 1, 33, 50:
+    for derived_count in map(int, sys.argv[1:] or [1, 33, 50]):
         slowest.clear()
         fill(derived_count)
         times = ", ".join(f"{name} {seconds:.2f} s" for name, seconds in slowest.items())
