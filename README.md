@@ -1,6 +1,6 @@
 # Preference Claim Adjudication
 
-An HTTP service on Postgres, where a hiring office's adjudicators decide five-point, disability and derived claims to veterans' preference. A spouse's or parent's claim only holds on dates when the veteran has no preference of their own, so a veteran's new grant suspends it for those dates. A decision can be appealed, and revising a veteran's claim gives the family back what it took. NOTES.md has the rules.
+An HTTP service on Postgres, where a hiring office's adjudicators decide five-point, disability and derived claims to veterans' preference. A spouse's or parent's claim only holds on dates when the veteran has no preference of their own, so a veteran's new grant suspends it for those dates. An adjudicator can lift their own mistaken suspension. A decision can be appealed, and revising a veteran's claim gives the family back what it took. NOTES.md has the rules.
 
 ## Running it
 Postgres 14 or later has to be installed. This serves http://127.0.0.1:8080, on a development database:
@@ -8,7 +8,7 @@ Postgres 14 or later has to be installed. This serves http://127.0.0.1:8080, on 
     export ADMIN_NAME=admin ADMIN_PASSWORD=$(openssl rand -hex 16)
     stet run
 
-`stet release` builds it into out/. That runs on the Postgres that DATABASE_URL names, and also reads HOST, PORT and HOSTS (its host names). Several copies can share a database. Stop any build from before appeals when you deploy this one, since it would ignore revisions. It won't start again on that database.
+`stet release` builds it into out/. That runs on the Postgres that DATABASE_URL names, and also reads HOST, PORT and HOSTS (its host names). Several copies can share a database. Stop any build from before lifts when you deploy this one, since it would misread them or fail on them. It won't start again on that database.
 
 To replace the administrator, start it with an ADMIN_NAME that has never been used, and a password. In the change that adds the new one, every earlier one loses their role and their sessions, and is left with an ordinary account. A start that adds nobody, because the name is unset, was used before or is taken, changes no role or password.
 
@@ -44,11 +44,12 @@ A period is `{"from": "2020-01-01", "through": "2020-12-31"}`. It includes both 
 | `POST /claims/:id/grant` | `periods` and `reasons` |
 | `POST /claims/:id/deny` | `reasons` |
 | `POST /claims/:id/suspend` | `period` and `reasons` |
+| `POST /claims/:id/lift` | `reasons`. It takes back the caller's suspension by hand, if that's the last entry in the history. A claim takes two lifts. As with a grant, a veteran's suspends the derived claims on its dates, and a derived claim's is refused if the veteran holds any of them |
 | `POST /claims/:id/appeal` | `reasons`, and optionally up to 5 late `documents` |
 | `POST /claims/:id/uphold` | For supervisors. `reasons`. It closes the appeal, and changes no dates |
 | `POST /claims/:id/revise` | For supervisors. `periods`, which may be empty to deny the claim, and `reasons`. It closes the appeal |
 
-Each entry of a `history` has its `event`, `by`, `by_name` and `at`, and all but `entered` have `reasons`. `granted`, `suspended`, `revised` and `restored` have `periods`, and `appealed` has any late `documents`. A suspension or a restoration that a veteran's claim brought about names it in `caused_by`.
+Each entry of a `history` has its `event`, `by`, `by_name` and `at`, and all but `entered` have `reasons`. `granted`, `suspended`, `lifted`, `revised` and `restored` have `periods`, and `appealed` has any late `documents`. A suspension or a restoration that a veteran's claim brought about names it in `caused_by`.
 
 | A route for accounts | What it takes or does |
 |-|-|
@@ -65,7 +66,7 @@ A list has up to 100 `items`, and a `next` to pass as `?after=`. For fewer peopl
 
 A write to people, claims or roles is safe to retry for a day, under the same `idempotency-key` header. A retry gets the first reply, or 409 `already_done` if that was over 1 MiB. `GET /healthz` says whether this copy is taking requests, and doesn't ask the database.
 
-A refusal is `{"error": …}`, and may have a `code`. A claim's are `own_entry` and `own_decision` with 403, and with 409 `already_decided`, `not_documented`, `veteran_holds_preference`, `not_in_force`, `too_many_suspensions`, `file_full`, `not_decided`, `appeal_open`, `too_many_appeals` and `no_appeal`.
+A refusal is `{"error": …}`, and may have a `code`. A claim's are `own_entry`, `own_decision` and `not_your_suspension` with 403, and with 409 `already_decided`, `not_documented`, `veteran_holds_preference`, `not_in_force`, `too_many_suspensions`, `file_full`, `not_decided`, `appeal_open`, `too_many_appeals`, `no_appeal`, `nothing_to_lift` and `too_many_lifts`.
 
 ## What the rules don't stop
 - The rule against deciding one's own entry goes by account. One supervisor can't both bring in a second account and give it a role, but that doesn't stop the administrator, or a second supervisor who agrees or is fooled. Nor does it cover an account whose inviter wasn't recorded.
@@ -78,12 +79,14 @@ These are proved of the code that changes a veteran's file of claims (src/case_f
 - Someone has 10 points if a disability or derived claim of theirs is in force, or else 5 if a five-point claim is, or else 0.
 - No change makes a derived claim and one of its veteran's own be in force on the same date.
 - A grant or a revision puts its claim in force on exactly its dates. A veteran's takes exactly those dates from the derived claims, and a suspension takes exactly its dates from its own claim.
+- A lift gives its claim exactly the dates that the suspension took, so lifting one straight away leaves the claim with the dates that it had. A veteran's lift takes exactly those dates from the derived claims.
 - A veteran's revision gives each derived claim back exactly the dates that it has lost to the veteran since it was last revised or suspended by hand, and that the veteran no longer holds. They're always dates that its latest decision or revision gave it. Nothing else gives or takes any, so an appeal or its upholding doesn't.
 - No account grants, denies or suspends by hand a claim that it entered.
 - No account rules on a claim that it entered, appealed, decided, revised or suspended by hand.
-- A command is refused exactly when one of the causes in the table below applies. The refusal names one that does, which for an appeal or a ruling is the first, and changes nothing.
+- Only the account that made a suspension by hand lifts it, and only while it's the last entry in the claim's history.
+- A command is refused exactly when one of the causes in the table below applies. The refusal names one that does, which for a lift, an appeal or a ruling is the first, and changes nothing.
 - No change adds a derived claim to a file that has 50 or more. While a file has at most 50, a veteran with fewer than 50 claims of their own can always enter another.
-- A change records the application, the dates, the documents and the reasons that it was given, with the name and the time, and adds no other claim, decision, appeal or ruling. A suspension lists just the dates that were lost, and gives the veteran's claim as its cause exactly when a grant or a revision brought it about. A restoration lists just the dates that came back, merged and in order, and gives the revised claim as its cause. No change adds two things to one claim's history, apart from a suspension and then a restoration.
+- A change records the application, the dates, the documents and the reasons that it was given, with the name and the time, and adds no other claim, decision, lift, appeal or ruling. A suspension lists just the dates that were lost, and gives the veteran's claim as its cause exactly when a grant, a revision or a lift brought it about. A lift lists its suspension's dates. A restoration lists just the dates that came back, merged and in order, and gives the revised claim as its cause. No change adds two things to one claim's history, apart from a suspension and then a restoration.
 - No change alters or removes anything in a history, or anything of a claim but its status.
 - A claim is `pending` until it's decided, and `appealed` while it has more appeals than rulings. Otherwise it's `denied` if its latest decision or revision gave no dates, `granted` if all of those are in force, and else `suspended`.
 - A history lists the entry, the decision and all that followed as they were recorded, and a change only adds to its end.
@@ -93,7 +96,8 @@ These are proved of the code that changes a veteran's file of claims (src/case_f
 | Enter | The file has 100 claims; or the claim is derived, and the file has 50 or more derived claims |
 | Deny | The claim is unknown, was entered by the same person, or is already decided |
 | Grant | Those of a denial; a date has no document; or the claim is derived, and the veteran holds preference on one of the dates |
-| Suspend | The claim is unknown, was entered by the same person, or is in force on none of the dates; or it has 10 suspensions by hand, and this one wouldn't end it |
+| Suspend | The claim is unknown, was entered by the same person, or is in force on none of the dates; or it has 10 suspensions by hand, lifted or not, and this one wouldn't end it |
+| Lift | The claim is unknown; its last entry isn't a suspension by hand; someone else made that; it has had two lifts; or it's derived, and the veteran holds preference on one of the dates |
 | Appeal | The claim is unknown, isn't decided, has an open appeal, or has had two |
 | Uphold | The claim is unknown; the same person entered or appealed it; they granted, denied, revised or suspended it by hand; or it has no open appeal |
 | Revise | Those of upholding; a date has no document, in the claim or its appeals; or the claim is derived, and the veteran holds preference on one of the dates |
@@ -108,7 +112,8 @@ At each commit, whichever program is writing, the database refuses:
 - a status that the claim's history doesn't give;
 - a grant, a denial or a suspension by hand from whoever entered the claim;
 - a ruling from whoever entered, appealed, decided, revised or suspended the claim by hand;
-- a decision, a revision or a restoration that leaves a derived claim and one of its veteran's own in force on the same date.
+- a lift that doesn't come straight after a suspension by hand, or has another maker or other dates;
+- a decision, a revision, a restoration or a lift that leaves a derived claim and one of its veteran's own in force on the same date.
 
 Those catch mistakes, and not forgery. The database takes a writer's word for who acted, when, whether a grant caused a suspension, and what a restoration left in force, and it doesn't protect the names of people or staff.
 
@@ -117,10 +122,11 @@ Those catch mistakes, and not forgery. The database takes a writer's word for wh
 - That a file is loaded and appended to in order, and that changes to it take turns, even on two servers. A change, or a question about points, doesn't load what the veteran's claims did to a claim before its latest revision or restoration. That this changes no answer is only tested.
 - That only a supervisor or the administrator rules, that retries repeat nothing, and that an older build's claims read as before.
 - Finding a person's claims for their points, reading and writing dates, and the limits on documents and periods.
+- That a restoration or a lift joins the periods of `in_force` that touch.
 - That points are worked out quickly, however long the history.
 - Queue searches, and that a mistyped or empty query field is refused.
 - Signing in, roles, ending sessions, replacing the administrator, and that someone without a role learns nothing about people or claims.
 - That an invitation's code gives no role, that it stops working when its maker stops supervising, and that one supervisor can't both invite and appoint an account.
 - That the database's rules refuse what they should.
 
-slow/fullest_file.py fills one file to every limit without appeals. slow/fullest_appeals.py does it with them, in the way that makes the longest histories, and takes about 20 minutes.
+slow/fullest_file.py fills one file to every limit without appeals or lifts. slow/fullest_appeals.py does it with them, in the way that makes the longest histories, and takes about 30 minutes.
