@@ -71,25 +71,38 @@ A refusal is `{"error": …}`, and may have a `code`. A claim's are `own_entry`,
 ## What the rules don't stop
 - The rule against deciding one's own entry goes by account. One supervisor can't both bring in a second account and give it a role, but that doesn't stop the administrator, or a second supervisor who agrees or is fooled. Nor does it cover an account whose inviter wasn't recorded.
 - Derived claims may take 50 of a file's 100 places, and the veteran's own may take any that's free. But the veteran's own denied claims still count, and no claim is ever removed, so a file can still fill up. One that had more than 50 derived claims before that limit keeps them, and has less room, or none.
-- A claim with no dates in force can't be suspended by hand (409 `not_in_force`), though revising its veteran's claim may give it dates back. Record a divorce at such a time by appealing and revising the spouse's claim.
+- A claim with no dates in force can't be suspended by hand (409 `not_in_force`), though revising its veteran's claim may give it dates back. Record a divorce at such a time by appealing and revising the spouse's claim. That takes one of its two appeals, and the revision can't keep any dates that the veteran holds, even those of the marriage.
 - An appeal can't be withdrawn. If every supervisor and the administrator is barred from ruling on it, it stays open until another supervisor is appointed.
 
 ## What's proved
-These are proved of the code that changes a veteran's file of claims (src/case_file.stet and its parts), lists a history (src/claim_view.stet) and works out points (src/points.stet), for every command and date, on any file that kept the rules before:
+A veteran's *file* is their own claims and those derived from them. A claim is *in force* on the dates when it gives points. These rules are proved for every command and date, on any file that kept them before. The proofs are of the code that changes a file (src/case_file.stet and its parts), lists a history (src/claim_view.stet) and works out points (src/points.stet).
+
+**Points and dates**
 - Someone has 10 points if a disability or derived claim of theirs is in force, or else 5 if a five-point claim is, or else 0.
-- No change makes a derived claim and one of its veteran's own be in force on the same date.
-- A grant or a revision puts its claim in force on exactly its dates. A veteran's takes exactly those dates from the derived claims, and a suspension takes exactly its dates from its own claim.
-- A lift gives its claim exactly the dates that the suspension took, so lifting one straight away leaves the claim with the dates that it had. A veteran's lift takes exactly those dates from the derived claims.
-- A veteran's revision gives each derived claim back exactly the dates that it has lost to the veteran since it was last revised or suspended by hand, and that the veteran no longer holds. They're always dates that its latest decision or revision gave it. Nothing else gives or takes any, so an appeal or its upholding doesn't.
+- A derived claim and one of its veteran's own are never in force on the same date.
+- A grant or a revision puts its claim in force on exactly its dates.
+- A suspension by hand takes exactly its dates from its claim, and a lift puts exactly those back in force.
+- A veteran's grant, revision or lift takes exactly its dates from the derived claims.
+- A veteran's revision also gives each derived claim back the dates that it lost to the veteran, and that the veteran no longer holds. They're always dates that its latest decision or revision gave it.
+- Dates that a derived claim lost before it was last revised or suspended by hand don't come back that way, even if the suspension was lifted.
+- Nothing else gives or takes a date, so appealing and upholding don't.
+
+**Who may do what**
 - No account grants, denies or suspends by hand a claim that it entered.
 - No account rules on a claim that it entered, appealed, decided, revised or suspended by hand.
 - Only the account that made a suspension by hand lifts it, and only while it's the last entry in the claim's history.
-- A command is refused exactly when one of the causes in the table below applies. The refusal names one that does, which for a lift, an appeal or a ruling is the first, and changes nothing.
-- No change adds a derived claim to a file that has 50 or more. While a file has at most 50, a veteran with fewer than 50 claims of their own can always enter another.
-- A change records the application, the dates, the documents and the reasons that it was given, with the name and the time, and adds no other claim, decision, lift, appeal or ruling. A suspension lists just the dates that were lost, and gives the veteran's claim as its cause exactly when a grant, a revision or a lift brought it about. A lift lists its suspension's dates. A restoration lists just the dates that came back, merged and in order, and gives the revised claim as its cause. No change adds two things to one claim's history, apart from a suspension and then a restoration.
-- No change alters or removes anything in a history, or anything of a claim but its status.
-- A claim is `pending` until it's decided, and `appealed` while it has more appeals than rulings. Otherwise it's `denied` if its latest decision or revision gave no dates, `granted` if all of those are in force, and else `suspended`.
-- A history lists the entry, the decision and all that followed as they were recorded, and a change only adds to its end.
+
+**History and status**
+- A change records the application, dates, documents and reasons that it was given, with the account and the time. It adds no other claim, decision, lift, appeal or ruling.
+- A suspension lists just the dates that it took, and a lift lists its suspension's. A restoration lists just the dates that came back, merged and in order.
+- A suspension or a restoration names the veteran's claim that brought it about. A suspension by hand names none.
+- A change adds at most one entry to each claim's history, or else a suspension and then a restoration.
+- A history lists all that was recorded, in order, and a change only adds to its end. Nothing else that's recorded of a claim changes, apart from its status.
+- A claim is `pending` until it's decided, and `appealed` while an appeal is open. Otherwise it's `denied` if its latest decision or revision gave no dates, `granted` if all of those are in force, and else `suspended`.
+
+**Limits and refusals**
+- No derived claim is added to a file that has 50 or more derived claims. While it has at most 50, a veteran with fewer than 50 claims of their own can always enter another.
+- A command is refused exactly when one of the causes in this table applies, and then it changes nothing. The refusal names a cause that applies, which for a lift, an appeal or a ruling is the first one listed.
 
 | Command | Causes for refusing it |
 |-|-|
@@ -102,9 +115,9 @@ These are proved of the code that changes a veteran's file of claims (src/case_f
 | Uphold | The claim is unknown; the same person entered or appealed it; they granted, denied, revised or suspended it by hand; or it has no open appeal |
 | Revise | Those of upholding; a date has no document, in the claim or its appeals; or the claim is derived, and the veteran holds preference on one of the dates |
 
-It's also proved that src/case_store.stet hands the library, and its own function that appends to histories, just what that code made of the loaded file. It runs the command once, with the id of the caller that it was given, and with a time that's read after it has asked for the file's lock. The compiler checks that no other code writes to the app's tables, apart from the function that registers a person, and those in src/roles.stet, whose statements are only tested.
+**Saving.** It's proved that src/case_store.stet runs a command once on the file that it loaded, and hands just the result over to be saved. It uses the id of the caller that it was given, and a time that it reads after asking for the file's lock. The compiler checks that no other code writes to the app's tables, apart from registering a person and src/roles.stet.
 
-**Where the proofs stop.** They start from a command and a file that's already loaded, and say nothing of a call that panics. They don't see what a SQL statement does, or how the libraries lock, load and save.
+**Where the proofs stop.** They start from a valid command and a file that's already loaded, and say nothing of a call that panics. They don't see what a SQL statement does, or how the libraries lock, load and save. They go by accounts and registered people, so someone with two accounts or two references counts as two.
 
 ### Checked at run time
 At each commit, whichever program is writing, the database refuses:
