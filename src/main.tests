@@ -1957,6 +1957,19 @@ test "any field on any route is either one that it takes, with a value, or refus
   })
 }
 
+test "the staff list refuses an `after` that it never gave, and doesn't say that there's no staff" {
+  with_server(() => {
+    Leaders { admin, .. } = appoint_leaders()
+    for name in ["vera", "lee"] { _ = register(admin, name) }
+    from_people = admin.get("/people?limit=1").text_at("next")
+    for after in ["null", "undefined", "None", "sam", from_people[..]] {
+      expect is_bad_field(admin.get("/staff?after={after}"), "after")
+    }
+
+    expect admin.get("/staff?after=").int_at("items.size") == 3
+  })
+}
+
 // ## Limits
 
 // Returns the periods of the first `count` days of 2020, each by itself.
