@@ -1970,6 +1970,36 @@ test "the staff list refuses an `after` that it never gave, and doesn't say that
   })
 }
 
+test "each list shows every item once by its own `next`, and refuses any other `after`" {
+  set_time_limit(2m)
+  with_server(() => {
+    admin = log_in("admin")
+    for n in 0..120 {
+      _ = enter(admin, own("five_point", register(admin, "veteran-{n}")))
+      if n > 0 { _ = code_for(admin, "clerk-{n}") }
+    }
+
+    paths = ["/people", "/claims", "/staff"]
+    nexts = paths.map(path => admin.get(path).text_at("next"))
+    for at, path in paths {
+      next = nexts[at]
+      (first, last) = (admin.get(path), admin.get("{path}?after={next}"))
+      ids = [first, last].flat_map(page => {
+        List.filled_by(page.int_at("items.size"), i => page.text_at("items.{i}.id"))
+      })
+
+      expect ids.size == 120 and Set.of(ids).size == 120 and not last.contains(`"next"`)
+
+      // No page ends before its 100th item, and the last page has no `next`.
+      wrong: List<Text> = ["null", "0", " ", "é", "\0", ids[0], ids[98], ids[119]]
+      damaged: List<Text> = [next[1..], next[..next.size - 1], "{next}0", next.upper_ascii()]
+      for after in wrong + damaged + nexts.filter(other => other != next) {
+        expect admin.get("{path}?after={after.percent_encode()}").status() == 400
+      }
+    }
+  })
+}
+
 // ## Limits
 
 // Returns the periods of the first `count` days of 2020, each by itself.
