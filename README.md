@@ -62,7 +62,7 @@ Each entry of a `history` has its `event`, `by`, `by_name` and `at`, and all but
 
 When someone stops being a supervisor or administrator, their unused codes get 403 `bad_code` for good. Those names can be invited again.
 
-A list has up to 100 `items`, and a `next` to pass as `?after=`. For fewer people or claims, pass `?limit=`. On the lists and on points, a query field that the route doesn't take gets 400 `unknown_name`, and an empty one gets 400, each with its name in `field`. Only `after` may be empty, for the first page.
+A list has up to 100 `items`, and a `next` to pass as `?after=`. For fewer people or claims, pass `?limit=`. On the lists and on points, a query field that the route doesn't take gets 400 `unknown_name`, and an empty one gets 400, each with its name in `field`. Only `after` may be empty, for the first page, and one that the list couldn't have given gets 400.
 
 A write to people, claims or roles is safe to retry for a day, under the same `idempotency-key` header. A retry gets the first reply, or 409 `already_done` if that was over 1 MiB. `GET /healthz` says whether this copy is taking requests, and doesn't ask the database.
 

@@ -87,8 +87,14 @@ data Paging is http.Query { after: Text = "" }
 
 data ListedAccount is Json { account: Flat<Account>, sponsors: Flat<Sponsors> }
 
+const page_size = 100
+
 fn list_staff(me: Supervisor, _: Only<Paging>, paging: Paging) -> Page<ListedAccount> {
-  page = members_sql.list(paging.after, limit: 100)
+  if not paging.after.is_empty() and not could_be_next(paging.after) {
+    fail error.with_field(error.bad_request("has to be the next of an earlier page"), "after")
+  }
+
+  page = members_sql.list(paging.after, limit: page_size)
   recorded = roles.sponsors_of(me, page.items.map(member => copy member.id))
   items = page.items.map(member => ListedAccount {
     account: Flat(account_of(member)),
@@ -96,6 +102,17 @@ fn list_staff(me: Supervisor, _: Only<Paging>, paging: Paging) -> Page<ListedAcc
   })
 
   Page { items, next: page.next }
+}
+
+// The library's `next` is the id that ends a full page, if there are more, but it would start after
+// any text. Accounts are never removed, so a `next` that was once given always passes this test.
+fn could_be_next(after: Str) -> Bool {
+  found = db.one<Int>("""
+    select count(*) from {members_sql.member_names()}
+    having bool_or(id = {after}) and bool_or(id > {after})
+      and count(*) filter (where id <= {after}) >= {page_size}
+    """)
+  found is not none
 }
 
 data Invitation is Json { name: Text }
