@@ -1803,6 +1803,149 @@ test "an older build's suspension is lifted, and a retry lifts nothing more" {
   })
 }
 
+// ## Forfeiting
+
+// Grants Lee's claim from 2020, and then Vera's for these periods. Returns their ids in that order.
+fn Bench.couple(self, veterans_periods: Str) -> (Int, Int) {
+  spouse = @granted(derived("spouse", @lee, @vera), since(2020))
+  (spouse, @granted(own("five_point", @vera), veterans_periods))
+}
+
+// Whether this entry of the claim's history took these periods, and forfeited those.
+fn took_and_forfeited(claim_shown: Reply, at: Int, taken: Str, forfeited: Str) -> Bool {
+  claim_shown.json_at("history.{at}.periods") == "[{taken}]"
+    and claim_shown.json_at("history.{at}.forfeited") == "[{forfeited}]"
+}
+
+test "a divorce forfeits the dates that the veteran holds, and the marriage's come back" {
+  with_server(() => {
+    bench = open_bench()
+    Bench { ann, bo, lee, .. } = copy bench
+    (spouse, veterans) = bench.couple(since(2020))
+    suspended = suspend(bo, spouse, since(2024))
+    expect suspended.status() == 200 and took_and_forfeited(suspended, 3, "", since(2024))
+    expect is_refused(suspend(bo, spouse, since(2024)), 409, "not_in_force")
+
+    bench.appeal_and_revise(veterans)
+    shown = ann.get("/claims/{spouse}")
+    expect events(shown) == "entered granted suspended suspended restored"
+    expect history(shown)[..4] == history(suspended)
+    expect is_caused(shown, 4, veterans, years(2020, 2023))
+    expect shown.text_at("status") == "suspended"
+    expect points_on(ann, lee, "2023-12-31") == 10 and points_on(ann, lee, "2024-01-01") == 0
+  })
+}
+
+test "one suspension takes some dates and forfeits others" {
+  with_server(() => {
+    bench = open_bench()
+    (spouse, veterans) = bench.couple(years(2023, 2025))
+    suspended = suspend(bench.bo, spouse, since(2024))
+    expect took_and_forfeited(suspended, 3, since(2026), years(2024, 2025))
+    bench.appeal_and_revise(veterans)
+    expect in_force(bench.ann, spouse) == "[{years(2020, 2023)}]"
+  })
+}
+
+test "a lift lets the forfeited dates come back at the veteran's next revision" {
+  with_server(() => {
+    bench = open_bench()
+    Bench { ann, bo, lee, .. } = copy bench
+    (spouse, veterans) = bench.couple(years(2023, 2025))
+    _ = suspend(bo, spouse, since(2024))
+    lifted = lift(bo, spouse)
+    expect lifted.status() == 200 and points_on(ann, lee, "2024-06-01") == 0
+    expect details(lifted, 4) == "\"periods\":[{since(2026)}],\"reasons\":\"it was a slip\"}"
+
+    bench.appeal_and_revise(veterans)
+    shown = ann.get("/claims/{spouse}")
+    expect shown.text_at("status") == "granted" and shown.json_at("in_force") == "[{since(2020)}]"
+  })
+}
+
+test "a lift puts no forfeited date in force, even one that the veteran no longer holds" {
+  with_server(() => {
+    bench = open_bench()
+    Bench { ann, bo, .. } = copy bench
+    (spouse, veterans) = bench.couple(since(2020))
+    expect suspend(bo, spouse, since(2020)).status() == 200
+    bench.appeal_and_revise(veterans)
+    lifted = lift(bo, spouse)
+    expect lifted.json_at("history.4.periods") == "[]" and lifted.json_at("in_force") == "[]"
+    expect lifted.text_at("status") == "suspended"
+
+    expect appeal(ann, veterans).status() == 200
+      and revise(log_in("admin"), veterans).status() == 200
+    expect in_force(ann, spouse) == "[{since(2020)}]"
+  })
+}
+
+test "a suspension forfeits no date outside its period" {
+  is_lifted = each(false, true)
+  with_server(() => {
+    bench = open_bench()
+    Bench { ann, bo, .. } = copy bench
+    (spouse, veterans) = bench.couple(years(2021, 2022))
+    suspended = suspend(bo, spouse, since(2025))
+    expect suspended.status() == 200 and not suspended.contains("forfeited")
+    if is_lifted { expect lift(bo, spouse).status() == 200 }
+
+    bench.appeal_and_revise(veterans)
+    left = if is_lifted { since(2020) } else { years(2020, 2024) }
+    expect in_force(ann, spouse) == "[{left}]"
+  })
+}
+
+test "forfeited dates are merged and in order, however they were lost" {
+  with_server(() => {
+    bench = open_bench()
+    (spouse, _) = bench.couple(years(2025, 2025))
+    for year in [2022, 2021] {
+      _ = bench.granted(own("five_point", bench.vera), years(year, year))
+    }
+
+    suspended = suspend(bench.bo, spouse, years(2021, 2025))
+    forfeited = "{years(2021, 2022)},{years(2025, 2025)}"
+    expect took_and_forfeited(suspended, 5, years(2023, 2024), forfeited)
+  })
+}
+
+test "an eleventh suspension has to forfeit every date that could come back" {
+  with_server(() => {
+    bench = open_bench()
+    Bench { ann, bo, .. } = copy bench
+    (spouse, veterans) = bench.couple(since(2020))
+    for year in 2021..=2030 {
+      expect suspend(bo, spouse, years(year, year)).status() == 200
+    }
+
+    expect is_refused(suspend(bo, spouse, since(2031)), 409, "too_many_suspensions")
+    ended = suspend(bo, spouse, since(2020))
+    expect took_and_forfeited(ended, 13, "", "{years(2020, 2020)},{since(2031)}")
+
+    bench.appeal_and_revise(veterans)
+    expect ann.get("/claims/{spouse}").body == ended.body
+  })
+}
+
+test "a divorce that races the veteran's denial either takes its dates or forfeits them" {
+  with_server(() => {
+    bench = open_bench()
+    Bench { ann, bo, sam, .. } = copy bench
+    (spouse, veterans) = bench.couple(since(2020))
+    _ = appeal(ann, veterans)
+    statuses = simulate(only: [], () => tasks.map_index(2, i => {
+      if i == 0 {
+        suspend(bo, spouse, since(2024)).status()
+      } else {
+        revise(sam, veterans).status()
+      }
+    }))
+
+    expect statuses == [200, 200] and in_force(ann, spouse) == "[{years(2020, 2023)}]"
+  })
+}
+
 // ## Queues
 
 fn ids_in(page: Reply) -> List<Int> {
