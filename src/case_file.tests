@@ -56,3 +56,67 @@ test "the suspensions that a veteran's grants cause don't use up those that may 
   expect not periods.has_day(file.days_in_force(0), 10)
   expect file.apply(:suspend(11, one_day(10), "why"), stamp_of("bo")) succeeds
 }
+
+// ## A spouse and a veteran, over eight days
+
+type Day = Int where 0 <= it < 8
+data Span { one_end: Day, other_end: Day }
+
+fn Span.period(self) -> Period {
+  Period { first: min(@one_end, @other_end), last: max(@one_end, @other_end) }
+}
+
+// Returns whether the command was taken.
+fn CaseFile.takes(edit self, command: Command, by: Str) -> Bool {
+  @apply(command, stamp_of(by)) catch _ { return false }
+  true
+}
+
+// Claim 0 is the spouse's, and is granted all days.
+fn spouses_file() -> CaseFile {
+  var file = CaseFile {}
+  spouse = Application { ..five_point(), claimant_id: 2, kind: :derived, relationship: :spouse }
+  file.apply(:enter(0, spouse), stamp_of("ann"))
+  file.apply(:grant(0, [all_days], "why"), stamp_of("bo"))
+  file
+}
+
+type Step = grant_veteran(Span) | deny_veteran | suspend(Span) | lift
+type Steps = List<Step> where it.size <= 10
+
+// Suspends and lifts claim 0. Returns the periods that were asked for in the suspensions that
+// stand.
+fn CaseFile.run(edit self, steps: [Step]) -> List<Period> {
+  var named = List<Period>()
+  for step in steps {
+    match step {
+      :grant_veteran(span) => {
+        id = @claims.size
+        @apply(:enter(id, five_point()), stamp_of("ann"))
+        @apply(:grant(id, [span.period()], "why"), stamp_of("bo"))
+      }
+      :deny_veteran => for id in 1..@claims.size {
+        if @claims[id].status == :denied { continue }
+        @apply(:appeal(id, [], "why"), stamp_of("ann"))
+        @apply(:revise(id, [], "why"), stamp_of("sam"))
+      }
+      :suspend(span) => if @takes(:suspend(0, span.period(), "why"), "bo") {
+        named.push(span.period())
+      } else {
+        expect periods.are_within([span.period()], named)
+      }
+      :lift => if @takes(:lift(0, "why"), "bo") { _ = named.pop() }
+    }
+  }
+
+  named
+}
+
+// This doesn't go by the rules for losing, forfeiting and restoring days.
+test "once the veteran is denied, a spouse lacks just the days that suspensions named" (
+  steps: Steps,
+) {
+  var file = spouses_file()
+  named = file.run(steps + [:deny_veteran])
+  expect periods.merged(file.days_in_force(0)) == periods.without([all_days], named)
+}

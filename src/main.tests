@@ -2739,13 +2739,19 @@ fn Asked.fields(self) -> Text {
 
 const clerk_names: List<Text> = ["admin", "ann", "sam", "tia"]
 
-data ModelEntry { event: Text, by_name: Text, days: List<Int> = [], caused_by: Int? = none }
+data ModelEntry {
+  event: Text,
+  by_name: Text,
+  days: List<Int> = [],
+  forfeited: List<Int> = [],
+  caused_by: Int? = none,
+}
 
 data ModelClaim {
   asked: Asked,
   history: List<ModelEntry>,
   days: List<Int> = [],
-  owed: List<Int> = [],  // what the veteran has taken since anyone last judged this claim
+  owed: List<Int> = [],  // what the veteran has taken, and this claim could still get back
 }
 
 data Model { claims: List<ModelClaim> = [] }
@@ -2778,7 +2784,7 @@ fn Model.give_days(edit self, at: Int, event: Str, by: Staffer, days: [Int]) -> 
   for other in 0..@claims.size {
     if @claims[other].asked.veteran != asked.veteran { continue }
     if asked.is_own() and not @claims[other].asked.is_own() {
-      _ = @take_days(other, by, days, caused_by: at + 1)
+      @take_days(other, by, days, caused_by: at + 1)
     }
 
     if @claims[other].asked.is_own() and not asked.is_own() {
@@ -2801,7 +2807,19 @@ fn Model.deny(edit self, at: Int, by: Clerk) -> u16 {
 
 fn Model.suspend(edit self, at: Int, by: Clerk, days: [Int]) -> u16 {
   if @claims[at].asked.by == by { return 403 }
-  if @take_days(at, by, days) { 200 } else { 409 }
+  edit each = @claims[at]
+  (taken, forfeited) = (each.days.filter(n => days.has(n)), days.filter(n => each.owed.has(n)))
+  if taken.is_empty() and forfeited.is_empty() { return 409 }
+  each.days.retain(n => not days.has(n))
+  each.owed.retain(n => not days.has(n))
+  each.history.push(ModelEntry {
+    event: "suspended",
+    by_name: clerk_names[by],
+    days: taken,
+    forfeited,
+  })
+
+  200
 }
 
 fn Model.lift(edit self, at: Int, by: Clerk) -> u16 {
@@ -2809,9 +2827,13 @@ fn Model.lift(edit self, at: Int, by: Clerk) -> u16 {
   if last.event != "suspended" or last.caused_by is not none { return 409 }
   if last.by_name != clerk_names[by] { return 403 }
   if @claims[at].history.count(entry => entry.event == "lifted") == 2 { return 409 }
-  kept = copy @claims[at].days
+  (kept, owed) = (copy @claims[at].days, copy @claims[at].owed)
   status = @give_days(at, "lifted", by, last.days)
-  if status == 200 { @claims[at].days = (kept + last.days).sorted() }
+  if status == 200 {
+    @claims[at].days = (kept + last.days).sorted()
+    @claims[at].owed = owed + last.forfeited
+  }
+
   status
 }
 
@@ -2853,13 +2875,12 @@ fn Model.give_back(edit self, veteran: Who, by: Staffer, caused_by: Int) {
   }
 }
 
-fn Model.take_days(edit self, at: Int, by: Staffer, days: [Int], caused_by: Int? = none) -> Bool {
+fn Model.take_days(edit self, at: Int, by: Staffer, days: [Int], caused_by: Int) {
   lost = @claims[at].days.filter(n => days.has(n))
-  if lost.is_empty() { return false }
+  if lost.is_empty() { return }
   @claims[at].days.retain(n => not days.has(n))
-  if caused_by is none { @claims[at].owed.clear() } else { @claims[at].owed.extend(lost) }
+  @claims[at].owed.extend(lost)
   @claims[at].record("suspended", by, lost, caused_by)
-  true
 }
 
 fn Model.points(self, person: Int, on: Int) -> Int {
@@ -2923,6 +2944,7 @@ data ShownEntry is json.Json {
   event: Text,
   by_name: Text,
   periods: List<ShownPeriod> = [],
+  forfeited: List<ShownPeriod> = [],
   caused_by: Int? = none,
 }
 
@@ -2933,7 +2955,13 @@ fn days_in(periods: [ShownPeriod]) -> List<Int> {
 }
 
 fn ShownEntry.as_model(self) -> ModelEntry {
-  ModelEntry { event: @event, by_name: @by_name, days: days_in(@periods), caused_by: @caused_by }
+  ModelEntry {
+    event: @event,
+    by_name: @by_name,
+    days: days_in(@periods),
+    forfeited: days_in(@forfeited),
+    caused_by: @caused_by,
+  }
 }
 
 fn compare_with_model(actions: [Action]) {
