@@ -1,7 +1,7 @@
 # Notes
 
 ## Open questions
-- A lift can meet dates that the other side of the family was given after the suspension. The ticket on lifts doesn't say what happens then, and rule 2 has to hold. So lifting a veteran's suspension suspends the derived claims on those dates, as a grant does. Lifting a derived claim's is refused with 409 `veteran_holds_preference` if the veteran now holds any of its dates, as a grant is, and that claim needs an appeal. Should that lift give back the other dates instead?
+None.
 
 ## Rules that must always hold
 1. A claimant holds 0, 5 or 10 points on any date, never more.
@@ -15,7 +15,7 @@
 9. A query is answered as it was asked, or it's refused.
 10. Someone whose role is taken away keeps no open session and no working code.
 11. Nobody rules on a claim that they entered, appealed, decided, revised or suspended by hand.
-12. A restoration gives back only dates that the claim was granted and lost to its veteran, and never one on which the veteran holds preference.
+12. A restoration gives back exactly the dates that the claim could still get back and the veteran no longer holds. So it only gives dates that the claim was granted and lost to its veteran, and never one that an unlifted suspension forfeited.
 13. A file at every limit, appeals included, still takes every change that the rules allow.
 14. Only the person who made a suspension lifts it.
 15. A lift gives its claim no date that the suspension didn't take.
@@ -28,13 +28,16 @@
 - The service keeps each document's title, where it's filed and its dates, and not its file.
 - An adjudicator may suspend any grant for dates that they name. That's how one ends when a veteran dies, or was granted in error.
 - A suspension by hand can be lifted while it's the last entry in its claim's history, even if it's from before there were lifts. So once one is lifted, the one before it can't be. A lift puts the claim back in force on the dates that the suspension took, lists them as the suspension did, and leaves an open appeal open.
+- A lift gives back all of its suspension's `periods`, or is refused. It neither checks nor lists the forfeited dates. Those can come back at the veteran's next revision, and not before, even if the veteran no longer holds them.
 - A lift is refused for `nothing_to_lift`, then `not_your_suspension`, then `too_many_lifts`, and last `veteran_holds_preference`.
-- A lifted suspension still counts toward the limit of 10, still bars its maker from ruling, and still keeps dates that were lost before it from coming back.
+- A lifted suspension still counts toward the limit of 10, and still bars its maker from ruling. So does one that only forfeited dates.
 - A claim is decided once, and only a revision on appeal corrects that. Any adjudicator may appeal, even the one who entered or decided it. An appeal changes no dates, uses no place in the file, and leaves the claim's age and its own documents as they were.
 - A supervisor or the administrator closes an appeal. Upholding it changes no dates on any claim, and doesn't bar them from ruling on the next appeal.
 - A revision puts the claim in force on exactly its dates, whatever was decided or suspended before. They're checked as a grant's are, against the documents of the claim and of all its appeals.
-- Revising a veteran's own claim suspends the derived claims as a grant does. It then gives each one back the dates that it lost to any of the veteran's grants, revisions or lifts, and on which the veteran now holds no preference. Suspending the veteran's claim by hand gives nothing back, until one of their own claims is next revised.
-- Dates that a derived claim lost before its latest revision or suspension by hand don't come back. That claim needs its own appeal.
+- Revising a veteran's own claim suspends the derived claims as a grant does. It then gives each one back the dates that it lost to any of the veteran's grants, revisions or lifts and could still get back, and on which the veteran now holds no preference. Suspending the veteran's claim by hand gives nothing back, until one of their own claims is next revised.
+- A suspension by hand forfeits the dates in its period that the claim lost to its veteran and could still get back. Lost dates outside its period can still come back.
+- Dates that a derived claim lost before its latest revision don't come back. Nor do those that it lost before a suspension by hand that was made before there were forfeits, lifted or not. That claim needs its own appeal.
+- Revising a derived claim can give it a forfeited date afresh. It can then lose and regain that date like any other.
 - A claim's status is `appealed` while an appeal is open, and it can still lose or regain dates then. Otherwise a decided claim is `denied` if its latest decision or revision gave no dates, `granted` if all of those are in force, and else `suspended`.
 - A restoration or a lift joins the periods of `in_force` that touch. Otherwise they're listed as they were granted.
 - A veteran's grant leaves pending derived claims pending, and leaves alone those that share no date with it. It reaches back to past dates if it covers them.
@@ -53,5 +56,5 @@
 - A supervisor can only change the role of someone below them. The account from ADMIN_NAME is an administrator, who is above supervisors.
 - A former administrator who is made a supervisor isn't exempt from `own_invitation`, even for the accounts that they invited as administrator.
 - A veteran's file holds 100 claims, of which at most 50 may be derived, whatever their status. One that already had more keeps them. A refusal names the limit of 100 if both are met.
-- A claim has 1 to 20 documents, and a grant 1 to 10 periods. An appeal has up to 5 late documents, and a revision up to 10 periods. A claim takes two appeals, one at a time, and two lifts. It takes 10 suspensions by hand, counting those from before a revision, and after that only one that ends it altogether.
+- A claim has 1 to 20 documents, and a grant 1 to 10 periods. An appeal has up to 5 late documents, and a revision up to 10 periods. A claim takes two appeals, one at a time, and two lifts. It takes 10 suspensions by hand, counting those from before a revision, and after that only one that leaves no date in force or able to come back.
 - Names, titles and locations are up to 200 characters, and reasons up to 2,000.

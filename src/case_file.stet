@@ -58,6 +58,10 @@ pub data Followup is Row {
   // The days that a suspension took, or that a revision, a restoration or a lift gave.
   periods: AsText<List<Period>> = AsText([]),
 
+  // The lost days that a suspension by hand kept from coming back, merged and in order. One that an
+  // older build made has none in place of a list, and made all of the claim's losses final.
+  forfeited: AsText<List<Period>>? = none,
+
   // The veteran's claim whose grant, revision or lift brought it about, or none if it's by hand.
   caused_by: Int? = none,
 
@@ -176,10 +180,10 @@ spec fn has_cause(file: CaseFile, command: Command, by: Str, refusal: Refusal) -
     }
     :suspend(id, period, _) => match refusal {
       :not_in_force => not any day: Int {
-        is_in_force(file, id, day) and period.first <= day <= period.last
+        has_or_may_regain(file, id, day) and period.first <= day <= period.last
       }
       :too_many_suspensions => count_by_hand(file, id) >= 10 and any day: Int {
-        is_in_force(file, id, day) and not (period.first <= day <= period.last)
+        has_or_may_regain(file, id, day) and not (period.first <= day <= period.last)
       }
       else => bars_acting(file, id, by, refusal)
     }
@@ -188,6 +192,10 @@ spec fn has_cause(file: CaseFile, command: Command, by: Str, refusal: Refusal) -
     :revise(id, revised, _) => bar_to_revision(file, id, revised, by) == refusal
     :lift(id, _) => bar_to_lift(file, id, by) == refusal
   }
+}
+
+spec fn has_or_may_regain(file: CaseFile, id: Int, day: Int) -> Bool {
+  is_in_force(file, id, day) or is_lost(file, id, day)
 }
 
 spec fn bars_deciding(file: CaseFile, id: Int, by: Str, refusal: Refusal) -> Bool {
@@ -263,7 +271,8 @@ spec fn is_called_for(
     :suspend(id, period, reasons) => added.claim_id == id
       and added.reasons == reasons
       and added.caused_by is none
-      and lists_lost_days(before, [period], added)
+      and lists_taken_days(before, [period], added)
+      and lists_forfeited_days(before, period, added)
     :appeal(id, late, reasons) => added.claim_id == id
       and added.kind == :appealed
       and added.reasons == reasons
@@ -279,14 +288,24 @@ spec fn is_called_for(
 spec fn is_caused_by(before: CaseFile, id: Int, granted: [Period], added: Followup) -> Bool {
   added.caused_by == id
     and is_derived(before, added.claim_id)
-    and lists_lost_days(before, granted, added)
+    and not added.periods.value.is_empty()
+    and lists_taken_days(before, granted, added)
+    and added.forfeited is none
 }
 
-// It suspends those of the `wanted` days on which its claim was in force, and there's at least one.
-spec fn lists_lost_days(before: CaseFile, wanted: [Period], added: Followup) -> Bool {
-  added.kind == :suspended and not added.periods.value.is_empty() and every day: Int {
+// It suspends those of the `wanted` days on which its claim was in force.
+spec fn lists_taken_days(before: CaseFile, wanted: [Period], added: Followup) -> Bool {
+  added.kind == :suspended and every day: Int {
     covers(added.periods.value, day)
       == (is_in_force(before, added.claim_id, day) and covers(wanted, day))
+  }
+}
+
+// It forfeits the days of the period that its claim could still get back.
+spec fn lists_forfeited_days(before: CaseFile, period: Period, added: Followup) -> Bool {
+  added.forfeited is some(listed) and periods.are_apart(listed.value) and every day: Int {
+    covers(listed.value, day)
+      == (is_lost(before, added.claim_id, day) and period.first <= day <= period.last)
   }
 }
 
@@ -546,12 +565,15 @@ pub fn CaseFile.apply(edit self, command: Command, stamp: Stamp) {
     has_revised_days(old self, self, id, revised)
   }
 
-  // **A day is lost from when the veteran takes it,** until it's restored or the claim is judged.
+  // **A day is lost from when the veteran takes it,** until it's restored or forfeited, or the
+  // claim is revised. A lift undoes its suspension's forfeit.
   claim if succeeds and is_linked(old self) {
     every other: Int, day: Int {
       is_lost(self, other, day) == match command {
         :revise(id, _, _) => is_lost_after_revision(old self, self, id, other, day)
-        :suspend(id, _, _) => other != id and is_lost(old self, other, day)
+        :suspend(id, period, _) =>
+          is_lost(old self, other, day) and not (other == id and period.first <= day <= period.last)
+        :lift(id, _) => is_lost_after_lift(old self, self, id, other, day)
         else => is_lost_or_taken(old self, self, other, day)
       }
     }
@@ -660,16 +682,24 @@ fn CaseFile.suspend(edit self, id: Int, period: Period, reasons: Reasons, stamp:
   claim keeps_rules(old self, self)
 
   @check_entered_by_another(id, stamp)
-  in_force = @days_in_force(id)
-  if not periods.meet(in_force, [period]) { fail Refusal.not_in_force }
+  (in_force, lost) = (@days_in_force(id), @days_lost(id))
+  at_stake = in_force + lost
+  if not periods.meet(at_stake, [period]) { fail Refusal.not_in_force }
 
   by_hand = @followups.count(
     each => each.claim_id == id and each.kind == :suspended and each.caused_by is none
   )
-  ends_it = periods.are_within(in_force, [period])
+  ends_it = periods.are_within(at_stake, [period])
   if by_hand >= max_suspensions_by_hand and not ends_it { fail Refusal.too_many_suspensions }
 
-  @suspend_days(id, [period], reasons, none, stamp)
+  @record(Followup {
+    claim_id: id,
+    kind: :suspended,
+    reasons,
+    made: stamp,
+    periods: AsText(periods.overlap(in_force, [period])),
+    forfeited: AsText(periods.merged(periods.overlap(lost, [period]))),
+  })
 }
 
 fn CaseFile.check_may_decide(self, id: Int, stamp: Stamp) {
@@ -718,23 +748,15 @@ fn CaseFile.suspend_derived(edit self, granted: [Period], caused_by: Int, stamp:
     }
 
     if @claims[id].application.kind == :derived {
-      reasons = "The veteran was granted preference of their own for these dates."
       spec was = self
-      @suspend_days(id, granted, reasons, caused_by, stamp)
+      @suspend_days(id, granted, caused_by, stamp)
       proof follows_up_in_turn(old self, was, self, stamp)
     }
   }
 }
 
 // Suspends the claim for those of the `wanted` days on which it's in force, if there are any.
-fn CaseFile.suspend_days(
-  edit self,
-  id: Int,
-  wanted: [Period],
-  reasons: Reasons,
-  caused_by: Int?,
-  stamp: Stamp,
-) {
+fn CaseFile.suspend_days(edit self, id: Int, wanted: [Period], caused_by: Int, stamp: Stamp) {
   claim only_follows_up(old self, self, stamp)
   claim if statuses_follow_history(old self) { statuses_follow_history(self) }
   claim every other: Int, day: Int {
@@ -744,26 +766,14 @@ fn CaseFile.suspend_days(
 
   claim every other: Int { given_to(self, other) == given_to(old self, other) }
   claim every other: Int, day: Int {
-    is_lost(self, other, day)
-      == if other == id and caused_by is none and @followups.size > (old @followups).size {
-        false
-      } else {
-        is_lost_or_taken(old self, self, other, day)
-      }
+    is_lost(self, other, day) == is_lost_or_taken(old self, self, other, day)
   }
 
-  claim every other: Int, day: Int {
-    if is_liftable(self, other, day) and not is_liftable(old self, other, day) {
-      caused_by is none and is_in_force(old self, other, day)
-    }
-  }
-
+  claim nothing_becomes_liftable(old self, self)
   claim @followups.size <= (old @followups).size + 1
   claim every added in added_to(old self, self) {
     added.claim_id == id
-      and added.reasons == reasons
-      and added.caused_by == caused_by
-      and lists_lost_days(old self, wanted, added)
+      and (not is_derived(old self, id) or is_caused_by(old self, caused_by, wanted, added))
   }
 
   lost = periods.overlap(@days_in_force(id), wanted)
@@ -773,7 +783,7 @@ fn CaseFile.suspend_days(
     claim_id: id,
     kind: :suspended,
     periods: AsText(lost),
-    reasons,
+    reasons: "The veteran was granted preference of their own for these dates.",
     caused_by,
     made: stamp,
   })

@@ -106,9 +106,9 @@ fn append(me: Adjudicator, edit tx: Tx, veteran_id: Int, followups: [Followup]) 
     if each.kind == :suspended {
       tx.execute("""
         insert into {access.suspensions(me)}
-          (veteran_id, claim_id, periods, reasons, caused_by, made_by, made_at)
-        values ({veteran_id}, {each.claim_id}, {each.periods}, {each.reasons}, {each.caused_by},
-          {each.made.made_by}, {each.made.made_at})
+          (veteran_id, claim_id, periods, forfeited, reasons, caused_by, made_by, made_at)
+        values ({veteran_id}, {each.claim_id}, {each.periods}, {each.forfeited}, {each.reasons},
+          {each.caused_by}, {each.made.made_by}, {each.made.made_at})
         """)
     } else {
       tx.execute("""
@@ -144,7 +144,10 @@ fn error_for(refusal: Refusal) -> error.Error {
       "the veteran holds preference on some of the dates",
       code: "veteran_holds_preference",
     )
-    :not_in_force => error.conflict("the claim isn't in force then", code: "not_in_force")
+    :not_in_force => error.conflict(
+      "the claim isn't in force then, and can't get those dates back",
+      code: "not_in_force",
+    )
     :too_many_suspensions =>
       error.conflict("the claim can take no more suspensions", code: "too_many_suspensions")
     :not_decided => error.conflict("the claim hasn't been decided", code: "not_decided")
@@ -196,11 +199,11 @@ fn read_followups(me: Adjudicator, edit tx: Tx, ids: [Int], extent: Extent) -> L
   tx.all<Followup>("""
     select * from (
       select id, claim_id, kind, reasons, made_by, made_at, periods, caused_by, documents,
-        in_force, still_lost
+        in_force, still_lost, null as forfeited
       from {access.corrections(me)} where claim_id = any({ids})
       union all
       select id, claim_id, 'suspended', reasons, made_by, made_at, periods, caused_by, '[]',
-        '[]', '[]'
+        '[]', '[]', forfeited
       from {access.suspensions(me)} where claim_id = any({ids})
     ) followup
     where {extent == :whole} or caused_by is null or id >= (

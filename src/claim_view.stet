@@ -43,6 +43,7 @@ pub data Entry {
   by_name: Text,
   at: Moment,
   periods: List<Period>? = none,
+  forfeited: List<Period>? = none,
   reasons: Text? = none,
   caused_by: Int? = none,
   documents: List<Document>? = none,
@@ -106,7 +107,17 @@ fn entry_for(followup: Followup) -> Entry {
   Followup { made, reasons, caused_by, .. } = followup
   periods = followup.periods.value
   match followup.kind {
-    :suspended => Entry { ..entry(:suspended, made), reasons, periods, caused_by }
+    :suspended => Entry {
+      ..entry(:suspended, made),
+      reasons,
+      periods,
+      forfeited: if followup.forfeited is some(listed) and not listed.value.is_empty() {
+        listed.value
+      } else {
+        none
+      },
+      caused_by,
+    }
     :appealed => {
       late = followup.documents.value
       Entry {
@@ -157,6 +168,7 @@ spec fn shows(shown: Entry, event: Event, stamp: Stamp) -> Bool {
 spec fn shows_entry(shown: Entry, entered: Stamp) -> Bool {
   shows(shown, :entered, entered)
     and shown.periods is none
+    and shown.forfeited is none
     and shown.reasons is none
     and shown.caused_by is none
     and shown.documents is none
@@ -164,6 +176,7 @@ spec fn shows_entry(shown: Entry, entered: Stamp) -> Bool {
 
 spec fn shows_decision(shown: Entry, decision: Decision) -> Bool {
   shown.caused_by is none
+    and shown.forfeited is none
     and shown.documents is none
     and shown.reasons == decision.reasons
     and if decision.periods.value.is_empty() {
@@ -190,6 +203,13 @@ spec fn shows_followup(shown: Entry, followup: Followup) -> Bool {
     } else {
       shown.periods == followup.periods.value
     })
+    and (if kind == :suspended
+        and followup.forfeited is some(listed)
+        and not listed.value.is_empty() {
+          shown.forfeited == listed.value
+        } else {
+          shown.forfeited is none
+        })
     and (if kind is :suspended | :restored {
       shown.caused_by == caused_by
     } else {

@@ -321,6 +321,9 @@ pub Migrations is db.Schema {
     db_rules.on_insert("correction_keeps_family_apart", "correction", new_row_is_apart),
     db_rules.drop("decision_is_exclusive"),
     db_rules.drop("correction_is_exclusive"),
+    // It stays null in the suspensions that are already there. An older build would misjudge which
+    // dates can come back after a newer one.
+    db.step("add_forfeited", "alter table suspension add column forfeited jsonb").block_rollback(),
   ]
 }
 

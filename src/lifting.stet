@@ -19,9 +19,14 @@ spec fn is_liftable(file: CaseFile, id: Int, day: Int) -> Bool {
   liftable(file, id) is some(suspension) and covers(suspension.periods.value, day)
 }
 
+// Whether that suspension forfeited the day.
+spec fn is_forfeit_liftable(file: CaseFile, id: Int, day: Int) -> Bool {
+  liftable(file, id) is some(suspension) and forfeits(suspension, day)
+}
+
 spec fn nothing_becomes_liftable(before: CaseFile, after: CaseFile) -> Bool {
-  every id: Int, day: Int {
-    not is_liftable(after, id, day) or is_liftable(before, id, day)
+  every id: Int {
+    liftable(after, id) is none or liftable(after, id) == liftable(before, id)
   }
 }
 
@@ -52,6 +57,17 @@ spec fn has_lifted_days(before: CaseFile, after: CaseFile, id: Int) -> Bool {
   }
 }
 
+spec fn is_lost_after_lift(
+  before: CaseFile,
+  after: CaseFile,
+  lifted: Int,
+  id: Int,
+  day: Int,
+) -> Bool {
+  is_lost_or_taken(before, after, id, day)
+    or (id == lifted and is_forfeit_liftable(before, id, day))
+}
+
 spec fn lift_calls_for(before: CaseFile, id: Int, reasons: Str, added: Followup) -> Bool {
   suspension = liftable(before, id) else return false
   taken = suspension.periods.value
@@ -78,9 +94,9 @@ fn CaseFile.lift(edit self, id: Int, reasons: Reasons, stamp: Stamp) {
   claim keeps_rules(old self, self)
   claim only_follows_up(old self, self, stamp)
   claim if succeeds and is_linked(old self) { has_lifted_days(old self, self, id) }
-  claim if is_linked(old self) {
+  claim if succeeds and is_linked(old self) {
     every other: Int, day: Int {
-      is_lost(self, other, day) == is_lost_or_taken(old self, self, other, day)
+      is_lost(self, other, day) == is_lost_after_lift(old self, self, id, other, day)
     }
   }
 
@@ -118,11 +134,14 @@ fn CaseFile.suspension_to_lift(self, id: Int) -> Followup? {
   none
 }
 
-// **Lifting a suspension straight away leaves its claim with just the days that it had.** Only the
-// prover uses this.
+// **Lifting a suspension straight away leaves its claim with just the days that it had,** and
+// those that it could get back. Only the prover uses this.
 pub fn lift_undoes_suspension(edit file: CaseFile, id: Int, period: Period, stamp: Stamp) {
   claim if succeeds and is_linked(old file) {
-    every day: Int { is_in_force(file, id, day) == is_in_force(old file, id, day) }
+    every day: Int {
+      is_in_force(file, id, day) == is_in_force(old file, id, day)
+        and is_lost(file, id, day) == is_lost(old file, id, day)
+    }
   }
 
   file.apply(:suspend(id, period, "why"), stamp)

@@ -1398,7 +1398,7 @@ test "dates come back only once none of the veteran's claims holds them" {
   })
 }
 
-test "dates that were lost before a suspension by hand don't come back" {
+test "dates that a suspension by hand forfeited don't come back, but those lost after one do" {
   with_server(() => {
     bench = open_bench()
     Bench { ann, bo, vera, lee, .. } = copy bench
@@ -1694,20 +1694,6 @@ test "a lifted suspension counts toward the limit, and a lift joins all the peri
   })
 }
 
-test "dates that were lost before a lifted suspension still don't come back" {
-  with_server(() => {
-    bench = open_bench()
-    Bench { ann, bo, vera, lee, .. } = copy bench
-    spouse = bench.granted(derived("spouse", lee, vera), since(2020))
-    id = bench.granted(own("five_point", vera), years(2022, 2022))
-    _ = suspend(bo, spouse, since(2021))
-    lifted = lift(bo, spouse)
-    expect lifted.json_at("in_force") == "[{years(2020, 2021)},{since(2023)}]"
-    bench.appeal_and_revise(id)
-    expect ann.get("/claims/{spouse}").body == lifted.body
-  })
-}
-
 test "a veteran's lift suspends the derived claims that have had its dates since" {
   with_server(() => {
     bench = open_bench()
@@ -1944,6 +1930,55 @@ test "a divorce that races the veteran's denial either takes its dates or forfei
 
     expect statuses == [200, 200] and in_force(ann, spouse) == "[{years(2020, 2023)}]"
   })
+}
+
+// As the build before forfeits left it. Claim 1 is a spouse's, granted from 2020, and claim 2 is
+// the veteran's, granted for 2021 and 2022. Bo then suspended claim 1 from 2025.
+const file_before_forfeits: Sql = """
+  with members as (
+    insert into st_member (id, name, login_name, stamp, login)
+    values ('al', 'al', 'al', '', 'password'), ('bo', 'bo', 'bo', '', 'invited')),
+  people as (insert into person (reference, name) values ('VERA', 'Vera'), ('LEE', 'Lee')),
+  claims as (
+    insert into claim
+      (veteran_id, claimant_id, kind, relationship, documents, made_by, made_at, status)
+    select 1, claimant_id, kind, relationship,
+      '[\{"title": "DD-214", "location": "box 7", "covers": \{"from": "2015-01-01"}}]', 'al', now(),
+      status
+    from (values (2, 'derived', 'spouse', 'suspended'), (1, 'five_point', null, 'granted'))
+      entered (claimant_id, kind, relationship, status)),
+  decisions as (
+    insert into decision values
+      (1, 1, '[\{"from": "2020-01-01"}]', 'why', 'bo', now()),
+      (2, 1, '[\{"from": "2021-01-01", "through": "2022-12-31"}]', 'why', 'bo', now()))
+  insert into suspension (veteran_id, claim_id, periods, reasons, caused_by, made_by, made_at)
+  values (1, 1, '[\{"from": "2021-01-01", "through": "2022-12-31"}]', 'why', 2, 'bo', now()),
+    (1, 1, '[\{"from": "2025-01-01"}]', 'why', null, 'bo', now())
+  """
+
+test "a suspension from before forfeits keeps every earlier loss final, lifted or not" {
+  is_lifted = each(false, true)
+  steps = database.Migrations.steps[..43]
+  test_db.run(
+    main,
+    steps,
+    settings: admin_settings("admin"),
+    inserts: [file_before_forfeits],
+    () => {
+      (bo, sam) = (hired("bo"), hired("sam", "supervisor"))
+      expect details(bo.get("/claims/1"), 3) == `"periods":[{"from":"2025-01-01"}],"reasons":"why"}`
+      if is_lifted { expect lift(bo, 1).status() == 200 }
+      expect is_refused(suspend(bo, 1, years(2021, 2022)), 409, "not_in_force")
+
+      // A newer suspension and its lift don't reopen them.
+      expect not suspend(bo, 1, since(2020)).contains("forfeited")
+      before = lift(bo, 1)
+      expect appeal(bo, 2).status() == 200 and revise(sam, 2).status() == 200
+      expect bo.get("/claims/1").body == before.body
+      later = if is_lifted { since(2023) } else { years(2023, 2024) }
+      expect in_force(bo, 1) == "[{years(2020, 2020)},{later}]"
+    },
+  )
 }
 
 // ## Queues

@@ -3,8 +3,8 @@ part of case_file
 
 // ## Terms for the claims
 
-// Whether a grant, a revision or a lift of the veteran's has taken the day from the claim since it
-// was last revised or suspended by hand, and it hasn't had the day back.
+// Whether a grant, a revision or a lift of the veteran's has taken the day from the claim, and it
+// could still get the day back.
 spec fn is_lost(file: CaseFile, id: Int, day: Int) -> Bool {
   is_lost_after(file.followups, id, day)
 }
@@ -15,14 +15,22 @@ spec fn is_lost_after(followups: [Followup], id: Int, day: Int) -> Bool {
   }
 
   last = followups.last() else return false
-  was = is_lost_after(followups[..followups.size - 1], id, day)
+  earlier = followups[..followups.size - 1]
+  was = is_lost_after(earlier, id, day)
   if last.claim_id != id { return was }
   match last.kind {
-    :suspended => last.caused_by is not none and (was or covers(last.periods.value, day))
+    :suspended if last.caused_by is not none => was or covers(last.periods.value, day)
+    :suspended => was and last.forfeited is some(listed) and not covers(listed.value, day)
+    :lifted =>
+      was or (liftable_after(earlier, id) is some(suspension) and forfeits(suspension, day))
     :revised => false
     :restored => covers(last.still_lost.value, day)
-    :appealed | :upheld | :lifted => was
+    :appealed | :upheld => was
   }
+}
+
+spec fn forfeits(suspension: Followup, day: Int) -> Bool {
+  suspension.forfeited is some(listed) and covers(listed.value, day)
 }
 
 spec fn is_lost_or_taken(before: CaseFile, after: CaseFile, id: Int, day: Int) -> Bool {
@@ -49,7 +57,9 @@ spec fn veteran_holds(file: CaseFile, day: Int) -> Bool {
 // it.
 spec fn has_only_given_days(file: CaseFile) -> Bool {
   every id: Int, day: Int {
-    if is_in_force(file, id, day) or is_lost(file, id, day) or is_liftable(file, id, day) {
+    if has_or_may_regain(file, id, day)
+        or is_liftable(file, id, day)
+        or is_forfeit_liftable(file, id, day) {
       covers(given_to(file, id), day)
     }
   }
@@ -77,15 +87,23 @@ spec fn gives_back(before: CaseFile, held: [Period], caused_by: Int, added: Foll
 fn CaseFile.days_lost(self, id: Int) -> List<Period> {
   claim every day: Int { covers(result, day) == is_lost(self, id, day) }
 
-  var lost = List<Period>()
+  var lost = List<Period>(), just_forfeited = List<Period>()
   for followup in @followups {
     if followup.claim_id != id { continue }
-    if followup.is_judgment() {
-      lost.clear()
-    } else if followup.kind == :suspended {
-      lost.extend(followup.periods.value)
-    } else if followup.kind == :restored {
-      lost = followup.still_lost.value
+    forfeited_before = replace(edit just_forfeited, [])
+    match followup.kind {
+      :suspended => if followup.caused_by is not none {
+        lost.extend(followup.periods.value)
+      } else if followup.forfeited is some(listed) {
+        lost = periods.without(lost, listed.value)
+        just_forfeited = listed.value
+      } else {
+        lost.clear()
+      }
+      :lifted => lost.append(forfeited_before)
+      :revised => lost.clear()
+      :restored => lost = followup.still_lost.value
+      :appealed | :upheld => {}
     }
   }
 
