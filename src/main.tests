@@ -1981,6 +1981,105 @@ test "a suspension from before forfeits keeps every earlier loss final, lifted o
   )
 }
 
+// ## Suspending during an appeal
+
+fn revise_with(by: TestClient, id: Int, periods: Str, overrule: Bool) -> Reply {
+  body = "\{\"periods\":[{periods}],\"reasons\":\"it was wrong\",\"overrule\":{overrule}}"
+  by.post("/claims/{id}/revise", body)
+}
+
+test "a revision doesn't undo a death during its appeal, unless the supervisor overrules that" {
+  overrules = each(false, true)
+  with_server(() => {
+    bench = open_bench()
+    Bench { ann, bo, sam, vera, lee } = copy bench
+    id = bench.granted(own("five_point", vera), since(2018))
+    _ = appeal(ann, id)
+    suspended = suspend(bo, id, since(2024))
+    widows = bench.granted(derived("spouse", lee, vera), since(2024))
+
+    expect is_refused(revise(sam, id, since(2010)), 409, "not_documented")
+    expect is_refused(revise_with(sam, id, since(2010), overrule: true), 409, "not_documented")
+    expect is_refused(revise(sam, id, since(2015)), 409, "suspended_during_appeal")
+    expect ann.get("/claims/{id}").body == suspended.body
+    expect events(ann.get("/claims/{widows}")) == "entered granted"
+
+    revised = if overrules {
+      revise_with(sam, id, since(2015), overrule: true)
+    } else {
+      revise(sam, id, years(2015, 2023))
+    }
+
+    expect revised.status() == 200
+    expect (points_on(ann, vera, "2026-06-01"), points_on(ann, lee, "2026-06-01"))
+      == if overrules { (5, 0) } else { (0, 10) }
+  })
+}
+
+test "a revision doesn't undo a forfeit during its appeal, unless that was lifted" {
+  is_lifted = each(false, true)
+  with_server(() => {
+    bench = open_bench()
+    Bench { ann, bo, sam, .. } = copy bench
+    (spouse, veterans) = bench.couple(since(2020))
+    _ = suspend(bo, veterans, since(2020))
+    _ = appeal(ann, spouse)
+    expect took_and_forfeited(suspend(bo, spouse, since(2024)), 4, "", since(2024))
+    for reply in [revise(sam, spouse, since(2020)), revise_with(sam, spouse, since(2020), false)] {
+      expect is_refused(reply, 409, "suspended_during_appeal")
+    }
+
+    if is_lifted {
+      expect lift(bo, spouse).status() == 200
+    } else {
+      expect uphold(sam, spouse).status() == 200 and appeal(ann, spouse).status() == 200
+    }
+
+    expect revise(sam, spouse, since(2020)).json_at("in_force") == "[{since(2020)}]"
+  })
+}
+
+test "a suspension during its appeal is a revision's last check, and the only one that's overruled" {
+  with_server(() => {
+    bench = open_bench()
+    Bench { ann, sam, .. } = copy bench
+    (spouse, _) = bench.couple(since(2024))
+    _ = appeal(ann, spouse)
+    _ = suspend(sam, spouse, since(2022))
+    for overrule in [false, true] {
+      expect is_refused(revise_with(sam, spouse, since(2020), overrule), 403, "own_decision")
+      refused = revise_with(log_in("admin"), spouse, since(2020), overrule)
+      expect is_refused(refused, 409, "veteran_holds_preference")
+    }
+  })
+}
+
+test "a death that races a revision stands, whether it's recorded during its appeal or after" {
+  with_server(() => {
+    bench = open_bench()
+    Bench { ann, bo, sam, vera, .. } = copy bench
+    id = bench.granted(own("five_point", vera), since(2018))
+    _ = appeal(ann, id)
+    replies = simulate(only: [], () => tasks.map_index(2, i => {
+      if i == 0 { suspend(bo, id, since(2024)) } else { revise(sam, id, since(2015)) }
+    }))
+
+    is_revised = replies[1].status() == 200
+    expect is_revised or is_refused(replies[1], 409, "suspended_during_appeal")
+    expect in_force(ann, id) == "[{years(if is_revised { 2015 } else { 2018 }, 2023)}]"
+  })
+}
+
+test "an older build's suspension during its appeal stops a revision too" {
+  with_server(() => {
+    bench = open_bench()
+    id = bench.granted(own("five_point", bench.vera), since(2018))
+    _ = appeal(bench.ann, id)
+    expect suspend_directly(id, "bo", "[{since(2024)}]", "appealed") == "saved"
+    expect is_refused(revise(bench.sam, id, since(2015)), 409, "suspended_during_appeal")
+  })
+}
+
 // ## Queues
 
 fn ids_in(page: Reply) -> List<Int> {
