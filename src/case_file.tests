@@ -120,3 +120,15 @@ test "once the veteran is denied, a spouse lacks just the days that suspensions 
   named = file.run(steps + [:deny_veteran])
   expect periods.merged(file.days_in_force(0)) == periods.without([all_days], named)
 }
+
+test "a revision is refused just when it would undo a suspension made during its appeal" (
+  steps: Steps,
+  revised: Span,
+) {
+  var file = spouses_file()
+  file.apply(:appeal(0, [], "why"), stamp_of("ann"))
+  named = file.run(steps + [:deny_veteran])
+  is_taken = file.takes(:revise(0, [revised.period()], "why"), "sam")
+  expect not periods.meet(file.days_in_force(0), named)
+  expect is_taken or periods.meet([revised.period()], named)
+}

@@ -2851,7 +2851,7 @@ type Action =
   | lift(Pick, Clerk)
   | appeal(Pick, Staffer)
   | uphold(Pick, Staffer)
-  | revise(Pick, Staffer, Span?)
+  | revise(Pick, Staffer, Span?, overrule: Bool)
   | appeal_and_revise(Pick, Span?)
 
 type Actions = List<Action> where it.size <= 12
@@ -2905,6 +2905,17 @@ fn ModelClaim.status(self) -> Text {
   if verdict.days == @days { "granted" } else { "suspended" }
 }
 
+fn ModelClaim.suspended_since_appeal(self) -> List<Int> {
+  var standing = List<ModelEntry>()
+  for entry in @history {
+    if entry.event == "appealed" { standing.clear() }
+    if entry.event == "suspended" and entry.caused_by is none { standing.push(entry) }
+    if entry.event == "lifted" { _ = standing.pop() }
+  }
+
+  standing.flat_map(entry => entry.days + entry.forfeited)
+}
+
 // These return the status that the server should answer with.
 fn Model.grant(edit self, at: Int, by: Clerk, days: [Int]) -> u16 {
   asked = copy @claims[at].asked
@@ -2944,6 +2955,9 @@ fn Model.suspend(edit self, at: Int, by: Clerk, days: [Int]) -> u16 {
   edit each = @claims[at]
   (taken, forfeited) = (each.days.filter(n => days.has(n)), days.filter(n => each.owed.has(n)))
   if taken.is_empty() and forfeited.is_empty() { return 409 }
+  made = each.history.count(entry => entry.event == "suspended" and entry.caused_by is none)
+  if made >= 10 and (each.days + each.owed).any(n => not days.has(n)) { return 409 }
+
   each.days.retain(n => not days.has(n))
   each.owed.retain(n => not days.has(n))
   each.history.push(ModelEntry {
@@ -2979,7 +2993,7 @@ fn Model.appeal(edit self, at: Int, by: Staffer) -> u16 {
 }
 
 // With no `days`, it's upheld.
-fn Model.rule(edit self, at: Int, by: Staffer, days: List<Int>?) -> u16 {
+fn Model.rule(edit self, at: Int, by: Staffer, days: List<Int>?, overrule: Bool = false) -> u16 {
   had_a_hand = @claims[at].history.any(entry => {
     entry.by_name == clerk_names[by] and entry.event != "upheld" and entry.caused_by is none
   })
@@ -2991,6 +3005,7 @@ fn Model.rule(edit self, at: Int, by: Staffer, days: List<Int>?) -> u16 {
     return 200
   }
 
+  if not overrule and @claims[at].suspended_since_appeal().any(n => revised.has(n)) { return 409 }
   status = @give_days(at, "revised", by, revised)
   if @claims[at].asked.is_own() { @give_back(@claims[at].asked.veteran, by, at + 1) }
   status
@@ -3059,15 +3074,21 @@ fn Model.act_beside(edit self, clerks: [TestClient], action: Action) {
       at = pick % @claims.size
       expect uphold(clerks[by], at + 1).status() == @rule(at, by, none)
     }
-    :revise(pick, by, span) => if not @claims.is_empty() {
+    :revise(pick, by, span, overrule) => if not @claims.is_empty() {
       at = pick % @claims.size
       days = span.map(each => each.days()) else []
       periods = span.map(each => each.json()) else ""
-      expect revise(clerks[by], at + 1, periods).status() == @rule(at, by, days)
+      reply = if overrule {
+        revise_with(clerks[by], at + 1, periods, true)
+      } else {
+        revise(clerks[by], at + 1, periods)
+      }
+
+      expect reply.status() == @rule(at, by, days, overrule)
     }
     :appeal_and_revise(pick, span) => {
       @act_beside(clerks, :appeal(pick, 1))
-      for by in [2, 3] { @act_beside(clerks, :revise(pick, Staffer(by), span)) }
+      for by in [2, 3] { @act_beside(clerks, :revise(pick, Staffer(by), span, false)) }
     }
   }
 }
@@ -3126,6 +3147,8 @@ test "the server agrees with a plain list of claims and their days" (actions: Ac
   compare_with_model(actions)
 }
 
+const veterans_claim = Asked { claimant: 0, veteran: 0, is_disabled: false, by: 1 }
+
 // Random actions seldom build a family whose dates can come back, so this starts from one.
 type FamilyAction = revise(Pick, Span?) | suspend(Pick, Span) | lift(Pick) | grant_veteran(Span)
 type FamilyActions = List<FamilyAction> where it.size <= 8
@@ -3136,13 +3159,12 @@ test "the server agrees with that list as a family loses and regains days" (
   actions: FamilyActions,
 ) {
   set_time_limit(5m)
-  veterans = Asked { claimant: 0, veteran: 0, is_disabled: false, by: 1 }
   all_days = Span { one_end: 1, other_end: 6 }
   var steps: List<Action> = [
-    :enter_and_grant(Asked { ..veterans, claimant: 1 }, all_days),
-    :enter_and_grant(Asked { ..veterans, claimant: 2 }, Span { one_end: 2, other_end: 4 }),
-    :enter_and_grant(veterans, first),
-    :enter_and_grant(veterans, second),
+    :enter_and_grant(Asked { ..veterans_claim, claimant: 1 }, all_days),
+    :enter_and_grant(Asked { ..veterans_claim, claimant: 2 }, Span { one_end: 2, other_end: 4 }),
+    :enter_and_grant(veterans_claim, first),
+    :enter_and_grant(veterans_claim, second),
   ]
 
   for action in actions {
@@ -3150,7 +3172,7 @@ test "the server agrees with that list as a family loses and regains days" (
       :revise(pick, span) => :appeal_and_revise(pick, span)
       :suspend(pick, span) => :suspend(pick, 0, span)
       :lift(pick) => :lift(pick, 0)
-      :grant_veteran(span) => :enter_and_grant(veterans, span)
+      :grant_veteran(span) => :enter_and_grant(veterans_claim, span)
     })
   }
 
@@ -3160,11 +3182,10 @@ test "the server agrees with that list as a family loses and regains days" (
 // Nor do they often lift a suspension after its dates have gone to someone else.
 test "the server agrees with that list whatever comes between a suspension and its lift" {
   set_time_limit(3m)
-  veterans = Asked { claimant: 0, veteran: 0, is_disabled: false, by: 1 }
-  spouses = Asked { ..veterans, claimant: 1 }
+  spouses = Asked { ..veterans_claim, claimant: 1 }
   (early, middle) = (Span { one_end: 1, other_end: 3 }, Span { one_end: 3, other_end: 4 })
   meanwhile: List<Action> = [
-    :enter_and_grant(veterans, Span { one_end: 4, other_end: 4 }),
+    :enter_and_grant(veterans_claim, Span { one_end: 4, other_end: 4 }),
     :enter_and_grant(spouses, Span { one_end: 3, other_end: 3 }),
     :appeal_and_revise(2, none),
     :suspend(0, 0, Span { one_end: 6, other_end: 6 }),
@@ -3174,8 +3195,8 @@ test "the server agrees with that list whatever comes between a suspension and i
   // The spouse has days 4 to 6, and has lost the rest. One side is then suspended for a day.
   compare_with_model([
     :enter_and_grant(spouses, Span { one_end: 1, other_end: 6 }),
-    :enter_and_grant(veterans, early),
-    :enter_and_grant(veterans, Span { one_end: 1, other_end: 1 }),
+    :enter_and_grant(veterans_claim, early),
+    :enter_and_grant(veterans_claim, Span { one_end: 1, other_end: 1 }),
     :suspend(each(0, 1), 0, middle),
     each(meanwhile),
     :lift(0, 0),
@@ -3184,6 +3205,38 @@ test "the server agrees with that list whatever comes between a suspension and i
     :appeal_and_revise(2, none),
     :lift(1, 0),
   ])
+}
+
+// Nor do they often suspend a claim while it's appealed.
+test "the server agrees with that list whatever comes between an appeal and its revision" (
+  is_veterans: Bool,
+  before: FamilyActions,
+  during: FamilyActions,
+  revised: Span,
+) {
+  set_time_limit(5m)
+  pick: Pick = if is_veterans { 1 } else { 0 }
+  var steps: List<Action> = [
+    :enter_and_grant(Asked { ..veterans_claim, claimant: 1 }, Span { one_end: 1, other_end: 6 }),
+    :enter_and_grant(veterans_claim, Span { one_end: 2, other_end: 5 }),
+    :suspend(1, 0, Span { one_end: 2, other_end: 3 }),
+  ]
+
+  steps += before.map(action => action.on_claim(pick))
+  steps.push(:appeal(pick, 1))
+  steps += during.map(action => action.on_claim(pick))
+  for overrule in [false, true] { steps.push(:revise(pick, 2, revised, overrule)) }
+  compare_with_model(steps)
+}
+
+// It suspends or lifts the `picked` one of the first two claims, and revises the other.
+fn FamilyAction.on_claim(self, picked: Pick) -> Action {
+  match self {
+    :revise(_, span) => :appeal_and_revise(if picked == 0 { 1 } else { 0 }, span)
+    :suspend(_, span) => :suspend(picked, 0, span)
+    :lift(_) => :lift(picked, 0)
+    :grant_veteran(span) => :enter_and_grant(veterans_claim, span)
+  }
 }
 
 // ## Every route
