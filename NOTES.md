@@ -19,6 +19,7 @@ None.
 13. A file at every limit, appeals included, still takes every change that the rules allow.
 14. Only the person who made a suspension lifts it.
 15. A lift gives its claim no date that the suspension didn't take.
+16. No revision undoes a suspension by hand made during its appeal, unless the supervisor says to.
 
 ## Other rules that a user would notice
 - A derived claim gives 10 points.
@@ -34,6 +35,7 @@ None.
 - A claim is decided once, and only a revision on appeal corrects that. Any adjudicator may appeal, even the one who entered or decided it. An appeal changes no dates, uses no place in the file, and leaves the claim's age and its own documents as they were.
 - A supervisor or the administrator closes an appeal. Upholding it changes no dates on any claim, and doesn't bar them from ruling on the next appeal.
 - A revision puts the claim in force on exactly its dates, whatever was decided or suspended before. They're checked as a grant's are, against the documents of the claim and of all its appeals.
+- Last, a revision is refused if it would give a date that an unlifted suspension by hand of the same claim took or forfeited since the open appeal was made. One from before there were forfeits counts for the dates that it took. `overrule` skips only this check, and isn't shown in the history.
 - Revising a veteran's own claim suspends the derived claims as a grant does. It then gives each one back the dates that it lost to any of the veteran's grants, revisions or lifts and could still get back, and on which the veteran now holds no preference. Suspending the veteran's claim by hand gives nothing back, until one of their own claims is next revised.
 - A suspension by hand forfeits the dates in its period that the claim lost to its veteran and could still get back. Lost dates outside its period can still come back.
 - Dates that a derived claim lost before its latest revision don't come back. Nor do those that it lost before a suspension by hand that was made before there were forfeits, lifted or not. That claim needs its own appeal.

@@ -57,11 +57,49 @@ spec fn bar_to_ruling(file: CaseFile, id: Int, by: Str) -> Refusal? {
   none
 }
 
-spec fn bar_to_revision(file: CaseFile, id: Int, revised: [Period], by: Str) -> Refusal? {
+spec fn bar_to_revision(
+  file: CaseFile,
+  id: Int,
+  revised: [Period],
+  overrule: Bool,
+  by: Str,
+) -> Refusal? {
   if bar_to_ruling(file, id, by) is some(refusal) { return refusal }
   if not is_documented(documents_of(file, id), revised) { return :not_documented }
   if is_derived(file, id) and veteran_holds_some(file, revised) { return :veteran_holds_preference }
+  if not overrule and any day: Int {
+    covers(revised, day) and is_suspended_since(file, id, :appealed, day)
+  } {
+    return :suspended_during_appeal
+  }
+
   none
+}
+
+// Whether an unlifted suspension by hand has taken or forfeited the day, since the claim's latest
+// followup of that kind, if it has one.
+spec fn is_suspended_since(file: CaseFile, id: Int, since: FollowupKind, day: Int) -> Bool {
+  is_suspended_after(file.followups, id, since, day, false)
+}
+
+// `is_lifted` says whether the claim's next followup, after these, is a lift.
+spec fn is_suspended_after(
+  followups: [Followup],
+  id: Int,
+  since: FollowupKind,
+  day: Int,
+  is_lifted: Bool,
+) -> Bool {
+  last = followups.last() else return false
+  earlier = followups[..followups.size - 1]
+  if last.claim_id != id {
+    return is_suspended_after(earlier, id, since, day, is_lifted)
+  }
+
+  if last.kind == since { return false }
+  stands = last.kind == :suspended and last.caused_by is none and not is_lifted
+  (stands and (covers(last.periods.value, day) or forfeits(last, day)))
+    or is_suspended_after(earlier, id, since, day, last.kind == :lifted)
 }
 
 // The documents of the claim and of all its appeals.
@@ -146,13 +184,21 @@ fn CaseFile.uphold(edit self, id: Int, reasons: Reasons, stamp: Stamp) {
   @record(Followup { claim_id: id, kind: :upheld, reasons, made: stamp })
 }
 
-fn CaseFile.revise(edit self, id: Int, revised: Revised, reasons: Reasons, stamp: Stamp) {
+fn CaseFile.revise(
+  edit self,
+  id: Int,
+  revised: Revised,
+  reasons: Reasons,
+  overrule: Bool,
+  stamp: Stamp,
+) {
   claim if fails refusal {
-    identical(self, old self) and bar_to_revision(old self, id, revised, stamp.made_by) == refusal
+    identical(self, old self)
+      and bar_to_revision(old self, id, revised, overrule, stamp.made_by) == refusal
   }
 
   claim if succeeds {
-    bar_to_revision(old self, id, revised, stamp.made_by) is none
+    bar_to_revision(old self, id, revised, overrule, stamp.made_by) is none
   }
 
   claim keeps_rules(old self, self)
@@ -181,6 +227,10 @@ fn CaseFile.revise(edit self, id: Int, revised: Revised, reasons: Reasons, stamp
 
   @check_may_rule(id, stamp)
   @check_dates(id, revised, @all_documents(id))
+  if not overrule and periods.meet(revised, @days_suspended_during_appeal(id)) {
+    fail Refusal.suspended_during_appeal
+  }
+
   @record(Followup { claim_id: id, kind: :revised, reasons, made: stamp, periods: AsText(revised) })
   spec recorded = self
   prove if is_linked(old self) {
@@ -239,6 +289,27 @@ fn CaseFile.all_documents(self, id: Int) -> List<Document> {
   }
 
   documents
+}
+
+// Returns the days that unlifted suspensions by hand took or forfeited since the latest appeal.
+fn CaseFile.days_suspended_during_appeal(self, id: Int) -> List<Period> {
+  claim every day: Int {
+    covers(result, day) == is_suspended_since(self, id, :appealed, day)
+  }
+
+  var days = List<Period>(), is_lifted = false
+  for each in reverse @followups {
+    if each.claim_id != id { continue }
+    if each.kind == :appealed { break }
+    if each.kind == :suspended and each.caused_by is none and not is_lifted {
+      days.extend(each.periods.value)
+      if each.forfeited is some(listed) { days.extend(listed.value) }
+    }
+
+    is_lifted = each.kind == :lifted  // A lift comes straight after its suspension.
+  }
+
+  days
 }
 
 fn CaseFile.check_may_rule(self, id: Int, stamp: Stamp) {

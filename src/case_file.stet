@@ -189,7 +189,7 @@ spec fn has_cause(file: CaseFile, command: Command, by: Str, refusal: Refusal) -
     }
     :appeal(id, _, _) => bar_to_appeal(file, id) == refusal
     :uphold(id, _) => bar_to_ruling(file, id, by) == refusal
-    :revise(id, revised, _) => bar_to_revision(file, id, revised, by) == refusal
+    :revise(id, revised, _, overrule) => bar_to_revision(file, id, revised, overrule, by) == refusal
     :lift(id, _) => bar_to_lift(file, id, by) == refusal
   }
 }
@@ -251,7 +251,7 @@ spec fn is_recorded(before: CaseFile, file: CaseFile, command: Command, stamp: S
       and decision.made == stamp
     :suspend(_, _, _) | :appeal(_, _, _) | :uphold(_, _) =>
       file.followups.size == before.followups.size + 1
-    :revise(_, _, _) =>
+    :revise(_, _, _, _) =>
       file.followups.get(before.followups.size) is some(added) and added.kind == :revised
     :lift(_, _) =>
       file.followups.get(before.followups.size) is some(added) and added.kind == :lifted
@@ -279,7 +279,7 @@ spec fn is_called_for(
       and added.documents.value == late
     :uphold(id, reasons) =>
       added.claim_id == id and added.kind == :upheld and added.reasons == reasons
-    :revise(id, revised, reasons) =>
+    :revise(id, revised, reasons, _) =>
       not is_linked(before) or revision_calls_for(before, after, id, revised, reasons, added)
     :lift(id, reasons) => lift_calls_for(before, id, reasons, added)
   }
@@ -431,7 +431,7 @@ pub type Command =
   | suspend(id: Int, Period, Reasons)
   | appeal(id: Int, LateDocuments, Reasons)
   | uphold(id: Int, Reasons)
-  | revise(id: Int, Revised, Reasons)
+  | revise(id: Int, Revised, Reasons, overrule: Bool)
   | lift(id: Int, Reasons)
 
 pub type Refusal =
@@ -450,6 +450,7 @@ pub type Refusal =
   | own_appeal
   | own_decision
   | no_appeal
+  | suspended_during_appeal
   | nothing_to_lift
   | not_your_suspension
   | too_many_lifts
@@ -561,7 +562,7 @@ pub fn CaseFile.apply(edit self, command: Command, stamp: Stamp) {
 
   // **A revision gives exactly its days.** A veteran's takes those from the derived claims, and
   // gives them back each day that they'd lost and that the veteran no longer holds.
-  claim if command is :revise(id, revised, _) and succeeds and is_linked(old self) {
+  claim if command is :revise(id, revised, _, _) and succeeds and is_linked(old self) {
     has_revised_days(old self, self, id, revised)
   }
 
@@ -570,7 +571,7 @@ pub fn CaseFile.apply(edit self, command: Command, stamp: Stamp) {
   claim if succeeds and is_linked(old self) {
     every other: Int, day: Int {
       is_lost(self, other, day) == match command {
-        :revise(id, _, _) => is_lost_after_revision(old self, self, id, other, day)
+        :revise(id, _, _, _) => is_lost_after_revision(old self, self, id, other, day)
         :suspend(id, period, _) =>
           is_lost(old self, other, day) and not (other == id and period.first <= day <= period.last)
         :lift(id, _) => is_lost_after_lift(old self, self, id, other, day)
@@ -606,7 +607,7 @@ pub fn CaseFile.apply(edit self, command: Command, stamp: Stamp) {
     :suspend(id, period, reasons) => @suspend(id, period, reasons, stamp)
     :appeal(id, late, reasons) => @appeal(id, late, reasons, stamp)
     :uphold(id, reasons) => @uphold(id, reasons, stamp)
-    :revise(id, revised, reasons) => @revise(id, revised, reasons, stamp)
+    :revise(id, revised, reasons, overrule) => @revise(id, revised, reasons, overrule, stamp)
     :lift(id, reasons) => @lift(id, reasons, stamp)
   }
 }

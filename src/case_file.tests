@@ -98,7 +98,7 @@ fn CaseFile.run(edit self, steps: [Step]) -> List<Period> {
       :deny_veteran => for id in 1..@claims.size {
         if @claims[id].status == :denied { continue }
         @apply(:appeal(id, [], "why"), stamp_of("ann"))
-        @apply(:revise(id, [], "why"), stamp_of("sam"))
+        @apply(:revise(id, [], "why", overrule: false), stamp_of("sam"))
       }
       :suspend(span) => if @takes(:suspend(0, span.period(), "why"), "bo") {
         named.push(span.period())
@@ -128,7 +128,7 @@ test "a revision is refused just when it would undo a suspension made during its
   var file = spouses_file()
   file.apply(:appeal(0, [], "why"), stamp_of("ann"))
   named = file.run(steps + [:deny_veteran])
-  is_taken = file.takes(:revise(0, [revised.period()], "why"), "sam")
+  is_taken = file.takes(:revise(0, [revised.period()], "why", overrule: false), "sam")
   expect not periods.meet(file.days_in_force(0), named)
   expect is_taken or periods.meet([revised.period()], named)
 }

@@ -155,6 +155,10 @@ fn error_for(refusal: Refusal) -> error.Error {
     :too_many_appeals =>
       error.conflict("the claim can take no more appeals", code: "too_many_appeals")
     :no_appeal => error.conflict("the claim has no open appeal", code: "no_appeal")
+    :suspended_during_appeal => error.conflict(
+      "some of the dates were suspended by hand during the appeal",
+      code: "suspended_during_appeal",
+    )
     :nothing_to_lift =>
       error.conflict("the claim's last entry isn't a suspension by hand", code: "nothing_to_lift")
     :not_your_suspension =>

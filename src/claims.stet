@@ -116,10 +116,15 @@ fn uphold(me: Reviewer, edit tx: Tx, id: Int, given: Upholding) -> ClaimView {
   run_on_claim(me.as_adjudicator, edit tx, id, :uphold(id, given.reasons))
 }
 
-data Revision is Json { periods: Revised, reasons: Reasons }
+data Revision is Json { periods: Revised, reasons: Reasons, overrule: Bool = false }
 
 fn revise(me: Reviewer, edit tx: Tx, id: Int, given: Revision) -> ClaimView {
-  run_on_claim(me.as_adjudicator, edit tx, id, :revise(id, given.periods, given.reasons))
+  run_on_claim(
+    me.as_adjudicator,
+    edit tx,
+    id,
+    :revise(id, given.periods, given.reasons, given.overrule),
+  )
 }
 
 fn run_on_claim(me: Adjudicator, edit tx: Tx, id: Int, command: Command) -> ClaimView {
