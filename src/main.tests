@@ -2446,6 +2446,63 @@ test "changes and points don't read what a restoration has superseded" {
   })
 }
 
+// Each of the `derived` claims was suspended `by_hand` so many times, and then lost and regained
+// its dates in so many `restorations`. Every list of dates in those entries has so many `periods`.
+data Fullness { derived: Int, by_hand: Int, restorations: Int, periods: Int }
+
+// Writes histories of that size straight to the database, since slow/fullest_appeals.py takes
+// minutes. Lee is left with every other day from 2020-01-01. Returns the first of her claims.
+fn Bench.fill(self, size: Fullness) -> Int {
+  veterans = @granted(own("five_point", @vera), years(2015, 2015))
+  ids = List.filled_by(size.derived, _ => @granted(derived("spouse", @lee, @vera), since(2020)))
+  expect outcome_of_both(
+    """
+      with dates as (
+        select jsonb_agg(period order by n) filter (where n % 2 = 0) as even,
+          jsonb_agg(period order by n) filter (where n % 2 = 1) as odd
+        from generate_series(0, 2 * {size.periods}::int - 1) n,
+          jsonb_build_object('from', date '2020-01-01' + n, 'through', date '2020-01-01' + n) period),
+      spouses as (select * from decision where claim_id <> {veterans}),
+      by_hand as (
+        insert into suspension (id, veteran_id, claim_id, periods, forfeited, reasons, made_by, made_at)
+        select 1000 * claim_id - n, veteran_id, claim_id, even, odd, 'why', made_by, made_at
+        from spouses, dates, generate_series(1, {size.by_hand}::int) n),
+      caused as (
+        insert into suspension (id, veteran_id, claim_id, periods, caused_by, reasons, made_by, made_at)
+        select 1000 * claim_id + 2 * n, veteran_id, claim_id, even, {veterans}, 'why', made_by, made_at
+        from spouses, dates, generate_series(1, {size.restorations}::int) n),
+      restored as (
+        insert into correction (id, veteran_id, claim_id, kind, periods, in_force, still_lost,
+          caused_by, reasons, made_by, made_at)
+        select 1000 * claim_id + 2 * n + 1, veteran_id, claim_id, 'restored', even, even, odd,
+          {veterans}, 'why', made_by, made_at
+        from spouses, dates, generate_series(1, {size.restorations}::int) n)
+      update claim set status = 'suspended' where kind = 'derived'
+      """,
+    then: "select setval('suspension_id_seq', 1000000)",
+  ) == "saved"
+  ids[0]
+}
+
+test "a history of over 575,000 periods can be read" {
+  set_time_limit(5m)
+  with_server(() => {
+    bench = open_bench()
+    id = bench.fill(Fullness { derived: 1, by_hand: 2, restorations: 146, periods: 1_951 })
+    expect bench.ann.get("/claims/{id}").status() == 200
+  })
+}
+
+test "a spouse's points can be read from a file whose derived claims are all broken up" {
+  set_time_limit(5m)
+  (derived, periods) = each((33, 1_311), (50, 971))
+  with_server(() => {
+    bench = open_bench()
+    _ = bench.fill(Fullness { derived, by_hand: 2, restorations: 1, periods })
+    expect points_on(bench.ann, bench.lee, "2020-01-03") == 10
+  })
+}
+
 // ## The database's own rules
 
 // Writes straight to the database, as another program might. Returns "saved", or the name of the
