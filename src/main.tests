@@ -2503,6 +2503,35 @@ test "a spouse's points can be read from a file whose derived claims are all bro
   })
 }
 
+// These sizes are about the most that the limits allow. A list gains up to 40 periods from its own
+// claim and from each of the veteran's: 10 from a grant, 20 from revisions and 10 from suspensions.
+// Each of the veteran's claims can bring about two restorations. The first file has the longest
+// history, and the second has the most for a change or a question about points to load.
+test "every route answers in full, however full the file is" {
+  set_time_limit(10m)
+  size = each(
+    Fullness { derived: 1, by_hand: 6, restorations: 198, periods: 4_000 },
+    Fullness { derived: 50, by_hand: 6, restorations: 1, periods: 2_040 },
+  )
+
+  with_server(() => {
+    bench = open_bench()
+    Bench { ann, bo, sam, vera, lee } = copy bench
+    id = bench.fill(size)
+    shown = ann.get("/claims/{id}")
+    lists = 1 + 2 * size.by_hand + 2 * size.restorations
+    expect shown.status() == 200 and shown.body.count(`"through"`) == lists * size.periods
+    expect points_on(ann, lee, "2020-01-02") == 0 and points_on(ann, lee, "2020-01-03") == 10
+
+    // All changes load the same rows. Of these, the first sends the most, and the last saves the
+    // most.
+    expect suspend(bo, id, between("2020-01-01", "2020-01-02")).status() == 200
+    veterans = enter_with(ann, own("disability", vera))
+    expect deny(bo, veterans).status() == 200 and appeal(ann, veterans).status() == 200
+    expect revise(sam, veterans, since(2026)).status() == 200
+  })
+}
+
 // ## The database's own rules
 
 // Writes straight to the database, as another program might. Returns "saved", or the name of the
