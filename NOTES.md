@@ -16,7 +16,7 @@ None.
 10. Someone whose role is taken away keeps no open session and no working code.
 11. Nobody rules on a claim that they entered, appealed, decided, revised or suspended by hand.
 12. A restoration gives back exactly the dates that the claim could still get back and the veteran no longer holds. So it only gives dates that the claim was granted and lost to its veteran, and never one that an unlifted suspension forfeited.
-13. A file at every limit, appeals included, still takes every change that the rules allow.
+13. A file within the limits can always be read, however the service is started, and still takes every change that the rules allow.
 14. Only the person who made a suspension lifts it.
 15. A lift gives its claim no date that the suspension didn't take.
 16. No revision undoes a suspension by hand made during its appeal, unless the supervisor says to.

@@ -3,8 +3,14 @@ import error
 import sql { Row }
 import server/db { Db, Tx }
 import server/db_group
+import server/http
 import ./access { Adjudicator }
 import ./case_file { CaseFile, Claim, Command, Decision, Followup, Refusal, Stamp, is_sound }
+
+// For any route that reads a file. The fullest has 1.6 million periods, which take a development
+// build over a second and about 200 MB. The rest is for slower machines, and for someone whose
+// points come from several files.
+pub const route_limits: http.Options = http.Options { cpu: 10s, memory: 1 << 30 }
 
 // A group is loaded whole, and a file's followups can be too long for that, so they aren't in it.
 data Group { claims: Map<Int, Claim> = Map(), decisions: Map<Int, Decision> = Map() }

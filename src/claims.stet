@@ -15,10 +15,8 @@ import ./people
 import ./periods { Period }
 
 pub fn add_routes(edit router: http.Router<Text>) {
-  router.query("GET /claims/:id", show_claim)
-
-  // A change to the fullest file comes close to the usual limit on CPU time.
-  router.with(http.Options { cpu: 2s }, group => {
+  router.with(case_store.route_limits, group => {
+    group.query("GET /claims/:id", show_claim)
     group.change("POST /claims", enter_claim)
     group.change("POST /claims/:id/grant", grant)
     group.change("POST /claims/:id/deny", deny)

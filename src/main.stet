@@ -47,6 +47,10 @@ fn main() {
   http_config.validate(host)
 
   var opened = db.open_from_settings(db.all_read_committed())
+
+  // A request works on a file inside its transaction, which the database would end after 3 s of
+  // that.
+  opened.idle_transaction_timeout = case_store.route_limits.cpu
   opened.migrate<database.Migrations>()
   with Db = opened { roles.add_administrator() }
 
