@@ -298,7 +298,12 @@ fn CaseFile.days_suspended_during_appeal(self, id: Int) -> List<Period> {
   }
 
   var days = List<Period>(), is_lifted = false
-  for each in reverse @followups {
+  for at, each in reverse @followups {
+    invariant every day: Int {
+      is_suspended_since(self, id, :appealed, day)
+        == (covers(days, day) or is_suspended_after(@followups[..at], id, :appealed, day, is_lifted))
+    }
+
     if each.claim_id != id { continue }
     if each.kind == :appealed { break }
     if each.kind == :suspended and each.caused_by is none and not is_lifted {

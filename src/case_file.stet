@@ -566,6 +566,13 @@ pub fn CaseFile.apply(edit self, command: Command, stamp: Stamp) {
     has_revised_days(old self, self, id, revised)
   }
 
+  // **No revision undoes a suspension by hand made during its appeal,** unless it overrules it.
+  claim if command is :revise(id, _, _, false) and succeeds and is_linked(old self) {
+    every day: Int {
+      if is_suspended_since(old self, id, :appealed, day) { not has_or_may_regain(self, id, day) }
+    }
+  }
+
   // **A day is lost from when the veteran takes it,** until it's restored or forfeited, or the
   // claim is revised. A lift undoes its suspension's forfeit.
   claim if succeeds and is_linked(old self) {

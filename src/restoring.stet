@@ -88,7 +88,13 @@ fn CaseFile.days_lost(self, id: Int) -> List<Period> {
   claim every day: Int { covers(result, day) == is_lost(self, id, day) }
 
   var lost = List<Period>(), just_forfeited = List<Period>()
-  for followup in @followups {
+  for at, followup in @followups {
+    invariant every day: Int { covers(lost, day) == is_lost_after(@followups[..at], id, day) }
+    invariant every day: Int {
+      covers(just_forfeited, day)
+        == (liftable_after(@followups[..at], id) is some(suspension) and forfeits(suspension, day))
+    }
+
     if followup.claim_id != id { continue }
     forfeited_before = replace(edit just_forfeited, [])
     match followup.kind {
