@@ -90,6 +90,14 @@ spec fn is_suspended_after(
   day: Int,
   is_lifted: Bool,
 ) -> Bool {
+  claim if result {
+    any each in followups { each.claim_id == id }
+  }
+
+  claim if since == :revised and not is_lifted and liftable_after(followups, id) is some(latest) {
+    if covers(latest.periods.value, day) or forfeits(latest, day) { result }
+  }
+
   last = followups.last() else return false
   earlier = followups[..followups.size - 1]
   if last.claim_id != id {
@@ -301,7 +309,8 @@ fn CaseFile.days_suspended_during_appeal(self, id: Int) -> List<Period> {
   for at, each in reverse @followups {
     invariant every day: Int {
       is_suspended_since(self, id, :appealed, day)
-        == (covers(days, day) or is_suspended_after(@followups[..at], id, :appealed, day, is_lifted))
+        == (covers(days, day)
+          or is_suspended_after(@followups[..at], id, :appealed, day, is_lifted))
     }
 
     if each.claim_id != id { continue }

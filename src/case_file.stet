@@ -160,6 +160,7 @@ pub spec fn is_sound(file: CaseFile) -> Bool {
     and is_exclusive(file)
     and statuses_follow_history(file)
     and has_only_given_days(file)
+    and honors_suspensions(file)
 }
 
 // Whether there's cause to refuse the command in this way. The limits are written out as NOTES.md
@@ -601,6 +602,10 @@ pub fn CaseFile.apply(edit self, command: Command, stamp: Stamp) {
     }
   }
 
+  // **A day that a suspension by hand took or forfeited stays gone,** until that's lifted or the
+  // claim itself is revised. So no restoration gives it back.
+  claim if is_linked(old self) and honors_suspensions(old self) { honors_suspensions(self) }
+
   // **Entering, denying, appealing or upholding a claim gives and takes nothing.**
   claim if command is :enter(_, _) | :deny(_, _) | :appeal(_, _, _) | :uphold(_, _)
       and is_linked(old self) {
@@ -731,7 +736,7 @@ fn CaseFile.suspend_derived(edit self, granted: [Period], caused_by: Int, stamp:
   }
 
   claim every other: Int { given_to(self, other) == given_to(old self, other) }
-  claim nothing_becomes_liftable(old self, self)
+  claim keeps_suspensions(old self, self)
   claim every other: Int, day: Int {
     is_lost(self, other, day) == is_lost_or_taken(old self, self, other, day)
   }
@@ -777,7 +782,7 @@ fn CaseFile.suspend_days(edit self, id: Int, wanted: [Period], caused_by: Int, s
     is_lost(self, other, day) == is_lost_or_taken(old self, self, other, day)
   }
 
-  claim nothing_becomes_liftable(old self, self)
+  claim keeps_suspensions(old self, self)
   claim @followups.size <= (old @followups).size + 1
   claim every added in added_to(old self, self) {
     added.claim_id == id
@@ -832,6 +837,21 @@ fn CaseFile.record(edit self, followup: Followup) {
       }
   }
 
+  claim every other: Int, day: Int {
+    was = is_suspended_since(old self, other, :revised, day)
+    (is_suspended_since(self, other, :revised, day), outlasts_lift(self, other, day))
+      == if other != followup.claim_id {
+        (was, outlasts_lift(old self, other, day))
+      } else {
+        match followup.kind {
+          :revised => (false, false)
+          :lifted => (outlasts_lift(old self, other, day), outlasts_lift(old self, other, day))
+          else =>
+            (was or is_liftable(self, other, day) or is_forfeit_liftable(self, other, day), was)
+        }
+      }
+  }
+
   id = followup.claim_id
   @followups.push(followup)
   @claims[id].status = @status_of(id)
@@ -851,7 +871,8 @@ spec fn keeps_rules(before: CaseFile, after: CaseFile) -> Bool {
     or (is_linked(after)
       and (not is_exclusive(before) or is_exclusive(after))
       and (not statuses_follow_history(before) or statuses_follow_history(after))
-      and (not has_only_given_days(before) or has_only_given_days(after)))
+      and (not has_only_given_days(before) or has_only_given_days(after))
+      and (not honors_suspensions(before) or honors_suspensions(after)))
 }
 
 // Nothing differs but statuses, and new followups of decided claims that bear this stamp.

@@ -33,3 +33,13 @@ proof fn revision_keeps_rules(
       and is_derived(after, other) == is_derived(before, other)
   }
 }
+
+proof fn lift_suspends_nothing(followups: [Followup], id: Int) {
+  claim every day: Int {
+    if is_suspended_after(followups, id, :revised, day, true) {
+      is_suspended_after(followups, id, :revised, day, false)
+    }
+  }
+
+  if not followups.is_empty() { lift_suspends_nothing(followups[..followups.size - 1], id) }
+}

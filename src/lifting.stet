@@ -24,9 +24,18 @@ spec fn is_forfeit_liftable(file: CaseFile, id: Int, day: Int) -> Bool {
   liftable(file, id) is some(suspension) and forfeits(suspension, day)
 }
 
-spec fn nothing_becomes_liftable(before: CaseFile, after: CaseFile) -> Bool {
-  every id: Int {
-    liftable(after, id) is none or liftable(after, id) == liftable(before, id)
+// Whether the day would still be suspended by hand if that suspension were lifted.
+spec fn outlasts_lift(file: CaseFile, id: Int, day: Int) -> Bool {
+  is_suspended_after(file.followups, id, :revised, day, true)
+}
+
+// The same days are suspended by hand, and nothing has become liftable.
+spec fn keeps_suspensions(before: CaseFile, after: CaseFile) -> Bool {
+  every id: Int, day: Int {
+    is_suspended_since(after, id, :revised, day) == is_suspended_since(before, id, :revised, day)
+      and (liftable(after, id) is none
+        or (liftable(after, id) == liftable(before, id)
+          and outlasts_lift(after, id, day) == outlasts_lift(before, id, day)))
   }
 }
 
@@ -116,6 +125,18 @@ fn CaseFile.lift(edit self, id: Int, reasons: Reasons, stamp: Stamp) {
   taken = copy suspension.periods.value
   @check_free_of_veteran(id, taken)
   @record(Followup { claim_id: id, kind: :lifted, reasons, made: stamp, periods: AsText(taken) })
+  prove if is_linked(old self) {
+    every day: Int {
+      is_in_force(self, id, day) == (is_in_force(old self, id, day) or covers(taken, day))
+        and is_lost(self, id, day)
+          == (is_lost(old self, id, day) or is_forfeit_liftable(old self, id, day))
+    }
+  }
+
+  prove if is_linked(old self) and honors_suspensions(old self) { honors_suspensions(self) } by {
+    lift_suspends_nothing(old @followups, id)
+  }
+
   if @claims[id].application.kind != :derived {
     spec recorded = self
     @suspend_derived(taken, id, stamp)

@@ -65,6 +65,18 @@ spec fn has_only_given_days(file: CaseFile) -> Bool {
   }
 }
 
+// No day is more than one of these: in force, lost, or suspended by hand since the claim's latest
+// revision. And a day that a lift would free was taken or forfeited just once.
+spec fn honors_suspensions(file: CaseFile) -> Bool {
+  every id: Int, day: Int {
+    (taken, forfeited) = (is_liftable(file, id, day), is_forfeit_liftable(file, id, day))
+    not (is_in_force(file, id, day) and is_lost(file, id, day))
+      and not (is_suspended_since(file, id, :revised, day) and has_or_may_regain(file, id, day))
+      and not (taken and forfeited)
+      and not ((taken or forfeited) and outlasts_lift(file, id, day))
+  }
+}
+
 // It restores some days to a derived claim, merged and in order.
 spec fn is_restoration(before: CaseFile, caused_by: Int, added: Followup) -> Bool {
   added.kind == :restored
@@ -89,7 +101,10 @@ fn CaseFile.days_lost(self, id: Int) -> List<Period> {
 
   var lost = List<Period>(), just_forfeited = List<Period>()
   for at, followup in @followups {
-    invariant every day: Int { covers(lost, day) == is_lost_after(@followups[..at], id, day) }
+    invariant every day: Int {
+      covers(lost, day) == is_lost_after(@followups[..at], id, day)
+    }
+
     invariant every day: Int {
       covers(just_forfeited, day)
         == (liftable_after(@followups[..at], id) is some(suspension) and forfeits(suspension, day))
@@ -137,7 +152,7 @@ fn CaseFile.restore_derived(edit self, held: [Period], caused_by: Int, stamp: St
   claim only_follows_up(old self, self, stamp)
   claim if statuses_follow_history(old self) { statuses_follow_history(self) }
   claim every id: Int { given_to(self, id) == given_to(old self, id) }
-  claim nothing_becomes_liftable(old self, self)
+  claim keeps_suspensions(old self, self)
   claim every id: Int, day: Int {
     is_restored(old self, self, id, day, is_derived(old self, id) and not covers(held, day))
   }
@@ -175,7 +190,7 @@ fn CaseFile.restore_days(edit self, id: Int, held: [Period], caused_by: Int, sta
   claim only_follows_up(old self, self, stamp)
   claim if statuses_follow_history(old self) { statuses_follow_history(self) }
   claim every other: Int { given_to(self, other) == given_to(old self, other) }
-  claim nothing_becomes_liftable(old self, self)
+  claim keeps_suspensions(old self, self)
   claim every other: Int, day: Int {
     is_restored(old self, self, other, day, other == id and not covers(held, day))
   }
