@@ -2,7 +2,7 @@
 # Fills veterans' files to every limit, appeals and lifts included. The derived claims' dates are
 # broken up first, and then revisions and lifts keep taking them all and giving them all back, which
 # makes the longest histories. It needs what the scripts in test/ are given. Its arguments, if any,
-# are how many derived claims each file has.
+# are how many derived claims each file has. Run it on `stet build --dev` too, which is slower.
 import os
 import sys
 import time
@@ -50,13 +50,16 @@ def fill(derived_count):
         for i in range(9):
             post(ann, claim, "suspend", period=one_day(20_000 + 2 * i))
 
+    # Each of the veteran's claims ends up with these, so the holes that it cuts stay open.
+    held = {}
     for n, claim in enumerate(own):
         starts = [100 * n + 10 * i for i in range(10)]
-        post(ann, claim, "grant", periods=[{"from": date(d), "through": date(d + 4)} for d in starts])
+        held[claim] = [{"from": date(d), "through": date(d + 4)} for d in starts]
+        post(ann, claim, "grant", periods=held[claim])
         for day in starts:
             post(ann, claim, "suspend", period=one_day(day + 2))
 
-    # This gives back the middle day of each hole, and a suspension by hand makes the rest final.
+    # This gives back the middle day of each hole.
     rule(sam, own[0], "revise", periods=[])
     rule(tia, own[0], "uphold")
     for claim in derived:
@@ -66,7 +69,9 @@ def fill(derived_count):
     # These entries each list all of the claim's periods, and every later change has to read them.
     for claim in derived:
         for _ in range(2):
-            assert post(ann, claim, "suspend", period=ALWAYS)["in_force"] == []
+            suspended = post(ann, claim, "suspend", period=ALWAYS)
+            assert suspended["in_force"] == []
+            assert len(suspended["history"][-1]["forfeited"]) == 20 * (len(own) - 1)
             assert post(ann, claim, "lift")["in_force"] == in_force
 
     # While one claim is suspended, another's revision gives the dates back for a lift to take.
@@ -74,20 +79,23 @@ def fill(derived_count):
     while waiting:
         claim = waiting.pop()
         rule(sam, claim, "revise", periods=[ALWAYS])
-        assert points(spouse, 102) == 0
+        assert points(spouse, 105) == 0
         if waiting:
             other = waiting.pop()
             for supervisor in sam, tia:
                 post(ann, claim, "suspend", period=ALWAYS)
-                rule(supervisor, other, "revise", periods=[])
-                assert points(spouse, 102) == 10
+                rule(supervisor, other, "revise", periods=held[other])
+                assert points(spouse, 105) == 10
                 post(ann, claim, "lift")
-                assert points(spouse, 102) == 0
-        rule(tia, claim, "revise", periods=[])
-        assert (points(spouse, 101), points(spouse, 102)) == (0, 10)
+                assert points(spouse, 105) == 0
+        rule(tia, claim, "revise", periods=held[claim])
+        assert (points(spouse, 101), points(spouse, 105)) == (0, 10)
 
-    shown = timed("show", ann, "GET", f"/claims/{derived[0]}")
-    assert shown["in_force"] == shown["history"][-1]["periods"] == in_force
+    for _ in range(20):
+        shown = timed("show", ann, "GET", f"/claims/{derived[0]}")
+        assert shown["in_force"] == shown["history"][-1]["periods"]
+        assert len(shown["in_force"]) == 10 * (len(own) - 1) + 11
+        assert points(spouse, 105) == 10
 
     # Every kind of change is still taken.
     last = admin.enter(veteran, DOCUMENTS)
@@ -98,8 +106,8 @@ def fill(derived_count):
     rule(sam, last, "revise", periods=[])
     for claim in derived:
         assert post(ann, claim, "suspend", period=ALWAYS)["in_force"] == []
-        assert rule(tia, claim, "revise", periods=[ALWAYS])["status"] == "granted"
-        assert points(spouse, 101) == 10
+        assert rule(tia, claim, "revise", periods=[{"from": date(10_000)}])["status"] == "granted"
+        assert points(spouse, 20_000) == 10
 
 
 with server():
