@@ -150,10 +150,7 @@ fn error_for(refusal: Refusal) -> error.Error {
       "the veteran holds preference on some of the dates",
       code: "veteran_holds_preference",
     )
-    :not_in_force => error.conflict(
-      "the claim isn't in force then, and can't get those dates back",
-      code: "not_in_force",
-    )
+    :not_in_force => error.conflict("the claim isn't in force then", code: "not_in_force")
     :too_many_suspensions =>
       error.conflict("the claim can take no more suspensions", code: "too_many_suspensions")
     :not_decided => error.conflict("the claim hasn't been decided", code: "not_decided")
