@@ -1,6 +1,6 @@
 # Preference Claim Adjudication
 
-An HTTP service on Postgres, where a hiring office's adjudicators decide five-point, disability and derived claims to veterans' preference. A spouse's or parent's claim only holds on dates when the veteran has no preference of their own, so a veteran's new grant suspends it for those dates. An adjudicator can lift their own mistaken suspension. A decision can be appealed, and revising a veteran's claim gives the family back what it took. NOTES.md has the rules.
+An HTTP service on Postgres, where a hiring office's adjudicators decide five-point, disability and derived claims to veterans' preference. A spouse's or parent's claim only holds on dates when the veteran has no preference of their own, so a veteran's new grant suspends it for those dates. An adjudicator can lift their own mistaken suspension. A decision can be appealed, and revising a veteran's claim gives the family back what it took, apart from dates that a suspension by hand has forfeited, as at a divorce. NOTES.md has the rules.
 
 ## Running it
 Postgres 14 or later has to be installed. This serves http://127.0.0.1:8080, on a development database:
@@ -8,7 +8,7 @@ Postgres 14 or later has to be installed. This serves http://127.0.0.1:8080, on 
     export ADMIN_NAME=admin ADMIN_PASSWORD=$(openssl rand -hex 16)
     stet run
 
-`stet release` builds it into out/. That runs on the Postgres that DATABASE_URL names, and also reads HOST, PORT and HOSTS (its host names). Several copies can share a database. Stop any build from before lifts when you deploy this one, since it would misread them or fail on them. It won't start again on that database.
+`stet release` builds it into out/. That runs on the Postgres that DATABASE_URL names, and also reads HOST, PORT and HOSTS (its host names). Several copies can share a database. Stop any build from before forfeits when you deploy this one, since it would misread them or fail on them. It won't start again on that database.
 
 To replace the administrator, start it with an ADMIN_NAME that has never been used, and a password. In the change that adds the new one, every earlier one loses their role and their sessions, and is left with an ordinary account. A start that adds nobody, because the name is unset, was used before or is taken, changes no role or password.
 
@@ -43,13 +43,13 @@ A period is `{"from": "2020-01-01", "through": "2020-12-31"}`. It includes both 
 | `GET /claims/:id` | Its documents, its `history`, and the periods in which it's `in_force` |
 | `POST /claims/:id/grant` | `periods` and `reasons` |
 | `POST /claims/:id/deny` | `reasons` |
-| `POST /claims/:id/suspend` | `period` and `reasons` |
-| `POST /claims/:id/lift` | `reasons`. It takes back the caller's suspension by hand, if that's the last entry in the history. A claim takes two lifts. As with a grant, a veteran's suspends the derived claims on its dates, and a derived claim's is refused if the veteran holds any of them |
+| `POST /claims/:id/suspend` | `period` and `reasons`. It takes the period's dates that are in force, and *forfeits* those that the claim lost to its veteran and could still get back |
+| `POST /claims/:id/lift` | `reasons`. It takes back the caller's suspension by hand, if that's the last entry in the history. Its `periods` are in force again, and its forfeited dates can come back at the veteran's next revision. A claim takes two lifts. As with a grant, a veteran's suspends the derived claims on those `periods`, and a derived claim's is refused if the veteran holds any of them |
 | `POST /claims/:id/appeal` | `reasons`, and optionally up to 5 late `documents` |
 | `POST /claims/:id/uphold` | For supervisors. `reasons`. It closes the appeal, and changes no dates |
-| `POST /claims/:id/revise` | For supervisors. `periods`, which may be empty to deny the claim, and `reasons`. It closes the appeal |
+| `POST /claims/:id/revise` | For supervisors. `periods`, which may be empty to deny the claim, and `reasons`. It closes the appeal. To give a date that an unlifted suspension by hand took or forfeited during that appeal, it also needs `"overrule": true` |
 
-Each entry of a `history` has its `event`, `by`, `by_name` and `at`, and all but `entered` have `reasons`. `granted`, `suspended`, `lifted`, `revised` and `restored` have `periods`, and `appealed` has any late `documents`. A suspension or a restoration that a veteran's claim brought about names it in `caused_by`.
+Each entry of a `history` has its `event`, `by`, `by_name` and `at`, and all but `entered` have `reasons`. `granted`, `suspended`, `lifted`, `revised` and `restored` have `periods`, and `appealed` has any late `documents`. A suspension by hand also has `forfeited`, if it forfeited any dates. Its `periods` may then be empty, and so may its lift's. A suspension or a restoration that a veteran's claim brought about names it in `caused_by`.
 
 | A route for accounts | What it takes or does |
 |-|-|
@@ -66,12 +66,12 @@ A list has up to 100 `items`, and a `next` to pass as `?after=`. For fewer peopl
 
 A write to people, claims or roles is safe to retry for a day, under the same `idempotency-key` header. A retry gets the first reply, or 409 `already_done` if that was over 1 MiB. `GET /healthz` says whether this copy is taking requests, and doesn't ask the database.
 
-A refusal is `{"error": …}`, and may have a `code`. A claim's are `own_entry`, `own_decision` and `not_your_suspension` with 403, and with 409 `already_decided`, `not_documented`, `veteran_holds_preference`, `not_in_force`, `too_many_suspensions`, `file_full`, `not_decided`, `appeal_open`, `too_many_appeals`, `no_appeal`, `nothing_to_lift` and `too_many_lifts`.
+A refusal is `{"error": …}`, and may have a `code`. A claim's are `own_entry`, `own_decision` and `not_your_suspension` with 403, and with 409 `already_decided`, `not_documented`, `veteran_holds_preference`, `not_in_force`, `too_many_suspensions`, `file_full`, `not_decided`, `appeal_open`, `too_many_appeals`, `no_appeal`, `suspended_during_appeal`, `nothing_to_lift` and `too_many_lifts`.
 
 ## What the rules don't stop
 - The rule against deciding one's own entry goes by account. One supervisor can't both bring in a second account and give it a role, but that doesn't stop the administrator, or a second supervisor who agrees or is fooled. Nor does it cover an account whose inviter wasn't recorded.
 - Derived claims may take 50 of a file's 100 places, and the veteran's own may take any that's free. But the veteran's own denied claims still count, and no claim is ever removed, so a file can still fill up. One that had more than 50 derived claims before that limit keeps them, and has less room, or none.
-- A claim with no dates in force can't be suspended by hand (409 `not_in_force`), though revising its veteran's claim may give it dates back. Record a divorce at such a time by appealing and revising the spouse's claim. That takes one of its two appeals, and the revision can't keep any dates that the veteran holds, even those of the marriage.
+- A revision only stops at suspensions made during its own appeal. It undoes an earlier one with no warning, even one for a death or a divorce.
 - An appeal can't be withdrawn. If every supervisor and the administrator is barred from ruling on it, it stays open until another supervisor is appointed.
 
 ## What's proved
@@ -81,10 +81,12 @@ A veteran's *file* is their own claims and those derived from them. A claim is *
 - Someone has 10 points if a disability or derived claim of theirs is in force, or else 5 if a five-point claim is, or else 0.
 - A derived claim and one of its veteran's own are never in force on the same date.
 - A grant or a revision puts its claim in force on exactly its dates.
-- A suspension by hand takes exactly its dates from its claim, and a lift puts exactly those back in force.
+- A suspension by hand takes exactly its dates from its claim, and forfeits exactly those of its dates that the claim could still get back. A lift puts exactly the taken dates back in force, and lets the forfeited ones come back.
 - A veteran's grant, revision or lift takes exactly its dates from the derived claims.
-- A veteran's revision also gives each derived claim back the dates that it lost to the veteran, and that the veteran no longer holds. They're always dates that its latest decision or revision gave it.
-- Dates that a derived claim lost before it was last revised or suspended by hand don't come back that way, even if the suspension was lifted.
+- A veteran's revision also gives each derived claim back exactly the dates that it could still get back, and that the veteran no longer holds. They're always dates that its latest decision or revision gave it.
+- A claim can get back a date that the veteran took until it's restored or forfeited, or the claim itself is revised. A suspension by hand from before there were forfeits counts as ending all earlier losses, lifted or not.
+- A date that a suspension by hand took or forfeited is neither in force nor able to come back, until that suspension is lifted or the claim itself is revised.
+- A revision without `overrule` gives its claim no date that an unlifted suspension by hand took or forfeited during the appeal.
 - Nothing else gives or takes a date, so appealing and upholding don't.
 
 **Who may do what**
@@ -94,7 +96,7 @@ A veteran's *file* is their own claims and those derived from them. A claim is *
 
 **History and status**
 - A change records the application, dates, documents and reasons that it was given, with the account and the time. It adds no other claim, decision, lift, appeal or ruling.
-- A suspension lists just the dates that it took, and a lift lists its suspension's. A restoration lists just the dates that came back, merged and in order.
+- A suspension's `periods` are just the dates that it took, and a lift's are its suspension's. A suspension's `forfeited` are just the dates that it forfeited, and a restoration lists just those that came back, each merged and in order.
 - A suspension or a restoration names the veteran's claim that brought it about. A suspension by hand names none.
 - A change adds at most one entry to each claim's history, or else a suspension and then a restoration.
 - A history lists all that was recorded, in order, and a change only adds to its end. Nothing else that's recorded of a claim changes, apart from its status.
@@ -109,11 +111,11 @@ A veteran's *file* is their own claims and those derived from them. A claim is *
 | Enter | The file has 100 claims; or the claim is derived, and the file has 50 or more derived claims |
 | Deny | The claim is unknown, was entered by the same person, or is already decided |
 | Grant | Those of a denial; a date has no document; or the claim is derived, and the veteran holds preference on one of the dates |
-| Suspend | The claim is unknown, was entered by the same person, or is in force on none of the dates; or it has 10 suspensions by hand, lifted or not, and this one wouldn't end it |
+| Suspend | The claim is unknown, was entered by the same person, or neither has nor could get back any of the dates; or it has 10 suspensions by hand, lifted or not, and this one would leave a date in force or able to come back |
 | Lift | The claim is unknown; its last entry isn't a suspension by hand; someone else made that; it has had two lifts; or it's derived, and the veteran holds preference on one of the dates |
 | Appeal | The claim is unknown, isn't decided, has an open appeal, or has had two |
 | Uphold | The claim is unknown; the same person entered or appealed it; they granted, denied, revised or suspended it by hand; or it has no open appeal |
-| Revise | Those of upholding; a date has no document, in the claim or its appeals; or the claim is derived, and the veteran holds preference on one of the dates |
+| Revise | Those of upholding; a date has no document, in the claim or its appeals; the claim is derived, and the veteran holds preference on one of the dates; or there's no `overrule`, and an unlifted suspension by hand took or forfeited one of them since the appeal |
 
 **Saving.** It's proved that src/case_store.stet runs a command once on the file that it loaded, and hands just the result over to be saved. It uses the id of the caller that it was given, and a time that it reads after asking for the file's lock. The compiler checks that no other code writes to the app's tables, apart from registering a person and src/roles.stet.
 
@@ -128,16 +130,16 @@ At each commit, whichever program is writing, the database refuses:
 - a lift that doesn't come straight after a suspension by hand, or has another maker or other dates;
 - a decision, a revision, a restoration or a lift that leaves a derived claim and one of its veteran's own in force on the same date.
 
-Those catch mistakes, and not forgery. The database takes a writer's word for who acted, when, whether a grant caused a suspension, and what a restoration left in force, and it doesn't protect the names of people or staff.
+Those catch mistakes, and not forgery. The database takes a writer's word for who acted, when, whether a grant caused a suspension, what a suspension forfeited, and what a restoration left in force, and it doesn't protect the names of people or staff.
 
 ### Only tested
 - That a route turns its request into the right command, for the right file and the real caller, and sends the right reply, with its names and its error code.
 - That a file is loaded and appended to in order, and that changes to it take turns, even on two servers. A change, or a question about points, doesn't load what the veteran's claims did to a claim before its latest revision or restoration. That this changes no answer is only tested.
-- That only a supervisor or the administrator rules, that retries repeat nothing, and that an older build's claims read as before.
+- That only a supervisor or the administrator rules, that retries repeat nothing, and that an older build's claims read as before, with its suspensions known to be from before forfeits.
 - Finding a person's claims for their points, reading and writing dates, and the limits on documents and periods.
 - That a restoration or a lift joins the periods of `in_force` that touch.
-- That points are worked out quickly, however long the history.
-- Queue searches, and that a mistyped or empty query field is refused.
+- That the fullest file can be read and changed within a request's limits, which are 10 s of CPU time and 1 GiB. Points load each of the person's files, so someone with claims in dozens of the fullest could still pass those.
+- Queue searches, and that a mistyped or empty query field, or an `after` that a list couldn't have given, is refused.
 - Signing in, roles, ending sessions, replacing the administrator, and that someone without a role learns nothing about people or claims.
 - That an invitation's code gives no role, that it stops working when its maker stops supervising, and that one supervisor can't both invite and appoint an account.
 - That the database's rules refuse what they should.
