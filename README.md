@@ -72,6 +72,7 @@ A refusal is `{"error": …}`, and may have a `code`. A claim's are `own_entry`,
 - The rule against deciding one's own entry goes by account. One supervisor can't both bring in a second account and give it a role, but that doesn't stop the administrator, or a second supervisor who agrees or is fooled. Nor does it cover an account whose inviter wasn't recorded.
 - Derived claims may take 50 of a file's 100 places, and the veteran's own may take any that's free. But the veteran's own denied claims still count, and no claim is ever removed, so a file can still fill up. One that had more than 50 derived claims before that limit keeps them, and has less room, or none.
 - A revision only stops at suspensions made during its own appeal. It undoes an earlier one with no warning, even one for a death or a divorce.
+- If a forfeit is lifted after the veteran's claim was revised away, nobody has those dates until the veteran's next revision, or the derived claim's own.
 - An appeal can't be withdrawn. If every supervisor and the administrator is barred from ruling on it, it stays open until another supervisor is appointed.
 
 ## What's proved

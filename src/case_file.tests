@@ -117,7 +117,10 @@ test "once the veteran is denied, a spouse lacks just the days that suspensions 
   steps: Steps,
 ) {
   var file = spouses_file()
-  named = file.run(steps + [:deny_veteran])
+
+  // A lifted forfeit only comes back at the veteran's next revision, so make sure that there is
+  // one.
+  named = file.run(steps + [:grant_veteran(Span { one_end: 0, other_end: 0 }), :deny_veteran])
   expect periods.merged(file.days_in_force(0)) == periods.without([all_days], named)
 }
 
