@@ -51,6 +51,17 @@ test "a reference can't be registered twice under another spelling" {
   })
 }
 
+test "a retry gets the first reply, and doesn't register a person twice" {
+  with_server(() => {
+    ann = hired("ann")
+    retrying = ann.with_header("idempotency-key", "k")
+    (first, second) = (send_person(retrying, "vera"), send_person(retrying, "vera"))
+    expect first.status() == 201 and second.status() == 201 and second.body == first.body
+    expect is_refused(send_person(ann, "vera"), 409, "reference_taken")
+    expect ann.get("/people?reference=vera").json_at("items") == "[{first.body}]"
+  })
+}
+
 // ## Staff
 
 fn send_invitation(by: TestClient, name: Str) -> Reply {
@@ -164,6 +175,21 @@ test "a session ends at logout, at a new password, and after twelve hours" {
     expect fourth.get("/people").status() == 200
     move_clock(2m)
     expect send_person(fourth, "sam").status() == 401
+  })
+}
+
+test "someone with no role can change their password and sign out" {
+  with_server(() => {
+    expect join_as("uma", code_for(log_in("admin"), "uma")).status() == 204
+    first = log_in("uma")
+    expect first.get("/claims").status() == 403
+
+    change = `{"old_password":"the password of uma","password":"a better password"}`
+    second = as_user("uma").with_login(first.post("/password", change))
+    expect first.post("/logout", "").status() == 401
+    expect second.get("/claims").status() == 403
+    expect second.post("/logout", "").status() == 204
+    expect second.get("/claims").status() == 401
   })
 }
 
@@ -947,6 +973,22 @@ test "a veteran's new grant suspends their derived claims for its dates, and no 
     }
 
     expect ann.get("/claims/{pending}").text_at("status") == "pending"
+  })
+}
+
+test "only a grant of the veteran's own keeps a spouse and a parent from holding preference" {
+  with_server(() => {
+    bench = open_bench()
+    Bench { ann, bo, vera, lee, .. } = copy bench
+    pat = register(ann, "pat")
+    _ = bench.granted(derived("spouse", vera, register(ann, "victor")), since(2020))
+    pending = enter_with(ann, own("five_point", vera))
+    _ = bench.granted(derived("spouse", lee, vera), since(2020))
+    _ = bench.granted(derived("parent", pat, vera), since(2020))
+    expect [vera, lee, pat].map(person => points_on(ann, person, "2022-06-01")) == [10, 10, 10]
+
+    expect grant(bo, pending, since(2022)).status() == 200
+    expect [vera, lee, pat].map(person => points_on(ann, person, "2022-06-01")) == [10, 0, 0]
   })
 }
 
@@ -1914,6 +1956,29 @@ test "an eleventh suspension has to forfeit every date that could come back" {
   })
 }
 
+test "a revision gives a forfeited date afresh, to be lost and regained like any other" {
+  with_server(() => {
+    bench = open_bench()
+    Bench { ann, sam, vera, lee, .. } = copy bench
+    tia = hired("tia", "supervisor")
+    (spouse, veterans) = bench.couple(since(2020))
+    expect took_and_forfeited(suspend(tia, spouse, since(2024)), 3, "", since(2024))
+    bench.appeal_and_revise(veterans)
+
+    _ = appeal(ann, spouse)
+    expect is_refused(revise(tia, spouse, since(2020)), 403, "own_decision")
+    expect revise(sam, spouse, since(2020)).status() == 200
+    later = bench.granted(own("five_point", vera), since(2025))
+    expect points_on(ann, lee, "2025-06-01") == 0
+
+    bench.appeal_and_revise(later)
+    shown = ann.get("/claims/{spouse}")
+    expect events(shown).ends_with("revised suspended restored")
+    expect is_caused(shown, 8, later, since(2025))
+    expect shown.text_at("status") == "granted" and shown.json_at("in_force") == "[{since(2020)}]"
+  })
+}
+
 test "a divorce that races the veteran's denial either takes its dates or forfeits them" {
   with_server(() => {
     bench = open_bench()
@@ -2054,6 +2119,24 @@ test "a suspension during its appeal is a revision's last check, and the only on
   })
 }
 
+test "`overrule` is a Boolean that only a revision takes, and the history doesn't show it" {
+  with_server(() => {
+    bench = open_bench()
+    Bench { ann, bo, sam, vera, .. } = copy bench
+    id = bench.granted(own("five_point", vera), since(2018))
+    _ = appeal(ann, id)
+    _ = suspend(bo, id, since(2024))
+    as_text = `{"periods":[{"from":"2015-01-01"}],"reasons":"why","overrule":"true"}`
+    expect sam.post("/claims/{id}/revise", as_text).status() == 400
+    expect sam.post("/claims/{id}/uphold", `{"reasons":"why","overrule":true}`).status() == 400
+
+    revised = revise_with(sam, id, since(2015), overrule: true)
+    expect revised.status() == 200
+    entry = json.decode<Map<Text, json.RawJson>>(revised.json_at("history.4"))
+    expect entry.keys() == ["event", "by", "by_name", "at", "periods", "reasons"]
+  })
+}
+
 test "a death that races a revision stands, whether it's recorded during its appeal or after" {
   with_server(() => {
     bench = open_bench()
@@ -2178,6 +2261,17 @@ test "a mistyped search is refused, and doesn't list everything" {
   })
 }
 
+test "the routes that show one person or one claim don't look at a query" {
+  with_server(() => {
+    Office { ann, vera, .. } = open_office()
+    id = enter(ann, own("five_point", vera))
+    for path in ["/people/{vera}", "/claims/{id}"] {
+      (plain, asked) = (ann.get(path), ann.get("{path}?x=1&on="))
+      expect plain.status() == 200 and asked.status() == 200 and asked.body == plain.body
+    }
+  })
+}
+
 // Each route that takes a query, with its fields as README.md gives them.
 table Asking | path: Str          | fields: Str {
   people     | "/people"          | "reference limit after"
@@ -2290,6 +2384,27 @@ fn single_days(count: Int) -> List<Text> {
 fn daily_documents(count: Int) -> Text {
   listed = single_days(count).map(period => documents.replace(onward("2020-01-01"), period))
   "[{listed.map(each => copy each[1..each.size - 1]).join(",")}]"
+}
+
+test "a name, a title and a location take 200 characters, a reference 64 and reasons 2,000" {
+  with_server(() => {
+    Office { ann, bo, vera, .. } = open_office()
+    for (extra, status) in [(1, 400), (0, 201)] {
+      line = "é".repeat(200 + extra)
+      person = json.object().put("reference", "A-1").put("name", line).finish()
+      expect ann.post("/people", person).status() == status
+      expect send_person(ann, "a".repeat(64 + extra)).status() == status
+      for text in ["DD-214", "box 7"] {
+        body = "\{{own("five_point", vera)},\"documents\":{documents.replace(text, line)}}"
+        expect ann.post("/claims", body).status() == status
+      }
+    }
+
+    (id, longest) = (enter(ann, own("five_point", vera)), "é".repeat(2_000))
+    expect bo.post("/claims/{id}/deny", "\{\"reasons\":\"{longest}é\"}").status() == 400
+    expect bo.post("/claims/{id}/deny", "\{\"reasons\":\"{longest}\"}").status() == 200
+    expect ann.get("/claims/{id}").text_at("history.1.reasons") == longest
+  })
 }
 
 test "a claim keeps up to 20 documents, and a grant up to 10 periods, as they were given" {
