@@ -141,7 +141,7 @@ test "revoking a role ends all of that adjudicator's sessions, and nobody else's
 
     // Giving the role back doesn't bring the sessions back.
     expect appoint(sue, id, "adjudicator").status() == 204
-    expect sessions.all(ann => send_person(ann, "sam").status() == 401)
+    expect sessions.all(ann => send_person(ann, "lee").status() == 401)
   })
 }
 
@@ -174,7 +174,7 @@ test "a session ends at logout, at a new password, and after twelve hours" {
     move_clock(12h - 1m)
     expect fourth.get("/people").status() == 200
     move_clock(2m)
-    expect send_person(fourth, "sam").status() == 401
+    expect send_person(fourth, "lee").status() == 401
   })
 }
 
@@ -828,13 +828,22 @@ test "a retry doesn't enter a claim twice, even if a reply is lost" {
 
 // ## Deciding claims
 
-// Ann enters the claims, and Bo and Cy may decide them. Vera is a veteran, and Sam her spouse.
-data Office { ann: TestClient, bo: TestClient, cy: TestClient, vera: Int, sam: Int }
+// Ann, Bo and Cy are adjudicators, and Sam is a supervisor. Vera is a veteran, and Lee her spouse.
+// Unless a test says otherwise, Ann enters each claim and appeal, Bo decides, suspends and lifts,
+// and Sam rules.
+data Office {
+  ann: TestClient,
+  bo: TestClient,
+  cy: TestClient,
+  sam: TestClient,
+  vera: Int,
+  lee: Int,
+}
 
 fn open_office() -> Office {
   ann = hired("ann")
-  (vera, sam) = (register(ann, "vera"), register(ann, "sam"))
-  Office { ann, bo: hired("bo"), cy: hired("cy"), vera, sam }
+  (vera, lee) = (register(ann, "vera"), register(ann, "lee"))
+  Office { ann, bo: hired("bo"), cy: hired("cy"), sam: hired("sam", "supervisor"), vera, lee }
 }
 
 fn enter(by: TestClient, fields: Str) -> Int { send_claim(by, fields).int_at("id") }
@@ -927,9 +936,9 @@ fn in_force(by: TestClient, id: Int) -> Text { by.get("/claims/{id}").json_at("i
 
 test "a derived claim is refused for any date on which the veteran holds preference" {
   with_server(() => {
-    Office { ann, bo, vera, sam, .. } = open_office()
+    Office { ann, bo, vera, lee, .. } = open_office()
     _ = grant(bo, enter(ann, own("five_point", vera)), between("2022-01-01", "2022-12-31"))
-    id = enter(ann, derived("spouse", sam, vera))
+    id = enter(ann, derived("spouse", lee, vera))
     for dates in [onward("2020-01-01"), onward("2022-12-31"), between("2020-01-01", "2022-01-01")] {
       expect is_refused(grant(bo, id, dates), 409, "veteran_holds_preference")
     }
@@ -941,13 +950,13 @@ test "a derived claim is refused for any date on which the veteran holds prefere
 
 test "a veteran's new grant suspends their derived claims for its dates, and no others" {
   with_server(() => {
-    Office { ann, bo, cy, vera, sam } = open_office()
+    Office { ann, bo, cy, vera, lee, .. } = open_office()
     pat = register(ann, "pat")
-    spouse = enter(ann, derived("spouse", sam, vera))
+    spouse = enter(ann, derived("spouse", lee, vera))
     parent = enter(cy, derived("parent", pat, vera))
     earlier = enter(ann, derived("parent", pat, vera))
     unrelated = enter(ann, derived("parent", pat, register(ann, "victor")))
-    pending = enter(ann, derived("spouse", sam, vera))
+    pending = enter(ann, derived("spouse", lee, vera))
     for id in [spouse, parent, unrelated] { _ = grant(bo, id) }
     _ = grant(bo, earlier, between("2020-01-01", "2021-12-31"))
     before = ann.get("/claims/{spouse}")
@@ -978,13 +987,13 @@ test "a veteran's new grant suspends their derived claims for its dates, and no 
 
 test "only a grant of the veteran's own keeps a spouse and a parent from holding preference" {
   with_server(() => {
-    bench = open_bench()
-    Bench { ann, bo, vera, lee, .. } = copy bench
+    office = open_office()
+    Office { ann, bo, vera, lee, .. } = copy office
     pat = register(ann, "pat")
-    _ = bench.granted(derived("spouse", vera, register(ann, "victor")), since(2020))
+    _ = office.granted(derived("spouse", vera, register(ann, "victor")), since(2020))
     pending = enter_with(ann, own("five_point", vera))
-    _ = bench.granted(derived("spouse", lee, vera), since(2020))
-    _ = bench.granted(derived("parent", pat, vera), since(2020))
+    _ = office.granted(derived("spouse", lee, vera), since(2020))
+    _ = office.granted(derived("parent", pat, vera), since(2020))
     expect [vera, lee, pat].map(person => points_on(ann, person, "2022-06-01")) == [10, 10, 10]
 
     expect grant(bo, pending, since(2022)).status() == 200
@@ -994,8 +1003,8 @@ test "only a grant of the veteran's own keeps a spouse and a parent from holding
 
 test "when a veteran and a spouse are granted at once, only the veteran holds preference" {
   with_server(() => {
-    Office { ann, bo, cy, vera, sam } = open_office()
-    ids = [enter(ann, own("five_point", vera)), enter(ann, derived("spouse", sam, vera))]
+    Office { ann, bo, cy, vera, lee, .. } = open_office()
+    ids = [enter(ann, own("five_point", vera)), enter(ann, derived("spouse", lee, vera))]
     statuses =
       simulate(only: [], () => tasks.map_index(2, i => grant([bo, cy][i], ids[i]).status()))
     expect statuses[0] == 200
@@ -1013,9 +1022,9 @@ fn points_on(by: TestClient, person: Int, date: Str) -> Int {
 
 test "a person is found by id or by reference" {
   with_server(() => {
-    Office { ann, sam, .. } = open_office()
+    Office { ann, lee, .. } = open_office()
     expect ann.get("/people").int_at("items.size") == 2
-    expect ann.get("/people?reference=Sam").json_at("items") == "[{ann.get("/people/{sam}").body}]"
+    expect ann.get("/people?reference=Lee").json_at("items") == "[{ann.get("/people/{lee}").body}]"
     expect ann.get("/people/99").status() == 404 and ann.get("/people/99/points").status() == 404
   })
 }
@@ -1050,14 +1059,14 @@ test "points are the best that's in force on the date, and never add up" {
 
 test "a spouse who is also a veteran keeps their own points when the derived ones are suspended" {
   with_server(() => {
-    Office { ann, bo, vera, sam, .. } = open_office()
-    _ = grant(bo, enter(ann, own("five_point", sam)))
-    _ = grant(bo, enter(ann, derived("spouse", sam, vera)))
-    expect points_on(ann, sam, "2027-01-01") == 10 and points_on(ann, vera, "2027-01-01") == 0
+    Office { ann, bo, vera, lee, .. } = open_office()
+    _ = grant(bo, enter(ann, own("five_point", lee)))
+    _ = grant(bo, enter(ann, derived("spouse", lee, vera)))
+    expect points_on(ann, lee, "2027-01-01") == 10 and points_on(ann, vera, "2027-01-01") == 0
 
     _ = grant(bo, enter(ann, own("disability", vera)), onward("2027-01-01"))
-    expect points_on(ann, sam, "2026-12-31") == 10 and points_on(ann, vera, "2026-12-31") == 0
-    expect points_on(ann, sam, "2027-01-01") == 5 and points_on(ann, vera, "2027-01-01") == 10
+    expect points_on(ann, lee, "2026-12-31") == 10 and points_on(ann, vera, "2026-12-31") == 0
+    expect points_on(ann, lee, "2027-01-01") == 5 and points_on(ann, vera, "2027-01-01") == 10
   })
 }
 
@@ -1069,10 +1078,10 @@ fn suspend(by: TestClient, id: Int, period: Str) -> Reply {
 
 test "once all of a veteran's grants are suspended, a spouse can be granted those dates" {
   with_server(() => {
-    Office { ann, bo, cy, vera, sam } = open_office()
+    Office { ann, bo, cy, vera, lee, .. } = open_office()
     (first, second) = (enter(ann, own("five_point", vera)), enter(ann, own("disability", vera)))
     for id in [first, second] { _ = grant(bo, id) }
-    (spouse, dates) = (enter(ann, derived("spouse", sam, vera)), onward("2026-06-01"))
+    (spouse, dates) = (enter(ann, derived("spouse", lee, vera)), onward("2026-06-01"))
 
     suspended = suspend(cy, first, dates)
     expect suspended.text_at("status") == "suspended"
@@ -1083,19 +1092,19 @@ test "once all of a veteran's grants are suspended, a spouse can be granted thos
 
     _ = suspend(cy, second, dates)
     expect grant(bo, spouse, dates).status() == 200
-    expect points_on(ann, vera, "2026-05-31") == 10 and points_on(ann, sam, "2026-05-31") == 0
-    expect points_on(ann, vera, "2026-06-01") == 0 and points_on(ann, sam, "2026-06-01") == 10
+    expect points_on(ann, vera, "2026-05-31") == 10 and points_on(ann, lee, "2026-05-31") == 0
+    expect points_on(ann, vera, "2026-06-01") == 0 and points_on(ann, lee, "2026-06-01") == 10
   })
 }
 
 test "suspending a veteran's grant doesn't bring back the derived claim that it suspended" {
   with_server(() => {
-    Office { ann, bo, vera, sam, .. } = open_office()
-    _ = grant(bo, enter(ann, derived("spouse", sam, vera)))
+    Office { ann, bo, vera, lee, .. } = open_office()
+    _ = grant(bo, enter(ann, derived("spouse", lee, vera)))
     id = enter(ann, own("five_point", vera))
     _ = grant(bo, id)
     expect suspend(bo, id, onward("2020-01-01")).status() == 200
-    expect points_on(ann, sam, "2027-01-01") == 0
+    expect points_on(ann, lee, "2027-01-01") == 0
   })
 }
 
@@ -1122,8 +1131,8 @@ fn history(claim_shown: Reply) -> List<Text> {
 
 test "a history that was shown once begins every one that's shown later" {
   with_server(() => {
-    Office { ann, bo, cy, vera, sam } = open_office()
-    id = enter(ann, derived("spouse", sam, vera))
+    Office { ann, bo, cy, vera, lee, .. } = open_office()
+    id = enter(ann, derived("spouse", lee, vera))
     var before = history(ann.get("/claims/{id}"))
 
     // The dates are out of order, and so are the names, so that sorting by either would show.
@@ -1146,16 +1155,6 @@ test "a history that was shown once begins every one that's shown later" {
 }
 
 // ## Appeals
-// Unless a test says otherwise, Ann enters each claim and appeal, Bo decides and suspends, and Sam,
-// a supervisor, rules. Vera is a veteran, and Lee her spouse.
-
-data Bench { ann: TestClient, bo: TestClient, sam: TestClient, vera: Int, lee: Int }
-
-fn open_bench() -> Bench {
-  ann = hired("ann")
-  (vera, lee) = (register(ann, "vera"), register(ann, "lee"))
-  Bench { ann, bo: hired("bo"), sam: hired("sam", "supervisor"), vera, lee }
-}
 
 fn since(year: Int) -> Text { onward("{year}-01-01") }
 
@@ -1168,7 +1167,7 @@ fn enter_with(by: TestClient, fields: Str, covering: Str = `{"from":"2015-01-01"
 }
 
 // Enters a claim, grants it, and returns its id.
-fn Bench.granted(self, fields: Str, periods: Str) -> Int {
+fn Office.granted(self, fields: Str, periods: Str) -> Int {
   id = enter_with(@ann, fields)
   expect grant(@bo, id, periods).status() == 200
   id
@@ -1202,9 +1201,9 @@ fn details(claim_shown: Reply, at: Int) -> Text {
 
 test "an appeal and its upholding are recorded, and change no dates" {
   with_server(() => {
-    bench = open_bench()
-    Bench { ann, bo, sam, vera, .. } = copy bench
-    id = bench.granted(own("five_point", vera), since(2020))
+    office = open_office()
+    Office { ann, bo, sam, vera, .. } = copy office
+    id = office.granted(own("five_point", vera), since(2020))
     move_clock(2h)
     appealed = appeal_with(bo, id, daily_documents(5))
     expect appealed.status() == 200 and appealed.text_at("status") == "appealed"
@@ -1233,7 +1232,7 @@ test "an appeal and its upholding are recorded, and change no dates" {
 
 test "a ruling is refused for the role, then an entry, then a decision, then for no appeal" {
   with_server(() => {
-    Bench { ann, bo, sam, vera, .. } = open_bench()
+    Office { ann, bo, sam, vera, .. } = open_office()
     (tia, uma) = (hired("tia", "supervisor"), hired("uma", "supervisor"))
     id = enter_with(sam, own("five_point", vera))
     expect uphold(bo, 99).status() == 403
@@ -1263,14 +1262,14 @@ fn revise(by: TestClient, id: Int, periods: Str = "") -> Reply {
   by.post("/claims/{id}/revise", "\{\"periods\":[{periods}],\"reasons\":\"it was wrong\"}")
 }
 
-fn Bench.appeal_and_revise(self, id: Int, periods: Str = "") {
+fn Office.appeal_and_revise(self, id: Int, periods: Str = "") {
   expect appeal(@ann, id).status() == 200
   expect revise(@sam, id, periods).status() == 200
 }
 
 test "a denial is revised on a late document, and keeps its place in the queue" {
   with_server(() => {
-    Bench { ann, bo, sam, vera, .. } = open_bench()
+    Office { ann, bo, sam, vera, .. } = open_office()
     id = enter_with(ann, own("five_point", vera), years(2010, 2014))
     entered_at = ann.get("/claims").text_at("items.0.entered_at")
     expect is_refused(appeal(ann, id), 409, "not_decided")
@@ -1302,7 +1301,7 @@ test "a denial is revised on a late document, and keeps its place in the queue" 
 
 test "nobody rules on a claim that they entered, appealed or decided, and it takes two appeals" {
   with_server(() => {
-    Bench { ann, bo, sam, vera, .. } = open_bench()
+    Office { ann, bo, sam, vera, .. } = open_office()
     (tia, uma, admin) = (hired("tia", "supervisor"), hired("uma", "supervisor"), log_in("admin"))
     id = enter_with(sam, own("disability", vera))
     _ = grant(tia, id)
@@ -1326,9 +1325,9 @@ test "nobody rules on a claim that they entered, appealed or decided, and it tak
 
 test "a revision has to name its periods, and takes up to 10 in order" {
   with_server(() => {
-    bench = open_bench()
-    Bench { ann, sam, vera, .. } = copy bench
-    id = bench.granted(own("five_point", vera), since(2020))
+    office = open_office()
+    Office { ann, sam, vera, .. } = copy office
+    id = office.granted(own("five_point", vera), since(2020))
     expect ann.post("/claims/{id}/appeal", `{"reasons":" "}`).status() == 400
     expect appeal_with(ann, id, "null").status() == 200
     for body in [`{"reasons":"why"}`, `{"periods":null,"reasons":"why"}`, `{"periods":[]}`] {
@@ -1344,11 +1343,11 @@ test "a revision has to name its periods, and takes up to 10 in order" {
 
 test "a revision undoes suspensions, but they still count toward the limit" {
   with_server(() => {
-    bench = open_bench()
-    Bench { ann, bo, vera, .. } = copy bench
-    id = bench.granted(own("five_point", vera), since(2020))
+    office = open_office()
+    Office { ann, bo, vera, .. } = copy office
+    id = office.granted(own("five_point", vera), since(2020))
     for period in single_days(10) { _ = suspend(bo, id, period) }
-    bench.appeal_and_revise(id, since(2020))
+    office.appeal_and_revise(id, since(2020))
     expect ann.get("/claims/{id}").text_at("status") == "granted"
     expect points_on(ann, vera, "2020-01-01") == 5
     expect is_refused(suspend(bo, id, since(2024)), 409, "too_many_suspensions")
@@ -1358,12 +1357,12 @@ test "a revision undoes suspensions, but they still count toward the limit" {
 
 test "revising a veteran's denial suspends the derived claims, as a grant does" {
   with_server(() => {
-    bench = open_bench()
-    Bench { ann, bo, vera, lee, .. } = copy bench
-    spouse = bench.granted(derived("spouse", lee, vera), since(2020))
+    office = open_office()
+    Office { ann, bo, vera, lee, .. } = copy office
+    spouse = office.granted(derived("spouse", lee, vera), since(2020))
     id = enter_with(ann, own("five_point", vera))
     _ = deny(bo, id)
-    bench.appeal_and_revise(id, since(2022))
+    office.appeal_and_revise(id, since(2022))
     shown = ann.get("/claims/{spouse}")
     expect events(shown) == "entered granted suspended"
     expect shown.int_at("history.2.caused_by") == id and shown.text_at("history.2.by_name") == "sam"
@@ -1381,16 +1380,16 @@ fn is_caused(claim_shown: Reply, at: Int, by_claim: Int, periods: Str) -> Bool {
 
 test "a spouse gets dates back when the veteran's claim is revised, and not before" {
   with_server(() => {
-    bench = open_bench()
-    Bench { ann, bo, sam, vera, lee } = copy bench
-    spouse = bench.granted(derived("spouse", lee, vera), since(2020))
-    id = bench.granted(own("five_point", vera), since(2018))
+    office = open_office()
+    Office { ann, bo, sam, vera, lee, .. } = copy office
+    spouse = office.granted(derived("spouse", lee, vera), since(2020))
+    id = office.granted(own("five_point", vera), since(2018))
     expect suspend(bo, id, since(2018)).status() == 200 and points_on(ann, lee, "2021-01-01") == 0
     _ = appeal(ann, id)
     expect uphold(sam, id).text_at("status") == "suspended"
     expect points_on(ann, lee, "2021-01-01") == 0
 
-    bench.appeal_and_revise(id)
+    office.appeal_and_revise(id)
     shown = ann.get("/claims/{spouse}")
     expect shown.text_at("status") == "granted" and points_on(ann, lee, "2021-01-01") == 10
     expect events(shown) == "entered granted suspended restored"
@@ -1402,11 +1401,11 @@ test "a spouse gets dates back when the veteran's claim is revised, and not befo
 
 test "a revision that moves the veteran's dates suspends the new ones, and then restores the old" {
   with_server(() => {
-    bench = open_bench()
-    Bench { ann, vera, lee, .. } = copy bench
-    spouse = bench.granted(derived("spouse", lee, vera), since(2020))
-    id = bench.granted(own("five_point", vera), years(2021, 2022))
-    bench.appeal_and_revise(id, years(2022, 2023))
+    office = open_office()
+    Office { ann, vera, lee, .. } = copy office
+    spouse = office.granted(derived("spouse", lee, vera), since(2020))
+    id = office.granted(own("five_point", vera), years(2021, 2022))
+    office.appeal_and_revise(id, years(2022, 2023))
     shown = ann.get("/claims/{spouse}")
     expect events(shown) == "entered granted suspended suspended restored"
     expect is_caused(shown, 3, id, years(2023, 2023)) and is_caused(shown, 4, id, years(2021, 2021))
@@ -1422,17 +1421,17 @@ test "a revision that moves the veteran's dates suspends the new ones, and then 
 
 test "dates come back only once none of the veteran's claims holds them" {
   with_server(() => {
-    bench = open_bench()
-    Bench { ann, vera, lee, .. } = copy bench
-    spouse = bench.granted(derived("spouse", lee, vera), since(2020))
-    five_point = bench.granted(own("five_point", vera), since(2021))
-    disability = bench.granted(own("disability", vera), since(2023))
-    bench.appeal_and_revise(five_point)
+    office = open_office()
+    Office { ann, vera, lee, .. } = copy office
+    spouse = office.granted(derived("spouse", lee, vera), since(2020))
+    five_point = office.granted(own("five_point", vera), since(2021))
+    disability = office.granted(own("disability", vera), since(2023))
+    office.appeal_and_revise(five_point)
     partly = ann.get("/claims/{spouse}")
     expect is_caused(partly, 3, five_point, years(2021, 2022))
     expect partly.text_at("status") == "suspended"
 
-    bench.appeal_and_revise(disability)
+    office.appeal_and_revise(disability)
     shown = ann.get("/claims/{spouse}")
     expect events(shown) == "entered granted suspended restored restored"
     expect is_caused(shown, 4, disability, since(2023)) and shown.text_at("status") == "granted"
@@ -1442,14 +1441,14 @@ test "dates come back only once none of the veteran's claims holds them" {
 
 test "dates that a suspension by hand forfeited don't come back, but those lost after one do" {
   with_server(() => {
-    bench = open_bench()
-    Bench { ann, bo, vera, lee, .. } = copy bench
-    spouse = bench.granted(derived("spouse", lee, vera), since(2020))
-    parent = bench.granted(derived("parent", register(ann, "pat"), vera), since(2020))
+    office = open_office()
+    Office { ann, bo, vera, lee, .. } = copy office
+    spouse = office.granted(derived("spouse", lee, vera), since(2020))
+    parent = office.granted(derived("parent", register(ann, "pat"), vera), since(2020))
     _ = suspend(bo, parent, years(2020, 2020))
-    id = bench.granted(own("five_point", vera), years(2022, 2023))
+    id = office.granted(own("five_point", vera), years(2022, 2023))
     before = suspend(bo, spouse, since(2021))
-    bench.appeal_and_revise(id)
+    office.appeal_and_revise(id)
 
     shown = ann.get("/claims/{parent}")
     expect is_caused(shown, 4, id, years(2022, 2023)) and shown.text_at("status") == "suspended"
@@ -1461,13 +1460,13 @@ test "dates that a suspension by hand forfeited don't come back, but those lost 
 
 test "dates that were lost before a derived claim's own revision don't come back" {
   with_server(() => {
-    bench = open_bench()
-    Bench { ann, sam, vera, lee, .. } = copy bench
+    office = open_office()
+    Office { ann, sam, vera, lee, .. } = copy office
     tia = hired("tia", "supervisor")
-    spouse = bench.granted(derived("spouse", lee, vera), since(2022))
+    spouse = office.granted(derived("spouse", lee, vera), since(2022))
     _ = suspend(tia, spouse, since(2024))
     expect appeal(ann, spouse).status() == 200 and points_on(ann, lee, "2023-06-01") == 10
-    id = bench.granted(own("five_point", vera), years(2023, 2023))
+    id = office.granted(own("five_point", vera), years(2023, 2023))
     expect points_on(ann, lee, "2023-06-01") == 0
     expect ann.get("/claims/{spouse}").text_at("status") == "appealed"
 
@@ -1477,7 +1476,7 @@ test "dates that were lost before a derived claim's own revision don't come back
     revised = revise(sam, spouse, "{years(2022, 2022)},{since(2024)}")
     expect revised.status() == 200 and revised.text_at("status") == "granted"
 
-    bench.appeal_and_revise(id)
+    office.appeal_and_revise(id)
     expect ann.get("/claims/{spouse}").body == revised.body
     expect points_on(ann, lee, "2023-06-01") == 0
   })
@@ -1485,13 +1484,16 @@ test "dates that were lost before a derived claim's own revision don't come back
 
 test "a revision's effects fall on any derived claim, and bar nobody from ruling on it" {
   with_server(() => {
-    bench = open_bench()
-    Bench { ann, bo, sam, vera, lee } = copy bench
+    office = open_office()
+    Office { ann, bo, sam, vera, lee, .. } = copy office
     entered_by_sam = enter_with(sam, derived("parent", lee, vera))
     _ = grant(bo, entered_by_sam)
-    appealed = bench.granted(derived("spouse", lee, vera), since(2020))
+    appealed = office.granted(derived("spouse", lee, vera), since(2020))
     _ = appeal(ann, appealed)
-    bench.appeal_and_revise(bench.granted(own("five_point", vera), years(2021, 2021)), since(2024))
+    office.appeal_and_revise(
+      office.granted(own("five_point", vera), years(2021, 2021)),
+      since(2024),
+    )
 
     expect events(ann.get("/claims/{entered_by_sam}"))
       == "entered granted suspended suspended restored"
@@ -1564,10 +1566,10 @@ test "an older build's full file reads as before, and retries and races correct 
 
 test "a retried ruling doesn't close the next appeal" {
   with_server(() => {
-    bench = open_bench()
-    Bench { ann, sam, vera, .. } = copy bench
+    office = open_office()
+    Office { ann, sam, vera, .. } = copy office
     for is_revision in [false, true] {
-      id = bench.granted(own("five_point", vera), since(2020))
+      id = office.granted(own("five_point", vera), since(2020))
       retrying = sam.with_header("idempotency-key", "k{id}")
       var replies = List<Text>()
       for _ in 0..2 {
@@ -1584,11 +1586,11 @@ test "a retried ruling doesn't close the next appeal" {
 
 test "when a restoration races another grant of the veteran's, only the veteran holds preference" {
   with_server(() => {
-    bench = open_bench()
-    Bench { ann, bo, sam, vera, lee } = copy bench
-    spouse = bench.granted(derived("spouse", lee, vera), since(2020))
+    office = open_office()
+    Office { ann, bo, sam, vera, lee, .. } = copy office
+    spouse = office.granted(derived("spouse", lee, vera), since(2020))
     (mistaken, new) =
-      (bench.granted(own("five_point", vera), since(2020)), enter(ann, own("disability", vera)))
+      (office.granted(own("five_point", vera), since(2020)), enter(ann, own("disability", vera)))
     _ = appeal(ann, mistaken)
     statuses = simulate(only: [], () => tasks.map_index(2, i => {
       if i == 0 { revise(sam, mistaken).status() } else { grant(bo, new, since(2024)).status() }
@@ -1599,7 +1601,6 @@ test "when a restoration races another grant of the veteran's, only the veteran 
 }
 
 // ## Lifting
-// Bo lifts, unless a test says otherwise.
 
 fn lift(by: TestClient, id: Int) -> Reply {
   by.post("/claims/{id}/lift", `{"reasons":"it was a slip"}`)
@@ -1607,9 +1608,9 @@ fn lift(by: TestClient, id: Int) -> Reply {
 
 test "a lift puts the claim back in force, and is recorded" {
   with_server(() => {
-    bench = open_bench()
-    Bench { ann, bo, vera, .. } = copy bench
-    id = bench.granted(own("five_point", vera), since(2020))
+    office = open_office()
+    Office { ann, bo, vera, .. } = copy office
+    id = office.granted(own("five_point", vera), since(2020))
     _ = suspend(bo, id, years(2023, 2023))
     expect points_on(ann, vera, "2023-06-01") == 0
 
@@ -1630,9 +1631,9 @@ test "a lift puts the claim back in force, and is recorded" {
 
 test "only its maker lifts a suspension, and only the dates that it took come back" {
   with_server(() => {
-    bench = open_bench()
-    Bench { ann, bo, sam, vera, .. } = copy bench
-    id = bench.granted(own("disability", vera), years(2020, 2024))
+    office = open_office()
+    Office { ann, bo, sam, vera, .. } = copy office
+    id = office.granted(own("disability", vera), years(2020, 2024))
     _ = suspend(sam, id, years(2021, 2021))
     _ = suspend(bo, id, since(2023))
     for other in [sam, log_in("admin"), ann] {
@@ -1649,9 +1650,9 @@ test "only its maker lifts a suspension, and only the dates that it took come ba
 
 test "a claim that's in force on no date is lifted, and can be suspended again" {
   with_server(() => {
-    bench = open_bench()
-    Bench { ann, bo, vera, lee, .. } = copy bench
-    id = bench.granted(derived("spouse", lee, vera), since(2020))
+    office = open_office()
+    Office { ann, bo, vera, lee, .. } = copy office
+    id = office.granted(derived("spouse", lee, vera), since(2020))
     expect suspend(bo, id, since(2020)).json_at("in_force") == "[]"
     lifted = lift(bo, id)
     expect lifted.status() == 200 and lifted.text_at("status") == "granted"
@@ -1663,15 +1664,15 @@ test "a claim that's in force on no date is lifted, and can be suspended again" 
 
 test "there's nothing to lift unless the last entry is a suspension by hand" {
   with_server(() => {
-    bench = open_bench()
-    Bench { ann, bo, vera, lee, .. } = copy bench
+    office = open_office()
+    Office { ann, bo, vera, lee, .. } = copy office
     (pending, denied) = (enter(ann, own("five_point", vera)), enter(ann, own("five_point", vera)))
     _ = deny(bo, denied)
-    spouse = bench.granted(derived("spouse", lee, vera), since(2020))
+    spouse = office.granted(derived("spouse", lee, vera), since(2020))
     _ = suspend(bo, spouse, years(2021, 2021))
 
     // This grant suspends the spouse's claim again, in Bo's name.
-    appealed = bench.granted(own("five_point", vera), since(2020))
+    appealed = office.granted(own("five_point", vera), since(2020))
     expect is_refused(lift(bo, appealed), 409, "nothing_to_lift")
     _ = suspend(bo, appealed, years(2021, 2021))
     expect bo.post("/claims/{appealed}/lift", `{"reasons":" "}`).status() == 400
@@ -1686,9 +1687,9 @@ test "there's nothing to lift unless the last entry is a suspension by hand" {
 
 test "a lift leaves an appeal open, and its maker barred from ruling" {
   with_server(() => {
-    bench = open_bench()
-    Bench { ann, sam, vera, .. } = copy bench
-    id = bench.granted(own("five_point", vera), since(2020))
+    office = open_office()
+    Office { ann, sam, vera, .. } = copy office
+    id = office.granted(own("five_point", vera), since(2020))
     _ = appeal(ann, id)
     _ = suspend(sam, id, years(2022, 2022))
     lifted = lift(sam, id)
@@ -1701,9 +1702,9 @@ test "a lift leaves an appeal open, and its maker barred from ruling" {
 
 test "a claim takes two lifts, and can still be appealed" {
   with_server(() => {
-    bench = open_bench()
-    Bench { ann, bo, sam, vera, .. } = copy bench
-    id = bench.granted(own("five_point", vera), since(2020))
+    office = open_office()
+    Office { ann, bo, sam, vera, .. } = copy office
+    id = office.granted(own("five_point", vera), since(2020))
     for _ in 0..2 {
       expect suspend(bo, id, years(2021, 2021)).status() == 200 and lift(bo, id).status() == 200
     }
@@ -1715,8 +1716,8 @@ test "a claim takes two lifts, and can still be appealed" {
     expect ann.get("/claims/{id}").text_at("status") == "suspended"
 
     // A revision doesn't start the count again, and another claim in the file has its own.
-    bench.appeal_and_revise(id, since(2020))
-    other = bench.granted(own("disability", vera), since(2020))
+    office.appeal_and_revise(id, since(2020))
+    other = office.granted(own("disability", vera), since(2020))
     for each in [other, id] { _ = suspend(bo, each, since(2024)) }
     expect is_refused(lift(bo, id), 409, "too_many_lifts") and lift(bo, other).status() == 200
   })
@@ -1724,9 +1725,9 @@ test "a claim takes two lifts, and can still be appealed" {
 
 test "a lifted suspension counts toward the limit, and a lift joins all the periods that touch" {
   with_server(() => {
-    bench = open_bench()
-    Bench { bo, vera, .. } = copy bench
-    id = bench.granted(own("five_point", vera), "{years(2020, 2021)},{since(2022)}")
+    office = open_office()
+    Office { bo, vera, .. } = copy office
+    id = office.granted(own("five_point", vera), "{years(2020, 2021)},{since(2022)}")
     for period in single_days(10) { _ = suspend(bo, id, period) }
     left = "[{onward("2020-01-10")}]"
     expect lift(bo, id).json_at("in_force") == left
@@ -1738,13 +1739,13 @@ test "a lifted suspension counts toward the limit, and a lift joins all the peri
 
 test "a veteran's lift suspends the derived claims that have had its dates since" {
   with_server(() => {
-    bench = open_bench()
-    Bench { ann, bo, sam, vera, lee } = copy bench
-    id = bench.granted(own("five_point", vera), years(2020, 2024))
+    office = open_office()
+    Office { ann, bo, sam, vera, lee, .. } = copy office
+    id = office.granted(own("five_point", vera), years(2020, 2024))
     _ = suspend(bo, id, since(2023))
     spouse = enter_with(bo, derived("spouse", lee, vera))
     expect grant(ann, spouse, since(2024)).status() == 200
-    earlier = bench.granted(derived("parent", register(ann, "pat"), vera), years(2015, 2019))
+    earlier = office.granted(derived("parent", register(ann, "pat"), vera), years(2015, 2019))
 
     lifted = lift(bo, id)
     expect lifted.status() == 200 and lifted.json_at("in_force") == "[{years(2020, 2024)}]"
@@ -1765,26 +1766,26 @@ test "a veteran's lift suspends the derived claims that have had its dates since
 
 test "a derived claim isn't lifted while its veteran holds any of the dates" {
   with_server(() => {
-    bench = open_bench()
-    Bench { ann, bo, vera, lee, .. } = copy bench
-    spouse = bench.granted(derived("spouse", lee, vera), since(2020))
+    office = open_office()
+    Office { ann, bo, vera, lee, .. } = copy office
+    spouse = office.granted(derived("spouse", lee, vera), since(2020))
     suspended = suspend(bo, spouse, years(2023, 2024))
-    id = bench.granted(own("five_point", vera), between("2024-12-31", "2024-12-31"))
+    id = office.granted(own("five_point", vera), between("2024-12-31", "2024-12-31"))
     expect is_refused(lift(ann, spouse), 403, "not_your_suspension")
     expect is_refused(lift(bo, spouse), 409, "veteran_holds_preference")
     expect ann.get("/claims/{spouse}").body == suspended.body
 
-    bench.appeal_and_revise(id, years(2015, 2019))
+    office.appeal_and_revise(id, years(2015, 2019))
     expect lift(bo, spouse).json_at("in_force") == "[{since(2020)}]"
   })
 }
 
 test "when a veteran and a spouse are lifted at once, only the veteran holds preference" {
   with_server(() => {
-    bench = open_bench()
-    Bench { ann, bo, vera, lee, .. } = copy bench
+    office = open_office()
+    Office { ann, bo, vera, lee, .. } = copy office
     ids = [derived("spouse", lee, vera), own("five_point", vera)].map(fields => {
-      id = bench.granted(fields, since(2020))
+      id = office.granted(fields, since(2020))
       _ = suspend(bo, id, since(2020))
       id
     })
@@ -1834,7 +1835,7 @@ test "an older build's suspension is lifted, and a retry lifts nothing more" {
 // ## Forfeiting
 
 // Grants Lee's claim from 2020, and then Vera's for these periods. Returns their ids in that order.
-fn Bench.couple(self, veterans_periods: Str) -> (Int, Int) {
+fn Office.couple(self, veterans_periods: Str) -> (Int, Int) {
   spouse = @granted(derived("spouse", @lee, @vera), since(2020))
   (spouse, @granted(own("five_point", @vera), veterans_periods))
 }
@@ -1847,14 +1848,14 @@ fn took_and_forfeited(claim_shown: Reply, at: Int, taken: Str, forfeited: Str) -
 
 test "a divorce forfeits the dates that the veteran holds, and the marriage's come back" {
   with_server(() => {
-    bench = open_bench()
-    Bench { ann, bo, lee, .. } = copy bench
-    (spouse, veterans) = bench.couple(since(2020))
+    office = open_office()
+    Office { ann, bo, lee, .. } = copy office
+    (spouse, veterans) = office.couple(since(2020))
     suspended = suspend(bo, spouse, since(2024))
     expect suspended.status() == 200 and took_and_forfeited(suspended, 3, "", since(2024))
     expect is_refused(suspend(bo, spouse, since(2024)), 409, "not_in_force")
 
-    bench.appeal_and_revise(veterans)
+    office.appeal_and_revise(veterans)
     shown = ann.get("/claims/{spouse}")
     expect events(shown) == "entered granted suspended suspended restored"
     expect history(shown)[..4] == history(suspended)
@@ -1866,26 +1867,26 @@ test "a divorce forfeits the dates that the veteran holds, and the marriage's co
 
 test "one suspension takes some dates and forfeits others" {
   with_server(() => {
-    bench = open_bench()
-    (spouse, veterans) = bench.couple(years(2023, 2025))
-    suspended = suspend(bench.bo, spouse, since(2024))
+    office = open_office()
+    (spouse, veterans) = office.couple(years(2023, 2025))
+    suspended = suspend(office.bo, spouse, since(2024))
     expect took_and_forfeited(suspended, 3, since(2026), years(2024, 2025))
-    bench.appeal_and_revise(veterans)
-    expect in_force(bench.ann, spouse) == "[{years(2020, 2023)}]"
+    office.appeal_and_revise(veterans)
+    expect in_force(office.ann, spouse) == "[{years(2020, 2023)}]"
   })
 }
 
 test "a lift lets the forfeited dates come back at the veteran's next revision" {
   with_server(() => {
-    bench = open_bench()
-    Bench { ann, bo, lee, .. } = copy bench
-    (spouse, veterans) = bench.couple(years(2023, 2025))
+    office = open_office()
+    Office { ann, bo, lee, .. } = copy office
+    (spouse, veterans) = office.couple(years(2023, 2025))
     _ = suspend(bo, spouse, since(2024))
     lifted = lift(bo, spouse)
     expect lifted.status() == 200 and points_on(ann, lee, "2024-06-01") == 0
     expect details(lifted, 4) == "\"periods\":[{since(2026)}],\"reasons\":\"it was a slip\"}"
 
-    bench.appeal_and_revise(veterans)
+    office.appeal_and_revise(veterans)
     shown = ann.get("/claims/{spouse}")
     expect shown.text_at("status") == "granted" and shown.json_at("in_force") == "[{since(2020)}]"
   })
@@ -1893,11 +1894,11 @@ test "a lift lets the forfeited dates come back at the veteran's next revision" 
 
 test "a lift puts no forfeited date in force, even one that the veteran no longer holds" {
   with_server(() => {
-    bench = open_bench()
-    Bench { ann, bo, .. } = copy bench
-    (spouse, veterans) = bench.couple(since(2020))
+    office = open_office()
+    Office { ann, bo, .. } = copy office
+    (spouse, veterans) = office.couple(since(2020))
     expect suspend(bo, spouse, since(2020)).status() == 200
-    bench.appeal_and_revise(veterans)
+    office.appeal_and_revise(veterans)
     lifted = lift(bo, spouse)
     expect lifted.json_at("history.4.periods") == "[]" and lifted.json_at("in_force") == "[]"
     expect lifted.text_at("status") == "suspended"
@@ -1911,14 +1912,14 @@ test "a lift puts no forfeited date in force, even one that the veteran no longe
 test "a suspension forfeits no date outside its period" {
   is_lifted = each(false, true)
   with_server(() => {
-    bench = open_bench()
-    Bench { ann, bo, .. } = copy bench
-    (spouse, veterans) = bench.couple(years(2021, 2022))
+    office = open_office()
+    Office { ann, bo, .. } = copy office
+    (spouse, veterans) = office.couple(years(2021, 2022))
     suspended = suspend(bo, spouse, since(2025))
     expect suspended.status() == 200 and not suspended.contains("forfeited")
     if is_lifted { expect lift(bo, spouse).status() == 200 }
 
-    bench.appeal_and_revise(veterans)
+    office.appeal_and_revise(veterans)
     left = if is_lifted { since(2020) } else { years(2020, 2024) }
     expect in_force(ann, spouse) == "[{left}]"
   })
@@ -1926,13 +1927,13 @@ test "a suspension forfeits no date outside its period" {
 
 test "forfeited dates are merged and in order, however they were lost" {
   with_server(() => {
-    bench = open_bench()
-    (spouse, _) = bench.couple(years(2025, 2025))
+    office = open_office()
+    (spouse, _) = office.couple(years(2025, 2025))
     for year in [2022, 2021] {
-      _ = bench.granted(own("five_point", bench.vera), years(year, year))
+      _ = office.granted(own("five_point", office.vera), years(year, year))
     }
 
-    suspended = suspend(bench.bo, spouse, years(2021, 2025))
+    suspended = suspend(office.bo, spouse, years(2021, 2025))
     forfeited = "{years(2021, 2022)},{years(2025, 2025)}"
     expect took_and_forfeited(suspended, 5, years(2023, 2024), forfeited)
   })
@@ -1940,9 +1941,9 @@ test "forfeited dates are merged and in order, however they were lost" {
 
 test "an eleventh suspension has to forfeit every date that could come back" {
   with_server(() => {
-    bench = open_bench()
-    Bench { ann, bo, .. } = copy bench
-    (spouse, veterans) = bench.couple(since(2020))
+    office = open_office()
+    Office { ann, bo, .. } = copy office
+    (spouse, veterans) = office.couple(since(2020))
     for year in 2021..=2030 {
       expect suspend(bo, spouse, years(year, year)).status() == 200
     }
@@ -1951,27 +1952,27 @@ test "an eleventh suspension has to forfeit every date that could come back" {
     ended = suspend(bo, spouse, since(2020))
     expect took_and_forfeited(ended, 13, "", "{years(2020, 2020)},{since(2031)}")
 
-    bench.appeal_and_revise(veterans)
+    office.appeal_and_revise(veterans)
     expect ann.get("/claims/{spouse}").body == ended.body
   })
 }
 
 test "a revision gives a forfeited date afresh, to be lost and regained like any other" {
   with_server(() => {
-    bench = open_bench()
-    Bench { ann, sam, vera, lee, .. } = copy bench
+    office = open_office()
+    Office { ann, sam, vera, lee, .. } = copy office
     tia = hired("tia", "supervisor")
-    (spouse, veterans) = bench.couple(since(2020))
+    (spouse, veterans) = office.couple(since(2020))
     expect took_and_forfeited(suspend(tia, spouse, since(2024)), 3, "", since(2024))
-    bench.appeal_and_revise(veterans)
+    office.appeal_and_revise(veterans)
 
     _ = appeal(ann, spouse)
     expect is_refused(revise(tia, spouse, since(2020)), 403, "own_decision")
     expect revise(sam, spouse, since(2020)).status() == 200
-    later = bench.granted(own("five_point", vera), since(2025))
+    later = office.granted(own("five_point", vera), since(2025))
     expect points_on(ann, lee, "2025-06-01") == 0
 
-    bench.appeal_and_revise(later)
+    office.appeal_and_revise(later)
     shown = ann.get("/claims/{spouse}")
     expect events(shown).ends_with("revised suspended restored")
     expect is_caused(shown, 8, later, since(2025))
@@ -1981,9 +1982,9 @@ test "a revision gives a forfeited date afresh, to be lost and regained like any
 
 test "a divorce that races the veteran's denial either takes its dates or forfeits them" {
   with_server(() => {
-    bench = open_bench()
-    Bench { ann, bo, sam, .. } = copy bench
-    (spouse, veterans) = bench.couple(since(2020))
+    office = open_office()
+    Office { ann, bo, sam, .. } = copy office
+    (spouse, veterans) = office.couple(since(2020))
     _ = appeal(ann, veterans)
     statuses = simulate(only: [], () => tasks.map_index(2, i => {
       if i == 0 {
@@ -2056,12 +2057,12 @@ fn revise_with(by: TestClient, id: Int, periods: Str, overrule: Bool) -> Reply {
 test "a revision doesn't undo a death during its appeal, unless the supervisor overrules that" {
   overrules = each(false, true)
   with_server(() => {
-    bench = open_bench()
-    Bench { ann, bo, sam, vera, lee } = copy bench
-    id = bench.granted(own("five_point", vera), since(2018))
+    office = open_office()
+    Office { ann, bo, sam, vera, lee, .. } = copy office
+    id = office.granted(own("five_point", vera), since(2018))
     _ = appeal(ann, id)
     suspended = suspend(bo, id, since(2024))
-    widows = bench.granted(derived("spouse", lee, vera), since(2024))
+    widows = office.granted(derived("spouse", lee, vera), since(2024))
 
     expect is_refused(revise(sam, id, since(2010)), 409, "not_documented")
     expect is_refused(revise_with(sam, id, since(2010), overrule: true), 409, "not_documented")
@@ -2084,9 +2085,9 @@ test "a revision doesn't undo a death during its appeal, unless the supervisor o
 test "a revision doesn't undo a forfeit during its appeal, unless that was lifted" {
   is_lifted = each(false, true)
   with_server(() => {
-    bench = open_bench()
-    Bench { ann, bo, sam, .. } = copy bench
-    (spouse, veterans) = bench.couple(since(2020))
+    office = open_office()
+    Office { ann, bo, sam, .. } = copy office
+    (spouse, veterans) = office.couple(since(2020))
     _ = suspend(bo, veterans, since(2020))
     _ = appeal(ann, spouse)
     expect took_and_forfeited(suspend(bo, spouse, since(2024)), 4, "", since(2024))
@@ -2106,9 +2107,9 @@ test "a revision doesn't undo a forfeit during its appeal, unless that was lifte
 
 test "a suspension during its appeal is a revision's last check, and the only one that's overruled" {
   with_server(() => {
-    bench = open_bench()
-    Bench { ann, sam, .. } = copy bench
-    (spouse, _) = bench.couple(since(2024))
+    office = open_office()
+    Office { ann, sam, .. } = copy office
+    (spouse, _) = office.couple(since(2024))
     _ = appeal(ann, spouse)
     _ = suspend(sam, spouse, since(2022))
     for overrule in [false, true] {
@@ -2121,9 +2122,9 @@ test "a suspension during its appeal is a revision's last check, and the only on
 
 test "`overrule` is a Boolean that only a revision takes, and the history doesn't show it" {
   with_server(() => {
-    bench = open_bench()
-    Bench { ann, bo, sam, vera, .. } = copy bench
-    id = bench.granted(own("five_point", vera), since(2018))
+    office = open_office()
+    Office { ann, bo, sam, vera, .. } = copy office
+    id = office.granted(own("five_point", vera), since(2018))
     _ = appeal(ann, id)
     _ = suspend(bo, id, since(2024))
     as_text = `{"periods":[{"from":"2015-01-01"}],"reasons":"why","overrule":"true"}`
@@ -2139,9 +2140,9 @@ test "`overrule` is a Boolean that only a revision takes, and the history doesn'
 
 test "a death that races a revision stands, whether it's recorded during its appeal or after" {
   with_server(() => {
-    bench = open_bench()
-    Bench { ann, bo, sam, vera, .. } = copy bench
-    id = bench.granted(own("five_point", vera), since(2018))
+    office = open_office()
+    Office { ann, bo, sam, vera, .. } = copy office
+    id = office.granted(own("five_point", vera), since(2018))
     _ = appeal(ann, id)
     replies = simulate(only: [], () => tasks.map_index(2, i => {
       if i == 0 { suspend(bo, id, since(2024)) } else { revise(sam, id, since(2015)) }
@@ -2155,11 +2156,11 @@ test "a death that races a revision stands, whether it's recorded during its app
 
 test "an older build's suspension during its appeal stops a revision too" {
   with_server(() => {
-    bench = open_bench()
-    id = bench.granted(own("five_point", bench.vera), since(2018))
-    _ = appeal(bench.ann, id)
+    office = open_office()
+    id = office.granted(own("five_point", office.vera), since(2018))
+    _ = appeal(office.ann, id)
     expect suspend_directly(id, "bo", "[{since(2024)}]", "appealed") == "saved"
-    expect is_refused(revise(bench.sam, id, since(2015)), 409, "suspended_during_appeal")
+    expect is_refused(revise(office.sam, id, since(2015)), 409, "suspended_during_appeal")
   })
 }
 
@@ -2171,13 +2172,13 @@ fn ids_in(page: Reply) -> List<Int> {
 
 test "the queues are searched by kind, status and age" {
   with_server(() => {
-    Office { ann, bo, vera, sam, .. } = open_office()
-    _ = grant(bo, enter(ann, derived("spouse", sam, vera)))
+    Office { ann, bo, vera, lee, .. } = open_office()
+    _ = grant(bo, enter(ann, derived("spouse", lee, vera)))
     _ = grant(bo, enter(ann, own("five_point", vera)))
     move_clock(day * 7)
     _ = deny(log_in("bo"), enter(log_in("ann"), own("disability", vera)))
     move_clock(day * 3)
-    _ = enter(log_in("bo"), own("disability", sam))
+    _ = enter(log_in("bo"), own("disability", lee))
     move_clock(day - 1m)
 
     // Claims 1 and 2 are now a minute short of 11 days old, 3 is 3 days old, and 4 is 0.
@@ -2197,7 +2198,7 @@ test "the queues are searched by kind, status and age" {
       ("min_age_days=3&max_age_days=9", [3]),
       ("min_age_days=10&max_age_days=10", [1, 2]),
       ("min_age_days=36500", []),
-      ("claimant_id={sam}", [1, 4]),
+      ("claimant_id={lee}", [1, 4]),
       ("veteran_id={vera}", [1, 2, 3]),
       ("entered_by_me=true", [4]),
       ("entered_by_me=false", [1, 2, 3]),
@@ -2409,8 +2410,8 @@ test "a name, a title and a location take 200 characters, a reference 64 and rea
 
 test "a claim keeps up to 20 documents, and a grant up to 10 periods, as they were given" {
   with_server(() => {
-    Office { ann, bo, vera, sam, .. } = open_office()
-    fields = derived("parent", sam, vera)
+    Office { ann, bo, vera, lee, .. } = open_office()
+    fields = derived("parent", lee, vera)
     expect ann.post("/claims", "\{{fields},\"documents\":{daily_documents(21)}}").status() == 400
     id = ann.post("/claims", "\{{fields},\"documents\":{daily_documents(20)}}").int_at("id")
     expect grant(bo, id, single_days(11).join(",")).status() == 400
@@ -2437,16 +2438,16 @@ test "an eleventh suspension by hand is refused, unless it ends the grant" {
 test "a full file takes no more claims, and its first and last both count" {
   set_time_limit(2m)
   with_server(() => {
-    Office { ann, bo, vera, sam, .. } = open_office()
+    Office { ann, bo, vera, lee, .. } = open_office()
     ids = List.filled_by(99, _ => enter(ann, own("five_point", vera)))
-    spouse = enter(ann, derived("spouse", sam, vera))
+    spouse = enter(ann, derived("spouse", lee, vera))
     expect is_refused(send_claim(ann, own("disability", vera)), 409, "file_full")
 
     _ = grant(bo, spouse)
     for (id, date) in [(ids[0], "2021-01-01"), (ids[98], "2022-01-01")] {
-      expect points_on(ann, vera, date) == 0 and points_on(ann, sam, date) == 10
+      expect points_on(ann, vera, date) == 0 and points_on(ann, lee, date) == 10
       _ = grant(bo, id, between(date, date))
-      expect points_on(ann, vera, date) == 5 and points_on(ann, sam, date) == 0
+      expect points_on(ann, vera, date) == 5 and points_on(ann, lee, date) == 0
     }
   })
 }
@@ -2454,14 +2455,14 @@ test "a full file takes no more claims, and its first and last both count" {
 test "derived claims take at most 50 places, so the veteran can still claim" {
   set_time_limit(2m)
   with_server(() => {
-    Office { ann, bo, vera, sam, .. } = open_office()
-    for _ in 0..49 { _ = deny(bo, enter(ann, derived("parent", sam, vera))) }
-    expect grant(bo, enter(ann, derived("spouse", sam, vera))).status() == 200
-    refused = send_claim(ann, derived("spouse", sam, vera))
+    Office { ann, bo, vera, lee, .. } = open_office()
+    for _ in 0..49 { _ = deny(bo, enter(ann, derived("parent", lee, vera))) }
+    expect grant(bo, enter(ann, derived("spouse", lee, vera))).status() == 200
+    refused = send_claim(ann, derived("spouse", lee, vera))
     expect is_refused(refused, 409, "file_full") and refused.contains("50 derived claims")
 
     expect grant(bo, enter(ann, own("five_point", vera)), onward("2022-01-01")).status() == 200
-    expect points_on(ann, vera, "2022-01-01") == 5 and points_on(ann, sam, "2022-01-01") == 0
+    expect points_on(ann, vera, "2022-01-01") == 5 and points_on(ann, lee, "2022-01-01") == 0
     for _ in 0..49 {
       expect send_claim(ann, own("disability", vera)).status() == 201
     }
@@ -2474,18 +2475,18 @@ test "derived claims take at most 50 places, so the veteran can still claim" {
 test "a veteran's own claims may take more than half of the file" {
   set_time_limit(2m)
   with_server(() => {
-    Office { ann, vera, sam, .. } = open_office()
+    Office { ann, vera, lee, .. } = open_office()
     for _ in 0..70 { _ = enter(ann, own("five_point", vera)) }
-    for _ in 0..30 { _ = enter(ann, derived("spouse", sam, vera)) }
-    full = send_claim(ann, derived("spouse", sam, vera))
+    for _ in 0..30 { _ = enter(ann, derived("spouse", lee, vera)) }
+    full = send_claim(ann, derived("spouse", lee, vera))
     expect is_refused(full, 409, "file_full") and full.contains("100 claims")
   })
 }
 
 test "a file that already has over 50 derived claims keeps them, to be decided and suspended" {
   with_server(() => {
-    Office { ann, bo, vera, sam, .. } = open_office()
-    _ = enter(ann, derived("spouse", sam, vera))
+    Office { ann, bo, vera, lee, .. } = open_office()
+    _ = enter(ann, derived("spouse", lee, vera))
     expect outcome_of("""
       insert into claim
         (veteran_id, claimant_id, kind, relationship, documents, made_by, made_at, status)
@@ -2494,7 +2495,7 @@ test "a file that already has over 50 derived claims keeps them, to be decided a
       """)
       == "saved"
 
-    expect is_refused(send_claim(ann, derived("parent", sam, vera)), 409, "file_full")
+    expect is_refused(send_claim(ann, derived("parent", lee, vera)), 409, "file_full")
     expect deny(bo, 59).status() == 200 and grant(bo, 60).status() == 200
     expect suspend(bo, 60, onward("2025-01-01")).status() == 200
     expect grant(bo, enter(ann, own("five_point", vera))).status() == 200
@@ -2505,8 +2506,8 @@ test "a file that already has over 50 derived claims keeps them, to be decided a
 test "two derived claims that race for the last place don't both get it" {
   set_time_limit(2m)
   with_server(() => {
-    Office { ann, bo, vera, sam, .. } = open_office()
-    fields = derived("spouse", sam, vera)
+    Office { ann, bo, vera, lee, .. } = open_office()
+    fields = derived("spouse", lee, vera)
     for _ in 0..49 { _ = enter(ann, fields) }
     statuses = tasks.map_index(2, i => send_claim([ann, bo][i], fields).status())
     expect statuses.sorted() == [201, 409]
@@ -2516,10 +2517,10 @@ test "two derived claims that race for the last place don't both get it" {
 test "someone's points can be read, however broken up their grants are" {
   set_time_limit(5m)
   with_server(() => {
-    Office { ann, bo, sam, .. } = open_office()
+    Office { ann, bo, lee, .. } = open_office()
     for n in 0..3 {
       veteran = register(ann, "veteran-{n}")
-      for _ in 0..34 { _ = grant(bo, enter(ann, derived("parent", sam, veteran))) }
+      for _ in 0..34 { _ = grant(bo, enter(ann, derived("parent", lee, veteran))) }
     }
 
     // Each claim loses every other day, 660 times, as it would to 66 grants of its veteran's.
@@ -2535,17 +2536,17 @@ test "someone's points can be read, however broken up their grants are" {
       then: "update claim set status = 'suspended'",
     ) == "saved"
 
-    expect points_on(ann, sam, "2020-01-02") == 0 and points_on(ann, sam, "2020-01-03") == 10
+    expect points_on(ann, lee, "2020-01-02") == 0 and points_on(ann, lee, "2020-01-03") == 10
   })
 }
 
 test "changes and points don't read what a restoration has superseded" {
   with_server(() => {
-    bench = open_bench()
-    Bench { ann, vera, lee, .. } = copy bench
-    _ = bench.granted(derived("spouse", lee, vera), since(2020))
-    id = bench.granted(own("five_point", vera), since(2021))
-    bench.appeal_and_revise(id, since(2023))
+    office = open_office()
+    Office { ann, vera, lee, .. } = copy office
+    _ = office.granted(derived("spouse", lee, vera), since(2020))
+    id = office.granted(own("five_point", vera), since(2021))
+    office.appeal_and_revise(id, since(2023))
 
     // This stands for the millions of periods that slow/fullest_appeals.py makes.
     expect outcome_of("""
@@ -2567,7 +2568,7 @@ data Fullness { derived: Int, by_hand: Int, restorations: Int, periods: Int }
 
 // Writes histories of that size straight to the database, since slow/fullest_appeals.py takes
 // minutes. Lee is left with every other day from 2020-01-01. Returns the first of her claims.
-fn Bench.fill(self, size: Fullness) -> Int {
+fn Office.fill(self, size: Fullness) -> Int {
   veterans = @granted(own("five_point", @vera), years(2015, 2015))
   ids = List.filled_by(size.derived, _ => @granted(derived("spouse", @lee, @vera), since(2020)))
   expect outcome_of_both(
@@ -2602,9 +2603,9 @@ fn Bench.fill(self, size: Fullness) -> Int {
 test "a history of over 575,000 periods can be read" {
   set_time_limit(5m)
   with_server(() => {
-    bench = open_bench()
-    id = bench.fill(Fullness { derived: 1, by_hand: 2, restorations: 146, periods: 1_951 })
-    expect bench.ann.get("/claims/{id}").status() == 200
+    office = open_office()
+    id = office.fill(Fullness { derived: 1, by_hand: 2, restorations: 146, periods: 1_951 })
+    expect office.ann.get("/claims/{id}").status() == 200
   })
 }
 
@@ -2612,9 +2613,9 @@ test "a spouse's points can be read from a file whose derived claims are all bro
   set_time_limit(5m)
   (derived, periods) = each((33, 1_311), (50, 971))
   with_server(() => {
-    bench = open_bench()
-    _ = bench.fill(Fullness { derived, by_hand: 2, restorations: 1, periods })
-    expect points_on(bench.ann, bench.lee, "2020-01-03") == 10
+    office = open_office()
+    _ = office.fill(Fullness { derived, by_hand: 2, restorations: 1, periods })
+    expect points_on(office.ann, office.lee, "2020-01-03") == 10
   })
 }
 
@@ -2630,9 +2631,9 @@ test "every route answers in full, however full the file is" {
   )
 
   with_server(() => {
-    bench = open_bench()
-    Bench { ann, bo, sam, vera, lee } = copy bench
-    id = bench.fill(size)
+    office = open_office()
+    Office { ann, bo, sam, vera, lee, .. } = copy office
+    id = office.fill(size)
     shown = ann.get("/claims/{id}")
     lists = 1 + 2 * size.by_hand + 2 * size.restorations
     expect shown.status() == 200 and shown.body.count(`"through"`) == lists * size.periods
@@ -2670,8 +2671,8 @@ fn outcome_of(statement: sql.Statement) -> Text { outcome_of_both(statement, the
 // Ann enters four claims in Vera's file. 1 is suspended, 2 granted, 3 denied and 4 pending.
 fn fill_file() -> Office {
   office = open_office()
-  Office { ann, bo, vera, sam, .. } = copy office
-  _ = grant(bo, enter(ann, derived("spouse", sam, vera)))
+  Office { ann, bo, vera, lee, .. } = copy office
+  _ = grant(bo, enter(ann, derived("spouse", lee, vera)))
   _ = grant(bo, enter(ann, own("five_point", vera)))
   _ = deny(bo, enter(ann, own("disability", vera)))
   _ = enter(ann, own("disability", vera))
@@ -2706,8 +2707,8 @@ fn suspend_directly(id: Int, by: Str, periods: Str, status: Str = "suspended") -
 
 test "the database refuses a change to any column of a claim but its status" {
   with_server(() => {
-    Office { ann, vera, sam, .. } = fill_file()
-    (id, pat) = (enter(ann, derived("spouse", sam, vera)), register(ann, "pat"))
+    Office { ann, vera, lee, .. } = fill_file()
+    (id, pat) = (enter(ann, derived("spouse", lee, vera)), register(ann, "pat"))
     expect outcome_of("update claim set status = 'pending' where id = {id}") == "saved"
 
     // Each of these leaves a row that the table's constraints would accept.
@@ -2783,7 +2784,7 @@ test "the database refuses a status that a claim's history doesn't give" {
 
 test "the database refuses a grant that leaves a veteran and a spouse in force on one date" {
   with_server(() => {
-    Office { ann, bo, vera, sam, .. } = open_office()
+    Office { ann, bo, vera, lee, .. } = open_office()
     veterans = enter(ann, own("five_point", vera))
     _ = grant(bo, veterans, "{between("2022-01-01", "2022-12-31")},{onward("2030-01-01")}")
     _ = suspend(bo, veterans, between("2022-06-01", "2022-06-30"))
@@ -2791,14 +2792,14 @@ test "the database refuses a grant that leaves a veteran and a spouse in force o
 
     refused = "decision_keeps_family_apart"
     for (fields, dates, outcome) in [
-      (derived("spouse", sam, vera), between("2021-01-01", "2022-01-01"), refused),
-      (derived("spouse", sam, vera), between("2022-05-31", "2022-07-31"), refused),
-      (derived("spouse", sam, vera), between("2022-06-01", "2022-08-01"), refused),
-      (derived("parent", sam, vera), between("2022-12-31", "2022-12-31"), refused),
-      (derived("spouse", sam, vera), onward("9999-12-31"), refused),
-      (derived("spouse", sam, vera), between("2022-06-01", "2022-07-31"), "saved"),
-      (derived("spouse", sam, vera), between("0000-02-29", "2021-12-31"), "saved"),
-      (derived("spouse", vera, sam), onward("2020-01-01"), "saved"),
+      (derived("spouse", lee, vera), between("2021-01-01", "2022-01-01"), refused),
+      (derived("spouse", lee, vera), between("2022-05-31", "2022-07-31"), refused),
+      (derived("spouse", lee, vera), between("2022-06-01", "2022-08-01"), refused),
+      (derived("parent", lee, vera), between("2022-12-31", "2022-12-31"), refused),
+      (derived("spouse", lee, vera), onward("9999-12-31"), refused),
+      (derived("spouse", lee, vera), between("2022-06-01", "2022-07-31"), "saved"),
+      (derived("spouse", lee, vera), between("0000-02-29", "2021-12-31"), "saved"),
+      (derived("spouse", vera, lee), onward("2020-01-01"), "saved"),
 
       // These are the veteran's grants, without the suspensions that they should cause.
       (own("disability", vera), between("2022-07-31", "2022-08-31"), refused),
@@ -2812,8 +2813,8 @@ test "the database refuses a grant that leaves a veteran and a spouse in force o
 
 test "two programs that don't lock the file can't grant a veteran and a spouse at once" {
   with_server(() => {
-    Office { ann, vera, sam, .. } = open_office()
-    ids = [enter(ann, own("five_point", vera)), enter(ann, derived("spouse", sam, vera))]
+    Office { ann, vera, lee, .. } = open_office()
+    ids = [enter(ann, own("five_point", vera)), enter(ann, derived("spouse", lee, vera))]
     dates = "[{onward("2020-01-01")}]"
     outcomes = simulate(only: [], () => {
       tasks.map_index(2, i => decide_directly(ids[i], "bo", dates, "granted"))
@@ -2901,8 +2902,8 @@ test "the database refuses a status that a claim's corrections don't give" {
 
 test "the database refuses a correction that leaves a veteran and a spouse in force on one date" {
   with_server(() => {
-    Office { ann, vera, sam, .. } = fill_file()
-    parent = enter(ann, derived("parent", sam, vera))
+    Office { ann, vera, lee, .. } = fill_file()
+    parent = enter(ann, derived("parent", lee, vera))
     refused = "correction_keeps_family_apart"
     (early, late) = (between("2020-01-01", "2023-12-31"), onward("2024-01-01"))
     expect correct_directly(1, "restored", "cy", "suspended", late) == refused
@@ -2966,8 +2967,8 @@ test "the database refuses a status that a claim's lifts don't give" {
 test "the database counts a lifted suspension's dates as in force, on both sides of a family" {
   is_veterans = each(true, false)
   with_server(() => {
-    Office { ann, bo, vera, sam, .. } = open_office()
-    sides = [own("five_point", vera), derived("spouse", sam, vera)]
+    Office { ann, bo, vera, lee, .. } = open_office()
+    sides = [own("five_point", vera), derived("spouse", lee, vera)]
     (ours, theirs) = if is_veterans { (sides[0], sides[1]) } else { (sides[1], sides[0]) }
     (id, other, another) = (enter(ann, ours), enter(ann, theirs), enter(ann, theirs))
     (kept, lifted, later) = (years(2021, 2021), years(2022, 2022), years(2023, 2023))
@@ -3019,8 +3020,8 @@ fn hold_turn(veteran: Int) -> Moment {
 
 test "a change that has to wait for its turn is dated after the wait" {
   with_server(() => {
-    Office { ann, bo, vera, sam, .. } = open_office()
-    id = enter(ann, derived("spouse", sam, vera))
+    Office { ann, bo, vera, lee, .. } = open_office()
+    id = enter(ann, derived("spouse", lee, vera))
     times = tasks.map_index(2, i => {
       if i == 0 { return hold_turn(vera) }
       _ = tasks.sleep(1s)
@@ -3492,8 +3493,8 @@ fn set_up_office(name: Str) -> Customer {
   // A code works once, so the search needs one that hasn't been used.
   _ = send_invitation(sue, "{name}-uma")
 
-  (vera, sam) = (register(ann, "{name}-vera"), register(ann, "{name}-sam"))
-  _ = grant(bo, enter(ann, derived("spouse", sam, vera)))
+  (vera, lee) = (register(ann, "{name}-vera"), register(ann, "{name}-lee"))
+  _ = grant(bo, enter(ann, derived("spouse", lee, vera)))
   veterans = enter(ann, own("five_point", vera))
   _ = grant(bo, veterans, onward("2024-01-01"))
   _ = suspend(bo, veterans, onward("2026-01-01"))
@@ -3509,7 +3510,7 @@ fn set_up_office(name: Str) -> Customer {
   _ = suspend(bo, veterans, since(2027))
   _ = enter(ann, own("disability", vera))
   bounded = documents.replace(`"2020-01-01"`, `"2020-01-01","through":"2030-01-01"`)
-  _ = ann.post("/claims", "\{{derived("parent", sam, vera)},\"documents\":{bounded}}")
+  _ = ann.post("/claims", "\{{derived("parent", lee, vera)},\"documents\":{bounded}}")
 
   Customer {
     people: [sue, ann, bo, revoked],
