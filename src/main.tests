@@ -764,11 +764,15 @@ test "whatever one supervisor does alone, no other account gets a role" (actions
 
 fn register(by: TestClient, name: Str) -> Int { send_person(by, name).int_at("id") }
 
-// One document, which covers 2020 onward.
-const documents: Str = `[{"title":"DD-214","location":"box 7","covers":{"from":"2020-01-01"}}]`
+fn document(covering: Str) -> Text {
+  "\{\"title\":\"DD-214\",\"location\":\"box 7\",\"covers\":{covering}}"
+}
 
-fn send_claim(by: TestClient, fields: Str) -> Reply {
-  by.post("/claims", "\{{fields},\"documents\":{documents}}")
+// A claim has this one document, unless a test gives it others.
+const discharge_paper: Text = document(since(2015))
+
+fn send_claim(by: TestClient, fields: Str, documents: Str = discharge_paper) -> Reply {
+  by.post("/claims", "\{{fields},\"documents\":[{documents}]}")
 }
 
 fn own(kind: Str, veteran: Int) -> Text { "\"kind\":\"{kind}\",\"claimant_id\":{veteran}" }
@@ -784,7 +788,8 @@ test "a claim is entered with its documents, and says who entered it" {
     entered = send_claim(ann, derived("spouse", sam, vera))
     expect entered.status() == 201 and entered.text_at("status") == "pending"
     expect entered.int_at("claimant_id") == sam and entered.int_at("veteran_id") == vera
-    expect entered.text_at("relationship") == "spouse" and entered.json_at("documents") == documents
+    expect entered.text_at("relationship") == "spouse"
+      and entered.json_at("documents") == "[{discharge_paper}]"
     expect entered.text_at("history.0.by_name") == "ann"
     expect entered.text_at("history.0.at").starts_with("2027-03-01T09:00")
 
@@ -846,7 +851,10 @@ fn open_office() -> Office {
   Office { ann, bo: hired("bo"), cy: hired("cy"), sam: hired("sam", "supervisor"), vera, lee }
 }
 
-fn enter(by: TestClient, fields: Str) -> Int { send_claim(by, fields).int_at("id") }
+// Returns the new claim's id.
+fn enter(by: TestClient, fields: Str, documents: Str = discharge_paper) -> Int {
+  send_claim(by, fields, documents).int_at("id")
+}
 
 fn onward(from: Str) -> Text { json.object().put("from", from).finish() }
 
@@ -907,7 +915,7 @@ test "nobody decides a claim that they entered, whatever their role or session" 
 test "a grant needs reasons, and dates that the documents cover" {
   with_server(() => {
     Office { ann, bo, vera, .. } = open_office()
-    id = enter(ann, own("five_point", vera))
+    id = enter(ann, own("five_point", vera), document(since(2020)))
     expect is_refused(grant(bo, id, onward("2019-12-31")), 409, "not_documented")
     expect grant(bo, id, "").status() == 400
     expect grant(bo, id, between("2021-01-02", "2021-01-01")).status() == 400
@@ -991,7 +999,7 @@ test "only a grant of the veteran's own keeps a spouse and a parent from holding
     Office { ann, bo, vera, lee, .. } = copy office
     pat = register(ann, "pat")
     _ = office.granted(derived("spouse", vera, register(ann, "victor")), since(2020))
-    pending = enter_with(ann, own("five_point", vera))
+    pending = enter(ann, own("five_point", vera))
     _ = office.granted(derived("spouse", lee, vera), since(2020))
     _ = office.granted(derived("parent", pat, vera), since(2020))
     expect [vera, lee, pat].map(person => points_on(ann, person, "2022-06-01")) == [10, 10, 10]
@@ -1160,25 +1168,16 @@ fn since(year: Int) -> Text { onward("{year}-01-01") }
 
 fn years(first: Int, last: Int) -> Text { between("{first}-01-01", "{last}-12-31") }
 
-fn one_document(covering: Str) -> Text { documents.replace(since(2020), covering) }
-
-fn enter_with(by: TestClient, fields: Str, covering: Str = `{"from":"2015-01-01"}`) -> Int {
-  by.post("/claims", "\{{fields},\"documents\":{one_document(covering)}}").int_at("id")
-}
-
 // Enters a claim, grants it, and returns its id.
 fn Office.granted(self, fields: Str, periods: Str) -> Int {
-  id = enter_with(@ann, fields)
+  id = enter(@ann, fields)
   expect grant(@bo, id, periods).status() == 200
   id
 }
 
-fn appeal(by: TestClient, id: Int) -> Reply {
-  by.post("/claims/{id}/appeal", `{"reasons":"it was misread"}`)
-}
-
-fn appeal_with(by: TestClient, id: Int, late: Str) -> Reply {
-  by.post("/claims/{id}/appeal", "\{\"reasons\":\"it was misread\",\"documents\":{late}}")
+fn appeal(by: TestClient, id: Int, documents: Str? = none) -> Reply {
+  more = documents.map(late => ",\"documents\":[{late}]") else ""
+  by.post("/claims/{id}/appeal", "\{\"reasons\":\"it was misread\"{more}}")
 }
 
 fn uphold(by: TestClient, id: Int) -> Reply {
@@ -1205,12 +1204,12 @@ test "an appeal and its upholding are recorded, and change no dates" {
     Office { ann, bo, sam, vera, .. } = copy office
     id = office.granted(own("five_point", vera), since(2020))
     move_clock(2h)
-    appealed = appeal_with(bo, id, daily_documents(5))
+    appealed = appeal(bo, id, daily_documents(5))
     expect appealed.status() == 200 and appealed.text_at("status") == "appealed"
     expect appealed.text_at("history.2.by_name") == "bo"
     expect appealed.text_at("history.2.at").starts_with("2027-03-01T11:00")
     expect details(appealed, 2)
-      == "\"reasons\":\"it was misread\",\"documents\":{daily_documents(5)}}"
+      == "\"reasons\":\"it was misread\",\"documents\":[{daily_documents(5)}]}"
     expect appealed.int_at("documents.size") == 1 and points_on(ann, vera, "2020-01-01") == 5
 
     upheld = uphold(sam, id)
@@ -1220,7 +1219,7 @@ test "an appeal and its upholding are recorded, and change no dates" {
     expect is_refused(uphold(sam, id), 409, "no_appeal")
 
     // It can lose dates while it's appealed, and someone who upheld it may rule again.
-    expect details(appeal_with(ann, id, "[]"), 4) == `"reasons":"it was misread"}`
+    expect details(appeal(ann, id, documents: ""), 4) == `"reasons":"it was misread"}`
     expect is_refused(appeal(ann, id), 409, "appeal_open")
     expect suspend(bo, id, since(2024)).text_at("status") == "appealed"
     expect uphold(sam, id).text_at("status") == "suspended"
@@ -1234,7 +1233,7 @@ test "a ruling is refused for the role, then an entry, then a decision, then for
   with_server(() => {
     Office { ann, bo, sam, vera, .. } = open_office()
     (tia, uma) = (hired("tia", "supervisor"), hired("uma", "supervisor"))
-    id = enter_with(sam, own("five_point", vera))
+    id = enter(sam, own("five_point", vera))
     expect uphold(bo, 99).status() == 403
     expect uphold(sam, 99).status() == 404 and appeal(bo, 99).status() == 404
     expect is_refused(uphold(sam, id), 403, "own_entry")
@@ -1247,7 +1246,7 @@ test "a ruling is refused for the role, then an entry, then a decision, then for
     expect is_refused(uphold(tia, id), 403, "own_entry")
 
     // None of that bars them from another claim in the file.
-    other = enter_with(ann, own("disability", vera))
+    other = enter(ann, own("disability", vera))
     _ = deny(bo, other)
     for judge in [tia, uma] {
       _ = appeal(ann, other)
@@ -1258,8 +1257,10 @@ test "a ruling is refused for the role, then an entry, then a decision, then for
 
 // ## Revising
 
-fn revise(by: TestClient, id: Int, periods: Str = "") -> Reply {
-  by.post("/claims/{id}/revise", "\{\"periods\":[{periods}],\"reasons\":\"it was wrong\"}")
+// With no `periods`, it denies the claim.
+fn revise(by: TestClient, id: Int, periods: Str = "", overrule: Bool? = none) -> Reply {
+  more = overrule.map(given => ",\"overrule\":{given}") else ""
+  by.post("/claims/{id}/revise", "\{\"periods\":[{periods}],\"reasons\":\"it was wrong\"{more}}")
 }
 
 fn Office.appeal_and_revise(self, id: Int, periods: Str = "") {
@@ -1270,15 +1271,15 @@ fn Office.appeal_and_revise(self, id: Int, periods: Str = "") {
 test "a denial is revised on a late document, and keeps its place in the queue" {
   with_server(() => {
     Office { ann, bo, sam, vera, .. } = open_office()
-    id = enter_with(ann, own("five_point", vera), years(2010, 2014))
+    id = enter(ann, own("five_point", vera), document(years(2010, 2014)))
     entered_at = ann.get("/claims").text_at("items.0.entered_at")
     expect is_refused(appeal(ann, id), 409, "not_decided")
     _ = deny(bo, id)
     expect is_refused(revise(sam, id, since(2009)), 409, "no_appeal")
 
     move_clock(2h)
-    late = one_document(since(2015))
-    expect appeal_with(ann, id, late).status() == 200
+    late = document(since(2015))
+    expect appeal(ann, id, late).status() == 200
     expect ann.get("/claims?status=appealed").text_at("items.0.entered_at") == entered_at
     expect ids_in(ann.get("/claims?status=denied")).is_empty()
     expect is_refused(appeal(ann, id), 409, "appeal_open")
@@ -1289,7 +1290,8 @@ test "a denial is revised on a late document, and keeps its place in the queue" 
     expect revised.status() == 200 and revised.text_at("status") == "granted"
     expect points_on(ann, vera, "2011-12-31") == 0 and points_on(ann, vera, "2012-01-01") == 5
     expect events(revised) == "entered denied appealed revised"
-    expect revised.json_at("history.2.documents") == late and revised.int_at("documents.size") == 1
+    expect revised.json_at("history.2.documents") == "[{late}]"
+      and revised.int_at("documents.size") == 1
     expect details(revised, 3) == "\"periods\":[{since(2012)}],\"reasons\":\"it was wrong\"}"
 
     // The first appeal's document still counts, but its reviser may not rule again.
@@ -1303,7 +1305,7 @@ test "nobody rules on a claim that they entered, appealed or decided, and it tak
   with_server(() => {
     Office { ann, bo, sam, vera, .. } = open_office()
     (tia, uma, admin) = (hired("tia", "supervisor"), hired("uma", "supervisor"), log_in("admin"))
-    id = enter_with(sam, own("disability", vera))
+    id = enter(sam, own("disability", vera))
     _ = grant(tia, id)
     expect appeal(admin, id).status() == 200
     expect uphold(bo, id).status() == 403 and revise(bo, id).status() == 403
@@ -1329,7 +1331,7 @@ test "a revision has to name its periods, and takes up to 10 in order" {
     Office { ann, sam, vera, .. } = copy office
     id = office.granted(own("five_point", vera), since(2020))
     expect ann.post("/claims/{id}/appeal", `{"reasons":" "}`).status() == 400
-    expect appeal_with(ann, id, "null").status() == 200
+    expect ann.post("/claims/{id}/appeal", `{"reasons":"why","documents":null}`).status() == 200
     for body in [`{"reasons":"why"}`, `{"periods":null,"reasons":"why"}`, `{"periods":[]}`] {
       expect sam.post("/claims/{id}/revise", body).status() == 400
     }
@@ -1360,7 +1362,7 @@ test "revising a veteran's denial suspends the derived claims, as a grant does" 
     office = open_office()
     Office { ann, bo, vera, lee, .. } = copy office
     spouse = office.granted(derived("spouse", lee, vera), since(2020))
-    id = enter_with(ann, own("five_point", vera))
+    id = enter(ann, own("five_point", vera))
     _ = deny(bo, id)
     office.appeal_and_revise(id, since(2022))
     shown = ann.get("/claims/{spouse}")
@@ -1486,7 +1488,7 @@ test "a revision's effects fall on any derived claim, and bar nobody from ruling
   with_server(() => {
     office = open_office()
     Office { ann, bo, sam, vera, lee, .. } = copy office
-    entered_by_sam = enter_with(sam, derived("parent", lee, vera))
+    entered_by_sam = enter(sam, derived("parent", lee, vera))
     _ = grant(bo, entered_by_sam)
     appealed = office.granted(derived("spouse", lee, vera), since(2020))
     _ = appeal(ann, appealed)
@@ -1548,7 +1550,7 @@ test "an older build's full file reads as before, and retries and races correct 
       expect veterans.text_at("status") == "granted"
       expect veterans.json_at("in_force") == "[{years(2022, 2022)},{since(2023)}]"
 
-      expect appeal_with(ann, 2, daily_documents(6)).status() == 400
+      expect appeal(ann, 2, daily_documents(6)).status() == 400
       retrying = ann.with_header("idempotency-key", "k")
       (first, second) = (appeal(retrying, 2), appeal(retrying, 2))
       expect first.status() == 200 and second.status() == 200 and second.body == first.body
@@ -1743,7 +1745,7 @@ test "a veteran's lift suspends the derived claims that have had its dates since
     Office { ann, bo, sam, vera, lee, .. } = copy office
     id = office.granted(own("five_point", vera), years(2020, 2024))
     _ = suspend(bo, id, since(2023))
-    spouse = enter_with(bo, derived("spouse", lee, vera))
+    spouse = enter(bo, derived("spouse", lee, vera))
     expect grant(ann, spouse, since(2024)).status() == 200
     earlier = office.granted(derived("parent", register(ann, "pat"), vera), years(2015, 2019))
 
@@ -2049,11 +2051,6 @@ test "a suspension from before forfeits keeps every earlier loss final, lifted o
 
 // ## Suspending during an appeal
 
-fn revise_with(by: TestClient, id: Int, periods: Str, overrule: Bool) -> Reply {
-  body = "\{\"periods\":[{periods}],\"reasons\":\"it was wrong\",\"overrule\":{overrule}}"
-  by.post("/claims/{id}/revise", body)
-}
-
 test "a revision doesn't undo a death during its appeal, unless the supervisor overrules that" {
   overrules = each(false, true)
   with_server(() => {
@@ -2065,13 +2062,13 @@ test "a revision doesn't undo a death during its appeal, unless the supervisor o
     widows = office.granted(derived("spouse", lee, vera), since(2024))
 
     expect is_refused(revise(sam, id, since(2010)), 409, "not_documented")
-    expect is_refused(revise_with(sam, id, since(2010), overrule: true), 409, "not_documented")
+    expect is_refused(revise(sam, id, since(2010), overrule: true), 409, "not_documented")
     expect is_refused(revise(sam, id, since(2015)), 409, "suspended_during_appeal")
     expect ann.get("/claims/{id}").body == suspended.body
     expect events(ann.get("/claims/{widows}")) == "entered granted"
 
     revised = if overrules {
-      revise_with(sam, id, since(2015), overrule: true)
+      revise(sam, id, since(2015), overrule: true)
     } else {
       revise(sam, id, years(2015, 2023))
     }
@@ -2091,7 +2088,10 @@ test "a revision doesn't undo a forfeit during its appeal, unless that was lifte
     _ = suspend(bo, veterans, since(2020))
     _ = appeal(ann, spouse)
     expect took_and_forfeited(suspend(bo, spouse, since(2024)), 4, "", since(2024))
-    for reply in [revise(sam, spouse, since(2020)), revise_with(sam, spouse, since(2020), false)] {
+    for reply in [
+      revise(sam, spouse, since(2020)),
+      revise(sam, spouse, since(2020), overrule: false),
+    ] {
       expect is_refused(reply, 409, "suspended_during_appeal")
     }
 
@@ -2113,8 +2113,8 @@ test "a suspension during its appeal is a revision's last check, and the only on
     _ = appeal(ann, spouse)
     _ = suspend(sam, spouse, since(2022))
     for overrule in [false, true] {
-      expect is_refused(revise_with(sam, spouse, since(2020), overrule), 403, "own_decision")
-      refused = revise_with(log_in("admin"), spouse, since(2020), overrule)
+      expect is_refused(revise(sam, spouse, since(2020), overrule), 403, "own_decision")
+      refused = revise(log_in("admin"), spouse, since(2020), overrule)
       expect is_refused(refused, 409, "veteran_holds_preference")
     }
   })
@@ -2131,7 +2131,7 @@ test "`overrule` is a Boolean that only a revision takes, and the history doesn'
     expect sam.post("/claims/{id}/revise", as_text).status() == 400
     expect sam.post("/claims/{id}/uphold", `{"reasons":"why","overrule":true}`).status() == 400
 
-    revised = revise_with(sam, id, since(2015), overrule: true)
+    revised = revise(sam, id, since(2015), overrule: true)
     expect revised.status() == 200
     entry = json.decode<Map<Text, json.RawJson>>(revised.json_at("history.4"))
     expect entry.keys() == ["event", "by", "by_name", "at", "periods", "reasons"]
@@ -2383,8 +2383,7 @@ fn single_days(count: Int) -> List<Text> {
 }
 
 fn daily_documents(count: Int) -> Text {
-  listed = single_days(count).map(period => documents.replace(onward("2020-01-01"), period))
-  "[{listed.map(each => copy each[1..each.size - 1]).join(",")}]"
+  single_days(count).map(period => document(period)).join(",")
 }
 
 test "a name, a title and a location take 200 characters, a reference 64 and reasons 2,000" {
@@ -2396,8 +2395,8 @@ test "a name, a title and a location take 200 characters, a reference 64 and rea
       expect ann.post("/people", person).status() == status
       expect send_person(ann, "a".repeat(64 + extra)).status() == status
       for text in ["DD-214", "box 7"] {
-        body = "\{{own("five_point", vera)},\"documents\":{documents.replace(text, line)}}"
-        expect ann.post("/claims", body).status() == status
+        paper = discharge_paper.replace(text, line)
+        expect send_claim(ann, own("five_point", vera), paper).status() == status
       }
     }
 
@@ -2412,14 +2411,14 @@ test "a claim keeps up to 20 documents, and a grant up to 10 periods, as they we
   with_server(() => {
     Office { ann, bo, vera, lee, .. } = open_office()
     fields = derived("parent", lee, vera)
-    expect ann.post("/claims", "\{{fields},\"documents\":{daily_documents(21)}}").status() == 400
-    id = ann.post("/claims", "\{{fields},\"documents\":{daily_documents(20)}}").int_at("id")
+    expect send_claim(ann, fields, daily_documents(21)).status() == 400
+    id = enter(ann, fields, daily_documents(20))
     expect grant(bo, id, single_days(11).join(",")).status() == 400
     expect grant(bo, id, single_days(10).join(",")).status() == 200
 
     shown = ann.get("/claims/{id}")
     expect shown.text_at("relationship") == "parent"
-    expect shown.json_at("documents") == daily_documents(20)
+    expect shown.json_at("documents") == "[{daily_documents(20)}]"
     expect shown.json_at("history.1.periods") == "[{single_days(10).join(",")}]"
   })
 }
@@ -2642,7 +2641,7 @@ test "every route answers in full, however full the file is" {
     // All changes load the same rows. Of these, the first sends the most, and the last saves the
     // most.
     expect suspend(bo, id, between("2020-01-01", "2020-01-02")).status() == 200
-    veterans = enter_with(ann, own("disability", vera))
+    veterans = enter(ann, own("disability", vera))
     expect deny(bo, veterans).status() == 200 and appeal(ann, veterans).status() == 200
     expect revise(sam, veterans, since(2026)).status() == 200
   })
@@ -3281,7 +3280,7 @@ fn Model.act_beside(edit self, clerks: [TestClient], action: Action) {
       days = span.map(each => each.days()) else []
       periods = span.map(each => each.json()) else ""
       reply = if overrule {
-        revise_with(clerks[by], at + 1, periods, true)
+        revise(clerks[by], at + 1, periods, overrule: true)
       } else {
         revise(clerks[by], at + 1, periods)
       }
@@ -3500,7 +3499,7 @@ fn set_up_office(name: Str) -> Customer {
   _ = suspend(bo, veterans, onward("2026-01-01"))
   denied = enter(ann, own("disability", vera))
   _ = deny(bo, denied)
-  _ = appeal_with(ann, denied, daily_documents(2))
+  _ = appeal(ann, denied, daily_documents(2))
   _ = uphold(sue, denied)
   _ = appeal(ann, denied)
   _ = appeal(ann, veterans)
@@ -3509,8 +3508,7 @@ fn set_up_office(name: Str) -> Customer {
   _ = lift(bo, veterans)
   _ = suspend(bo, veterans, since(2027))
   _ = enter(ann, own("disability", vera))
-  bounded = documents.replace(`"2020-01-01"`, `"2020-01-01","through":"2030-01-01"`)
-  _ = ann.post("/claims", "\{{derived("parent", lee, vera)},\"documents\":{bounded}}")
+  _ = enter(ann, derived("parent", lee, vera), document(between("2020-01-01", "2030-01-01")))
 
   Customer {
     people: [sue, ann, bo, revoked],
