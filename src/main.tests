@@ -80,7 +80,7 @@ fn appoint(by: TestClient, id: Str, role: Str) -> Reply {
 fn hire(name: Str, role: Str = "adjudicator") -> Text {
   admin = log_in("admin")
   invited = send_invitation(admin, name)
-  expect send_join(invited.text_at("code"), password_of(name)).status() == 204
+  expect join_as(name, invited.text_at("code")).status() == 204
   expect appoint(admin, invited.text_at("id"), role).status() == 204
   invited.text_at("id")
 }
@@ -98,8 +98,8 @@ test "an invitation works once, and gives no role" {
   with_server(() => {
     sue = hired("sue", "supervisor")
     invited = send_invitation(sue, "ann")
-    expect send_join("a guess", password_of("ann")).status() == 403
-    expect send_join(invited.text_at("code"), password_of("ann")).status() == 204
+    expect join_as("ann", "a guess").status() == 403
+    expect join_as("ann", invited.text_at("code")).status() == 204
     expect send_join(invited.text_at("code"), "some other password").status() == 403
     expect send_invitation(sue, "ann").status() == 409
 
@@ -120,11 +120,11 @@ test "a code that a revoked supervisor kept opens no account" {
     uma_id = send_invitation(admin, "uma").text_at("id")
 
     // Uma hasn't joined yet, so inviting her again gives Sue a code for her account.
-    code = send_invitation(log_in("sue"), "uma").text_at("code")
-    expect admin.delete("/staff/{sue_id}/role").status() == 204
+    code = code_for(log_in("sue"), "uma")
+    expect revoke(admin, sue_id).status() == 204
     appointed = appoint(admin, uma_id, "adjudicator")
 
-    expect is_refused(send_join(code, password_of("uma")), 403, "bad_code")
+    expect is_refused(join_as("uma", code), 403, "bad_code")
     expect send_login("uma", password_of("uma")).status() == 401
     expect is_refused(appointed, 409, "not_joined")
   })
@@ -134,7 +134,7 @@ test "revoking a role ends all of that adjudicator's sessions, and nobody else's
   with_server(() => {
     (sue, bo, id) = (hired("sue", "supervisor"), hired("bo"), hire("ann"))
     sessions = [log_in("ann"), log_in("ann")]
-    expect sue.delete("/staff/{id}/role").status() == 204
+    expect revoke(sue, id).status() == 204
     expect sessions.all(ann => send_person(ann, "vera").status() == 401)
     expect send_person(log_in("ann"), "vera").status() == 403
     expect send_person(bo, "vera").status() == 201
@@ -148,15 +148,15 @@ test "revoking a role ends all of that adjudicator's sessions, and nobody else's
 test "only someone of a higher role revokes a supervisor" {
   with_server(() => {
     (ann, sid, id) = (hired("ann"), hired("sid", "supervisor"), hire("sue", "supervisor"))
-    expect ann.delete("/staff/{id}/role").status() == 403
-    expect sid.delete("/staff/{id}/role").status() == 403
+    expect revoke(ann, id).status() == 403
+    expect revoke(sid, id).status() == 403
     expect appoint(sid, id, "adjudicator").status() == 403
 
     admin = log_in("admin")
     expect appoint(admin, id, "administrator").status() == 400
     expect appoint(admin, id, "unappointed").status() == 400
-    expect admin.delete("/staff/nobody/role").status() == 404
-    expect admin.delete("/staff/{id}/role").status() == 204
+    expect revoke(admin, "nobody").status() == 404
+    expect revoke(admin, id).status() == 204
   })
 }
 
@@ -198,9 +198,9 @@ test "an invitation lasts a week" {
     admin = log_in("admin")
     (first, second) = (send_invitation(admin, "ann"), send_invitation(admin, "bo"))
     move_clock(day * 7 - 1m)
-    expect send_join(first.text_at("code"), password_of("ann")).status() == 204
+    expect join_as("ann", first.text_at("code")).status() == 204
     move_clock(2m)
-    expect send_join(second.text_at("code"), password_of("bo")).status() == 403
+    expect join_as("bo", second.text_at("code")).status() == 403
   })
 }
 
@@ -209,7 +209,7 @@ test "a retried appointment doesn't undo a revocation" {
     (admin, id) = (log_in("admin"), hire("ann"))
     retrying = admin.with_header("idempotency-key", "k")
     expect appoint(retrying, id, "supervisor").status() == 204
-    expect admin.delete("/staff/{id}/role").status() == 204
+    expect revoke(admin, id).status() == 204
     expect appoint(retrying, id, "supervisor").status() == 204
     expect log_in("ann").get("/claims").status() == 403
     expect appoint(admin, "nobody", "adjudicator").status() == 404
@@ -221,7 +221,7 @@ type StaffStep = invite | appoint | appoint_directly | revoke
 
 // Returns whether the code worked.
 fn join_without_access(code: Str, name: Str) -> Bool {
-  reply = send_join(code, password_of(name))
+  reply = join_as(name, code)
   if reply.status() != 204 {
     expect is_refused(reply, 403, "bad_code") or is_refused(reply, 409, "has_role")
     expect send_login(name, password_of(name)).status() == 401
@@ -243,19 +243,19 @@ test "whatever was done to an invited account, its code gives no access" {
     var code = invited.text_at("code")
     for step in steps {
       match step {
-        :invite => code = send_invitation(admin, "uma").text_at("code")
+        :invite => code = code_for(admin, "uma")
         :appoint => _ = appoint(admin, id, "supervisor")
         :appoint_directly => {
           expect outcome_of("update st_member set role = 1 where id = {id}") == "saved"
         }
-        :revoke => { expect admin.delete("/staff/{id}/role").status() == 204 }
+        :revoke => { expect revoke(admin, id).status() == 204 }
       }
     }
 
     // If the code is refused, there's still a way to bring her in.
     if not join_without_access(code, "uma") {
-      expect admin.delete("/staff/{id}/role").status() == 204
-      expect join_without_access(send_invitation(admin, "uma").text_at("code"), "uma")
+      expect revoke(admin, id).status() == 204
+      expect join_without_access(code_for(admin, "uma"), "uma")
     }
 
     expect appoint(admin, id, "adjudicator").status() == 204
@@ -919,7 +919,7 @@ test "a grant needs reasons, and dates that the documents cover" {
     expect is_refused(grant(bo, id, onward("2019-12-31")), 409, "not_documented")
     expect grant(bo, id, "").status() == 400
     expect grant(bo, id, between("2021-01-02", "2021-01-01")).status() == 400
-    expect grant(bo, id, "{onward("2021-01-01")},{onward("2022-01-01")}").status() == 400
+    expect grant(bo, id, "{since(2021)},{since(2022)}").status() == 400
     blank = bo.post("/claims/{id}/deny", `{"reasons":" "}`)
     expect blank.status() == 400 and blank.contains("not blank")
     expect bo.get("/claims/{id}").text_at("status") == "pending"
@@ -945,13 +945,13 @@ fn in_force(by: TestClient, id: Int) -> Text { by.get("/claims/{id}").json_at("i
 test "a derived claim is refused for any date on which the veteran holds preference" {
   with_server(() => {
     Office { ann, bo, vera, lee, .. } = open_office()
-    _ = grant(bo, enter(ann, own("five_point", vera)), between("2022-01-01", "2022-12-31"))
+    _ = grant(bo, enter(ann, own("five_point", vera)), years(2022, 2022))
     id = enter(ann, derived("spouse", lee, vera))
-    for dates in [onward("2020-01-01"), onward("2022-12-31"), between("2020-01-01", "2022-01-01")] {
+    for dates in [since(2020), onward("2022-12-31"), between("2020-01-01", "2022-01-01")] {
       expect is_refused(grant(bo, id, dates), 409, "veteran_holds_preference")
     }
 
-    around = "{between("2020-01-01", "2021-12-31")},{onward("2023-01-01")}"
+    around = "{years(2020, 2021)},{since(2023)}"
     expect grant(bo, id, around).json_at("in_force") == "[{around}]"
   })
 }
@@ -966,17 +966,16 @@ test "a veteran's new grant suspends their derived claims for its dates, and no 
     unrelated = enter(ann, derived("parent", pat, register(ann, "victor")))
     pending = enter(ann, derived("spouse", lee, vera))
     for id in [spouse, parent, unrelated] { _ = grant(bo, id) }
-    _ = grant(bo, earlier, between("2020-01-01", "2021-12-31"))
+    _ = grant(bo, earlier, years(2020, 2021))
     before = ann.get("/claims/{spouse}")
 
     move_clock(2h)
-    (id, year) = (enter(ann, own("disability", vera)), between("2022-01-01", "2022-12-31"))
+    (id, year) = (enter(ann, own("disability", vera)), years(2022, 2022))
     granted = grant(cy, id, year)
     for suspended in [spouse, parent] {
       shown = ann.get("/claims/{suspended}")
       expect shown.text_at("status") == "suspended" and shown.int_at("history.size") == 3
-      expect shown.json_at("in_force")
-        == "[{between("2020-01-01", "2021-12-31")},{onward("2023-01-01")}]"
+      expect shown.json_at("in_force") == "[{years(2020, 2021)},{since(2023)}]"
       expect shown.json_at("history.2.periods") == "[{year}]"
       expect shown.int_at("history.2.caused_by") == id
         and shown.text_at("history.2.by_name") == "cy"
@@ -1016,7 +1015,7 @@ test "when a veteran and a spouse are granted at once, only the veteran holds pr
     statuses =
       simulate(only: [], () => tasks.map_index(2, i => grant([bo, cy][i], ids[i]).status()))
     expect statuses[0] == 200
-    expect in_force(ann, ids[0]) == "[{onward("2020-01-01")}]" and in_force(ann, ids[1]) == "[]"
+    expect in_force(ann, ids[0]) == "[{since(2020)}]" and in_force(ann, ids[1]) == "[]"
     status = ann.get("/claims/{ids[1]}").text_at("status")
     expect (statuses[1], status) is (200, "suspended") | (409, "pending")
   })
@@ -1043,7 +1042,7 @@ test "points are the best that's in force on the date, and never add up" {
     _ = enter(ann, own("disability", vera))
     _ = deny(bo, enter(ann, own("disability", vera)))
     for _ in 0..2 {
-      _ = grant(bo, enter(ann, own("five_point", vera)), onward("2021-01-01"))
+      _ = grant(bo, enter(ann, own("five_point", vera)), since(2021))
     }
 
     _ = grant(bo, enter(ann, own("disability", vera)), between("2024-02-29", "2024-12-31"))
@@ -1072,7 +1071,7 @@ test "a spouse who is also a veteran keeps their own points when the derived one
     _ = grant(bo, enter(ann, derived("spouse", lee, vera)))
     expect points_on(ann, lee, "2027-01-01") == 10 and points_on(ann, vera, "2027-01-01") == 0
 
-    _ = grant(bo, enter(ann, own("disability", vera)), onward("2027-01-01"))
+    _ = grant(bo, enter(ann, own("disability", vera)), since(2027))
     expect points_on(ann, lee, "2026-12-31") == 10 and points_on(ann, vera, "2026-12-31") == 0
     expect points_on(ann, lee, "2027-01-01") == 5 and points_on(ann, vera, "2027-01-01") == 10
   })
@@ -1111,7 +1110,7 @@ test "suspending a veteran's grant doesn't bring back the derived claim that it 
     _ = grant(bo, enter(ann, derived("spouse", lee, vera)))
     id = enter(ann, own("five_point", vera))
     _ = grant(bo, id)
-    expect suspend(bo, id, onward("2020-01-01")).status() == 200
+    expect suspend(bo, id, since(2020)).status() == 200
     expect points_on(ann, lee, "2027-01-01") == 0
   })
 }
@@ -1120,11 +1119,11 @@ test "only days in force are suspended, and not by whoever entered the claim" {
   with_server(() => {
     Office { ann, bo, vera, .. } = open_office()
     id = enter(ann, own("five_point", vera))
-    expect is_refused(suspend(bo, id, onward("2020-01-01")), 409, "not_in_force")
+    expect is_refused(suspend(bo, id, since(2020)), 409, "not_in_force")
 
-    _ = grant(bo, id, between("2020-01-01", "2020-12-31"))
-    expect is_refused(suspend(bo, id, onward("2021-01-01")), 409, "not_in_force")
-    expect is_refused(suspend(ann, id, onward("2020-01-01")), 403, "own_entry")
+    _ = grant(bo, id, years(2020, 2020))
+    expect is_refused(suspend(bo, id, since(2021)), 409, "not_in_force")
+    expect is_refused(suspend(ann, id, since(2020)), 403, "own_entry")
 
     recorded = suspend(bo, id, onward("2020-12-31")).json_at("history.2.periods")
     expect recorded == "[{between("2020-12-31", "2020-12-31")}]"
@@ -1147,10 +1146,10 @@ test "a history that was shown once begins every one that's shown later" {
     for step in 0..5 {
       reply = match step {
         0 => grant(bo, id)
-        1 => suspend(cy, id, between("2024-01-01", "2024-12-31"))
-        2 => grant(bo, enter(ann, own("five_point", vera)), between("2021-01-01", "2021-12-31"))
-        3 => suspend(cy, id, onward("2026-01-01"))
-        else => suspend(bo, id, onward("2020-01-01"))
+        1 => suspend(cy, id, years(2024, 2024))
+        2 => grant(bo, enter(ann, own("five_point", vera)), years(2021, 2021))
+        3 => suspend(cy, id, since(2026))
+        else => suspend(bo, id, since(2020))
       }
 
       shown = ann.get("/claims/{id}")
@@ -2460,7 +2459,7 @@ test "derived claims take at most 50 places, so the veteran can still claim" {
     refused = send_claim(ann, derived("spouse", lee, vera))
     expect is_refused(refused, 409, "file_full") and refused.contains("50 derived claims")
 
-    expect grant(bo, enter(ann, own("five_point", vera)), onward("2022-01-01")).status() == 200
+    expect grant(bo, enter(ann, own("five_point", vera)), since(2022)).status() == 200
     expect points_on(ann, vera, "2022-01-01") == 5 and points_on(ann, lee, "2022-01-01") == 0
     for _ in 0..49 {
       expect send_claim(ann, own("disability", vera)).status() == 201
@@ -2496,7 +2495,7 @@ test "a file that already has over 50 derived claims keeps them, to be decided a
 
     expect is_refused(send_claim(ann, derived("parent", lee, vera)), 409, "file_full")
     expect deny(bo, 59).status() == 200 and grant(bo, 60).status() == 200
-    expect suspend(bo, 60, onward("2025-01-01")).status() == 200
+    expect suspend(bo, 60, since(2025)).status() == 200
     expect grant(bo, enter(ann, own("five_point", vera))).status() == 200
     expect in_force(ann, 60) == "[]"
   })
@@ -2752,7 +2751,7 @@ test "the database refuses to rewrite or remove history" {
 test "the database refuses a decision or a suspension by whoever entered the claim" {
   with_server(() => {
     _ = fill_file()
-    dates = "[{onward("2024-01-01")}]"
+    dates = "[{since(2024)}]"
     expect decide_directly(4, "ann", "[]", "denied") == "decided_by_another"
     expect decide_directly(4, "ann", dates, "granted") == "decided_by_another"
     expect decide_directly(4, "bo", "[]", "denied") == "saved"
@@ -2772,7 +2771,7 @@ test "the database refuses a status that a claim's history doesn't give" {
       }
     }
 
-    dates = "[{onward("2024-01-01")}]"
+    dates = "[{since(2024)}]"
     expect decide_directly(4, "bo", "[]", "pending") == refused
     expect decide_directly(4, "bo", dates, "denied") == refused
     expect decide_directly(4, "bo", dates, "granted") == "saved"
@@ -2785,7 +2784,7 @@ test "the database refuses a grant that leaves a veteran and a spouse in force o
   with_server(() => {
     Office { ann, bo, vera, lee, .. } = open_office()
     veterans = enter(ann, own("five_point", vera))
-    _ = grant(bo, veterans, "{between("2022-01-01", "2022-12-31")},{onward("2030-01-01")}")
+    _ = grant(bo, veterans, "{years(2022, 2022)},{since(2030)}")
     _ = suspend(bo, veterans, between("2022-06-01", "2022-06-30"))
     _ = suspend(bo, veterans, between("2022-07-01", "2022-07-31"))
 
@@ -2798,7 +2797,7 @@ test "the database refuses a grant that leaves a veteran and a spouse in force o
       (derived("spouse", lee, vera), onward("9999-12-31"), refused),
       (derived("spouse", lee, vera), between("2022-06-01", "2022-07-31"), "saved"),
       (derived("spouse", lee, vera), between("0000-02-29", "2021-12-31"), "saved"),
-      (derived("spouse", vera, lee), onward("2020-01-01"), "saved"),
+      (derived("spouse", vera, lee), since(2020), "saved"),
 
       // These are the veteran's grants, without the suspensions that they should cause.
       (own("disability", vera), between("2022-07-31", "2022-08-31"), refused),
@@ -2814,7 +2813,7 @@ test "two programs that don't lock the file can't grant a veteran and a spouse a
   with_server(() => {
     Office { ann, vera, lee, .. } = open_office()
     ids = [enter(ann, own("five_point", vera)), enter(ann, derived("spouse", lee, vera))]
-    dates = "[{onward("2020-01-01")}]"
+    dates = "[{since(2020)}]"
     outcomes = simulate(only: [], () => {
       tasks.map_index(2, i => decide_directly(ids[i], "bo", dates, "granted"))
     })
@@ -2855,7 +2854,7 @@ test "the database refuses a ruling by anyone who has had a hand in the claim" {
   with_server(() => {
     Office { cy, .. } = fill_file()
     for name in ["di", "ed", "flo"] { _ = hire(name) }
-    expect suspend(cy, 2, onward("2030-01-01")).status() == 200
+    expect suspend(cy, 2, since(2030)).status() == 200
     expect correct_directly(2, "appealed", "di", "appealed") == "saved"
     expect correct_directly(2, "revised", "ed", "denied") == "saved"
     expect correct_directly(2, "appealed", "ann", "appealed") == "saved"
@@ -2872,7 +2871,7 @@ test "the database refuses a ruling by anyone who has had a hand in the claim" {
 test "the database refuses a status that a claim's corrections don't give" {
   with_server(() => {
     _ = fill_file()
-    (all, later) = (onward("2020-01-01"), onward("2024-01-01"))
+    (all, later) = (since(2020), since(2024))
     for (id, kind, dates, right) in [
       (2, "appealed", copy "", "appealed"),
       (2, "upheld", copy "", "granted"),
@@ -2904,7 +2903,7 @@ test "the database refuses a correction that leaves a veteran and a spouse in fo
     Office { ann, vera, lee, .. } = fill_file()
     parent = enter(ann, derived("parent", lee, vera))
     refused = "correction_keeps_family_apart"
-    (early, late) = (between("2020-01-01", "2023-12-31"), onward("2024-01-01"))
+    (early, late) = (years(2020, 2023), since(2024))
     expect correct_directly(1, "restored", "cy", "suspended", late) == refused
     expect correct_directly(1, "revised", "cy", "granted", late) == refused
     expect correct_directly(2, "revised", "cy", "granted", early) == "saved"
@@ -3447,7 +3446,7 @@ test "a decision that races a revocation is saved whole or not at all" {
     (admin, bo_id) = (log_in("admin"), hire("bo"))
     (bo, id) = (log_in("bo"), enter(admin, own("five_point", register(admin, "vera"))))
     statuses = simulate(only: [], () => tasks.map_index(2, i => {
-      if i == 0 { grant(bo, id).status() } else { admin.delete("/staff/{bo_id}/role").status() }
+      if i == 0 { grant(bo, id).status() } else { revoke(admin, bo_id).status() }
     }))
 
     expect statuses[1] == 204 and bo.get("/claims").status() == 401
@@ -3461,7 +3460,7 @@ test "a repeated request isn't shown its first reply once the role is revoked" {
     (admin, ann_id) = (log_in("admin"), hire("ann"))
     (ann, fields) = (log_in("ann"), own("disability", register(admin, "vera")))
     expect send_claim(ann.with_header("idempotency-key", "k"), fields).status() == 201
-    expect admin.delete("/staff/{ann_id}/role").status() == 204
+    expect revoke(admin, ann_id).status() == 204
 
     expect send_claim(ann.with_header("idempotency-key", "k"), fields).status() == 401
     expect send_claim(log_in("ann").with_header("idempotency-key", "k"), fields).status() == 403
@@ -3473,7 +3472,7 @@ test "without a role, nobody can tell that a person is registered or has a claim
   two_worlds.run(with_server, worlds => {
     (admin, ann, rex_id) = (log_in("admin"), hired("ann"), hire("rex"))
     ended = log_in("rex")
-    expect admin.delete("/staff/{rex_id}/role").status() == 204
+    expect revoke(admin, rex_id).status() == 204
     outsiders = [log_in("rex"), ended, anonymous()]
     _ = worlds.secretly(owner: ann, outsiders, () => {
       grant(admin, enter(ann, own("disability", register(ann, "vera"))))
@@ -3486,7 +3485,7 @@ test "without a role, nobody can tell that a person is registered or has a claim
 
 fn set_up_office(name: Str) -> Customer {
   (sue, ann, bo) = (hired("{name}-sue", "supervisor"), hired("{name}-ann"), hired("{name}-bo"))
-  expect sue.delete("/staff/{hire("{name}-rex")}/role").status() == 204
+  expect revoke(sue, hire("{name}-rex")).status() == 204
   revoked = log_in("{name}-rex")
 
   // A code works once, so the search needs one that hasn't been used.
@@ -3495,8 +3494,8 @@ fn set_up_office(name: Str) -> Customer {
   (vera, lee) = (register(ann, "{name}-vera"), register(ann, "{name}-lee"))
   _ = grant(bo, enter(ann, derived("spouse", lee, vera)))
   veterans = enter(ann, own("five_point", vera))
-  _ = grant(bo, veterans, onward("2024-01-01"))
-  _ = suspend(bo, veterans, onward("2026-01-01"))
+  _ = grant(bo, veterans, since(2024))
+  _ = suspend(bo, veterans, since(2026))
   denied = enter(ann, own("disability", vera))
   _ = deny(bo, denied)
   _ = appeal(ann, denied, daily_documents(2))
