@@ -1507,62 +1507,98 @@ test "a revision's effects fall on any derived claim, and bar nobody from ruling
   })
 }
 
-// A full file, as the build before appeals left it. Claim 1 is a spouse's, granted from 2020, and
-// claim 2 is the veteran's, granted from 2022 as two periods that touch.
-const file_before_appeals: Sql = """
-  with members as (
-    insert into st_member (id, name, login_name, stamp)
-    values ('al', 'al', 'al', ''), ('bea', 'bea', 'bea', '')),
-  people as (insert into person (reference, name) values ('VERA', 'Vera'), ('LEE', 'Lee')),
-  claims as (
-    insert into claim
-      (veteran_id, claimant_id, kind, relationship, documents, made_by, made_at, status)
-    select 1, case n when 1 then 2 else 1 end, case n when 1 then 'derived' else 'five_point' end,
-      case n when 1 then 'spouse' end,
-      '[\{"title": "DD-214", "location": "box 7", "covers": \{"from": "2015-01-01"}}]', 'al', now(),
-      case n when 1 then 'suspended' when 2 then 'granted' else 'pending' end
-    from generate_series(1, 100) n),
-  decisions as (
-    insert into decision values
-      (1, 1, '[\{"from": "2020-01-01"}]', 'why', 'bea', now()),
-      (2, 1, '[\{"from": "2022-01-01", "through": "2022-12-31"}, \{"from": "2023-01-01"}]', 'why',
-        'bea', now()))
-  insert into suspension (veteran_id, claim_id, periods, reasons, caused_by, made_by, made_at)
-  values (1, 1, '[\{"from": "2022-01-01"}]', 'why', 2, 'bea', now())
+// How many of the steps in src/database.stet each older build ran.
+table OlderBuild  | steps_run: Int {
+  before_appeals  | 23  // those before create_correction
+  before_lifts    | 34  // those before allow_lifted
+  before_forfeits | 43  // those before add_forfeited
+}
+
+// Al and Bo work in the office. Bo's account has no password, so that a test can hire him.
+const old_staff: Sql = """
+  insert into st_member (id, name, login_name, stamp, login)
+  values ('al', 'al', 'al', '', 'password'), ('bo', 'bo', 'bo', '', 'invited')
   """
 
-test "an older build's full file reads as before, and retries and races correct it just once" {
-  steps = database.Migrations.steps[..23]
+const old_people: Sql =
+  "insert into person (reference, name) values ('VERA', 'Vera'), ('LEE', 'Lee')"
+
+// A claim of Vera's, or of her spouse Lee's if it's derived. Al entered it, and Bo did the rest.
+// Any periods that it `lost` went to claim 2, before any that were suspended `by_hand`.
+data OldClaim is json.Json {
+  kind: Text,
+  status: Text,
+  granted: Text? = none,
+  lost: Text? = none,
+  by_hand: Text? = none,
+}
+
+// The claims' ids count up from 1. It's one statement, since the database's rules only hold once
+// all of the rows are there.
+fn old_file(claims: List<OldClaim>) -> Sql {
+  """
+    with given as (
+      select * from rows from (jsonb_to_recordset({json.encode(claims)}::text::jsonb)
+        as (kind text, status text, granted text, lost text, by_hand text)) with ordinality),
+    claims as (
+      insert into claim
+        (veteran_id, claimant_id, kind, relationship, documents, made_by, made_at, status)
+      select 1, case kind when 'derived' then 2 else 1 end, kind,
+        case kind when 'derived' then 'spouse' end,
+        jsonb_build_array({discharge_paper}::text::jsonb), 'al', now(), status
+      from given order by ordinality),
+    decisions as (
+      insert into decision
+      select ordinality, 1, ('[' || granted || ']')::jsonb, 'why', 'bo', now()
+      from given where granted is not null)
+    insert into suspension (veteran_id, claim_id, periods, reasons, caused_by, made_by, made_at)
+    select 1, ordinality, ('[' || taken || ']')::jsonb, 'why', caused_by, 'bo', now()
+    from given, lateral (values (lost, 2), (by_hand, null)) suspended (taken, caused_by)
+    where taken is not null order by ordinality, caused_by nulls last
+    """
+}
+
+// Starts the server on a database in which an older build left these claims.
+fn with_older_file(build: OlderBuild, claims: List<OldClaim>, scene: fn()) {
   test_db.run(
     main,
-    steps,
+    database.Migrations.steps[..build.steps_run],
     settings: admin_settings("admin"),
-    inserts: [file_before_appeals],
-    () => {
-      (ann, rulers) = (hired("ann"), [hired("sam", "supervisor"), hired("tia", "supervisor")])
-      (spouse, veterans) = (ann.get("/claims/1"), ann.get("/claims/2"))
-      expect spouse.text_at("status") == "suspended"
-        and events(spouse) == "entered granted suspended"
-      expect spouse.json_at("in_force") == "[{years(2020, 2021)}]"
-      expect details(spouse, 2)
-        == `"periods":[{"from":"2022-01-01"}],"reasons":"why","caused_by":2}`
-      expect veterans.text_at("status") == "granted"
-      expect veterans.json_at("in_force") == "[{years(2022, 2022)},{since(2023)}]"
-
-      expect appeal(ann, 2, daily_documents(6)).status() == 400
-      retrying = ann.with_header("idempotency-key", "k")
-      (first, second) = (appeal(retrying, 2), appeal(retrying, 2))
-      expect first.status() == 200 and second.status() == 200 and second.body == first.body
-
-      replies = tasks.map_index(2, i => revise(rulers[i], 2))
-      expect replies.count(reply => reply.status() == 200) == 1
-      expect replies.any(reply => is_refused(reply, 409, "no_appeal"))
-      expect events(ann.get("/claims/2")) == "entered granted appealed revised"
-      restored = ann.get("/claims/1")
-      expect events(restored) == "entered granted suspended restored"
-      expect is_caused(restored, 3, 2, since(2022))
-    },
+    inserts: [old_staff, old_people, old_file(claims)],
+    scene,
   )
+}
+
+test "an older build's full file reads as before, and retries and races correct it just once" {
+  touching = "{years(2022, 2022)},{since(2023)}"
+  var file: List<OldClaim> = [
+    OldClaim { kind: "derived", status: "suspended", granted: since(2020), lost: since(2022) },
+    OldClaim { kind: "five_point", status: "granted", granted: touching },
+  ]
+
+  file.grow_to(100, OldClaim { kind: "five_point", status: "pending" })
+  with_older_file(:before_appeals, file, () => {
+    (ann, rulers) = (hired("ann"), [hired("sam", "supervisor"), hired("tia", "supervisor")])
+    (spouse, veterans) = (ann.get("/claims/1"), ann.get("/claims/2"))
+    expect spouse.text_at("status") == "suspended" and events(spouse) == "entered granted suspended"
+    expect spouse.json_at("in_force") == "[{years(2020, 2021)}]"
+    expect details(spouse, 2) == `"periods":[{"from":"2022-01-01"}],"reasons":"why","caused_by":2}`
+    expect veterans.text_at("status") == "granted"
+    expect veterans.json_at("in_force") == "[{touching}]"
+
+    expect appeal(ann, 2, daily_documents(6)).status() == 400
+    retrying = ann.with_header("idempotency-key", "k")
+    (first, second) = (appeal(retrying, 2), appeal(retrying, 2))
+    expect first.status() == 200 and second.status() == 200 and second.body == first.body
+
+    replies = tasks.map_index(2, i => revise(rulers[i], 2))
+    expect replies.count(reply => reply.status() == 200) == 1
+    expect replies.any(reply => is_refused(reply, 409, "no_appeal"))
+    expect events(ann.get("/claims/2")) == "entered granted appealed revised"
+    restored = ann.get("/claims/1")
+    expect events(restored) == "entered granted suspended restored"
+    expect is_caused(restored, 3, 2, since(2022))
+  })
 }
 
 test "a retried ruling doesn't close the next appeal" {
@@ -1800,26 +1836,17 @@ test "when a veteran and a spouse are lifted at once, only the veteran holds pre
   })
 }
 
-// As the build before lifts left it. Bo granted claim 1 from 2020, and suspended it from 2022. His
-// account has no password, so that a test can invite him to it.
-const file_before_lifts: Sql = """
-  with members as (
-    insert into st_member (id, name, login_name, stamp, login)
-    values ('al', 'al', 'al', '', 'password'), ('bo', 'bo', 'bo', '', 'invited')),
-  people as (insert into person (reference, name) values ('VERA', 'Vera')),
-  claims as (
-    insert into claim (veteran_id, claimant_id, kind, documents, made_by, made_at, status)
-    values (1, 1, 'five_point',
-      '[\{"title": "DD-214", "location": "box 7", "covers": \{"from": "2015-01-01"}}]', 'al', now(),
-      'suspended')),
-  decisions as (insert into decision values (1, 1, '[\{"from": "2020-01-01"}]', 'why', 'bo', now()))
-  insert into suspension (veteran_id, claim_id, periods, reasons, made_by, made_at)
-  values (1, 1, '[\{"from": "2022-01-01"}]', 'why', 'bo', now())
-  """
-
 test "an older build's suspension is lifted, and a retry lifts nothing more" {
-  steps = database.Migrations.steps[..34]
-  test_db.run(main, steps, settings: admin_settings("admin"), inserts: [file_before_lifts], () => {
+  file: List<OldClaim> = [
+    OldClaim {
+      kind: "five_point",
+      status: "suspended",
+      granted: since(2020),
+      by_hand: since(2022),
+    },
+  ]
+
+  with_older_file(:before_lifts, file, () => {
     bo = hired("bo")
     retrying = bo.with_header("idempotency-key", "k")
     (first, second) = (lift(retrying, 1), lift(retrying, 1))
@@ -1999,53 +2026,34 @@ test "a divorce that races the veteran's denial either takes its dates or forfei
   })
 }
 
-// As the build before forfeits left it. Claim 1 is a spouse's, granted from 2020, and claim 2 is
-// the veteran's, granted for 2021 and 2022. Bo then suspended claim 1 from 2025.
-const file_before_forfeits: Sql = """
-  with members as (
-    insert into st_member (id, name, login_name, stamp, login)
-    values ('al', 'al', 'al', '', 'password'), ('bo', 'bo', 'bo', '', 'invited')),
-  people as (insert into person (reference, name) values ('VERA', 'Vera'), ('LEE', 'Lee')),
-  claims as (
-    insert into claim
-      (veteran_id, claimant_id, kind, relationship, documents, made_by, made_at, status)
-    select 1, claimant_id, kind, relationship,
-      '[\{"title": "DD-214", "location": "box 7", "covers": \{"from": "2015-01-01"}}]', 'al', now(),
-      status
-    from (values (2, 'derived', 'spouse', 'suspended'), (1, 'five_point', null, 'granted'))
-      entered (claimant_id, kind, relationship, status)),
-  decisions as (
-    insert into decision values
-      (1, 1, '[\{"from": "2020-01-01"}]', 'why', 'bo', now()),
-      (2, 1, '[\{"from": "2021-01-01", "through": "2022-12-31"}]', 'why', 'bo', now()))
-  insert into suspension (veteran_id, claim_id, periods, reasons, caused_by, made_by, made_at)
-  values (1, 1, '[\{"from": "2021-01-01", "through": "2022-12-31"}]', 'why', 2, 'bo', now()),
-    (1, 1, '[\{"from": "2025-01-01"}]', 'why', null, 'bo', now())
-  """
-
 test "a suspension from before forfeits keeps every earlier loss final, lifted or not" {
   is_lifted = each(false, true)
-  steps = database.Migrations.steps[..43]
-  test_db.run(
-    main,
-    steps,
-    settings: admin_settings("admin"),
-    inserts: [file_before_forfeits],
-    () => {
-      (bo, sam) = (hired("bo"), hired("sam", "supervisor"))
-      expect details(bo.get("/claims/1"), 3) == `"periods":[{"from":"2025-01-01"}],"reasons":"why"}`
-      if is_lifted { expect lift(bo, 1).status() == 200 }
-      expect is_refused(suspend(bo, 1, years(2021, 2022)), 409, "not_in_force")
-
-      // A newer suspension and its lift don't reopen them.
-      expect not suspend(bo, 1, since(2020)).contains("forfeited")
-      before = lift(bo, 1)
-      expect appeal(bo, 2).status() == 200 and revise(sam, 2).status() == 200
-      expect bo.get("/claims/1").body == before.body
-      later = if is_lifted { since(2023) } else { years(2023, 2024) }
-      expect in_force(bo, 1) == "[{years(2020, 2020)},{later}]"
+  lost = years(2021, 2022)
+  file: List<OldClaim> = [
+    OldClaim {
+      kind: "derived",
+      status: "suspended",
+      granted: since(2020),
+      lost,
+      by_hand: since(2025),
     },
-  )
+    OldClaim { kind: "five_point", status: "granted", granted: lost },
+  ]
+
+  with_older_file(:before_forfeits, file, () => {
+    (bo, sam) = (hired("bo"), hired("sam", "supervisor"))
+    expect details(bo.get("/claims/1"), 3) == `"periods":[{"from":"2025-01-01"}],"reasons":"why"}`
+    if is_lifted { expect lift(bo, 1).status() == 200 }
+    expect is_refused(suspend(bo, 1, years(2021, 2022)), 409, "not_in_force")
+
+    // A newer suspension and its lift don't reopen them.
+    expect not suspend(bo, 1, since(2020)).contains("forfeited")
+    before = lift(bo, 1)
+    expect appeal(bo, 2).status() == 200 and revise(sam, 2).status() == 200
+    expect bo.get("/claims/1").body == before.body
+    later = if is_lifted { since(2023) } else { years(2023, 2024) }
+    expect in_force(bo, 1) == "[{years(2020, 2020)},{later}]"
+  })
 }
 
 // ## Suspending during an appeal
