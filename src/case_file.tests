@@ -16,6 +16,15 @@ fn five_point() -> Application {
   }
 }
 
+// Claim 0 is the spouse's, and is granted all days.
+fn spouses_file() -> CaseFile {
+  var file = CaseFile {}
+  spouse = Application { ..five_point(), claimant_id: 2, kind: :derived, relationship: :spouse }
+  file.apply(:enter(0, spouse), stamp_of("ann"))
+  file.apply(:grant(0, [all_days], "why"), stamp_of("bo"))
+  file
+}
+
 test "a file takes 100 claims" {
   var file = CaseFile {}
   for id in 0..100 { file.apply(:enter(id, five_point()), stamp_of("ann")) }
@@ -26,22 +35,15 @@ test "a claim takes 10 suspensions by hand, and can still be ended after that" {
   var file = CaseFile {}
   file.apply(:enter(1, five_point()), stamp_of("ann"))
   file.apply(:grant(1, [all_days], "why"), stamp_of("bo"))
-  for day in 0..10 {
-    file.apply(:suspend(1, Period { first: day, last: day }, "why"), stamp_of("bo"))
-  }
-
-  one_more = Period { first: 10, last: 10 }
-  expect file.apply(:suspend(1, one_more, "why"), stamp_of("bo")) fails :too_many_suspensions
+  for day in 0..10 { file.apply(:suspend(1, one_day(day), "why"), stamp_of("bo")) }
+  expect file.apply(:suspend(1, one_day(10), "why"), stamp_of("bo")) fails :too_many_suspensions
 
   file.apply(:suspend(1, all_days, "why"), stamp_of("bo"))
   expect file.days_in_force(1).is_empty()
 }
 
 test "the suspensions that a veteran's grants cause don't use up those that may be made by hand" {
-  var file = CaseFile {}
-  spouse = Application { ..five_point(), claimant_id: 2, kind: :derived, relationship: :spouse }
-  file.apply(:enter(0, spouse), stamp_of("ann"))
-  file.apply(:grant(0, [all_days], "why"), stamp_of("bo"))
+  var file = spouses_file()
   for id in 1..=10 {
     file.apply(:enter(id, five_point()), stamp_of("ann"))
     file.apply(:grant(id, [one_day(100 + id)], "why"), stamp_of("bo"))
@@ -70,15 +72,6 @@ fn Span.period(self) -> Period {
 fn CaseFile.takes(edit self, command: Command, by: Str) -> Bool {
   @apply(command, stamp_of(by)) catch _ { return false }
   true
-}
-
-// Claim 0 is the spouse's, and is granted all days.
-fn spouses_file() -> CaseFile {
-  var file = CaseFile {}
-  spouse = Application { ..five_point(), claimant_id: 2, kind: :derived, relationship: :spouse }
-  file.apply(:enter(0, spouse), stamp_of("ann"))
-  file.apply(:grant(0, [all_days], "why"), stamp_of("bo"))
-  file
 }
 
 type Step = grant_veteran(Span) | deny_veteran | suspend(Span) | lift

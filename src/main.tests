@@ -1115,7 +1115,7 @@ test "suspending a veteran's grant doesn't bring back the derived claim that it 
   })
 }
 
-test "only days in force are suspended, and not by whoever entered the claim" {
+test "a suspension needs a date to take or forfeit, and isn't made by whoever entered the claim" {
   with_server(() => {
     Office { ann, bo, vera, .. } = open_office()
     id = enter(ann, own("five_point", vera))
@@ -2574,7 +2574,7 @@ data Fullness { derived: Int, by_hand: Int, restorations: Int, periods: Int }
 
 // Writes histories of that size straight to the database, since slow/fullest_appeals.py takes
 // minutes. Lee is left with every other day from 2020-01-01. Returns the first of her claims.
-fn Office.fill(self, size: Fullness) -> Int {
+fn Office.write_long_histories(self, size: Fullness) -> Int {
   veterans = @granted(own("five_point", @vera), years(2015, 2015))
   ids = List.filled_by(size.derived, _ => @granted(derived("spouse", @lee, @vera), since(2020)))
   expect outcome_of_both(
@@ -2610,7 +2610,13 @@ test "a history of over 575,000 periods can be read" {
   set_time_limit(5m)
   with_server(() => {
     office = open_office()
-    id = office.fill(Fullness { derived: 1, by_hand: 2, restorations: 146, periods: 1_951 })
+    id = office.write_long_histories(Fullness {
+      derived: 1,
+      by_hand: 2,
+      restorations: 146,
+      periods: 1_951,
+    })
+
     expect office.ann.get("/claims/{id}").status() == 200
   })
 }
@@ -2620,7 +2626,7 @@ test "a spouse's points can be read from a file whose derived claims are all bro
   (derived, periods) = each((33, 1_311), (50, 971))
   with_server(() => {
     office = open_office()
-    _ = office.fill(Fullness { derived, by_hand: 2, restorations: 1, periods })
+    _ = office.write_long_histories(Fullness { derived, by_hand: 2, restorations: 1, periods })
     expect points_on(office.ann, office.lee, "2020-01-03") == 10
   })
 }
@@ -2639,7 +2645,7 @@ test "every route answers in full, however full the file is" {
   with_server(() => {
     office = open_office()
     Office { ann, bo, sam, vera, lee, .. } = copy office
-    id = office.fill(size)
+    id = office.write_long_histories(size)
     shown = ann.get("/claims/{id}")
     lists = 1 + 2 * size.by_hand + 2 * size.restorations
     expect shown.status() == 200 and shown.body.count(`"through"`) == lists * size.periods
@@ -2675,7 +2681,7 @@ fn outcome_of_both(first: sql.Statement, then: sql.Statement) -> Text {
 fn outcome_of(statement: sql.Statement) -> Text { outcome_of_both(statement, then: "select 1") }
 
 // Ann enters four claims in Vera's file. 1 is suspended, 2 granted, 3 denied and 4 pending.
-fn fill_file() -> Office {
+fn open_office_with_four_claims() -> Office {
   office = open_office()
   Office { ann, bo, vera, lee, .. } = copy office
   _ = grant(bo, enter(ann, derived("spouse", lee, vera)))
@@ -2713,7 +2719,7 @@ fn suspend_directly(id: Int, by: Str, periods: Str, status: Str = "suspended") -
 
 test "the database refuses a change to any column of a claim but its status" {
   with_server(() => {
-    Office { ann, vera, lee, .. } = fill_file()
+    Office { ann, vera, lee, .. } = open_office_with_four_claims()
     (id, pat) = (enter(ann, derived("spouse", lee, vera)), register(ann, "pat"))
     expect outcome_of("update claim set status = 'pending' where id = {id}") == "saved"
 
@@ -2739,7 +2745,7 @@ test "the database refuses a change to any column of a claim but its status" {
 
 test "the database refuses to rewrite or remove history" {
   with_server(() => {
-    _ = fill_file()
+    _ = open_office_with_four_claims()
     expect outcome_of("update decision set reasons = 'other'") == "decision_is_final"
     expect outcome_of("update suspension set reasons = 'other'") == "suspension_is_final"
     expect outcome_of("delete from claim where id = 4") == "claim_is_kept"
@@ -2758,7 +2764,7 @@ test "the database refuses to rewrite or remove history" {
 
 test "the database refuses a decision or a suspension by whoever entered the claim" {
   with_server(() => {
-    _ = fill_file()
+    _ = open_office_with_four_claims()
     dates = "[{since(2024)}]"
     expect decide_directly(4, "ann", "[]", "denied") == "decided_by_another"
     expect decide_directly(4, "ann", dates, "granted") == "decided_by_another"
@@ -2770,7 +2776,7 @@ test "the database refuses a decision or a suspension by whoever entered the cla
 
 test "the database refuses a status that a claim's history doesn't give" {
   with_server(() => {
-    _ = fill_file()
+    _ = open_office_with_four_claims()
     (statuses, refused) = (["suspended", "granted", "denied", "pending"], "status_follows_lifts")
     for at, right in statuses {
       for status in statuses {
@@ -2848,7 +2854,7 @@ fn correct_directly(id: Int, kind: Str, by: Str, status: Str, dates: Str = "") -
 
 test "the database refuses to rewrite or remove a correction" {
   with_server(() => {
-    _ = fill_file()
+    _ = open_office_with_four_claims()
     expect correct_directly(3, "appealed", "ann", "appealed") == "saved"
     expect outcome_of("update correction set reasons = 'other'") == "correction_is_final"
     expect outcome_of_both(
@@ -2860,7 +2866,7 @@ test "the database refuses to rewrite or remove a correction" {
 
 test "the database refuses a ruling by anyone who has had a hand in the claim" {
   with_server(() => {
-    Office { cy, .. } = fill_file()
+    Office { cy, .. } = open_office_with_four_claims()
     for name in ["di", "ed", "flo"] { _ = hire(name) }
     expect suspend(cy, 2, since(2030)).status() == 200
     expect correct_directly(2, "appealed", "di", "appealed") == "saved"
@@ -2878,7 +2884,7 @@ test "the database refuses a ruling by anyone who has had a hand in the claim" {
 
 test "the database refuses a status that a claim's corrections don't give" {
   with_server(() => {
-    _ = fill_file()
+    _ = open_office_with_four_claims()
     (all, later) = (since(2020), since(2024))
     for (id, kind, dates, right) in [
       (2, "appealed", copy "", "appealed"),
@@ -2908,7 +2914,7 @@ test "the database refuses a status that a claim's corrections don't give" {
 
 test "the database refuses a correction that leaves a veteran and a spouse in force on one date" {
   with_server(() => {
-    Office { ann, vera, lee, .. } = fill_file()
+    Office { ann, vera, lee, .. } = open_office_with_four_claims()
     parent = enter(ann, derived("parent", lee, vera))
     refused = "correction_keeps_family_apart"
     (early, late) = (years(2020, 2023), since(2024))
@@ -2927,7 +2933,7 @@ test "the database refuses a correction that leaves a veteran and a spouse in fo
 
 test "the database refuses a lift of anything but its maker's last suspension, for its dates" {
   with_server(() => {
-    Office { ann, bo, cy, .. } = fill_file()
+    Office { ann, bo, cy, .. } = open_office_with_four_claims()
     (first, second, refused) = (years(2021, 2021), years(2023, 2023), "lift_matches_suspension")
 
     // Bo's grant of claim 2 suspended claim 1. With claim 2 out of the way, only this rule objects.
@@ -2952,7 +2958,7 @@ test "the database refuses a lift of anything but its maker's last suspension, f
 
 test "the database refuses a status that a claim's lifts don't give" {
   with_server(() => {
-    _ = fill_file()
+    _ = open_office_with_four_claims()
     (dates, refused) = (years(2021, 2021), "status_follows_lifts")
     for _ in 0..2 {
       expect suspend_directly(2, "bo", "[{dates}]", "granted") == refused
@@ -2995,7 +3001,7 @@ test "the database counts a lifted suspension's dates as in force, on both sides
 
 test "suspensions are shown in the order of their ids, wherever their rows are stored" {
   with_server(() => {
-    Office { ann, .. } = fill_file()
+    Office { ann, .. } = open_office_with_four_claims()
     for id in [20, 30, 10] {
       expect outcome_of("""
         insert into suspension (id, veteran_id, claim_id, periods, reasons, made_by, made_at)

@@ -38,7 +38,7 @@ fn broken_up(claims: Int, suspensions_each: Int, periods_each: Int) -> CaseFile 
 }
 
 // A test's CPU time is counted in steps, so this doesn't depend on the machine.
-test "points fit in a request's CPU time, whichever way a history grows" {
+test "points take at most 250 ms to work out, whichever way a history grows" {
   (claims, suspensions, lost) = each((20_000, 1, 1), (1, 20_000, 1), (1, 1, 20_000), (30, 30, 30))
   file = broken_up(claims, suspensions, lost)
   found = tasks.isolated(limits: tasks.Limits { cpu: :total(250ms) }, () => {
