@@ -10,26 +10,27 @@ import server/request_search
 import server/scenarios { Reply, TestClient, anonymous, as_user, day, move_clock, start }
 import server/test_db
 import server/two_worlds
+import ./scenes/helpers/answers {
+  details, events, history, ids_in, is_caused, is_refused, took_and_forfeited,
+}
+import ./scenes/helpers/bodies {
+  between, daily_documents, derived, discharge_paper, document, onward, own, since, single_days,
+  years,
+}
+import ./scenes/helpers/direct_writes {
+  correct_directly, decide_directly, outcome_of, outcome_of_both, suspend_directly,
+}
+import ./scenes/helpers/requests {
+  Listed, appeal, appoint, code_for, deny, enter, grant, id_of, in_force, join_as, lift, listed,
+  log_in, password_of, points_on, register, revise, revoke, send_claim, send_invitation, send_join,
+  send_login, send_person, staff_list, suspend, uphold,
+}
+import ./scenes/helpers/setup {
+  Leaders, Office, admin_settings, appoint_leaders, hire, hired, open_office,
+  open_office_with_four_claims, with_server,
+}
 
 with scenarios
-
-fn with_server(scene: fn()) {
-  test_db.run(main, database.Migrations.steps, settings: admin_settings("admin"), scene)
-}
-
-fn admin_settings(name: Str) -> List<Text> {
-  ["ADMIN_NAME={name}", "ADMIN_PASSWORD={password_of(name)}"]
-}
-
-fn password_of(name: Str) -> Text { "the password of {name}" }
-
-fn send_login(name: Str, password: Str) -> Reply {
-  anonymous().post("/login", json.object().put("name", name).put("password", password).finish())
-}
-
-fn log_in(name: Str) -> TestClient {
-  as_user(name).with_login(send_login(name, password_of(name)))
-}
 
 test "only someone who has signed in registers a person" {
   with_server(() => {
@@ -63,36 +64,6 @@ test "a retry gets the first reply, and doesn't register a person twice" {
 }
 
 // ## Staff
-
-fn send_invitation(by: TestClient, name: Str) -> Reply {
-  by.post("/staff", json.object().put("name", name).finish())
-}
-
-fn send_join(code: Str, password: Str) -> Reply {
-  anonymous().post("/join", json.object().put("code", code).put("password", password).finish())
-}
-
-fn appoint(by: TestClient, id: Str, role: Str) -> Reply {
-  by.put("/staff/{id}/role", json.object().put("role", role).finish())
-}
-
-// Returns the new account's id.
-fn hire(name: Str, role: Str = "adjudicator") -> Text {
-  admin = log_in("admin")
-  invited = send_invitation(admin, name)
-  expect join_as(name, invited.text_at("code")).status() == 204
-  expect appoint(admin, invited.text_at("id"), role).status() == 204
-  invited.text_at("id")
-}
-
-fn hired(name: Str, role: Str = "adjudicator") -> TestClient {
-  _ = hire(name, role)
-  log_in(name)
-}
-
-fn send_person(by: TestClient, name: Str) -> Reply {
-  by.post("/people", json.object().put("reference", name).put("name", name).finish())
-}
 
 test "an invitation works once, and gives no role" {
   with_server(() => {
@@ -264,44 +235,6 @@ test "whatever was done to an invited account, its code gives no access" {
 }
 
 // ## Who gives a role
-
-// The administrator has invited Sam and Tia, and made them supervisors.
-data Leaders { admin: TestClient, sam: TestClient, tia: TestClient }
-
-fn appoint_leaders() -> Leaders {
-  Leaders {
-    admin: log_in("admin"),
-    sam: hired("sam", "supervisor"),
-    tia: hired("tia", "supervisor"),
-  }
-}
-
-data Listed {
-  id: Text,
-  name: Text,
-  role: Text,
-  has_joined: Bool,
-  invited_by: Text? = none,
-  appointed_by: Text? = none,
-}
-
-Listed is json.Json { null_is_none = false }
-
-fn staff_list(by: TestClient) -> List<Listed> {
-  json.decode<List<Listed>>(by.get("/staff").json_at("items"))
-}
-
-fn listed(by: TestClient, name: Str) -> Listed {
-  staff_list(by).first_where(each => each.name == name) else panic("they aren't listed")
-}
-
-fn id_of(by: TestClient, name: Str) -> Text { listed(by, name).id }
-
-fn revoke(by: TestClient, id: Str) -> Reply { by.delete("/staff/{id}/role") }
-
-fn code_for(by: TestClient, name: Str) -> Text { send_invitation(by, name).text_at("code") }
-
-fn join_as(name: Str, code: Str) -> Reply { send_join(code, password_of(name)) }
 
 test "a supervisor can't give a role to an account that joined with their code" {
   with_server(() => {
@@ -762,25 +695,6 @@ test "whatever one supervisor does alone, no other account gets a role" (actions
 
 // ## Entering claims
 
-fn register(by: TestClient, name: Str) -> Int { send_person(by, name).int_at("id") }
-
-fn document(covering: Str) -> Text {
-  "\{\"title\":\"DD-214\",\"location\":\"box 7\",\"covers\":{covering}}"
-}
-
-// A claim has this one document, unless a test gives it others.
-const discharge_paper: Text = document(since(2015))
-
-fn send_claim(by: TestClient, fields: Str, documents: Str = discharge_paper) -> Reply {
-  by.post("/claims", "\{{fields},\"documents\":[{documents}]}")
-}
-
-fn own(kind: Str, veteran: Int) -> Text { "\"kind\":\"{kind}\",\"claimant_id\":{veteran}" }
-
-fn derived(relationship: Str, claimant: Int, veteran: Int) -> Text {
-  "{own("derived", claimant)},\"veteran_id\":{veteran},\"relationship\":\"{relationship}\""
-}
-
 test "a claim is entered with its documents, and says who entered it" {
   with_server(() => {
     ann = hired("ann")
@@ -832,47 +746,6 @@ test "a retry doesn't enter a claim twice, even if a reply is lost" {
 }
 
 // ## Deciding claims
-
-// Ann, Bo and Cy are adjudicators, and Sam is a supervisor. Vera is a veteran, and Lee her spouse.
-// Unless a test says otherwise, Ann enters each claim and appeal, Bo decides, suspends and lifts,
-// and Sam rules.
-data Office {
-  ann: TestClient,
-  bo: TestClient,
-  cy: TestClient,
-  sam: TestClient,
-  vera: Int,
-  lee: Int,
-}
-
-fn open_office() -> Office {
-  ann = hired("ann")
-  (vera, lee) = (register(ann, "vera"), register(ann, "lee"))
-  Office { ann, bo: hired("bo"), cy: hired("cy"), sam: hired("sam", "supervisor"), vera, lee }
-}
-
-// Returns the new claim's id.
-fn enter(by: TestClient, fields: Str, documents: Str = discharge_paper) -> Int {
-  send_claim(by, fields, documents).int_at("id")
-}
-
-fn onward(from: Str) -> Text { json.object().put("from", from).finish() }
-
-fn between(from: Str, through: Str) -> Text {
-  json.object().put("from", from).put("through", through).finish()
-}
-
-fn grant(by: TestClient, id: Int, periods: Str = `{"from":"2020-01-01"}`) -> Reply {
-  by.post("/claims/{id}/grant", "\{\"periods\":[{periods}],\"reasons\":\"it qualifies\"}")
-}
-
-fn deny(by: TestClient, id: Int) -> Reply {
-  by.post("/claims/{id}/deny", `{"reasons":"too little service"}`)
-}
-
-fn is_refused(reply: Reply, status: u16, code: Str) -> Bool {
-  reply.status() == status and reply.text_at("code") == code
-}
 
 test "a grant or a denial records who made it, when and why, and is final" {
   with_server(() => {
@@ -939,8 +812,6 @@ test "when two adjudicators decide a claim at once, only one decision stands" {
 }
 
 // ## Derived claims
-
-fn in_force(by: TestClient, id: Int) -> Text { by.get("/claims/{id}").json_at("in_force") }
 
 test "a derived claim is refused for any date on which the veteran holds preference" {
   with_server(() => {
@@ -1023,10 +894,6 @@ test "when a veteran and a spouse are granted at once, only the veteran holds pr
 
 // ## Points
 
-fn points_on(by: TestClient, person: Int, date: Str) -> Int {
-  by.get("/people/{person}/points?on={date}").int_at("points")
-}
-
 test "a person is found by id or by reference" {
   with_server(() => {
     Office { ann, lee, .. } = open_office()
@@ -1079,10 +946,6 @@ test "a spouse who is also a veteran keeps their own points when the derived one
 
 // ## Suspending by hand
 
-fn suspend(by: TestClient, id: Int, period: Str) -> Reply {
-  by.post("/claims/{id}/suspend", "\{\"period\":{period},\"reasons\":\"can't use it\"}")
-}
-
 test "once all of a veteran's grants are suspended, a spouse can be granted those dates" {
   with_server(() => {
     Office { ann, bo, cy, vera, lee, .. } = open_office()
@@ -1132,10 +995,6 @@ test "a suspension needs a date to take or forfeit, and isn't made by whoever en
 
 // ## Histories
 
-fn history(claim_shown: Reply) -> List<Text> {
-  List.filled_by(claim_shown.int_at("history.size"), i => claim_shown.json_at("history.{i}"))
-}
-
 test "a history that was shown once begins every one that's shown later" {
   with_server(() => {
     Office { ann, bo, cy, vera, lee, .. } = open_office()
@@ -1162,40 +1021,6 @@ test "a history that was shown once begins every one that's shown later" {
 }
 
 // ## Appeals
-
-fn since(year: Int) -> Text { onward("{year}-01-01") }
-
-fn years(first: Int, last: Int) -> Text { between("{first}-01-01", "{last}-12-31") }
-
-// Enters a claim, grants it, and returns its id.
-fn Office.granted(self, fields: Str, periods: Str) -> Int {
-  id = enter(@ann, fields)
-  expect grant(@bo, id, periods).status() == 200
-  id
-}
-
-fn appeal(by: TestClient, id: Int, documents: Str? = none) -> Reply {
-  more = documents.map(late => ",\"documents\":[{late}]") else ""
-  by.post("/claims/{id}/appeal", "\{\"reasons\":\"it was misread\"{more}}")
-}
-
-fn uphold(by: TestClient, id: Int) -> Reply {
-  by.post("/claims/{id}/uphold", `{"reasons":"it was right"}`)
-}
-
-fn events(claim_shown: Reply) -> Text {
-  listed = List.filled_by(
-    claim_shown.int_at("history.size"),
-    i => claim_shown.text_at("history.{i}.event"),
-  )
-  listed.join(" ")
-}
-
-// The members of a history's entry, after its event and who made it when.
-fn details(claim_shown: Reply, at: Int) -> Text {
-  (_, rest) = claim_shown.json_at("history.{at}").cut_text(`Z",`)
-  rest else ""
-}
 
 test "an appeal and its upholding are recorded, and change no dates" {
   with_server(() => {
@@ -1255,17 +1080,6 @@ test "a ruling is refused for the role, then an entry, then a decision, then for
 }
 
 // ## Revising
-
-// With no `periods`, it denies the claim.
-fn revise(by: TestClient, id: Int, periods: Str = "", overrule: Bool? = none) -> Reply {
-  more = overrule.map(given => ",\"overrule\":{given}") else ""
-  by.post("/claims/{id}/revise", "\{\"periods\":[{periods}],\"reasons\":\"it was wrong\"{more}}")
-}
-
-fn Office.appeal_and_revise(self, id: Int, periods: Str = "") {
-  expect appeal(@ann, id).status() == 200
-  expect revise(@sam, id, periods).status() == 200
-}
 
 test "a denial is revised on a late document, and keeps its place in the queue" {
   with_server(() => {
@@ -1372,12 +1186,6 @@ test "revising a veteran's denial suspends the derived claims, as a grant does" 
 }
 
 // ## Restoring
-
-// Whether this entry of the claim's history is the veteran's doing, and has these periods.
-fn is_caused(claim_shown: Reply, at: Int, by_claim: Int, periods: Str) -> Bool {
-  claim_shown.int_at("history.{at}.caused_by") == by_claim
-    and claim_shown.json_at("history.{at}.periods") == "[{periods}]"
-}
 
 test "a spouse gets dates back when the veteran's claim is revised, and not before" {
   with_server(() => {
@@ -1639,10 +1447,6 @@ test "when a restoration races another grant of the veteran's, only the veteran 
 
 // ## Lifting
 
-fn lift(by: TestClient, id: Int) -> Reply {
-  by.post("/claims/{id}/lift", `{"reasons":"it was a slip"}`)
-}
-
 test "a lift puts the claim back in force, and is recorded" {
   with_server(() => {
     office = open_office()
@@ -1861,18 +1665,6 @@ test "an older build's suspension is lifted, and a retry lifts nothing more" {
 }
 
 // ## Forfeiting
-
-// Grants Lee's claim from 2020, and then Vera's for these periods. Returns their ids in that order.
-fn Office.couple(self, veterans_periods: Str) -> (Int, Int) {
-  spouse = @granted(derived("spouse", @lee, @vera), since(2020))
-  (spouse, @granted(own("five_point", @vera), veterans_periods))
-}
-
-// Whether this entry of the claim's history took these periods, and forfeited those.
-fn took_and_forfeited(claim_shown: Reply, at: Int, taken: Str, forfeited: Str) -> Bool {
-  claim_shown.json_at("history.{at}.periods") == "[{taken}]"
-    and claim_shown.json_at("history.{at}.forfeited") == "[{forfeited}]"
-}
 
 test "a divorce forfeits the dates that the veteran holds, and the marriage's come back" {
   with_server(() => {
@@ -2173,10 +1965,6 @@ test "an older build's suspension during its appeal stops a revision too" {
 
 // ## Queues
 
-fn ids_in(page: Reply) -> List<Int> {
-  List.filled_by(page.int_at("items.size"), i => page.int_at("items.{i}.id"))
-}
-
 test "the queues are searched by kind, status and age" {
   with_server(() => {
     Office { ann, bo, vera, lee, .. } = open_office()
@@ -2380,18 +2168,6 @@ test "each list shows every item once by its own `next`, and refuses any other `
 }
 
 // ## Limits
-
-// Returns the periods of the first `count` days of 2020, each by itself.
-fn single_days(count: Int) -> List<Text> {
-  List.filled_by(count, i => {
-    date = "2020-01-{(i + 1).zero_pad(2)}"
-    between(date, date)
-  })
-}
-
-fn daily_documents(count: Int) -> Text {
-  single_days(count).map(period => document(period)).join(",")
-}
 
 test "a name, a title and a location take 200 characters, a reference 64 and reasons 2,000" {
   with_server(() => {
@@ -2662,61 +2438,6 @@ test "every route answers in full, however full the file is" {
 
 // ## The database's own rules
 
-// Writes straight to the database, as another program might. Returns "saved", or the name of the
-// rule that refused it, so that a mistake in a statement can't pass for a refusal.
-fn outcome_of_both(first: sql.Statement, then: sql.Statement) -> Text {
-  with db.Pool = db.new_pool(), db.Db = test_db.of_scene() {
-    db.transaction(tx => {
-      tx.execute(first)
-      tx.execute(then)
-    }) catch e {
-      detail: Text = "{e.detail()}"
-      return detail.trim_prefix("it broke the rule ")
-    }
-  }
-
-  "saved"
-}
-
-fn outcome_of(statement: sql.Statement) -> Text { outcome_of_both(statement, then: "select 1") }
-
-// Ann enters four claims in Vera's file. 1 is suspended, 2 granted, 3 denied and 4 pending.
-fn open_office_with_four_claims() -> Office {
-  office = open_office()
-  Office { ann, bo, vera, lee, .. } = copy office
-  _ = grant(bo, enter(ann, derived("spouse", lee, vera)))
-  _ = grant(bo, enter(ann, own("five_point", vera)))
-  _ = deny(bo, enter(ann, own("disability", vera)))
-  _ = enter(ann, own("disability", vera))
-  office
-}
-
-// Decides a claim with a plain insert.
-fn decide_directly(id: Int, by: Str, periods: Str, status: Str) -> Text {
-  outcome_of_both(
-    """
-      insert into decision
-      select id, veteran_id, {periods}::text::jsonb, 'why',
-        (select id from st_member where name = {by}), now()
-      from claim where id = {id}
-      """,
-    then: "update claim set status = {status} where id = {id}",
-  )
-}
-
-// Suspends a claim with a plain insert.
-fn suspend_directly(id: Int, by: Str, periods: Str, status: Str = "suspended") -> Text {
-  outcome_of_both(
-    """
-      insert into suspension (veteran_id, claim_id, periods, reasons, made_by, made_at)
-      select veteran_id, id, {periods}::text::jsonb, 'why',
-        (select id from st_member where name = {by}), now()
-      from claim where id = {id}
-      """,
-    then: "update claim set status = {status} where id = {id}",
-  )
-}
-
 test "the database refuses a change to any column of a claim but its status" {
   with_server(() => {
     Office { ann, vera, lee, .. } = open_office_with_four_claims()
@@ -2834,22 +2555,6 @@ test "two programs that don't lock the file can't grant a veteran and a spouse a
 
     expect outcomes.sorted() == ["decision_keeps_family_apart", "saved"]
   })
-}
-
-// Adds an appeal, a ruling, a restoration or a lift with a plain insert. It gives the `dates`.
-fn correct_directly(id: Int, kind: Str, by: Str, status: Str, dates: Str = "") -> Text {
-  periods = "[{dates}]"
-  outcome_of_both(
-    """
-      insert into correction
-        (veteran_id, claim_id, kind, periods, in_force, reasons, caused_by, made_by, made_at)
-      select veteran_id, id, {kind}::text, {periods}::text::jsonb, {periods}::text::jsonb, 'why',
-        case when {kind}::text = 'restored' then 2 end,
-        (select id from st_member where name = {by}), now()
-      from claim where id = {id}
-      """,
-    then: "update claim set status = {status} where id = {id}",
-  )
 }
 
 test "the database refuses to rewrite or remove a correction" {
