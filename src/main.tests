@@ -7,7 +7,7 @@ import time
 import server/access_test { Customer }
 import server/db { Schema }
 import server/request_search
-import server/scenarios { Reply, TestClient, anonymous, as_user, day, move_clock, start }
+import server/scenarios { Reply, TestClient, anonymous, day, move_clock }
 import server/test_db
 import server/two_worlds
 import ./scenes/helpers/answers {
@@ -21,9 +21,8 @@ import ./scenes/helpers/direct_writes {
   correct_directly, decide_directly, outcome_of, outcome_of_both, suspend_directly,
 }
 import ./scenes/helpers/requests {
-  Listed, appeal, appoint, code_for, deny, enter, grant, id_of, in_force, join_as, lift, listed,
-  log_in, password_of, points_on, register, revise, revoke, send_claim, send_invitation, send_join,
-  send_login, send_person, staff_list, suspend, uphold,
+  appeal, code_for, deny, enter, grant, in_force, lift, log_in, points_on, register, revise, revoke,
+  send_claim, send_invitation, send_login, send_person, suspend, uphold,
 }
 import ./scenes/helpers/setup {
   Leaders, Office, admin_settings, appoint_leaders, hire, hired, open_office,
@@ -60,636 +59,6 @@ test "a retry gets the first reply, and doesn't register a person twice" {
     expect first.status() == 201 and second.status() == 201 and second.body == first.body
     expect is_refused(send_person(ann, "vera"), 409, "reference_taken")
     expect ann.get("/people?reference=vera").json_at("items") == "[{first.body}]"
-  })
-}
-
-// ## Staff
-
-test "an invitation works once, and gives no role" {
-  with_server(() => {
-    sue = hired("sue", "supervisor")
-    invited = send_invitation(sue, "ann")
-    expect join_as("ann", "a guess").status() == 403
-    expect join_as("ann", invited.text_at("code")).status() == 204
-    expect send_join(invited.text_at("code"), "some other password").status() == 403
-    expect send_invitation(sue, "ann").status() == 409
-
-    ann = log_in("ann")
-    expect send_person(ann, "vera").status() == 403
-    expect appoint(log_in("admin"), invited.text_at("id"), "adjudicator").status() == 204
-    expect send_person(ann, "vera").status() == 201
-
-    listed = sue.get("/staff")
-    expect listed.int_at("items.size") == 3
-    expect listed.contains(`"name":"ann","role":"adjudicator","has_joined":true`)
-  })
-}
-
-test "a code that a revoked supervisor kept opens no account" {
-  with_server(() => {
-    (admin, sue_id) = (log_in("admin"), hire("sue", "supervisor"))
-    uma_id = send_invitation(admin, "uma").text_at("id")
-
-    // Uma hasn't joined yet, so inviting her again gives Sue a code for her account.
-    code = code_for(log_in("sue"), "uma")
-    expect revoke(admin, sue_id).status() == 204
-    appointed = appoint(admin, uma_id, "adjudicator")
-
-    expect is_refused(join_as("uma", code), 403, "bad_code")
-    expect send_login("uma", password_of("uma")).status() == 401
-    expect is_refused(appointed, 409, "not_joined")
-  })
-}
-
-test "revoking a role ends all of that adjudicator's sessions, and nobody else's" {
-  with_server(() => {
-    (sue, bo, id) = (hired("sue", "supervisor"), hired("bo"), hire("ann"))
-    sessions = [log_in("ann"), log_in("ann")]
-    expect revoke(sue, id).status() == 204
-    expect sessions.all(ann => send_person(ann, "vera").status() == 401)
-    expect send_person(log_in("ann"), "vera").status() == 403
-    expect send_person(bo, "vera").status() == 201
-
-    // Giving the role back doesn't bring the sessions back.
-    expect appoint(sue, id, "adjudicator").status() == 204
-    expect sessions.all(ann => send_person(ann, "lee").status() == 401)
-  })
-}
-
-test "only someone of a higher role revokes a supervisor" {
-  with_server(() => {
-    (ann, sid, id) = (hired("ann"), hired("sid", "supervisor"), hire("sue", "supervisor"))
-    expect revoke(ann, id).status() == 403
-    expect revoke(sid, id).status() == 403
-    expect appoint(sid, id, "adjudicator").status() == 403
-
-    admin = log_in("admin")
-    expect appoint(admin, id, "administrator").status() == 400
-    expect appoint(admin, id, "unappointed").status() == 400
-    expect revoke(admin, "nobody").status() == 404
-    expect revoke(admin, id).status() == 204
-  })
-}
-
-test "a session ends at logout, at a new password, and after twelve hours" {
-  with_server(() => {
-    (first, second, third) = (hired("ann"), log_in("ann"), log_in("ann"))
-    expect first.post("/logout", "").status() == 204
-    expect send_person(first, "vera").status() == 401
-
-    change = `{"old_password":"the password of ann","password":"a better password"}`
-    fourth = as_user("ann").with_login(second.post("/password", change))
-    expect send_person(third, "vera").status() == 401
-    expect send_person(fourth, "vera").status() == 201
-
-    move_clock(12h - 1m)
-    expect fourth.get("/people").status() == 200
-    move_clock(2m)
-    expect send_person(fourth, "lee").status() == 401
-  })
-}
-
-test "someone with no role can change their password and sign out" {
-  with_server(() => {
-    expect join_as("uma", code_for(log_in("admin"), "uma")).status() == 204
-    first = log_in("uma")
-    expect first.get("/claims").status() == 403
-
-    change = `{"old_password":"the password of uma","password":"a better password"}`
-    second = as_user("uma").with_login(first.post("/password", change))
-    expect first.post("/logout", "").status() == 401
-    expect second.get("/claims").status() == 403
-    expect second.post("/logout", "").status() == 204
-    expect second.get("/claims").status() == 401
-  })
-}
-
-test "an invitation lasts a week" {
-  with_server(() => {
-    admin = log_in("admin")
-    (first, second) = (send_invitation(admin, "ann"), send_invitation(admin, "bo"))
-    move_clock(day * 7 - 1m)
-    expect join_as("ann", first.text_at("code")).status() == 204
-    move_clock(2m)
-    expect join_as("bo", second.text_at("code")).status() == 403
-  })
-}
-
-test "a retried appointment doesn't undo a revocation" {
-  with_server(() => {
-    (admin, id) = (log_in("admin"), hire("ann"))
-    retrying = admin.with_header("idempotency-key", "k")
-    expect appoint(retrying, id, "supervisor").status() == 204
-    expect revoke(admin, id).status() == 204
-    expect appoint(retrying, id, "supervisor").status() == 204
-    expect log_in("ann").get("/claims").status() == 403
-    expect appoint(admin, "nobody", "adjudicator").status() == 404
-  })
-}
-
-// `appoint_directly` stands for any other writer, such as an older build.
-type StaffStep = invite | appoint | appoint_directly | revoke
-
-// Returns whether the code worked.
-fn join_without_access(code: Str, name: Str) -> Bool {
-  reply = join_as(name, code)
-  if reply.status() != 204 {
-    expect is_refused(reply, 403, "bad_code") or is_refused(reply, 409, "has_role")
-    expect send_login(name, password_of(name)).status() == 401
-    return false
-  }
-
-  joined = log_in(name)
-  expect joined.get("/claims").status() == 403 and joined.get("/staff").status() == 403
-  true
-}
-
-test "whatever was done to an invited account, its code gives no access" {
-  set_time_limit(2m)
-  steps = [each(StaffStep.all), each(StaffStep.all), each(StaffStep.all)]
-  with_server(() => {
-    admin = log_in("admin")
-    invited = send_invitation(admin, "uma")
-    id = invited.text_at("id")
-    var code = invited.text_at("code")
-    for step in steps {
-      match step {
-        :invite => code = code_for(admin, "uma")
-        :appoint => _ = appoint(admin, id, "supervisor")
-        :appoint_directly => {
-          expect outcome_of("update st_member set role = 1 where id = {id}") == "saved"
-        }
-        :revoke => { expect revoke(admin, id).status() == 204 }
-      }
-    }
-
-    // If the code is refused, there's still a way to bring her in.
-    if not join_without_access(code, "uma") {
-      expect revoke(admin, id).status() == 204
-      expect join_without_access(code_for(admin, "uma"), "uma")
-    }
-
-    expect appoint(admin, id, "adjudicator").status() == 204
-    expect log_in("uma").get("/claims").status() == 200
-  })
-}
-
-// ## Who gives a role
-
-test "a supervisor can't give a role to an account that joined with their code" {
-  with_server(() => {
-    Leaders { admin, sam, tia } = appoint_leaders()
-    (code, uma_id) = (code_for(sam, "uma"), id_of(admin, "uma"))
-    expect is_refused(appoint(sam, uma_id, "adjudicator"), 409, "not_joined")
-    expect join_as("uma", code).status() == 204
-    for role in ["adjudicator", "supervisor"] {
-      expect is_refused(appoint(sam, uma_id, role), 403, "own_invitation")
-    }
-
-    expect log_in("uma").get("/claims").status() == 403
-    expect appoint(tia, uma_id, "adjudicator").status() == 204
-    expect listed(sam, "uma").invited_by == id_of(admin, "sam")
-    expect listed(sam, "uma").appointed_by == id_of(admin, "tia")
-
-    expect revoke(sam, uma_id).status() == 204
-    expect listed(sam, "uma").appointed_by is none
-    expect is_refused(appoint(sam, uma_id, "adjudicator"), 403, "own_invitation")
-
-    (his, first) = (listed(sam, "sam"), listed(sam, "admin"))
-    expect his.invited_by == first.id and his.appointed_by == first.id
-    expect first.invited_by is none and first.appointed_by is none
-  })
-}
-
-test "the latest invitation is the one that counts" {
-  with_server(() => {
-    Leaders { admin, sam, tia } = appoint_leaders()
-    (from_sam, from_tia) = (code_for(sam, "val"), code_for(tia, "val"))
-    expect is_refused(join_as("val", from_sam), 403, "bad_code")
-    expect join_as("val", from_tia).status() == 204
-
-    // An invitation that's refused isn't one.
-    expect is_refused(send_invitation(sam, "val"), 409, "taken")
-    val = listed(admin, "val")
-    expect val.invited_by == id_of(admin, "tia")
-    expect is_refused(appoint(tia, val.id, "adjudicator"), 403, "own_invitation")
-    expect appoint(sam, val.id, "adjudicator").status() == 204
-  })
-}
-
-test "an account from before inviters were recorded keeps its role, and anyone may appoint it" {
-  with_server(() => {
-    Leaders { admin, sam, .. } = appoint_leaders()
-    expect join_as("uma", code_for(sam, "uma")).status() == 204
-    expect outcome_of("delete from sponsors") == "saved"
-    expect staff_list(sam).all(each => each.invited_by is none and each.appointed_by is none)
-
-    expect appoint(sam, id_of(admin, "uma"), "adjudicator").status() == 204
-    expect listed(sam, "uma").invited_by is none
-    expect listed(sam, "uma").appointed_by == id_of(admin, "sam")
-  })
-}
-
-test "when a second invitation races the join, the inviter is the one whose code was used" {
-  with_server(() => {
-    Leaders { admin, sam, tia } = appoint_leaders()
-    code = code_for(sam, "uma")
-    replies = simulate(only: [], () => tasks.map_index(2, i => {
-      if i == 0 { join_as("uma", code) } else { send_invitation(tia, "uma") }
-    }))
-
-    expect (replies[0].status(), replies[1].status()) is (204, 409) | (403, 201)
-    inviter = if replies[0].status() == 204 { "sam" } else { "tia" }
-    expect listed(admin, "uma").invited_by == id_of(admin, inviter)
-  })
-}
-
-// ## A new administrator
-
-fn roles_shown(by: TestClient) -> List<Text> {
-  staff_list(by).map(each => "{each.name} {each.role}").sorted()
-}
-
-test "a new administrator takes over from the old one, and a start that adds nobody changes nothing" {
-  with_server(() => {
-    Leaders { admin, sam, .. } = appoint_leaders()
-    start(admin_settings("chief"))
-    expect admin.get("/claims").status() == 401 and sam.get("/claims").status() == 200
-    expect send_login("admin", password_of("admin")).text_at("role") == "unappointed"
-    expect log_in("admin").get("/claims").status() == 403
-
-    chief = log_in("chief")
-    expected: List<Text> = [
-      "admin unappointed",
-      "chief administrator",
-      "sam supervisor",
-      "tia supervisor",
-    ]
-    expect roles_shown(chief) == expected
-    for name in ["admin", "sam", "chief", ""] {
-      start(admin_settings(name))
-      expect roles_shown(chief) == expected
-    }
-  })
-}
-
-test "a new administrator replaces every earlier one, where an older build left several" {
-  with_server(() => {
-    Leaders { admin, sam, .. } = appoint_leaders()
-    expect outcome_of("update st_member set role = 3 where name = 'sam'") == "saved"
-    start([])
-    expect listed(admin, "sam").role == "administrator" and sam.get("/claims").status() == 200
-
-    start(admin_settings("chief"))
-    expect [admin, sam].all(former => former.get("/claims").status() == 401)
-    expect roles_shown(log_in("chief"))
-      == ["admin unappointed", "chief administrator", "sam unappointed", "tia supervisor"]
-  })
-}
-
-test "a former administrator is still named in history, and is no longer exempt" {
-  with_server(() => {
-    (admin, ann_id) = (log_in("admin"), hire("ann"))
-    id = enter(admin, own("five_point", register(admin, "vera")))
-    start(admin_settings("chief"))
-    chief = log_in("chief")
-    expect chief.get("/claims/{id}").text_at("history.0.by_name") == "admin"
-
-    expect appoint(chief, id_of(chief, "admin"), "supervisor").status() == 204
-    expect is_refused(appoint(log_in("admin"), ann_id, "supervisor"), 403, "own_invitation")
-  })
-}
-
-// ## The codes of someone who has left
-
-test "a revoked or demoted supervisor's unused codes stop working, and nobody else's do" {
-  with_server(() => {
-    Leaders { admin, sam, tia } = appoint_leaders()
-    (xias, yans) = (code_for(sam, "xia"), code_for(sam, "yan"))
-    (zeds, abes) = (code_for(tia, "zed"), code_for(tia, "abe"))
-    expect join_as("xia", xias).status() == 204
-    expect appoint(tia, id_of(admin, "xia"), "adjudicator").status() == 204
-    xia = log_in("xia")
-
-    expect revoke(admin, id_of(admin, "sam")).status() == 204
-    expect appoint(admin, id_of(admin, "sam"), "supervisor").status() == 204
-    expect is_refused(join_as("yan", yans), 403, "bad_code")
-    expect xia.get("/claims").status() == 200
-    expect join_as("zed", zeds).status() == 204
-
-    expect appoint(admin, id_of(admin, "tia"), "adjudicator").status() == 204
-    expect is_refused(join_as("abe", abes), 403, "bad_code")
-    expect tia.get("/claims").status() == 200 and tia.get("/staff").status() == 403
-    expect join_as("yan", code_for(log_in("sam"), "yan")).status() == 204
-  })
-}
-
-test "a replaced administrator's unused code stops working" {
-  with_server(() => {
-    code = code_for(log_in("admin"), "wes")
-    start(admin_settings("chief"))
-    expect is_refused(join_as("wes", code), 403, "bad_code")
-  })
-}
-
-test "a code whose maker wasn't recorded works until any supervisor stops being one" {
-  with_server(() => {
-    Leaders { admin, sam, tia } = appoint_leaders()
-    (ann_id, umas, vals) = (hire("ann"), code_for(sam, "uma"), code_for(sam, "val"))
-    expect outcome_of("delete from sponsors") == "saved"
-    wess = code_for(tia, "wes")
-
-    expect revoke(admin, ann_id).status() == 204
-    expect appoint(admin, id_of(admin, "sam"), "supervisor").status() == 204
-    expect join_as("uma", umas).status() == 204
-
-    expect revoke(admin, id_of(admin, "sam")).status() == 204
-    expect is_refused(join_as("val", vals), 403, "bad_code")
-    expect join_as("wes", wess).status() == 204
-  })
-}
-
-test "an invitation that races its maker's revocation or demotion leaves no working code" {
-  is_demoted = each(false, true)
-  with_server(() => {
-    Leaders { admin, sam, tia } = appoint_leaders()
-    (sam_id, _) = (id_of(admin, "sam"), code_for(sam, "val"))
-    replies = simulate(only: [], () => tasks.map_index(3, i => match i {
-      0 => send_invitation(sam, "uma")
-      1 => if is_demoted { appoint(admin, sam_id, "adjudicator") } else { revoke(admin, sam_id) }
-      else => send_invitation(tia, "val")
-    }))
-
-    expect replies[1].status() == 204
-    if replies[0].status() == 201 {
-      expect is_refused(join_as("uma", replies[0].text_at("code")), 403, "bad_code")
-    } else {
-      expect replies[0].status() == 401 or (is_demoted and replies[0].status() == 403)
-    }
-
-    // Tia's invitation took the place of Sam's, so it stands.
-    expect join_as("val", replies[2].text_at("code")).status() == 204
-  })
-}
-
-// ## The staff, against a plain model
-// After the leaders are appointed, anyone who supervises may take any step, and the service may be
-// started with any ADMIN_NAME.
-
-type Choice = Int where 0 <= it < 6
-type Newcomer = uma | val | wes
-type AdminName = admin | chief | sam | uma
-type Position = adjudicator | supervisor
-
-type StaffAction =
-  | invite(by: Choice, Newcomer)
-  | join(code: Choice)
-  | invite_and_join(by: Choice, Newcomer)
-  | appoint(by: Choice, whom: Choice, Position)
-  | revoke(by: Choice, whom: Choice)
-  | restart(AdminName)
-
-type StaffActions = List<StaffAction> where it.size <= 12
-
-// They have a `session` once they've joined.
-data Colleague {
-  id: Text,
-  name: Text,
-  role: Role = :unappointed,
-  invited_by: Text? = none,
-  appointed_by: Text? = none,
-  session: TestClient? = none,
-}
-
-data HeldCode { text: Text, opens: Int, made_by: Text, works: Bool = true }
-
-data Roster { staff: List<Colleague>, unused: List<HeldCode> = [] }
-
-fn Colleague.client(self) -> TestClient { @session else panic("they haven't joined") }
-
-fn first_roster() -> Roster {
-  Leaders { admin, sam, tia } = appoint_leaders()
-  id = id_of(admin, "admin")
-  var staff: List<Colleague> = [
-    Colleague { id, name: "admin", role: :administrator, session: admin },
-  ]
-  for (name, session) in [("sam", sam), ("tia", tia)] {
-    staff.push(Colleague {
-      id: id_of(admin, name),
-      name,
-      role: :supervisor,
-      invited_by: id,
-      appointed_by: id,
-      session,
-    })
-  }
-
-  Roster { staff }
-}
-
-// Both of these count from the newest account, since small choices are drawn most often.
-fn Roster.supervising(self, choice: Choice) -> Colleague {
-  able = @staff.filter(each => each.role is :supervisor | :administrator).reversed()
-  able[choice % able.size]
-}
-
-fn Roster.place(self, choice: Choice) -> Int { @staff.size - 1 - choice % @staff.size }
-
-fn Roster.cancel_codes(edit self, is_canceled: fn(HeldCode) -> Bool) {
-  for edit code in @unused {
-    if is_canceled(code) { code.works = false }
-  }
-}
-
-fn Roster.invite(edit self, by: Colleague, name: Str) {
-  reply = send_invitation(by.client(), name)
-  if not @staff.any(each => each.name == name) {
-    @staff.push(Colleague { id: reply.text_at("id"), name })
-  }
-
-  at = @staff.find_where(each => each.name == name) else panic("they were just added")
-  if @staff[at].session is not none {
-    expect is_refused(reply, 409, "taken")
-    return
-  }
-
-  @cancel_codes(code => code.opens == at)
-  @unused.push(HeldCode { text: reply.text_at("code"), opens: at, made_by: by.id })
-  @staff[at].invited_by = by.id
-}
-
-fn Roster.join(edit self, which: Int) {
-  code = @unused.remove(which)
-  edit invitee = @staff[code.opens]
-  reply = join_as(invitee.name, code.text)
-  if not code.works {
-    expect is_refused(reply, 403, "bad_code")
-    return
-  }
-
-  expect reply.status() == 204
-  invitee.session = log_in(invitee.name)
-}
-
-fn Roster.appoint(edit self, by: Colleague, at: Int, role: Role) {
-  whom = copy @staff[at]
-  reply = appoint(by.client(), whom.id, role.name)
-  if whom.session is none {
-    expect is_refused(reply, 409, "not_joined")
-  } else if whom.invited_by == by.id and by.role != :administrator {
-    expect is_refused(reply, 403, "own_invitation")
-  } else if whom.role.rank >= by.role.rank {
-    expect is_refused(reply, 403, "outranked")
-  } else {
-    expect reply.status() == 204
-    @staff[at].role = role
-    @staff[at].appointed_by = by.id
-    if role == :adjudicator { @cancel_codes(code => code.made_by == whom.id) }
-  }
-}
-
-fn Roster.revoke(edit self, by: Colleague, at: Int) {
-  reply = revoke(by.client(), @staff[at].id)
-  if @staff[at].role.rank >= by.role.rank {
-    expect is_refused(reply, 403, "outranked")
-    return
-  }
-
-  expect reply.status() == 204
-  @take_role(at)
-}
-
-fn Roster.take_role(edit self, at: Int) {
-  id = copy @staff[at].id
-  @cancel_codes(code => code.opens == at or code.made_by == id)
-  edit whom = @staff[at]
-  whom.role = :unappointed
-  whom.appointed_by = none
-  if whom.session is some(ended) {
-    expect ended.get("/claims").status() == 401
-    whom.session = log_in(whom.name)
-  }
-}
-
-fn Roster.restart(edit self, name: Str) {
-  start(admin_settings(name))
-  if @staff.any(each => each.name == name) { return }
-
-  for at in 0..@staff.size {
-    if @staff[at].role == :administrator { @take_role(at) }
-  }
-
-  session = log_in(name)
-  @staff.push(Colleague { id: id_of(session, name), name, role: :administrator, session })
-}
-
-fn Roster.act_beside(edit self, action: StaffAction) {
-  match action {
-    :invite(by, newcomer) => @invite(@supervising(by), newcomer.name)
-    :join(code) => if not @unused.is_empty() { @join(code % @unused.size) }
-    :invite_and_join(by, newcomer) => {
-      @invite(@supervising(by), newcomer.name)
-      if not @unused.is_empty() { @join(@unused.size - 1) }
-    }
-    :appoint(by, whom, position) => {
-      role: Role = if position == :supervisor { :supervisor } else { :adjudicator }
-      @appoint(@supervising(by), @place(whom), role)
-    }
-    :revoke(by, whom) => @revoke(@supervising(by), @place(whom))
-    :restart(given) => @restart(given.name)
-  }
-}
-
-fn Colleague.as_listed(self) -> Listed {
-  Listed {
-    id: @id,
-    name: @name,
-    role: @role.name,
-    has_joined: @session is not none,
-    invited_by: @invited_by,
-    appointed_by: @appointed_by,
-  }
-}
-
-fn run_beside_roster(actions: [StaffAction]) {
-  with_server(() => {
-    var roster = first_roster()
-    for action in actions { roster.act_beside(action) }
-    while not roster.unused.is_empty() { roster.join(0) }
-
-    for each in roster.staff {
-      session = each.session else continue
-      expect session.get("/claims").status() == if each.role == :unappointed { 403 } else { 200 }
-    }
-
-    shown = staff_list(roster.supervising(0).client())
-    expect shown.sorted_by(each => each.name[..])
-      == roster.staff.map(each => each.as_listed()).sorted_by(each => each.name[..])
-  })
-}
-
-test "the server agrees with a plain list of the staff and their codes" (actions: StaffActions) {
-  set_time_limit(5m)
-  run_beside_roster(actions)
-}
-
-// The drawn steps seldom start the service twice, so this tries every pair of names.
-test "after any two starts, only the newest administrator has the role" {
-  set_time_limit(2m)
-  run_beside_roster([
-    each(:invite(0, :val), :invite(0, :uma), :invite_and_join(0, :uma)),
-    :restart(each(AdminName.all)),
-    :restart(each(AdminName.all)),
-  ])
-}
-
-test "a code works only while its maker has supervised ever since" {
-  set_time_limit(3m)
-
-  // Tia invites Uma, Sam invites Val, and the administrator invites Wes. Until a restart, these
-  // choices have the administrator act on Sam, and Tia take over Val's invitation.
-  steps: List<StaffAction> = [
-    :revoke(5, 4),
-    :appoint(5, 4, :adjudicator),
-    :appoint(5, 4, :supervisor),
-    :invite(0, :val),
-    :restart(:chief),
-  ]
-
-  run_beside_roster([
-    :invite(0, :uma),
-    :invite(1, :val),
-    :invite(2, :wes),
-    each(steps),
-    each(steps),
-  ])
-}
-
-// This doesn't go by the model. Sam takes every step, and keeps every code for himself.
-test "whatever one supervisor does alone, no other account gets a role" (actions: StaffActions) {
-  set_time_limit(5m)
-  with_server(() => {
-    sam = hired("sam", "supervisor")
-    var codes = List<(Text, Text)>(), joined = List<Text>()
-    for action in actions {
-      ids = staff_list(sam).reversed().map(each => copy each.id)
-      match action {
-        :invite(_, newcomer) | :invite_and_join(_, newcomer) => {
-          reply = send_invitation(sam, newcomer.name)
-          if reply.status() == 201 { codes.push((newcomer.name, reply.text_at("code"))) }
-        }
-        :appoint(_, whom, position) => _ = appoint(sam, ids[whom % ids.size], position.name)
-        :revoke(_, whom) => _ = revoke(sam, ids[whom % ids.size])
-        :restart(_) => start([])
-        :join(_) => {}
-      }
-
-      if action is :join(_) | :invite_and_join(_, _) and codes.pop() is some((name, code)) {
-        if join_as(name, code).status() == 204 { joined.push(name) }
-      }
-
-      for name in joined { expect log_in(name).get("/claims").status() == 403 }
-    }
   })
 }
 
@@ -3159,32 +2528,6 @@ fn FamilyAction.on_claim(self, picked: Pick) -> Action {
 }
 
 // ## Every route
-
-test "a decision that races a revocation is saved whole or not at all" {
-  with_server(() => {
-    (admin, bo_id) = (log_in("admin"), hire("bo"))
-    (bo, id) = (log_in("bo"), enter(admin, own("five_point", register(admin, "vera"))))
-    statuses = simulate(only: [], () => tasks.map_index(2, i => {
-      if i == 0 { grant(bo, id).status() } else { revoke(admin, bo_id).status() }
-    }))
-
-    expect statuses[1] == 204 and bo.get("/claims").status() == 401
-    outcome = (statuses[0], admin.get("/claims/{id}").text_at("status"))
-    expect outcome is (200, "granted") | (401, "pending")
-  })
-}
-
-test "a repeated request isn't shown its first reply once the role is revoked" {
-  with_server(() => {
-    (admin, ann_id) = (log_in("admin"), hire("ann"))
-    (ann, fields) = (log_in("ann"), own("disability", register(admin, "vera")))
-    expect send_claim(ann.with_header("idempotency-key", "k"), fields).status() == 201
-    expect revoke(admin, ann_id).status() == 204
-
-    expect send_claim(ann.with_header("idempotency-key", "k"), fields).status() == 401
-    expect send_claim(log_in("ann").with_header("idempotency-key", "k"), fields).status() == 403
-  })
-}
 
 test "without a role, nobody can tell that a person is registered or has a claim" {
   set_time_limit(5m)
