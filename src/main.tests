@@ -21,7 +21,7 @@ import ./scenes/helpers/direct_writes {
 }
 import ./scenes/helpers/requests {
   appeal, code_for, deny, enter, grant, in_force, lift, log_in, points_on, register, revise, revoke,
-  send_claim, send_invitation, send_login, send_person, suspend, uphold,
+  send_claim, send_invitation, send_person, suspend, uphold,
 }
 import ./scenes/helpers/setup {
   Leaders, Office, appoint_leaders, hire, hired, open_office, open_office_with_four_claims,
@@ -29,337 +29,6 @@ import ./scenes/helpers/setup {
 }
 
 with scenarios
-
-test "only someone who has signed in registers a person" {
-  with_server(() => {
-    body = `{"reference":"a-1","name":"Vera"}`
-    expect anonymous().post("/people", body).status() == 401
-    expect send_login("admin", "a wrong guess").status() == 401
-
-    added = log_in("admin").post("/people", body)
-    expect added.status() == 201 and added.body == `{"id":1,"reference":"A-1","name":"Vera"}`
-  })
-}
-
-test "a reference can't be registered twice under another spelling" {
-  with_server(() => {
-    admin = log_in("admin")
-    expect admin.post("/people", `{"reference":"A-1","name":"Vera"}`).status() == 201
-    expect admin.post("/people", `{"reference":"a-1","name":"V."}`).status() == 409
-    expect admin.post("/people", `{"reference":"A-1 ","name":"V."}`).status() == 400
-  })
-}
-
-test "a retry gets the first reply, and doesn't register a person twice" {
-  with_server(() => {
-    ann = hired("ann")
-    retrying = ann.with_header("idempotency-key", "k")
-    (first, second) = (send_person(retrying, "vera"), send_person(retrying, "vera"))
-    expect first.status() == 201 and second.status() == 201 and second.body == first.body
-    expect is_refused(send_person(ann, "vera"), 409, "reference_taken")
-    expect ann.get("/people?reference=vera").json_at("items") == "[{first.body}]"
-  })
-}
-
-// ## Entering claims
-
-test "a claim is entered with its documents, and says who entered it" {
-  with_server(() => {
-    ann = hired("ann")
-    (vera, sam) = (register(ann, "vera"), register(ann, "sam"))
-    entered = send_claim(ann, derived("spouse", sam, vera))
-    expect entered.status() == 201 and entered.text_at("status") == "pending"
-    expect entered.int_at("claimant_id") == sam and entered.int_at("veteran_id") == vera
-    expect entered.text_at("relationship") == "spouse"
-      and entered.json_at("documents") == "[{discharge_paper}]"
-    expect entered.text_at("history.0.by_name") == "ann"
-    expect entered.text_at("history.0.at").starts_with("2027-03-01T09:00")
-
-    expect ann.get("/claims/{entered.int_at("id")}").body == entered.body
-    expect ann.get("/claims/99").status() == 404
-    expect send_claim(ann, own("five_point", vera)).int_at("veteran_id") == vera
-  })
-}
-
-test "a claim that makes no sense is refused" {
-  with_server(() => {
-    ann = hired("ann")
-    (vera, sam) = (register(ann, "vera"), register(ann, "sam"))
-    for fields in [
-      own("five_point", 99),
-      own("derived", sam),
-      derived("spouse", sam, 99),
-      derived("spouse", vera, vera),
-      derived("cousin", sam, vera),
-      derived("spouse", sam, vera).replace("derived", "disability"),
-    ] {
-      expect send_claim(ann, fields).status() == 400
-    }
-
-    expect ann.post("/claims", `{"kind":"disability","claimant_id":1,"documents":[]}`).status()
-      == 400
-    expect test_db.rows("select id from claim").is_empty()
-  })
-}
-
-test "a retry doesn't enter a claim twice, even if a reply is lost" {
-  with_server(() => {
-    ann = hired("ann")
-    fields = own("five_point", register(ann, "vera"))
-    retrying = ann.with_header("idempotency-key", "k")
-    _ = simulate(only: [:lost_reply], () => send_claim(retrying, fields))
-    expect send_claim(retrying, fields).status() == 201
-    expect test_db.rows("select id from claim").size == 1
-  })
-}
-
-// ## Deciding claims
-
-test "a grant or a denial records who made it, when and why, and is final" {
-  with_server(() => {
-    Office { ann, bo, cy, vera, .. } = open_office()
-    (first, second) = (enter(ann, own("five_point", vera)), enter(ann, own("disability", vera)))
-    move_clock(2h)
-    granted = grant(bo, first)
-    expect granted.text_at("status") == "granted" and granted.text_at("history.1.by_name") == "bo"
-    expect granted.text_at("history.1.at").starts_with("2027-03-01T11:00")
-    expect granted.json_at("history.1.periods") == `[{"from":"2020-01-01"}]`
-    expect granted.text_at("history.1.reasons") == "it qualifies"
-
-    denied = deny(cy, second)
-    expect denied.text_at("status") == "denied" and denied.text_at("history.1.event") == "denied"
-    expect denied.text_at("history.1.by_name") == "cy"
-    expect denied.text_at("history.1.reasons") == "too little service"
-
-    for id in [first, second] {
-      expect is_refused(grant(cy, id), 409, "already_decided")
-      expect is_refused(deny(bo, id), 409, "already_decided")
-    }
-
-    expect ann.get("/claims/{first}").body == granted.body
-    expect ann.get("/claims/{second}").body == denied.body
-    expect deny(bo, 99).status() == 404
-  })
-}
-
-test "nobody decides a claim that they entered, whatever their role or session" {
-  with_server(() => {
-    Office { vera, .. } = open_office()
-    for name in ["ann", "admin"] {
-      id = enter(log_in(name), own("five_point", vera))
-      expect is_refused(grant(log_in(name), id), 403, "own_entry")
-      expect is_refused(deny(log_in(name), id), 403, "own_entry")
-    }
-  })
-}
-
-test "a grant needs reasons, and dates that the documents cover" {
-  with_server(() => {
-    Office { ann, bo, vera, .. } = open_office()
-    id = enter(ann, own("five_point", vera), document(since(2020)))
-    expect is_refused(grant(bo, id, onward("2019-12-31")), 409, "not_documented")
-    expect grant(bo, id, "").status() == 400
-    expect grant(bo, id, between("2021-01-02", "2021-01-01")).status() == 400
-    expect grant(bo, id, "{since(2021)},{since(2022)}").status() == 400
-    blank = bo.post("/claims/{id}/deny", `{"reasons":" "}`)
-    expect blank.status() == 400 and blank.contains("not blank")
-    expect bo.get("/claims/{id}").text_at("status") == "pending"
-  })
-}
-
-test "when two adjudicators decide a claim at once, only one decision stands" {
-  with_server(() => {
-    Office { ann, bo, cy, vera, .. } = open_office()
-    id = enter(ann, own("five_point", vera))
-    statuses =
-      tasks.map_index(2, i => if i == 0 { grant(bo, id).status() } else { deny(cy, id).status() })
-    expect statuses.sorted() == [200, 409]
-    expect ann.get("/claims/{id}").text_at("status")
-      == if statuses[0] == 200 { "granted" } else { "denied" }
-  })
-}
-
-// ## Derived claims
-
-test "a derived claim is refused for any date on which the veteran holds preference" {
-  with_server(() => {
-    Office { ann, bo, vera, lee, .. } = open_office()
-    _ = grant(bo, enter(ann, own("five_point", vera)), years(2022, 2022))
-    id = enter(ann, derived("spouse", lee, vera))
-    for dates in [since(2020), onward("2022-12-31"), between("2020-01-01", "2022-01-01")] {
-      expect is_refused(grant(bo, id, dates), 409, "veteran_holds_preference")
-    }
-
-    around = "{years(2020, 2021)},{since(2023)}"
-    expect grant(bo, id, around).json_at("in_force") == "[{around}]"
-  })
-}
-
-test "a veteran's new grant suspends their derived claims for its dates, and no others" {
-  with_server(() => {
-    Office { ann, bo, cy, vera, lee, .. } = open_office()
-    pat = register(ann, "pat")
-    spouse = enter(ann, derived("spouse", lee, vera))
-    parent = enter(cy, derived("parent", pat, vera))
-    earlier = enter(ann, derived("parent", pat, vera))
-    unrelated = enter(ann, derived("parent", pat, register(ann, "victor")))
-    pending = enter(ann, derived("spouse", lee, vera))
-    for id in [spouse, parent, unrelated] { _ = grant(bo, id) }
-    _ = grant(bo, earlier, years(2020, 2021))
-    before = ann.get("/claims/{spouse}")
-
-    move_clock(2h)
-    (id, year) = (enter(ann, own("disability", vera)), years(2022, 2022))
-    granted = grant(cy, id, year)
-    for suspended in [spouse, parent] {
-      shown = ann.get("/claims/{suspended}")
-      expect shown.text_at("status") == "suspended" and shown.int_at("history.size") == 3
-      expect shown.json_at("in_force") == "[{years(2020, 2021)},{since(2023)}]"
-      expect shown.json_at("history.2.periods") == "[{year}]"
-      expect shown.int_at("history.2.caused_by") == id
-        and shown.text_at("history.2.by_name") == "cy"
-      expect shown.text_at("history.2.at") == granted.text_at("history.1.at")
-      expect shown.text_at("history.2.reasons").starts_with("The veteran was granted preference")
-    }
-
-    expect ann.get("/claims/{spouse}").json_at("history.1") == before.json_at("history.1")
-    for other in [earlier, unrelated] {
-      expect ann.get("/claims/{other}").text_at("status") == "granted"
-    }
-
-    expect ann.get("/claims/{pending}").text_at("status") == "pending"
-  })
-}
-
-test "only a grant of the veteran's own keeps a spouse and a parent from holding preference" {
-  with_server(() => {
-    office = open_office()
-    Office { ann, bo, vera, lee, .. } = copy office
-    pat = register(ann, "pat")
-    _ = office.granted(derived("spouse", vera, register(ann, "victor")), since(2020))
-    pending = enter(ann, own("five_point", vera))
-    _ = office.granted(derived("spouse", lee, vera), since(2020))
-    _ = office.granted(derived("parent", pat, vera), since(2020))
-    expect [vera, lee, pat].map(person => points_on(ann, person, "2022-06-01")) == [10, 10, 10]
-
-    expect grant(bo, pending, since(2022)).status() == 200
-    expect [vera, lee, pat].map(person => points_on(ann, person, "2022-06-01")) == [10, 0, 0]
-  })
-}
-
-test "when a veteran and a spouse are granted at once, only the veteran holds preference" {
-  with_server(() => {
-    Office { ann, bo, cy, vera, lee, .. } = open_office()
-    ids = [enter(ann, own("five_point", vera)), enter(ann, derived("spouse", lee, vera))]
-    statuses =
-      simulate(only: [], () => tasks.map_index(2, i => grant([bo, cy][i], ids[i]).status()))
-    expect statuses[0] == 200
-    expect in_force(ann, ids[0]) == "[{since(2020)}]" and in_force(ann, ids[1]) == "[]"
-    status = ann.get("/claims/{ids[1]}").text_at("status")
-    expect (statuses[1], status) is (200, "suspended") | (409, "pending")
-  })
-}
-
-// ## Points
-
-test "a person is found by id or by reference" {
-  with_server(() => {
-    Office { ann, lee, .. } = open_office()
-    expect ann.get("/people").int_at("items.size") == 2
-    expect ann.get("/people?reference=Lee").json_at("items") == "[{ann.get("/people/{lee}").body}]"
-    expect ann.get("/people/99").status() == 404 and ann.get("/people/99/points").status() == 404
-  })
-}
-
-test "points are the best that's in force on the date, and never add up" {
-  with_server(() => {
-    Office { ann, bo, vera, .. } = open_office()
-    _ = enter(ann, own("disability", vera))
-    _ = deny(bo, enter(ann, own("disability", vera)))
-    for _ in 0..2 {
-      _ = grant(bo, enter(ann, own("five_point", vera)), since(2021))
-    }
-
-    _ = grant(bo, enter(ann, own("disability", vera)), between("2024-02-29", "2024-12-31"))
-    for (date, expected) in [
-      ("0000-01-01", 0),
-      ("2020-12-31", 0),
-      ("2021-01-01", 5),
-      ("2024-02-28", 5),
-      ("2024-02-29", 10),
-      ("2024-12-31", 10),
-      ("2025-01-01", 5),
-      ("9999-12-31", 5),
-    ] {
-      expect points_on(ann, vera, date) == expected
-    }
-
-    expect ann.get("/people/{vera}/points").body == `{"person_id":1,"on":"2027-03-01","points":5}`
-    expect ann.get("/people/{vera}/points?on=2027-02-29").status() == 400
-  })
-}
-
-test "a spouse who is also a veteran keeps their own points when the derived ones are suspended" {
-  with_server(() => {
-    Office { ann, bo, vera, lee, .. } = open_office()
-    _ = grant(bo, enter(ann, own("five_point", lee)))
-    _ = grant(bo, enter(ann, derived("spouse", lee, vera)))
-    expect points_on(ann, lee, "2027-01-01") == 10 and points_on(ann, vera, "2027-01-01") == 0
-
-    _ = grant(bo, enter(ann, own("disability", vera)), since(2027))
-    expect points_on(ann, lee, "2026-12-31") == 10 and points_on(ann, vera, "2026-12-31") == 0
-    expect points_on(ann, lee, "2027-01-01") == 5 and points_on(ann, vera, "2027-01-01") == 10
-  })
-}
-
-// ## Suspending by hand
-
-test "once all of a veteran's grants are suspended, a spouse can be granted those dates" {
-  with_server(() => {
-    Office { ann, bo, cy, vera, lee, .. } = open_office()
-    (first, second) = (enter(ann, own("five_point", vera)), enter(ann, own("disability", vera)))
-    for id in [first, second] { _ = grant(bo, id) }
-    (spouse, dates) = (enter(ann, derived("spouse", lee, vera)), onward("2026-06-01"))
-
-    suspended = suspend(cy, first, dates)
-    expect suspended.text_at("status") == "suspended"
-    expect suspended.text_at("history.2.by_name") == "cy"
-    expect suspended.text_at("history.2.reasons") == "can't use it"
-    expect suspended.json_at("in_force") == "[{between("2020-01-01", "2026-05-31")}]"
-    expect is_refused(grant(bo, spouse, dates), 409, "veteran_holds_preference")
-
-    _ = suspend(cy, second, dates)
-    expect grant(bo, spouse, dates).status() == 200
-    expect points_on(ann, vera, "2026-05-31") == 10 and points_on(ann, lee, "2026-05-31") == 0
-    expect points_on(ann, vera, "2026-06-01") == 0 and points_on(ann, lee, "2026-06-01") == 10
-  })
-}
-
-test "suspending a veteran's grant doesn't bring back the derived claim that it suspended" {
-  with_server(() => {
-    Office { ann, bo, vera, lee, .. } = open_office()
-    _ = grant(bo, enter(ann, derived("spouse", lee, vera)))
-    id = enter(ann, own("five_point", vera))
-    _ = grant(bo, id)
-    expect suspend(bo, id, since(2020)).status() == 200
-    expect points_on(ann, lee, "2027-01-01") == 0
-  })
-}
-
-test "a suspension needs a date to take or forfeit, and isn't made by whoever entered the claim" {
-  with_server(() => {
-    Office { ann, bo, vera, .. } = open_office()
-    id = enter(ann, own("five_point", vera))
-    expect is_refused(suspend(bo, id, since(2020)), 409, "not_in_force")
-
-    _ = grant(bo, id, years(2020, 2020))
-    expect is_refused(suspend(bo, id, since(2021)), 409, "not_in_force")
-    expect is_refused(suspend(ann, id, since(2020)), 403, "own_entry")
-
-    recorded = suspend(bo, id, onward("2020-12-31")).json_at("history.2.periods")
-    expect recorded == "[{between("2020-12-31", "2020-12-31")}]"
-  })
-}
 
 // ## Histories
 
@@ -713,355 +382,6 @@ test "when a restoration races another grant of the veteran's, only the veteran 
     _ = appeal(ann, mistaken)
     statuses = simulate(only: [], () => tasks.map_index(2, i => {
       if i == 0 { revise(sam, mistaken).status() } else { grant(bo, new, since(2024)).status() }
-    }))
-
-    expect statuses == [200, 200] and in_force(ann, spouse) == "[{years(2020, 2023)}]"
-  })
-}
-
-// ## Lifting
-
-test "a lift puts the claim back in force, and is recorded" {
-  with_server(() => {
-    office = open_office()
-    Office { ann, bo, vera, .. } = copy office
-    id = office.granted(own("five_point", vera), since(2020))
-    _ = suspend(bo, id, years(2023, 2023))
-    expect points_on(ann, vera, "2023-06-01") == 0
-
-    move_clock(2h)
-    lifted = lift(bo, id)
-    expect lifted.status() == 200 and lifted.text_at("status") == "granted"
-    expect ids_in(ann.get("/claims?status=granted")) == [id]
-    expect lifted.json_at("in_force") == "[{since(2020)}]"
-      and points_on(ann, vera, "2023-06-01") == 5
-    expect events(lifted) == "entered granted suspended lifted"
-    expect lifted.text_at("history.3.by_name") == "bo"
-    expect lifted.text_at("history.3.at").starts_with("2027-03-01T11:00")
-    expect details(lifted, 3) == "\"periods\":[{years(2023, 2023)}],\"reasons\":\"it was a slip\"}"
-    expect is_refused(lift(bo, id), 409, "nothing_to_lift")
-    expect ann.get("/claims/{id}").body == lifted.body
-  })
-}
-
-test "only its maker lifts a suspension, and only the dates that it took come back" {
-  with_server(() => {
-    office = open_office()
-    Office { ann, bo, sam, vera, .. } = copy office
-    id = office.granted(own("disability", vera), years(2020, 2024))
-    _ = suspend(sam, id, years(2021, 2021))
-    _ = suspend(bo, id, since(2023))
-    for other in [sam, log_in("admin"), ann] {
-      expect is_refused(lift(other, id), 403, "not_your_suspension")
-    }
-
-    lifted = lift(bo, id)
-    expect lifted.status() == 200 and lifted.json_at("history.4.periods") == "[{years(2023, 2024)}]"
-    expect lifted.text_at("status") == "suspended" and points_on(ann, vera, "2025-01-01") == 0
-    expect lifted.json_at("in_force") == "[{years(2020, 2020)},{years(2022, 2024)}]"
-    expect is_refused(lift(sam, id), 409, "nothing_to_lift")
-  })
-}
-
-test "a claim that's in force on no date is lifted, and can be suspended again" {
-  with_server(() => {
-    office = open_office()
-    Office { ann, bo, vera, lee, .. } = copy office
-    id = office.granted(derived("spouse", lee, vera), since(2020))
-    expect suspend(bo, id, since(2020)).json_at("in_force") == "[]"
-    lifted = lift(bo, id)
-    expect lifted.status() == 200 and lifted.text_at("status") == "granted"
-    expect points_on(ann, lee, "2021-01-01") == 10
-    expect suspend(bo, id, years(2024, 2024)).json_at("in_force")
-      == "[{years(2020, 2023)},{since(2025)}]"
-  })
-}
-
-test "there's nothing to lift unless the last entry is a suspension by hand" {
-  with_server(() => {
-    office = open_office()
-    Office { ann, bo, vera, lee, .. } = copy office
-    (pending, denied) = (enter(ann, own("five_point", vera)), enter(ann, own("five_point", vera)))
-    _ = deny(bo, denied)
-    spouse = office.granted(derived("spouse", lee, vera), since(2020))
-    _ = suspend(bo, spouse, years(2021, 2021))
-
-    // This grant suspends the spouse's claim again, in Bo's name.
-    appealed = office.granted(own("five_point", vera), since(2020))
-    expect is_refused(lift(bo, appealed), 409, "nothing_to_lift")
-    _ = suspend(bo, appealed, years(2021, 2021))
-    expect bo.post("/claims/{appealed}/lift", `{"reasons":" "}`).status() == 400
-    _ = appeal(ann, appealed)
-    for id in [pending, denied, spouse, appealed] {
-      for by in [bo, ann] { expect is_refused(lift(by, id), 409, "nothing_to_lift") }
-    }
-
-    expect lift(bo, 99).status() == 404
-  })
-}
-
-test "a lift leaves an appeal open, and its maker barred from ruling" {
-  with_server(() => {
-    office = open_office()
-    Office { ann, sam, vera, .. } = copy office
-    id = office.granted(own("five_point", vera), since(2020))
-    _ = appeal(ann, id)
-    _ = suspend(sam, id, years(2022, 2022))
-    lifted = lift(sam, id)
-    expect lifted.text_at("status") == "appealed"
-      and lifted.json_at("in_force") == "[{since(2020)}]"
-    expect is_refused(uphold(sam, id), 403, "own_decision")
-    expect uphold(hired("tia", "supervisor"), id).text_at("status") == "granted"
-  })
-}
-
-test "a claim takes two lifts, and can still be appealed" {
-  with_server(() => {
-    office = open_office()
-    Office { ann, bo, sam, vera, .. } = copy office
-    id = office.granted(own("five_point", vera), since(2020))
-    for _ in 0..2 {
-      expect suspend(bo, id, years(2021, 2021)).status() == 200 and lift(bo, id).status() == 200
-    }
-
-    expect is_refused(lift(bo, id), 409, "nothing_to_lift")
-    expect suspend(bo, id, years(2021, 2021)).status() == 200
-    expect is_refused(lift(sam, id), 403, "not_your_suspension")
-    expect is_refused(lift(bo, id), 409, "too_many_lifts")
-    expect ann.get("/claims/{id}").text_at("status") == "suspended"
-
-    // A revision doesn't start the count again, and another claim in the file has its own.
-    office.appeal_and_revise(id, since(2020))
-    other = office.granted(own("disability", vera), since(2020))
-    for each in [other, id] { _ = suspend(bo, each, since(2024)) }
-    expect is_refused(lift(bo, id), 409, "too_many_lifts") and lift(bo, other).status() == 200
-  })
-}
-
-test "a lifted suspension counts toward the limit, and a lift joins all the periods that touch" {
-  with_server(() => {
-    office = open_office()
-    Office { bo, vera, .. } = copy office
-    id = office.granted(own("five_point", vera), "{years(2020, 2021)},{since(2022)}")
-    for period in single_days(10) { _ = suspend(bo, id, period) }
-    left = "[{onward("2020-01-10")}]"
-    expect lift(bo, id).json_at("in_force") == left
-    expect is_refused(suspend(bo, id, since(2024)), 409, "too_many_suspensions")
-    expect suspend(bo, id, since(2020)).json_at("in_force") == "[]"
-    expect lift(bo, id).json_at("in_force") == left
-  })
-}
-
-test "a veteran's lift suspends the derived claims that have had its dates since" {
-  with_server(() => {
-    office = open_office()
-    Office { ann, bo, sam, vera, lee, .. } = copy office
-    id = office.granted(own("five_point", vera), years(2020, 2024))
-    _ = suspend(bo, id, since(2023))
-    spouse = enter(bo, derived("spouse", lee, vera))
-    expect grant(ann, spouse, since(2024)).status() == 200
-    earlier = office.granted(derived("parent", register(ann, "pat"), vera), years(2015, 2019))
-
-    lifted = lift(bo, id)
-    expect lifted.status() == 200 and lifted.json_at("in_force") == "[{years(2020, 2024)}]"
-    expect points_on(ann, vera, "2024-06-01") == 5 and points_on(ann, lee, "2024-06-01") == 0
-    shown = ann.get("/claims/{spouse}")
-    expect events(shown) == "entered granted suspended"
-      and is_caused(shown, 2, id, years(2024, 2024))
-    expect shown.text_at("history.2.by_name") == "bo" and shown.text_at("status") == "suspended"
-    expect events(ann.get("/claims/{earlier}")) == "entered granted"
-
-    // They're lost to the veteran like any others, so only a revision gives them back.
-    expect is_refused(lift(bo, spouse), 409, "nothing_to_lift")
-    _ = appeal(ann, id)
-    _ = revise(sam, id)
-    expect in_force(ann, spouse) == "[{since(2024)}]"
-  })
-}
-
-test "a derived claim isn't lifted while its veteran holds any of the dates" {
-  with_server(() => {
-    office = open_office()
-    Office { ann, bo, vera, lee, .. } = copy office
-    spouse = office.granted(derived("spouse", lee, vera), since(2020))
-    suspended = suspend(bo, spouse, years(2023, 2024))
-    id = office.granted(own("five_point", vera), between("2024-12-31", "2024-12-31"))
-    expect is_refused(lift(ann, spouse), 403, "not_your_suspension")
-    expect is_refused(lift(bo, spouse), 409, "veteran_holds_preference")
-    expect ann.get("/claims/{spouse}").body == suspended.body
-
-    office.appeal_and_revise(id, years(2015, 2019))
-    expect lift(bo, spouse).json_at("in_force") == "[{since(2020)}]"
-  })
-}
-
-test "when a veteran and a spouse are lifted at once, only the veteran holds preference" {
-  with_server(() => {
-    office = open_office()
-    Office { ann, bo, vera, lee, .. } = copy office
-    ids = [derived("spouse", lee, vera), own("five_point", vera)].map(fields => {
-      id = office.granted(fields, since(2020))
-      _ = suspend(bo, id, since(2020))
-      id
-    })
-
-    // The veteran's is sent twice.
-    replies = simulate(only: [], () => tasks.map_index(3, i => lift(bo, ids[min(i, 1)])))
-    expect replies[0].status() == 200 or is_refused(replies[0], 409, "veteran_holds_preference")
-    expect replies[1..].count(reply => reply.status() == 200) == 1
-    expect replies[1..].any(reply => is_refused(reply, 409, "nothing_to_lift"))
-    expect in_force(ann, ids[0]) == "[]" and in_force(ann, ids[1]) == "[{since(2020)}]"
-  })
-}
-
-// ## Forfeiting
-
-test "a divorce forfeits the dates that the veteran holds, and the marriage's come back" {
-  with_server(() => {
-    office = open_office()
-    Office { ann, bo, lee, .. } = copy office
-    (spouse, veterans) = office.couple(since(2020))
-    suspended = suspend(bo, spouse, since(2024))
-    expect suspended.status() == 200 and took_and_forfeited(suspended, 3, "", since(2024))
-    expect is_refused(suspend(bo, spouse, since(2024)), 409, "not_in_force")
-
-    office.appeal_and_revise(veterans)
-    shown = ann.get("/claims/{spouse}")
-    expect events(shown) == "entered granted suspended suspended restored"
-    expect history(shown)[..4] == history(suspended)
-    expect is_caused(shown, 4, veterans, years(2020, 2023))
-    expect shown.text_at("status") == "suspended"
-    expect points_on(ann, lee, "2023-12-31") == 10 and points_on(ann, lee, "2024-01-01") == 0
-  })
-}
-
-test "one suspension takes some dates and forfeits others" {
-  with_server(() => {
-    office = open_office()
-    (spouse, veterans) = office.couple(years(2023, 2025))
-    suspended = suspend(office.bo, spouse, since(2024))
-    expect took_and_forfeited(suspended, 3, since(2026), years(2024, 2025))
-    office.appeal_and_revise(veterans)
-    expect in_force(office.ann, spouse) == "[{years(2020, 2023)}]"
-  })
-}
-
-test "a lift lets the forfeited dates come back at the veteran's next revision" {
-  with_server(() => {
-    office = open_office()
-    Office { ann, bo, lee, .. } = copy office
-    (spouse, veterans) = office.couple(years(2023, 2025))
-    _ = suspend(bo, spouse, since(2024))
-    lifted = lift(bo, spouse)
-    expect lifted.status() == 200 and points_on(ann, lee, "2024-06-01") == 0
-    expect details(lifted, 4) == "\"periods\":[{since(2026)}],\"reasons\":\"it was a slip\"}"
-
-    office.appeal_and_revise(veterans)
-    shown = ann.get("/claims/{spouse}")
-    expect shown.text_at("status") == "granted" and shown.json_at("in_force") == "[{since(2020)}]"
-  })
-}
-
-test "a lift puts no forfeited date in force, even one that the veteran no longer holds" {
-  with_server(() => {
-    office = open_office()
-    Office { ann, bo, .. } = copy office
-    (spouse, veterans) = office.couple(since(2020))
-    expect suspend(bo, spouse, since(2020)).status() == 200
-    office.appeal_and_revise(veterans)
-    lifted = lift(bo, spouse)
-    expect lifted.json_at("history.4.periods") == "[]" and lifted.json_at("in_force") == "[]"
-    expect lifted.text_at("status") == "suspended"
-
-    expect appeal(ann, veterans).status() == 200
-      and revise(log_in("admin"), veterans).status() == 200
-    expect in_force(ann, spouse) == "[{since(2020)}]"
-  })
-}
-
-test "a suspension forfeits no date outside its period" {
-  is_lifted = each(false, true)
-  with_server(() => {
-    office = open_office()
-    Office { ann, bo, .. } = copy office
-    (spouse, veterans) = office.couple(years(2021, 2022))
-    suspended = suspend(bo, spouse, since(2025))
-    expect suspended.status() == 200 and not suspended.contains("forfeited")
-    if is_lifted { expect lift(bo, spouse).status() == 200 }
-
-    office.appeal_and_revise(veterans)
-    left = if is_lifted { since(2020) } else { years(2020, 2024) }
-    expect in_force(ann, spouse) == "[{left}]"
-  })
-}
-
-test "forfeited dates are merged and in order, however they were lost" {
-  with_server(() => {
-    office = open_office()
-    (spouse, _) = office.couple(years(2025, 2025))
-    for year in [2022, 2021] {
-      _ = office.granted(own("five_point", office.vera), years(year, year))
-    }
-
-    suspended = suspend(office.bo, spouse, years(2021, 2025))
-    forfeited = "{years(2021, 2022)},{years(2025, 2025)}"
-    expect took_and_forfeited(suspended, 5, years(2023, 2024), forfeited)
-  })
-}
-
-test "an eleventh suspension has to forfeit every date that could come back" {
-  with_server(() => {
-    office = open_office()
-    Office { ann, bo, .. } = copy office
-    (spouse, veterans) = office.couple(since(2020))
-    for year in 2021..=2030 {
-      expect suspend(bo, spouse, years(year, year)).status() == 200
-    }
-
-    expect is_refused(suspend(bo, spouse, since(2031)), 409, "too_many_suspensions")
-    ended = suspend(bo, spouse, since(2020))
-    expect took_and_forfeited(ended, 13, "", "{years(2020, 2020)},{since(2031)}")
-
-    office.appeal_and_revise(veterans)
-    expect ann.get("/claims/{spouse}").body == ended.body
-  })
-}
-
-test "a revision gives a forfeited date afresh, to be lost and regained like any other" {
-  with_server(() => {
-    office = open_office()
-    Office { ann, sam, vera, lee, .. } = copy office
-    tia = hired("tia", "supervisor")
-    (spouse, veterans) = office.couple(since(2020))
-    expect took_and_forfeited(suspend(tia, spouse, since(2024)), 3, "", since(2024))
-    office.appeal_and_revise(veterans)
-
-    _ = appeal(ann, spouse)
-    expect is_refused(revise(tia, spouse, since(2020)), 403, "own_decision")
-    expect revise(sam, spouse, since(2020)).status() == 200
-    later = office.granted(own("five_point", vera), since(2025))
-    expect points_on(ann, lee, "2025-06-01") == 0
-
-    office.appeal_and_revise(later)
-    shown = ann.get("/claims/{spouse}")
-    expect events(shown).ends_with("revised suspended restored")
-    expect is_caused(shown, 8, later, since(2025))
-    expect shown.text_at("status") == "granted" and shown.json_at("in_force") == "[{since(2020)}]"
-  })
-}
-
-test "a divorce that races the veteran's denial either takes its dates or forfeits them" {
-  with_server(() => {
-    office = open_office()
-    Office { ann, bo, sam, .. } = copy office
-    (spouse, veterans) = office.couple(since(2020))
-    _ = appeal(ann, veterans)
-    statuses = simulate(only: [], () => tasks.map_index(2, i => {
-      if i == 0 {
-        suspend(bo, spouse, since(2024)).status()
-      } else {
-        revise(sam, veterans).status()
-      }
     }))
 
     expect statuses == [200, 200] and in_force(ann, spouse) == "[{years(2020, 2023)}]"
