@@ -22,7 +22,7 @@ spec fn has_judged(file: CaseFile, id: Int, by: Str) -> Bool {
     or any each in file.followups {
       each.claim_id == id
         and each.made.made_by == by
-        and (each.kind == :revised or (each.kind == :suspended and each.caused_by is none))
+        and (each.kind == :revised or is_by_hand(each))
     }
 }
 
@@ -34,8 +34,7 @@ spec fn had_a_hand(file: CaseFile, id: Int, by: Str) -> Bool {
     or any each in file.followups {
       each.claim_id == id
         and each.made.made_by == by
-        and each.caused_by is none
-        and each.kind is not :upheld | :restored | :lifted
+        and each.kind is not :upheld | :lifted | :suspended(:for_veteran(_)) | :restored(_)
     }
 }
 
@@ -95,7 +94,7 @@ spec fn is_suspended_after(
   }
 
   claim if since == :revised and not is_lifted and liftable_after(followups, id) is some(latest) {
-    if covers(latest.periods.value, day) or forfeits(latest, day) { result }
+    if covers(latest.periods, day) or forfeits(latest, day) { result }
   }
 
   last = followups.last() else return false
@@ -105,8 +104,8 @@ spec fn is_suspended_after(
   }
 
   if last.kind == since { return false }
-  stands = last.kind == :suspended and last.caused_by is none and not is_lifted
-  (stands and (covers(last.periods.value, day) or forfeits(last, day)))
+  stands = is_by_hand(last) and not is_lifted
+  (stands and (covers(last.periods, day) or forfeits(last, day)))
     or is_suspended_after(earlier, id, since, day, last.kind == :lifted)
 }
 
@@ -114,7 +113,7 @@ spec fn is_suspended_after(
 spec fn documents_of(file: CaseFile, id: Int) -> [Document] {
   filed = file.claims.get(id) else return []
   appeals = file.followups.filter(each => each.claim_id == id and each.kind == :appealed)
-  filed.application.documents.value + appeals.flat_map(each => each.documents.value)
+  filed.application.documents.value + appeals.flat_map(each => each.documents)
 }
 
 spec fn has_revised_days(before: CaseFile, after: CaseFile, id: Int, revised: [Period]) -> Bool {
@@ -140,10 +139,10 @@ spec fn revision_calls_for(
   added: Followup,
 ) -> Bool {
   match added.kind {
-    :revised => added.claim_id == id and added.periods.value == revised and added.reasons == reasons
-    :suspended => is_own(before, id) and is_caused_by(before, id, revised, added)
-    :restored => is_own(before, id) and is_restoration(before, id, added) and every day: Int {
-      covers(added.periods.value, day)
+    :revised => added.claim_id == id and added.periods == revised and added.reasons == reasons
+    :suspended(_) => is_own(before, id) and is_caused_by(before, id, revised, added)
+    :restored(_) => is_own(before, id) and is_restoration(before, id, added) and every day: Int {
+      covers(added.periods, day)
         == (is_lost(before, added.claim_id, day) and not veteran_holds(after, day))
     }
     :appealed | :upheld | :lifted => false
@@ -174,7 +173,7 @@ fn CaseFile.appeal(edit self, id: Int, late: LateDocuments, reasons: Reasons, st
   if not @decisions.has(id) { fail Refusal.not_decided }
   if @has_open_appeal(id) { fail Refusal.appeal_open }
   if @count(id, :appealed) >= max_appeals { fail Refusal.too_many_appeals }
-  @record(Followup { claim_id: id, kind: :appealed, reasons, made: stamp, documents: AsText(late) })
+  @record(Followup { claim_id: id, kind: :appealed, reasons, made: stamp, documents: late })
 }
 
 // ## Ruling
@@ -239,7 +238,7 @@ fn CaseFile.revise(
     fail Refusal.suspended_during_appeal
   }
 
-  @record(Followup { claim_id: id, kind: :revised, reasons, made: stamp, periods: AsText(revised) })
+  @record(Followup { claim_id: id, kind: :revised, reasons, made: stamp, periods: revised })
   spec recorded = self
   prove if is_linked(old self) {
     every day: Int {
@@ -293,7 +292,7 @@ fn CaseFile.all_documents(self, id: Int) -> List<Document> {
 
   var documents = copy @claims[id].application.documents.value
   for each in @followups {
-    if each.claim_id == id and each.kind == :appealed { documents.extend(each.documents.value) }
+    if each.claim_id == id and each.kind == :appealed { documents.extend(each.documents) }
   }
 
   documents
@@ -315,9 +314,9 @@ fn CaseFile.days_suspended_during_appeal(self, id: Int) -> List<Period> {
 
     if each.claim_id != id { continue }
     if each.kind == :appealed { break }
-    if each.kind == :suspended and each.caused_by is none and not is_lifted {
-      days.extend(each.periods.value)
-      if each.forfeited is some(listed) { days.extend(listed.value) }
+    if each.is_suspension_by_hand() and not is_lifted {
+      days.extend(each.periods)
+      if each.kind is :suspended(:by_hand(forfeited)) { days.extend(forfeited) }
     }
 
     is_lifted = each.kind == :lifted  // A lift comes straight after its suspension.
@@ -352,6 +351,4 @@ fn CaseFile.check_may_rule(self, id: Int, stamp: Stamp) {
 }
 
 // Whether someone judged which dates this claim should have.
-fn Followup.is_judgment(self) -> Bool {
-  @kind == :revised or (@kind == :suspended and @caused_by is none)
-}
+fn Followup.is_judgment(self) -> Bool { @kind == :revised or @is_suspension_by_hand() }

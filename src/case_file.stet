@@ -45,33 +45,45 @@ pub data Decision is Row { periods: AsText<List<Period>>, reasons: Reasons, made
 
 pub fn Decision.is_grant(self) -> Bool { not @periods.value.is_empty() }
 
-pub type FollowupKind = suspended | appealed | upheld | revised | restored | lifted
-pub FollowupKind is Row
-
 // Something that happened to a claim after it was decided.
-pub data Followup is Row {
+pub data Followup {
   claim_id: Int,
   kind: FollowupKind,
   reasons: Reasons,
   made: Stamp,
 
   // The days that a suspension took, or that a revision, a restoration or a lift gave.
-  periods: AsText<List<Period>> = AsText([]),
-
-  // The lost days that a suspension by hand kept from coming back, merged and in order. One that an
-  // older build made has none in place of a list, and made all of the claim's losses final.
-  forfeited: AsText<List<Period>>? = none,
-
-  // The veteran's claim whose grant, revision or lift brought it about, or none if it's by hand.
-  caused_by: Int? = none,
+  periods: List<Period> = [],
 
   // An appeal's late documents.
-  documents: AsText<List<Document>> = AsText([]),
+  documents: List<Document> = [],
+}
 
-  // The days that a restoration left in force, and those that the claim may yet get back. So as
-  // with a revision, the claim's days can be worked out without anything that came before.
-  in_force: AsText<List<Period>> = AsText([]),
-  still_lost: AsText<List<Period>> = AsText([]),
+pub type FollowupKind =
+  | suspended(Suspension)
+  | lifted
+  | appealed
+  | upheld
+  | revised
+  | restored(Restoration)
+
+pub type Suspension =
+  // An adjudicator named a period. Its lost days are `forfeited`, and listed merged and in order.
+  | by_hand(forfeited: List<Period>)
+
+  // This is by hand too, but an older build made it, and recorded no forfeits.
+  | before_forfeits
+
+  // A grant, a revision or a lift gave the days to the veteran's claim with this id.
+  | for_veteran(caused_by: Int)
+
+pub data Restoration {
+  caused_by: Int,  // the veteran's claim that was revised
+
+  // The days that it left in force, and those that the claim may yet get back. So as with a
+  // revision, the claim's days can be worked out without anything that came before.
+  in_force: List<Period>,
+  still_lost: List<Period>,
 }
 
 pub data CaseFile {
@@ -95,10 +107,10 @@ spec fn is_in_force_after(decided: [Period], followups: [Followup], id: Int, day
   was = is_in_force_after(decided, followups[..followups.size - 1], id, day)
   if last.claim_id != id { return was }
   match last.kind {
-    :suspended => was and not covers(last.periods.value, day)
-    :revised => covers(last.periods.value, day)
-    :restored => covers(last.in_force.value, day)
-    :lifted => was or covers(last.periods.value, day)
+    :suspended(_) => was and not covers(last.periods, day)
+    :revised => covers(last.periods, day)
+    :restored(restoration) => covers(restoration.in_force, day)
+    :lifted => was or covers(last.periods, day)
     :appealed | :upheld => was
   }
 }
@@ -113,7 +125,7 @@ spec fn given_after(decided: [Period], followups: [Followup], id: Int) -> [Perio
   claim if every each in followups { each.claim_id != id } { result == decided }
 
   last = followups.last() else return decided
-  if last.claim_id == id and last.kind == :revised { return last.periods.value }
+  if last.claim_id == id and last.kind == :revised { return last.periods }
   given_after(decided, followups[..followups.size - 1], id)
 }
 
@@ -216,10 +228,12 @@ spec fn count_derived(file: CaseFile) -> Int {
 
 spec fn count_own(file: CaseFile) -> Int { file.claims.size - count_derived(file) }
 
+spec fn is_by_hand(followup: Followup) -> Bool {
+  followup.kind is :suspended(:by_hand(_) | :before_forfeits)
+}
+
 spec fn count_by_hand(file: CaseFile, id: Int) -> Int {
-  file.followups.count(
-    each => each.claim_id == id and each.kind == :suspended and each.caused_by is none
-  )
+  file.followups.count(each => each.claim_id == id and is_by_hand(each))
 }
 
 spec fn is_documented(documents: [Document], granted: [Period]) -> Bool {
@@ -271,13 +285,12 @@ spec fn is_called_for(
     :grant(id, granted, _) => is_own(before, id) and is_caused_by(before, id, granted, added)
     :suspend(id, period, reasons) => added.claim_id == id
       and added.reasons == reasons
-      and added.caused_by is none
       and lists_taken_days(before, [period], added)
       and lists_forfeited_days(before, period, added)
     :appeal(id, late, reasons) => added.claim_id == id
       and added.kind == :appealed
       and added.reasons == reasons
-      and added.documents.value == late
+      and added.documents == late
     :uphold(id, reasons) =>
       added.claim_id == id and added.kind == :upheld and added.reasons == reasons
     :revise(id, revised, reasons, _) =>
@@ -287,27 +300,28 @@ spec fn is_called_for(
 }
 
 spec fn is_caused_by(before: CaseFile, id: Int, granted: [Period], added: Followup) -> Bool {
-  added.caused_by == id
+  added.kind is :suspended(:for_veteran(caused_by))
+    and caused_by == id
     and is_derived(before, added.claim_id)
-    and not added.periods.value.is_empty()
+    and not added.periods.is_empty()
     and lists_taken_days(before, granted, added)
-    and added.forfeited is none
 }
 
-// It suspends those of the `wanted` days on which its claim was in force.
+// It lists those of the `wanted` days on which its claim was in force.
 spec fn lists_taken_days(before: CaseFile, wanted: [Period], added: Followup) -> Bool {
-  added.kind == :suspended and every day: Int {
-    covers(added.periods.value, day)
-      == (is_in_force(before, added.claim_id, day) and covers(wanted, day))
+  every day: Int {
+    covers(added.periods, day) == (is_in_force(before, added.claim_id, day) and covers(wanted, day))
   }
 }
 
-// It forfeits the days of the period that its claim could still get back.
+// It's by hand, and forfeits the days of the period that its claim could still get back.
 spec fn lists_forfeited_days(before: CaseFile, period: Period, added: Followup) -> Bool {
-  added.forfeited is some(listed) and periods.are_apart(listed.value) and every day: Int {
-    covers(listed.value, day)
-      == (is_lost(before, added.claim_id, day) and period.first <= day <= period.last)
-  }
+  added.kind is :suspended(:by_hand(forfeited))
+    and periods.are_apart(forfeited)
+    and every day: Int {
+      covers(forfeited, day)
+        == (is_lost(before, added.claim_id, day) and period.first <= day <= period.last)
+    }
 }
 
 spec fn has_granted_days(before: CaseFile, after: CaseFile, id: Int, granted: [Period]) -> Bool {
@@ -332,7 +346,7 @@ spec fn adds_each_once(added: [Followup]) -> Bool {
   every i in 0..added.size {
     every j in i + 1..added.size {
       added[i].claim_id != added[j].claim_id
-        or (added[i].kind == :suspended and added[j].kind == :restored)
+        or (added[i].kind is :suspended(_) and added[j].kind is :restored(_))
     }
   }
 }
@@ -353,10 +367,10 @@ pub fn CaseFile.days_in_force(self, id: Int) -> List<Period> {
   for followup in @followups {
     if followup.claim_id != id { continue }
     match followup.kind {
-      :suspended => left = periods.without(left, followup.periods.value)
-      :revised => left = followup.periods.value
-      :restored => left = followup.in_force.value
-      :lifted => left = periods.merged(left + followup.periods.value)
+      :suspended(_) => left = periods.without(left, followup.periods)
+      :revised => left = followup.periods
+      :restored(restoration) => left = restoration.in_force
+      :lifted => left = periods.merged(left + followup.periods)
       :appealed | :upheld => {}
     }
   }
@@ -382,11 +396,10 @@ pub fn CaseFile.claims_in_force(self, day: Int) -> Set<Int> {
 
     id = followup.claim_id
     is_in_force_now = match followup.kind {
-      :suspended => ids.has(id) and not periods.has_day(followup.periods.value, day)
-      :revised => @decisions.has(id) and periods.has_day(followup.periods.value, day)
-      :restored => @decisions.has(id) and periods.has_day(followup.in_force.value, day)
-      :lifted =>
-        ids.has(id) or (@decisions.has(id) and periods.has_day(followup.periods.value, day))
+      :suspended(_) => ids.has(id) and not periods.has_day(followup.periods, day)
+      :revised => @decisions.has(id) and periods.has_day(followup.periods, day)
+      :restored(restoration) => @decisions.has(id) and periods.has_day(restoration.in_force, day)
+      :lifted => ids.has(id) or (@decisions.has(id) and periods.has_day(followup.periods, day))
       :appealed | :upheld => continue
     }
 
@@ -414,7 +427,7 @@ fn CaseFile.status_of(self, id: Int) -> Status {
   decision = @decisions.get(id) else return :pending
   if @has_open_appeal(id) { return :appealed }
   revision = @followups.last_where(each => each.claim_id == id and each.kind == :revised)
-  given = if revision is some(latest) { latest.periods.value } else { decision.periods.value }
+  given = if revision is some(latest) { latest.periods } else { decision.periods.value }
   if given.is_empty() { return :denied }
   if periods.are_within(given, @days_in_force(id)) { :granted } else { :suspended }
 }
@@ -592,8 +605,8 @@ pub fn CaseFile.apply(edit self, command: Command, stamp: Stamp) {
   // never one on which the veteran holds preference.
   claim if is_linked(old self) and has_only_given_days(old self) {
     has_only_given_days(self) and every added in added_to(old self, self) {
-      added.kind != :restored or every day: Int {
-        if covers(added.periods.value, day) {
+      added.kind is not :restored(_) or every day: Int {
+        if covers(added.periods, day) {
           covers(given_to(old self, added.claim_id), day)
             and is_lost(old self, added.claim_id, day)
             and not veteran_holds(self, day)
@@ -691,6 +704,10 @@ fn CaseFile.deny(edit self, id: Int, reasons: Reasons, stamp: Stamp) {
   @claims[id].status = :denied
 }
 
+fn Followup.is_suspension_by_hand(self) -> Bool {
+  @kind is :suspended(:by_hand(_) | :before_forfeits)
+}
+
 fn CaseFile.suspend(edit self, id: Int, period: Period, reasons: Reasons, stamp: Stamp) {
   claim keeps_rules(old self, self)
 
@@ -699,19 +716,16 @@ fn CaseFile.suspend(edit self, id: Int, period: Period, reasons: Reasons, stamp:
   at_stake = in_force + lost
   if not periods.meet(at_stake, [period]) { fail Refusal.not_in_force }
 
-  by_hand = @followups.count(
-    each => each.claim_id == id and each.kind == :suspended and each.caused_by is none
-  )
+  by_hand = @followups.count(each => each.claim_id == id and each.is_suspension_by_hand())
   ends_it = periods.are_within(at_stake, [period])
   if by_hand >= max_suspensions_by_hand and not ends_it { fail Refusal.too_many_suspensions }
 
   @record(Followup {
     claim_id: id,
-    kind: :suspended,
+    kind: :suspended(:by_hand(forfeited: periods.merged(periods.overlap(lost, [period])))),
     reasons,
     made: stamp,
-    periods: AsText(periods.overlap(in_force, [period])),
-    forfeited: AsText(periods.merged(periods.overlap(lost, [period]))),
+    periods: periods.overlap(in_force, [period]),
   })
 }
 
@@ -762,19 +776,25 @@ fn CaseFile.suspend_derived(edit self, granted: [Period], caused_by: Int, stamp:
 
     if @claims[id].application.kind == :derived {
       spec was = self
-      @suspend_days(id, granted, caused_by, stamp)
+      @suspend_for_veteran(id, granted, caused_by, stamp)
       proof follows_up_in_turn(old self, was, self, stamp)
     }
   }
 }
 
-// Suspends the claim for those of the `wanted` days on which it's in force, if there are any.
-fn CaseFile.suspend_days(edit self, id: Int, wanted: [Period], caused_by: Int, stamp: Stamp) {
+// Takes the days that the veteran was `granted` from a derived claim, if it's in force on any.
+fn CaseFile.suspend_for_veteran(
+  edit self,
+  id: Int,
+  granted: [Period],
+  caused_by: Int,
+  stamp: Stamp,
+) {
   claim only_follows_up(old self, self, stamp)
   claim if statuses_follow_history(old self) { statuses_follow_history(self) }
   claim every other: Int, day: Int {
     is_in_force(self, other, day)
-      == (is_in_force(old self, other, day) and not (other == id and covers(wanted, day)))
+      == (is_in_force(old self, other, day) and not (other == id and covers(granted, day)))
   }
 
   claim every other: Int { given_to(self, other) == given_to(old self, other) }
@@ -786,18 +806,17 @@ fn CaseFile.suspend_days(edit self, id: Int, wanted: [Period], caused_by: Int, s
   claim @followups.size <= (old @followups).size + 1
   claim every added in added_to(old self, self) {
     added.claim_id == id
-      and (not is_derived(old self, id) or is_caused_by(old self, caused_by, wanted, added))
+      and (not is_derived(old self, id) or is_caused_by(old self, caused_by, granted, added))
   }
 
-  lost = periods.overlap(@days_in_force(id), wanted)
-  if lost.is_empty() { return }
-  prove covers(lost, lost[0].first)
+  taken = periods.overlap(@days_in_force(id), granted)
+  if taken.is_empty() { return }
+  prove covers(taken, taken[0].first)
   @record(Followup {
     claim_id: id,
-    kind: :suspended,
-    periods: AsText(lost),
+    kind: :suspended(:for_veteran(caused_by)),
+    periods: taken,
     reasons: "The veteran was granted preference of their own for these dates.",
-    caused_by,
     made: stamp,
   })
 }
@@ -820,7 +839,7 @@ fn CaseFile.record(edit self, followup: Followup) {
   claim every other: Int {
     given_to(self, other)
       == if other == followup.claim_id and followup.kind == :revised and @decisions.has(other) {
-        followup.periods.value
+        followup.periods
       } else {
         given_to(old self, other)
       }
@@ -830,7 +849,7 @@ fn CaseFile.record(edit self, followup: Followup) {
     liftable(self, other)
       == if other != followup.claim_id {
         liftable(old self, other)
-      } else if followup.kind == :suspended and followup.caused_by is none {
+      } else if is_by_hand(followup) {
         some(followup)
       } else {
         none

@@ -6,6 +6,7 @@ import server/db_group
 import server/http
 import ./access { Adjudicator }
 import ./case_file { CaseFile, Claim, Command, Decision, Followup, Refusal, Stamp, is_sound }
+import ./followup_row { FollowupRow }
 
 // For any route that reads a file. The fullest has 1.6 million periods, which take a development
 // build over a second and about 200 MB. The rest is for slower machines, and for someone whose
@@ -109,21 +110,22 @@ fn save(me: Adjudicator, edit tx: Tx, veteran_id: Int, command: Command, stamp: 
 // They're added one at a time, so that their ids are in this order.
 fn append(me: Adjudicator, edit tx: Tx, veteran_id: Int, followups: [Followup]) {
   for each in followups {
-    if each.kind == :suspended {
+    row = followup_row.of(each)
+    if row.kind == :suspended {
       tx.execute("""
         insert into {access.suspensions(me)}
           (veteran_id, claim_id, periods, forfeited, reasons, caused_by, made_by, made_at)
-        values ({veteran_id}, {each.claim_id}, {each.periods}, {each.forfeited}, {each.reasons},
-          {each.caused_by}, {each.made.made_by}, {each.made.made_at})
+        values ({veteran_id}, {row.claim_id}, {row.periods}, {row.forfeited}, {row.reasons},
+          {row.caused_by}, {row.made.made_by}, {row.made.made_at})
         """)
     } else {
       tx.execute("""
         insert into {access.corrections(me)}
           (veteran_id, claim_id, kind, periods, caused_by, documents, in_force, still_lost,
             reasons, made_by, made_at)
-        values ({veteran_id}, {each.claim_id}, {each.kind}, {each.periods}, {each.caused_by},
-          {each.documents}, {each.in_force}, {each.still_lost},
-          {each.reasons}, {each.made.made_by}, {each.made.made_at})
+        values ({veteran_id}, {row.claim_id}, {row.kind}, {row.periods}, {row.caused_by},
+          {row.documents}, {row.in_force}, {row.still_lost},
+          {row.reasons}, {row.made.made_by}, {row.made.made_at})
         """)
     }
   }
@@ -198,12 +200,12 @@ pub fn read(me: Adjudicator, edit tx: Tx, ids: [Int], extent: Extent) -> CaseFil
 // Returns a file that has the claim's whole history, which a `current` one usually has already.
 pub fn with_history(me: Adjudicator, edit tx: Tx, take current: CaseFile, id: Int) -> CaseFile {
   is_partial =
-    current.followups.any(each => each.claim_id == id and each.kind is :revised | :restored)
+    current.followups.any(each => each.claim_id == id and each.kind is :revised | :restored(_))
   if is_partial { read(me, edit tx, [id], :whole) } else { current }
 }
 
 fn read_followups(me: Adjudicator, edit tx: Tx, ids: [Int], extent: Extent) -> List<Followup> {
-  tx.all<Followup>("""
+  rows = tx.all<FollowupRow>("""
     select * from (
       select id, claim_id, kind, reasons, made_by, made_at, periods, caused_by, documents,
         in_force, still_lost, null as forfeited
@@ -218,6 +220,10 @@ fn read_followups(me: Adjudicator, edit tx: Tx, ids: [Int], extent: Extent) -> L
       where claim_id = followup.claim_id and kind in ('revised', 'restored'))
     order by id
     """)
+
+  var followups = List<Followup>()
+  for row in take rows { followups.push(row.into_followup()) }
+  followups
 }
 
 // Like `read`, for one person's claims, which may come from several veterans' files.

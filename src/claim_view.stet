@@ -104,32 +104,32 @@ fn history_of(file: CaseFile, id: Int) -> List<Entry> {
 }
 
 fn entry_for(followup: Followup) -> Entry {
-  Followup { made, reasons, caused_by, .. } = followup
-  periods = followup.periods.value
+  Followup { made, reasons, periods, documents, .. } = followup
   match followup.kind {
-    :suspended => Entry {
+    :suspended(:for_veteran(caused_by)) => Entry {
       ..entry(:suspended, made),
       reasons,
       periods,
-      forfeited: if followup.forfeited is some(listed) and not listed.value.is_empty() {
-        listed.value
-      } else {
-        none
-      },
       caused_by,
     }
-    :appealed => {
-      late = followup.documents.value
-      Entry {
-        ..entry(:appealed, made),
-        reasons,
-        documents: if late.is_empty() { none } else { late },
-      }
+    :suspended(:by_hand(forfeited)) if not forfeited.is_empty() => Entry {
+      ..entry(:suspended, made),
+      reasons,
+      periods,
+      forfeited,
     }
+    :suspended(_) => Entry { ..entry(:suspended, made), reasons, periods }
+    :lifted => Entry { ..entry(:lifted, made), reasons, periods }
+    :appealed if not documents.is_empty() => Entry { ..entry(:appealed, made), reasons, documents }
+    :appealed => Entry { ..entry(:appealed, made), reasons }
     :upheld => Entry { ..entry(:upheld, made), reasons }
     :revised => Entry { ..entry(:revised, made), reasons, periods }
-    :restored => Entry { ..entry(:restored, made), reasons, periods, caused_by }
-    :lifted => Entry { ..entry(:lifted, made), reasons, periods }
+    :restored(restoration) => Entry {
+      ..entry(:restored, made),
+      reasons,
+      periods,
+      caused_by: restoration.caused_by,
+    }
   }
 }
 
@@ -187,36 +187,33 @@ spec fn shows_decision(shown: Entry, decision: Decision) -> Bool {
 }
 
 spec fn shows_followup(shown: Entry, followup: Followup) -> Bool {
-  Followup { kind, made, reasons, caused_by, .. } = followup
-  late = followup.documents.value
+  Followup { kind, made, reasons, documents, .. } = followup
   shown.reasons == reasons
     and match kind {
-      :suspended => shows(shown, :suspended, made)
+      :suspended(_) => shows(shown, :suspended, made)
       :appealed => shows(shown, :appealed, made)
       :upheld => shows(shown, :upheld, made)
       :revised => shows(shown, :revised, made)
-      :restored => shows(shown, :restored, made)
+      :restored(_) => shows(shown, :restored, made)
       :lifted => shows(shown, :lifted, made)
     }
     and (if kind is :appealed | :upheld {
       shown.periods is none
     } else {
-      shown.periods == followup.periods.value
+      shown.periods == followup.periods
     })
-    and (if kind == :suspended
-        and followup.forfeited is some(listed)
-        and not listed.value.is_empty() {
-          shown.forfeited == listed.value
-        } else {
-          shown.forfeited is none
-        })
-    and (if kind is :suspended | :restored {
-      shown.caused_by == caused_by
+    and (if kind is :suspended(:by_hand(forfeited)) and not forfeited.is_empty() {
+      shown.forfeited == forfeited
     } else {
-      shown.caused_by is none
+      shown.forfeited is none
     })
-    and (if kind == :appealed and not late.is_empty() {
-      shown.documents == late
+    and match kind {
+      :suspended(:for_veteran(caused_by)) => shown.caused_by == caused_by
+      :restored(restoration) => shown.caused_by == restoration.caused_by
+      else => shown.caused_by is none
+    }
+    and (if kind == :appealed and not documents.is_empty() {
+      shown.documents == documents
     } else {
       shown.documents is none
     })

@@ -11,12 +11,12 @@ spec fn liftable_after(followups: [Followup], id: Int) -> Followup? {
 
   last = followups.last() else return none
   if last.claim_id != id { return liftable_after(followups[..followups.size - 1], id) }
-  if last.kind == :suspended and last.caused_by is none { last } else { none }
+  if is_by_hand(last) { last } else { none }
 }
 
 // Whether that suspension took the day.
 spec fn is_liftable(file: CaseFile, id: Int, day: Int) -> Bool {
-  liftable(file, id) is some(suspension) and covers(suspension.periods.value, day)
+  liftable(file, id) is some(suspension) and covers(suspension.periods, day)
 }
 
 // Whether that suspension forfeited the day.
@@ -45,7 +45,7 @@ spec fn bar_to_lift(file: CaseFile, id: Int, by: Str) -> Refusal? {
   suspension = liftable(file, id) else return :nothing_to_lift
   if suspension.made.made_by != by { return :not_your_suspension }
   if count_of(file, id, :lifted) >= 2 { return :too_many_lifts }
-  if is_derived(file, id) and veteran_holds_some(file, suspension.periods.value) {
+  if is_derived(file, id) and veteran_holds_some(file, suspension.periods) {
     return :veteran_holds_preference
   }
 
@@ -79,15 +79,12 @@ spec fn is_lost_after_lift(
 
 spec fn lift_calls_for(before: CaseFile, id: Int, reasons: Str, added: Followup) -> Bool {
   suspension = liftable(before, id) else return false
-  taken = suspension.periods.value
+  taken = suspension.periods
   if added.kind != :lifted {
     return is_own(before, id) and is_caused_by(before, id, taken, added)
   }
 
-  added.claim_id == id
-    and added.periods.value == taken
-    and added.reasons == reasons
-    and added.caused_by is none
+  added.claim_id == id and added.periods == taken and added.reasons == reasons
 }
 
 // ## Lifting
@@ -122,9 +119,9 @@ fn CaseFile.lift(edit self, id: Int, reasons: Reasons, stamp: Stamp) {
   if @count(id, :lifted) >= max_lifts { fail Refusal.too_many_lifts }
 
   // The other side of the family may have been given these days since, so treat them as a grant's.
-  taken = copy suspension.periods.value
+  taken = copy suspension.periods
   @check_free_of_veteran(id, taken)
-  @record(Followup { claim_id: id, kind: :lifted, reasons, made: stamp, periods: AsText(taken) })
+  @record(Followup { claim_id: id, kind: :lifted, reasons, made: stamp, periods: taken })
   prove if is_linked(old self) {
     every day: Int {
       is_in_force(self, id, day) == (is_in_force(old self, id, day) or covers(taken, day))
@@ -149,7 +146,7 @@ fn CaseFile.suspension_to_lift(self, id: Int) -> Followup? {
 
   for last in reverse @followups {
     if last.claim_id != id { continue }
-    return if last.kind == :suspended and last.caused_by is none { last } else { none }
+    return if last.is_suspension_by_hand() { last } else { none }
   }
 
   none

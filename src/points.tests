@@ -22,13 +22,12 @@ fn broken_up(claims: Int, suspensions_each: Int, periods_each: Int) -> CaseFile 
     file.claims[id] = Claim { application, entered: made, status: :suspended }
     file.decisions[id] = Decision { periods: AsText(granted), reasons: "why", made }
     for n in 0..suspensions_each {
-      lost = List.filled_by(periods_each, i => one_day(2 * (n * periods_each + i) + 1))
+      taken = List.filled_by(periods_each, i => one_day(2 * (n * periods_each + i) + 1))
       file.followups.push(Followup {
         claim_id: id,
-        kind: :suspended,
-        periods: AsText(lost),
+        kind: :suspended(:by_hand(forfeited: [])),
+        periods: taken,
         reasons: "why",
-        caused_by: none,
         made,
       })
     }
@@ -39,8 +38,8 @@ fn broken_up(claims: Int, suspensions_each: Int, periods_each: Int) -> CaseFile 
 
 // A test's CPU time is counted in steps, so this doesn't depend on the machine.
 test "points take at most 250 ms to work out, whichever way a history grows" {
-  (claims, suspensions, lost) = each((20_000, 1, 1), (1, 20_000, 1), (1, 1, 20_000), (30, 30, 30))
-  file = broken_up(claims, suspensions, lost)
+  (claims, suspensions, taken) = each((20_000, 1, 1), (1, 20_000, 1), (1, 1, 20_000), (30, 30, 30))
+  file = broken_up(claims, suspensions, taken)
   found = tasks.isolated(limits: tasks.Limits { cpu: :total(250ms) }, () => {
     (held(file, 1, 1), held(file, 1, 2))
   })

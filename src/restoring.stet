@@ -19,18 +19,19 @@ spec fn is_lost_after(followups: [Followup], id: Int, day: Int) -> Bool {
   was = is_lost_after(earlier, id, day)
   if last.claim_id != id { return was }
   match last.kind {
-    :suspended if last.caused_by is not none => was or covers(last.periods.value, day)
-    :suspended => was and last.forfeited is some(listed) and not covers(listed.value, day)
+    :suspended(:for_veteran(_)) => was or covers(last.periods, day)
+    :suspended(:by_hand(forfeited)) => was and not covers(forfeited, day)
+    :suspended(:before_forfeits) => false
     :lifted =>
       was or (liftable_after(earlier, id) is some(suspension) and forfeits(suspension, day))
     :revised => false
-    :restored => covers(last.still_lost.value, day)
+    :restored(restoration) => covers(restoration.still_lost, day)
     :appealed | :upheld => was
   }
 }
 
 spec fn forfeits(suspension: Followup, day: Int) -> Bool {
-  suspension.forfeited is some(listed) and covers(listed.value, day)
+  suspension.kind is :suspended(:by_hand(forfeited)) and covers(forfeited, day)
 }
 
 spec fn is_lost_or_taken(before: CaseFile, after: CaseFile, id: Int, day: Int) -> Bool {
@@ -79,23 +80,23 @@ spec fn honors_suspensions(file: CaseFile) -> Bool {
 
 // It restores some days to a derived claim, merged and in order.
 spec fn is_restoration(before: CaseFile, caused_by: Int, added: Followup) -> Bool {
-  added.kind == :restored
-    and added.caused_by == caused_by
+  added.kind is :restored(restoration)
+    and restoration.caused_by == caused_by
     and is_derived(before, added.claim_id)
-    and not added.periods.value.is_empty()
-    and periods.are_apart(added.periods.value)
+    and not added.periods.is_empty()
+    and periods.are_apart(added.periods)
 }
 
 // It lists just the days that its claim had lost, and that aren't `held`.
 spec fn gives_back(before: CaseFile, held: [Period], caused_by: Int, added: Followup) -> Bool {
   is_restoration(before, caused_by, added) and every day: Int {
-    covers(added.periods.value, day)
-      == (is_lost(before, added.claim_id, day) and not covers(held, day))
+    covers(added.periods, day) == (is_lost(before, added.claim_id, day) and not covers(held, day))
   }
 }
 
 // ## Restoring
 
+// Returns the days that the veteran has taken from the claim, and that it could still get back.
 fn CaseFile.days_lost(self, id: Int) -> List<Period> {
   claim every day: Int { covers(result, day) == is_lost(self, id, day) }
 
@@ -113,17 +114,18 @@ fn CaseFile.days_lost(self, id: Int) -> List<Period> {
     if followup.claim_id != id { continue }
     forfeited_before = replace(edit just_forfeited, [])
     match followup.kind {
-      :suspended => if followup.caused_by is not none {
-        lost.extend(followup.periods.value)
-      } else if followup.forfeited is some(listed) {
-        lost = periods.without(lost, listed.value)
-        just_forfeited = listed.value
-      } else {
-        lost.clear()
+      :suspended(:for_veteran(_)) => lost.extend(followup.periods)
+      :suspended(:by_hand(forfeited)) => {
+        lost = periods.without(lost, forfeited)
+        just_forfeited = forfeited
       }
+
+      // When this was made, any suspension by hand made all earlier losses final, even if it was
+      // then lifted. It may stand for a divorce, so it keeps that meaning.
+      :suspended(:before_forfeits) => lost.clear()
       :lifted => lost.append(forfeited_before)
       :revised => lost.clear()
-      :restored => lost = followup.still_lost.value
+      :restored(restoration) => lost = restoration.still_lost
       :appealed | :upheld => {}
     }
   }
@@ -205,15 +207,18 @@ fn CaseFile.restore_days(edit self, id: Int, held: [Period], caused_by: Int, sta
   regained = periods.merged(periods.without(lost, held))
   if regained.is_empty() { return }
   prove covers(regained, regained[0].first) and is_lost(self, id, regained[0].first)
+  restoration = Restoration {
+    caused_by,
+    in_force: periods.merged(@days_in_force(id) + regained),
+    still_lost: periods.merged(periods.without(lost, regained)),
+  }
+
   @record(Followup {
     claim_id: id,
-    kind: :restored,
+    kind: :restored(restoration),
     reasons: "The veteran's claim was revised, and they hold no preference of their own on these dates.",
     made: stamp,
-    periods: AsText(regained),
-    caused_by,
-    in_force: AsText(periods.merged(@days_in_force(id) + regained)),
-    still_lost: AsText(periods.merged(periods.without(lost, regained))),
+    periods: regained,
   })
 }
 
