@@ -1,6 +1,6 @@
 // The rules of adjudication, on plain values. A case file has a veteran's own claims and those that
 // derive from them, which is everything that a decision on any one of them depends on.
-part appeals, restoring, lifting, case_lemmas
+part case_file/appeals, case_file/restoring, case_file/lifting, case_file/lemmas
 
 import json { AsText, Json }
 import maps
