@@ -1,6 +1,7 @@
 // The rules of adjudication, on plain values. A case file has a veteran's own claims and those that
 // derive from them, which is everything that a decision on any one of them depends on.
-part case_file/appeals, case_file/restoring, case_file/lifting, case_file/lemmas
+part case_file/suspending, case_file/lifting, case_file/appeals, case_file/restoring
+part case_file/lemmas
 
 import json { AsText, Json }
 import maps
@@ -228,14 +229,6 @@ spec fn count_derived(file: CaseFile) -> Int {
 
 spec fn count_own(file: CaseFile) -> Int { file.claims.size - count_derived(file) }
 
-spec fn is_by_hand(followup: Followup) -> Bool {
-  followup.kind is :suspended(:by_hand(_) | :before_forfeits)
-}
-
-spec fn count_by_hand(file: CaseFile, id: Int) -> Int {
-  file.followups.count(each => each.claim_id == id and is_by_hand(each))
-}
-
 spec fn is_documented(documents: [Document], granted: [Period]) -> Bool {
   every day: Int {
     if covers(granted, day) {
@@ -297,31 +290,6 @@ spec fn is_called_for(
       not is_linked(before) or revision_calls_for(before, after, id, revised, reasons, added)
     :lift(id, reasons) => lift_calls_for(before, id, reasons, added)
   }
-}
-
-spec fn is_caused_by(before: CaseFile, id: Int, granted: [Period], added: Followup) -> Bool {
-  added.kind is :suspended(:for_veteran(caused_by))
-    and caused_by == id
-    and is_derived(before, added.claim_id)
-    and not added.periods.is_empty()
-    and lists_taken_days(before, granted, added)
-}
-
-// It lists those of the `wanted` days on which its claim was in force.
-spec fn lists_taken_days(before: CaseFile, wanted: [Period], added: Followup) -> Bool {
-  every day: Int {
-    covers(added.periods, day) == (is_in_force(before, added.claim_id, day) and covers(wanted, day))
-  }
-}
-
-// It's by hand, and forfeits the days of the period that its claim could still get back.
-spec fn lists_forfeited_days(before: CaseFile, period: Period, added: Followup) -> Bool {
-  added.kind is :suspended(:by_hand(forfeited))
-    and periods.are_apart(forfeited)
-    and every day: Int {
-      covers(forfeited, day)
-        == (is_lost(before, added.claim_id, day) and period.first <= day <= period.last)
-    }
 }
 
 spec fn has_granted_days(before: CaseFile, after: CaseFile, id: Int, granted: [Period]) -> Bool {
@@ -473,8 +441,7 @@ pub type Refusal =
 // revision or a lift does to derived claims is never refused, and the limits on claims, appeals and
 // lifts bound that.
 pub const max_claims = 100
-pub const max_derived_claims = 50   // so that there's room for the veteran's own
-const max_suspensions_by_hand = 10  // of one claim, besides one that ends it altogether
+pub const max_derived_claims = 50  // so that there's room for the veteran's own
 
 // The one way that a file changes.
 pub fn CaseFile.apply(edit self, command: Command, stamp: Stamp) {
@@ -704,31 +671,6 @@ fn CaseFile.deny(edit self, id: Int, reasons: Reasons, stamp: Stamp) {
   @claims[id].status = :denied
 }
 
-fn Followup.is_suspension_by_hand(self) -> Bool {
-  @kind is :suspended(:by_hand(_) | :before_forfeits)
-}
-
-fn CaseFile.suspend(edit self, id: Int, period: Period, reasons: Reasons, stamp: Stamp) {
-  claim keeps_rules(old self, self)
-
-  @check_entered_by_another(id, stamp)
-  (in_force, lost) = (@days_in_force(id), @days_lost(id))
-  at_stake = in_force + lost
-  if not periods.meet(at_stake, [period]) { fail Refusal.not_in_force }
-
-  by_hand = @followups.count(each => each.claim_id == id and each.is_suspension_by_hand())
-  ends_it = periods.are_within(at_stake, [period])
-  if by_hand >= max_suspensions_by_hand and not ends_it { fail Refusal.too_many_suspensions }
-
-  @record(Followup {
-    claim_id: id,
-    kind: :suspended(:by_hand(forfeited: periods.merged(periods.overlap(lost, [period])))),
-    reasons,
-    made: stamp,
-    periods: periods.overlap(in_force, [period]),
-  })
-}
-
 fn CaseFile.check_may_decide(self, id: Int, stamp: Stamp) {
   @check_entered_by_another(id, stamp)
   if @decisions.has(id) { fail Refusal.already_decided }
@@ -737,88 +679,6 @@ fn CaseFile.check_may_decide(self, id: Int, stamp: Stamp) {
 fn CaseFile.check_entered_by_another(self, id: Int, stamp: Stamp) {
   filed = @claims.get(id) else fail Refusal.no_such_claim
   if filed.entered.made_by == stamp.made_by { fail Refusal.own_entry }
-}
-
-fn CaseFile.suspend_derived(edit self, granted: [Period], caused_by: Int, stamp: Stamp) {
-  claim only_follows_up(old self, self, stamp)
-  claim if is_linked(old self) { is_linked(self) }
-  claim if statuses_follow_history(old self) { statuses_follow_history(self) }
-  claim every other: Int, day: Int {
-    is_in_force(self, other, day)
-      == (is_in_force(old self, other, day)
-        and not (is_derived(old self, other) and covers(granted, day)))
-  }
-
-  claim every other: Int { given_to(self, other) == given_to(old self, other) }
-  claim keeps_suspensions(old self, self)
-  claim every other: Int, day: Int {
-    is_lost(self, other, day) == is_lost_or_taken(old self, self, other, day)
-  }
-
-  claim adds_each_once(added_to(old self, self))
-  claim every added in added_to(old self, self) {
-    is_caused_by(old self, caused_by, granted, added)
-  }
-
-  ids = @claims.keys()
-  for at, id in ids {
-    invariant only_follows_up(old self, self, stamp)
-    invariant every other: Int, day: Int {
-      is_in_force(self, other, day)
-        == (is_in_force(old self, other, day)
-          and not (ids[..at].has(other) and is_derived(old self, other) and covers(granted, day)))
-    }
-
-    invariant adds_each_once(added_to(old self, self))
-    invariant every added in added_to(old self, self) {
-      ids[..at].has(added.claim_id) and is_caused_by(old self, caused_by, granted, added)
-    }
-
-    if @claims[id].application.kind == :derived {
-      spec was = self
-      @suspend_for_veteran(id, granted, caused_by, stamp)
-      proof follows_up_in_turn(old self, was, self, stamp)
-    }
-  }
-}
-
-// Takes the days that the veteran was `granted` from a derived claim, if it's in force on any.
-fn CaseFile.suspend_for_veteran(
-  edit self,
-  id: Int,
-  granted: [Period],
-  caused_by: Int,
-  stamp: Stamp,
-) {
-  claim only_follows_up(old self, self, stamp)
-  claim if statuses_follow_history(old self) { statuses_follow_history(self) }
-  claim every other: Int, day: Int {
-    is_in_force(self, other, day)
-      == (is_in_force(old self, other, day) and not (other == id and covers(granted, day)))
-  }
-
-  claim every other: Int { given_to(self, other) == given_to(old self, other) }
-  claim every other: Int, day: Int {
-    is_lost(self, other, day) == is_lost_or_taken(old self, self, other, day)
-  }
-
-  claim keeps_suspensions(old self, self)
-  claim @followups.size <= (old @followups).size + 1
-  claim every added in added_to(old self, self) {
-    added.claim_id == id
-      and (not is_derived(old self, id) or is_caused_by(old self, caused_by, granted, added))
-  }
-
-  taken = periods.overlap(@days_in_force(id), granted)
-  if taken.is_empty() { return }
-  prove covers(taken, taken[0].first)
-  @record(Followup {
-    claim_id: id,
-    kind: :suspended(:for_veteran(caused_by)),
-    periods: taken,
-    reasons: "The veteran was granted preference of their own for these dates.",
-    made: stamp,
-  })
 }
 
 fn CaseFile.record(edit self, followup: Followup) {

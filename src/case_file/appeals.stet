@@ -75,40 +75,6 @@ spec fn bar_to_revision(
   none
 }
 
-// Whether an unlifted suspension by hand has taken or forfeited the day, since the claim's latest
-// followup of that kind, if it has one.
-spec fn is_suspended_since(file: CaseFile, id: Int, since: FollowupKind, day: Int) -> Bool {
-  is_suspended_after(file.followups, id, since, day, false)
-}
-
-// `is_lifted` says whether the claim's next followup, after these, is a lift.
-spec fn is_suspended_after(
-  followups: [Followup],
-  id: Int,
-  since: FollowupKind,
-  day: Int,
-  is_lifted: Bool,
-) -> Bool {
-  claim if result {
-    any each in followups { each.claim_id == id }
-  }
-
-  claim if since == :revised and not is_lifted and liftable_after(followups, id) is some(latest) {
-    if covers(latest.periods, day) or forfeits(latest, day) { result }
-  }
-
-  last = followups.last() else return false
-  earlier = followups[..followups.size - 1]
-  if last.claim_id != id {
-    return is_suspended_after(earlier, id, since, day, is_lifted)
-  }
-
-  if last.kind == since { return false }
-  stands = is_by_hand(last) and not is_lifted
-  (stands and (covers(last.periods, day) or forfeits(last, day)))
-    or is_suspended_after(earlier, id, since, day, last.kind == :lifted)
-}
-
 // The documents of the claim and of all its appeals.
 spec fn documents_of(file: CaseFile, id: Int) -> [Document] {
   filed = file.claims.get(id) else return []
@@ -296,33 +262,6 @@ fn CaseFile.all_documents(self, id: Int) -> List<Document> {
   }
 
   documents
-}
-
-// Returns the days that unlifted suspensions by hand took or forfeited since the latest appeal.
-fn CaseFile.days_suspended_during_appeal(self, id: Int) -> List<Period> {
-  claim every day: Int {
-    covers(result, day) == is_suspended_since(self, id, :appealed, day)
-  }
-
-  var days = List<Period>(), is_lifted = false
-  for at, each in reverse @followups {
-    invariant every day: Int {
-      is_suspended_since(self, id, :appealed, day)
-        == (covers(days, day)
-          or is_suspended_after(@followups[..at], id, :appealed, day, is_lifted))
-    }
-
-    if each.claim_id != id { continue }
-    if each.kind == :appealed { break }
-    if each.is_suspension_by_hand() and not is_lifted {
-      days.extend(each.periods)
-      if each.kind is :suspended(:by_hand(forfeited)) { days.extend(forfeited) }
-    }
-
-    is_lifted = each.kind == :lifted  // A lift comes straight after its suspension.
-  }
-
-  days
 }
 
 fn CaseFile.check_may_rule(self, id: Int, stamp: Stamp) {

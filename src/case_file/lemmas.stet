@@ -36,8 +36,8 @@ proof fn revision_keeps_rules(
 
 proof fn lift_suspends_nothing(followups: [Followup], id: Int) {
   claim every day: Int {
-    if is_suspended_after(followups, id, :revised, day, true) {
-      is_suspended_after(followups, id, :revised, day, false)
+    if is_suspended_after(followups, id, :revised, day, next_is_lift: true) {
+      is_suspended_after(followups, id, :revised, day, next_is_lift: false)
     }
   }
 

@@ -3,42 +3,6 @@ part of case_file
 
 // ## Terms for the claims
 
-// The last entry in the claim's history, if that's a suspension by hand.
-spec fn liftable(file: CaseFile, id: Int) -> Followup? { liftable_after(file.followups, id) }
-
-spec fn liftable_after(followups: [Followup], id: Int) -> Followup? {
-  claim if result is some(found) { followups.has(found) and found.claim_id == id }
-
-  last = followups.last() else return none
-  if last.claim_id != id { return liftable_after(followups[..followups.size - 1], id) }
-  if is_by_hand(last) { last } else { none }
-}
-
-// Whether that suspension took the day.
-spec fn is_liftable(file: CaseFile, id: Int, day: Int) -> Bool {
-  liftable(file, id) is some(suspension) and covers(suspension.periods, day)
-}
-
-// Whether that suspension forfeited the day.
-spec fn is_forfeit_liftable(file: CaseFile, id: Int, day: Int) -> Bool {
-  liftable(file, id) is some(suspension) and forfeits(suspension, day)
-}
-
-// Whether the day would still be suspended by hand if that suspension were lifted.
-spec fn outlasts_lift(file: CaseFile, id: Int, day: Int) -> Bool {
-  is_suspended_after(file.followups, id, :revised, day, true)
-}
-
-// The same days are suspended by hand, and nothing has become liftable.
-spec fn keeps_suspensions(before: CaseFile, after: CaseFile) -> Bool {
-  every id: Int, day: Int {
-    is_suspended_since(after, id, :revised, day) == is_suspended_since(before, id, :revised, day)
-      and (liftable(after, id) is none
-        or (liftable(after, id) == liftable(before, id)
-          and outlasts_lift(after, id, day) == outlasts_lift(before, id, day)))
-  }
-}
-
 // It gives the first cause that there is to refuse a lift.
 spec fn bar_to_lift(file: CaseFile, id: Int, by: Str) -> Refusal? {
   if not file.claims.has(id) { return :no_such_claim }

@@ -30,10 +30,6 @@ spec fn is_lost_after(followups: [Followup], id: Int, day: Int) -> Bool {
   }
 }
 
-spec fn forfeits(suspension: Followup, day: Int) -> Bool {
-  suspension.kind is :suspended(:by_hand(forfeited)) and covers(forfeited, day)
-}
-
 spec fn is_lost_or_taken(before: CaseFile, after: CaseFile, id: Int, day: Int) -> Bool {
   is_lost(before, id, day) or (is_in_force(before, id, day) and not is_in_force(after, id, day))
 }
@@ -63,18 +59,6 @@ spec fn has_only_given_days(file: CaseFile) -> Bool {
         or is_forfeit_liftable(file, id, day) {
       covers(given_to(file, id), day)
     }
-  }
-}
-
-// No day is more than one of these: in force, lost, or suspended by hand since the claim's latest
-// revision. And a day that a lift would free was taken or forfeited just once.
-spec fn honors_suspensions(file: CaseFile) -> Bool {
-  every id: Int, day: Int {
-    (taken, forfeited) = (is_liftable(file, id, day), is_forfeit_liftable(file, id, day))
-    not (is_in_force(file, id, day) and is_lost(file, id, day))
-      and not (is_suspended_since(file, id, :revised, day) and has_or_may_regain(file, id, day))
-      and not (taken and forfeited)
-      and not ((taken or forfeited) and outlasts_lift(file, id, day))
   }
 }
 
