@@ -1,7 +1,7 @@
 // The rules of adjudication, on plain values. A case file has a veteran's own claims and those that
 // derive from them, which is everything that a decision on any one of them depends on.
 part case_file/suspending, case_file/lifting, case_file/appeals, case_file/restoring
-part case_file/lemmas
+part case_file/reading, case_file/lemmas
 
 import json { AsText, Json }
 import maps
@@ -95,49 +95,6 @@ pub data CaseFile {
 
 // ## Terms for the claims
 
-// A claim starts with the days that were decided, and each of its followups may change them.
-pub spec fn is_in_force(file: CaseFile, id: Int, day: Int) -> Bool {
-  file.decisions.get(id) is some(decision)
-    and is_in_force_after(decision.periods.value, file.followups, id, day)
-}
-
-spec fn is_in_force_after(decided: [Period], followups: [Followup], id: Int, day: Int) -> Bool {
-  claim if every each in followups { each.claim_id != id } { result == covers(decided, day) }
-
-  last = followups.last() else return covers(decided, day)
-  was = is_in_force_after(decided, followups[..followups.size - 1], id, day)
-  if last.claim_id != id { return was }
-  match last.kind {
-    :suspended(_) => was and not covers(last.periods, day)
-    :revised => covers(last.periods, day)
-    :restored(restoration) => covers(restoration.in_force, day)
-    :lifted => was or covers(last.periods, day)
-    :appealed | :upheld => was
-  }
-}
-
-// The periods that the claim's latest decision or revision gave it.
-spec fn given_to(file: CaseFile, id: Int) -> [Period] {
-  decision = file.decisions.get(id) else return []
-  given_after(decision.periods.value, file.followups, id)
-}
-
-spec fn given_after(decided: [Period], followups: [Followup], id: Int) -> [Period] {
-  claim if every each in followups { each.claim_id != id } { result == decided }
-
-  last = followups.last() else return decided
-  if last.claim_id == id and last.kind == :revised { return last.periods }
-  given_after(decided, followups[..followups.size - 1], id)
-}
-
-spec fn is_derived(file: CaseFile, id: Int) -> Bool {
-  file.claims.get(id) is some(filed) and filed.application.kind == :derived
-}
-
-spec fn is_own(file: CaseFile, id: Int) -> Bool {
-  file.claims.get(id) is some(filed) and filed.application.kind != :derived
-}
-
 // What the database's foreign keys ensure.
 spec fn is_linked(file: CaseFile) -> Bool {
   (every id, _ in file.decisions { file.claims.has(id) })
@@ -156,15 +113,6 @@ spec fn is_exclusive(file: CaseFile) -> Bool {
 // The queues go by a claim's stored status, so it has to be the one that its history gives.
 spec fn statuses_follow_history(file: CaseFile) -> Bool {
   every id, filed in file.claims { filed.status == status_by_history(file, id) }
-}
-
-spec fn status_by_history(file: CaseFile, id: Int) -> Status {
-  if not file.decisions.has(id) { return :pending }
-  if is_appealed(file, id) { return :appealed }
-  given = given_to(file, id)
-  if given.is_empty() { return :denied }
-  if every day: Int { not covers(given, day) or is_in_force(file, id, day) } { return :granted }
-  :suspended
 }
 
 // The rules that a stored file keeps.
@@ -208,10 +156,6 @@ spec fn has_cause(file: CaseFile, command: Command, by: Str, refusal: Refusal) -
   }
 }
 
-spec fn has_or_may_regain(file: CaseFile, id: Int, day: Int) -> Bool {
-  is_in_force(file, id, day) or is_lost(file, id, day)
-}
-
 spec fn bars_deciding(file: CaseFile, id: Int, by: Str, refusal: Refusal) -> Bool {
   bars_acting(file, id, by, refusal) or (refusal == :already_decided and file.decisions.has(id))
 }
@@ -234,12 +178,6 @@ spec fn is_documented(documents: [Document], granted: [Period]) -> Bool {
     if covers(granted, day) {
       any document in documents { document.covers.first <= day <= document.covers.last }
     }
-  }
-}
-
-spec fn veteran_holds_some(file: CaseFile, wanted: [Period]) -> Bool {
-  any own: Int, day: Int {
-    is_own(file, own) and is_in_force(file, own, day) and covers(wanted, day)
   }
 }
 
@@ -317,87 +255,6 @@ spec fn adds_each_once(added: [Followup]) -> Bool {
         or (added[i].kind is :suspended(_) and added[j].kind is :restored(_))
     }
   }
-}
-
-// ## Reading a file
-
-fn documents_cover(documents: [Document], granted: [Period]) -> Bool {
-  claim result == is_documented(documents, granted)
-
-  periods.are_within(granted, documents.map(document => document.covers))
-}
-
-pub fn CaseFile.days_in_force(self, id: Int) -> List<Period> {
-  claim every day: Int { covers(result, day) == is_in_force(self, id, day) }
-
-  decision = @decisions.get(id) else return []
-  var left = copy decision.periods.value
-  for followup in @followups {
-    if followup.claim_id != id { continue }
-    match followup.kind {
-      :suspended(_) => left = periods.without(left, followup.periods)
-      :revised => left = followup.periods
-      :restored(restoration) => left = restoration.in_force
-      :lifted => left = periods.merged(left + followup.periods)
-      :appealed | :upheld => {}
-    }
-  }
-
-  left
-}
-
-// Returns the ids of the claims that are in force on the day.
-pub fn CaseFile.claims_in_force(self, day: Int) -> Set<Int> {
-  claim every id: Int { result.has(id) == is_in_force(self, id, day) }
-
-  var ids = Set<Int>()
-  for id, decision in @decisions {
-    if periods.has_day(decision.periods.value, day) { ids.add(id) }
-  }
-
-  for at, followup in @followups {
-    invariant every id: Int {
-      ids.has(id)
-        == (@decisions.get(id) is some(decision)
-          and is_in_force_after(decision.periods.value, @followups[..at], id, day))
-    }
-
-    id = followup.claim_id
-    is_in_force_now = match followup.kind {
-      :suspended(_) => ids.has(id) and not periods.has_day(followup.periods, day)
-      :revised => @decisions.has(id) and periods.has_day(followup.periods, day)
-      :restored(restoration) => @decisions.has(id) and periods.has_day(restoration.in_force, day)
-      :lifted => ids.has(id) or (@decisions.has(id) and periods.has_day(followup.periods, day))
-      :appealed | :upheld => continue
-    }
-
-    if is_in_force_now { ids.add(id) } else { _ = ids.swap_remove(id) }
-  }
-
-  ids
-}
-
-fn CaseFile.veteran_holds_any(self, wanted: [Period]) -> Bool {
-  claim result == veteran_holds_some(self, wanted)
-
-  for id, filed in @claims {
-    if filed.application.kind != :derived and periods.meet(wanted, @days_in_force(id)) {
-      return true
-    }
-  }
-
-  false
-}
-
-fn CaseFile.status_of(self, id: Int) -> Status {
-  claim result == status_by_history(self, id)
-
-  decision = @decisions.get(id) else return :pending
-  if @has_open_appeal(id) { return :appealed }
-  revision = @followups.last_where(each => each.claim_id == id and each.kind == :revised)
-  given = if revision is some(latest) { latest.periods } else { decision.periods.value }
-  if given.is_empty() { return :denied }
-  if periods.are_within(given, @days_in_force(id)) { :granted } else { :suspended }
 }
 
 // ## Changing a file
@@ -654,6 +511,12 @@ fn CaseFile.grant(edit self, id: Int, granted: Granted, reasons: Reasons, stamp:
 fn CaseFile.check_dates(self, id: Int, wanted: [Period], documents: [Document]) {
   if not documents_cover(documents, wanted) { fail Refusal.not_documented }
   @check_free_of_veteran(id, wanted)
+}
+
+fn documents_cover(documents: [Document], granted: [Period]) -> Bool {
+  claim result == is_documented(documents, granted)
+
+  periods.are_within(granted, documents.map(document => document.covers))
 }
 
 fn CaseFile.check_free_of_veteran(self, id: Int, wanted: [Period]) {

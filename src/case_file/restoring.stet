@@ -3,37 +3,6 @@ part of case_file
 
 // ## Terms for the claims
 
-// Whether a grant, a revision or a lift of the veteran's has taken the day from the claim, and it
-// could still get the day back.
-spec fn is_lost(file: CaseFile, id: Int, day: Int) -> Bool {
-  is_lost_after(file.followups, id, day)
-}
-
-spec fn is_lost_after(followups: [Followup], id: Int, day: Int) -> Bool {
-  claim if result {
-    any each in followups { each.claim_id == id }
-  }
-
-  last = followups.last() else return false
-  earlier = followups[..followups.size - 1]
-  was = is_lost_after(earlier, id, day)
-  if last.claim_id != id { return was }
-  match last.kind {
-    :suspended(:for_veteran(_)) => was or covers(last.periods, day)
-    :suspended(:by_hand(forfeited)) => was and not covers(forfeited, day)
-    :suspended(:before_forfeits) => false
-    :lifted =>
-      was or (liftable_after(earlier, id) is some(suspension) and forfeits(suspension, day))
-    :revised => false
-    :restored(restoration) => covers(restoration.still_lost, day)
-    :appealed | :upheld => was
-  }
-}
-
-spec fn is_lost_or_taken(before: CaseFile, after: CaseFile, id: Int, day: Int) -> Bool {
-  is_lost(before, id, day) or (is_in_force(before, id, day) and not is_in_force(after, id, day))
-}
-
 spec fn is_lost_after_revision(
   before: CaseFile,
   after: CaseFile,
@@ -44,10 +13,6 @@ spec fn is_lost_after_revision(
   id != revised
     and is_lost_or_taken(before, after, id, day)
     and not (is_own(before, revised) and is_derived(before, id) and not veteran_holds(after, day))
-}
-
-spec fn veteran_holds(file: CaseFile, day: Int) -> Bool {
-  any own: Int { is_own(file, own) and is_in_force(file, own, day) }
 }
 
 // A claim only has, has lost or can have lifted the days that its latest decision or revision gave
@@ -79,60 +44,6 @@ spec fn gives_back(before: CaseFile, held: [Period], caused_by: Int, added: Foll
 }
 
 // ## Restoring
-
-// Returns the days that the veteran has taken from the claim, and that it could still get back.
-fn CaseFile.days_lost(self, id: Int) -> List<Period> {
-  claim every day: Int { covers(result, day) == is_lost(self, id, day) }
-
-  var lost = List<Period>(), just_forfeited = List<Period>()
-  for at, followup in @followups {
-    invariant every day: Int {
-      covers(lost, day) == is_lost_after(@followups[..at], id, day)
-    }
-
-    invariant every day: Int {
-      covers(just_forfeited, day)
-        == (liftable_after(@followups[..at], id) is some(suspension) and forfeits(suspension, day))
-    }
-
-    if followup.claim_id != id { continue }
-    forfeited_before = replace(edit just_forfeited, [])
-    match followup.kind {
-      :suspended(:for_veteran(_)) => lost.extend(followup.periods)
-      :suspended(:by_hand(forfeited)) => {
-        lost = periods.without(lost, forfeited)
-        just_forfeited = forfeited
-      }
-
-      // When this was made, any suspension by hand made all earlier losses final, even if it was
-      // then lifted. It may stand for a divorce, so it keeps that meaning.
-      :suspended(:before_forfeits) => lost.clear()
-      :lifted => lost.append(forfeited_before)
-      :revised => lost.clear()
-      :restored(restoration) => lost = restoration.still_lost
-      :appealed | :upheld => {}
-    }
-  }
-
-  lost
-}
-
-fn CaseFile.veterans_days(self) -> List<Period> {
-  claim every day: Int { covers(result, day) == veteran_holds(self, day) }
-
-  var held = List<Period>()
-  for id, filed in @claims {
-    invariant every day: Int {
-      covers(held, day) == any own: Int {
-        not _rest.has(own) and is_own(self, own) and is_in_force(self, own, day)
-      }
-    }
-
-    if filed.application.kind != :derived { held.append(@days_in_force(id)) }
-  }
-
-  periods.merged(held)
-}
 
 fn CaseFile.restore_derived(edit self, held: [Period], caused_by: Int, stamp: Stamp) {
   claim only_follows_up(old self, self, stamp)
