@@ -1,7 +1,9 @@
 // The rules of adjudication, on plain values. A case file has a veteran's own claims and those that
 // derive from them, which is everything that a decision on any one of them depends on.
+//
+// This file has the types, and `apply` with all that's proved of it. Its parts have the commands.
 part case_file/deciding, case_file/suspending, case_file/lifting, case_file/appeals
-part case_file/restoring, case_file/reading, case_file/lemmas
+part case_file/restoring, case_file/reading, case_file/recording, case_file/terms, case_file/lemmas
 
 import json { AsText, Json }
 import maps
@@ -91,133 +93,6 @@ pub data CaseFile {
   claims: Map<Int, Claim> = Map(),
   decisions: Map<Int, Decision> = Map(),  // by the claim's id, so a claim has at most one
   followups: List<Followup> = [],         // oldest first
-}
-
-// ## Terms for the claims
-
-// What the database's foreign keys ensure.
-spec fn is_linked(file: CaseFile) -> Bool {
-  (every id, _ in file.decisions { file.claims.has(id) })
-    and (every followup in file.followups { file.decisions.has(followup.claim_id) })
-}
-
-// There's no day on which both the veteran and a spouse or parent hold preference.
-spec fn is_exclusive(file: CaseFile) -> Bool {
-  every own: Int, other: Int, day: Int {
-    if is_own(file, own) and is_derived(file, other) {
-      not (is_in_force(file, own, day) and is_in_force(file, other, day))
-    }
-  }
-}
-
-// The queues go by a claim's stored status, so it has to be the one that its history gives.
-spec fn statuses_follow_history(file: CaseFile) -> Bool {
-  every id, filed in file.claims { filed.status == status_by_history(file, id) }
-}
-
-// The rules that a stored file keeps.
-pub spec fn is_sound(file: CaseFile) -> Bool {
-  is_linked(file)
-    and is_exclusive(file)
-    and statuses_follow_history(file)
-    and has_only_given_days(file)
-    and honors_suspensions(file)
-}
-
-// Whether there's cause to refuse the command in this way. The limits are written out as NOTES.md
-// gives them, so that a slip in the code's constants would show.
-spec fn has_cause(file: CaseFile, command: Command, by: Str, refusal: Refusal) -> Bool {
-  match command {
-    :enter(_, application) => match refusal {
-      :file_full => file.claims.size >= 100
-      :too_many_derived => application.kind == :derived and count_derived(file) >= 50
-      else => false
-    }
-    :deny(id, _) => bars_deciding(file, id, by, refusal)
-    :grant(id, granted, _) => match refusal {
-      :not_documented => file.claims.get(id) is some(filed)
-        and not is_documented(filed.application.documents.value, granted)
-      :veteran_holds_preference => is_derived(file, id) and veteran_holds_some(file, granted)
-      else => bars_deciding(file, id, by, refusal)
-    }
-    :suspend(id, period, _) => match refusal {
-      :not_in_force => not any day: Int {
-        has_or_may_regain(file, id, day) and period.first <= day <= period.last
-      }
-      :too_many_suspensions => count_by_hand(file, id) >= 10 and any day: Int {
-        has_or_may_regain(file, id, day) and not (period.first <= day <= period.last)
-      }
-      else => bars_acting(file, id, by, refusal)
-    }
-    :appeal(id, _, _) => bar_to_appeal(file, id) == refusal
-    :uphold(id, _) => bar_to_ruling(file, id, by) == refusal
-    :revise(id, revised, _, overrule) => bar_to_revision(file, id, revised, overrule, by) == refusal
-    :lift(id, _) => bar_to_lift(file, id, by) == refusal
-  }
-}
-
-// Whether the file has gained the claim, the decision or the followup that the command asked for.
-spec fn is_recorded(before: CaseFile, file: CaseFile, command: Command, stamp: Stamp) -> Bool {
-  match command {
-    :enter(id, application) => file.claims.get(id) is some(filed)
-      and filed.application == application
-      and filed.entered == stamp
-    :grant(id, granted, reasons) => file.decisions.get(id) is some(decision)
-      and decision.periods.value == granted
-      and decision.reasons == reasons
-      and decision.made == stamp
-    :deny(id, reasons) => file.decisions.get(id) is some(decision)
-      and decision.periods.value.is_empty()
-      and decision.reasons == reasons
-      and decision.made == stamp
-    :suspend(_, _, _) | :appeal(_, _, _) | :uphold(_, _) =>
-      file.followups.size == before.followups.size + 1
-    :revise(_, _, _, _) =>
-      file.followups.get(before.followups.size) is some(added) and added.kind == :revised
-    :lift(_, _) =>
-      file.followups.get(before.followups.size) is some(added) and added.kind == :lifted
-  }
-}
-
-// Whether the command calls for this followup, with its reasons, its cause and its days.
-spec fn is_called_for(
-  before: CaseFile,
-  after: CaseFile,
-  command: Command,
-  added: Followup,
-) -> Bool {
-  match command {
-    :enter(_, _) | :deny(_, _) => false
-    :grant(id, granted, _) => is_own(before, id) and is_caused_by(before, id, granted, added)
-    :suspend(id, period, reasons) => added.claim_id == id
-      and added.reasons == reasons
-      and lists_taken_days(before, [period], added)
-      and lists_forfeited_days(before, period, added)
-    :appeal(id, late, reasons) => added.claim_id == id
-      and added.kind == :appealed
-      and added.reasons == reasons
-      and added.documents == late
-    :uphold(id, reasons) =>
-      added.claim_id == id and added.kind == :upheld and added.reasons == reasons
-    :revise(id, revised, reasons, _) =>
-      not is_linked(before) or revision_calls_for(before, after, id, revised, reasons, added)
-    :lift(id, reasons) => lift_calls_for(before, id, reasons, added)
-  }
-}
-
-// The followups that a change has added.
-spec fn added_to(before: CaseFile, after: CaseFile) -> [Followup] {
-  after.followups[min(before.followups.size, after.followups.size)..]
-}
-
-// No claim has gained two followups, unless they're a suspension and then a restoration.
-spec fn adds_each_once(added: [Followup]) -> Bool {
-  every i in 0..added.size {
-    every j in i + 1..added.size {
-      added[i].claim_id != added[j].claim_id
-        or (added[i].kind is :suspended(_) and added[j].kind is :restored(_))
-    }
-  }
 }
 
 // ## Changing a file
@@ -412,93 +287,4 @@ pub fn CaseFile.apply(edit self, command: Command, stamp: Stamp) {
     :revise(id, revised, reasons, overrule) => @revise(id, revised, reasons, overrule, stamp)
     :lift(id, reasons) => @lift(id, reasons, stamp)
   }
-}
-
-fn CaseFile.record(edit self, followup: Followup) {
-  claim @followups == old @followups + [followup]
-  claim added_to(old self, self) == [followup]
-  claim if followup.kind is :appealed | :upheld { keeps_days(old self, self) }
-  claim if @decisions.has(followup.claim_id) or not is_linked(old self) {
-    only_follows_up(old self, self, followup.made)
-  }
-
-  claim if statuses_follow_history(old self) { statuses_follow_history(self) }
-  claim every other: Int, day: Int {
-    other == followup.claim_id
-      or (is_in_force(self, other, day) == is_in_force(old self, other, day)
-        and is_lost(self, other, day) == is_lost(old self, other, day))
-  }
-
-  claim every other: Int {
-    given_to(self, other)
-      == if other == followup.claim_id and followup.kind == :revised and @decisions.has(other) {
-        followup.periods
-      } else {
-        given_to(old self, other)
-      }
-  }
-
-  claim every other: Int {
-    liftable(self, other)
-      == if other != followup.claim_id {
-        liftable(old self, other)
-      } else if is_by_hand(followup) {
-        some(followup)
-      } else {
-        none
-      }
-  }
-
-  claim every other: Int, day: Int {
-    was = is_suspended_since(old self, other, :revised, day)
-    (is_suspended_since(self, other, :revised, day), outlasts_lift(self, other, day))
-      == if other != followup.claim_id {
-        (was, outlasts_lift(old self, other, day))
-      } else {
-        match followup.kind {
-          :revised => (false, false)
-          :lifted => (outlasts_lift(old self, other, day), outlasts_lift(old self, other, day))
-          else =>
-            (was or is_liftable(self, other, day) or is_forfeit_liftable(self, other, day), was)
-        }
-      }
-  }
-
-  id = followup.claim_id
-  @followups.push(followup)
-  @claims[id].status = @status_of(id)
-}
-
-spec fn keeps_days(before: CaseFile, after: CaseFile) -> Bool {
-  every id: Int, day: Int {
-    is_in_force(after, id, day) == is_in_force(before, id, day)
-      and is_lost(after, id, day) == is_lost(before, id, day)
-      and covers(given_to(after, id), day) == covers(given_to(before, id), day)
-  }
-}
-
-// Each rule of `is_sound` that held still does.
-spec fn keeps_rules(before: CaseFile, after: CaseFile) -> Bool {
-  not is_linked(before)
-    or (is_linked(after)
-      and (not is_exclusive(before) or is_exclusive(after))
-      and (not statuses_follow_history(before) or statuses_follow_history(after))
-      and (not has_only_given_days(before) or has_only_given_days(after))
-      and (not honors_suspensions(before) or honors_suspensions(after)))
-}
-
-// Nothing differs but statuses, and new followups of decided claims that bear this stamp.
-spec fn only_follows_up(before: CaseFile, after: CaseFile, stamp: Stamp) -> Bool {
-  identical(after.decisions, before.decisions)
-    and after.followups.starts_with(before.followups)
-    and count_derived(after) == count_derived(before)
-    and (every id, _ in after.claims { before.claims.has(id) })
-    and (every id, was in before.claims {
-      after.claims.get(id) is some(now)
-        and now.application == was.application
-        and now.entered == was.entered
-    })
-    and (every added in added_to(before, after) {
-      added.made == stamp and (before.decisions.has(added.claim_id) or not is_linked(before))
-    })
 }

@@ -15,18 +15,6 @@ spec fn is_lost_after_revision(
     and not (is_own(before, revised) and is_derived(before, id) and not veteran_holds(after, day))
 }
 
-// A claim only has, has lost or can have lifted the days that its latest decision or revision gave
-// it.
-spec fn has_only_given_days(file: CaseFile) -> Bool {
-  every id: Int, day: Int {
-    if has_or_may_regain(file, id, day)
-        or is_liftable(file, id, day)
-        or is_forfeit_liftable(file, id, day) {
-      covers(given_to(file, id), day)
-    }
-  }
-}
-
 // It restores some days to a derived claim, merged and in order.
 spec fn is_restoration(before: CaseFile, caused_by: Int, added: Followup) -> Bool {
   added.kind is :restored(restoration)
