@@ -1,120 +1,6 @@
 // Appeals, and the rulings that close them.
 part of case_file
 
-// ## Terms for the claims
-
-spec fn count_of(file: CaseFile, id: Int, kind: FollowupKind) -> Int {
-  file.followups.count(each => each.claim_id == id and each.kind == kind)
-}
-
-spec fn is_appealed(file: CaseFile, id: Int) -> Bool {
-  count_of(file, id, :appealed) > count_of(file, id, :upheld) + count_of(file, id, :revised)
-}
-
-spec fn has_appealed(file: CaseFile, id: Int, by: Str) -> Bool {
-  any each in file.followups {
-    each.claim_id == id and each.made.made_by == by and each.kind == :appealed
-  }
-}
-
-spec fn has_judged(file: CaseFile, id: Int, by: Str) -> Bool {
-  (file.decisions.get(id) is some(decision) and decision.made.made_by == by)
-    or any each in file.followups {
-      each.claim_id == id
-        and each.made.made_by == by
-        and (each.kind == :revised or is_by_hand(each))
-    }
-}
-
-// Whether they've done anything to the claim itself, apart from upholding it. Whoever made a lift
-// counts by the suspension that they lifted.
-spec fn had_a_hand(file: CaseFile, id: Int, by: Str) -> Bool {
-  (file.claims.get(id) is some(filed) and filed.entered.made_by == by)
-    or (file.decisions.get(id) is some(decision) and decision.made.made_by == by)
-    or any each in file.followups {
-      each.claim_id == id
-        and each.made.made_by == by
-        and each.kind is not :upheld | :lifted | :suspended(:for_veteran(_)) | :restored(_)
-    }
-}
-
-// These three give the first cause that there is to refuse an appeal or a ruling.
-spec fn bar_to_appeal(file: CaseFile, id: Int) -> Refusal? {
-  if not file.claims.has(id) { return :no_such_claim }
-  if not file.decisions.has(id) { return :not_decided }
-  if is_appealed(file, id) { return :appeal_open }
-  if count_of(file, id, :appealed) >= 2 { return :too_many_appeals }
-  none
-}
-
-spec fn bar_to_ruling(file: CaseFile, id: Int, by: Str) -> Refusal? {
-  filed = file.claims.get(id) else return :no_such_claim
-  if filed.entered.made_by == by { return :own_entry }
-  if has_appealed(file, id, by) { return :own_appeal }
-  if has_judged(file, id, by) { return :own_decision }
-  if not is_appealed(file, id) { return :no_appeal }
-  none
-}
-
-spec fn bar_to_revision(
-  file: CaseFile,
-  id: Int,
-  revised: [Period],
-  overrule: Bool,
-  by: Str,
-) -> Refusal? {
-  if bar_to_ruling(file, id, by) is some(refusal) { return refusal }
-  if not is_documented(documents_of(file, id), revised) { return :not_documented }
-  if is_derived(file, id) and veteran_holds_some(file, revised) { return :veteran_holds_preference }
-  if not overrule and any day: Int {
-    covers(revised, day) and is_suspended_since(file, id, :appealed, day)
-  } {
-    return :suspended_during_appeal
-  }
-
-  none
-}
-
-// The documents of the claim and of all its appeals.
-spec fn documents_of(file: CaseFile, id: Int) -> [Document] {
-  filed = file.claims.get(id) else return []
-  appeals = file.followups.filter(each => each.claim_id == id and each.kind == :appealed)
-  filed.application.documents.value + appeals.flat_map(each => each.documents)
-}
-
-spec fn has_revised_days(before: CaseFile, after: CaseFile, id: Int, revised: [Period]) -> Bool {
-  every other: Int, day: Int {
-    is_in_force(after, other, day)
-      == if other == id {
-        covers(revised, day)
-      } else if is_own(before, id) and is_derived(before, other) {
-        (is_in_force(before, other, day) and not covers(revised, day))
-          or (is_lost(before, other, day) and not veteran_holds(after, day))
-      } else {
-        is_in_force(before, other, day)
-      }
-  }
-}
-
-spec fn revision_calls_for(
-  before: CaseFile,
-  after: CaseFile,
-  id: Int,
-  revised: [Period],
-  reasons: Str,
-  added: Followup,
-) -> Bool {
-  match added.kind {
-    :revised => added.claim_id == id and added.periods == revised and added.reasons == reasons
-    :suspended(_) => is_own(before, id) and is_caused_by(before, id, revised, added)
-    :restored(_) => is_own(before, id) and is_restoration(before, id, added) and every day: Int {
-      covers(added.periods, day)
-        == (is_lost(before, added.claim_id, day) and not veteran_holds(after, day))
-    }
-    :appealed | :upheld | :lifted => false
-  }
-}
-
 // ## Appealing
 
 pub type LateDocuments = List<Document> where it.size <= 5
@@ -291,3 +177,129 @@ fn CaseFile.check_may_rule(self, id: Int, stamp: Stamp) {
 
 // Whether someone judged which dates this claim should have.
 fn Followup.is_judgment(self) -> Bool { @kind == :revised or @is_suspension_by_hand() }
+
+// ## Terms for the claims
+
+spec fn count_of(file: CaseFile, id: Int, kind: FollowupKind) -> Int {
+  file.followups.count(each => each.claim_id == id and each.kind == kind)
+}
+
+spec fn is_appealed(file: CaseFile, id: Int) -> Bool {
+  count_of(file, id, :appealed) > count_of(file, id, :upheld) + count_of(file, id, :revised)
+}
+
+spec fn has_appealed(file: CaseFile, id: Int, by: Str) -> Bool {
+  any each in file.followups {
+    each.claim_id == id and each.made.made_by == by and each.kind == :appealed
+  }
+}
+
+spec fn has_judged(file: CaseFile, id: Int, by: Str) -> Bool {
+  (file.decisions.get(id) is some(decision) and decision.made.made_by == by)
+    or any each in file.followups {
+      each.claim_id == id
+        and each.made.made_by == by
+        and (each.kind == :revised or is_by_hand(each))
+    }
+}
+
+// Whether they've done anything to the claim itself, apart from upholding it. Whoever made a lift
+// counts by the suspension that they lifted.
+spec fn had_a_hand(file: CaseFile, id: Int, by: Str) -> Bool {
+  (file.claims.get(id) is some(filed) and filed.entered.made_by == by)
+    or (file.decisions.get(id) is some(decision) and decision.made.made_by == by)
+    or any each in file.followups {
+      each.claim_id == id
+        and each.made.made_by == by
+        and each.kind is not :upheld | :lifted | :suspended(:for_veteran(_)) | :restored(_)
+    }
+}
+
+// These three give the first cause that there is to refuse an appeal or a ruling.
+spec fn bar_to_appeal(file: CaseFile, id: Int) -> Refusal? {
+  if not file.claims.has(id) { return :no_such_claim }
+  if not file.decisions.has(id) { return :not_decided }
+  if is_appealed(file, id) { return :appeal_open }
+  if count_of(file, id, :appealed) >= 2 { return :too_many_appeals }
+  none
+}
+
+spec fn bar_to_ruling(file: CaseFile, id: Int, by: Str) -> Refusal? {
+  filed = file.claims.get(id) else return :no_such_claim
+  if filed.entered.made_by == by { return :own_entry }
+  if has_appealed(file, id, by) { return :own_appeal }
+  if has_judged(file, id, by) { return :own_decision }
+  if not is_appealed(file, id) { return :no_appeal }
+  none
+}
+
+spec fn bar_to_revision(
+  file: CaseFile,
+  id: Int,
+  revised: [Period],
+  overrule: Bool,
+  by: Str,
+) -> Refusal? {
+  if bar_to_ruling(file, id, by) is some(refusal) { return refusal }
+  if not is_documented(documents_of(file, id), revised) { return :not_documented }
+  if is_derived(file, id) and veteran_holds_some(file, revised) { return :veteran_holds_preference }
+  if not overrule and any day: Int {
+    covers(revised, day) and is_suspended_since(file, id, :appealed, day)
+  } {
+    return :suspended_during_appeal
+  }
+
+  none
+}
+
+// The documents of the claim and of all its appeals.
+spec fn documents_of(file: CaseFile, id: Int) -> [Document] {
+  filed = file.claims.get(id) else return []
+  appeals = file.followups.filter(each => each.claim_id == id and each.kind == :appealed)
+  filed.application.documents.value + appeals.flat_map(each => each.documents)
+}
+
+spec fn has_revised_days(before: CaseFile, after: CaseFile, id: Int, revised: [Period]) -> Bool {
+  every other: Int, day: Int {
+    is_in_force(after, other, day)
+      == if other == id {
+        covers(revised, day)
+      } else if is_own(before, id) and is_derived(before, other) {
+        (is_in_force(before, other, day) and not covers(revised, day))
+          or (is_lost(before, other, day) and not veteran_holds(after, day))
+      } else {
+        is_in_force(before, other, day)
+      }
+  }
+}
+
+spec fn is_lost_after_revision(
+  before: CaseFile,
+  after: CaseFile,
+  revised: Int,
+  id: Int,
+  day: Int,
+) -> Bool {
+  id != revised
+    and is_lost_or_taken(before, after, id, day)
+    and not (is_own(before, revised) and is_derived(before, id) and not veteran_holds(after, day))
+}
+
+spec fn revision_calls_for(
+  before: CaseFile,
+  after: CaseFile,
+  id: Int,
+  revised: [Period],
+  reasons: Str,
+  added: Followup,
+) -> Bool {
+  match added.kind {
+    :revised => added.claim_id == id and added.periods == revised and added.reasons == reasons
+    :suspended(_) => is_own(before, id) and is_caused_by(before, id, revised, added)
+    :restored(_) => is_own(before, id) and is_restoration(before, id, added) and every day: Int {
+      covers(added.periods, day)
+        == (is_lost(before, added.claim_id, day) and not veteran_holds(after, day))
+    }
+    :appealed | :upheld | :lifted => false
+  }
+}

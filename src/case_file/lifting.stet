@@ -1,58 +1,6 @@
 // Taking back a suspension by hand.
 part of case_file
 
-// ## Terms for the claims
-
-// It gives the first cause that there is to refuse a lift.
-spec fn bar_to_lift(file: CaseFile, id: Int, by: Str) -> Refusal? {
-  if not file.claims.has(id) { return :no_such_claim }
-  suspension = liftable(file, id) else return :nothing_to_lift
-  if suspension.made.made_by != by { return :not_your_suspension }
-  if count_of(file, id, :lifted) >= 2 { return :too_many_lifts }
-  if is_derived(file, id) and veteran_holds_some(file, suspension.periods) {
-    return :veteran_holds_preference
-  }
-
-  none
-}
-
-spec fn has_lifted_days(before: CaseFile, after: CaseFile, id: Int) -> Bool {
-  every other: Int, day: Int {
-    is_in_force(after, other, day)
-      == if other == id {
-        is_in_force(before, id, day) or is_liftable(before, id, day)
-      } else {
-        is_in_force(before, other, day)
-          and not (is_own(before, id)
-            and is_derived(before, other)
-            and is_liftable(before, id, day))
-      }
-  }
-}
-
-spec fn is_lost_after_lift(
-  before: CaseFile,
-  after: CaseFile,
-  lifted: Int,
-  id: Int,
-  day: Int,
-) -> Bool {
-  is_lost_or_taken(before, after, id, day)
-    or (id == lifted and is_forfeit_liftable(before, id, day))
-}
-
-spec fn lift_calls_for(before: CaseFile, id: Int, reasons: Str, added: Followup) -> Bool {
-  suspension = liftable(before, id) else return false
-  taken = suspension.periods
-  if added.kind != :lifted {
-    return is_own(before, id) and is_caused_by(before, id, taken, added)
-  }
-
-  added.claim_id == id and added.periods == taken and added.reasons == reasons
-}
-
-// ## Lifting
-
 const max_lifts = 2  // of one claim
 
 fn CaseFile.lift(edit self, id: Int, reasons: Reasons, stamp: Stamp) {
@@ -128,4 +76,54 @@ pub fn lift_undoes_suspension(edit file: CaseFile, id: Int, period: Period, stam
 
   file.apply(:suspend(id, period, "why"), stamp)
   file.apply(:lift(id, "why"), stamp)
+}
+
+// ## Terms for the claims
+
+// It gives the first cause that there is to refuse a lift.
+spec fn bar_to_lift(file: CaseFile, id: Int, by: Str) -> Refusal? {
+  if not file.claims.has(id) { return :no_such_claim }
+  suspension = liftable(file, id) else return :nothing_to_lift
+  if suspension.made.made_by != by { return :not_your_suspension }
+  if count_of(file, id, :lifted) >= 2 { return :too_many_lifts }
+  if is_derived(file, id) and veteran_holds_some(file, suspension.periods) {
+    return :veteran_holds_preference
+  }
+
+  none
+}
+
+spec fn has_lifted_days(before: CaseFile, after: CaseFile, id: Int) -> Bool {
+  every other: Int, day: Int {
+    is_in_force(after, other, day)
+      == if other == id {
+        is_in_force(before, id, day) or is_liftable(before, id, day)
+      } else {
+        is_in_force(before, other, day)
+          and not (is_own(before, id)
+            and is_derived(before, other)
+            and is_liftable(before, id, day))
+      }
+  }
+}
+
+spec fn is_lost_after_lift(
+  before: CaseFile,
+  after: CaseFile,
+  lifted: Int,
+  id: Int,
+  day: Int,
+) -> Bool {
+  is_lost_or_taken(before, after, id, day)
+    or (id == lifted and is_forfeit_liftable(before, id, day))
+}
+
+spec fn lift_calls_for(before: CaseFile, id: Int, reasons: Str, added: Followup) -> Bool {
+  suspension = liftable(before, id) else return false
+  taken = suspension.periods
+  if added.kind != :lifted {
+    return is_own(before, id) and is_caused_by(before, id, taken, added)
+  }
+
+  added.claim_id == id and added.periods == taken and added.reasons == reasons
 }

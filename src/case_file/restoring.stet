@@ -1,38 +1,6 @@
 // Giving a spouse or parent back the days that they lost to their veteran.
 part of case_file
 
-// ## Terms for the claims
-
-spec fn is_lost_after_revision(
-  before: CaseFile,
-  after: CaseFile,
-  revised: Int,
-  id: Int,
-  day: Int,
-) -> Bool {
-  id != revised
-    and is_lost_or_taken(before, after, id, day)
-    and not (is_own(before, revised) and is_derived(before, id) and not veteran_holds(after, day))
-}
-
-// It restores some days to a derived claim, merged and in order.
-spec fn is_restoration(before: CaseFile, caused_by: Int, added: Followup) -> Bool {
-  added.kind is :restored(restoration)
-    and restoration.caused_by == caused_by
-    and is_derived(before, added.claim_id)
-    and not added.periods.is_empty()
-    and periods.are_apart(added.periods)
-}
-
-// It lists just the days that its claim had lost, and that aren't `held`.
-spec fn gives_back(before: CaseFile, held: [Period], caused_by: Int, added: Followup) -> Bool {
-  is_restoration(before, caused_by, added) and every day: Int {
-    covers(added.periods, day) == (is_lost(before, added.claim_id, day) and not covers(held, day))
-  }
-}
-
-// ## Restoring
-
 fn CaseFile.restore_derived(edit self, held: [Period], caused_by: Int, stamp: Stamp) {
   claim only_follows_up(old self, self, stamp)
   claim if statuses_follow_history(old self) { statuses_follow_history(self) }
@@ -103,6 +71,24 @@ fn CaseFile.restore_days(edit self, id: Int, held: [Period], caused_by: Int, sta
     made: stamp,
     periods: regained,
   })
+}
+
+// ## Terms for the claims
+
+// It restores some days to a derived claim, merged and in order.
+spec fn is_restoration(before: CaseFile, caused_by: Int, added: Followup) -> Bool {
+  added.kind is :restored(restoration)
+    and restoration.caused_by == caused_by
+    and is_derived(before, added.claim_id)
+    and not added.periods.is_empty()
+    and periods.are_apart(added.periods)
+}
+
+// It lists just the days that its claim had lost, and that aren't `held`.
+spec fn gives_back(before: CaseFile, held: [Period], caused_by: Int, added: Followup) -> Bool {
+  is_restoration(before, caused_by, added) and every day: Int {
+    covers(added.periods, day) == (is_lost(before, added.claim_id, day) and not covers(held, day))
+  }
 }
 
 // If the claim had lost the day and it's `due`, it's back in force. Otherwise it's as it was.
