@@ -1,4 +1,5 @@
-// The tables.
+// The steps that build the database, oldest first. database/rules.stet explains the rules that it
+// keeps today.
 import server/db
 import server/db_group
 import server/db_rules
@@ -6,6 +7,8 @@ import server/idempotency_sql
 import server/jobs_sql
 import server/members_sql
 import server/session_sql
+import ./database/dropped_rules
+import ./database/rules
 
 pub type Migrations {}
 
@@ -86,72 +89,16 @@ pub Migrations is db.Schema {
         create index claim_by_status on claim (status, made_at, id)
         """,
     ),
-    // These hold for any program that writes to the database, and not only for this one.
-    db_rules.on_update(
-      "only_status_changes",
-      "claim",
-      """
-        new.id = old.id and new.veteran_id = old.veteran_id and new.claimant_id = old.claimant_id
-        and new.kind = old.kind and new.relationship is not distinct from old.relationship
-        and new.documents = old.documents and new.made_by = old.made_by and new.made_at = old.made_at
-        """,
-    ),
-    db_rules.on_update("decision_is_final", "decision", "false"),
-    db_rules.on_update("suspension_is_final", "suspension", "false"),
-    db_rules.on_delete("claim_is_kept", "claim", "false"),
-    db_rules.on_delete("decision_is_kept", "decision", "false"),
-    db_rules.on_delete("suspension_is_kept", "suspension", "false"),
-    db_rules.on_insert(
-      "decided_by_another",
-      "decision",
-      "new.made_by <> (select made_by from claim where id = new.claim_id)",
-    ),
-    db_rules.always(
-      "status_follows_history",
-      "claim",
-      """
-        status = case
-          when exists (select 1 from suspension where claim_id = claim.id) then 'suspended'
-          when exists (select 1 from decision where claim_id = claim.id and periods = '[]') then 'denied'
-          when exists (select 1 from decision where claim_id = claim.id) then 'granted'
-          else 'pending' end
-        """,
-    ),
-    db_rules.on_insert(
-      "suspended_by_another",
-      "suspension",
-      """
-        new.caused_by is not null
-        or new.made_by <> (select made_by from claim where id = new.claim_id)
-        """,
-    ),
-    // A spouse or parent never holds preference on a day when the veteran does. History only grows,
-    // so only a new decision can put a day in force. Postgres has no year 0, so a 1 goes before
-    // each date. That moves it on by 10,000 years, which keeps the leap days where they are.
-    db_rules.on_insert(
-      "derived_is_exclusive",
-      "decision",
-      """
-        (select (range_agg(in_force.days) filter (where in_force.kind = 'derived')
-            && range_agg(in_force.days) filter (where in_force.kind <> 'derived')) is not true
-          from (
-            select claim.kind, unnest(
-              (select range_agg(daterange(
-                  ('1' || (period.value ->> 'from'))::date,
-                  ('1' || coalesce(period.value ->> 'through', '9999-12-31'))::date, '[]'))
-                from jsonb_array_elements(decision.periods) period)
-              - coalesce(
-                (select range_agg(daterange(
-                    ('1' || (period.value ->> 'from'))::date,
-                    ('1' || coalesce(period.value ->> 'through', '9999-12-31'))::date, '[]'))
-                  from suspension, jsonb_array_elements(suspension.periods) period
-                  where suspension.veteran_id = new.veteran_id and suspension.claim_id = claim.id),
-                datemultirange())) as days
-            from claim join decision on decision.claim_id = claim.id
-            where claim.veteran_id = new.veteran_id and decision.veteran_id = new.veteran_id
-          ) in_force)
-        """,
-    ),
+    rules.only_status_changes,
+    rules.decision_is_final,
+    rules.suspension_is_final,
+    rules.claim_is_kept,
+    rules.decision_is_kept,
+    rules.suspension_is_kept,
+    rules.decided_by_another,
+    dropped_rules.status_follows_history,
+    rules.suspended_by_another,
+    dropped_rules.derived_is_exclusive,
     db.step(
       "create_sponsors",
       """
@@ -193,63 +140,13 @@ pub Migrations is db.Schema {
         """,
     ),
     db.step("check_statuses", "alter table claim validate constraint claim_status_check"),
-    db_rules.on_update("correction_is_final", "correction", "false"),
-    db_rules.on_delete("correction_is_kept", "correction", "false"),
-    db_rules.on_insert(
-      "ruled_by_another",
-      "correction",
-      """
-        new.kind not in ('upheld', 'revised') or not (
-          exists (select 1 from claim where id = new.claim_id and made_by = new.made_by)
-          or exists (select 1 from decision where claim_id = new.claim_id and made_by = new.made_by)
-          or exists (select 1 from suspension where claim_id = new.claim_id and id < new.id
-            and caused_by is null and made_by = new.made_by)
-          or exists (select 1 from correction where claim_id = new.claim_id and id < new.id
-            and kind in ('appealed', 'revised') and made_by = new.made_by))
-        """,
-    ),
-    // A revision or a restoration says what's then in force, so only later suspensions count. Each
-    // of those takes at least a day.
-    db_rules.always(
-      "status_follows_corrections",
-      "claim",
-      """
-        status = case
-          when (select count(*) filter (where kind = 'appealed')
-              > count(*) filter (where kind in ('upheld', 'revised'))
-            from correction where claim_id = claim.id) then 'appealed'
-          when exists (select 1 from suspension where claim_id = claim.id and id > (
-            select coalesce(max(id), 0) from correction
-            where claim_id = claim.id and kind in ('revised', 'restored'))) then 'suspended'
-          else coalesce(
-            (select case
-                when latest.periods = '[]' then 'denied'
-                when latest.in_force is null then 'granted'
-                when (select range_agg(daterange(
-                      ('1' || (period.value ->> 'from'))::date,
-                      ('1' || coalesce(period.value ->> 'through', '9999-12-31'))::date, '[]'))
-                    from jsonb_array_elements(latest.periods) period)
-                  <@ (select range_agg(daterange(
-                      ('1' || (period.value ->> 'from'))::date,
-                      ('1' || coalesce(period.value ->> 'through', '9999-12-31'))::date, '[]'))
-                    from jsonb_array_elements(latest.in_force) period) then 'granted'
-                else 'suspended' end
-              from (
-                select
-                  coalesce(
-                    (select periods from correction where claim_id = claim.id and kind = 'revised'
-                      order by id desc limit 1),
-                    decision.periods) as periods,
-                  (select case when kind = 'restored' then in_force end from correction
-                    where claim_id = claim.id and kind in ('revised', 'restored')
-                    order by id desc limit 1) as in_force
-                from decision where claim_id = claim.id) latest),
-            'pending') end
-        """,
-    ),
+    rules.correction_is_final,
+    rules.correction_is_kept,
+    rules.ruled_by_another,
+    dropped_rules.status_follows_corrections,
     db_rules.drop("status_follows_history"),
-    db_rules.on_insert("decision_is_exclusive", "decision", new_row_is_exclusive),
-    db_rules.on_insert("correction_is_exclusive", "correction", new_row_is_exclusive),
+    dropped_rules.decision_is_exclusive,
+    dropped_rules.correction_is_exclusive,
     db_rules.drop("derived_is_exclusive"),
     // A lift is a correction too. An older build couldn't read a file that has one.
     db.step(
@@ -261,64 +158,11 @@ pub Migrations is db.Schema {
         """,
     ).block_rollback(),
     db.step("check_kinds", "alter table correction validate constraint correction_kind_check"),
-    // A lift comes straight after a suspension by hand, and has the same maker and the same dates.
-    db_rules.on_insert(
-      "lift_matches_suspension",
-      "correction",
-      """
-        new.kind <> 'lifted' or exists (
-          select 1 from suspension
-          where claim_id = new.claim_id and caused_by is null
-            and made_by = new.made_by and periods = new.periods
-            and id = (select max(id) from suspension where claim_id = new.claim_id and id < new.id)
-            and id > (select coalesce(max(id), 0) from correction
-              where claim_id = new.claim_id and id < new.id))
-        """,
-    ),
-    // Like status_follows_corrections, but each lift cancels one suspension.
-    db_rules.always(
-      "status_follows_lifts",
-      "claim",
-      """
-        status = case
-          when (select count(*) filter (where kind = 'appealed')
-              > count(*) filter (where kind in ('upheld', 'revised'))
-            from correction where claim_id = claim.id) then 'appealed'
-          when (select count(*) from suspension where claim_id = claim.id and id > (
-              select coalesce(max(id), 0) from correction
-              where claim_id = claim.id and kind in ('revised', 'restored')))
-            > (select count(*) from correction where claim_id = claim.id and kind = 'lifted' and id > (
-              select coalesce(max(id), 0) from correction
-              where claim_id = claim.id and kind in ('revised', 'restored'))) then 'suspended'
-          else coalesce(
-            (select case
-                when latest.periods = '[]' then 'denied'
-                when latest.in_force is null then 'granted'
-                when (select range_agg(daterange(
-                      ('1' || (period.value ->> 'from'))::date,
-                      ('1' || coalesce(period.value ->> 'through', '9999-12-31'))::date, '[]'))
-                    from jsonb_array_elements(latest.periods) period)
-                  <@ (select range_agg(daterange(
-                      ('1' || (period.value ->> 'from'))::date,
-                      ('1' || coalesce(period.value ->> 'through', '9999-12-31'))::date, '[]'))
-                    from jsonb_array_elements(latest.in_force) period) then 'granted'
-                else 'suspended' end
-              from (
-                select
-                  coalesce(
-                    (select periods from correction where claim_id = claim.id and kind = 'revised'
-                      order by id desc limit 1),
-                    decision.periods) as periods,
-                  (select case when kind = 'restored' then in_force end from correction
-                    where claim_id = claim.id and kind in ('revised', 'restored')
-                    order by id desc limit 1) as in_force
-                from decision where claim_id = claim.id) latest),
-            'pending') end
-        """,
-    ),
+    rules.lift_matches_suspension,
+    rules.status_follows_lifts,
     db_rules.drop("status_follows_corrections"),
-    db_rules.on_insert("decision_keeps_family_apart", "decision", new_row_is_apart),
-    db_rules.on_insert("correction_keeps_family_apart", "correction", new_row_is_apart),
+    rules.decision_keeps_family_apart,
+    rules.correction_keeps_family_apart,
     db_rules.drop("decision_is_exclusive"),
     db_rules.drop("correction_is_exclusive"),
     // It stays null in the suspensions that are already there. An older build would misjudge which
@@ -326,76 +170,3 @@ pub Migrations is db.Schema {
     db.step("add_forfeited", "alter table suspension add column forfeited jsonb").block_rollback(),
   ]
 }
-
-// Like derived_is_exclusive, but a claim's days start from its latest revision or restoration. A
-// row only puts its own claim in force, so that's compared with the claims on the other side. This
-// is part of two steps that have run, so never edit it.
-const new_row_is_exclusive: Literal = """
-  (select (range_agg(in_force.days) filter (where in_force.kind = 'derived')
-      && range_agg(in_force.days) filter (where in_force.kind <> 'derived')) is not true
-    from (
-      select claim.kind, unnest(
-        (select range_agg(daterange(
-            ('1' || (period.value ->> 'from'))::date,
-            ('1' || coalesce(period.value ->> 'through', '9999-12-31'))::date, '[]'))
-          from jsonb_array_elements(coalesce(
-            (select case when kind = 'revised' then periods else in_force end from correction
-              where correction.veteran_id = new.veteran_id and correction.claim_id = claim.id
-                and kind in ('revised', 'restored')
-              order by id desc limit 1),
-            decision.periods)) period)
-        - coalesce(
-          (select range_agg(daterange(
-              ('1' || (period.value ->> 'from'))::date,
-              ('1' || coalesce(period.value ->> 'through', '9999-12-31'))::date, '[]'))
-            from suspension, jsonb_array_elements(suspension.periods) period
-            where suspension.veteran_id = new.veteran_id and suspension.claim_id = claim.id
-              and suspension.id > (select coalesce(max(id), 0) from correction
-                where correction.veteran_id = new.veteran_id and correction.claim_id = claim.id
-                  and kind in ('revised', 'restored'))),
-          datemultirange())) as days
-      from claim join decision on decision.claim_id = claim.id
-      where claim.veteran_id = new.veteran_id and decision.veteran_id = new.veteran_id
-        and (claim.id = new.claim_id or (claim.kind = 'derived')
-          <> (select kind = 'derived' from claim changed where changed.id = new.claim_id))
-    ) in_force)
-  """
-
-// Like new_row_is_exclusive, but it leaves out the suspension that comes just before each lift.
-// This too is part of two steps that have run.
-const new_row_is_apart: Literal = """
-  (select (range_agg(in_force.days) filter (where in_force.kind = 'derived')
-      && range_agg(in_force.days) filter (where in_force.kind <> 'derived')) is not true
-    from (
-      select claim.kind, unnest(
-        (select range_agg(daterange(
-            ('1' || (period.value ->> 'from'))::date,
-            ('1' || coalesce(period.value ->> 'through', '9999-12-31'))::date, '[]'))
-          from jsonb_array_elements(coalesce(
-            (select case when kind = 'revised' then periods else in_force end from correction
-              where correction.veteran_id = new.veteran_id and correction.claim_id = claim.id
-                and kind in ('revised', 'restored')
-              order by id desc limit 1),
-            decision.periods)) period)
-        - coalesce(
-          (select range_agg(daterange(
-              ('1' || (period.value ->> 'from'))::date,
-              ('1' || coalesce(period.value ->> 'through', '9999-12-31'))::date, '[]'))
-            from suspension, jsonb_array_elements(suspension.periods) period
-            where suspension.veteran_id = new.veteran_id and suspension.claim_id = claim.id
-              and suspension.id > (select coalesce(max(id), 0) from correction
-                where correction.veteran_id = new.veteran_id and correction.claim_id = claim.id
-                  and kind in ('revised', 'restored'))
-              and suspension.id not in (
-                select max(earlier.id) from correction lift, suspension earlier
-                where lift.veteran_id = new.veteran_id and lift.claim_id = claim.id
-                  and earlier.veteran_id = new.veteran_id and earlier.claim_id = claim.id
-                  and lift.kind = 'lifted' and earlier.id < lift.id
-                group by lift.id)),
-          datemultirange())) as days
-      from claim join decision on decision.claim_id = claim.id
-      where claim.veteran_id = new.veteran_id and decision.veteran_id = new.veteran_id
-        and (claim.id = new.claim_id or (claim.kind = 'derived')
-          <> (select kind = 'derived' from claim changed where changed.id = new.claim_id))
-    ) in_force)
-  """
