@@ -1,17 +1,10 @@
 // Keeps case files in the database. Every write to a claim goes through `change`.
-import error
 import sql { Row }
 import server/db { Db, Tx }
 import server/db_group
-import server/http
 import ./access { Adjudicator }
-import ./case_file { CaseFile, Claim, Command, Decision, Followup, Refusal, Stamp, is_sound }
+import ./case_file { CaseFile, Claim, Command, Decision, Followup, Stamp, is_sound }
 import ./followup_row { FollowupRow }
-
-// For any route that reads a file. The fullest has 1.6 million periods, which take a development
-// build over a second and about 200 MB. The rest is for slower machines, and for someone whose
-// points come from several files.
-pub const route_limits: http.Options = http.Options { cpu: 10s, memory: 1 << 30 }
 
 // A group is loaded whole, and a file's followups can be too long for that, so they aren't in it.
 data Group { claims: Map<Int, Claim> = Map(), decisions: Map<Int, Decision> = Map() }
@@ -28,7 +21,7 @@ fn Group.as_file(self, followups: [Followup]) -> CaseFile {
 pub fn new_claim_id(edit tx: Tx) -> Int { db_group.next_id(edit tx, "claim (id)") }
 
 // Runs the command on the veteran's file in the caller's name, and returns the `current` file as
-// it's now stored. Changes to one file take turns.
+// it's now stored, or fails with a `Refusal`. Changes to one file take turns.
 pub fn change(me: Adjudicator, edit tx: Tx, veteran_id: Int, command: Command) -> CaseFile {
   claim never uses Db.write except [save]
 
@@ -93,7 +86,7 @@ fn save(me: Adjudicator, edit tx: Tx, veteran_id: Int, command: Command, stamp: 
       claim if succeeds { CaseFile.apply never failed }
 
       var file = group.as_file(followups)
-      file.apply(command, stamp) catch refusal { fail error_for(refusal) }
+      file.apply(command, stamp)
       group = Group { claims: take file.claims, decisions: take file.decisions }
       file.followups.split_off(followups.size)
     },
@@ -131,50 +124,9 @@ fn append(me: Adjudicator, edit tx: Tx, veteran_id: Int, followups: [Followup]) 
   }
 }
 
-fn error_for(refusal: Refusal) -> error.Error {
-  match refusal {
-    :no_such_claim => error.not_found()
-    :own_entry => error.forbidden("you entered this claim", code: "own_entry")
-    :own_appeal => error.forbidden("you entered an appeal of this claim", code: "own_entry")
-    :own_decision =>
-      error.forbidden("you have decided, revised or suspended this claim", code: "own_decision")
-    :file_full => error.conflict(
-      "the veteran's file is at its limit of {case_file.max_claims} claims",
-      code: "file_full",
-    )
-    :too_many_derived => error.conflict(
-      "the veteran's file is at its limit of {case_file.max_derived_claims} derived claims",
-      code: "file_full",
-    )
-    :already_decided => error.conflict("the claim has been decided", code: "already_decided")
-    :not_documented => error.conflict("a date has no document", code: "not_documented")
-    :veteran_holds_preference => error.conflict(
-      "the veteran holds preference on some of the dates",
-      code: "veteran_holds_preference",
-    )
-    :not_in_force => error.conflict("the claim isn't in force then", code: "not_in_force")
-    :too_many_suspensions =>
-      error.conflict("the claim can take no more suspensions", code: "too_many_suspensions")
-    :not_decided => error.conflict("the claim hasn't been decided", code: "not_decided")
-    :appeal_open => error.conflict("the claim has an open appeal", code: "appeal_open")
-    :too_many_appeals =>
-      error.conflict("the claim can take no more appeals", code: "too_many_appeals")
-    :no_appeal => error.conflict("the claim has no open appeal", code: "no_appeal")
-    :suspended_during_appeal => error.conflict(
-      "some of the dates were suspended by hand during the appeal",
-      code: "suspended_during_appeal",
-    )
-    :nothing_to_lift =>
-      error.conflict("the claim's last entry isn't a suspension by hand", code: "nothing_to_lift")
-    :not_your_suspension =>
-      error.forbidden("someone else made the suspension", code: "not_your_suspension")
-    :too_many_lifts => error.conflict("the claim can take no more lifts", code: "too_many_lifts")
-  }
-}
-
-// Fails with 404 if there's no such claim.
-pub fn veteran_of(me: Adjudicator, edit tx: Tx, id: Int) -> Int {
-  error.found(tx.one<Int>("select veteran_id from {access.claims(me)} where id = {id}"))
+// Returns the veteran whose file has the claim, if there is such a claim.
+pub fn veteran_of(me: Adjudicator, edit tx: Tx, id: Int) -> Int? {
+  tx.one<Int>("select veteran_id from {access.claims(me)} where id = {id}")
 }
 
 data ClaimRow is Row { id: Int, value: Claim }

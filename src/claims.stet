@@ -7,15 +7,18 @@ import server/http { Created }
 import server/verbs { Verbs }
 import ./access { Adjudicator, Reviewer }
 import ./case_file {
-  Application, Command, Document, Granted, Kind, LateDocuments, Reasons, Relationship, Revised,
+  Application, CaseFile, Command, Document, Granted, Kind, LateDocuments, Reasons, Refusal,
+  Relationship, Revised,
 }
 import ./case_store
 import ./claim_view { ClaimView }
 import ./people
 import ./periods { Period }
+import ./refusals
+import ./route_limits
 
 pub fn add_routes(edit router: http.Router<Text>) {
-  router.with(case_store.route_limits, group => {
+  router.with(route_limits.for_files, group => {
     group.query("GET /claims/:id", show_claim)
     group.change("POST /claims", enter_claim)
     group.change("POST /claims/:id/grant", grant)
@@ -68,12 +71,12 @@ fn enter_claim(me: Adjudicator, edit tx: Tx, new: NewClaim) -> Created<ClaimView
     documents: AsText(new.documents),
   }
 
-  file = case_store.change(me, edit tx, veteran_id, :enter(id, application))
+  file = change_file(me, edit tx, veteran_id, :enter(id, application))
   Created(claim_view.of(edit tx, file, veteran_id, id))
 }
 
 fn show_claim(me: Adjudicator, edit tx: Tx, id: Int) -> ClaimView {
-  veteran_id = case_store.veteran_of(me, edit tx, id)
+  veteran_id = error.found(case_store.veteran_of(me, edit tx, id))
   file = case_store.read(me, edit tx, [id], :whole)
   claim_view.of(edit tx, file, veteran_id, id)
 }
@@ -126,8 +129,14 @@ fn revise(me: Reviewer, edit tx: Tx, id: Int, given: Revision) -> ClaimView {
 }
 
 fn run_on_claim(me: Adjudicator, edit tx: Tx, id: Int, command: Command) -> ClaimView {
-  veteran_id = case_store.veteran_of(me, edit tx, id)
-  changed = case_store.change(me, edit tx, veteran_id, command)
+  veteran_id = error.found(case_store.veteran_of(me, edit tx, id))
+  changed = change_file(me, edit tx, veteran_id, command)
   file = case_store.with_history(me, edit tx, changed, id)
   claim_view.of(edit tx, file, veteran_id, id)
+}
+
+fn change_file(me: Adjudicator, edit tx: Tx, veteran_id: Int, command: Command) -> CaseFile {
+  case_store.change(me, edit tx, veteran_id, command) catch Refusal(refusal) {
+    fail refusals.error_for(refusal)
+  }
 }

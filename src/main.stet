@@ -17,6 +17,7 @@ import ./database
 import ./people
 import ./queue
 import ./roles
+import ./route_limits
 import ./staff
 
 // Only these functions write to the app's tables, so every change to a claim is one that
@@ -50,7 +51,7 @@ fn main() {
 
   // A request works on a file inside its transaction, which the database would end after 3 s of
   // that.
-  opened.idle_transaction_timeout = case_store.route_limits.cpu
+  opened.idle_transaction_timeout = route_limits.for_files.cpu
   opened.migrate<database.Migrations>()
   with Db = opened { roles.add_administrator() }
 

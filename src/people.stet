@@ -12,12 +12,13 @@ import ./access { Adjudicator, People }
 import ./case_store
 import ./points
 import ./queries { Only }
+import ./route_limits
 
 pub fn add_routes(edit router: http.Router<Text>) {
   router.change("POST /people", add_person)
   router.query("GET /people", find_people)
   router.query("GET /people/:id", show_person)
-  router.with(case_store.route_limits, group => group.query("GET /people/:id/points", show_points))
+  router.with(route_limits.for_files, group => group.query("GET /people/:id/points", show_points))
 }
 
 // The office's own number for a person. It has one spelling once it's in capitals, because a
