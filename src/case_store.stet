@@ -4,7 +4,9 @@ import server/db { Db, Tx }
 import server/db_group
 import ./access { Adjudicator }
 import ./case_file { CaseFile, Claim, Command, Decision, Followup, Stamp, is_sound }
-import ./followup_row { FollowupRow }
+import ./followup_row { FollowupRow, StoredKind }
+
+// ## Saving
 
 // A group is loaded whole, and a file's followups can be too long for that, so they aren't in it.
 data Group { claims: Map<Int, Claim> = Map(), decisions: Map<Int, Decision> = Map() }
@@ -100,7 +102,9 @@ fn save(me: Adjudicator, edit tx: Tx, veteran_id: Int, command: Command, stamp: 
   }
 }
 
-// They're added one at a time, so that their ids are in this order.
+// Followups have two tables, since suspensions had theirs before there were any other kinds. The
+// rest are *corrections*: appeals, rulings, restorations and lifts. Both tables draw their ids from
+// one sequence, and rows are added one at a time, so the ids give the order of the whole history.
 fn append(me: Adjudicator, edit tx: Tx, veteran_id: Int, followups: [Followup]) {
   for each in followups {
     row = followup_row.of(each)
@@ -124,6 +128,8 @@ fn append(me: Adjudicator, edit tx: Tx, veteran_id: Int, followups: [Followup]) 
   }
 }
 
+// ## Loading
+
 // Returns the veteran whose file has the claim, if there is such a claim.
 pub fn veteran_of(me: Adjudicator, edit tx: Tx, id: Int) -> Int? {
   tx.one<Int>("select veteran_id from {access.claims(me)} where id = {id}")
@@ -134,8 +140,11 @@ data DecisionRow is Row { claim_id: Int, value: Decision }
 
 // How much of a history to read. Each revision can take or give back thousands of periods on every
 // derived claim, so only read the `whole` to show it. `current` leaves out what the veteran's
-// claims did to a claim before its latest revision or restoration, which no rule depends on.
+// claims did to a claim before its cut-off, which no rule depends on.
 pub type Extent = whole | current
+
+// A claim's cut-off is its latest followup of these kinds, each of which restates all of its days.
+const cut_off_kinds: List<StoredKind> = [:revised, :restored]
 
 // Returns a file that has only these claims, to read.
 pub fn read(me: Adjudicator, edit tx: Tx, ids: [Int], extent: Extent) -> CaseFile {
@@ -149,11 +158,18 @@ pub fn read(me: Adjudicator, edit tx: Tx, ids: [Int], extent: Extent) -> CaseFil
   }
 }
 
+// Like `read`, for one person's claims, which may come from several veterans' files.
+pub fn read_claims_of(me: Adjudicator, edit tx: Tx, claimant_id: Int) -> CaseFile {
+  ids = tx.all<Int>("select id from {access.claims(me)} where claimant_id = {claimant_id}")
+  read(me, edit tx, ids, :current)
+}
+
 // Returns a file that has the claim's whole history, which a `current` one usually has already.
 pub fn with_history(me: Adjudicator, edit tx: Tx, take current: CaseFile, id: Int) -> CaseFile {
-  is_partial =
-    current.followups.any(each => each.claim_id == id and each.kind is :revised | :restored(_))
-  if is_partial { read(me, edit tx, [id], :whole) } else { current }
+  is_cut_off = current.followups.any(
+    each => each.claim_id == id and cut_off_kinds.has(followup_row.stored_kind(each.kind))
+  )
+  if is_cut_off { read(me, edit tx, [id], :whole) } else { current }
 }
 
 fn read_followups(me: Adjudicator, edit tx: Tx, ids: [Int], extent: Extent) -> List<Followup> {
@@ -169,17 +185,11 @@ fn read_followups(me: Adjudicator, edit tx: Tx, ids: [Int], extent: Extent) -> L
     ) followup
     where {extent == :whole} or caused_by is null or id >= (
       select coalesce(max(id), 0) from {access.corrections(me)}
-      where claim_id = followup.claim_id and kind in ('revised', 'restored'))
+      where claim_id = followup.claim_id and kind in ({cut_off_kinds}))
     order by id
     """)
 
   var followups = List<Followup>()
   for row in take rows { followups.push(row.into_followup()) }
   followups
-}
-
-// Like `read`, for one person's claims, which may come from several veterans' files.
-pub fn read_claims_of(me: Adjudicator, edit tx: Tx, claimant_id: Int) -> CaseFile {
-  ids = tx.all<Int>("select id from {access.claims(me)} where claimant_id = {claimant_id}")
-  read(me, edit tx, ids, :current)
 }

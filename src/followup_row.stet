@@ -20,39 +20,37 @@ pub data FollowupRow is Row {
   still_lost: AsText<List<Period>> = AsText([]),
 }
 
+pub fn stored_kind(kind: FollowupKind) -> StoredKind {
+  match kind {
+    :suspended(_) => :suspended
+    :lifted => :lifted
+    :appealed => :appealed
+    :upheld => :upheld
+    :revised => :revised
+    :restored(_) => :restored
+  }
+}
+
 pub fn of(followup: Followup) -> FollowupRow {
+  row = FollowupRow {
+    claim_id: followup.claim_id,
+    kind: stored_kind(followup.kind),
+    reasons: followup.reasons,
+    made: followup.made,
+    periods: AsText(followup.periods),
+    documents: AsText(followup.documents),
+  }
+
   match followup.kind {
-    :suspended(:by_hand(forfeited)) => FollowupRow {
-      ..plain_row(:suspended, followup),
-      forfeited: AsText(forfeited),
-    }
-    :suspended(:before_forfeits) => plain_row(:suspended, followup)
-    :suspended(:for_veteran(caused_by)) => FollowupRow {
-      ..plain_row(:suspended, followup),
-      caused_by,
-    }
-    :lifted => plain_row(:lifted, followup)
-    :appealed => plain_row(:appealed, followup)
-    :upheld => plain_row(:upheld, followup)
-    :revised => plain_row(:revised, followup)
+    :suspended(:by_hand(forfeited)) => FollowupRow { ..row, forfeited: AsText(forfeited) }
+    :suspended(:for_veteran(caused_by)) => FollowupRow { ..row, caused_by }
     :restored(restoration) => FollowupRow {
-      ..plain_row(:restored, followup),
+      ..row,
       caused_by: restoration.caused_by,
       in_force: AsText(restoration.in_force),
       still_lost: AsText(restoration.still_lost),
     }
-  }
-}
-
-fn plain_row(kind: StoredKind, followup: Followup) -> FollowupRow {
-  Followup { claim_id, reasons, made, periods, documents, .. } = followup
-  FollowupRow {
-    claim_id,
-    kind,
-    reasons,
-    made,
-    periods: AsText(periods),
-    documents: AsText(documents),
+    :suspended(:before_forfeits) | :lifted | :appealed | :upheld | :revised => row
   }
 }
 
