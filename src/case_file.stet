@@ -20,6 +20,7 @@ pub Relationship is Json, Row
 pub type Status = pending | granted | denied | suspended | appealed
 pub Status is Json, Row
 
+// A short text, such as a person's name or a document's title.
 pub type Line = Text
   where not it.is_blank() and it.char_count() <= 200, "must be 1 to 200 characters, and not blank"
 

@@ -87,9 +87,10 @@ fn grant(me: Adjudicator, edit tx: Tx, id: Int, given: Grant) -> ClaimView {
   run_on_claim(me, edit tx, id, :grant(id, given.periods, given.reasons))
 }
 
-data Denial is Json { reasons: Reasons }
+// The body of a denial, a lift or an upholding.
+data ReasonsOnly is Json { reasons: Reasons }
 
-fn deny(me: Adjudicator, edit tx: Tx, id: Int, given: Denial) -> ClaimView {
+fn deny(me: Adjudicator, edit tx: Tx, id: Int, given: ReasonsOnly) -> ClaimView {
   run_on_claim(me, edit tx, id, :deny(id, given.reasons))
 }
 
@@ -99,9 +100,7 @@ fn suspend(me: Adjudicator, edit tx: Tx, id: Int, given: Suspending) -> ClaimVie
   run_on_claim(me, edit tx, id, :suspend(id, given.period, given.reasons))
 }
 
-data Lifting is Json { reasons: Reasons }
-
-fn lift(me: Adjudicator, edit tx: Tx, id: Int, given: Lifting) -> ClaimView {
+fn lift(me: Adjudicator, edit tx: Tx, id: Int, given: ReasonsOnly) -> ClaimView {
   run_on_claim(me, edit tx, id, :lift(id, given.reasons))
 }
 
@@ -111,9 +110,7 @@ fn appeal(me: Adjudicator, edit tx: Tx, id: Int, given: Appeal) -> ClaimView {
   run_on_claim(me, edit tx, id, :appeal(id, given.documents else [], given.reasons))
 }
 
-data Upholding is Json { reasons: Reasons }
-
-fn uphold(me: Reviewer, edit tx: Tx, id: Int, given: Upholding) -> ClaimView {
+fn uphold(me: Reviewer, edit tx: Tx, id: Int, given: ReasonsOnly) -> ClaimView {
   run_on_claim(me.as_adjudicator, edit tx, id, :uphold(id, given.reasons))
 }
 

@@ -9,6 +9,7 @@ import server/owned
 import server/row_ids { Id }
 import server/verbs { Verbs }
 import ./access { Adjudicator, People }
+import ./case_file { Line }
 import ./case_store
 import ./points
 import ./queries { Only }
@@ -27,10 +28,7 @@ type Reference = Text
   where 1 <= it.size <= 64 and it.bytes.all(c => c.is_letter() or c.is_digit() or c == '-'),
     "must be 1 to 64 letters, digits and hyphens"
 
-type Name = Text
-  where not it.is_blank() and it.char_count() <= 200, "must be 1 to 200 characters, and not blank"
-
-data NewPerson is Json { reference: Reference, name: Name }
+data NewPerson is Json { reference: Reference, name: Line }
 data Person is Json, Row { id: Id<People>, reference: Text, name: Text }
 
 pub fn add_person(me: Adjudicator, edit tx: Tx, new: NewPerson) -> Created<Person> {
