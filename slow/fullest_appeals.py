@@ -3,41 +3,13 @@
 # broken up first, and then revisions and lifts keep taking them all and giving them all back, which
 # makes the longest histories. It needs what the scripts in test/ are given. Its arguments, if any,
 # are how many derived claims each file has. Run it on `stet build --dev` too, which is slower.
-import os
-import sys
-import time
-
-sys.path.insert(0, os.path.join(os.path.dirname(os.path.abspath(__file__)), "..", "test"))
-from office import date, hire, log_in, server
-
-LINE, REASONS = "\U0001f396" * 200, "\U0001f396" * 2000
-DOCUMENTS = [{"title": LINE, "location": LINE, "covers": {"from": date(i)}} for i in range(20)]
-ALWAYS = {"from": date(0)}
-slowest = {}
-
-
-def timed(name, client, method, path, body=None):
-    began = time.monotonic()
-    reply = client.call(method, path, body)
-    slowest[name] = max(slowest.get(name, 0), time.monotonic() - began)
-    return reply
-
-
-def post(client, claim, verb, **body):
-    return timed(verb, client, "POST", f"/claims/{claim}/{verb}", {**body, "reasons": REASONS})
+from filling import ALWAYS, DOCUMENTS, cut_holes, one_day, points, post, report_slowest, timed
+from filling import date, hire, log_in, server
 
 
 def rule(client, claim, verb, **body):
     post(admin, claim, "appeal", documents=DOCUMENTS[:5])
     return post(client, claim, verb, **body)
-
-
-def points(person, day):
-    return timed("points", ann, "GET", f"/people/{person}/points?on={date(day)}")["points"]
-
-
-def one_day(day):
-    return {"from": date(day), "through": date(day)}
 
 
 def fill(derived_count):
@@ -51,13 +23,7 @@ def fill(derived_count):
             post(ann, claim, "suspend", period=one_day(20_000 + 2 * i))
 
     # Each of the veteran's claims ends up with these, so the holes that it cuts stay open.
-    held = {}
-    for n, claim in enumerate(own):
-        starts = [100 * n + 10 * i for i in range(10)]
-        held[claim] = [{"from": date(d), "through": date(d + 4)} for d in starts]
-        post(ann, claim, "grant", periods=held[claim])
-        for day in starts:
-            post(ann, claim, "suspend", period=one_day(day + 2))
+    held = {claim: cut_holes(ann, claim, n) for n, claim in enumerate(own)}
 
     # This gives back the middle day of each hole.
     rule(sam, own[0], "revise", periods=[])
@@ -79,23 +45,23 @@ def fill(derived_count):
     while waiting:
         claim = waiting.pop()
         rule(sam, claim, "revise", periods=[ALWAYS])
-        assert points(spouse, 105) == 0
+        assert points(ann, spouse, 105) == 0
         if waiting:
             other = waiting.pop()
             for supervisor in sam, tia:
                 post(ann, claim, "suspend", period=ALWAYS)
                 rule(supervisor, other, "revise", periods=held[other])
-                assert points(spouse, 105) == 10
+                assert points(ann, spouse, 105) == 10
                 post(ann, claim, "lift")
-                assert points(spouse, 105) == 0
+                assert points(ann, spouse, 105) == 0
         rule(tia, claim, "revise", periods=held[claim])
-        assert (points(spouse, 101), points(spouse, 105)) == (0, 10)
+        assert (points(ann, spouse, 101), points(ann, spouse, 105)) == (0, 10)
 
     for _ in range(20):
         shown = timed("show", ann, "GET", f"/claims/{derived[0]}")
         assert shown["in_force"] == shown["history"][-1]["periods"]
         assert len(shown["in_force"]) == 10 * (len(own) - 1) + 11
-        assert points(spouse, 105) == 10
+        assert points(ann, spouse, 105) == 10
 
     # Every kind of change is still taken.
     last = admin.enter(veteran, DOCUMENTS)
@@ -107,7 +73,7 @@ def fill(derived_count):
     for claim in derived:
         assert post(ann, claim, "suspend", period=ALWAYS)["in_force"] == []
         assert rule(tia, claim, "revise", periods=[{"from": date(10_000)}])["status"] == "granted"
-        assert points(spouse, 20_000) == 10
+        assert points(ann, spouse, 20_000) == 10
 
 
 with server():
@@ -116,7 +82,5 @@ with server():
 
     # With 1, a claim's history is longest. With 33, the file's is. With 50, it has the most rows.
     for derived_count in map(int, sys.argv[1:] or [1, 33, 50]):
-        slowest.clear()
         fill(derived_count)
-        times = ", ".join(f"{name} {seconds:.2f} s" for name, seconds in slowest.items())
-        print(f"The slowest with {derived_count} derived: {times}.", flush=True)
+        report_slowest(f"The slowest with {derived_count} derived")
