@@ -21,6 +21,7 @@ README.md explains the words that these rules use.
 ### People and claims
 - A person's reference is unique, has 1 to 64 letters, digits and hyphens, and is kept in capitals. People can't be edited or removed.
 - Names, titles and locations are up to 200 characters, and reasons up to 2,000. A claim has 1 to 20 documents, a grant 1 to 10 periods, and a revision up to 10.
+- If a file is at both its limit of 100 claims and that of 50 derived claims, a refusal names the limit of 100.
 - A document's dates are those for which it supports preference. So a discharge paper is entered as covering the day of discharge onward, and not the years of service.
 - Every adjudicator sees every claim and person.
 - A claim's age is the number of whole 24-hour days since it was entered.

@@ -1,27 +1,38 @@
 # Preference Claim Adjudication
 
-An HTTP service on Postgres, where a hiring office's adjudicators decide five-point, disability and derived claims to veterans' preference. A spouse's or parent's claim only holds on dates when the veteran has no preference of their own, so a veteran's new grant suspends it for those dates. An adjudicator can lift their own mistaken suspension. A decision can be appealed, and revising a veteran's claim gives the family back what it took, apart from dates that a suspension by hand has forfeited, as at a divorce. NOTES.md has the rules.
+Before a civil-service hiring office ranks its applicants, it has to decide who gets extra points for veterans' preference. This HTTP service keeps those claims in Postgres, lets the office's adjudicators decide them, and says how many points a person holds on any date.
 
-## Running it
-Postgres 14 or later has to be installed. This serves http://127.0.0.1:8080, on a development database:
+## How it works
+A veteran can make a *five-point* claim for qualifying service, or a *disability* claim, which gives 10 points. A veteran's spouse or parent can make a *derived* claim, which also gives 10, but only on dates when the veteran holds no preference of their own. Points never add up, so a person always has 0, 5 or 10.
 
-    export ADMIN_NAME=admin ADMIN_PASSWORD=$(openssl rand -hex 16)
-    stet run
+One adjudicator enters a claim with its documents. Another then denies it, or grants it for dates that the documents cover. A claim is *in force* on the dates when it gives points. Everything that happens to it is added to its *history*, with who did it and when.
 
-`stet release` builds it into out/. That runs on the Postgres that DATABASE_URL names, and also reads HOST, PORT and HOSTS (its host names). Several copies can share a database. Stop any build from before forfeits when you deploy this one, since it would misread them or fail on them. It won't start again on that database.
+A veteran's *file* is their own claims and those derived from them. A claim is only decided once, but its dates can still change in these ways:
+- **The veteran is granted preference.** That *suspends* the derived claims in the file for the same dates. Those claims have then *lost* the dates to the veteran.
+- **The claim is appealed.** A supervisor then *rules* on the appeal, by *upholding* the claim as it stands, or *revising* its dates.
+- **The veteran's claim is revised.** That *restores* to the derived claims any lost dates that the veteran no longer holds.
+- **An adjudicator suspends the claim *by hand*,** for a period that they name. That's how a death, a divorce or a mistaken grant is recorded. It also *forfeits* any lost dates in that period, so that they aren't restored.
+- **The adjudicator *lifts* their suspension,** which takes it back.
 
-To replace the administrator, start it with an ADMIN_NAME that has never been used, and a password. In the change that adds the new one, every earlier one loses their role and their sessions, and is left with an ordinary account. A start that adds nobody, because the name is unset, was used before or is taken, changes no role or password.
+NOTES.md has the rules that must always hold, and the finer ones that aren't given here.
 
-In a shell that has the same ADMIN_PASSWORD, appoint an adjudicator, enter a claim, and have her grant it:
+## Trying it
+You need Stet and Postgres 14 or later, and the example also uses Bash, curl and Python. This serves http://127.0.0.1:8080 on a development database, with one account, the administrator's:
+
+    ADMIN_NAME=admin ADMIN_PASSWORD='only for trying it' stet run
+
+Run the rest in a second shell, while the database is still new. First, the administrator invites Ann, who joins with the invitation's code, and is then made an adjudicator:
 
     api() { curl -s -X "$2" "127.0.0.1:8080$3" ${1:+-H "Authorization: Bearer $1"} ${4:+--json "$4"}; echo; }
     field() { python3 -c "import json, sys; print(json.load(sys.stdin)['$1'])"; }
 
-    admin=$(api "" POST /login '{"name": "admin", "password": "'$ADMIN_PASSWORD'"}' | field token)
+    admin=$(api "" POST /login '{"name": "admin", "password": "only for trying it"}' | field token)
     invited=$(api $admin POST /staff '{"name": "ann"}')
     api "" POST /join '{"code": "'$(echo $invited | field code)'", "password": "known only to ann"}'
     api $admin PUT /staff/$(echo $invited | field id)/role '{"role": "adjudicator"}'
     ann=$(api "" POST /login '{"name": "ann", "password": "known only to ann"}' | field token)
+
+The administrator registers Vera, a veteran, and enters her claim. Ann finds it in the queue, grants it, and asks for Vera's points:
 
     api $admin POST /people '{"reference": "A-1001", "name": "Vera Cruz"}'
     api $admin POST /claims '{"kind": "five_point", "claimant_id": 1, "documents":
@@ -30,8 +41,19 @@ In a shell that has the same ADMIN_PASSWORD, appoint an adjudicator, enter a cla
     api $ann POST /claims/1/grant '{"periods": [{"from": "2020-01-01"}], "reasons": "Qualifying service."}'
     api $ann GET '/people/1/points?on=2027-01-07'
 
+The last line prints `{"person_id":1,"on":"2027-01-07","points":5}`.
+
+## Running it for an office
+`stet release` builds the service into out/. That runs on the Postgres that DATABASE_URL names, and also reads HOST, PORT and HOSTS (its host names). Several copies can share a database.
+
+**Upgrading.** The service brings the database up to date when it starts. First stop any build from before there were forfeits, since it would misread them or fail on them. It won't start again on that database.
+
+**Replacing the administrator.** Start the service with an ADMIN_NAME that has never been used, and an ADMIN_PASSWORD. In the change that adds the new administrator, every earlier one loses their role and their sessions, and is left with an ordinary account. A start that adds nobody, as when the name is unset, changes no role or password.
+
 ## Routes
-A period is `{"from": "2020-01-01", "through": "2020-12-31"}`. It includes both dates, and has no end if `through` is left out.
+A period is written as `{"from": "2020-01-01", "through": "2020-12-31"}`. It includes both dates, and has no end if `through` is left out. A document has a `title`, a `location` where the office keeps it, and the period that it `covers`. The service doesn't store the document itself.
+
+A supervisor or the administrator may also use all of an adjudicator's routes.
 
 | An adjudicator's route | What it takes or does |
 |-|-|
@@ -43,11 +65,11 @@ A period is `{"from": "2020-01-01", "through": "2020-12-31"}`. It includes both 
 | `GET /claims/:id` | Its documents, its `history`, and the periods in which it's `in_force` |
 | `POST /claims/:id/grant` | `periods` and `reasons` |
 | `POST /claims/:id/deny` | `reasons` |
-| `POST /claims/:id/suspend` | `period` and `reasons`. It takes the period's dates that are in force, and *forfeits* those that the claim lost to its veteran and could still get back |
+| `POST /claims/:id/suspend` | `period` and `reasons`. It takes the period's dates that are in force, and forfeits those that the claim lost to its veteran and could still get back |
 | `POST /claims/:id/lift` | `reasons`. It takes back the caller's suspension by hand, if that's the last entry in the history. Its `periods` are in force again, and its forfeited dates can come back at the veteran's next revision. A claim takes two lifts. As with a grant, a veteran's suspends the derived claims on those `periods`, and a derived claim's is refused if the veteran holds any of them |
 | `POST /claims/:id/appeal` | `reasons`, and optionally up to 5 late `documents` |
 | `POST /claims/:id/uphold` | For supervisors. `reasons`. It closes the appeal, and changes no dates |
-| `POST /claims/:id/revise` | For supervisors. `periods`, which may be empty to deny the claim, and `reasons`. It closes the appeal. To give a date that an unlifted suspension by hand took or forfeited during that appeal, it also needs `"overrule": true` |
+| `POST /claims/:id/revise` | For supervisors. `periods`, which may be empty to deny the claim, and `reasons`. It closes the appeal, and puts the claim in force on just those dates. To give a date that an unlifted suspension by hand took or forfeited during that appeal, it also needs `"overrule": true` |
 
 Each entry of a `history` has its `event`, `by`, `by_name` and `at`, and all but `entered` have `reasons`. `granted`, `suspended`, `lifted`, `revised` and `restored` have `periods`, and `appealed` has any late `documents`. A suspension by hand also has `forfeited`, if it forfeited any dates. Its `periods` may then be empty, and so may its lift's. A suspension or a restoration that a veteran's claim brought about names it in `caused_by`.
 
@@ -69,14 +91,28 @@ A write to people, claims or roles is safe to retry for a day, under the same `i
 A refusal is `{"error": …}`, and may have a `code`. A claim's are `own_entry`, `own_decision` and `not_your_suspension` with 403, and with 409 `already_decided`, `not_documented`, `veteran_holds_preference`, `not_in_force`, `too_many_suspensions`, `file_full`, `not_decided`, `appeal_open`, `too_many_appeals`, `no_appeal`, `suspended_during_appeal`, `nothing_to_lift` and `too_many_lifts`.
 
 ## What the rules don't stop
-- The rule against deciding one's own entry goes by account. One supervisor can't both bring in a second account and give it a role, but that doesn't stop the administrator, or a second supervisor who agrees or is fooled. Nor does it cover an account whose inviter wasn't recorded.
-- Derived claims may take 50 of a file's 100 places, and the veteran's own may take any that's free. But the veteran's own denied claims still count, and no claim is ever removed, so a file can still fill up. One that had more than 50 derived claims before that limit keeps them, and has less room, or none.
-- A revision only stops at suspensions made during its own appeal. It undoes an earlier one with no warning, even one for a death or a divorce.
+**Claims**
+- A veteran who is registered under two references counts as two people, so they and their spouse can hold points on the same date. People can't be merged.
+- Recording a death or a divorce only ends the claim that's suspended. Nothing warns of the person's other claims, of a later grant to a dead veteran, or of two people holding points as one veteran's spouse.
+- Suspending a veteran's mistaken grant gives the family nothing back, until one of the veteran's claims is revised.
+- After ten suspensions by hand, the only one left takes all of the claim's dates. To record a death and keep the earlier years then takes an appeal.
+- If the veteran is granted even one day of a derived claim's mistaken suspension, none of it can be lifted while they hold that day. If their grant takes any of the claim's other dates, it can never be lifted.
 - If a forfeit is lifted after the veteran's claim was revised away, nobody has those dates until the veteran's next revision, or the derived claim's own.
+- Denied claims count toward a file's limits, and no claim is ever removed, so a file can fill up. Derived claims may take 50 of its 100 places, and the veteran's own may take any that's free. A file that had more than 50 derived claims before that limit keeps them, and has less room, or none.
+
+**Appeals**
+- A revision only stops at suspensions made during its own appeal. It undoes an earlier one with no warning, even one for a death or a divorce.
+- An adjudicator can suspend whatever a revision gave. After the claim's second appeal nobody else can undo that, and the claimant needs a new claim.
 - An appeal can't be withdrawn. If every supervisor and the administrator is barred from ruling on it, it stays open until another supervisor is appointed.
 
+**Accounts**
+- The rule against deciding one's own entry goes by account. One supervisor can't both bring in a second account and give it a role, but that doesn't stop the administrator, or a second supervisor who agrees or is fooled. Nor does it cover an account whose inviter wasn't recorded.
+- Whoever holds an invitation's code can use it, and a supervisor can take over a colleague's invitation by inviting the same name again. So before you give a role, check `invited_by`, and wait until the person says that they're in.
+- Replacing the administrator can fail with only a warning in the log, and the old one then keeps their role and sessions. That happens if the new password is empty, under 8 characters or well known, or if the name was used before or is taken, even by an invitation.
+- Restoring a backup brings back the sessions, codes and roles that have ended since. Before you start the service on it, mark it as a copy, as `stet doc SQL-OPERATIONS.backups` says. That ends the sessions and codes, but you have to revoke the roles again yourself.
+
 ## What's proved
-A veteran's *file* is their own claims and those derived from them. A claim is *in force* on the dates when it gives points. These rules are proved for every command and date, on any file that kept them before. The proofs are of the code that changes a file (src/case_file.stet and its parts), lists a history (src/claim_view.stet) and works out points (src/points.stet).
+These rules are proved for every command and date, on any file that kept them before. The proofs are of the code that changes a file (src/case_file.stet and src/case_file/), lists a history (src/claim_view.stet) and works out points (src/points.stet). `stet prove --thorough` checks them.
 
 **Points and dates**
 - Someone has 10 points if a disability or derived claim of theirs is in force, or else 5 if a five-point claim is, or else 0.
@@ -134,15 +170,19 @@ At each commit, whichever program is writing, the database refuses:
 Those catch mistakes, and not forgery. The database takes a writer's word for who acted, when, whether a grant caused a suspension, what a suspension forfeited, and what a restoration left in force, and it doesn't protect the names of people or staff.
 
 ### Only tested
-- That a route turns its request into the right command, for the right file and the real caller, and sends the right reply, with its names and its error code.
-- That a file is loaded and appended to in order, and that changes to it take turns, even on two servers. A change, or a question about points, doesn't load what the veteran's claims did to a claim before its latest revision or restoration. That this changes no answer is only tested.
-- That only a supervisor or the administrator rules, that retries repeat nothing, and that an older build's claims read as before, with its suspensions known to be from before forfeits.
-- Finding a person's claims for their points, reading and writing dates, and the limits on documents and periods.
-- That a restoration or a lift joins the periods of `in_force` that touch.
-- That the fullest file can be read and changed within a request's limits, which are 10 s of CPU time and 1 GiB. Points load each of the person's files, so someone with claims in dozens of the fullest could still pass those.
-- Queue searches, and that a mistyped or empty query field, or an `after` that a list couldn't have given, is refused.
-- Signing in, roles, ending sessions, replacing the administrator, and that someone without a role learns nothing about people or claims.
-- That an invitation's code gives no role, that it stops working when its maker stops supervising, and that one supervisor can't both invite and appoint an account.
-- That the database's rules refuse what they should.
+`stet test --thorough --scripts` runs the tests. They check the following, which no proof covers.
+- A route turns its request into the right command, for the right file and the real caller, and sends the right reply, with its names and its error code.
+- A file is loaded and appended to in order, each entry reads back as it was saved, and changes to it take turns, even on two servers. A change, or a question about points, doesn't load what the veteran's claims did to a claim before its latest revision or restoration. That this changes no answer is only tested.
+- Only a supervisor or the administrator rules, retries repeat nothing, and an older build's claims read as before, with its suspensions known to be from before forfeits.
+- All of a person's claims are found for their points, dates are read and written correctly, and the limits on texts, documents and periods are kept.
+- A restoration or a lift joins the periods of `in_force` that touch.
+- The fullest file can be read and changed within a request's limits, which are 10 s of CPU time and 1 GiB. Points load each of the person's files, so someone with claims in dozens of the fullest could still pass those.
+- A search of the queue finds the right claims, and a mistyped or empty query field, or an `after` that a list couldn't have given, is refused.
+- Signing in, roles, ending sessions and replacing the administrator work as described, and someone without a role learns nothing about people or claims.
+- An invitation's code gives no role, and stops working when its maker stops supervising. One supervisor can't both invite and appoint an account.
+- The database's rules refuse what they should.
 
-slow/fullest_file.py fills one file to every limit without appeals or lifts. slow/fullest_appeals.py does it with them, in the way that makes the longest histories, and takes about 30 minutes.
+slow/fullest_file.py fills one file to every limit without appeals or lifts. slow/fullest_appeals.py does it with them, in the way that makes the longest histories, and takes about 30 minutes. To run either one on an empty database:
+
+    stet build
+    DATA=$(mktemp -d) PORT=8081 PROGRAM=tmp/main kit/bin/with-database slow/fullest_file.py
