@@ -3,6 +3,8 @@
 # broken up first, and then revisions and lifts keep taking them all and giving them all back, which
 # makes the longest histories. It needs what the scripts in test/ are given. Its arguments, if any,
 # are how many derived claims each file has. Run it on `stet build --dev` too, which is slower.
+import sys
+
 from filling import ALWAYS, DOCUMENTS, cut_holes, one_day, points, post, report_slowest, timed
 from filling import date, hire, log_in, server
 
