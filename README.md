@@ -172,7 +172,8 @@ Those catch mistakes, and not forgery. The database takes a writer's word for wh
 ### Only tested
 `stet test --thorough --scripts` runs the tests. They check the following, which no proof covers.
 - A route turns its request into the right command, for the right file and the real caller, and sends the right reply, with its names and its error code.
-- A file is loaded and appended to in order, each entry reads back as it was saved, and changes to it take turns, even on two servers. A change, or a question about points, doesn't load what the veteran's claims did to a claim before its latest revision or restoration. That this changes no answer is only tested.
+- A file is loaded and appended to in order, each entry reads back as it was saved, and changes to one file take turns, even on two servers.
+- No answer depends on what a change, or a question about points, leaves unloaded. That's whatever the veteran's claims did to a claim before its latest revision or restoration.
 - Only a supervisor or the administrator rules, retries repeat nothing, and an older build's claims read as before, with its suspensions known to be from before forfeits.
 - All of a person's claims are found for their points, dates are read and written correctly, and the limits on texts, documents and periods are kept.
 - A restoration or a lift joins the periods of `in_force` that touch.
