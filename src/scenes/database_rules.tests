@@ -25,7 +25,7 @@ test "the database refuses a change to any column of a claim but its status" {
       outcome_of("update claim set kind = 'five_point' where id = 4"),
       outcome_of("update claim set relationship = 'parent' where id = {id}"),
       outcome_of("update claim set documents = '[]' where id = {id}"),
-      outcome_of("update claim set made_by = (select id from st_member where name = 'cy')"),
+      outcome_of("update claim set made_by = (select id from st_member where name = 'sam')"),
       outcome_of("update claim set made_at = made_at - interval '1 microsecond'"),
     ]
 
@@ -144,13 +144,13 @@ test "the database refuses to rewrite or remove a correction" {
 
 test "the database refuses a ruling by anyone who has had a hand in the claim" {
   with_server(() => {
-    Office { cy, .. } = open_office_with_four_claims()
+    Office { sam, .. } = open_office_with_four_claims()
     for name in ["di", "ed", "flo"] { _ = hire(name) }
-    expect suspend(cy, 2, since(2030)).status() == 200
+    expect suspend(sam, 2, since(2030)).status() == 200
     expect correct_directly(2, "appealed", "di", "appealed") == "saved"
     expect correct_directly(2, "revised", "ed", "denied") == "saved"
     expect correct_directly(2, "appealed", "ann", "appealed") == "saved"
-    for name in ["ann", "bo", "cy", "di", "ed"] {
+    for name in ["ann", "bo", "sam", "di", "ed"] {
       for kind in ["upheld", "revised"] {
         expect correct_directly(2, kind, name, "denied") == "ruled_by_another"
       }
@@ -176,7 +176,7 @@ test "the database refuses a status that a claim's corrections don't give" {
       (1, "revised", copy later, "granted"),
       (1, "restored", copy later, "granted"),
     ] {
-      by = if kind == "appealed" { "ann" } else { "cy" }
+      by = if kind == "appealed" { "ann" } else { "sam" }
       for wrong in ["pending", "granted", "denied", "suspended", "appealed"] {
         if wrong == right { continue }
         expect correct_directly(id, kind, by, wrong, dates) == "status_follows_lifts"
@@ -196,14 +196,14 @@ test "the database refuses a correction that leaves a veteran and a spouse in fo
     parent = enter(ann, derived("parent", lee, vera))
     refused = "correction_keeps_family_apart"
     (early, late) = (years(2020, 2023), since(2024))
-    expect correct_directly(1, "restored", "cy", "suspended", late) == refused
-    expect correct_directly(1, "revised", "cy", "granted", late) == refused
-    expect correct_directly(2, "revised", "cy", "granted", early) == "saved"
-    expect correct_directly(1, "restored", "cy", "suspended", onward("2023-12-31")) == refused
-    expect correct_directly(1, "restored", "cy", "suspended", late) == "saved"
+    expect correct_directly(1, "restored", "sam", "suspended", late) == refused
+    expect correct_directly(1, "revised", "sam", "granted", late) == refused
+    expect correct_directly(2, "revised", "sam", "granted", early) == "saved"
+    expect correct_directly(1, "restored", "sam", "suspended", onward("2023-12-31")) == refused
+    expect correct_directly(1, "restored", "sam", "suspended", late) == "saved"
 
     // The spouse's dates were once suspended, but they count again.
-    expect correct_directly(3, "revised", "cy", "granted", late) == refused
+    expect correct_directly(3, "revised", "sam", "granted", late) == refused
     expect decide_directly(4, "bo", "[{late}]", "granted") == "decision_keeps_family_apart"
     expect decide_directly(parent, "bo", "[{late}]", "granted") == "saved"
   })
@@ -211,25 +211,25 @@ test "the database refuses a correction that leaves a veteran and a spouse in fo
 
 test "the database refuses a lift of anything but its maker's last suspension, for its dates" {
   with_server(() => {
-    Office { ann, bo, cy, .. } = open_office_with_four_claims()
+    Office { ann, bo, sam, .. } = open_office_with_four_claims()
     (first, second, refused) = (years(2021, 2021), years(2023, 2023), "lift_matches_suspension")
 
     // Bo's grant of claim 2 suspended claim 1. With claim 2 out of the way, only this rule objects.
     expect correct_directly(2, "lifted", "bo", "granted", since(2020)) == refused
-    expect correct_directly(2, "revised", "cy", "granted", years(2015, 2019)) == "saved"
+    expect correct_directly(2, "revised", "sam", "granted", years(2015, 2019)) == "saved"
     expect correct_directly(1, "lifted", "bo", "granted", since(2020)) == refused
 
-    expect suspend(cy, 2, years(2016, 2016)).status() == 200 and appeal(ann, 2).status() == 200
-    expect correct_directly(2, "lifted", "cy", "appealed", years(2016, 2016)) == refused
+    expect suspend(sam, 2, years(2016, 2016)).status() == 200 and appeal(ann, 2).status() == 200
+    expect correct_directly(2, "lifted", "sam", "appealed", years(2016, 2016)) == refused
 
     expect grant(bo, 4).status() == 200
-    for period in [first, second] { expect suspend(cy, 4, period).status() == 200 }
+    for period in [first, second] { expect suspend(sam, 4, period).status() == 200 }
     expect correct_directly(4, "lifted", "bo", "suspended", second) == refused
-    expect correct_directly(4, "lifted", "cy", "suspended", since(2023)) == refused
-    expect correct_directly(4, "lifted", "cy", "suspended", first) == refused
-    expect correct_directly(4, "lifted", "cy", "suspended", second) == "saved"
+    expect correct_directly(4, "lifted", "sam", "suspended", since(2023)) == refused
+    expect correct_directly(4, "lifted", "sam", "suspended", first) == refused
+    expect correct_directly(4, "lifted", "sam", "suspended", second) == "saved"
     for period in [first, second] {
-      expect correct_directly(4, "lifted", "cy", "granted", period) == refused
+      expect correct_directly(4, "lifted", "sam", "granted", period) == refused
     }
   })
 }
@@ -246,7 +246,7 @@ test "the database refuses a status that a claim's lifts don't give" {
     }
 
     // The lifts before a revision cancel nothing after it, and a lift only cancels one suspension.
-    expect correct_directly(2, "revised", "cy", "granted", since(2020)) == "saved"
+    expect correct_directly(2, "revised", "sam", "granted", since(2020)) == "saved"
     expect suspend_directly(2, "bo", "[{since(2024)}]") == "saved"
     expect suspend_directly(2, "bo", "[{dates}]") == "saved"
     expect correct_directly(2, "lifted", "bo", "granted", dates) == refused

@@ -65,7 +65,7 @@ test "a retry doesn't enter a claim twice, even if a reply is lost" {
 
 test "a grant or a denial records who made it, when and why, and is final" {
   with_server(() => {
-    Office { ann, bo, cy, vera, .. } = open_office()
+    Office { ann, bo, sam, vera, .. } = open_office()
     (first, second) = (enter(ann, own("five_point", vera)), enter(ann, own("disability", vera)))
     move_clock(2h)
     granted = grant(bo, first)
@@ -74,13 +74,13 @@ test "a grant or a denial records who made it, when and why, and is final" {
     expect granted.json_at("history.1.periods") == `[{"from":"2020-01-01"}]`
     expect granted.text_at("history.1.reasons") == "it qualifies"
 
-    denied = deny(cy, second)
+    denied = deny(sam, second)
     expect denied.text_at("status") == "denied" and denied.text_at("history.1.event") == "denied"
-    expect denied.text_at("history.1.by_name") == "cy"
+    expect denied.text_at("history.1.by_name") == "sam"
     expect denied.text_at("history.1.reasons") == "too little service"
 
     for id in [first, second] {
-      expect is_refused(grant(cy, id), 409, "already_decided")
+      expect is_refused(grant(sam, id), 409, "already_decided")
       expect is_refused(deny(bo, id), 409, "already_decided")
     }
 
@@ -117,7 +117,8 @@ test "a grant needs reasons, and dates that the documents cover" {
 
 test "when two adjudicators decide a claim at once, only one decision stands" {
   with_server(() => {
-    Office { ann, bo, cy, vera, .. } = open_office()
+    Office { ann, bo, vera, .. } = open_office()
+    cy = hired("cy")
     id = enter(ann, own("five_point", vera))
     statuses =
       tasks.map_index(2, i => if i == 0 { grant(bo, id).status() } else { deny(cy, id).status() })
@@ -145,10 +146,10 @@ test "a derived claim is refused for any date on which the veteran holds prefere
 
 test "a veteran's new grant suspends their derived claims for its dates, and no others" {
   with_server(() => {
-    Office { ann, bo, cy, vera, lee, .. } = open_office()
+    Office { ann, bo, sam, vera, lee, .. } = open_office()
     pat = register(ann, "pat")
     spouse = enter(ann, derived("spouse", lee, vera))
-    parent = enter(cy, derived("parent", pat, vera))
+    parent = enter(sam, derived("parent", pat, vera))
     earlier = enter(ann, derived("parent", pat, vera))
     unrelated = enter(ann, derived("parent", pat, register(ann, "victor")))
     pending = enter(ann, derived("spouse", lee, vera))
@@ -158,14 +159,14 @@ test "a veteran's new grant suspends their derived claims for its dates, and no 
 
     move_clock(2h)
     (id, year) = (enter(ann, own("disability", vera)), years(2022, 2022))
-    granted = grant(cy, id, year)
+    granted = grant(sam, id, year)
     for suspended in [spouse, parent] {
       shown = ann.get("/claims/{suspended}")
       expect shown.text_at("status") == "suspended" and shown.int_at("history.size") == 3
       expect shown.json_at("in_force") == "[{years(2020, 2021)},{since(2023)}]"
       expect shown.json_at("history.2.periods") == "[{year}]"
       expect shown.int_at("history.2.caused_by") == id
-        and shown.text_at("history.2.by_name") == "cy"
+        and shown.text_at("history.2.by_name") == "sam"
       expect shown.text_at("history.2.at") == granted.text_at("history.1.at")
       expect shown.text_at("history.2.reasons").starts_with("The veteran was granted preference")
     }
@@ -197,10 +198,10 @@ test "only a grant of the veteran's own keeps a spouse and a parent from holding
 
 test "when a veteran and a spouse are granted at once, only the veteran holds preference" {
   with_server(() => {
-    Office { ann, bo, cy, vera, lee, .. } = open_office()
+    Office { ann, bo, sam, vera, lee, .. } = open_office()
     ids = [enter(ann, own("five_point", vera)), enter(ann, derived("spouse", lee, vera))]
     statuses =
-      simulate(only: [], () => tasks.map_index(2, i => grant([bo, cy][i], ids[i]).status()))
+      simulate(only: [], () => tasks.map_index(2, i => grant([bo, sam][i], ids[i]).status()))
     expect statuses[0] == 200
     expect in_force(ann, ids[0]) == "[{since(2020)}]" and in_force(ann, ids[1]) == "[]"
     status = ann.get("/claims/{ids[1]}").text_at("status")

@@ -14,7 +14,7 @@ with scenarios
 
 test "a history that was shown once begins every one that's shown later" {
   with_server(() => {
-    Office { ann, bo, cy, vera, lee, .. } = open_office()
+    Office { ann, bo, sam, vera, lee, .. } = open_office()
     id = enter(ann, derived("spouse", lee, vera))
     var before = history(ann.get("/claims/{id}"))
 
@@ -22,9 +22,9 @@ test "a history that was shown once begins every one that's shown later" {
     for step in 0..5 {
       reply = match step {
         0 => grant(bo, id)
-        1 => suspend(cy, id, years(2024, 2024))
+        1 => suspend(sam, id, years(2024, 2024))
         2 => grant(bo, enter(ann, own("five_point", vera)), years(2021, 2021))
-        3 => suspend(cy, id, since(2026))
+        3 => suspend(sam, id, since(2026))
         else => suspend(bo, id, since(2020))
       }
 

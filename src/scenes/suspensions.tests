@@ -14,19 +14,19 @@ with scenarios
 
 test "once all of a veteran's grants are suspended, a spouse can be granted those dates" {
   with_server(() => {
-    Office { ann, bo, cy, vera, lee, .. } = open_office()
+    Office { ann, bo, sam, vera, lee, .. } = open_office()
     (first, second) = (enter(ann, own("five_point", vera)), enter(ann, own("disability", vera)))
     for id in [first, second] { _ = grant(bo, id) }
     (spouse, dates) = (enter(ann, derived("spouse", lee, vera)), onward("2026-06-01"))
 
-    suspended = suspend(cy, first, dates)
+    suspended = suspend(sam, first, dates)
     expect suspended.text_at("status") == "suspended"
-    expect suspended.text_at("history.2.by_name") == "cy"
+    expect suspended.text_at("history.2.by_name") == "sam"
     expect suspended.text_at("history.2.reasons") == "can't use it"
     expect suspended.json_at("in_force") == "[{between("2020-01-01", "2026-05-31")}]"
     expect is_refused(grant(bo, spouse, dates), 409, "veteran_holds_preference")
 
-    _ = suspend(cy, second, dates)
+    _ = suspend(sam, second, dates)
     expect grant(bo, spouse, dates).status() == 200
     expect points_on(ann, vera, "2026-05-31") == 10 and points_on(ann, lee, "2026-05-31") == 0
     expect points_on(ann, vera, "2026-06-01") == 0 and points_on(ann, lee, "2026-06-01") == 10

@@ -48,22 +48,15 @@ pub fn appoint_leaders() -> Leaders {
 
 // ## An office that works on claims
 
-// Ann, Bo and Cy are adjudicators, and Sam is a supervisor. Vera is a veteran, and Lee her spouse.
+// Ann and Bo are adjudicators, and Sam is a supervisor. Vera is a veteran, and Lee her spouse.
 // Unless a test says otherwise, Ann enters each claim and appeal, Bo decides, suspends and lifts,
 // and Sam rules.
-pub data Office {
-  ann: TestClient,
-  bo: TestClient,
-  cy: TestClient,
-  sam: TestClient,
-  vera: Int,
-  lee: Int,
-}
+pub data Office { ann: TestClient, bo: TestClient, sam: TestClient, vera: Int, lee: Int }
 
 pub fn open_office() -> Office {
   ann = hired("ann")
   (vera, lee) = (register(ann, "vera"), register(ann, "lee"))
-  Office { ann, bo: hired("bo"), cy: hired("cy"), sam: hired("sam", "supervisor"), vera, lee }
+  Office { ann, bo: hired("bo"), sam: hired("sam", "supervisor"), vera, lee }
 }
 
 // Ann enters four claims in Vera's file. 1 is suspended, 2 granted, 3 denied and 4 pending.
